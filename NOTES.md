@@ -1,0 +1,14 @@
+# Notes
+
+## Open questions about the spec
+- **Is "a penalty for each rule" one number, or one for each condition?** It's taken as one number that every rule pays, measured in mistakes.
+- **May a rule negate or combine conditions?** It's taken that it may not: a rule asks whether one of the given conditions holds. "The best possible score" is the best among such lists.
+- **When does a search stop with its gap open?** The spec gives no limit, but a full search can take exponential time and memory. So the caller gives an amount of work, which has a default.
+
+## What must always hold
+1. Each record is counted once, under the first rule that it matches, or under the final "else" if it matches none.
+2. Each rule, and the "else", predicts the most common label among its own records.
+3. The mistakes and the score that I'm shown are the ones I'd get by applying the list by hand.
+4. The list never scores worse than always guessing the most common label.
+5. No list beats the one that I got by more than the gap.
+6. A list is called optimal only when the gap is zero.
