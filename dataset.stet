@@ -1,0 +1,46 @@
+// The labeled records that a list is fitted to, and the names of their conditions.
+
+// `answers[i]` says whether the dataset's condition i holds for this record.
+pub data Record { label: Text, answers: List<Bool> }
+
+pub type Dataset { pub readonly conditions: List<Text>, pub readonly records: List<Record> }
+  claim @records.size > 0
+  claim every record in @records { record.answers.size == @conditions.size }
+
+pub type InvalidDataset =
+  | no_records
+  | repeated_condition(Text)
+  | wrong_answer_count(record: Size, expected: Size, found: Size)
+
+InvalidDataset is Shown {
+  fn text(self) -> Text {
+    match self {
+      :no_records => "there are no records, so there's no label to predict"
+      :repeated_condition(name) => "more than one condition is named \"{name}\""
+      :wrong_answer_count(record, expected, found) =>
+        "record {record} has {found.with_noun("answer", "answers")}, but needs {expected}"
+    }
+  }
+}
+
+// Checks that there's a record, that each one answers every condition, and that no two conditions
+// share a name, which would make a printed list ambiguous.
+pub fn Dataset.new(take conditions: List<Text>, take records: List<Record>) -> Dataset
+    fails InvalidDataset {
+  claim if succeeds {
+    result.conditions == old conditions and result.records == old records
+  }
+
+  if records.is_empty() { fail :no_records }
+
+  var names = Set<Text>()
+  for name in conditions {
+    if not names.add(name) { fail :repeated_condition(name) }
+  }
+
+  if records.find_where(record => record.answers.size != conditions.size) is some(at) {
+    fail :wrong_answer_count(at, conditions.size, records[at].answers.size)
+  }
+
+  Dataset { conditions, records }
+}
