@@ -1,0 +1,129 @@
+// Rule lists, and what they mean. This module applies a list to the records one at a time, with no
+// shortcuts, and every number that a user sees about a list comes from here.
+
+import ./dataset { Dataset, Record }
+
+// A number of mistakes. It's exact, so that no rounding can close a gap or decide between lists.
+pub type Score = Decimal(6)
+
+// What each rule adds to a list's score.
+pub type Penalty = Score where it >= 0
+
+// The records that end up under one line of a list, as ascending positions in the dataset.
+pub data Branch { label: Text, caught: List<Size>, mistakes: Size }
+
+// `condition` is a position in the dataset's conditions, and `name` is what's there.
+pub data Rule { condition: Size, name: Text, then: Branch }
+
+pub type RuleList {
+  pub readonly rules: List<Rule>,
+  pub readonly otherwise: Branch,
+  pub readonly mistakes: Size,
+  pub readonly score: Score,
+}
+
+// Makes the list that asks these conditions in this order, and chooses its labels.
+pub fn fit(data: Dataset, order: [Size], penalty: Penalty) -> RuleList {
+  require every condition in order { condition < data.conditions.size }
+  claim result.rules.map(rule => rule.condition) == order
+  claim result.describes(data, penalty)
+
+  var rules = List<Rule>()
+  for line, condition in order {
+    invariant rules.size == line
+    invariant every at, rule in rules {
+      rule.condition == order[at]
+        and data.conditions.get(rule.condition) == rule.name
+        and catches_its_own(rule.then.caught, data.records, order, at)
+        and predicts_most_common(rule.then, data.records)
+    }
+
+    then = branch(data.records, caught_by(data.records, order, line))
+    rules.push(Rule { condition, name: data.conditions[condition], then })
+  }
+
+  otherwise = branch(data.records, caught_by(data.records, order, order.size))
+  mistakes = rules.sum(rule => rule.then.mistakes) + otherwise.mistakes
+  RuleList { rules, otherwise, mistakes, score: Score(mistakes) + penalty * rules.size }
+}
+
+// The lines of a list are numbered from 0, and the "else" is line `order.size`.
+fn caught_by(records: [Record], order: [Size], line: Size) -> List<Size> {
+  claim catches_its_own(result, records, order, line)
+
+  var caught = List<Size>()
+  for at, record in records {
+    invariant caught == range_list(0, at).filter(seen => stops_at(records[seen], order, line))
+
+    first_match = order.find_where(condition => record.answers[condition]) else order.size
+    if first_match == line { caught.push(at) }
+  }
+
+  caught
+}
+
+// Of labels that are equally common, the one that sorts first wins, so that the order of the
+// records doesn't matter. A branch with no records has the empty label, but a search never returns
+// one.
+fn branch(records: [Record], take caught: List<Size>) -> Branch {
+  claim result.caught == old caught and predicts_most_common(result, records)
+
+  var counts = Map<Text, Int>(), label = "", correct = 0
+  for done, at in caught {
+    invariant correct == count_labeled(label, caught[..done], records)
+    invariant every other: Text {
+      (counts.get(other) else 0) == count_labeled(other, caught[..done], records)
+        and (counts.get(other) else 0) <= correct
+    }
+
+    candidate = records[at].label
+    count = (counts.get(candidate) else 0) + 1
+    counts[candidate] = count
+    if count > correct or (count == correct and candidate < label) {
+      label = candidate
+      correct = count
+    }
+  }
+
+  Branch { label, mistakes: caught.size - correct, caught }
+}
+
+// The claims are written in these terms, which are never compiled.
+
+// Whether all that the list says about these records is true.
+pub spec fn RuleList.describes(self, data: Dataset, penalty: Penalty) -> Bool {
+  order = @rules.map(rule => rule.condition)
+  (every line, rule in @rules {
+    data.conditions.get(rule.condition) == rule.name
+      and catches_its_own(rule.then.caught, data.records, order, line)
+      and predicts_most_common(rule.then, data.records)
+  })
+    and catches_its_own(@otherwise.caught, data.records, order, order.size)
+    and predicts_most_common(@otherwise, data.records)
+    and @mistakes == @rules.sum(rule => rule.then.mistakes) + @otherwise.mistakes
+    and @score.units == @mistakes * 1_000_000 + penalty.units * @rules.size
+}
+
+// Whether `caught` has just the records that match this line and no earlier one, once each.
+spec fn catches_its_own(caught: [Size], records: [Record], order: [Size], line: Int) -> Bool {
+  caught == range_list(0, records.size).filter(at => stops_at(records[at], order, line))
+}
+
+spec fn stops_at(record: Record, order: [Size], line: Int) -> Bool {
+  0 <= line <= order.size
+    and (every earlier in 0..line { record.answers.get(order[earlier]) != true })
+    and (line == order.size or record.answers.get(order[line]) == true)
+}
+
+// Whether the mistakes are the records with other labels, and no label would make fewer.
+spec fn predicts_most_common(branch: Branch, records: [Record]) -> Bool {
+  branch.mistakes == branch.caught.size - count_labeled(branch.label, branch.caught, records)
+    and every other: Text {
+      count_labeled(other, branch.caught, records)
+        <= count_labeled(branch.label, branch.caught, records)
+    }
+}
+
+spec fn count_labeled(label: Str, positions: [Size], records: [Record]) -> Int {
+  positions.count(at => at < records.size and records[at].label == label)
+}
