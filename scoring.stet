@@ -20,6 +20,58 @@ pub type RuleList {
   pub readonly otherwise: Branch,
   pub readonly mistakes: Size,
   pub readonly score: Score,
+  condition_count: Size,
+}
+
+pub data WrongAnswerCount { expected: Size, found: Size }
+
+WrongAnswerCount is Shown {
+  fn text(self) -> Text {
+    "the record has {@found.with_noun("answer", "answers")}, but needs {@expected}"
+  }
+}
+
+// Returns the label for a new record, whose answers are in the order of the dataset's conditions.
+pub fn RuleList.predict(self, answers: [Bool]) -> Str fails WrongAnswerCount {
+  from self
+  spec order = @rules.map(rule => rule.condition)
+
+  claim fails == (answers.size != @condition_count)
+  claim if succeeds {
+    every line, rule in @rules {
+      if stops_at(answers, order, line) { result == rule.then.label }
+    }
+  }
+
+  claim if succeeds and stops_at(answers, order, order.size) { result == @otherwise.label }
+
+  if answers.size != @condition_count {
+    fail WrongAnswerCount { expected: @condition_count, found: answers.size }
+  }
+
+  for rule in @rules {
+    if answers[rule.condition] { return rule.then.label }
+  }
+
+  @otherwise.label
+}
+
+// A list prints as its index card, with a line for each rule and one for the "else".
+pub RuleList is Shown {
+  fn text(self) -> Text {
+    var card = ""
+    for rule in @rules {
+      card.add("if {rule.name} then {branch_text(rule.then)}\nelse ")
+    }
+
+    if @rules.is_empty() { card.add("always ") }
+    card + branch_text(@otherwise)
+  }
+}
+
+fn branch_text(branch: Branch) -> Text {
+  records = branch.caught.size.with_noun("record", "records")
+  "{branch.label} ({records}, {branch.mistakes.with_noun("mistake", "mistakes")})"
 }
 
 // Makes the list that asks these conditions in this order, and chooses its labels.
@@ -44,7 +96,8 @@ pub fn fit(data: Dataset, order: [Size], penalty: Penalty) -> RuleList {
 
   otherwise = branch(data.records, caught_by(data.records, order, order.size))
   mistakes = rules.sum(rule => rule.then.mistakes) + otherwise.mistakes
-  RuleList { rules, otherwise, mistakes, score: Score(mistakes) + penalty * rules.size }
+  score = Score(mistakes) + penalty * rules.size
+  RuleList { rules, otherwise, mistakes, score, condition_count: data.conditions.size }
 }
 
 // The lines of a list are numbered from 0, and the "else" is line `order.size`.
@@ -53,7 +106,8 @@ fn caught_by(records: [Record], order: [Size], line: Size) -> List<Size> {
 
   var caught = List<Size>()
   for at, record in records {
-    invariant caught == range_list(0, at).filter(seen => stops_at(records[seen], order, line))
+    invariant caught
+      == range_list(0, at).filter(seen => stops_at(records[seen].answers, order, line))
 
     first_match = order.find_where(condition => record.answers[condition]) else order.size
     if first_match == line { caught.push(at) }
@@ -100,19 +154,20 @@ pub spec fn RuleList.describes(self, data: Dataset, penalty: Penalty) -> Bool {
   })
     and catches_its_own(@otherwise.caught, data.records, order, order.size)
     and predicts_most_common(@otherwise, data.records)
+    and @condition_count == data.conditions.size
     and @mistakes == @rules.sum(rule => rule.then.mistakes) + @otherwise.mistakes
     and @score.units == @mistakes * 1_000_000 + penalty.units * @rules.size
 }
 
 // Whether `caught` has just the records that match this line and no earlier one, once each.
 spec fn catches_its_own(caught: [Size], records: [Record], order: [Size], line: Int) -> Bool {
-  caught == range_list(0, records.size).filter(at => stops_at(records[at], order, line))
+  caught == range_list(0, records.size).filter(at => stops_at(records[at].answers, order, line))
 }
 
-spec fn stops_at(record: Record, order: [Size], line: Int) -> Bool {
+spec fn stops_at(answers: [Bool], order: [Size], line: Int) -> Bool {
   0 <= line <= order.size
-    and (every earlier in 0..line { record.answers.get(order[earlier]) != true })
-    and (line == order.size or record.answers.get(order[line]) == true)
+    and (every earlier in 0..line { answers.get(order[earlier]) != true })
+    and (line == order.size or answers.get(order[line]) == true)
 }
 
 // Whether the mistakes are the records with other labels, and no label would make fewer.

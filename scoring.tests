@@ -25,3 +25,26 @@ test "the score is the mistakes plus a penalty for each rule, but none for the e
   expect list.mistakes == 2 and list.score == 2.2
   expect fit(data, [], 0.1).score == 4
 }
+
+test "a new record gets the label of the first rule that it matches" {
+  list = fit(samples.parse("x:10 y:01 z:00"), [1, 0], 0)
+  expect list.predict([true, true]) == "y"
+  expect list.predict([true, false]) == "x"
+  expect list.predict([false, false]) == "z"
+}
+
+test "a record with too few or too many answers gets no prediction" {
+  list = fit(samples.parse("x:10 y:01"), [0], 0)
+  expect list.predict([true]) fails WrongAnswerCount { expected: 2, found: 1 }
+  expect list.predict([true, true, true]) fails WrongAnswerCount { expected: 2, found: 3 }
+}
+
+test "a list prints as an index card" {
+  data = samples.parse("x:10 x:10 y:10 y:01 z:00 z:00")
+  expect "{fit(data, [], 0)}" == "always x (6 records, 4 mistakes)"
+  expect "{fit(data, [0, 1], 0)}" == """
+    if a then x (3 records, 1 mistake)
+    else if b then y (1 record, 0 mistakes)
+    else z (2 records, 0 mistakes)
+    """
+}
