@@ -1,5 +1,6 @@
 // Datasets for the tests.
 
+import random
 import ./dataset { Dataset, Record }
 
 // Reads records such as "wet:10 dry:01", which have a digit for each condition. The conditions are
@@ -14,4 +15,19 @@ pub fn parse(text: Str) -> Dataset {
 pub fn dataset_of(take records: List<Record>) -> Dataset {
   names = List.filled_by(records[0].answers.size, at => "{Char(u8('a' + at))}")
   Dataset.new(names, records) catch e { panic("a sample is invalid: {e}") }
+}
+
+// Makes up records from a seed. With few conditions, many records have the same answers. The labels
+// follow a hidden list, apart from some noise, so that rules are worth having.
+pub fn random_dataset(seed: u64, records: Size, conditions: Size, labels: Size) -> Dataset {
+  var rng = random.new(seed)
+  percents = List.filled_by(conditions, _ => 5 + rng.below(60))
+  hidden_labels = List.filled_by(conditions + 1, _ => rng.below(labels))
+  noise_percent = rng.below(60)
+  dataset_of(List.filled_by(records, _ => {
+    answers = percents.map(percent => rng.below(100) < percent)
+    is_noise = rng.below(100) < noise_percent
+    line = answers.find(true) else conditions
+    Record { label: "{if is_noise { rng.below(labels) } else { hidden_labels[line] }}", answers }
+  }))
 }
