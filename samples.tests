@@ -2,6 +2,7 @@
 
 import random
 import ./dataset { Dataset, Record }
+import ./scoring { Penalty }
 
 // Reads records such as "wet:10 dry:01", which have a digit for each condition. The conditions are
 // named a, b, c and so on.
@@ -30,4 +31,17 @@ pub fn random_dataset(seed: u64, records: Size, conditions: Size, labels: Size) 
     line = answers.find(true) else conditions
     Record { label: "{if is_noise { rng.below(labels) } else { hidden_labels[line] }}", answers }
   }))
+}
+
+pub data Problem { data: Dataset, penalty: Penalty }
+
+// Makes up a problem that's small enough to solve by trying every list. Most of the penalties are
+// simple fractions, so that lists often tie.
+pub fn small_problem(seed: u64) -> Problem {
+  var rng = random.new(seed)
+  penalties: List<Penalty> = [0, 0, 0.000001, 0.25, 0.5, 0.999999, 1, 1, 1.5, 2, 7]
+  Problem {
+    data: random_dataset(seed +% 1, 1 + rng.below(80), 1 + rng.below(5), 2 + rng.below(3)),
+    penalty: penalties[rng.below(penalties.size)],
+  }
 }

@@ -1,0 +1,89 @@
+// The branch-and-bound search. A *prefix* is a list's first rules. Its *cost* is its excess (see
+// packed.stet) plus its penalties, and adding rules to it can't take any of that back.
+//
+// After every step, either the best list so far is optimal, or an optimal list begins with one of
+// the waiting prefixes and has more rules. The lower bound rests on that.
+
+import ./dataset { Dataset }
+import ./packed { Packed, Remaining, Trial }
+import ./scoring { Penalty, Score }
+
+pub type Engine {
+  packed: Packed,
+  penalty: Penalty,
+  waiting: Heap<Candidate> = Heap(),
+  // The prefixes that have been extended, which the waiting ones refer to.
+  extended: List<List<Size>> = [],
+  // The conditions of the best list so far, and its cost with its "else".
+  pub readonly best_order: List<Size> = [],
+  best_cost: Score,
+  // How many times a rule has been tried on the records, which is where the time goes.
+  pub readonly tries: Int = 0,
+}
+
+// A prefix that's waiting to be extended. It's `extended[parent]` and then `condition`.
+data Candidate { cost: Score, parent: Size, condition: Size }
+
+fn is_cheaper(a: Candidate, b: Candidate) -> Bool { a.cost < b.cost }
+
+// Starts a search, and tries every list of one rule.
+pub fn Engine.new(data: Dataset, penalty: Penalty) -> Engine {
+  packed = Packed.new(data)
+  everything = packed.remaining_after([])
+  var engine = Engine { packed, penalty, best_cost: Score(everything.else_excess()) }
+  engine.extend([], 0, everything)
+  engine
+}
+
+// No list scores less than this.
+pub fn Engine.lower_bound(self) -> Score {
+  cost = if @waiting.peek() is some(next) {
+    min(next.cost + @penalty, @best_cost)
+  } else {
+    @best_cost
+  }
+
+  Score(@packed.unavoidable) + cost
+}
+
+pub fn Engine.is_finished(self) -> Bool {
+  next = @waiting.peek() else return true
+  not @can_catch_up(next.cost)
+}
+
+// Whether a prefix of this cost could beat the best list, after paying for one more rule. With no
+// more rules, it was compared with that list when it was made.
+fn Engine.can_catch_up(self, cost: Score) -> Bool { cost + @penalty < @best_cost }
+
+// A rule that can't save more than its penalty could be dropped from any list at no loss.
+fn Engine.can_pay_its_way(self, trial: Trial) -> Bool { Score(trial.most_saved) > @penalty }
+
+// Takes the cheapest waiting prefix, and extends it. Call it only while the search isn't finished.
+pub fn Engine.step(edit self) {
+  next = @waiting.pop(is_cheaper) else panic("an unfinished search has a waiting prefix")
+  order = @extended[next.parent] + [next.condition]
+  @tries += order.size
+  @extend(order, next.cost, @packed.remaining_after(order))
+}
+
+// Tries each condition as the next rule, and queues the prefixes that might still win.
+fn Engine.extend(edit self, order: [Size], cost: Score, remaining: Remaining) {
+  parent = @extended.size
+  @extended.push(order)
+  for condition in 0..@packed.condition_count() {
+    @tries += 1
+    trial = @packed.try_rule(remaining, condition)
+    if not @can_pay_its_way(trial) { continue }
+
+    longer_cost = cost + Score(trial.excess) + @penalty
+    with_else = longer_cost + Score(trial.else_excess)
+    if with_else < @best_cost {
+      @best_order = order + [condition]
+      @best_cost = with_else
+    }
+
+    if @can_catch_up(longer_cost) {
+      @waiting.push(Candidate { cost: longer_cost, parent, condition }, is_cheaper)
+    }
+  }
+}

@@ -1,0 +1,28 @@
+// A slow, plain reading of the spec, which the tests compare the search with. It shares no code
+// with the package, and takes none of its shortcuts.
+
+import ./dataset { Dataset, Record }
+import ./scoring { Score }
+
+// The least score of any list, found by trying every order of every set of conditions.
+pub fn best_score(data: Dataset, penalty: Score) -> Score {
+  best_using(List.filled_by(data.conditions.size, at => at), data.records, penalty)
+}
+
+fn best_using(conditions: [Int], records: [Record], penalty: Score) -> Score {
+  var best = Score(mistakes_of_one_label(records))
+  for first in conditions {
+    caught = records.filter(record => record.answers[first])
+    left = records.filter(record => not record.answers[first])
+    rest = best_using(conditions.filter(other => other != first), left, penalty)
+    best = min(best, penalty + Score(mistakes_of_one_label(caught)) + rest)
+  }
+
+  best
+}
+
+pub fn mistakes_of_one_label(records: [Record]) -> Int {
+  var counts = Map<Text, Int>()
+  for record in records { counts.increment(record.label) }
+  records.size - (counts.values().max() else 0)
+}
