@@ -4,6 +4,7 @@
 // After every step, either the best list so far is optimal, or an optimal list begins with one of
 // the waiting prefixes and has more rules. The lower bound rests on that.
 
+import bitset { BitSet }
 import ./dataset { Dataset }
 import ./packed { Packed, Remaining, Trial }
 import ./scoring { Penalty, Score }
@@ -14,6 +15,8 @@ pub type Engine {
   waiting: Heap<Candidate> = Heap(),
   // The prefixes that have been extended, which the waiting ones refer to.
   extended: List<List<Size>> = [],
+  // Sets of conditions that together catch the same records as one of those prefixes.
+  explored: Set<List<u64>> = Set(),
   // The conditions of the best list so far, and its cost with its "else".
   pub readonly best_order: List<Size> = [],
   best_cost: Score,
@@ -59,11 +62,23 @@ fn Engine.can_catch_up(self, cost: Score) -> Bool { cost + @penalty < @best_cost
 fn Engine.can_pay_its_way(self, trial: Trial) -> Bool { Score(trial.most_saved) > @penalty }
 
 // Takes the cheapest waiting prefix, and extends it. Call it only while the search isn't finished.
+//
+// Prefixes come up in order of cost. So if an earlier one caught the same records, it did so at no
+// higher a cost, and this one is discarded.
 pub fn Engine.step(edit self) {
   next = @waiting.pop(is_cheaper) else panic("an unfinished search has a waiting prefix")
   order = @extended[next.parent] + [next.condition]
   @tries += order.size
-  @extend(order, next.cost, @packed.remaining_after(order))
+
+  // Most repeats have the same conditions in another order, which shows without the records.
+  own = BitSet.of(order)
+  if not @explored.add(own.key()) { return }
+
+  remaining = @packed.remaining_after(order)
+  used_up = @packed.used_up(remaining)
+  if used_up.key() != own.key() and not @explored.add(used_up.key()) { return }
+
+  @extend(order, next.cost, remaining)
 }
 
 // Tries each condition as the next rule, and queues the prefixes that might still win.

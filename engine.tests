@@ -29,6 +29,29 @@ test "the best score is always between the bounds, and they meet" (seed: u64) {
   expect_sound_search(samples.small_problem(seed))
 }
 
+test "the bounds hold for longer lists, and records that fill several words" {
+  expect_sound_search(samples.small_problem(u64(each(0..40)), records: 400, conditions: 9))
+}
+
+// The positions of the records that a prefix leaves.
+fn left_by(data: Dataset, order: [Size]) -> List<Size> {
+  scoring.fit(data, order, 0).otherwise.caught
+}
+
+test "no two extended prefixes catch the same records" (seed: u64) {
+  problem = samples.small_problem(seed, conditions: 7)
+  engine = finished(problem.data, problem.penalty)
+  left = engine.extended.map(order => left_by(problem.data, order))
+  expect Set.of(left).size == left.size
+}
+
+test "of prefixes that catch the same records, the cheapest is the one extended" {
+  // Asking a before b makes one mistake more than asking b first. Either could still catch up.
+  data = samples.parse("y:11000 " + "x:10000 y:01000 p:00100 q:00010 r:00001 z:00000 ".repeat(5))
+  engine = finished(data, 1)
+  expect engine.extended.has([1, 0]) and not engine.extended.has([0, 1])
+}
+
 test "a rule is worth having only if it saves more than its penalty" {
   data = samples.parse("x:1 x:1 y:0 y:0 y:0")
   expect finished(data, 1.999999).best_order == [0]

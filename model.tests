@@ -6,18 +6,28 @@ import ./scoring { Score }
 
 // The least score of any list, found by trying every order of every set of conditions.
 pub fn best_score(data: Dataset, penalty: Score) -> Score {
-  best_using(List.filled_by(data.conditions.size, at => at), data.records, penalty)
+  var known = Map<List<Int>, Score>()
+  best_using(List.filled_by(data.conditions.size, at => at), data.records, penalty, edit known)
 }
 
-fn best_using(conditions: [Int], records: [Record], penalty: Score) -> Score {
+// The conditions that are still unused decide which records are left, so `known` goes by those.
+fn best_using(
+  conditions: [Int],
+  records: [Record],
+  penalty: Score,
+  edit known: Map<List<Int>, Score>,
+) -> Score {
+  if known.get(conditions) is some(score) { return score }
+
   var best = Score(mistakes_of_one_label(records))
   for first in conditions {
     caught = records.filter(record => record.answers[first])
     left = records.filter(record => not record.answers[first])
-    rest = best_using(conditions.filter(other => other != first), left, penalty)
+    rest = best_using(conditions.filter(other => other != first), left, penalty, edit known)
     best = min(best, penalty + Score(mistakes_of_one_label(caught)) + rest)
   }
 
+  known[conditions] = best
   best
 }
 

@@ -4,6 +4,7 @@
 // the group's largest label are mistakes whatever the list is. They're the *unavoidable* mistakes,
 // and what a list makes beyond them is its *excess*. The search only has to compare excesses.
 
+import bitset { BitSet }
 import ./dataset { Dataset, Record }
 
 pub type Packed {
@@ -137,6 +138,17 @@ fn Packed.measure(self, take bits: List<u64>) -> Remaining {
   Remaining { bits, by_label, attainable }
 }
 
+// Returns the conditions that hold for none of these records. Two prefixes leave the same records
+// exactly when they've used up the same conditions, and those take far less room to remember.
+pub fn Packed.used_up(self, remaining: Remaining) -> BitSet {
+  var conditions = BitSet.new()
+  for condition, column in @columns {
+    if not shares_a_bit(column, remaining.bits) { conditions.add(condition) }
+  }
+
+  conditions
+}
+
 // The excess among these records if an "else" gives them all one label.
 pub fn Remaining.else_excess(self) -> Int {
   @attainable - (@by_label.max() else panic("a dataset has a label"))
@@ -179,6 +191,16 @@ inline fn count_shared_bits(a: [u64], b: [u64]) -> Int {
   var count = 0
   for at in 0..a.size { count += (a[at] & b[at]).count_ones() }
   count
+}
+
+fn shares_a_bit(a: [u64], b: [u64]) -> Bool {
+  require a.size == b.size
+
+  for at in 0..a.size {
+    if a[at] & b[at] != 0 { return true }
+  }
+
+  false
 }
 
 simd fn clear_bits(edit bits: [u64], cleared: [u64]) {

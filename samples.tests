@@ -35,13 +35,18 @@ pub fn random_dataset(seed: u64, records: Size, conditions: Size, labels: Size) 
 
 pub data Problem { data: Dataset, penalty: Penalty }
 
-// Makes up a problem that's small enough to solve by trying every list. Most of the penalties are
-// simple fractions, so that lists often tie.
-pub fn small_problem(seed: u64) -> Problem {
+// Makes up a problem of at most this size. Most of the penalties are simple fractions, so that
+// lists often tie.
+pub fn small_problem(seed: u64, records: Size = 80, conditions: Size = 5) -> Problem {
   var rng = random.new(seed)
   penalties: List<Penalty> = [0, 0, 0.000001, 0.25, 0.5, 0.999999, 1, 1, 1.5, 2, 7]
   Problem {
-    data: random_dataset(seed +% 1, 1 + rng.below(80), 1 + rng.below(5), 2 + rng.below(3)),
+    data: random_dataset(
+      seed +% 1,
+      1 + rng.below(records),
+      1 + rng.below(conditions),
+      2 + rng.below(3),
+    ),
     penalty: penalties[rng.below(penalties.size)],
   }
 }
