@@ -1,10 +1,32 @@
 // Searches for a short if-then-else list that classifies labeled records, with the fewest mistakes
-// plus a penalty for each rule.
+// plus a penalty for each rule. Make a `Dataset`, and pass it to `find`.
 
 pub module
 
 import ./dataset
+import ./scoring
+import ./search
 
 pub type Record = dataset.Record
 pub type Dataset = dataset.Dataset
 pub type InvalidDataset = dataset.InvalidDataset
+
+pub type Score = scoring.Score
+pub type Penalty = scoring.Penalty
+pub type Branch = scoring.Branch
+pub type Rule = scoring.Rule
+pub type RuleList = scoring.RuleList
+pub type WrongAnswerCount = scoring.WrongAnswerCount
+
+pub type Outcome = search.Outcome
+pub type Search = search.Search
+
+// Searches until the gap is closed, or until it has tried a rule about `tries` times.
+pub fn find(data: Dataset, penalty: Penalty, tries: Size = 10_000_000) -> Outcome {
+  claim result.list.describes(data, penalty)
+  claim result.list.is_no_worse_than_guessing(data)
+
+  var running = Search.new(data, penalty)
+  running.advance(tries)
+  running.outcome()
+}

@@ -100,6 +100,24 @@ pub fn fit(data: Dataset, order: [Size], penalty: Penalty) -> RuleList {
   RuleList { rules, otherwise, mistakes, score, condition_count: data.conditions.size }
 }
 
+// Makes the list with no rules, which always guesses the most common label.
+pub fn guess(data: Dataset, penalty: Penalty) -> RuleList {
+  claim result.describes(data, penalty) and result.is_no_worse_than_guessing(data)
+
+  list = fit(data, [], penalty)
+  spec everyone = range_list(0, data.records.size)
+  prove list.rules.size == 0
+  prove list.otherwise.caught == everyone
+  prove every label: Text {
+    count_labeled(label, everyone, data.records)
+      == data.records.size - data.records.count(record => record.label != label)
+  } by {
+    others_are_the_rest(label, data.records, data.records.size)
+  }
+
+  list
+}
+
 // The lines of a list are numbered from 0, and the "else" is line `order.size`.
 fn caught_by(records: [Record], order: [Size], line: Size) -> List<Size> {
   claim catches_its_own(result, records, order, line)
@@ -159,6 +177,13 @@ pub spec fn RuleList.describes(self, data: Dataset, penalty: Penalty) -> Bool {
     and @score.units == @mistakes * 1_000_000 + penalty.units * @rules.size
 }
 
+// Whether the score is at most the mistakes of always guessing one label, whichever that is.
+pub spec fn RuleList.is_no_worse_than_guessing(self, data: Dataset) -> Bool {
+  every label: Text {
+    @score.units <= data.records.count(record => record.label != label) * 1_000_000
+  }
+}
+
 // Whether `caught` has just the records that match this line and no earlier one, once each.
 spec fn catches_its_own(caught: [Size], records: [Record], order: [Size], line: Int) -> Bool {
   caught == range_list(0, records.size).filter(at => stops_at(records[at].answers, order, line))
@@ -181,4 +206,10 @@ spec fn predicts_most_common(branch: Branch, records: [Record]) -> Bool {
 
 spec fn count_labeled(label: Str, positions: [Size], records: [Record]) -> Int {
   positions.count(at => at < records.size and records[at].label == label)
+}
+
+proof fn others_are_the_rest(label: Text, records: [Record], size: Size) {
+  require size <= records.size
+  claim count_labeled(label, range_list(0, size), records)
+    == size - records[..size].count(record => record.label != label)
 }

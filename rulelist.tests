@@ -1,0 +1,76 @@
+import random
+import ./model
+import ./samples
+
+test "an optimal list prints with its mistakes and its score" {
+  data = samples.parse("x:10 x:11 x:10 y:01 y:01 y:01 z:00 z:00 z:00 x:00")
+  expect "{find(data, 0.5)}" == """
+    if a then x (3 records, 0 mistakes)
+    else if b then y (3 records, 0 mistakes)
+    else z (4 records, 1 mistake)
+    1 mistake, score 2, optimal
+    """
+}
+
+test "a search that's stopped early gives its gap, and doesn't say that it's optimal" {
+  outcome = find(samples.random_dataset(1, 300, 12, 3), 0.5, tries: 0)
+  expect outcome.gap() > 0 and not outcome.is_optimal()
+  expect "{outcome}".ends_with(" of the best possible") and not "{outcome}".contains("optimal")
+}
+
+test "a finished search returns a list with the best score" (seed: u64) {
+  problem = samples.small_problem(seed)
+  outcome = find(problem.data, problem.penalty)
+  expect outcome.list.score == model.best_score(problem.data, problem.penalty)
+  expect outcome.is_optimal() and outcome.gap() == 0
+}
+
+test "wherever a search stops, no list beats it by more than the gap" (seed: u64, tries: u8) {
+  problem = samples.small_problem(seed, conditions: 7)
+  outcome = find(problem.data, problem.penalty, Size(tries))
+  best = model.best_score(problem.data, problem.penalty)
+  expect outcome.list.score - outcome.gap() <= best
+  expect outcome.list.score == best or not outcome.is_optimal()
+  expect outcome.list.score <= Score(model.mistakes_of_one_label(problem.data.records))
+}
+
+test "every line of a list catches a record" (seed: u64, tries: u8) {
+  problem = samples.small_problem(seed, conditions: 7)
+  list = find(problem.data, problem.penalty, Size(tries)).list
+  expect list.rules.all(rule => rule.then.caught.size > 0) and list.otherwise.caught.size > 0
+}
+
+test "a search that's run a little at a time narrows its gap, and ends the same" (seed: u64) {
+  problem = samples.small_problem(seed, conditions: 6)
+  var running = Search.new(problem.data, problem.penalty)
+  while not running.is_finished() {
+    before = running.outcome()
+    expect not before.is_optimal()
+    running.advance(1)
+    after = running.outcome()
+    expect after.list.score <= before.list.score and after.lower_bound >= before.lower_bound
+  }
+
+  expect "{running.outcome()}" == "{find(problem.data, problem.penalty)}"
+}
+
+test "the order of the records doesn't change the list" (seed: u64, tries: u8) {
+  problem = samples.small_problem(seed, conditions: 7)
+  var records = copy problem.data.records, rng = random.new(seed)
+  rng.shuffle(edit records)
+  shuffled = find(samples.dataset_of(records), problem.penalty, Size(tries))
+  expect "{shuffled}" == "{find(problem.data, problem.penalty, Size(tries))}"
+}
+
+test "where no rule can help, the list is the guess" {
+  // No conditions, one record, one label, the same answers throughout, and a tie in every group.
+  data = samples.parse(each("y: x: x:", "x:1", "x:10 x:01", "y:10 x:10 x:10", "y:1 x:1 y:0 x:0"))
+  outcome = find(data, 0)
+  expect outcome.list.rules.is_empty() and outcome.list.otherwise.label == "x"
+  expect outcome.is_optimal()
+}
+
+test "the largest penalty and the most tries don't overflow" {
+  outcome = find(samples.parse("x:1 y:0"), Score.units(Int.max_value()), 1 << 56)
+  expect "{outcome}" == "always x (2 records, 1 mistake)\n1 mistake, score 1, optimal"
+}

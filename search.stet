@@ -1,0 +1,69 @@
+// Runs the engine for as long as the caller allows, and reports what it has found. The engine only
+// suggests conditions and a bound. The list itself is made from the records, by scoring.stet.
+
+import ./dataset { Dataset }
+import ./engine { Engine }
+import ./scoring { Penalty, RuleList, Score }
+
+// The best list that a search has found, and a score that no list can beat.
+pub type Outcome { pub readonly list: RuleList, pub readonly lower_bound: Score }
+  where 0 <= lower_bound <= list.score
+
+// The most that any other list could improve on this one's score.
+pub fn Outcome.gap(self) -> Score {
+  claim result.units == @list.score.units - @lower_bound.units
+
+  @list.score - @lower_bound
+}
+
+// Whether the search has shown that no list scores less.
+pub fn Outcome.is_optimal(self) -> Bool {
+  claim result == (@list.score == @lower_bound)
+
+  @gap() == 0
+}
+
+// An outcome prints as the list's index card, and then a line about its score.
+pub Outcome is Shown {
+  fn text(self) -> Text {
+    mistakes = @list.mistakes.with_noun("mistake", "mistakes")
+    verdict = if @is_optimal() { "optimal" } else { "within {brief(@gap())} of the best possible" }
+    "{@list}\n{mistakes}, score {brief(@list.score)}, {verdict}"
+  }
+}
+
+fn brief(score: Score) -> Text { "{score}".without_trailing_zeros() }
+
+// A search that its caller runs a little at a time, to show progress or to stop at a deadline.
+pub type Search { data: read Dataset, penalty: Penalty, engine: Engine }
+
+// Starts a search. It has an outcome at once, which is as good as any list of one rule.
+pub fn Search.new(data: Dataset, penalty: Penalty) -> Search {
+  claim result.data == data and result.penalty == penalty
+
+  Search { data, penalty, engine: Engine.new(data, penalty) }
+}
+
+// Whether the gap is closed, so that there's nothing left to do.
+pub fn Search.is_finished(self) -> Bool { @engine.is_finished() }
+
+// Goes on until the gap is closed, or until it has tried a rule `tries` more times. It finishes the
+// prefix that it's working on, so it can go a little over.
+pub fn Search.advance(edit self, tries: Size) {
+  claim @data == old @data and @penalty == old @penalty
+
+  start = @engine.tries
+  while not @engine.is_finished() and @engine.tries - start < tries { @engine.step() }
+}
+
+// Returns the best list so far. This goes through the records, so don't call it in a tight loop.
+pub fn Search.outcome(self) -> Outcome {
+  claim result.list.describes(@data, @penalty)
+  claim result.list.is_no_worse_than_guessing(@data)
+
+  // The engine starts from the guess too. Comparing them here keeps that promise whatever it does.
+  guess = scoring.guess(@data, @penalty)
+  found = scoring.fit(@data, @engine.best_order, @penalty)
+  list = if found.score < guess.score { found } else { guess }
+  Outcome { list, lower_bound: @engine.lower_bound() }
+}
