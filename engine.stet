@@ -22,19 +22,25 @@ pub type Engine {
   best_cost: Score,
   // How many times a rule has been tried on the records, which is where the time goes.
   pub readonly tries: Int = 0,
+  // How many of those were made in dives.
+  dive_tries: Int = 0,
 }
 
 // A prefix that's waiting to be extended. It's `extended[parent]` and then `condition`.
 data Candidate { cost: Score, parent: Size, condition: Size }
 
+// Dives get one in this many of the tries.
+const dive_share = 8
+
 fn is_cheaper(a: Candidate, b: Candidate) -> Bool { a.cost < b.cost }
 
-// Starts a search, and tries every list of one rule.
+// Starts a search, tries every list of one rule, and makes a first dive.
 pub fn Engine.new(data: Dataset, penalty: Penalty) -> Engine {
   packed = Packed.new(data)
   everything = packed.remaining_after([])
   var engine = Engine { packed, penalty, best_cost: Score(everything.else_excess()) }
   engine.extend([], 0, everything)
+  engine.dive([], 0, everything)
   engine
 }
 
@@ -79,6 +85,7 @@ pub fn Engine.step(edit self) {
   if used_up.key() != own.key() and not @explored.add(used_up.key()) { return }
 
   @extend(order, next.cost, remaining)
+  if @dive_tries * dive_share < @tries { @dive(order, next.cost, remaining) }
 }
 
 // Tries each condition as the next rule, and queues the prefixes that might still win.
@@ -91,14 +98,43 @@ fn Engine.extend(edit self, order: [Size], cost: Score, remaining: Remaining) {
     if not @can_pay_its_way(trial) { continue }
 
     longer_cost = cost + Score(trial.excess) + @penalty
-    with_else = longer_cost + Score(trial.else_excess)
-    if with_else < @best_cost {
-      @best_order = order + [condition]
-      @best_cost = with_else
-    }
-
+    @offer(order, condition, longer_cost + Score(trial.else_excess))
     if @can_catch_up(longer_cost) {
       @waiting.push(Candidate { cost: longer_cost, parent, condition }, is_cheaper)
     }
   }
+}
+
+// Follows a prefix greedily to a whole list. The cheapest prefixes are the short ones, so without
+// dives a search that's stopped early would have seen no long list, and would have discarded less.
+fn Engine.dive(edit self, prefix: [Size], prefix_cost: Score, take start: Remaining) {
+  var order = copy prefix, cost = prefix_cost, remaining = start
+  while @can_catch_up(cost) {
+    @tries += @packed.condition_count()
+    @dive_tries += @packed.condition_count()
+    (condition, trial) = @best_value_rule(remaining) else return
+    cost += Score(trial.excess) + @penalty
+    @offer(order, condition, cost + Score(trial.else_excess))
+    order.push(condition)
+    remaining = @packed.without(remaining, condition)
+  }
+}
+
+// Returns the next rule that costs least for each record that it gets right.
+fn Engine.best_value_rule(self, remaining: Remaining) -> (Size, Trial)? {
+  var best: (Size, Trial)? = none, least_price = F64.infinity()
+  for condition in 0..@packed.condition_count() {
+    trial = @packed.try_rule(remaining, condition)
+    if not @can_pay_its_way(trial) { continue }
+
+    price = F64((Score(trial.excess) + @penalty).units) / F64(trial.most_saved)
+    if price < least_price { (best, least_price) = ((condition, trial), price) }
+  }
+
+  best
+}
+
+// Keeps the list of `order`, `last` and an "else" if it's the best so far.
+fn Engine.offer(edit self, order: [Size], last: Size, cost: Score) {
+  if cost < @best_cost { (@best_order, @best_cost) = (order + [last], cost) }
 }

@@ -1,3 +1,4 @@
+import ./dataset { Record }
 import ./model
 import ./samples { Problem }
 import ./scoring
@@ -50,6 +51,18 @@ test "of prefixes that catch the same records, the cheapest is the one extended"
   data = samples.parse("y:11000 " + "x:10000 y:01000 p:00100 q:00010 r:00001 z:00000 ".repeat(5))
   engine = finished(data, 1)
   expect engine.extended.has([1, 0]) and not engine.extended.has([0, 1])
+}
+
+test "the first dive finds a long list that makes no mistakes" {
+  // Each record has one condition and all that come after it, so only one order works.
+  data = samples.dataset_of(List.filled_by(130, at => {
+    Record {
+      label: "{at % 13 % 2}",
+      answers: List.filled_by(12, condition => condition >= at % 13),
+    }
+  }))
+
+  expect Engine.new(data, 1).best_order == [0, 1, 2, 3, 4, 5, 6, 7, 8, 9, 10, 11]
 }
 
 test "a rule is worth having only if it saves more than its penalty" {

@@ -47,8 +47,8 @@ pub fn Search.new(data: Dataset, penalty: Penalty) -> Search {
 // Whether the gap is closed, so that there's nothing left to do.
 pub fn Search.is_finished(self) -> Bool { @engine.is_finished() }
 
-// Goes on until the gap is closed, or until it has tried a rule `tries` more times. It finishes the
-// prefix that it's working on, so it can go a little over.
+// Goes on until the gap is closed, or until it has tried a rule `tries` more times. It can go over,
+// since it finishes the prefix that it's working on, and may follow that to a whole list.
 pub fn Search.advance(edit self, tries: Size) {
   claim @data == old @data and @penalty == old @penalty
 
