@@ -41,6 +41,7 @@ pub fn Engine.new(data: Dataset, penalty: Penalty) -> Engine {
   var engine = Engine { packed, penalty, best_cost: Score(everything.else_excess()) }
   engine.extend([], 0, everything)
   engine.dive([], 0, everything)
+  engine.shorten_best()
   engine
 }
 
@@ -84,8 +85,10 @@ pub fn Engine.step(edit self) {
   used_up = @packed.used_up(remaining)
   if used_up.key() != own.key() and not @explored.add(used_up.key()) { return }
 
+  cost_to_beat = @best_cost
   @extend(order, next.cost, remaining)
   if @dive_tries * dive_share < @tries { @dive(order, next.cost, remaining) }
+  if @best_cost < cost_to_beat { @shorten_best() }
 }
 
 // Tries each condition as the next rule, and queues the prefixes that might still win.
@@ -137,4 +140,32 @@ fn Engine.best_value_rule(self, remaining: Remaining) -> (Size, Trial)? {
 // Keeps the list of `order`, `last` and an "else" if it's the best so far.
 fn Engine.offer(edit self, order: [Size], last: Size, cost: Score) {
   if cost < @best_cost { (@best_order, @best_cost) = (order + [last], cost) }
+}
+
+// Drops rules from the best list until each one that's left lowers its score.
+fn Engine.shorten_best(edit self) {
+  var at = 0, kept_in_a_row = 0
+  while kept_in_a_row < @best_order.size {
+    at %= @best_order.size
+    shorter = @best_order[..at] + @best_order[at + 1..]
+    @tries += shorter.size
+    cost = @cost_of(shorter)
+    if cost <= @best_cost {
+      (@best_order, @best_cost, kept_in_a_row) = (shorter, cost, 0)
+    } else {
+      at += 1
+      kept_in_a_row += 1
+    }
+  }
+}
+
+// The cost of a whole list, with its "else".
+fn Engine.cost_of(self, order: [Size]) -> Score {
+  var remaining = @packed.remaining_after([]), excess = 0
+  for condition in order {
+    excess += @packed.try_rule(remaining, condition).excess
+    remaining = @packed.without(remaining, condition)
+  }
+
+  Score(excess + remaining.else_excess()) + @penalty * order.size
 }

@@ -40,6 +40,16 @@ test "every line of a list catches a record" (seed: u64, tries: u8) {
   expect list.rules.all(rule => rule.then.caught.size > 0) and list.otherwise.caught.size > 0
 }
 
+test "dropping any one rule would raise the score, even if rules are free" (seed: u64, tries: u8) {
+  problem = samples.small_problem(seed, conditions: 12)
+  list = find(problem.data, problem.penalty, Size(tries)).list
+  order = list.rules.map(rule => rule.condition)
+  for dropped in order {
+    shorter = order.filter(condition => condition != dropped)
+    expect scoring.fit(problem.data, shorter, problem.penalty).score > list.score
+  }
+}
+
 test "a search that's run a little at a time narrows its gap, and ends the same" (seed: u64) {
   problem = samples.small_problem(seed, conditions: 6)
   var running = Search.new(problem.data, problem.penalty)
