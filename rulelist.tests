@@ -12,6 +12,11 @@ test "an optimal list prints with its mistakes and its score" {
     """
 }
 
+test "a large score has commas, like the counts beside it" {
+  data = samples.parse("x:1 ".repeat(3000) + "y:0 ".repeat(2000))
+  expect "{find(data, 1200.0625)}".ends_with("\n0 mistakes, score 1,200.0625, optimal")
+}
+
 test "a search that's stopped early gives its gap, and doesn't say that it's optimal" {
   outcome = find(samples.random_dataset(1, 300, 12, 3), 0.5, tries: 0)
   expect outcome.gap() > 0 and not outcome.is_optimal()

@@ -32,7 +32,7 @@ pub Outcome is Shown {
   }
 }
 
-fn brief(score: Score) -> Text { "{score}".without_trailing_zeros() }
+fn brief(score: Score) -> Text { "{score}".without_trailing_zeros().with_commas() }
 
 // A search that its caller runs a little at a time, to show progress or to stop at a deadline.
 pub type Search { data: read Dataset, penalty: Penalty, engine: Engine }
@@ -63,6 +63,8 @@ pub fn Search.outcome(self) -> Outcome {
 
   // The engine starts from the guess too. Comparing them here keeps that promise whatever it does.
   guess = scoring.guess(@data, @penalty)
+
+  // allow(slow-guard): it goes through the rules, and `fit` goes through the records for each.
   found = scoring.fit(@data, @engine.best_order, @penalty)
   list = if found.score < guess.score { found } else { guess }
   Outcome { list, lower_bound: @engine.lower_bound() }
