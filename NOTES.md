@@ -12,3 +12,10 @@
 4. The list never scores worse than always guessing the most common label.
 5. No list beats the one that I got by more than the gap.
 6. A list is called optimal only when the gap is zero.
+
+## Other rules that a user would notice
+- Of labels that are equally common under a rule, the one that sorts first is predicted.
+- Every line of a list catches a record, and dropping any one rule would raise the score, even with a penalty of 0. Of several lists with the best score, the first that's found is returned, which may not be the shortest.
+- The list doesn't depend on the order of the records, or on how a finished search was split into calls of `advance`. It may depend on the order of the conditions.
+- As a search goes on, its score never rises and its lower bound never falls.
+- `tries` is approximate. Every search tries each one-rule list and builds one list greedily, even with 0 tries, and it finishes the step that it's in.

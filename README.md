@@ -1,2 +1,69 @@
 # rulelist
-A Stet package that searches for a short if-then-else list that classifies labeled records. SPEC.md describes it.
+A Stet package that finds a short if-then-else list to classify labeled records: a decision procedure that fits on an index card. A list's **score** is its mistakes plus a penalty for each rule. You get the best list that was found, the records that each rule catches, its mistakes, and its **gap**, the most that any other list could improve on its score.
+
+## Use it
+Add it to your project with `stet add PATH/TO/THIS/FOLDER local/rulelist`.
+
+```stet
+import local/rulelist { Dataset, Record }
+
+fn main() {
+  data = Dataset.new(["no receipt", "over $500"], [
+    Record { label: "return", answers: [true, false] },
+    Record { label: "return", answers: [true, true] },
+    Record { label: "review", answers: [false, true] },
+    Record { label: "pay", answers: [false, false] },
+    Record { label: "pay", answers: [false, false] },
+  ])
+
+  outcome = rulelist.find(data, penalty: 0.5)
+  Console.print("{outcome}")
+  Console.print(outcome.list.predict([false, true]))
+}
+```
+```
+if no receipt then return (2 records, 0 mistakes)
+else if over $500 then review (1 record, 0 mistakes)
+else pay (2 records, 0 mistakes)
+0 mistakes, score 1, optimal
+review
+```
+[demo/main.stet](demo/main.stet) is a longer example to start from. `stet build demo/main.stet` builds it as tmp/main.
+
+- **`Dataset.new(conditions, records)`** fails if there are no records, if two conditions share a name, or if a record doesn't have one answer for each condition. There can be any number of labels. A rule asks whether one condition holds, so to allow "not A" or "A and B", add it as a condition.
+- **`find(data, penalty, tries)`** returns an `Outcome`. The penalty is an exact decimal with up to six places, and is 0 or more: a rule is kept only if it saves more mistakes than that. For a number from outside, `Penalty.of(score)` returns none if it's negative.
+- **`Outcome`** has `list`, `lower_bound`, `gap()` and `is_optimal()`.
+- **`RuleList`** has `rules`, `otherwise` (the final "else"), `mistakes`, `score` and `predict(answers)`, which fails on the wrong number of answers. A rule has its condition's `name` and position (`condition`), and a branch, `then`. A branch has its `label`, its `mistakes`, and `caught`, the positions of its records in the dataset.
+
+## How long it searches
+Showing that a list is the best can take exponential time. So `find` stops after it has tried a rule on the records about `tries` times, ten million by default, and returns its best list with the gap still open. More tries, a higher penalty or fewer conditions help to close it. To show progress or to stop at a deadline, run the search a little at a time:
+
+```stet
+var search = rulelist.Search.new(data, penalty: 0.5)
+for _ in 0..10 {
+  search.advance(tries: 100_000)
+  Console.print("gap: {search.outcome().gap()}")
+  if search.is_finished() { break }
+}
+```
+
+A try takes longer with more distinct records and more labels, and can leave a prefix waiting in memory. These were measured on one core, with made-up records and the default tries. The memory includes the records.
+
+| Records | Conditions | Gap | Time | Memory |
+|-|-|-|-|-|
+| 10,000 | 200 | open | 1 s | 200 MB |
+| 1,000,000 | 30 | closed | 1 s | 220 MB |
+| 1,000,000 | 200 | open | 80 s | 590 MB |
+
+## What's proved
+For every outcome, however early the search stopped:
+- Each record is counted once, under the first rule that it matches, or else under the "else".
+- Each rule, and the "else", predicts a most common label among its own records.
+- The mistakes and the score are the ones that you'd get by applying the list by hand.
+- The score is no worse than always guessing any one label.
+- `gap()` is the score minus `lower_bound`, and `is_optimal()` is true exactly when that's zero.
+- `predict` gives the label of the first rule that a record matches, or else that of the "else".
+
+**Only tested:** that no list scores below `lower_bound`, and so that the gap can be trusted and an "optimal" list really is the best. The tests compare the bounds after every step of the search with a model that tries every list, on problems of up to nine conditions. Also only tested are that the search ends, the printed text, the refusal of repeated condition names, and the choices in NOTES.md.
+
+**Checked on every call:** that the gap isn't negative, and that no index is out of range and no number overflows.
