@@ -45,14 +45,22 @@ test "every line of a list catches a record" (seed: u64, tries: u8) {
   expect list.rules.all(rule => rule.then.caught.size > 0) and list.otherwise.caught.size > 0
 }
 
-test "dropping any one rule would raise the score, even if rules are free" (seed: u64, tries: u8) {
-  problem = samples.small_problem(seed, conditions: 12)
-  list = find(problem.data, problem.penalty, Size(tries)).list
+fn expect_no_spare_rule(data: Dataset, penalty: Penalty, tries: Size) {
+  list = find(data, penalty, tries).list
   order = list.rules.map(rule => rule.condition)
   for dropped in order {
     shorter = order.filter(condition => condition != dropped)
-    expect scoring.fit(problem.data, shorter, problem.penalty).score > list.score
+    expect scoring.fit(data, shorter, penalty).score > list.score
   }
+}
+
+test "dropping any one rule would raise the score, even if rules are free" (seed: u64, tries: u8) {
+  problem = samples.small_problem(seed, conditions: 12)
+  expect_no_spare_rule(problem.data, problem.penalty, Size(tries))
+}
+
+test "a list that's found late in a search has no rule to spare either" {
+  expect_no_spare_rule(samples.random_dataset(u64(each(0..20)), 200, 20, 2), 0, 20_000)
 }
 
 test "a search that's run a little at a time narrows its gap, and ends the same" (seed: u64) {
