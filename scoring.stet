@@ -105,15 +105,9 @@ pub fn guess(data: Dataset, penalty: Penalty) -> RuleList {
   claim result.describes(data, penalty) and result.is_no_worse_than_guessing(data)
 
   list = fit(data, [], penalty)
-  spec everyone = range_list(0, data.records.size)
-  prove list.rules.size == 0
-  prove list.otherwise.caught == everyone
-  prove every label: Text {
-    count_labeled(label, everyone, data.records)
-      == data.records.size - data.records.count(record => record.label != label)
-  } by {
-    others_are_the_rest(label, data.records, data.records.size)
-  }
+
+  // With no rules, the "else" catches every record.
+  prove list.otherwise.caught == range_list(0, data.records.size)
 
   list
 }
@@ -206,10 +200,4 @@ spec fn predicts_most_common(branch: Branch, records: [Record]) -> Bool {
 
 spec fn count_labeled(label: Str, positions: [Size], records: [Record]) -> Int {
   positions.count(at => at < records.size and records[at].label == label)
-}
-
-proof fn others_are_the_rest(label: Text, records: [Record], size: Size) {
-  require size <= records.size
-  claim count_labeled(label, range_list(0, size), records)
-    == size - records[..size].count(record => record.label != label)
 }
