@@ -23,6 +23,21 @@ test "a search that's stopped early gives its gap, and doesn't say that it's opt
   expect "{outcome}".ends_with(" of the best possible") and not "{outcome}".contains("optimal")
 }
 
+test "the number that's printed after \"within\" is the gap" {
+  // The best list has three rules. Before its first step, the search only knows that it needs two.
+  data = samples.parse("w:100 x:010 y:001 z:000 ".repeat(2000))
+  outcome = find(data, 1200.25, tries: 0)
+  expect outcome.lower_bound == 2400.5 and outcome.gap() == 1200.25
+  expect "{outcome}".lines().last()
+    == "0 mistakes, score 3,600.75, within 1,200.25 of the best possible"
+}
+
+test "the smallest gap is printed in full, and isn't called optimal" {
+  outcome = find(samples.parse("w:100 x:010 y:001 z:000"), 0.000001, tries: 0)
+  expect "{outcome}".lines().last()
+    == "0 mistakes, score 0.000003, within 0.000001 of the best possible"
+}
+
 test "a finished search returns a list with the best score" (seed: u64) {
   problem = samples.small_problem(seed)
   outcome = find(problem.data, problem.penalty)
