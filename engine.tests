@@ -10,8 +10,7 @@ fn finished(data: Dataset, penalty: Penalty) -> Engine {
 }
 
 // Checks both bounds after every step, and that they meet at the best score.
-fn expect_sound_search(problem: Problem) {
-  best = model.best_score(problem.data, problem.penalty)
+fn expect_bounds_meet_at(best: Score, problem: Problem) {
   var engine = Engine.new(problem.data, problem.penalty)
   loop {
     score = scoring.fit(problem.data, engine.best_order, problem.penalty).score
@@ -26,12 +25,37 @@ fn expect_sound_search(problem: Problem) {
   }
 }
 
+fn expect_sound_search(problem: Problem) {
+  expect_bounds_meet_at(model.best_score(problem.data, problem.penalty), problem)
+}
+
 test "the best score is always between the bounds, and they meet" (seed: u64) {
   expect_sound_search(samples.small_problem(seed))
 }
 
 test "the bounds hold for longer lists, and records that fill several words" {
   expect_sound_search(samples.small_problem(u64(each(0..40)), records: 400, conditions: 9))
+}
+
+// A set of conditions takes a word for each 64 of them.
+test "the bounds hold when a few conditions are repeated to make hundreds" {
+  problem = samples.small_problem(u64(each(0..25)), conditions: 7)
+  best = model.best_score(problem.data, problem.penalty)
+  expect_bounds_meet_at(best, samples.repeated(problem, each(64, 65, 128, 129, 320)))
+}
+
+test "the bounds hold with \"not A\" and \"A and B\", which make 210 conditions of 10" {
+  seed = each(0..12)
+  data = samples.combined(samples.random_dataset(u64(seed), 9, 10, 5))
+  penalties: List<Penalty> = [0.000001, 0.25, 0.5, 1]
+  problem = Problem { data, penalty: penalties[seed % 4] }
+  expect_bounds_meet_at(model.best_score_of_few_records(problem.data, problem.penalty), problem)
+}
+
+test "the two models agree" (seed: u64) {
+  problem = samples.small_problem(seed, records: 12)
+  expect model.best_score_of_few_records(problem.data, problem.penalty)
+    == model.best_score(problem.data, problem.penalty)
 }
 
 // The positions of the records that a prefix leaves.

@@ -31,6 +31,35 @@ fn best_using(
   best
 }
 
+// The same score, found by trying every condition on every set of records that a list can leave.
+// That takes hundreds of conditions, as long as there are few records.
+pub fn best_score_of_few_records(data: Dataset, penalty: Score) -> Score {
+  var known = Map<List<Record>, Score>()
+  best_for(data.records, data.conditions.size, penalty, edit known)
+}
+
+fn best_for(
+  records: [Record],
+  conditions: Size,
+  penalty: Score,
+  edit known: Map<List<Record>, Score>,
+) -> Score {
+  if known.get(records) is some(score) { return score }
+
+  var best = Score(mistakes_of_one_label(records))
+  for first in 0..conditions {
+    caught = records.filter(record => record.answers[first])
+    if caught.is_empty() { continue }
+
+    left = records.filter(record => not record.answers[first])
+    rest = best_for(left, conditions, penalty, edit known)
+    best = min(best, penalty + Score(mistakes_of_one_label(caught)) + rest)
+  }
+
+  known[records] = best
+  best
+}
+
 pub fn mistakes_of_one_label(records: [Record]) -> Int {
   var counts = Map<Text, Int>()
   for record in records { counts.increment(record.label) }

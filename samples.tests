@@ -5,7 +5,7 @@ import ./dataset { Dataset, Record }
 import ./scoring { Penalty }
 
 // Reads records such as "wet:10 dry:01", which have a digit for each condition. The conditions are
-// named a, b, c and so on.
+// named a to z, and then c26, c27 and so on.
 pub fn parse(text: Str) -> Dataset {
   dataset_of(text.words().map(word => {
     (label, digits) = word.cut(':')
@@ -14,7 +14,10 @@ pub fn parse(text: Str) -> Dataset {
 }
 
 pub fn dataset_of(take records: List<Record>) -> Dataset {
-  names = List.filled_by(records[0].answers.size, at => "{Char(u8('a' + at))}")
+  names = List.filled_by(records[0].answers.size, at => {
+    if at < 26 { "{Char(u8('a' + at))}" } else { "c{at}" }
+  })
+
   Dataset.new(names, records) catch e { panic("a sample is invalid: {e}") }
 }
 
@@ -49,4 +52,29 @@ pub fn small_problem(seed: u64, records: Size = 80, conditions: Size = 5) -> Pro
     ),
     penalty: penalties[rng.below(penalties.size)],
   }
+}
+
+// Spreads a problem's conditions over `width` positions, each in a run of copies. A copy catches
+// nothing that its original doesn't, so the best score stays the same.
+pub fn repeated(problem: Problem, width: Size) -> Problem {
+  records = problem.data.records.map(record => {
+    answers = List.filled_by(width, at => record.answers[at * record.answers.size / width])
+    Record { label: record.label, answers }
+  })
+
+  Problem { data: dataset_of(records), penalty: problem.penalty }
+}
+
+// Adds "not A" for each condition, and then "A and B" for each two of all those, as a user would.
+// So n conditions become 2n² + n.
+pub fn combined(data: Dataset) -> Dataset {
+  dataset_of(data.records.map(record => {
+    simple = record.answers + record.answers.map(answer => not answer)
+    var answers = copy simple
+    for at, a in simple {
+      for b in simple[..at] { answers.push(a and b) }
+    }
+
+    Record { label: record.label, answers }
+  }))
 }
