@@ -1,6 +1,9 @@
 // Rule lists, and what they mean. This module applies a list to the records one at a time, with no
 // shortcuts, and every number that a user sees about a list comes from here.
 
+part proofs/scoring
+
+import ./by_hand { is_right, line_for, mistakes_of }
 import ./dataset { Dataset, Record }
 
 // A number of mistakes. It's exact, so that no rounding can close a gap or decide between lists.
@@ -155,6 +158,12 @@ fn branch(records: [Record], take caught: List<Size>) -> Branch {
 }
 
 // The claims are written in these terms, which are never compiled.
+
+pub spec fn RuleList.order(self) -> [Size] { @rules.map(rule => rule.condition) }
+
+pub spec fn RuleList.labels(self) -> [Text] {
+  @rules.map(rule => rule.then.label) + [@otherwise.label]
+}
 
 // Whether all that the list says about these records is true.
 pub spec fn RuleList.describes(self, data: Dataset, penalty: Penalty) -> Bool {

@@ -1,6 +1,7 @@
 // Runs the engine for as long as the caller allows, and reports what it has found. The engine only
 // suggests conditions and a bound. The list itself is made from the records, by scoring.stet.
 
+import ./by_hand { mistakes_of }
 import ./dataset { Dataset }
 import ./engine { Engine }
 import ./scoring { Penalty, RuleList, Score }
@@ -59,6 +60,8 @@ pub fn Search.advance(edit self, tries: Size) {
 // Returns the best list so far. This goes through the records, so don't call it in a tight loop.
 pub fn Search.outcome(self) -> Outcome {
   claim result.list.describes(@data, @penalty)
+  claim result.list.mistakes
+    == mistakes_of(@data.records, result.list.order(), result.list.labels())
   claim result.list.is_no_worse_than_guessing(@data)
 
   // The engine starts from the guess too. Comparing them here keeps that promise whatever it does.
@@ -67,5 +70,6 @@ pub fn Search.outcome(self) -> Outcome {
   // allow(slow-guard): it goes through the rules, and `fit` goes through the records for each.
   found = scoring.fit(@data, @engine.best_order, @penalty)
   list = if found.score < guess.score { found } else { guess }
+  proof scoring.labels_are_best(list, @data, @penalty, list.labels())
   Outcome { list, lower_bound: @engine.lower_bound() }
 }
