@@ -1,0 +1,209 @@
+// What the packed bits stand for, and the facts that let a search discard lists. It's only for
+// proofs, and is never compiled. Labels are numbers here, from 0 up to `label_count`.
+
+import ./by_hand { holds, line_for }
+
+// A group of records with the same answers. `votes` has how many of them have each label, without
+// those that count the same against any prediction. A group with no votes has no tally.
+pub spec data Tally { answers: List<Bool>, votes: List<Int>, majority: Int }
+  where 0 <= majority < votes.size
+    and votes[majority] > 0
+    and every count in votes { 0 <= count <= votes[majority] }
+
+pub spec fn Tally.most(self) -> Int {
+  claim result > 0
+
+  @votes[@majority]
+}
+
+pub spec fn Tally.votes_for(self, label: Int) -> Int {
+  claim 0 <= result <= @most()
+
+  if 0 <= label < @votes.size { @votes[label] } else { 0 }
+}
+
+pub spec fn votes(tallies: [Tally], label: Int) -> Int {
+  claim 0 <= result <= attainable(tallies)
+
+  tallies.sum(tally => tally.votes_for(label))
+}
+
+// The votes that would be won if each group got its own label.
+pub spec fn attainable(tallies: [Tally]) -> Int {
+  claim result >= tallies.size
+
+  tallies.sum(tally => tally.most())
+}
+
+pub spec fn best_label(tallies: [Tally], label_count: Int) -> Int {
+  claim 0 <= result < max(label_count, 1)
+  claim every label in 0..label_count { votes(tallies, label) <= votes(tallies, result) }
+
+  if label_count <= 1 { return 0 }
+  earlier = best_label(tallies, label_count - 1)
+  if votes(tallies, label_count - 1) > votes(tallies, earlier) { label_count - 1 } else { earlier }
+}
+
+pub spec fn most_votes(tallies: [Tally], label_count: Int) -> Int {
+  votes(tallies, best_label(tallies, label_count))
+}
+
+// The votes that are lost by giving all of these groups one label.
+pub spec fn excess(tallies: [Tally], label_count: Int) -> Int {
+  claim result >= 0
+
+  attainable(tallies) - most_votes(tallies, label_count)
+}
+
+pub spec fn caught(tallies: [Tally], condition: Int) -> [Tally] {
+  tallies.filter(tally => holds(tally.answers, condition))
+}
+
+pub spec fn left(tallies: [Tally], condition: Int) -> [Tally] {
+  tallies.filter(tally => not holds(tally.answers, condition))
+}
+
+pub spec fn escapes(answers: [Bool], order: [Size]) -> Bool {
+  every condition in order { not holds(answers, condition) }
+}
+
+pub spec fn left_by(tallies: [Tally], order: [Size]) -> [Tally] {
+  tallies.filter(tally => escapes(tally.answers, order))
+}
+
+// The excess of a whole list, with its "else", if each line gets its best label.
+pub spec fn list_excess(tallies: [Tally], label_count: Int, order: [Size]) -> Int {
+  decreases order.size
+  claim result >= 0
+
+  if order.size == 0 { return excess(tallies, label_count) }
+  excess(caught(tallies, order[0]), label_count)
+    + list_excess(left(tallies, order[0]), label_count, order[1..])
+}
+
+// A list whose labels are numbers.
+pub spec data NumberedList { order: List<Size>, labels: List<Int> }
+
+pub spec fn NumberedList.is_valid(self, label_count: Int) -> Bool {
+  @labels.size == @order.size + 1 and every label in @labels { 0 <= label < label_count }
+}
+
+pub spec fn NumberedList.label_for(self, answers: [Bool]) -> Int {
+  line = line_for(answers, @order)
+  if line < @labels.size { @labels[line] } else { 0 }
+}
+
+pub spec fn votes_lost(tallies: [Tally], list: NumberedList) -> Int {
+  claim result <= attainable(tallies)
+
+  tallies.sum(tally => tally.most() - tally.votes_for(list.label_for(tally.answers)))
+}
+
+pub spec fn with_best_labels(tallies: [Tally], label_count: Int, order: [Size]) -> NumberedList {
+  decreases order.size
+  claim result.order == order and result.is_valid(max(label_count, 1))
+
+  if order.size == 0 {
+    return NumberedList { order, labels: [best_label(tallies, label_count)] }
+  }
+
+  rest = with_best_labels(left(tallies, order[0]), label_count, order[1..])
+  NumberedList { order, labels: [best_label(caught(tallies, order[0]), label_count)] + rest.labels }
+}
+
+proof fn first_rule_splits(tallies: [Tally], list: NumberedList, rest: NumberedList) {
+  require list.order.size > 0, list.labels.size == list.order.size + 1
+  require rest.order == list.order[1..], rest.labels == list.labels[1..]
+  decreases tallies.size
+
+  spec first = caught(tallies, list.order[0])
+  claim votes_lost(tallies, list)
+    == attainable(first)
+      - votes(first, list.labels[0])
+      + votes_lost(left(tallies, list.order[0]), rest)
+
+  if tallies.size > 0 {
+    first_rule_splits(tallies[..tallies.size - 1], list, rest)
+    answers = tallies[tallies.size - 1].answers
+    prove list.label_for(answers)
+      == if holds(answers, list.order[0]) { list.labels[0] } else { rest.label_for(answers) }
+  }
+}
+
+pub proof fn no_labels_lose_less(tallies: [Tally], label_count: Int, list: NumberedList) {
+  require list.is_valid(label_count)
+  decreases list.order.size
+  claim list_excess(tallies, label_count, list.order) <= votes_lost(tallies, list)
+
+  if list.order.size > 0 {
+    rest = NumberedList { order: list.order[1..], labels: list.labels[1..] }
+    first_rule_splits(tallies, list, rest)
+    no_labels_lose_less(left(tallies, list.order[0]), label_count, rest)
+  } else {
+    prove votes_lost(tallies, list) == attainable(tallies) - votes(tallies, list.labels[0])
+  }
+}
+
+pub proof fn best_labels_lose_the_excess(tallies: [Tally], label_count: Int, order: [Size]) {
+  decreases order.size
+
+  spec list = with_best_labels(tallies, label_count, order)
+  claim list_excess(tallies, label_count, order) == votes_lost(tallies, list)
+
+  if order.size > 0 {
+    first_rule_splits(
+      tallies,
+      list,
+      with_best_labels(left(tallies, order[0]), label_count, order[1..]),
+    )
+    best_labels_lose_the_excess(left(tallies, order[0]), label_count, order[1..])
+  } else {
+    prove votes_lost(tallies, list) == attainable(tallies) - votes(tallies, list.labels[0])
+  }
+}
+
+// Without a first rule, the rest of the list can at worst get all of that rule's records wrong.
+pub proof fn dropping_a_rule(tallies: [Tally], label_count: Int, condition: Int, rest: [Size]) {
+  require label_count > 0
+  claim list_excess(tallies, label_count, rest)
+    <= attainable(caught(tallies, condition))
+      + list_excess(left(tallies, condition), label_count, rest)
+
+  list = with_best_labels(left(tallies, condition), label_count, rest)
+  best_labels_lose_the_excess(left(tallies, condition), label_count, rest)
+  no_labels_lose_less(tallies, label_count, list)
+  prove votes_lost(tallies, list)
+    == votes_lost(caught(tallies, condition), list) + votes_lost(left(tallies, condition), list)
+}
+
+pub proof fn a_rule_splits_the_votes(tallies: [Tally], condition: Int, label: Int) {
+  claim attainable(tallies)
+    == attainable(caught(tallies, condition)) + attainable(left(tallies, condition))
+  claim votes(tallies, label)
+    == votes(caught(tallies, condition), label) + votes(left(tallies, condition), label)
+}
+
+pub proof fn left_by_one_more(tallies: [Tally], order: [Size], condition: Size) {
+  claim left_by(tallies, order + [condition]) == left(left_by(tallies, order), condition)
+  claim left_by(tallies, [condition] + order) == left_by(left(tallies, condition), order)
+}
+
+// A last rule only divides the records that the "else" had.
+pub proof fn adding_a_rule(tallies: [Tally], label_count: Int, order: [Size], condition: Size) {
+  decreases order.size
+
+  spec rest = left_by(tallies, order)
+  claim list_excess(tallies, label_count, order + [condition]) + excess(rest, label_count)
+    == list_excess(tallies, label_count, order)
+      + excess(caught(rest, condition), label_count)
+      + excess(left(rest, condition), label_count)
+
+  if order.size > 0 {
+    adding_a_rule(left(tallies, order[0]), label_count, order[1..], condition)
+    left_by_one_more(tallies, order[1..], order[0])
+    prove (order + [condition])[1..] == order[1..] + [condition]
+    prove [order[0]] + order[1..] == order
+  } else {
+    prove rest == tallies
+  }
+}
