@@ -6,6 +6,7 @@
 
 import bitset { BitSet }
 import ./dataset { Dataset, Record }
+import ./groups { Grouping }
 
 pub type Packed {
   pub readonly unavoidable: Size,
@@ -36,36 +37,17 @@ pub data Trial {
   else_excess: Int,
 }
 
-// `sample` is the position of one of its records, and `counts` has how many have each label.
-data Group { sample: Size, counts: List<(Size, Size)> }
-
-// Returns the groups and the number of labels. Labels are numbered as they're first seen.
-fn groups_of(records: [Record]) -> (List<Group>, Size) {
-  var label_ids = Map<Str, Size>(), group_ids = Map<[Bool], Size>()
-  var groups = List<Group>(), counts = Map<(Size, Size), Int>()
-  for at, record in records {
-    label = label_ids.get_or_insert(record.label, label_ids.size)
-    group = group_ids.get_or_insert(record.answers, groups.size)
-    if group == groups.size { groups.push(Group { sample: at, counts: [] }) }
-    counts.increment((group, label))
-  }
-
-  for (group, label), count in counts { groups[group].counts.push((label, count)) }
-  (groups, label_ids.size)
-}
-
 pub fn Packed.new(data: Dataset) -> Packed {
-  (groups, label_count) = groups_of(data.records)
+  grouping = Grouping.of(data.records)
+  label_count = grouping.label_count
   var samples_by_label = List.filled(label_count, Map<Kind, List<Size>>())
   var unavoidable = data.records.size
-  for group in groups {
-    (majority, most) = group.counts.max_by(((_, count)) => count) else panic("a group has a record")
+  for group in grouping.groups {
+    (majority, most) = group.majority(proof_only(label_count))
     unavoidable -= most
 
     // One record of every label counts the same against any prediction, so those are left out.
-    var fewest = if group.counts.size == label_count { most } else { 0 }
-    for (_, count) in group.counts { fewest = min(fewest, count) }
-
+    fewest = group.fewest(label_count)
     for (label, count) in group.counts {
       for weight in powers_of_two_in(count - fewest) {
         kind = Kind { weight, is_majority: label == majority }
