@@ -1,5 +1,5 @@
 // The branch-and-bound search. A *prefix* is a list's first rules. Its *cost* is its excess (see
-// packed.stet) plus its penalties, and adding rules to it can't take any of that back.
+// weights.stet) plus its penalties, and adding rules to it can't take any of that back.
 //
 // After every step, either the best list so far is optimal, or an optimal list begins with one of
 // the waiting prefixes and has more rules. The lower bound rests on that.

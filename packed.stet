@@ -1,12 +1,9 @@
 // The records as bits, so that the search can try a rule on 64 of them at once.
-//
-// Records with the same answers form a group, which every list gives one label. So those outside
-// the group's largest label are mistakes whatever the list is. They're the *unavoidable* mistakes,
-// and what a list makes beyond them is its *excess*. The search only has to compare excesses.
+// Each bit is one of the weighted samples of weights.stet.
 
 import bitset { BitSet }
 import ./dataset { Dataset, Record }
-import ./groups { Grouping }
+import ./weights { Kind, Weighted }
 
 pub type Packed {
   pub readonly unavoidable: Size,
@@ -15,10 +12,6 @@ pub type Packed {
   columns: List<List<u64>>,
   every_bit: List<u64>,
 }
-
-// A bit stands for `weight` records with one group and one label. Weights are powers of two, so a
-// group of a million records takes a few bits. `is_majority` marks the group's largest label.
-data Kind { weight: Size, is_majority: Bool }
 
 // A range of words whose bits have one label and one kind.
 data Block { start: Size, end: Size, kind: Kind }
@@ -38,27 +31,16 @@ pub data Trial {
 }
 
 pub fn Packed.new(data: Dataset) -> Packed {
-  grouping = Grouping.of(data.records)
-  label_count = grouping.label_count
-  var samples_by_label = List.filled(label_count, Map<Kind, List<Size>>())
-  var unavoidable = data.records.size
-  for group in grouping.groups {
-    (majority, most) = group.majority(proof_only(label_count))
-    unavoidable -= most
-
-    // One record of every label counts the same against any prediction, so those are left out.
-    fewest = group.fewest(label_count)
-    for (label, count) in group.counts {
-      for weight in powers_of_two_in(count - fewest) {
-        kind = Kind { weight, is_majority: label == majority }
-        samples_by_label[label].get_or_insert(kind, []).push(group.sample)
-      }
-    }
+  weighted = Weighted.of(data)
+  columns = List.filled(data.conditions.size, List<u64>())
+  var packed = Packed {
+    unavoidable: weighted.unavoidable,
+    blocks_by_label: [],
+    columns,
+    every_bit: [],
   }
 
-  columns = List.filled(data.conditions.size, List<u64>())
-  var packed = Packed { unavoidable, blocks_by_label: [], columns, every_bit: [] }
-  for samples_by_kind in samples_by_label {
+  for samples_by_kind in weighted.samples_by_label {
     var blocks = List<Block>()
     for kind, samples in samples_by_kind {
       start = packed.every_bit.size
@@ -70,15 +52,6 @@ pub fn Packed.new(data: Dataset) -> Packed {
   }
 
   packed
-}
-
-fn powers_of_two_in(count: Size) -> List<Size> {
-  var powers = List<Size>()
-  for shift in 0..count.bit_width() {
-    if (count >> shift) & 1 == 1 { powers.push(1 << shift) }
-  }
-
-  powers
 }
 
 // Adds a word to every column, with a bit for each of these records.

@@ -1,0 +1,89 @@
+// Ties the tallies to the records: a list's mistakes are the unavoidable ones plus its excess. It's
+// only for proofs, and is never compiled.
+
+import ./by_hand { is_right, mistakes_of }
+import ./dataset { Record }
+import ./tally { NumberedList, Tally, list_excess, votes_lost }
+
+// `labels` has the text of each label's number.
+pub spec data Summary { labels: List<Text>, unavoidable: Int, tallies: List<Tally> }
+
+// Whether the summary gives every list the mistakes that the records do.
+pub spec fn Summary.stands_for(self, records: [Record]) -> Bool {
+  opaque
+  @labels.size > 0
+    and (every record in records {
+      any label in @labels { label == record.label }
+    })
+    and every list: NumberedList {
+      if list.is_valid(@labels.size) {
+        records.size - count_right(records, @labels, list)
+          == @unavoidable + votes_lost(@tallies, list)
+      }
+    }
+}
+
+pub spec fn gets_right(list: NumberedList, labels: [Text], record: Record) -> Bool {
+  label = list.label_for(record.answers)
+  0 <= label < labels.size and labels[label] == record.label
+}
+
+pub spec fn count_right(records: [Record], labels: [Text], list: NumberedList) -> Int {
+  records.count(record => gets_right(list, labels, record))
+}
+
+// The mistakes of the list that asks these conditions, if each line gets its best label.
+pub spec fn Summary.fewest_mistakes(self, order: [Size]) -> Int {
+  @unavoidable + list_excess(@tallies, @labels.size, order)
+}
+
+pub spec fn Summary.best_labels(self, order: [Size]) -> [Text] {
+  claim result.size == order.size + 1
+
+  tally.with_best_labels(@tallies, @labels.size, order).labels
+    .map(id => if 0 <= id < @labels.size { @labels[id] } else { "" })
+}
+
+// A label that no record has is never right, so giving it number 0 can only help its list.
+spec fn number_of(label: Text, labels: [Text]) -> Int {
+  claim 0 <= result < max(labels.size, 1)
+  claim if any known in labels { known == label } { labels[result] == label }
+
+  if labels.size <= 1 or labels[0] == label { 0 } else { 1 + number_of(label, labels[1..]) }
+}
+
+pub proof fn no_labels_do_better(
+  summary: Summary,
+  records: [Record],
+  order: [Size],
+  labels: [Text],
+) {
+  require summary.stands_for(records), labels.size == order.size + 1
+  claim summary.fewest_mistakes(order) <= mistakes_of(records, order, labels)
+
+  unfold summary.stands_for(records)
+  list = NumberedList { order, labels: labels.map(label => number_of(label, summary.labels)) }
+  tally.no_labels_lose_less(summary.tallies, summary.labels.size, list)
+  prove every record in records {
+    if is_right(record, order, labels) { gets_right(list, summary.labels, record) }
+  }
+
+  prove records.size
+    <= count_right(records, summary.labels, list) + mistakes_of(records, order, labels)
+}
+
+pub proof fn best_labels_do_as_well(summary: Summary, records: [Record], order: [Size]) {
+  require summary.stands_for(records)
+  claim summary.fewest_mistakes(order) == mistakes_of(records, order, summary.best_labels(order))
+
+  unfold summary.stands_for(records)
+  list = tally.with_best_labels(summary.tallies, summary.labels.size, order)
+  labels = summary.best_labels(order)
+  tally.best_labels_lose_the_excess(summary.tallies, summary.labels.size, order)
+  prove every record in records {
+    is_right(record, order, labels) == gets_right(list, summary.labels, record)
+  }
+
+  prove records.size
+    == count_right(records, summary.labels, list) + mistakes_of(records, order, labels)
+}

@@ -1,0 +1,199 @@
+// Turns each group of records into a few weighted samples, which packed.stet lays out as bits.
+//
+// Every list gives a group one label. So the records outside the group's largest label are mistakes
+// whatever the list is. They're the *unavoidable* mistakes, and what a list makes beyond them is
+// its
+// *excess*. The search only has to compare excesses.
+
+part proofs/weights
+
+import ./by_hand { holds }
+import ./dataset { Dataset, Record }
+import ./groups { Group, Grouping, answers_at }
+import ./summary { Summary, count_right, gets_right }
+import ./tally { NumberedList, Tally, escapes, votes_lost }
+
+// A sample stands for `weight` records with one group and one label. Weights are powers of two, so
+// a group of a million records takes a few samples. `is_majority` marks the group's largest label.
+pub data Kind { weight: Size, is_majority: Bool }
+
+// The samples of one label. Each is the position of a record in its group.
+pub type Samples = Map<Kind, List<Size>>
+
+pub data Weighted {
+  unavoidable: Size,
+  samples_by_label: List<Samples>,
+  summary: ProofOnly<Summary>,
+}
+
+pub fn Weighted.of(data: Dataset) -> Weighted {
+  claim result.summary.stands_for(data.records)
+  claim result.summary.unavoidable == result.unavoidable
+  claim result.summary.labels.size == result.samples_by_label.size
+  claim result.samples_by_label.size > 0
+  claim every tally in result.summary.tallies { tally.majority < result.samples_by_label.size }
+  claim weigh_the_same(result.samples_by_label, data.records, result.summary.tallies)
+
+  grouping = Grouping.of(data.records)
+  var samples_by_label = List.filled(grouping.label_count, Samples())
+  var unavoidable = data.records.size
+  spec var tallies: List<Tally> = []
+  for at, group in grouping.groups {
+    invariant samples_by_label.size == grouping.label_count
+    invariant every tally in tallies { tally.majority < grouping.label_count }
+    invariant weigh_the_same(samples_by_label, data.records, tallies)
+    invariant accounts_for(
+      grouping.groups[..at],
+      data.records,
+      grouping.label_count,
+      tallies,
+      unavoidable,
+    )
+
+    (majority, most) = group.majority(proof_only(grouping.label_count))
+    unavoidable -= most
+
+    // One record of every label counts the same against any prediction, so those are left out.
+    fewest = group.fewest(grouping.label_count)
+    spec before = samples_by_label
+    add_samples(edit samples_by_label, group, majority, fewest, proof_only(data.records))
+
+    spec added = tallies_of(group, data.records, grouping.label_count, majority, fewest)
+    proof one_more_group(
+      grouping.groups[..at],
+      group,
+      data.records,
+      grouping.label_count,
+      majority,
+      fewest,
+      tallies,
+      unavoidable,
+    )
+    proof weights_follow(before, samples_by_label, group, data.records, majority, fewest, tallies)
+    prove grouping.groups[..at + 1] == grouping.groups[..at] + [group]
+    spec tallies = tallies + added
+  }
+
+  spec whole = Summary { labels: grouping.labels, unavoidable, tallies }
+  proof groups_add_up(grouping, data.records, whole)
+  Weighted { unavoidable, samples_by_label, summary: proof_only(whole) }
+}
+
+// Adds samples for all but `fewest` of the group's records of each label.
+fn add_samples(
+  edit samples_by_label: [Samples],
+  group: Group,
+  majority: Size,
+  fewest: Size,
+  records: ProofOnly<List<Record>>,
+) {
+  claim has_gained(
+    old samples_by_label,
+    samples_by_label,
+    records,
+    group.sample,
+    group.counts,
+    majority,
+    fewest,
+  )
+
+  for at, (label, count) in group.counts {
+    invariant has_gained(
+      old samples_by_label,
+      samples_by_label,
+      records,
+      group.sample,
+      group.counts[..at],
+      majority,
+      fewest,
+    )
+
+    add_weight(
+      edit samples_by_label[label],
+      group.sample,
+      count - fewest,
+      label == majority,
+      records,
+    )
+  }
+}
+
+fn add_weight(
+  edit samples: Samples,
+  sample: Size,
+  total: Size,
+  is_majority: Bool,
+  records: ProofOnly<List<Record>>,
+) {
+  claim every pick: Pick {
+    pick.weigh_all(records, samples)
+      == pick.weigh_all(records, old samples)
+        + pick.part(answers_at(records, sample), is_majority, total)
+  }
+
+  weights = powers_of_two_in(total)
+  for at, weight in weights {
+    invariant every pick: Pick {
+      pick.weigh_all(records, samples)
+        == pick.weigh_all(records, old samples)
+          + pick.part(answers_at(records, sample), is_majority, weights[..at].sum())
+    }
+
+    samples.get_or_insert(Kind { weight, is_majority }, []).push(sample)
+  }
+}
+
+fn powers_of_two_in(count: Size) -> List<Size> {
+  claim result.sum() == count
+
+  var powers = List<Size>()
+  for shift in 0..count.bit_width() {
+    invariant powers.sum() == count & ((1 << shift) - 1)
+
+    if (count >> shift) & 1 == 1 { powers.push(1 << shift) }
+  }
+
+  powers
+}
+
+// The claims are written in these terms, which are never compiled.
+
+// The records that a count is about: those that escape `order` and meet any `condition`. With
+// `only_majority`, they also have to have their group's largest label.
+pub spec data Pick { order: List<Size>, condition: Size?, only_majority: Bool }
+
+pub spec fn Pick.has(self, answers: [Bool]) -> Bool {
+  opaque
+  escapes(answers, @order)
+    and if @condition is some(condition) { holds(answers, condition) } else { true }
+}
+
+// How many of `count` records like this are picked.
+pub spec fn Pick.part(self, answers: [Bool], is_majority: Bool, count: Int) -> Int {
+  if @has(answers) and (is_majority or not @only_majority) { count } else { 0 }
+}
+
+pub spec fn Pick.weigh(self, records: [Record], kind: Kind, samples: [Size]) -> Int {
+  samples.sum(sample => @part(answers_at(records, sample), kind.is_majority, kind.weight))
+}
+
+pub spec fn Pick.weigh_all(self, records: [Record], samples: Samples) -> Int {
+  samples.entry_list().sum(entry => @weigh(records, entry.key, entry.value))
+}
+
+pub spec fn Pick.votes(self, tallies: [Tally], label: Int) -> Int {
+  tallies.sum(tally => @part(tally.answers, tally.majority == label, tally.votes_for(label)))
+}
+
+// Whether every count comes out the same from the samples as from the tallies.
+pub spec fn weigh_the_same(
+  samples_by_label: [Samples],
+  records: [Record],
+  tallies: [Tally],
+) -> Bool {
+  every label, samples in samples_by_label {
+    every pick: Pick {
+      pick.weigh_all(records, samples) == pick.votes(tallies, label)
+    }
+  }
+}
