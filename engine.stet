@@ -93,6 +93,8 @@ pub fn Engine.step(edit self) {
 
 // Tries each condition as the next rule, and queues the prefixes that might still win.
 fn Engine.extend(edit self, order: [Size], cost: Score, remaining: Remaining) {
+  proved require @packed.agrees_with(remaining)
+
   parent = @extended.size
   @extended.push(order)
   for condition in 0..@packed.condition_count() {
@@ -111,8 +113,12 @@ fn Engine.extend(edit self, order: [Size], cost: Score, remaining: Remaining) {
 // Follows a prefix greedily to a whole list. The cheapest prefixes are the short ones, so without
 // dives a search that's stopped early would have seen no long list, and would have discarded less.
 fn Engine.dive(edit self, prefix: [Size], prefix_cost: Score, take start: Remaining) {
+  proved require @packed.agrees_with(start)
+
   var order = copy prefix, cost = prefix_cost, remaining = start
   while @can_catch_up(cost) {
+    invariant @packed.agrees_with(remaining)
+
     @tries += @packed.condition_count()
     @dive_tries += @packed.condition_count()
     (condition, trial) = @best_value_rule(remaining) else return
@@ -125,6 +131,8 @@ fn Engine.dive(edit self, prefix: [Size], prefix_cost: Score, take start: Remain
 
 // Returns the next rule that costs least for each record that it gets right.
 fn Engine.best_value_rule(self, remaining: Remaining) -> (Size, Trial)? {
+  proved require @packed.agrees_with(remaining)
+
   var best: (Size, Trial)? = none, least_price = F64.infinity()
   for condition in 0..@packed.condition_count() {
     trial = @packed.try_rule(remaining, condition)
@@ -163,6 +171,8 @@ fn Engine.shorten_best(edit self) {
 fn Engine.cost_of(self, order: [Size]) -> Score {
   var remaining = @packed.remaining_after([]), excess = 0
   for condition in order {
+    invariant @packed.agrees_with(remaining)
+
     excess += @packed.try_rule(remaining, condition).excess
     remaining = @packed.without(remaining, condition)
   }

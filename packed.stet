@@ -1,24 +1,55 @@
 // The records as bits, so that the search can try a rule on 64 of them at once.
 // Each bit is one of the weighted samples of weights.stet.
 
+part proofs/packed
+
 import bitset { BitSet }
+import ./by_hand { holds }
 import ./dataset { Dataset, Record }
-import ./weights { Kind, Weighted }
+import ./groups { answers_at }
+import ./summary { Summary }
+import ./tally { Tally }
+import ./weights { Kind, Pick, Samples, Weighted }
 
 pub type Packed {
   pub readonly unavoidable: Size,
   blocks_by_label: List<List<Block>>,
+  matrix: Matrix,
+  pub readonly summary: ProofOnly<Summary>,
+}
+  claim @summary.unavoidable == @unavoidable
+  claim @summary.labels.size == @blocks_by_label.size and @blocks_by_label.size > 0
+  claim every each in @summary.tallies { each.majority < @blocks_by_label.size }
+  claim every label, blocks in @blocks_by_label {
+    are_within(blocks, @matrix.samples)
+      and hold_the_votes(blocks, @matrix.records, @summary.tallies, label)
+  }
+
+type Matrix {
   // For each condition, the bits that it holds for.
   columns: List<List<u64>>,
-  every_bit: List<u64>,
+  every_bit: List<u64> = [],
+  // For each word, the position in `records` of each bit's sample.
+  samples: ProofOnly<List<List<Size>>> = proof_only([]),
+  records: ProofOnly<List<Record>>,
 }
+  claim every word in @samples { word.size <= 64 }
+  claim marks(@every_bit, @samples, @records, escaping([]))
+  claim every condition, column in @columns {
+    marks(column, @samples, @records, meeting(condition))
+  }
 
 // A range of words whose bits have one label and one kind.
-data Block { start: Size, end: Size, kind: Kind }
+data Block { start: Size, end: Size, kind: Kind, samples: ProofOnly<List<List<Size>>> }
 
-// The records that a list's first rules haven't caught. `attainable` is how many of them would be
-// right if each group got its own label.
-pub type Remaining { bits: List<u64>, by_label: List<Int>, attainable: Int }
+// The records that a list's first rules, `order`, haven't caught. `attainable` is how many of them
+// would be right if each group got its own label.
+pub type Remaining {
+  bits: List<u64>,
+  by_label: List<Int>,
+  attainable: Int,
+  pub readonly order: ProofOnly<List<Size>>,
+}
 
 // What would come of adding a rule.
 pub data Trial {
@@ -31,73 +62,176 @@ pub data Trial {
 }
 
 pub fn Packed.new(data: Dataset) -> Packed {
+  claim result.summary.stands_for(data.records)
+  claim result.condition_count() == data.conditions.size
+
   weighted = Weighted.of(data)
   columns = List.filled(data.conditions.size, List<u64>())
-  var packed = Packed {
-    unavoidable: weighted.unavoidable,
-    blocks_by_label: [],
-    columns,
-    every_bit: [],
-  }
-
-  for samples_by_kind in weighted.samples_by_label {
-    var blocks = List<Block>()
-    for kind, samples in samples_by_kind {
-      start = packed.every_bit.size
-      for chunk in samples.chunks(64) { packed.push_word(data.records, chunk) }
-      blocks.push(Block { start, end: packed.every_bit.size, kind })
+  var matrix = Matrix { columns, records: proof_only(data.records) }
+  var blocks_by_label = List<List<Block>>()
+  for done, samples in weighted.samples_by_label {
+    invariant matrix.records == data.records and matrix.columns.size == data.conditions.size
+    invariant blocks_by_label.size == done
+    invariant every label, blocks in blocks_by_label {
+      are_within(blocks, matrix.samples)
+        and hold_the_votes(blocks, data.records, weighted.summary.tallies, label)
     }
 
-    packed.blocks_by_label.push(blocks)
+    blocks_by_label.push(matrix.push_blocks(data.records, samples))
   }
 
-  packed
+  Packed { unavoidable: weighted.unavoidable, blocks_by_label, matrix, summary: weighted.summary }
+}
+
+// Adds a block for each kind of these samples.
+fn Matrix.push_blocks(edit self, records: [Record], samples_by_kind: Samples) -> List<Block> {
+  proved require records == @records
+  claim @extends(old self) and are_within(result, @samples)
+  claim every pick: Pick {
+    weigh_blocks(result, records, pick) == pick.weigh_all(records, samples_by_kind)
+  }
+
+  var blocks = List<Block>()
+  for kind, samples in samples_by_kind {
+    invariant @extends(old self) and are_within(blocks, @samples)
+    invariant blocks.size + _rest.size() == samples_by_kind.size
+    invariant every pick: Pick {
+      weigh_blocks(blocks, records, pick) == samples_by_kind.entry_list()[..blocks.size]
+        .sum(entry => pick.weigh(records, entry.key, entry.value))
+    }
+
+    blocks.push(@push_block(records, kind, samples))
+  }
+
+  blocks
+}
+
+fn Matrix.push_block(edit self, records: [Record], kind: Kind, samples: [Size]) -> Block {
+  proved require records == @records
+  claim @extends(old self) and result.is_within(@samples)
+  claim every pick: Pick {
+    weigh_words(result.samples, result.kind, records, pick) == pick.weigh(records, kind, samples)
+  }
+
+  start = @every_bit.size
+  spec var added: List<List<Size>> = []
+  var done: Size = 0
+  while done < samples.size {
+    invariant done <= samples.size and @extends(old self) and @samples == old @samples + added
+    invariant every pick: Pick {
+      weigh_words(added, kind, records, pick) == pick.weigh(records, kind, samples[..done])
+    }
+
+    chunk = samples[done..min(done + 64, samples.size)]
+    @push_word(records, chunk)
+    spec added = added + [chunk]
+    done += chunk.size
+  }
+
+  Block { start, end: @every_bit.size, kind, samples: proof_only(added) }
 }
 
 // Adds a word to every column, with a bit for each of these records.
-fn Packed.push_word(edit self, records: [Record], samples: [Size]) {
+fn Matrix.push_word(edit self, records: [Record], samples: [Size]) {
   require 1 <= samples.size <= 64
+  proved require records == @records
+  claim @extends(old self) and @samples == old @samples + [samples]
 
   @every_bit.push(u64.max_value() >> (64 - samples.size))
+  @samples = proof_only(@samples + [samples])
+  proof low_bits_mark_all(samples, records)
   for condition in 0..@columns.size {
-    var word: u64 = 0
-    for bit, sample in samples { word |= u64(Int(records[sample].answers[condition])) << bit }
-    @columns[condition].push(word)
+    invariant @columns.size == old @columns.size
+    invariant every done in 0..condition { marks(@columns[done], @samples, records, meeting(done)) }
+    invariant every later in condition..@columns.size { @columns[later] == (old @columns)[later] }
+
+    @columns[condition].push(word_for(records, samples, condition))
   }
 }
 
-pub fn Packed.condition_count(self) -> Size { @columns.size }
+inline fn word_for(records: [Record], samples: [Size], condition: Size) -> u64 {
+  require samples.size <= 64
+  claim word_marks(result, samples, records, meeting(condition))
+
+  var word: u64 = 0
+  for bit, sample in samples {
+    invariant every k in 0..64 {
+      has_bit(word, k) == (k < bit and holds(answers_at(records, samples[k]), condition))
+    }
+
+    proof set_bit_if(word, bit, holds(answers_at(records, sample), condition))
+    word |= u64(Int(records[sample].answers[condition])) << bit
+  }
+
+  word
+}
+
+pub fn Packed.condition_count(self) -> Size { @matrix.columns.size }
 
 // Returns the records that none of these conditions holds for.
 pub fn Packed.remaining_after(self, order: [Size]) -> Remaining {
-  var bits = copy @every_bit
-  for condition in order { clear_bits(edit bits, @columns[condition]) }
-  @measure(bits)
+  claim @agrees_with(result) and result.order == order
+
+  var bits = copy @matrix.every_bit
+  for at, condition in order {
+    invariant @matrix.leaves(order[..at], bits)
+
+    @matrix.clear(edit bits, condition, proof_only(order[..at]))
+    prove order[..at + 1] == order[..at] + [condition]
+  }
+
+  @measure(bits, proof_only(order))
 }
 
 // Removes the records that a rule with this condition catches.
 pub fn Packed.without(self, take remaining: Remaining, condition: Size) -> Remaining {
+  proved require @agrees_with(remaining)
+  claim @agrees_with(result) and result.order == old remaining.order + [condition]
+
+  spec order = remaining.order
   var bits = take remaining.bits
-  clear_bits(edit bits, @columns[condition])
-  @measure(bits)
+  @matrix.clear(edit bits, condition, proof_only(order))
+  @measure(bits, proof_only(order + [condition]))
 }
 
-fn Packed.measure(self, take bits: List<u64>) -> Remaining {
+fn Matrix.clear(self, edit bits: [u64], condition: Size, order: ProofOnly<List<Size>>) {
+  proved require @leaves(order, bits)
+  claim @leaves(order + [condition], bits)
+
+  clear_bits(edit bits, @columns[condition])
+  prove every at, word in bits {
+    word_marks(word, @samples[at], @records, escaping(order + [condition]))
+  } by {
+    cleared_word((old bits)[at], @columns[condition][at], @samples[at], @records, order, condition)
+  }
+}
+
+fn Packed.measure(self, take bits: List<u64>, order: ProofOnly<List<Size>>) -> Remaining {
+  proved require @matrix.leaves(order, bits)
+  claim @agrees_with(result) and result.order == order
+
+  spec rest = @left_by(order)
   var by_label = List<Int>(), attainable = 0
-  for blocks in @blocks_by_label {
+  for label, blocks in @blocks_by_label {
+    invariant by_label.size == label
+      and every done, count in by_label { count == tally.votes(rest, done) }
+    invariant attainable == majorities_below(rest, label)
+
     (count, in_majority) = count_shared(blocks, bits, bits)
+    proof counts_of_the_rest(self, bits, order, label)
     by_label.push(count)
     attainable += in_majority
   }
 
-  Remaining { bits, by_label, attainable }
+  proof all_majorities(rest, @label_count())
+  Remaining { bits, by_label, attainable, order }
 }
 
 // Returns the conditions that hold for none of these records. Two prefixes leave the same records
 // exactly when they've used up the same conditions, and those take far less room to remember.
 pub fn Packed.used_up(self, remaining: Remaining) -> BitSet {
   var conditions = BitSet.new()
-  for condition, column in @columns {
+  for condition, column in @matrix.columns {
     if not shares_a_bit(column, remaining.bits) { conditions.add(condition) }
   }
 
@@ -106,19 +240,37 @@ pub fn Packed.used_up(self, remaining: Remaining) -> BitSet {
 
 // The excess among these records if an "else" gives them all one label.
 pub fn Remaining.else_excess(self) -> Int {
+  claim every packed: Packed {
+    if packed.agrees_with(self) { result == packed.excess(packed.left_by(@order)) }
+  }
+
   @attainable - (@by_label.max() else panic("a dataset has a label"))
 }
 
 // Tries a rule with this condition as the next one.
 pub simd fn Packed.try_rule(self, remaining: Remaining, condition: Size) -> Trial {
+  proved require @agrees_with(remaining)
+  claim @is_trial(result, @left_by(remaining.order), condition)
+
+  spec rest = @left_by(remaining.order)
+  spec caught = tally.caught(rest, condition)
+  spec left = tally.left(rest, condition)
   var attainable = 0, correct = 0, else_correct = 0
   for label, blocks in @blocks_by_label {
-    (count, in_majority) = count_shared(blocks, remaining.bits, @columns[condition])
+    invariant attainable == majorities_below(caught, label)
+    invariant correct == if label == 0 { 0 } else { tally.most_votes(caught, label) }
+    invariant else_correct == if label == 0 { 0 } else { tally.most_votes(left, label) }
+
+    (count, in_majority) = count_shared(blocks, remaining.bits, @matrix.columns[condition])
+    proof counts_of_the_caught(self, remaining.bits, remaining.order, condition, label)
+    proof tally.a_rule_splits_the_votes(rest, condition, label)
     attainable += in_majority
     correct = max(correct, count)
     else_correct = max(else_correct, remaining.by_label[label] - count)
   }
 
+  proof all_majorities(caught, @label_count())
+  proof tally.a_rule_splits_the_votes(rest, condition, 0)
   Trial {
     most_saved: correct,
     excess: attainable - correct,
@@ -129,8 +281,14 @@ pub simd fn Packed.try_rule(self, remaining: Remaining, condition: Size) -> Tria
 // Counts the records of these blocks that are in both sets, and those of them that are in their
 // group's majority.
 inline fn count_shared(blocks: [Block], a: [u64], b: [u64]) -> (Int, Int) {
+  claim result.0 == shared_weight(blocks, a, b, false)
+    and result.1 == shared_weight(blocks, a, b, true)
+
   var count = 0, in_majority = 0
-  for block in blocks {
+  for at, block in blocks {
+    invariant count == shared_weight(blocks[..at], a, b, false)
+    invariant in_majority == shared_weight(blocks[..at], a, b, true)
+
     records =
       count_shared_bits(a[block.start..block.end], b[block.start..block.end]) * block.kind.weight
     count += records
@@ -142,9 +300,15 @@ inline fn count_shared(blocks: [Block], a: [u64], b: [u64]) -> (Int, Int) {
 
 inline fn count_shared_bits(a: [u64], b: [u64]) -> Int {
   require a.size == b.size
+  claim result == shared_bits(a, b, a.size)
 
   var count = 0
-  for at in 0..a.size { count += (a[at] & b[at]).count_ones() }
+  for at in 0..a.size {
+    invariant count == shared_bits(a, b, at)
+
+    count += (a[at] & b[at]).count_ones()
+  }
+
   count
 }
 
@@ -160,6 +324,33 @@ fn shares_a_bit(a: [u64], b: [u64]) -> Bool {
 
 simd fn clear_bits(edit bits: [u64], cleared: [u64]) {
   require bits.size == cleared.size
+  claim every at, word in bits { word == (old bits)[at] & ~cleared[at] }
 
   for at in 0..bits.size { bits[at] &= ~cleared[at] }
+}
+
+// The claims are written in these terms, which are never compiled.
+
+pub spec fn Packed.label_count(self) -> Int { @summary.labels.size }
+
+pub spec fn Packed.left_by(self, order: [Size]) -> [Tally] {
+  tally.left_by(@summary.tallies, order)
+}
+
+pub spec fn Packed.excess(self, tallies: [Tally]) -> Int { tally.excess(tallies, @label_count()) }
+
+// Whether the bits and the counts are those of the records that `remaining.order` leaves.
+pub spec fn Packed.agrees_with(self, remaining: Remaining) -> Bool {
+  opaque
+  rest = @left_by(remaining.order)
+  @matrix.leaves(remaining.order, remaining.bits)
+    and remaining.attainable == tally.attainable(rest)
+    and remaining.by_label.size == @label_count()
+    and every label in 0..@label_count() { remaining.by_label[label] == tally.votes(rest, label) }
+}
+
+pub spec fn Packed.is_trial(self, trial: Trial, rest: [Tally], condition: Int) -> Bool {
+  trial.most_saved == tally.most_votes(tally.caught(rest, condition), @label_count())
+    and trial.excess == @excess(tally.caught(rest, condition))
+    and trial.else_excess == @excess(tally.left(rest, condition))
 }

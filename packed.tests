@@ -14,7 +14,7 @@ test "a rule can't save mistakes in a group whose labels are tied" {
 
 test "many records with the same answers take few bits" {
   records = List.filled_by(3000, at => Record { label: "{at % 3 / 2}", answers: [at % 3 == 0] })
-  expect Packed.new(samples.dataset_of(records)).every_bit.size <= 10
+  expect Packed.new(samples.dataset_of(records)).matrix.every_bit.size <= 10
 }
 
 type Labels = Int where 1 <= it <= 4
@@ -36,7 +36,9 @@ test "the bits count the same mistakes as the records do" (
     excess += trial.excess
 
     prefix: List<Size> = order[..=at].map(each => Size(each))
-    expect remaining == packed.remaining_after(prefix)
+    afresh = packed.remaining_after(prefix)
+    expect remaining.bits == afresh.bits
+    expect remaining.by_label == afresh.by_label and remaining.attainable == afresh.attainable
     expect remaining.else_excess() == trial.else_excess
     expect packed.unavoidable + excess + trial.else_excess == scoring.fit(data, prefix, 0).mistakes
   }

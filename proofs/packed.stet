@@ -1,0 +1,297 @@
+// What the bits mean, and why counting them counts the tallies' votes.
+
+part of packed
+
+spec fn escaping(order: [Size]) -> Pick { Pick { order, condition: none, only_majority: false } }
+
+spec fn meeting(condition: Size) -> Pick { Pick { order: [], condition, only_majority: false } }
+
+// Whether the bits that are set are those of the samples that are picked.
+spec fn word_marks(word: u64, samples: [Size], records: [Record], pick: Pick) -> Bool {
+  opaque
+  every k in 0..64 {
+    has_bit(word, k) == (k < samples.size and pick.has(answers_at(records, samples[k])))
+  }
+}
+
+spec fn marks(words: [u64], samples: [List<Size>], records: [Record], pick: Pick) -> Bool {
+  words.size == samples.size
+    and every at, word in words { word_marks(word, samples[at], records, pick) }
+}
+
+spec fn Matrix.leaves(self, order: [Size], bits: [u64]) -> Bool {
+  marks(bits, @samples, @records, escaping(order))
+    and every condition in order { condition < @columns.size }
+}
+
+spec fn Matrix.extends(self, earlier: Matrix) -> Bool {
+  @records == earlier.records
+    and @columns.size == earlier.columns.size
+    and earlier.samples.is_prefix_of(@samples)
+}
+
+spec fn Block.is_within(self, samples: [List<Size>]) -> Bool {
+  @start <= @end <= samples.size and samples[@start..@end] == @samples
+}
+
+spec fn are_within(blocks: [Block], samples: [List<Size>]) -> Bool {
+  every block in blocks { block.is_within(samples) }
+}
+
+spec fn weigh_words(samples: [List<Size>], kind: Kind, records: [Record], pick: Pick) -> Int {
+  samples.sum(word => pick.weigh(records, kind, word))
+}
+
+spec fn weigh_blocks(blocks: [Block], records: [Record], pick: Pick) -> Int {
+  blocks.sum(block => weigh_words(block.samples, block.kind, records, pick))
+}
+
+spec fn hold_the_votes(blocks: [Block], records: [Record], tallies: [Tally], label: Int) -> Bool {
+  every pick: Pick {
+    weigh_blocks(blocks, records, pick) == pick.votes(tallies, label)
+  }
+}
+
+// The bits that are in both sets, among their first few words.
+spec fn shared_bits(a: [u64], b: [u64], words: Int) -> Int {
+  if words <= 0 or words > a.size or words > b.size { return 0 }
+  shared_bits(a, b, words - 1) + (a[words - 1] & b[words - 1]).count_ones()
+}
+
+spec fn Block.shared_weight(self, a: [u64], b: [u64], only_majority: Bool) -> Int {
+  if @start > @end or @end > a.size or @end > b.size or (only_majority and not @kind.is_majority) {
+    return 0
+  }
+
+  shared_bits(a[@start..@end], b[@start..@end], @end - @start) * @kind.weight
+}
+
+spec fn shared_weight(blocks: [Block], a: [u64], b: [u64], only_majority: Bool) -> Int {
+  blocks.sum(block => block.shared_weight(a, b, only_majority))
+}
+
+// The attainable votes of the groups whose largest label is one of the first few.
+spec fn majorities_below(tallies: [Tally], limit: Int) -> Int {
+  claim limit > 0 or result == 0
+
+  tallies.sum(each => if each.majority < limit { each.most() } else { 0 })
+}
+
+proof fn all_majorities(tallies: [Tally], label_count: Int) {
+  require every each in tallies { each.majority < label_count }
+  claim majorities_below(tallies, label_count) == tally.attainable(tallies)
+}
+
+proof fn low_bits_mark_all(samples: [Size], records: [Record]) {
+  require 1 <= samples.size <= 64
+  claim word_marks(u64.max_value() >> (64 - samples.size), samples, records, escaping([]))
+
+  prove every k in 0..64 {
+    has_bit(u64.max_value() >> (64 - samples.size), k) == (k < samples.size)
+  }
+}
+
+proof fn bit_by_bit(a: u64, b: u64) {
+  claim every k in 0..64 { has_bit(a & b, k) == (has_bit(a, k) and has_bit(b, k)) }
+  claim every k in 0..64 { has_bit(a & ~b, k) == (has_bit(a, k) and not has_bit(b, k)) }
+}
+
+proof fn cleared_word(
+  word: u64,
+  column: u64,
+  samples: [Size],
+  records: [Record],
+  order: [Size],
+  condition: Size,
+) {
+  require word_marks(word, samples, records, escaping(order))
+  require word_marks(column, samples, records, meeting(condition))
+  claim word_marks(word & ~column, samples, records, escaping(order + [condition]))
+
+  bit_by_bit(word, column)
+  prove every sample in samples {
+    answers = answers_at(records, sample)
+    escaping(order + [condition]).has(answers)
+      == (escaping(order).has(answers) and not meeting(condition).has(answers))
+  }
+}
+
+proof fn caught_word(
+  word: u64,
+  column: u64,
+  samples: [Size],
+  records: [Record],
+  pick: Pick,
+  condition: Size,
+) {
+  require word_marks(word, samples, records, escaping(pick.order))
+  require word_marks(column, samples, records, meeting(condition)), pick.condition == condition
+  claim word_marks(word & column, samples, records, pick)
+
+  bit_by_bit(word, column)
+  prove every sample in samples {
+    answers = answers_at(records, sample)
+    pick.has(answers) == (escaping(pick.order).has(answers) and meeting(condition).has(answers))
+  }
+}
+
+spec fn weight_for(kind: Kind, pick: Pick) -> Int {
+  if pick.only_majority and not kind.is_majority { 0 } else { kind.weight }
+}
+
+proof fn weight_of_word(
+  word: u64,
+  samples: [Size],
+  kind: Kind,
+  records: [Record],
+  pick: Pick,
+  bits: Int,
+) {
+  require word_marks(word, samples, records, pick), 0 <= bits <= 64
+  decreases bits
+  claim count_ones(word, bits) * weight_for(kind, pick)
+    == pick.weigh(records, kind, samples[..min(bits, samples.size)])
+
+  if bits > 0 {
+    weight_of_word(word, samples, kind, records, pick, bits - 1)
+    prove has_bit(word, bits - 1)
+      == (bits <= samples.size and pick.has(answers_at(records, samples[bits - 1])))
+    prove count_ones(word, bits) == count_ones(word, bits - 1) + Int(has_bit(word, bits - 1))
+  }
+}
+
+spec fn both_mark(
+  a: [u64],
+  b: [u64],
+  samples: [List<Size>],
+  records: [Record],
+  pick: Pick,
+) -> Bool {
+  a.size == samples.size and b.size == samples.size and every at, word in samples {
+    word.size <= 64 and word_marks(a[at] & b[at], word, records, pick)
+  }
+}
+
+proof fn weight_of_words(
+  a: [u64],
+  b: [u64],
+  block: Block,
+  records: [Record],
+  pick: Pick,
+  words: Int,
+) {
+  require both_mark(a, b, block.samples, records, pick), 0 <= words <= a.size
+  decreases words
+  claim shared_bits(a, b, words) * weight_for(block.kind, pick)
+    == weigh_words(block.samples[..words], block.kind, records, pick)
+
+  if words > 0 {
+    weight_of_words(a, b, block, records, pick, words - 1)
+    word = a[words - 1] & b[words - 1]
+    weight_of_word(word, block.samples[words - 1], block.kind, records, pick, 64)
+    prove word.count_ones() == count_ones(word, 64)
+  }
+}
+
+proof fn weight_of_blocks(packed: Packed, a: [u64], b: [u64], pick: Pick, label: Int) {
+  require both_mark(a, b, packed.matrix.samples, packed.matrix.records, pick),
+    0 <= label < packed.label_count()
+
+  spec blocks = packed.blocks_by_label[label]
+  claim shared_weight(blocks, a, b, pick.only_majority) == pick.votes(packed.summary.tallies, label)
+
+  records = packed.matrix.records
+  prove every block in blocks {
+    block.shared_weight(a, b, pick.only_majority)
+      == weigh_words(block.samples, block.kind, records, pick)
+  } by {
+    prove block.is_within(packed.matrix.samples)
+    weight_of_words(
+      a[block.start..block.end],
+      b[block.start..block.end],
+      block,
+      records,
+      pick,
+      block.end - block.start,
+    )
+  }
+
+  prove shared_weight(blocks, a, b, pick.only_majority) == weigh_blocks(blocks, records, pick)
+}
+
+// Whether `count_shared` gives these tallies' votes for the label, and those in a majority.
+spec fn Packed.counts(self, a: [u64], b: [u64], label: Int, tallies: [Tally]) -> Bool {
+  0 <= label < @blocks_by_label.size
+    and shared_weight(@blocks_by_label[label], a, b, false) == tally.votes(tallies, label)
+    and shared_weight(@blocks_by_label[label], a, b, true)
+      == majorities_below(tallies, label + 1) - majorities_below(tallies, label)
+}
+
+proof fn votes_of_the_picked(tallies: [Tally], order: [Size], condition: Size?, label: Int) {
+  decreases tallies.size
+
+  spec rest = tally.left_by(tallies, order)
+  spec picked = if condition is some(last) { tally.caught(rest, last) } else { rest }
+  claim Pick { order, condition, only_majority: false }.votes(tallies, label)
+    == tally.votes(picked, label)
+  claim Pick { order, condition, only_majority: true }.votes(tallies, label)
+    == majorities_below(picked, label + 1) - majorities_below(picked, label)
+
+  if tallies.size > 0 {
+    votes_of_the_picked(tallies[..tallies.size - 1], order, condition, label)
+  }
+}
+
+proof fn counts_of_the_rest(packed: Packed, bits: [u64], order: [Size], label: Int) {
+  require packed.matrix.leaves(order, bits), 0 <= label < packed.label_count()
+  claim packed.counts(bits, bits, label, packed.left_by(order))
+
+  majority = Pick { order, condition: none, only_majority: true }
+  prove every word in bits { word & word == word }
+  prove every at, word in bits {
+    word_marks(word, packed.matrix.samples[at], packed.matrix.records, majority)
+  }
+
+  weight_of_blocks(packed, bits, bits, escaping(order), label)
+  weight_of_blocks(packed, bits, bits, majority, label)
+  votes_of_the_picked(packed.summary.tallies, order, none, label)
+}
+
+proof fn counts_of_the_caught(
+  packed: Packed,
+  bits: [u64],
+  order: [Size],
+  condition: Size,
+  label: Int,
+) {
+  require packed.matrix.leaves(order, bits),
+    0 <= label < packed.label_count(),
+    condition < packed.matrix.columns.size
+
+  spec column = packed.matrix.columns[condition]
+  claim packed.counts(bits, column, label, tally.caught(packed.left_by(order), condition))
+
+  matrix = packed.matrix
+  prove every only_majority: Bool {
+    every at, word in bits {
+      word_marks(word & column[at], matrix.samples[at], matrix.records, Pick {
+        order,
+        condition,
+        only_majority,
+      })
+    }
+  } by {
+    caught_word(
+      word,
+      column[at],
+      matrix.samples[at],
+      matrix.records,
+      Pick { order, condition, only_majority },
+      condition,
+    )
+  }
+
+  weight_of_blocks(packed, bits, column, Pick { order, condition, only_majority: false }, label)
+  weight_of_blocks(packed, bits, column, Pick { order, condition, only_majority: true }, label)
+  votes_of_the_picked(packed.summary.tallies, order, condition, label)
+}
