@@ -4,7 +4,7 @@
 // After every step, either the best list so far is optimal, or an optimal list begins with one of
 // the waiting prefixes and has more rules. The lower bound rests on that.
 
-import bitset { BitSet }
+import ./condition_set { ConditionSet }
 import ./dataset { Dataset }
 import ./packed { Packed, Remaining, Trial }
 import ./scoring { Penalty, Score }
@@ -16,7 +16,7 @@ pub type Engine {
   // The prefixes that have been extended, which the waiting ones refer to.
   extended: List<List<Size>> = [],
   // Sets of conditions that together catch the same records as one of those prefixes.
-  explored: Set<List<u64>> = Set(),
+  explored: Set<ConditionSet> = Set(),
   // The conditions of the best list so far, and its cost with its "else".
   pub readonly best_order: List<Size> = [],
   best_cost: Score,
@@ -78,12 +78,12 @@ pub fn Engine.step(edit self) {
   @tries += order.size
 
   // Most repeats have the same conditions in another order, which shows without the records.
-  own = BitSet.of(order)
-  if not @explored.add(own.key()) { return }
+  own = ConditionSet.of(order)
+  if not @explored.add(own) { return }
 
   remaining = @packed.remaining_after(order)
   used_up = @packed.used_up(remaining)
-  if used_up.key() != own.key() and not @explored.add(used_up.key()) { return }
+  if used_up != own and not @explored.add(used_up) { return }
 
   cost_to_beat = @best_cost
   @extend(order, next.cost, remaining)

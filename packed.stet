@@ -3,8 +3,8 @@
 
 part proofs/packed
 
-import bitset { BitSet }
 import ./by_hand { holds }
+import ./condition_set { ConditionSet }
 import ./dataset { Dataset, Record }
 import ./groups { answers_at }
 import ./summary { Summary }
@@ -229,12 +229,21 @@ fn Packed.measure(self, take bits: List<u64>, order: ProofOnly<List<Size>>) -> R
 
 // Returns the conditions that hold for none of these records. Two prefixes leave the same records
 // exactly when they've used up the same conditions, and those take far less room to remember.
-pub fn Packed.used_up(self, remaining: Remaining) -> BitSet {
-  var conditions = BitSet.new()
+pub fn Packed.used_up(self, remaining: Remaining) -> ConditionSet {
+  proved require @agrees_with(remaining)
+  claim @left_by_set(result) == @left_by(remaining.order)
+
+  var conditions = ConditionSet.of([])
   for condition, column in @matrix.columns {
-    if not shares_a_bit(column, remaining.bits) { conditions.add(condition) }
+    invariant every each: Size {
+      conditions.has(each)
+        == (each < condition and are_apart(remaining.bits, @matrix.columns[each]))
+    }
+
+    if not shares_a_bit(remaining.bits, column) { conditions.add(condition) }
   }
 
+  proof used_up_leaves_the_same(self, remaining.bits, remaining.order, conditions)
   conditions
 }
 
@@ -314,6 +323,7 @@ inline fn count_shared_bits(a: [u64], b: [u64]) -> Int {
 
 fn shares_a_bit(a: [u64], b: [u64]) -> Bool {
   require a.size == b.size
+  claim result == not are_apart(a, b)
 
   for at in 0..a.size {
     if a[at] & b[at] != 0 { return true }
@@ -335,6 +345,17 @@ pub spec fn Packed.label_count(self) -> Int { @summary.labels.size }
 
 pub spec fn Packed.left_by(self, order: [Size]) -> [Tally] {
   tally.left_by(@summary.tallies, order)
+}
+
+pub spec fn Packed.left_by_set(self, conditions: ConditionSet) -> [Tally] {
+  opaque
+  @summary.tallies.filter(each => escapes_set(each.answers, conditions))
+}
+
+spec fn escapes_set(answers: [Bool], conditions: ConditionSet) -> Bool {
+  every condition: Size {
+    not (conditions.has(condition) and holds(answers, condition))
+  }
 }
 
 pub spec fn Packed.excess(self, tallies: [Tally]) -> Int { tally.excess(tallies, @label_count()) }

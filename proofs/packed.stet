@@ -295,3 +295,123 @@ proof fn counts_of_the_caught(
   weight_of_blocks(packed, bits, column, Pick { order, condition, only_majority: true }, label)
   votes_of_the_picked(packed.summary.tallies, order, condition, label)
 }
+
+spec fn are_apart(a: [u64], b: [u64]) -> Bool {
+  a.size == b.size and every at in 0..a.size { a[at] & b[at] == 0 }
+}
+
+proof fn no_shared_bits(a: [u64], b: [u64], words: Int) {
+  require are_apart(a, b)
+  claim shared_bits(a, b, words) == 0
+}
+
+// Every tally has a vote, and so a bit. A condition that shares none therefore catches no tally.
+proof fn apart_catches_nothing(packed: Packed, bits: [u64], order: [Size], condition: Size) {
+  require packed.matrix.leaves(order, bits), condition < packed.matrix.columns.size
+  require are_apart(bits, packed.matrix.columns[condition])
+  claim every each in packed.summary.tallies {
+    not (tally.escapes(each.answers, order) and holds(each.answers, condition))
+  }
+
+  column = packed.matrix.columns[condition]
+  caught = tally.caught(packed.left_by(order), condition)
+  if caught.size > 0 {
+    label = caught[0].majority
+    counts_of_the_caught(packed, bits, order, condition, label)
+    prove every block in packed.blocks_by_label[label] {
+      block.shared_weight(bits, column, false) == 0
+    } by {
+      no_shared_bits(
+        bits[block.start..block.end],
+        column[block.start..block.end],
+        block.end - block.start,
+      )
+    }
+
+    prove shared_weight(packed.blocks_by_label[label], bits, column, false) == 0
+    prove tally.votes(caught, label) == caught[0].most() + tally.votes(caught[1..], label)
+  }
+
+  prove caught.size == 0
+}
+
+// A set leaves what a prefix does, if it has the prefix's conditions and only others that are
+// spent.
+pub proof fn set_leaves_the_same(packed: Packed, order: [Size], conditions: ConditionSet) {
+  require every condition in order { conditions.has(condition) }
+  require every each in packed.summary.tallies {
+    if tally.escapes(each.answers, order) { escapes_set(each.answers, conditions) }
+  }
+
+  claim packed.left_by_set(conditions) == packed.left_by(order)
+
+  prove every each in packed.summary.tallies {
+    escapes_set(each.answers, conditions) == tally.escapes(each.answers, order)
+  }
+}
+
+proof fn own_word_is_apart(
+  word: u64,
+  column: u64,
+  samples: [Size],
+  records: [Record],
+  order: [Size],
+  condition: Size,
+) {
+  require word_marks(word, samples, records, escaping(order)), order.has(condition)
+  require word_marks(column, samples, records, meeting(condition))
+  claim word & column == 0
+
+  prove every sample in samples {
+    answers = answers_at(records, sample)
+    not (escaping(order).has(answers) and meeting(condition).has(answers))
+  }
+
+  no_bit_in_both(word, column)
+}
+
+proof fn no_bit_in_both(a: u64, b: u64) {
+  require every k in 0..64 { not (has_bit(a, k) and has_bit(b, k)) }
+  claim a & b == 0 by bits
+}
+
+proof fn used_up_leaves_the_same(
+  packed: Packed,
+  bits: [u64],
+  order: [Size],
+  used_up: ConditionSet,
+) {
+  spec matrix = packed.matrix
+
+  require matrix.leaves(order, bits)
+  require every each: Size {
+    used_up.has(each) == (each < matrix.columns.size and are_apart(bits, matrix.columns[each]))
+  }
+
+  claim packed.left_by_set(used_up) == packed.left_by(order)
+
+  prove every condition in order {
+    every at, word in bits { word & matrix.columns[condition][at] == 0 }
+  } by {
+    own_word_is_apart(
+      word,
+      matrix.columns[condition][at],
+      matrix.samples[at],
+      matrix.records,
+      order,
+      condition,
+    )
+  }
+
+  prove every condition: Size {
+    if used_up.has(condition) {
+      every each in packed.summary.tallies {
+        not (tally.escapes(each.answers, order) and holds(each.answers, condition))
+      }
+    }
+  } by {
+    apart_catches_nothing(packed, bits, order, condition)
+  }
+
+  set_leaves_the_same(packed, order, used_up)
+}
