@@ -4,14 +4,17 @@
 // After every step, either the best list so far is optimal, or an optimal list begins with one of
 // the waiting prefixes and has more rules. The lower bound rests on that.
 
+part proofs/engine
+
 import ./condition_set { ConditionSet }
 import ./dataset { Dataset }
 import ./packed { Packed, Remaining, Trial }
 import ./scoring { Penalty, Score }
+import ./tally { Tally }
 
 pub type Engine {
-  packed: Packed,
-  penalty: Penalty,
+  pub readonly packed: Packed,
+  pub readonly penalty: Penalty,
   waiting: Heap<Candidate> = Heap(),
   // The prefixes that have been extended, which the waiting ones refer to.
   extended: List<List<Size>> = [],
@@ -25,6 +28,16 @@ pub type Engine {
   // How many of those were made in dives.
   dive_tries: Int = 0,
 }
+  claim @packed.can_ask(@best_order)
+    and @best_cost.units == list_cost(@packed, @penalty, @best_order)
+  claim is_heap(@waiting.items(), is_cheaper)
+  // Each prefix, extended or waiting, has been compared with the best list as a whole list.
+  claim every order in @extended {
+    @packed.can_ask(order) and @best_cost.units <= list_cost(@packed, @penalty, order)
+  }
+  claim every next in @waiting.items() { next.is_valid(@packed, @penalty, @extended, @best_cost) }
+  // Prefixes are extended in order of cost.
+  claim every next in @waiting.items() { cost_at_most(@packed, @penalty, @extended, next.cost) }
 
 // A prefix that's waiting to be extended. It's `extended[parent]` and then `condition`.
 data Candidate { cost: Score, parent: Size, condition: Size }
@@ -36,17 +49,25 @@ fn is_cheaper(a: Candidate, b: Candidate) -> Bool { a.cost < b.cost }
 
 // Starts a search, tries every list of one rule, and makes a first dive.
 pub fn Engine.new(data: Dataset, penalty: Penalty) -> Engine {
-  packed = Packed.new(data)
-  everything = packed.remaining_after([])
-  var engine = Engine { packed, penalty, best_cost: Score(everything.else_excess()) }
+  claim result.has_lost_nothing() and result.penalty == penalty
+  claim result.packed.summary.stands_for(data.records)
+  claim result.packed.condition_count() == data.conditions.size
+
+  records = Packed.new(data)
+  everything = records.remaining_after([])
+  var engine = Engine { packed: records, penalty, best_cost: Score(everything.else_excess()) }
   engine.extend([], 0, everything)
+  spec started = engine
   engine.dive([], 0, everything)
   engine.shorten_best()
+  proof a_better_list_loses_nothing(started, engine)
   engine
 }
 
 // No list scores less than this.
 pub fn Engine.lower_bound(self) -> Score {
+  claim result.units == @packed.unavoidable * 1_000_000 + @least_cost()
+
   cost = if @waiting.peek() is some(next) {
     min(next.cost + @penalty, @best_cost)
   } else {
@@ -57,6 +78,8 @@ pub fn Engine.lower_bound(self) -> Score {
 }
 
 pub fn Engine.is_finished(self) -> Bool {
+  claim result == (@least_cost() == @best_cost.units)
+
   next = @waiting.peek() else return true
   not @can_catch_up(next.cost)
 }
@@ -73,55 +96,122 @@ fn Engine.can_pay_its_way(self, trial: Trial) -> Bool { Score(trial.most_saved) 
 // Prefixes come up in order of cost. So if an earlier one caught the same records, it did so at no
 // higher a cost, and this one is discarded.
 pub fn Engine.step(edit self) {
-  next = @waiting.pop(is_cheaper) else panic("an unfinished search has a waiting prefix")
+  proved require @has_lost_nothing()
+  claim @has_lost_nothing() and @follows(old self)
+
+  spec before = self
+  next = @pop_cheapest()
   order = @extended[next.parent] + [next.condition]
   @tries += order.size
 
   // Most repeats have the same conditions in another order, which shows without the records.
   own = ConditionSet.of(order)
-  if not @explored.add(own) { return }
+  proof packed.set_leaves_the_same(@packed, order, own)
+  if not @explored.add(own) {
+    proof a_step_loses_nothing(before, self, next)
+    return
+  }
 
   remaining = @packed.remaining_after(order)
   used_up = @packed.used_up(remaining)
-  if used_up != own and not @explored.add(used_up) { return }
+  if used_up != own and not @explored.add(used_up) {
+    proof a_step_loses_nothing(before, self, next)
+    return
+  }
 
   cost_to_beat = @best_cost
   @extend(order, next.cost, remaining)
+  prove @extended[before.extended.size] == order
+  proof a_step_loses_nothing(before, self, next)
+  spec stepped = self
   if @dive_tries * dive_share < @tries { @dive(order, next.cost, remaining) }
   if @best_cost < cost_to_beat { @shorten_best() }
+  proof a_better_list_loses_nothing(stepped, self)
+}
+
+fn Engine.pop_cheapest(edit self) -> Candidate {
+  claim result.is_valid(@packed, @penalty, @extended, @best_cost)
+  claim cost_at_most(@packed, @penalty, @extended, result.cost)
+  claim every other in @waiting.items() { result.cost <= other.cost }
+  claim every other in (old @waiting).items() { other == result or @waiting.items().has(other) }
+
+  @waiting.pop(is_cheaper) else panic("an unfinished search has a waiting prefix")
 }
 
 // Tries each condition as the next rule, and queues the prefixes that might still win.
 fn Engine.extend(edit self, order: [Size], cost: Score, remaining: Remaining) {
-  proved require @packed.agrees_with(remaining)
+  proved require @is_prefix(order, cost, remaining)
+  proved require @best_cost.units <= list_cost(@packed, @penalty, order)
+  proved require cost_at_most(@packed, @penalty, @extended, cost)
+  proved require every other in @waiting.items() { cost <= other.cost }
+  claim @follows(old self) and @extended == old @extended + [order]
+  claim every other in (old @waiting).items() { @waiting.items().has(other) }
+  claim every condition in 0..@packed.condition_count() {
+    @has_handled(old @extended.size, condition)
+  }
 
   parent = @extended.size
   @extended.push(order)
   for condition in 0..@packed.condition_count() {
-    @tries += 1
-    trial = @packed.try_rule(remaining, condition)
-    if not @can_pay_its_way(trial) { continue }
+    invariant @follows(old self) and @extended == old @extended + [order]
+    invariant every other in (old @waiting).items() { @waiting.items().has(other) }
+    invariant every done in 0..condition { @has_handled(parent, done) }
 
-    longer_cost = cost + Score(trial.excess) + @penalty
-    @offer(order, condition, longer_cost + Score(trial.else_excess))
-    if @can_catch_up(longer_cost) {
-      @waiting.push(Candidate { cost: longer_cost, parent, condition }, is_cheaper)
+    spec before = self
+    @try_next_rule(parent, order, cost, remaining, condition)
+    prove every done in 0..condition { @has_handled(parent, done) } by {
+      stays_handled(before, self, parent, done)
     }
   }
+}
+
+inline fn Engine.try_next_rule(
+  edit self,
+  parent: Size,
+  order: [Size],
+  cost: Score,
+  remaining: Remaining,
+  condition: Size,
+) {
+  proved require @is_prefix(order, cost, remaining) and condition < @packed.condition_count()
+  proved require parent < @extended.size and @extended[parent] == order
+  proved require cost_at_most(@packed, @penalty, @extended, cost)
+  claim @follows(old self) and @has_handled(parent, condition)
+  claim every other in (old @waiting).items() { @waiting.items().has(other) }
+
+  @tries += 1
+  trial = @packed.try_rule(remaining, condition)
+  if not @can_pay_its_way(trial) { return }
+
+  proof costs_of_one_more(@packed, @penalty, order, condition, trial)
+  longer_cost = cost + Score(trial.excess) + @penalty
+  @offer(order, condition, longer_cost + Score(trial.else_excess))
+  if @can_catch_up(longer_cost) { @enqueue(Candidate { cost: longer_cost, parent, condition }) }
+}
+
+inline fn Engine.enqueue(edit self, next: Candidate) {
+  proved require next.is_valid(@packed, @penalty, @extended, @best_cost)
+  proved require cost_at_most(@packed, @penalty, @extended, next.cost)
+  claim @waiting.items().has(next)
+  claim every other in (old @waiting).items() { @waiting.items().has(other) }
+
+  @waiting.push(next, is_cheaper)
 }
 
 // Follows a prefix greedily to a whole list. The cheapest prefixes are the short ones, so without
 // dives a search that's stopped early would have seen no long list, and would have discarded less.
 fn Engine.dive(edit self, prefix: [Size], prefix_cost: Score, take start: Remaining) {
-  proved require @packed.agrees_with(start)
+  proved require @is_prefix(prefix, prefix_cost, start)
+  claim @follows(old self)
 
   var order = copy prefix, cost = prefix_cost, remaining = start
   while @can_catch_up(cost) {
-    invariant @packed.agrees_with(remaining)
+    invariant @follows(old self) and @is_prefix(order, cost, remaining)
 
     @tries += @packed.condition_count()
     @dive_tries += @packed.condition_count()
     (condition, trial) = @best_value_rule(remaining) else return
+    proof costs_of_one_more(@packed, @penalty, order, condition, trial)
     cost += Score(trial.excess) + @penalty
     @offer(order, condition, cost + Score(trial.else_excess))
     order.push(condition)
@@ -132,9 +222,12 @@ fn Engine.dive(edit self, prefix: [Size], prefix_cost: Score, take start: Remain
 // Returns the next rule that costs least for each record that it gets right.
 fn Engine.best_value_rule(self, remaining: Remaining) -> (Size, Trial)? {
   proved require @packed.agrees_with(remaining)
+  claim @is_next_rule(result, remaining)
 
   var best: (Size, Trial)? = none, least_price = F64.infinity()
   for condition in 0..@packed.condition_count() {
+    invariant @is_next_rule(best, remaining)
+
     trial = @packed.try_rule(remaining, condition)
     if not @can_pay_its_way(trial) { continue }
 
@@ -147,13 +240,21 @@ fn Engine.best_value_rule(self, remaining: Remaining) -> (Size, Trial)? {
 
 // Keeps the list of `order`, `last` and an "else" if it's the best so far.
 fn Engine.offer(edit self, order: [Size], last: Size, cost: Score) {
+  proved require @packed.can_ask(order + [last])
+  proved require cost.units == list_cost(@packed, @penalty, order + [last])
+  claim @best_cost == min(old @best_cost, cost)
+
   if cost < @best_cost { (@best_order, @best_cost) = (order + [last], cost) }
 }
 
 // Drops rules from the best list until each one that's left lowers its score.
 fn Engine.shorten_best(edit self) {
+  claim @follows(old self)
+
   var at = 0, kept_in_a_row = 0
   while kept_in_a_row < @best_order.size {
+    invariant @follows(old self)
+
     at %= @best_order.size
     shorter = @best_order[..at] + @best_order[at + 1..]
     @tries += shorter.size
@@ -169,13 +270,44 @@ fn Engine.shorten_best(edit self) {
 
 // The cost of a whole list, with its "else".
 fn Engine.cost_of(self, order: [Size]) -> Score {
-  var remaining = @packed.remaining_after([]), excess = 0
-  for condition in order {
-    invariant @packed.agrees_with(remaining)
+  claim result.units == list_cost(@packed, @penalty, order)
 
-    excess += @packed.try_rule(remaining, condition).excess
+  var remaining = @packed.remaining_after([]), excess = 0
+  for at, condition in order {
+    invariant @packed.agrees_with(remaining) and remaining.order == order[..at]
+    invariant excess == prefix_excess(@packed, remaining.order)
+
+    trial = @packed.try_rule(remaining, condition)
+    proof costs_of_one_more(@packed, @penalty, remaining.order, condition, trial)
+    excess += trial.excess
     remaining = @packed.without(remaining, condition)
   }
 
   Score(excess + remaining.else_excess()) + @penalty * order.size
+}
+
+// The claims are written in these terms, which are never compiled. Costs are in a Score's units.
+
+// The cost of a whole list, with its "else".
+pub spec fn list_cost(records: Packed, penalty: Penalty, order: [Size]) -> Int {
+  opaque
+  tally.list_excess(records.summary.tallies, records.label_count(), order) * 1_000_000
+    + penalty.units * order.size
+}
+
+// The cost that the lower bound stands for.
+pub spec fn Engine.least_cost(self) -> Int {
+  if @waiting.items().size == 0 { return @best_cost.units }
+  min(@waiting.items()[0].cost.units + @penalty.units, @best_cost.units)
+}
+
+// What's true between steps. The search began with no rules, has handled each rule that could
+// follow an extended prefix, and only has keys for the records that such a prefix leaves.
+pub spec fn Engine.has_lost_nothing(self) -> Bool {
+  @extended.size > 0
+    and @extended[0].size == 0
+    and (every parent in 0..@extended.size {
+      every condition in 0..@packed.condition_count() { @has_handled(parent, condition) }
+    })
+    and every key in @explored { is_reached(@packed, @extended, @packed.left_by_set(key)) }
 }

@@ -343,6 +343,10 @@ simd fn clear_bits(edit bits: [u64], cleared: [u64]) {
 
 pub spec fn Packed.label_count(self) -> Int { @summary.labels.size }
 
+pub spec fn Packed.can_ask(self, order: [Size]) -> Bool {
+  every condition in order { condition < @condition_count() }
+}
+
 pub spec fn Packed.left_by(self, order: [Size]) -> [Tally] {
   tally.left_by(@summary.tallies, order)
 }

@@ -37,6 +37,7 @@ fn brief(score: Score) -> Text { "{score}".without_trailing_zeros().with_commas(
 
 // A search that its caller runs a little at a time, to show progress or to stop at a deadline.
 pub type Search { data: read Dataset, penalty: Penalty, engine: Engine }
+  claim @engine.has_lost_nothing()
 
 // Starts a search. It has an outcome at once, which is as good as any list of one rule.
 pub fn Search.new(data: Dataset, penalty: Penalty) -> Search {

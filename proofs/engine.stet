@@ -1,0 +1,254 @@
+// Why no list costs less than the lower bound, though the search discards most of them.
+
+part of engine
+
+spec fn prefix_excess(records: Packed, order: [Size]) -> Int {
+  tally.list_excess(records.summary.tallies, records.label_count(), order)
+    - records.excess(records.left_by(order))
+}
+
+spec fn prefix_cost(records: Packed, penalty: Penalty, order: [Size]) -> Int {
+  opaque
+  prefix_excess(records, order) * 1_000_000 + penalty.units * order.size
+}
+
+// What the later rules and the "else" cost, on the tallies that a prefix has left.
+spec fn suffix_cost(records: Packed, penalty: Penalty, rest: [Tally], suffix: [Size]) -> Int {
+  claim result >= if suffix.size == 0 { 0 } else { penalty.units }
+
+  tally.list_excess(rest, records.label_count(), suffix) * 1_000_000 + penalty.units * suffix.size
+}
+
+spec fn cost_at_most(
+  records: Packed,
+  penalty: Penalty,
+  prefixes: [List<Size>],
+  cost: Score,
+) -> Bool {
+  every order in prefixes { prefix_cost(records, penalty, order) <= cost.units }
+}
+
+spec fn Candidate.is_valid(
+  self,
+  records: Packed,
+  penalty: Penalty,
+  extended: [List<Size>],
+  best_cost: Score,
+) -> Bool {
+  @parent < extended.size
+    and @condition < records.condition_count()
+    and @cost.units == prefix_cost(records, penalty, extended[@parent] + [@condition])
+    and best_cost.units <= list_cost(records, penalty, extended[@parent] + [@condition])
+}
+
+spec fn Engine.is_prefix(self, order: [Size], cost: Score, remaining: Remaining) -> Bool {
+  @packed.can_ask(order)
+    and cost.units == prefix_cost(@packed, @penalty, order)
+    and @packed.agrees_with(remaining)
+    and remaining.order == order
+}
+
+spec fn Engine.is_next_rule(self, rule: (Size, Trial)?, remaining: Remaining) -> Bool {
+  (condition, trial) = rule else return true
+  condition < @packed.condition_count()
+    and @packed.is_trial(trial, @packed.left_by(remaining.order), condition)
+}
+
+// Whether it's the same problem, with a best list that's no worse.
+pub spec fn Engine.follows(self, earlier: Engine) -> Bool {
+  identical(@packed, earlier.packed)
+    and @penalty == earlier.penalty
+    and @best_cost <= earlier.best_cost
+}
+
+// Whether one of the prefixes leaves just these tallies.
+spec fn is_reached(records: Packed, prefixes: [List<Size>], rest: [Tally]) -> Bool {
+  any order in prefixes { records.left_by(order) == rest }
+}
+
+// Whether an extended prefix leaves the same records as this one, at no higher a cost.
+spec fn Engine.has_outdone(self, order: [Size]) -> Bool {
+  any other in @extended {
+    @packed.left_by(other) == @packed.left_by(order)
+      and prefix_cost(@packed, @penalty, other) <= prefix_cost(@packed, @penalty, order)
+  }
+}
+
+spec fn is_worthless(records: Packed, penalty: Penalty, order: [Size], condition: Size) -> Bool {
+  tally.most_votes(tally.caught(records.left_by(order), condition), records.label_count())
+      * 1_000_000
+    <= penalty.units
+}
+
+// Whether the prefix of `extended[parent]` and `condition` is waiting, or was rightly discarded.
+spec fn Engine.has_handled(self, parent: Size, condition: Size) -> Bool {
+  opaque
+  if parent >= @extended.size { return false }
+  if is_worthless(@packed, @penalty, @extended[parent], condition) { return true }
+
+  order = @extended[parent] + [condition]
+  @best_cost.units <= list_cost(@packed, @penalty, order)
+    and (@best_cost.units <= prefix_cost(@packed, @penalty, order) + @penalty.units
+      or (any next in @waiting.items() { next.parent == parent and next.condition == condition })
+      or @has_outdone(order))
+}
+
+proof fn costs_of_one_more(
+  records: Packed,
+  penalty: Penalty,
+  order: [Size],
+  condition: Size,
+  trial: Trial,
+) {
+  require records.is_trial(trial, records.left_by(order), condition)
+
+  spec longer_cost = prefix_cost(records, penalty, order + [condition])
+  claim prefix_excess(records, order + [condition]) == prefix_excess(records, order) + trial.excess
+  claim longer_cost
+    == prefix_cost(records, penalty, order) + trial.excess * 1_000_000 + penalty.units
+  claim list_cost(records, penalty, order + [condition])
+    == longer_cost + trial.else_excess * 1_000_000
+
+  tally.adding_a_rule(records.summary.tallies, records.label_count(), order, condition)
+  tally.left_by_one_more(records.summary.tallies, order, condition)
+}
+
+// Whether each prefix that has stopped waiting is outdone, which it may be by itself.
+spec fn Engine.keeps_the_prefixes(self, earlier: Engine) -> Bool {
+  @follows(earlier)
+    and earlier.extended.is_prefix_of(@extended)
+    and every next in earlier.waiting.items() {
+      @waiting.items().has(next) or @has_outdone(earlier.extended[next.parent] + [next.condition])
+    }
+}
+
+proof fn stays_handled(before: Engine, after: Engine, parent: Size, condition: Size) {
+  require after.keeps_the_prefixes(before), before.has_handled(parent, condition)
+  claim after.has_handled(parent, condition)
+
+  unfold before.has_handled(parent, condition)
+  unfold after.has_handled(parent, condition)
+  prove every at, order in before.extended { after.extended[at] == order }
+}
+
+proof fn a_better_list_loses_nothing(before: Engine, after: Engine) {
+  require before.has_lost_nothing(), after.follows(before), after.extended == before.extended
+  require identical(after.waiting, before.waiting), identical(after.explored, before.explored)
+  claim after.has_lost_nothing()
+
+  prove every parent in 0..before.extended.size {
+    every condition in 0..before.packed.condition_count() { after.has_handled(parent, condition) }
+  } by {
+    stays_handled(before, after, parent, condition)
+  }
+}
+
+// A step either extends `next`, or finds that an earlier prefix has left the same records.
+proof fn a_step_loses_nothing(before: Engine, after: Engine, next: Candidate) {
+  require before.has_lost_nothing(), after.follows(before)
+  require next.is_valid(before.packed, before.penalty, before.extended, before.best_cost)
+  require cost_at_most(before.packed, before.penalty, before.extended, next.cost)
+
+  spec order = before.extended[next.parent] + [next.condition]
+  spec rest = before.packed.left_by(order)
+
+  require every other in before.waiting.items() {
+    other == next or after.waiting.items().has(other)
+  }
+
+  require every key in after.explored {
+    before.explored.has(key) or before.packed.left_by_set(key) == rest
+  }
+
+  require if after.extended.size == before.extended.size {
+    after.extended == before.extended and is_reached(before.packed, before.extended, rest)
+  } else {
+    after.extended == before.extended + [order]
+      and every condition in 0..before.packed.condition_count() {
+        after.has_handled(before.extended.size, condition)
+      }
+  }
+
+  claim after.has_lost_nothing()
+
+  prove every at, earlier in before.extended { after.extended[at] == earlier }
+  prove after.extended.size == before.extended.size or after.extended[before.extended.size] == order
+  prove after.has_outdone(order)
+  prove after.keeps_the_prefixes(before)
+  prove every parent in 0..before.extended.size {
+    every condition in 0..before.packed.condition_count() { after.has_handled(parent, condition) }
+  } by {
+    stays_handled(before, after, parent, condition)
+  }
+
+  prove every key in after.explored {
+    is_reached(after.packed, after.extended, after.packed.left_by_set(key))
+  }
+}
+
+// The cost of the list that has the rules of `order`, and then those of `suffix`.
+spec fn Engine.joined_cost(self, order: [Size], suffix: [Size]) -> Int {
+  prefix_cost(@packed, @penalty, order)
+    + suffix_cost(@packed, @penalty, @packed.left_by(order), suffix)
+}
+
+proof fn joined_to_nothing(engine: Engine, order: [Size]) {
+  claim engine.joined_cost(order, []) == list_cost(engine.packed, engine.penalty, order)
+  claim engine.joined_cost([], order) == list_cost(engine.packed, engine.penalty, order)
+
+  prove engine.packed.left_by([]) == engine.packed.summary.tallies
+}
+
+proof fn first_rule_of_a_suffix(engine: Engine, order: [Size], suffix: [Size]) {
+  require suffix.size > 0
+  claim engine.joined_cost(order, suffix) == engine.joined_cost(order + [suffix[0]], suffix[1..])
+  claim if is_worthless(engine.packed, engine.penalty, order, suffix[0]) {
+    engine.joined_cost(order, suffix[1..]) <= engine.joined_cost(order, suffix)
+  }
+
+  records = engine.packed
+  tally.adding_a_rule(records.summary.tallies, records.label_count(), order, suffix[0])
+  tally.left_by_one_more(records.summary.tallies, order, suffix[0])
+  tally.dropping_a_rule(records.left_by(order), records.label_count(), suffix[0], suffix[1..])
+}
+
+proof fn least_cost_is_least(engine: Engine) {
+  claim every next in engine.waiting.items() {
+    engine.least_cost() <= next.cost.units + engine.penalty.units
+  }
+
+  heap_root_is_minimum(engine.waiting.items(), is_cheaper)
+}
+
+// The suffix's first rule was handled. If it was worthless or outdone, a list that's as good has a
+// shorter suffix. Otherwise the prefix that it makes has been compared, is waiting or can't catch
+// up.
+proof fn no_suffix_costs_less(engine: Engine, parent: Size, suffix: [Size]) {
+  require engine.has_lost_nothing(), parent < engine.extended.size, engine.packed.can_ask(suffix)
+  decreases suffix.size
+  claim engine.least_cost() <= engine.joined_cost(engine.extended[parent], suffix)
+
+  order = engine.extended[parent]
+  joined_to_nothing(engine, order)
+  if suffix.size > 0 {
+    prove every at, other in engine.extended {
+      engine.least_cost() <= engine.joined_cost(other, suffix[1..])
+    } by {
+      no_suffix_costs_less(engine, at, suffix[1..])
+    }
+
+    prove engine.has_handled(parent, suffix[0])
+    unfold engine.has_handled(parent, suffix[0])
+    first_rule_of_a_suffix(engine, order, suffix)
+    joined_to_nothing(engine, order + [suffix[0]])
+    least_cost_is_least(engine)
+  }
+}
+
+pub proof fn no_list_costs_less(engine: Engine, order: [Size]) {
+  require engine.has_lost_nothing(), engine.packed.can_ask(order)
+  claim engine.least_cost() <= list_cost(engine.packed, engine.penalty, order)
+
+  no_suffix_costs_less(engine, 0, order)
+  joined_to_nothing(engine, order)
+}
