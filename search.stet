@@ -1,10 +1,13 @@
 // Runs the engine for as long as the caller allows, and reports what it has found. The engine only
 // suggests conditions and a bound. The list itself is made from the records, by scoring.stet.
 
-import ./by_hand { mistakes_of }
+part proofs/search
+
+import ./by_hand { is_list, mistakes_of, no_list_scores_below, score_of }
 import ./dataset { Dataset }
 import ./engine { Engine }
 import ./scoring { Penalty, RuleList, Score }
+import ./summary
 
 // The best list that a search has found, and a score that no list can beat.
 pub type Outcome { pub readonly list: RuleList, pub readonly lower_bound: Score }
@@ -37,7 +40,9 @@ fn brief(score: Score) -> Text { "{score}".without_trailing_zeros().with_commas(
 
 // A search that its caller runs a little at a time, to show progress or to stop at a deadline.
 pub type Search { data: read Dataset, penalty: Penalty, engine: Engine }
-  claim @engine.has_lost_nothing()
+  claim @engine.has_lost_nothing() and @engine.penalty == @penalty
+  claim @engine.packed.summary.stands_for(@data.records)
+  claim @engine.packed.condition_count() == @data.conditions.size
 
 // Starts a search. It has an outcome at once, which is as good as any list of one rule.
 pub fn Search.new(data: Dataset, penalty: Penalty) -> Search {
@@ -64,6 +69,7 @@ pub fn Search.outcome(self) -> Outcome {
   claim result.list.mistakes
     == mistakes_of(@data.records, result.list.order(), result.list.labels())
   claim result.list.is_no_worse_than_guessing(@data)
+  claim no_list_scores_below(result.lower_bound, @data, @penalty)
 
   // The engine starts from the guess too. Comparing them here keeps that promise whatever it does.
   guess = scoring.guess(@data, @penalty)
@@ -72,5 +78,7 @@ pub fn Search.outcome(self) -> Outcome {
   found = scoring.fit(@data, @engine.best_order, @penalty)
   list = if found.score < guess.score { found } else { guess }
   proof scoring.labels_are_best(list, @data, @penalty, list.labels())
-  Outcome { list, lower_bound: @engine.lower_bound() }
+  lower_bound = @engine.lower_bound()
+  proof bound_holds_for_every_list(self, lower_bound)
+  Outcome { list, lower_bound }
 }
