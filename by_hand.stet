@@ -44,3 +44,13 @@ pub spec fn no_list_scores_below(bound: Score, data: Dataset, penalty: Penalty) 
     }
   }
 }
+
+pub spec fn no_single_rule_scores_below(bound: Score, data: Dataset, penalty: Penalty) -> Bool {
+  every condition: Size {
+    every labels: List<Text> {
+      if is_list(data, [condition], labels) {
+        bound.units <= score_of(data, penalty, [condition], labels)
+      }
+    }
+  }
+}

@@ -22,9 +22,9 @@ pub type Engine {
   explored: Set<ConditionSet> = Set(),
   // The conditions of the best list so far, and its cost with its "else".
   pub readonly best_order: List<Size> = [],
-  best_cost: Score,
+  pub readonly best_cost: Score,
   // How many times a rule has been tried on the records, which is where the time goes.
-  pub readonly tries: Int = 0,
+  pub readonly tries: Size = 0,
   // How many of those were made in dives.
   dive_tries: Int = 0,
 }
@@ -98,6 +98,7 @@ fn Engine.can_pay_its_way(self, trial: Trial) -> Bool { Score(trial.most_saved) 
 pub fn Engine.step(edit self) {
   proved require @has_lost_nothing()
   claim @has_lost_nothing() and @follows(old self)
+  claim @least_cost() >= (old self).least_cost()
 
   spec before = self
   next = @pop_cheapest()
@@ -127,9 +128,11 @@ pub fn Engine.step(edit self) {
   if @dive_tries * dive_share < @tries { @dive(order, next.cost, remaining) }
   if @best_cost < cost_to_beat { @shorten_best() }
   proof a_better_list_loses_nothing(stepped, self)
+  proof bound_never_falls(before, self)
 }
 
 fn Engine.pop_cheapest(edit self) -> Candidate {
+  claim (old self).least_cost() <= result.cost.units + @penalty.units
   claim result.is_valid(@packed, @penalty, @extended, @best_cost)
   claim cost_at_most(@packed, @penalty, @extended, result.cost)
   claim every other in @waiting.items() { result.cost <= other.cost }

@@ -106,6 +106,7 @@ pub fn fit(data: Dataset, order: [Size], penalty: Penalty) -> RuleList {
 // Makes the list with no rules, which always guesses the most common label.
 pub fn guess(data: Dataset, penalty: Penalty) -> RuleList {
   claim result.describes(data, penalty) and result.is_no_worse_than_guessing(data)
+  claim result.rules.is_empty()
 
   list = fit(data, [], penalty)
 

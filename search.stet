@@ -3,7 +3,9 @@
 
 part proofs/search
 
-import ./by_hand { is_list, mistakes_of, no_list_scores_below, score_of }
+import ./by_hand {
+  is_list, mistakes_of, no_list_scores_below, no_single_rule_scores_below, score_of,
+}
 import ./dataset { Dataset }
 import ./engine { Engine }
 import ./scoring { Penalty, RuleList, Score }
@@ -58,9 +60,15 @@ pub fn Search.is_finished(self) -> Bool { @engine.is_finished() }
 // since it finishes the prefix that it's working on, and may follow that to a whole list.
 pub fn Search.advance(edit self, tries: Size) {
   claim @data == old @data and @penalty == old @penalty
+  claim @score() <= (old self).score() and @lower_bound() >= (old self).lower_bound()
+  claim @score() == @lower_bound() or @tries() >= (old self).tries() + tries
 
   start = @engine.tries
-  while not @engine.is_finished() and @engine.tries - start < tries { @engine.step() }
+  while not @engine.is_finished() and @engine.tries - start < tries {
+    invariant @engine.follows(old @engine) and @engine.least_cost() >= (old @engine).least_cost()
+
+    @engine.step()
+  }
 }
 
 // Returns the best list so far. This goes through the records, so don't call it in a tight loop.
@@ -70,15 +78,34 @@ pub fn Search.outcome(self) -> Outcome {
     == mistakes_of(@data.records, result.list.order(), result.list.labels())
   claim result.list.is_no_worse_than_guessing(@data)
   claim no_list_scores_below(result.lower_bound, @data, @penalty)
+  claim no_single_rule_scores_below(result.list.score, @data, @penalty)
+  claim result.list.score.units == @score() and result.lower_bound.units == @lower_bound()
+  claim result.is_optimal() == @is_finished()
 
   // The engine starts from the guess too. Comparing them here keeps that promise whatever it does.
   guess = scoring.guess(@data, @penalty)
 
   // allow(slow-guard): it goes through the rules, and `fit` goes through the records for each.
   found = scoring.fit(@data, @engine.best_order, @penalty)
+  proof found_has_the_best_cost(self, found)
+  proof guess_is_no_better(self, guess)
   list = if found.score < guess.score { found } else { guess }
   proof scoring.labels_are_best(list, @data, @penalty, list.labels())
   lower_bound = @engine.lower_bound()
+  proof no_single_rule_is_better(self, list.score)
   proof bound_holds_for_every_list(self, lower_bound)
   Outcome { list, lower_bound }
 }
+
+// The claims are written in these terms, which are never compiled. The first two are in a Score's
+// units, and `outcome` claims that they're what it returns.
+
+pub spec fn Search.score(self) -> Int {
+  @engine.packed.unavoidable * 1_000_000 + @engine.best_cost.units
+}
+
+pub spec fn Search.lower_bound(self) -> Int {
+  @engine.packed.unavoidable * 1_000_000 + @engine.least_cost()
+}
+
+pub spec fn Search.tries(self) -> Int { @engine.tries }

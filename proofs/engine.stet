@@ -252,3 +252,27 @@ pub proof fn no_list_costs_less(engine: Engine, order: [Size]) {
   no_suffix_costs_less(engine, 0, order)
   joined_to_nothing(engine, order)
 }
+
+pub proof fn no_single_rule_costs_less(engine: Engine, condition: Size) {
+  require engine.has_lost_nothing(), condition < engine.packed.condition_count()
+  claim engine.best_cost.units <= list_cost(engine.packed, engine.penalty, [condition])
+
+  prove engine.extended[0] == [] and engine.has_handled(0, condition)
+
+  unfold engine.has_handled(0, condition)
+  first_rule_of_a_suffix(engine, [], [condition])
+  joined_to_nothing(engine, [])
+  joined_to_nothing(engine, [condition])
+}
+
+// Since every list costs at least the earlier bound, a new best list can't pull it down.
+proof fn bound_never_falls(before: Engine, after: Engine) {
+  require before.has_lost_nothing(), after.follows(before)
+  require every next in after.waiting.items() {
+    before.least_cost() <= next.cost.units + after.penalty.units
+  }
+
+  claim before.least_cost() <= after.least_cost()
+
+  no_list_costs_less(before, after.best_order)
+}

@@ -13,7 +13,7 @@ proof fn no_labels_beat_the_cost(running: Search, order: [Size], labels: [Text])
 }
 
 proof fn bound_holds_for_every_list(running: Search, bound: Score) {
-  require bound.units == running.engine.packed.unavoidable * 1_000_000 + running.engine.least_cost()
+  require bound.units == running.lower_bound()
   claim no_list_scores_below(bound, running.data, running.penalty)
 
   prove every order: List<Size> {
@@ -25,5 +25,41 @@ proof fn bound_holds_for_every_list(running: Search, bound: Score) {
   } by {
     no_labels_beat_the_cost(running, order, labels)
     engine.no_list_costs_less(running.engine, order)
+  }
+}
+
+// The list that's fitted to the engine's best order has just the score that the engine worked out.
+proof fn found_has_the_best_cost(running: Search, found: RuleList) {
+  require found.describes(running.data, running.penalty), found.order() == running.engine.best_order
+  claim found.score.units == running.score()
+
+  whole = running.engine.packed.summary
+  summary.best_labels_do_as_well(whole, running.data.records, found.order())
+  scoring.labels_are_best(found, running.data, running.penalty, whole.best_labels(found.order()))
+  scoring.labels_are_best(found, running.data, running.penalty, found.labels())
+  no_labels_beat_the_cost(running, found.order(), found.labels())
+}
+
+proof fn guess_is_no_better(running: Search, guess: RuleList) {
+  require guess.describes(running.data, running.penalty), guess.rules.size == 0
+  claim running.score() <= guess.score.units
+
+  scoring.labels_are_best(guess, running.data, running.penalty, guess.labels())
+  no_labels_beat_the_cost(running, guess.order(), guess.labels())
+}
+
+proof fn no_single_rule_is_better(running: Search, score: Score) {
+  require score.units == running.score()
+  claim no_single_rule_scores_below(score, running.data, running.penalty)
+
+  prove every condition: Size {
+    every labels: List<Text> {
+      if is_list(running.data, [condition], labels) {
+        score.units <= score_of(running.data, running.penalty, [condition], labels)
+      }
+    }
+  } by {
+    no_labels_beat_the_cost(running, [condition], labels)
+    engine.no_single_rule_costs_less(running.engine, condition)
   }
 }
