@@ -4,7 +4,7 @@
 // After every step, either the best list so far is optimal, or an optimal list begins with one of
 // the waiting prefixes and has more rules. The lower bound rests on that.
 
-part proofs/engine
+part proofs/engine, proofs/ending
 
 import ./condition_set { ConditionSet }
 import ./dataset { Dataset }
@@ -99,6 +99,7 @@ pub fn Engine.step(edit self) {
   proved require @has_lost_nothing()
   claim @has_lost_nothing() and @follows(old self)
   claim @least_cost() >= (old self).least_cost()
+  claim @most_steps_left() < (old self).most_steps_left()
 
   spec before = self
   next = @pop_cheapest()
@@ -132,6 +133,7 @@ pub fn Engine.step(edit self) {
 }
 
 fn Engine.pop_cheapest(edit self) -> Candidate {
+  claim @most_steps_left() + result.most_steps(@packed, @extended) == (old self).most_steps_left()
   claim (old self).least_cost() <= result.cost.units + @penalty.units
   claim result.is_valid(@packed, @penalty, @extended, @best_cost)
   claim cost_at_most(@packed, @penalty, @extended, result.cost)
@@ -148,6 +150,7 @@ fn Engine.extend(edit self, order: [Size], cost: Score, remaining: Remaining) {
   proved require cost_at_most(@packed, @penalty, @extended, cost)
   proved require every other in @waiting.items() { cost <= other.cost }
   claim @follows(old self) and @extended == old @extended + [order]
+  claim @most_steps_left() < (old self).most_steps_left() + most_steps_for(@packed, order)
   claim every other in (old @waiting).items() { @waiting.items().has(other) }
   claim every condition in 0..@packed.condition_count() {
     @has_handled(old @extended.size, condition)
@@ -155,8 +158,11 @@ fn Engine.extend(edit self, order: [Size], cost: Score, remaining: Remaining) {
 
   parent = @extended.size
   @extended.push(order)
+  proof steps_stay_the_same(old self, self)
   for condition in 0..@packed.condition_count() {
     invariant @follows(old self) and @extended == old @extended + [order]
+    invariant @most_steps_left()
+      <= (old self).most_steps_left() + condition * most_steps_for_next(@packed, order)
     invariant every other in (old @waiting).items() { @waiting.items().has(other) }
     invariant every done in 0..condition { @has_handled(parent, done) }
 
@@ -180,6 +186,7 @@ inline fn Engine.try_next_rule(
   proved require parent < @extended.size and @extended[parent] == order
   proved require cost_at_most(@packed, @penalty, @extended, cost)
   claim @follows(old self) and @has_handled(parent, condition)
+  claim @most_steps_left() <= (old self).most_steps_left() + most_steps_for_next(@packed, order)
   claim every other in (old @waiting).items() { @waiting.items().has(other) }
 
   @tries += 1
@@ -187,6 +194,7 @@ inline fn Engine.try_next_rule(
   if not @can_pay_its_way(trial) { return }
 
   proof costs_of_one_more(@packed, @penalty, order, condition, trial)
+  proof a_worthy_rule_leaves_fewer(@packed, @penalty, order, condition)
   longer_cost = cost + Score(trial.excess) + @penalty
   @offer(order, condition, longer_cost + Score(trial.else_excess))
   if @can_catch_up(longer_cost) { @enqueue(Candidate { cost: longer_cost, parent, condition }) }
@@ -196,6 +204,7 @@ inline fn Engine.enqueue(edit self, next: Candidate) {
   proved require next.is_valid(@packed, @penalty, @extended, @best_cost)
   proved require cost_at_most(@packed, @penalty, @extended, next.cost)
   claim @waiting.items().has(next)
+  claim @most_steps_left() == (old self).most_steps_left() + next.most_steps(@packed, @extended)
   claim every other in (old @waiting).items() { @waiting.items().has(other) }
 
   @waiting.push(next, is_cheaper)
@@ -210,11 +219,13 @@ fn Engine.dive(edit self, prefix: [Size], prefix_cost: Score, take start: Remain
   var order = copy prefix, cost = prefix_cost, remaining = start
   while @can_catch_up(cost) {
     invariant @follows(old self) and @is_prefix(order, cost, remaining)
+    decreases @packed.left_by(order).size
 
     @tries += @packed.condition_count()
     @dive_tries += @packed.condition_count()
     (condition, trial) = @best_value_rule(remaining) else return
     proof costs_of_one_more(@packed, @penalty, order, condition, trial)
+    proof a_worthy_rule_leaves_fewer(@packed, @penalty, order, condition)
     cost += Score(trial.excess) + @penalty
     @offer(order, condition, cost + Score(trial.else_excess))
     order.push(condition)
@@ -257,6 +268,7 @@ fn Engine.shorten_best(edit self) {
   var at = 0, kept_in_a_row = 0
   while kept_in_a_row < @best_order.size {
     invariant @follows(old self)
+    decreases (@best_order.size, @best_order.size - kept_in_a_row)
 
     at %= @best_order.size
     shorter = @best_order[..at] + @best_order[at + 1..]
@@ -313,4 +325,12 @@ pub spec fn Engine.has_lost_nothing(self) -> Bool {
       every condition in 0..@packed.condition_count() { @has_handled(parent, condition) }
     })
     and every key in @explored { is_reached(@packed, @extended, @packed.left_by_set(key)) }
+}
+
+// A limit on the steps that the search can still take. It's huge, and only shows that there's an
+// end.
+pub spec fn Engine.most_steps_left(self) -> Int {
+  claim result >= 0
+
+  most_steps_for_all(@packed, @extended, @waiting.items())
 }

@@ -24,6 +24,7 @@ pub type Search = search.Search
 
 // Searches until the gap is closed, or until it has tried a rule about `tries` times.
 pub fn find(data: Dataset, penalty: Penalty, tries: Size = 10_000_000) -> Outcome {
+  claim terminates
   claim result.list.describes(data, penalty)
   claim result.list.mistakes == mistakes_of(data.records, result.list.order(), result.list.labels())
   claim result.list.is_no_worse_than_guessing(data)

@@ -62,10 +62,19 @@ pub fn Search.advance(edit self, tries: Size) {
   claim @data == old @data and @penalty == old @penalty
   claim @score() <= (old self).score() and @lower_bound() >= (old self).lower_bound()
   claim @score() == @lower_bound() or @tries() >= (old self).tries() + tries
+  claim terminates
+
+  // So a caller who keeps asking for more tries will see the gap close.
+  claim if tries > 0 and (old self).lower_bound() != (old self).score() {
+    0 <= @engine.most_steps_left() < (old @engine).most_steps_left()
+  }
 
   start = @engine.tries
   while not @engine.is_finished() and @engine.tries - start < tries {
     invariant @engine.follows(old @engine) and @engine.least_cost() >= (old @engine).least_cost()
+    invariant identical(@engine, old @engine)
+      or @engine.most_steps_left() < (old @engine).most_steps_left()
+    decreases @engine.most_steps_left()
 
     @engine.step()
   }

@@ -51,6 +51,7 @@ spec fn Engine.is_prefix(self, order: [Size], cost: Score, remaining: Remaining)
 spec fn Engine.is_next_rule(self, rule: (Size, Trial)?, remaining: Remaining) -> Bool {
   (condition, trial) = rule else return true
   condition < @packed.condition_count()
+    and not is_worthless(@packed, @penalty, remaining.order, condition)
     and @packed.is_trial(trial, @packed.left_by(remaining.order), condition)
 }
 
