@@ -54,7 +54,11 @@ pub fn Search.new(data: Dataset, penalty: Penalty) -> Search {
 }
 
 // Whether the gap is closed, so that there's nothing left to do.
-pub fn Search.is_finished(self) -> Bool { @engine.is_finished() }
+pub fn Search.is_finished(self) -> Bool {
+  claim result == (@score() == @lower_bound())
+
+  @engine.is_finished()
+}
 
 // Goes on until the gap is closed, or until it has tried a rule `tries` more times. It can go over,
 // since it finishes the prefix that it's working on, and may follow that to a whole list.
@@ -89,7 +93,7 @@ pub fn Search.outcome(self) -> Outcome {
   claim no_list_scores_below(result.lower_bound, @data, @penalty)
   claim no_single_rule_scores_below(result.list.score, @data, @penalty)
   claim result.list.score.units == @score() and result.lower_bound.units == @lower_bound()
-  claim result.is_optimal() == @is_finished()
+  claim result.is_optimal() == (@score() == @lower_bound())
 
   // The engine starts from the guess too. Comparing them here keeps that promise whatever it does.
   guess = scoring.guess(@data, @penalty)
