@@ -31,10 +31,18 @@ pub fn Dataset.new(take conditions: List<Text>, take records: List<Record>) -> D
     result.conditions == old conditions and result.records == old records
   }
 
+  claim succeeds
+    == (old records.size > 0
+      and (every record in old records { record.answers.size == old conditions.size })
+      and every at, name in old conditions { not (old conditions)[..at].has(name) })
+
   if records.is_empty() { fail :no_records }
 
   var names = Set<Text>()
-  for name in conditions {
+  for done, name in conditions {
+    invariant every other: Text { names.has(other) == conditions[..done].has(other) }
+    invariant every at in 0..done { not conditions[..at].has(conditions[at]) }
+
     if not names.add(name) { fail :repeated_condition(name) }
   }
 
