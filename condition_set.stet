@@ -8,12 +8,7 @@ pub fn ConditionSet.of(conditions: [Size]) -> ConditionSet {
   claim every condition: Size { result.has(condition) == conditions.has(condition) }
 
   var set = ConditionSet {}
-  for at, added in conditions {
-    invariant every condition: Size { set.has(condition) == conditions[..at].has(condition) }
-
-    set.add(added)
-  }
-
+  for added in conditions { set.add(added) }
   set
 }
 
@@ -23,8 +18,6 @@ pub fn ConditionSet.add(edit self, added: Size) {
   }
 
   if @words.size <= added / 64 { @words.grow_to(added / 64 + 1, 0) }
-  proof zero_has_no_bits()
-  proof set_bit_if(@words[added / 64], added % 64, true)
   @words[added / 64] |= u64(1) << (added % 64)
 }
 

@@ -41,7 +41,6 @@ pub fn Dataset.new(take conditions: List<Text>, take records: List<Record>) -> D
   var names = Set<Text>()
   for done, name in conditions {
     invariant every other: Text { names.has(other) == conditions[..done].has(other) }
-    invariant every at in 0..done { not conditions[..at].has(conditions[at]) }
 
     if not names.add(name) { fail :repeated_condition(name) }
   }

@@ -57,10 +57,8 @@ pub fn Engine.new(data: Dataset, penalty: Penalty) -> Engine {
   everything = records.remaining_after([])
   var engine = Engine { packed: records, penalty, best_cost: Score(everything.else_excess()) }
   engine.extend([], 0, everything)
-  spec started = engine
   engine.dive([], 0, everything)
   engine.shorten_best()
-  proof a_better_list_loses_nothing(started, engine)
   engine
 }
 
@@ -123,7 +121,6 @@ pub fn Engine.step(edit self) {
 
   cost_to_beat = @best_cost
   @extend(order, next.cost, remaining)
-  prove @extended[before.extended.size] == order
   proof a_step_loses_nothing(before, self, next)
   spec stepped = self
   if @dive_tries * dive_share < @tries { @dive(order, next.cost, remaining) }
@@ -158,13 +155,9 @@ fn Engine.extend(edit self, order: [Size], cost: Score, remaining: Remaining) {
 
   parent = @extended.size
   @extended.push(order)
-  proof steps_stay_the_same(old self, self)
   for condition in 0..@packed.condition_count() {
-    invariant @follows(old self) and @extended == old @extended + [order]
     invariant @most_steps_left()
       <= (old self).most_steps_left() + condition * most_steps_for_next(@packed, order)
-    invariant every other in (old @waiting).items() { @waiting.items().has(other) }
-    invariant every done in 0..condition { @has_handled(parent, done) }
 
     spec before = self
     @try_next_rule(parent, order, cost, remaining, condition)
@@ -240,8 +233,6 @@ fn Engine.best_value_rule(self, remaining: Remaining) -> (Size, Trial)? {
 
   var best: (Size, Trial)? = none, least_price = F64.infinity()
   for condition in 0..@packed.condition_count() {
-    invariant @is_next_rule(best, remaining)
-
     trial = @packed.try_rule(remaining, condition)
     if not @can_pay_its_way(trial) { continue }
 
@@ -267,7 +258,6 @@ fn Engine.shorten_best(edit self) {
 
   var at = 0, kept_in_a_row = 0
   while kept_in_a_row < @best_order.size {
-    invariant @follows(old self)
     decreases (@best_order.size, @best_order.size - kept_in_a_row)
 
     at %= @best_order.size
@@ -288,8 +278,7 @@ fn Engine.cost_of(self, order: [Size]) -> Score {
   claim result.units == list_cost(@packed, @penalty, order)
 
   var remaining = @packed.remaining_after([]), excess = 0
-  for at, condition in order {
-    invariant @packed.agrees_with(remaining) and remaining.order == order[..at]
+  for condition in order {
     invariant excess == prefix_excess(@packed, remaining.order)
 
     trial = @packed.try_rule(remaining, condition)

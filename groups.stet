@@ -116,13 +116,8 @@ pub fn Group.fewest(self, label_count: Size) -> Size {
   if @counts.size < label_count { return 0 }
 
   var fewest = @counts[0].1
-  for at, (_, count) in @counts {
-    invariant every done in 0..at { fewest <= @counts[done].1 }
+  for (_, count) in @counts { fewest = min(fewest, count) }
 
-    fewest = min(fewest, count)
-  }
-
-  proof entries_are_counts(self, label_count)
   prove every label in 0..label_count { fewest <= @count(label) } by {
     has_every_label(self, label_count, label)
   }

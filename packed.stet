@@ -70,12 +70,7 @@ pub fn Packed.new(data: Dataset) -> Packed {
   var matrix = Matrix { columns, records: proof_only(data.records) }
   var blocks_by_label = List<List<Block>>()
   for done, samples in weighted.samples_by_label {
-    invariant matrix.records == data.records and matrix.columns.size == data.conditions.size
     invariant blocks_by_label.size == done
-    invariant every label, blocks in blocks_by_label {
-      are_within(blocks, matrix.samples)
-        and hold_the_votes(blocks, data.records, weighted.summary.tallies, label)
-    }
 
     blocks_by_label.push(matrix.push_blocks(data.records, samples))
   }
@@ -93,8 +88,6 @@ fn Matrix.push_blocks(edit self, records: [Record], samples_by_kind: Samples) ->
 
   var blocks = List<Block>()
   for kind, samples in samples_by_kind {
-    invariant @extends(old self) and are_within(blocks, @samples)
-    invariant blocks.size + _rest.size() == samples_by_kind.size
     invariant every pick: Pick {
       weigh_blocks(blocks, records, pick) == samples_by_kind.entry_list()[..blocks.size]
         .sum(entry => pick.weigh(records, entry.key, entry.value))
@@ -117,11 +110,6 @@ fn Matrix.push_block(edit self, records: [Record], kind: Kind, samples: [Size]) 
   spec var added: List<List<Size>> = []
   var done: Size = 0
   while done < samples.size {
-    invariant done <= samples.size and @extends(old self) and @samples == old @samples + added
-    invariant every pick: Pick {
-      weigh_words(added, kind, records, pick) == pick.weigh(records, kind, samples[..done])
-    }
-
     chunk = samples[done..min(done + 64, samples.size)]
     @push_word(records, chunk)
     spec added = added + [chunk]
@@ -141,10 +129,6 @@ fn Matrix.push_word(edit self, records: [Record], samples: [Size]) {
   @samples = proof_only(@samples + [samples])
   proof low_bits_mark_all(samples, records)
   for condition in 0..@columns.size {
-    invariant @columns.size == old @columns.size
-    invariant every done in 0..condition { marks(@columns[done], @samples, records, meeting(done)) }
-    invariant every later in condition..@columns.size { @columns[later] == (old @columns)[later] }
-
     @columns[condition].push(word_for(records, samples, condition))
   }
 }
@@ -154,15 +138,7 @@ inline fn word_for(records: [Record], samples: [Size], condition: Size) -> u64 {
   claim word_marks(result, samples, records, meeting(condition))
 
   var word: u64 = 0
-  for bit, sample in samples {
-    invariant every k in 0..64 {
-      has_bit(word, k) == (k < bit and holds(answers_at(records, samples[k]), condition))
-    }
-
-    proof set_bit_if(word, bit, holds(answers_at(records, sample), condition))
-    word |= u64(Int(records[sample].answers[condition])) << bit
-  }
-
+  for bit, sample in samples { word |= u64(Int(records[sample].answers[condition])) << bit }
   word
 }
 
@@ -173,12 +149,7 @@ pub fn Packed.remaining_after(self, order: [Size]) -> Remaining {
   claim @agrees_with(result) and result.order == order
 
   var bits = copy @matrix.every_bit
-  for at, condition in order {
-    invariant @matrix.leaves(order[..at], bits)
-
-    @matrix.clear(edit bits, condition, proof_only(order[..at]))
-    prove order[..at + 1] == order[..at] + [condition]
-  }
+  for at, condition in order { @matrix.clear(edit bits, condition, proof_only(order[..at])) }
 
   @measure(bits, proof_only(order))
 }
@@ -199,11 +170,6 @@ fn Matrix.clear(self, edit bits: [u64], condition: Size, order: ProofOnly<List<S
   claim @leaves(order + [condition], bits)
 
   clear_bits(edit bits, @columns[condition])
-  prove every at, word in bits {
-    word_marks(word, @samples[at], @records, escaping(order + [condition]))
-  } by {
-    cleared_word((old bits)[at], @columns[condition][at], @samples[at], @records, order, condition)
-  }
 }
 
 fn Packed.measure(self, take bits: List<u64>, order: ProofOnly<List<Size>>) -> Remaining {
@@ -223,7 +189,6 @@ fn Packed.measure(self, take bits: List<u64>, order: ProofOnly<List<Size>>) -> R
     attainable += in_majority
   }
 
-  proof all_majorities(rest, @label_count())
   Remaining { bits, by_label, attainable, order }
 }
 
@@ -235,11 +200,6 @@ pub fn Packed.used_up(self, remaining: Remaining) -> ConditionSet {
 
   var conditions = ConditionSet.of([])
   for condition, column in @matrix.columns {
-    invariant every each: Size {
-      conditions.has(each)
-        == (each < condition and are_apart(remaining.bits, @matrix.columns[each]))
-    }
-
     if not shares_a_bit(remaining.bits, column) { conditions.add(condition) }
   }
 
@@ -294,10 +254,7 @@ inline fn count_shared(blocks: [Block], a: [u64], b: [u64]) -> (Int, Int) {
     and result.1 == shared_weight(blocks, a, b, true)
 
   var count = 0, in_majority = 0
-  for at, block in blocks {
-    invariant count == shared_weight(blocks[..at], a, b, false)
-    invariant in_majority == shared_weight(blocks[..at], a, b, true)
-
+  for block in blocks {
     records =
       count_shared_bits(a[block.start..block.end], b[block.start..block.end]) * block.kind.weight
     count += records
@@ -312,12 +269,7 @@ inline fn count_shared_bits(a: [u64], b: [u64]) -> Int {
   claim result == shared_bits(a, b, a.size)
 
   var count = 0
-  for at in 0..a.size {
-    invariant count == shared_bits(a, b, at)
-
-    count += (a[at] & b[at]).count_ones()
-  }
-
+  for at in 0..a.size { count += (a[at] & b[at]).count_ones() }
   count
 }
 

@@ -75,7 +75,6 @@ pub fn Search.advance(edit self, tries: Size) {
 
   start = @engine.tries
   while not @engine.is_finished() and @engine.tries - start < tries {
-    invariant @engine.follows(old @engine) and @engine.least_cost() >= (old @engine).least_cost()
     invariant identical(@engine, old @engine)
       or @engine.most_steps_left() < (old @engine).most_steps_left()
     decreases @engine.most_steps_left()

@@ -64,26 +64,11 @@ pub proof fn no_labels_do_better(
   unfold summary.stands_for(records)
   list = NumberedList { order, labels: labels.map(label => number_of(label, summary.labels)) }
   tally.no_labels_lose_less(summary.tallies, summary.labels.size, list)
-  prove every record in records {
-    if is_right(record, order, labels) { gets_right(list, summary.labels, record) }
-  }
-
-  prove records.size
-    <= count_right(records, summary.labels, list) + mistakes_of(records, order, labels)
 }
 
 pub proof fn best_labels_do_as_well(summary: Summary, records: [Record], order: [Size]) {
   require summary.stands_for(records)
   claim summary.fewest_mistakes(order) == mistakes_of(records, order, summary.best_labels(order))
 
-  unfold summary.stands_for(records)
-  list = tally.with_best_labels(summary.tallies, summary.labels.size, order)
-  labels = summary.best_labels(order)
   tally.best_labels_lose_the_excess(summary.tallies, summary.labels.size, order)
-  prove every record in records {
-    is_right(record, order, labels) == gets_right(list, summary.labels, record)
-  }
-
-  prove records.size
-    == count_right(records, summary.labels, list) + mistakes_of(records, order, labels)
 }

@@ -157,8 +157,6 @@ pub proof fn best_labels_lose_the_excess(tallies: [Tally], label_count: Int, ord
       with_best_labels(left(tallies, order[0]), label_count, order[1..]),
     )
     best_labels_lose_the_excess(left(tallies, order[0]), label_count, order[1..])
-  } else {
-    prove votes_lost(tallies, list) == attainable(tallies) - votes(tallies, list.labels[0])
   }
 }
 
@@ -172,6 +170,8 @@ pub proof fn dropping_a_rule(tallies: [Tally], label_count: Int, condition: Int,
   list = with_best_labels(left(tallies, condition), label_count, rest)
   best_labels_lose_the_excess(left(tallies, condition), label_count, rest)
   no_labels_lose_less(tallies, label_count, list)
+
+  // With the labels that it had, the rest loses the same votes as before, and some of the rule's.
   prove votes_lost(tallies, list)
     == votes_lost(caught(tallies, condition), list) + votes_lost(left(tallies, condition), list)
 }
@@ -201,8 +201,6 @@ pub proof fn adding_a_rule(tallies: [Tally], label_count: Int, order: [Size], co
   if order.size > 0 {
     adding_a_rule(left(tallies, order[0]), label_count, order[1..], condition)
     left_by_one_more(tallies, order[1..], order[0])
-    prove (order + [condition])[1..] == order[1..] + [condition]
-    prove [order[0]] + order[1..] == order
   } else {
     prove rest == tallies
   }

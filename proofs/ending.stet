@@ -58,21 +58,9 @@ proof fn a_worthy_rule_leaves_fewer(
   rest = records.left_by(order)
   tally.left_by_one_more(records.summary.tallies, order, condition)
   prove tally.caught(rest, condition).size > 0
-  prove tally.caught(rest, condition).size + tally.left(rest, condition).size == rest.size
   fewer_groups_take_fewer_steps(
     records.condition_count(),
     tally.left(rest, condition).size,
     rest.size - 1,
   )
-}
-
-proof fn steps_stay_the_same(before: Engine, after: Engine) {
-  require after.follows(before),
-    identical(after.waiting, before.waiting),
-    before.extended.is_prefix_of(after.extended)
-  claim after.most_steps_left() == before.most_steps_left()
-
-  prove every next in before.waiting.items() {
-    after.extended[next.parent] == before.extended[next.parent]
-  }
 }

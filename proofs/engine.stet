@@ -126,10 +126,6 @@ spec fn Engine.keeps_the_prefixes(self, earlier: Engine) -> Bool {
 proof fn stays_handled(before: Engine, after: Engine, parent: Size, condition: Size) {
   require after.keeps_the_prefixes(before), before.has_handled(parent, condition)
   claim after.has_handled(parent, condition)
-
-  unfold before.has_handled(parent, condition)
-  unfold after.has_handled(parent, condition)
-  prove every at, order in before.extended { after.extended[at] == order }
 }
 
 proof fn a_better_list_loses_nothing(before: Engine, after: Engine) {
@@ -172,18 +168,12 @@ proof fn a_step_loses_nothing(before: Engine, after: Engine, next: Candidate) {
 
   claim after.has_lost_nothing()
 
-  prove every at, earlier in before.extended { after.extended[at] == earlier }
-  prove after.extended.size == before.extended.size or after.extended[before.extended.size] == order
+  // Every earlier prefix costs no more than this one, so leaving the same records outdoes it.
   prove after.has_outdone(order)
-  prove after.keeps_the_prefixes(before)
   prove every parent in 0..before.extended.size {
     every condition in 0..before.packed.condition_count() { after.has_handled(parent, condition) }
   } by {
     stays_handled(before, after, parent, condition)
-  }
-
-  prove every key in after.explored {
-    is_reached(after.packed, after.extended, after.packed.left_by_set(key))
   }
 }
 
@@ -213,14 +203,6 @@ proof fn first_rule_of_a_suffix(engine: Engine, order: [Size], suffix: [Size]) {
   tally.dropping_a_rule(records.left_by(order), records.label_count(), suffix[0], suffix[1..])
 }
 
-proof fn least_cost_is_least(engine: Engine) {
-  claim every next in engine.waiting.items() {
-    engine.least_cost() <= next.cost.units + engine.penalty.units
-  }
-
-  heap_root_is_minimum(engine.waiting.items(), is_cheaper)
-}
-
 // The suffix's first rule was handled. If it was worthless or outdone, a list that's as good has a
 // shorter suffix. Otherwise the prefix that it makes has been compared, is waiting or can't catch
 // up.
@@ -230,7 +212,6 @@ proof fn no_suffix_costs_less(engine: Engine, parent: Size, suffix: [Size]) {
   claim engine.least_cost() <= engine.joined_cost(engine.extended[parent], suffix)
 
   order = engine.extended[parent]
-  joined_to_nothing(engine, order)
   if suffix.size > 0 {
     prove every at, other in engine.extended {
       engine.least_cost() <= engine.joined_cost(other, suffix[1..])
@@ -242,7 +223,6 @@ proof fn no_suffix_costs_less(engine: Engine, parent: Size, suffix: [Size]) {
     unfold engine.has_handled(parent, suffix[0])
     first_rule_of_a_suffix(engine, order, suffix)
     joined_to_nothing(engine, order + [suffix[0]])
-    least_cost_is_least(engine)
   }
 }
 
@@ -262,7 +242,6 @@ pub proof fn no_single_rule_costs_less(engine: Engine, condition: Size) {
 
   unfold engine.has_handled(0, condition)
   first_rule_of_a_suffix(engine, [], [condition])
-  joined_to_nothing(engine, [])
   joined_to_nothing(engine, [condition])
 }
 

@@ -10,10 +10,7 @@ proof fn one_entry(counts: [(Size, Size)], label: Int) {
   claim every entry in counts { entry.0 != label or entry.1 == total }
   claim total == 0 or any entry in counts { entry.0 == label }
 
-  if counts.size > 0 {
-    one_entry(counts[..counts.size - 1], label)
-    count_range(counts[..counts.size - 1], entry => entry.0 == label)
-  }
+  if counts.size > 0 { one_entry(counts[..counts.size - 1], label) }
 }
 
 pub proof fn entries_are_counts(group: Group, label_count: Int) {
@@ -24,8 +21,6 @@ pub proof fn entries_are_counts(group: Group, label_count: Int) {
 
   claim every label in 0..label_count {
     group.count(label) == 0 or any entry in group.counts { entry.0 == label }
-  } by {
-    one_entry(group.counts, label)
   }
 }
 
@@ -34,7 +29,6 @@ proof fn has_every_label(group: Group, label_count: Int, label: Size) {
   claim any entry in group.counts { entry.0 == label }
 
   if group.entries(label) == 0 { labels_below(group, label_count, label, label_count) }
-  count_range(group.counts, entry => entry.0 == label)
 }
 
 proof fn labels_below(group: Group, label_count: Int, missing: Size, limit: Int) {

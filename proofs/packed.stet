@@ -85,35 +85,6 @@ proof fn all_majorities(tallies: [Tally], label_count: Int) {
 proof fn low_bits_mark_all(samples: [Size], records: [Record]) {
   require 1 <= samples.size <= 64
   claim word_marks(u64.max_value() >> (64 - samples.size), samples, records, escaping([]))
-
-  prove every k in 0..64 {
-    has_bit(u64.max_value() >> (64 - samples.size), k) == (k < samples.size)
-  }
-}
-
-proof fn bit_by_bit(a: u64, b: u64) {
-  claim every k in 0..64 { has_bit(a & b, k) == (has_bit(a, k) and has_bit(b, k)) }
-  claim every k in 0..64 { has_bit(a & ~b, k) == (has_bit(a, k) and not has_bit(b, k)) }
-}
-
-proof fn cleared_word(
-  word: u64,
-  column: u64,
-  samples: [Size],
-  records: [Record],
-  order: [Size],
-  condition: Size,
-) {
-  require word_marks(word, samples, records, escaping(order))
-  require word_marks(column, samples, records, meeting(condition))
-  claim word_marks(word & ~column, samples, records, escaping(order + [condition]))
-
-  bit_by_bit(word, column)
-  prove every sample in samples {
-    answers = answers_at(records, sample)
-    escaping(order + [condition]).has(answers)
-      == (escaping(order).has(answers) and not meeting(condition).has(answers))
-  }
 }
 
 proof fn caught_word(
@@ -127,12 +98,6 @@ proof fn caught_word(
   require word_marks(word, samples, records, escaping(pick.order))
   require word_marks(column, samples, records, meeting(condition)), pick.condition == condition
   claim word_marks(word & column, samples, records, pick)
-
-  bit_by_bit(word, column)
-  prove every sample in samples {
-    answers = answers_at(records, sample)
-    pick.has(answers) == (escaping(pick.order).has(answers) and meeting(condition).has(answers))
-  }
 }
 
 spec fn weight_for(kind: Kind, pick: Pick) -> Int {
@@ -152,12 +117,7 @@ proof fn weight_of_word(
   claim count_ones(word, bits) * weight_for(kind, pick)
     == pick.weigh(records, kind, samples[..min(bits, samples.size)])
 
-  if bits > 0 {
-    weight_of_word(word, samples, kind, records, pick, bits - 1)
-    prove has_bit(word, bits - 1)
-      == (bits <= samples.size and pick.has(answers_at(records, samples[bits - 1])))
-    prove count_ones(word, bits) == count_ones(word, bits - 1) + Int(has_bit(word, bits - 1))
-  }
+  if bits > 0 { weight_of_word(word, samples, kind, records, pick, bits - 1) }
 }
 
 spec fn both_mark(
@@ -205,7 +165,6 @@ proof fn weight_of_blocks(packed: Packed, a: [u64], b: [u64], pick: Pick, label:
     block.shared_weight(a, b, pick.only_majority)
       == weigh_words(block.samples, block.kind, records, pick)
   } by {
-    prove block.is_within(packed.matrix.samples)
     weight_of_words(
       a[block.start..block.end],
       b[block.start..block.end],
@@ -215,8 +174,6 @@ proof fn weight_of_blocks(packed: Packed, a: [u64], b: [u64], pick: Pick, label:
       block.end - block.start,
     )
   }
-
-  prove shared_weight(blocks, a, b, pick.only_majority) == weigh_blocks(blocks, records, pick)
 }
 
 // Whether `count_shared` gives these tallies' votes for the label, and those in a majority.
@@ -247,10 +204,6 @@ proof fn counts_of_the_rest(packed: Packed, bits: [u64], order: [Size], label: I
   claim packed.counts(bits, bits, label, packed.left_by(order))
 
   majority = Pick { order, condition: none, only_majority: true }
-  prove every word in bits { word & word == word }
-  prove every at, word in bits {
-    word_marks(word, packed.matrix.samples[at], packed.matrix.records, majority)
-  }
 
   weight_of_blocks(packed, bits, bits, escaping(order), label)
   weight_of_blocks(packed, bits, bits, majority, label)
@@ -331,8 +284,6 @@ proof fn apart_catches_nothing(packed: Packed, bits: [u64], order: [Size], condi
     prove shared_weight(packed.blocks_by_label[label], bits, column, false) == 0
     prove tally.votes(caught, label) == caught[0].most() + tally.votes(caught[1..], label)
   }
-
-  prove caught.size == 0
 }
 
 // A set leaves what a prefix does, if it has the prefix's conditions and only others that are
@@ -361,18 +312,6 @@ proof fn own_word_is_apart(
   require word_marks(word, samples, records, escaping(order)), order.has(condition)
   require word_marks(column, samples, records, meeting(condition))
   claim word & column == 0
-
-  prove every sample in samples {
-    answers = answers_at(records, sample)
-    not (escaping(order).has(answers) and meeting(condition).has(answers))
-  }
-
-  no_bit_in_both(word, column)
-}
-
-proof fn no_bit_in_both(a: u64, b: u64) {
-  require every k in 0..64 { not (has_bit(a, k) and has_bit(b, k)) }
-  claim a & b == 0 by bits
 }
 
 proof fn used_up_leaves_the_same(

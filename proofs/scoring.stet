@@ -39,10 +39,6 @@ proof fn one_more_line(
       + caught.size
       - count_labeled(labels[line], caught, records)
 
-  prove every record in records {
-    stops_at(record.answers, order, line) == (line_for(record.answers, order) == line)
-  }
-
   prove mistakes_above(records, order, labels, line + 1)
     == mistakes_above(records, order, labels, line) + mistakes_under(records, order, labels, line)
 

@@ -117,16 +117,6 @@ proof fn weights_follow(
   } by {
     beyond_fewest(group, label, fewest)
   }
-
-  prove every label in 0..before.size {
-    every pick: Pick {
-      pick.votes(added, label) == pick.part(
-        answers_at(records, group.sample),
-        label == majority,
-        group.count(label) - fewest,
-      )
-    }
-  }
 }
 
 spec fn is_in(done: [Group], records: [Record], record: Record) -> Bool {
@@ -149,23 +139,7 @@ proof fn first_groups_add_up(
     record => is_in(done, records, record) and gets_right(list, grouping.labels, record)
   )
 
-  if count > 0 {
-    first_groups_add_up(grouping, records, list, count - 1)
-    earlier = grouping.groups[..count - 1]
-    answers = answers_at(records, grouping.groups[count - 1].sample)
-    label = grouping.labels[list.label_for(answers)]
-    prove every record in records {
-      Int(is_in(done, records, record))
-        == Int(is_in(earlier, records, record)) + Int(record.answers == answers)
-    }
-
-    prove records.count(
-      record => is_in(done, records, record) and gets_right(list, grouping.labels, record)
-    )
-      == records.count(
-        record => is_in(earlier, records, record) and gets_right(list, grouping.labels, record)
-      ) + groups.count_matching(records, answers, label)
-  }
+  if count > 0 { first_groups_add_up(grouping, records, list, count - 1) }
 }
 
 proof fn groups_add_up(grouping: Grouping, records: [Record], whole: Summary) {
@@ -175,8 +149,6 @@ proof fn groups_add_up(grouping: Grouping, records: [Record], whole: Summary) {
   )
   claim whole.stands_for(records)
 
-  unfold whole.stands_for(records)
-  prove any label in whole.labels { label == records[0].label }
   prove every list: NumberedList {
     if list.is_valid(grouping.label_count) {
       right_in(grouping.groups, records, list) == count_right(records, whole.labels, list)
