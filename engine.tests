@@ -77,6 +77,19 @@ test "of prefixes that catch the same records, the cheapest is the one extended"
   expect engine.extended.has([1, 0]) and not engine.extended.has([0, 1])
 }
 
+test "each rule that's tried is counted, so the tries limit the prefixes in memory" (seed: u64) {
+  problem = samples.small_problem(seed, conditions: 9)
+  engine = finished(problem.data, problem.penalty)
+  expect engine.tries - engine.dive_tries >= engine.extended.size * problem.data.conditions.size
+}
+
+test "dives get about an eighth of the tries throughout a search" {
+  var engine = Engine.new(samples.random_dataset(1, 300, 40, 3), 0.5)
+  while engine.tries < 16_000 { engine.step() }
+  expect not engine.is_finished()
+  expect 1800 <= engine.dive_tries <= 2500
+}
+
 test "the first dive finds a long list that makes no mistakes" {
   // Each record has one condition and all that come after it, so only one order works.
   data = samples.dataset_of(List.filled_by(130, at => {

@@ -37,6 +37,7 @@ test "a record with too few or too many answers gets no prediction" {
   list = fit(samples.parse("x:10 y:01"), [0], 0)
   expect list.predict([true]) fails WrongAnswerCount { expected: 2, found: 1 }
   expect list.predict([true, true, true]) fails WrongAnswerCount { expected: 2, found: 3 }
+  expect "{WrongAnswerCount { expected: 2, found: 1 }}" == "the record has 1 answer, but needs 2"
 }
 
 test "a list prints as an index card" {

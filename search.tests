@@ -1,0 +1,23 @@
+import ./samples
+
+test "advance stops with the step that uses up its tries" {
+  data = samples.random_dataset(1, 300, 20, 3)
+  tries = each(0, 1, 100, 5000)
+  var running = Search.new(data, 0.5), stepped = Engine.new(data, 0.5)
+  limit = stepped.tries + tries
+  while stepped.tries < limit { stepped.step() }
+
+  running.advance(tries)
+  expect running.engine.tries == stepped.tries and not running.is_finished()
+}
+
+test "a list is only replaced by one with a lower score" (seed: u64) {
+  problem = samples.small_problem(seed, conditions: 7)
+  var running = Search.new(problem.data, problem.penalty)
+  while not running.is_finished() {
+    before = running.outcome().list
+    running.advance(1)
+    after = running.outcome().list
+    expect after.score < before.score or after == before
+  }
+}
