@@ -93,7 +93,7 @@ fn Engine.can_pay_its_way(self, trial: Trial) -> Bool { Score(trial.most_saved) 
 //
 // Prefixes come up in order of cost. So if an earlier one caught the same records, it did so at no
 // higher a cost, and this one is discarded.
-pub fn Engine.step(edit self) {
+internal fn Engine.step(edit self) {
   proved require @has_lost_nothing()
   claim @has_lost_nothing() and @follows(old self)
   claim @least_cost() >= (old self).least_cost()

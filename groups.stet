@@ -99,7 +99,7 @@ fn hand_out(counts: Map<(Size, Size), Int>, edit groups: [Group]) {
 }
 
 // Returns the group's largest label, and how many of its records have that.
-pub fn Group.majority(self, label_count: ProofOnly<Size>) -> (Size, Size) {
+internal fn Group.majority(self, label_count: ProofOnly<Size>) -> (Size, Size) {
   proved require @is_valid(label_count)
   claim result.0 < label_count and @count(result.0) == result.1
   claim every label in 0..label_count { @count(label) <= result.1 }
@@ -109,7 +109,7 @@ pub fn Group.majority(self, label_count: ProofOnly<Size>) -> (Size, Size) {
 }
 
 // Returns how many records the group has of every label.
-pub fn Group.fewest(self, label_count: Size) -> Size {
+internal fn Group.fewest(self, label_count: Size) -> Size {
   proved require @is_valid(label_count)
   claim every label in 0..label_count { result <= @count(label) }
 

@@ -155,7 +155,7 @@ pub fn Packed.remaining_after(self, order: [Size]) -> Remaining {
 }
 
 // Removes the records that a rule with this condition catches.
-pub fn Packed.without(self, take remaining: Remaining, condition: Size) -> Remaining {
+internal fn Packed.without(self, take remaining: Remaining, condition: Size) -> Remaining {
   proved require @agrees_with(remaining)
   claim @agrees_with(result) and result.order == old remaining.order + [condition]
 
@@ -194,7 +194,7 @@ fn Packed.measure(self, take bits: List<u64>, order: ProofOnly<List<Size>>) -> R
 
 // Returns the conditions that hold for none of these records. Two prefixes leave the same records
 // exactly when they've used up the same conditions, and those take far less room to remember.
-pub fn Packed.used_up(self, remaining: Remaining) -> ConditionSet {
+internal fn Packed.used_up(self, remaining: Remaining) -> ConditionSet {
   proved require @agrees_with(remaining)
   claim @left_by_set(result) == @left_by(remaining.order)
 
@@ -217,7 +217,7 @@ pub fn Remaining.else_excess(self) -> Int {
 }
 
 // Tries a rule with this condition as the next one.
-pub simd fn Packed.try_rule(self, remaining: Remaining, condition: Size) -> Trial {
+internal simd fn Packed.try_rule(self, remaining: Remaining, condition: Size) -> Trial {
   proved require @agrees_with(remaining)
   claim @is_trial(result, @left_by(remaining.order), condition)
 

@@ -148,8 +148,9 @@ fn powers_of_two_in(count: Size) -> List<Size> {
 
   var powers = List<Size>()
   for shift in 0..count.bit_width() {
-    invariant powers.sum() == count & ((1 << shift) - 1)
+    invariant powers.sum() == low_part(count, shift)
 
+    proof one_more_bit(count, shift)
     if (count >> shift) & 1 == 1 { powers.push(1 << shift) }
   }
 

@@ -101,6 +101,11 @@ pub proof fn labels_are_best(list: RuleList, data: Dataset, penalty: Penalty, la
 
   first_lines_add_up(list, data, penalty, labels, list.rules.size)
   one_more_line(data.records, list.order(), labels, list.rules.size, list.otherwise.caught)
-  prove mistakes_above(data.records, list.order(), labels, labels.size)
+
+  // The "else" has a most common label too, and every record is under it or above it.
+  prove list.otherwise.mistakes
+    <= list.otherwise.caught.size
+      - count_labeled(labels[list.rules.size], list.otherwise.caught, data.records)
+  prove mistakes_above(data.records, list.order(), labels, list.rules.size + 1)
     == mistakes_of(data.records, list.order(), labels)
 }

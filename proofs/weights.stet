@@ -92,8 +92,21 @@ proof fn beyond_fewest(group: Group, label: Int, fewest: Size) {
   require group.entries(label) <= 1, fewest <= group.count(label)
   claim beyond(fewest, group.counts, label) == group.count(label) - fewest
 
-  prove beyond(fewest, group.counts, label) == group.count(label) - fewest * group.entries(label)
-  prove group.entries(label) > 0 or group.count(label) == 0
+  beyond_in_one_entry(group.counts, label, fewest)
+}
+
+proof fn beyond_in_one_entry(counts: [(Size, Size)], label: Int, fewest: Size) {
+  spec entries = counts.count(entry => entry.0 == label)
+  spec total = counts.sum(entry => if entry.0 == label { entry.1 } else { 0 })
+
+  decreases counts.size
+
+  claim if entries == 0 { beyond(fewest, counts, label) == 0 and total == 0 }
+  claim if entries == 1 { beyond(fewest, counts, label) == total - fewest }
+
+  if counts.size > 0 {
+    beyond_in_one_entry(counts[..counts.size - 1], label, fewest)
+  }
 }
 
 proof fn weights_follow(
@@ -155,5 +168,18 @@ proof fn groups_add_up(grouping: Grouping, records: [Record], whole: Summary) {
     }
   } by {
     first_groups_add_up(grouping, records, list, grouping.groups.size)
+  }
+}
+
+spec fn low_part(count: Size, bits: Int) -> Int {
+  opaque
+  if 0 <= bits < 63 { count & ((1 << bits) - 1) } else { count }
+}
+
+proof fn one_more_bit(count: Size, shift: Int) {
+  require 0 <= shift < 63
+  claim low_part(count, shift + 1)
+      == low_part(count, shift) + if (count >> shift) & 1 == 1 { 1 << shift } else { 0 } by {
+    cases shift
   }
 }
