@@ -222,7 +222,6 @@ proof fn no_suffix_costs_less(engine: Engine, parent: Size, suffix: [Size]) {
     prove engine.has_handled(parent, suffix[0])
     unfold engine.has_handled(parent, suffix[0])
     first_rule_of_a_suffix(engine, order, suffix)
-    joined_to_nothing(engine, order + [suffix[0]])
   }
 }
 

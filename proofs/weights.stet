@@ -91,22 +91,6 @@ proof fn one_more_group(
 proof fn beyond_fewest(group: Group, label: Int, fewest: Size) {
   require group.entries(label) <= 1, fewest <= group.count(label)
   claim beyond(fewest, group.counts, label) == group.count(label) - fewest
-
-  beyond_in_one_entry(group.counts, label, fewest)
-}
-
-proof fn beyond_in_one_entry(counts: [(Size, Size)], label: Int, fewest: Size) {
-  spec entries = counts.count(entry => entry.0 == label)
-  spec total = counts.sum(entry => if entry.0 == label { entry.1 } else { 0 })
-
-  decreases counts.size
-
-  claim if entries == 0 { beyond(fewest, counts, label) == 0 and total == 0 }
-  claim if entries == 1 { beyond(fewest, counts, label) == total - fewest }
-
-  if counts.size > 0 {
-    beyond_in_one_entry(counts[..counts.size - 1], label, fewest)
-  }
 }
 
 proof fn weights_follow(
@@ -179,7 +163,5 @@ spec fn low_part(count: Size, bits: Int) -> Int {
 proof fn one_more_bit(count: Size, shift: Int) {
   require 0 <= shift < 63
   claim low_part(count, shift + 1)
-      == low_part(count, shift) + if (count >> shift) & 1 == 1 { 1 << shift } else { 0 } by {
-    cases shift
-  }
+    == low_part(count, shift) + if (count >> shift) & 1 == 1 { 1 << shift } else { 0 }
 }
