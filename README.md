@@ -56,14 +56,30 @@ A try takes longer with more distinct records and more labels, and can leave a p
 | 1,000,000 | 200 | open | 80 s | 590 MB |
 
 ## What's proved
-For every outcome, however early the search stopped:
+For every outcome, with any number of records, conditions and labels, and however early the search stopped:
 - Each record is counted once, under the first rule that it matches, or else under the "else".
 - Each rule, and the "else", predicts a most common label among its own records.
 - The mistakes and the score are the ones that you'd get by applying the list by hand.
-- The score is no worse than always guessing any one label.
-- `gap()` is the score minus `lower_bound`, and `is_optimal()` is true exactly when that's zero.
-- `predict` gives the label of the first rule that a record matches, or else that of the "else".
+- The score is no worse than always guessing any one label, or than any list of one rule.
+- **No list scores below `lower_bound`.** That covers lists of any length, with the dataset's conditions in any order and with any labels. [by_hand.stet](by_hand.stet) says how they're scored, and shares no code with the search.
+- `gap()` is the score minus `lower_bound`, and `is_optimal()` is true exactly when that's zero. So no list beats yours by more than the gap, and none beats an optimal one.
 
-**Only tested:** that no list scores below `lower_bound`, and so that the gap can be trusted and an "optimal" list really is the best. The tests compare the bounds after every step of the search with a model that tries every list, on problems of up to nine conditions. Also only tested are that the search ends, the printed text, the refusal of repeated condition names, and the choices in NOTES.md.
+For the search:
+- `find` and `advance` end, and only leave the gap open once the search has counted off its tries.
+- As a search goes on, its score never rises and its lower bound never falls.
+- `is_finished()` is true exactly when the outcome is optimal. Calling `advance` again and again, with at least one try, gets there in the end, though that may take longer than anyone can wait.
 
-**Checked on every call:** that the gap isn't negative, and that no index is out of range and no number overflows.
+And around it:
+- `predict` gives the label of the first rule that a record matches, or else that of the "else". It fails exactly when the number of answers is wrong.
+- `Dataset.new` keeps what it's given, and fails exactly in the three cases above.
+
+**Where the proofs stop.** They're about calls that return, so they don't rule out a panic, and they put no useful limit on time or memory. They're about the values in an outcome, and not the text that it prints.
+
+**Only tested:**
+- The printed text, including the number in "within … of the best possible", and which reason a refusal gives.
+- That the search counts its tries fairly, and stops soon after they're spent.
+- The choices in NOTES.md about ties, spare rules, the order of the records and splitting a search into calls.
+
+As a check on what the claims say, the tests also compare the bounds after every step with models that try every list, on problems of up to 320 conditions.
+
+**Checked on every call:** that the lower bound is between 0 and the score, and that no index is out of range and no number overflows.

@@ -2,7 +2,8 @@
 // weights.stet) plus its penalties, and adding rules to it can't take any of that back.
 //
 // After every step, either the best list so far is optimal, or an optimal list begins with one of
-// the waiting prefixes and has more rules. The lower bound rests on that.
+// the waiting prefixes and has more rules. The lower bound rests on that. `has_lost_nothing` says
+// why each other prefix could be discarded, and proofs/engine.stet shows that this is enough.
 
 part proofs/engine, proofs/ending
 
@@ -93,6 +94,9 @@ fn Engine.can_pay_its_way(self, trial: Trial) -> Bool { Score(trial.most_saved) 
 //
 // Prefixes come up in order of cost. So if an earlier one caught the same records, it did so at no
 // higher a cost, and this one is discarded.
+//
+// Like the other functions with a `proved require`, it's `internal`. If it were `pub`, each program
+// that imports the package would have to repeat the proofs.
 internal fn Engine.step(edit self) {
   proved require @has_lost_nothing()
   claim @has_lost_nothing() and @follows(old self)
@@ -167,6 +171,7 @@ fn Engine.extend(edit self, order: [Size], cost: Score, remaining: Remaining) {
   }
 }
 
+// Tries one condition after `order`, which is `extended[parent]`.
 inline fn Engine.try_next_rule(
   edit self,
   parent: Size,
@@ -316,8 +321,7 @@ pub spec fn Engine.has_lost_nothing(self) -> Bool {
     and every key in @explored { is_reached(@packed, @extended, @packed.left_by_set(key)) }
 }
 
-// A limit on the steps that the search can still take. It's huge, and only shows that there's an
-// end.
+// A limit on the steps that are left. It's huge, and only shows that the search ends.
 pub spec fn Engine.most_steps_left(self) -> Int {
   claim result >= 0
 

@@ -25,6 +25,7 @@ pub type Packed {
       and hold_the_votes(blocks, @matrix.records, @summary.tallies, label)
   }
 
+// The bits themselves, with a column for each condition.
 type Matrix {
   // For each condition, the bits that it holds for.
   columns: List<List<u64>>,
@@ -133,6 +134,7 @@ fn Matrix.push_word(edit self, records: [Record], samples: [Size]) {
   }
 }
 
+// Returns a word with the bits of the samples that the condition holds for.
 inline fn word_for(records: [Record], samples: [Size], condition: Size) -> u64 {
   require samples.size <= 64
   claim word_marks(result, samples, records, meeting(condition))
