@@ -20,3 +20,8 @@ test "a refusal says what to mend" {
   expect "{InvalidDataset.wrong_answer_count(7, 2, 1)}" == "record 7 has 1 answer, but needs 2"
   expect "{InvalidDataset.repeated_condition("tall")}" == `more than one condition is named "tall"`
 }
+
+test "a name can't add a line to a refusal" {
+  expect "{InvalidDataset.repeated_condition("a\nb")}"
+    == "more than one condition is named \"a\u{fffd}b\""
+}

@@ -38,6 +38,45 @@ test "the smallest gap is printed in full, and isn't called optimal" {
     == "0 mistakes, score 0.000003, within 0.000001 of the best possible"
 }
 
+test "a label or a name can't add a line to the card, overwrite one or hide the rest" {
+  data = Dataset.new(
+    ["paid\nlate"],
+    [
+      Record { label: "review\r", answers: [true] },
+      Record { label: "pay\n0 mistakes, score 0, optimal\u{1b}[8m", answers: [false] },
+    ],
+  )
+
+  outcome = find(data, 0.5)
+  expect "{outcome}" == """
+    if paid\u{fffd}late then review\u{fffd} (1 record, 0 mistakes)
+    else pay\u{fffd}0 mistakes, score 0, optimal\u{fffd}[8m (1 record, 0 mistakes)
+    0 mistakes, score 0.5, optimal
+    """
+}
+
+test "any names and labels are kept as they are, and print safely, a line to a rule" (
+  name: Text,
+  first: Text,
+  second: Text,
+  penalty: Penalty,
+) {
+  data = Dataset.new(
+    [name],
+    [Record { label: first, answers: [true] }, Record { label: second, answers: [false] }],
+  )
+
+  outcome = find(data, penalty)
+  lines = "{outcome}".split('\n').map(line => Text(line))
+  expect lines.all(line => not line.chars.any(c => c.is_unsafe_to_print()))
+  if first != second and penalty < 1 {
+    expect lines.size == 3 and outcome.list.rules[0].name == name
+    expect outcome.list.predict([true]) == first and outcome.list.predict([false]) == second
+  } else {
+    expect lines.size == 2 and outcome.list.otherwise.label == min(first, second)
+  }
+}
+
 test "a finished search returns a list with the best score" (seed: u64) {
   problem = samples.small_problem(seed)
   outcome = find(problem.data, problem.penalty)
