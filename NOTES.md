@@ -18,4 +18,5 @@
 - Every line of a list catches a record, and dropping any one rule would raise the score, even with a penalty of 0. Of several lists with the best score, the first that's found is returned, which may not be the shortest.
 - The list doesn't depend on the order of the records, or on how a finished search was split into calls of `advance`. It may depend on the order of the conditions.
 - As a search goes on, its score never rises and its lower bound never falls.
+- In printed text, each control character in a name or a label, such as a line break or a tab, is shown as U+FFFD, and so is each mark that changes the text's direction. The fields and `predict` give names and labels unchanged.
 - `tries` is approximate. Every search tries each one-rule list and builds one list greedily, even with 0 tries, and it finishes the step that it's in.

@@ -1,5 +1,7 @@
 // The labeled records that a list is fitted to, and the names of their conditions.
 
+import printf { replace_control_chars }
+
 // `answers[i]` says whether the dataset's condition i holds for this record.
 pub data Record { label: Text, answers: List<Bool> }
 
@@ -16,7 +18,8 @@ InvalidDataset is Shown {
   fn text(self) -> Text {
     match self {
       :no_records => "there are no records, so there's no label to predict"
-      :repeated_condition(name) => "more than one condition is named \"{name}\""
+      :repeated_condition(name) =>
+        "more than one condition is named \"{replace_control_chars(name)}\""
       :wrong_answer_count(record, expected, found) =>
         "record {record} has {found.with_noun("answer", "answers")}, but needs {expected}"
     }

@@ -3,6 +3,7 @@
 
 part proofs/scoring
 
+import printf { replace_control_chars }
 import ./by_hand { is_right, line_for, mistakes_of }
 import ./dataset { Dataset, Record }
 
@@ -59,12 +60,13 @@ pub fn RuleList.predict(self, answers: [Bool]) -> Str fails WrongAnswerCount {
   @otherwise.label
 }
 
-// A list prints as its index card, with a line for each rule and one for the "else".
+// A list prints as its index card, with a line for each rule and one for the "else". Names and
+// labels are other people's text, which mustn't be able to add a line or hide one.
 pub RuleList is Shown {
   fn text(self) -> Text {
     var card = ""
     for rule in @rules {
-      card.add("if {rule.name} then {branch_text(rule.then)}\nelse ")
+      card.add("if {replace_control_chars(rule.name)} then {branch_text(rule.then)}\nelse ")
     }
 
     if @rules.is_empty() { card.add("always ") }
@@ -74,7 +76,8 @@ pub RuleList is Shown {
 
 fn branch_text(branch: Branch) -> Text {
   records = branch.caught.size.with_noun("record", "records")
-  "{branch.label} ({records}, {branch.mistakes.with_noun("mistake", "mistakes")})"
+  label = replace_control_chars(branch.label)
+  "{label} ({records}, {branch.mistakes.with_noun("mistake", "mistakes")})"
 }
 
 // Makes the list that asks these conditions in this order, and chooses its labels.
