@@ -49,3 +49,13 @@ test "a list prints as an index card" {
     else z (2 records, 0 mistakes)
     """
 }
+
+test "a list of thousands of rules is fitted within a test's limit on work" {
+  data = samples.dataset_of(List.filled_by(4000, at => {
+    Record { label: "{at}", answers: List.filled_by(4000, condition => condition == at) }
+  }))
+
+  list = fit(data, List.filled_by(3999, at => Size(at)), 0)
+  expect list.rules.all(rule => rule.then.caught == [rule.condition])
+  expect list.otherwise.caught == [3999] and list.mistakes == 0
+}
