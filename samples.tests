@@ -78,3 +78,32 @@ pub fn combined(data: Dataset) -> Dataset {
     Record { label: record.label, answers }
   }))
 }
+
+// How a dataset's conditions are related, which decides where a search spends its time.
+pub type Shape =
+  // Each holds for a quarter of the records. Lists are short, and prefixes seldom repeat.
+  | independent
+  // Each holds for a few records, like a word in a note. Lists are long.
+  | rare
+  // Just one holds for each record, like its supplier. Lists are long, and their order is free.
+  | categories
+  // Each says that one of two numbers is over a limit. Most prefixes repeat an earlier one.
+  | thresholds
+  // Each is a copy of one of twelve. Nearly all prefixes repeat an earlier one.
+  | copies
+
+pub fn shaped_dataset(shape: Shape, records: Size, conditions: Size) -> Dataset {
+  var rng = random.new(1)
+  dataset_of(List.filled_by(records, _ => {
+    (x, y, bits) = (rng.below(conditions), rng.below(conditions), rng.below(1 << 12))
+    answers = List.filled_by(conditions, at => match shape {
+      :independent => rng.below(4) == 0
+      :rare => rng.below(conditions) < 3
+      :categories => at == x
+      :thresholds => at < if at % 2 == 0 { x } else { y }
+      :copies => (bits >> (at % 12)) & 1 == 1
+    })
+
+    Record { label: "{rng.below(3)}", answers }
+  }))
+}

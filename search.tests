@@ -21,3 +21,17 @@ test "a list is only replaced by one with a lower score" (seed: u64) {
     expect after.score < before.score or after == before
   }
 }
+
+// test/work.sh measures each call as the difference between stopping before it and after it.
+type Stage = dataset | started | advanced | reported
+
+// Returns the tries that have been counted by then.
+fn run_until(shape: samples.Shape, stage: Stage) -> Int {
+  data = samples.shaped_dataset(shape, 4000, 500)
+  if stage is :dataset { return 0 }
+
+  var running = Search.new(data, 0.5)
+  if stage is not :started { running.advance(300_000) }
+  if stage is :reported { _ = running.outcome() }
+  running.engine.tries
+}
