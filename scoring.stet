@@ -86,6 +86,7 @@ pub fn fit(data: Dataset, order: [Size], penalty: Penalty) -> RuleList {
   claim result.rules.map(rule => rule.condition) == order
   claim result.describes(data, penalty)
 
+  caught = caught_by_line(data.records, order)
   var rules = List<Rule>()
   for line, condition in order {
     invariant rules.size == line
@@ -96,11 +97,11 @@ pub fn fit(data: Dataset, order: [Size], penalty: Penalty) -> RuleList {
         and predicts_most_common(rule.then, data.records)
     }
 
-    then = branch(data.records, caught_by(data.records, order, line))
+    then = branch(data.records, caught[line])
     rules.push(Rule { condition, name: data.conditions[condition], then })
   }
 
-  otherwise = branch(data.records, caught_by(data.records, order, order.size))
+  otherwise = branch(data.records, caught[order.size])
   mistakes = rules.sum(rule => rule.then.mistakes) + otherwise.mistakes
   score = Score(mistakes) + penalty * rules.size
   RuleList { rules, otherwise, mistakes, score, condition_count: data.conditions.size }
@@ -120,19 +121,21 @@ pub fn guess(data: Dataset, penalty: Penalty) -> RuleList {
 }
 
 // The lines of a list are numbered from 0, and the "else" is line `order.size`.
-fn caught_by(records: [Record], order: [Size], line: Size) -> List<Size> {
-  claim catches_its_own(result, records, order, line)
+fn caught_by_line(records: [Record], order: [Size]) -> List<List<Size>> {
+  claim result.size == order.size + 1
+  claim every line, caught in result { catches_its_own(caught, records, order, line) }
 
-  var caught = List<Size>()
+  var lines = List.filled(order.size + 1, List<Size>())
   for at, record in records {
-    invariant caught
-      == range_list(0, at).filter(seen => stops_at(records[seen].answers, order, line))
+    invariant every line, caught in lines {
+      caught == range_list(0, at).filter(seen => stops_at(records[seen].answers, order, line))
+    }
 
     first_match = order.find_where(condition => record.answers[condition]) else order.size
-    if first_match == line { caught.push(at) }
+    lines[first_match].push(at)
   }
 
-  caught
+  lines
 }
 
 // Of labels that are equally common, the one that sorts first wins, so that the order of the

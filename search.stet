@@ -97,7 +97,7 @@ pub fn Search.outcome(self) -> Outcome {
   // The engine starts from the guess too. Comparing them here keeps that promise whatever it does.
   guess = scoring.guess(@data, @penalty)
 
-  // allow(slow-guard): it goes through the rules, and `fit` goes through the records for each.
+  // allow(slow-guard): it goes through the rules once, and `fit` does that for each record.
   found = scoring.fit(@data, @engine.best_order, @penalty)
   proof found_has_the_best_cost(self, found)
   proof guess_is_no_better(self, guess)
