@@ -151,3 +151,9 @@ test "the largest penalty and the most tries don't overflow" {
   outcome = find(samples.parse("x:1 y:0"), Score.units(Int.max_value()), 1 << 56)
   expect "{outcome}" == "always x (2 records, 1 mistake)\n1 mistake, score 1, optimal"
 }
+
+test "thousands of conditions that overlap are searched within a test's limit on work" {
+  few = samples.Problem { data: samples.shaped_dataset(:copies, 2000, 9), penalty: 0.5 }
+  outcome = find(samples.repeated(few, 4000).data, few.penalty)
+  expect outcome.is_optimal() and outcome.list.score == find(few.data, few.penalty).list.score
+}
