@@ -26,8 +26,8 @@ test "a list is only replaced by one with a lower score" (seed: u64) {
 type Stage = dataset | started | advanced | reported
 
 // Returns the tries that have been counted by then.
-fn run_until(shape: samples.Shape, stage: Stage) -> Int {
-  data = samples.shaped_dataset(shape, 4000, 500)
+fn run_until(shape: samples.Shape, records: Size, conditions: Size, stage: Stage) -> Int {
+  data = samples.shaped_dataset(shape, records, conditions)
   if stage is :dataset { return 0 }
 
   var running = Search.new(data, 0.5)

@@ -1,31 +1,52 @@
 #!/bin/sh
-# Checks that no shape of dataset makes a call do more work than its input accounts for.
+# Checks that no shape of dataset makes a call cost more than its input and its tries account for.
 # `stet eval --cost` counts work in units of about a nanosecond, whatever the machine's speed.
 set -eu
 
-# A pass over the records takes under 10 units for each of their 4,000 × 500 answers.
-pass=20000000
 status=0
 
-# Sets `work` to what it takes to run a search as far as this stage.
+# Runs a search as far as this stage, and sets `tries`, `work` and `bytes` to what it has cost.
 run_until() {
-  printed=$(stet eval search.tests --cost "run_until(:$shape, :$1)")
+  printed=$(stet eval search.tests --cost "run_until(:$shape, $records, $conditions, :$1)")
+  tries=$(echo "$printed" | sed -n 's/.* => \([0-9]*\)$/\1/p')
   work=$(echo "$printed" | sed -n 's/.*cost: \([0-9]*\) units of work.*/\1/p')
-  : "${work:?is missing from $printed}"
+  bytes=$(echo "$printed" | sed -n 's/.* \([0-9]*\) bytes of heap.*/\1/p')
+  : "${tries:?$printed}" "${work:?$printed}" "${bytes:?$printed}"
 }
 
 expect_at_most() {
   if [ "$2" -gt "$3" ]; then
-    echo "$shape: $1 took $2 units of work, and should take at most $3"
+    echo "$shape, $records by $conditions: $1 is $2, and should be at most $3"
     status=1
   fi
 }
 
-for shape in independent rare categories thresholds copies; do
+check() {
+  shape=$1 records=$2 conditions=$3
+  answers=$((records * conditions))
+
+  # This is four or five times the work of a try with independent conditions.
+  try=$((1000 + records / 2))
+
+  # This includes making up the records, and packing them.
+  run_until started
+  expect_at_most "the work of starting" "$work" $((100 * answers + try * tries))
+
+  old_tries=$tries old_work=$work old_bytes=$bytes
   run_until advanced
-  before=$work
+  expect_at_most "the work of a try" $(((work - old_work) / (tries - old_tries))) $try
+
+  # A try can leave a prefix waiting, which takes 24 bytes in a list that grows by doubling.
+  expect_at_most "the memory of a try" $(((bytes - old_bytes) / (tries - old_tries))) 60
+
+  old_work=$work
   run_until reported
-  expect_at_most outcome $((work - before)) $pass
+  expect_at_most "the work of an outcome" $((work - old_work)) $((10 * answers))
+}
+
+for each in independent rare categories thresholds copies; do
+  check $each 4000 500
+  check $each 250 8000
 done
 
 exit $status
