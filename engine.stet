@@ -7,7 +7,6 @@
 
 part proofs/engine, proofs/ending
 
-import ./condition_set { ConditionSet }
 import ./dataset { Dataset }
 import ./packed { Packed, Remaining, Trial }
 import ./scoring { Penalty, Score }
@@ -19,8 +18,10 @@ pub type Engine {
   waiting: Heap<Candidate> = Heap(),
   // The prefixes that have been extended, which the waiting ones refer to.
   extended: List<List<Size>> = [],
-  // Sets of conditions that together catch the same records as one of those prefixes.
-  explored: Set<ConditionSet> = Set(),
+  // Sorted lists of conditions that together catch the same records as one of those prefixes.
+  explored: Set<List<Size>> = Set(),
+  // For each fingerprint, the latest of those lists to leave records that have it.
+  latest: Map<u64, List<Size>> = Map(),
   // The conditions of the best list so far, and its cost with its "else".
   pub readonly best_order: List<Size> = [],
   pub readonly best_cost: Score,
@@ -31,6 +32,7 @@ pub type Engine {
 }
   claim @packed.can_ask(@best_order)
     and @best_cost.units == list_cost(@packed, @penalty, @best_order)
+  claim every _, order in @latest { @explored.has(order) }
   claim is_heap(@waiting.items(), is_cheaper)
   // Each prefix, extended or waiting, has been compared with the best list as a whole list.
   claim every order in @extended {
@@ -109,16 +111,18 @@ internal fn Engine.step(edit self) {
   @tries += order.size
 
   // Most repeats have the same conditions in another order, which shows without the records.
-  own = ConditionSet.of(order)
-  proof packed.set_leaves_the_same(@packed, order, own)
-  if not @explored.add(own) {
+  sorted = order.sorted()
+  proof tally.left_by_alike(@packed.summary.tallies, order, sorted)
+  if not @explored.add(sorted) {
     proof a_step_loses_nothing(before, self, next)
     return
   }
 
+  // Each prefix replaces the one that it's compared with. So its rules are only tried again once,
+  // and the tries that were counted for it stay in proportion to the work.
   remaining = @packed.remaining_after(order)
-  used_up = @packed.used_up(remaining)
-  if used_up != own and not @explored.add(used_up) {
+  replaced = @latest.put(remaining.fingerprint(), sorted)
+  if replaced is some(earlier) and @packed.leaves_the_same(earlier, remaining) {
     proof a_step_loses_nothing(before, self, next)
     return
   }
@@ -318,7 +322,7 @@ pub spec fn Engine.has_lost_nothing(self) -> Bool {
     and (every parent in 0..@extended.size {
       every condition in 0..@packed.condition_count() { @has_handled(parent, condition) }
     })
-    and every key in @explored { is_reached(@packed, @extended, @packed.left_by_set(key)) }
+    and every key in @explored { is_reached(@packed, @extended, @packed.left_by(key)) }
 }
 
 // A limit on the steps that are left. It's huge, and only shows that the search ends.

@@ -70,6 +70,21 @@ test "no two extended prefixes catch the same records" (seed: u64) {
   expect Set.of(left).size == left.size
 }
 
+test "a prefix isn't discarded just for having an earlier one's fingerprint" (seed: u64) {
+  problem = samples.small_problem(seed)
+  var engine = Engine.new(problem.data, problem.penalty)
+  _ = engine.explored.add([])
+  while not engine.is_finished() {
+    // Make the next prefix seem to leave what the empty one does.
+    next = engine.waiting.peek() else panic("an unfinished search has a waiting prefix")
+    remaining = engine.packed.remaining_after(engine.extended[next.parent] + [next.condition])
+    engine.latest[remaining.fingerprint()] = []
+    engine.step()
+  }
+
+  expect engine.lower_bound() == model.best_score(problem.data, problem.penalty)
+}
+
 test "of prefixes that catch the same records, the cheapest is the one extended" {
   // Asking a before b makes one mistake more than asking b first. Either could still catch up.
   data = samples.parse("y:11000 " + "x:10000 y:01000 p:00100 q:00010 r:00001 z:00000 ".repeat(5))

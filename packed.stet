@@ -3,8 +3,8 @@
 
 part proofs/packed
 
+import splitmix
 import ./by_hand { holds }
-import ./condition_set { ConditionSet }
 import ./dataset { Dataset, Record }
 import ./groups { answers_at }
 import ./summary { Summary }
@@ -150,10 +150,15 @@ pub fn Packed.condition_count(self) -> Size { @matrix.columns.size }
 pub fn Packed.remaining_after(self, order: [Size]) -> Remaining {
   claim @agrees_with(result) and result.order == order
 
-  var bits = copy @matrix.every_bit
-  for at, condition in order { @matrix.clear(edit bits, condition, proof_only(order[..at])) }
+  @measure(@matrix.bits_left_by(order), proof_only(order))
+}
 
-  @measure(bits, proof_only(order))
+fn Matrix.bits_left_by(self, order: [Size]) -> List<u64> {
+  claim @leaves(order, result)
+
+  var bits = copy @every_bit
+  for at, condition in order { @clear(edit bits, condition, proof_only(order[..at])) }
+  bits
 }
 
 // Removes the records that a rule with this condition catches.
@@ -194,19 +199,26 @@ fn Packed.measure(self, take bits: List<u64>, order: ProofOnly<List<Size>>) -> R
   Remaining { bits, by_label, attainable, order }
 }
 
-// Returns the conditions that hold for none of these records. Two prefixes leave the same records
-// exactly when they've used up the same conditions, and those take far less room to remember.
-internal fn Packed.used_up(self, remaining: Remaining) -> ConditionSet {
+// Whether this prefix leaves just these records.
+internal fn Packed.leaves_the_same(self, order: [Size], remaining: Remaining) -> Bool {
   proved require @agrees_with(remaining)
-  claim @left_by_set(result) == @left_by(remaining.order)
+  claim if result { @left_by(order) == @left_by(remaining.order) }
 
-  var conditions = ConditionSet.of([])
-  for condition, column in @matrix.columns {
-    if not shares_a_bit(remaining.bits, column) { conditions.add(condition) }
+  if @matrix.bits_left_by(order) != remaining.bits { return false }
+
+  proof same_bits_leave_the_same(self, remaining.bits, order, remaining.order)
+  true
+}
+
+// A hash of which records these are. It takes far less room to remember than they do, but other
+// records may have the same one.
+pub simd fn Remaining.fingerprint(self) -> u64 {
+  var sum: u64 = 0
+  for at, word in @bits {
+    sum = sum +% splitmix.mix(word +% u64(at) *% splitmix.increment)
   }
 
-  proof used_up_leaves_the_same(self, remaining.bits, remaining.order, conditions)
-  conditions
+  sum
 }
 
 // The excess among these records if an "else" gives them all one label.
@@ -275,17 +287,6 @@ inline fn count_shared_bits(a: [u64], b: [u64]) -> Int {
   count
 }
 
-fn shares_a_bit(a: [u64], b: [u64]) -> Bool {
-  require a.size == b.size
-  claim result == not are_apart(a, b)
-
-  for at in 0..a.size {
-    if a[at] & b[at] != 0 { return true }
-  }
-
-  false
-}
-
 simd fn clear_bits(edit bits: [u64], cleared: [u64]) {
   require bits.size == cleared.size
   claim every at, word in bits { word == (old bits)[at] & ~cleared[at] }
@@ -303,17 +304,6 @@ pub spec fn Packed.can_ask(self, order: [Size]) -> Bool {
 
 pub spec fn Packed.left_by(self, order: [Size]) -> [Tally] {
   tally.left_by(@summary.tallies, order)
-}
-
-pub spec fn Packed.left_by_set(self, conditions: ConditionSet) -> [Tally] {
-  opaque
-  @summary.tallies.filter(each => escapes_set(each.answers, conditions))
-}
-
-spec fn escapes_set(answers: [Bool], conditions: ConditionSet) -> Bool {
-  every condition: Size {
-    not (conditions.has(condition) and holds(answers, condition))
-  }
 }
 
 pub spec fn Packed.excess(self, tallies: [Tally]) -> Int { tally.excess(tallies, @label_count()) }

@@ -188,6 +188,14 @@ pub proof fn left_by_one_more(tallies: [Tally], order: [Size], condition: Size) 
   claim left_by(tallies, [condition] + order) == left_by(left(tallies, condition), order)
 }
 
+pub proof fn left_by_alike(tallies: [Tally], order: [Size], other: [Size]) {
+  require every tally in tallies {
+    escapes(tally.answers, order) == escapes(tally.answers, other)
+  }
+
+  claim left_by(tallies, order) == left_by(tallies, other)
+}
+
 // A last rule only divides the records that the "else" had.
 pub proof fn adding_a_rule(tallies: [Tally], label_count: Int, order: [Size], condition: Size) {
   decreases order.size

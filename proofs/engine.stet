@@ -154,7 +154,7 @@ proof fn a_step_loses_nothing(before: Engine, after: Engine, next: Candidate) {
   }
 
   require every key in after.explored {
-    before.explored.has(key) or before.packed.left_by_set(key) == rest
+    before.explored.has(key) or before.packed.left_by(key) == rest
   }
 
   require if after.extended.size == before.extended.size {

@@ -286,21 +286,6 @@ proof fn apart_catches_nothing(packed: Packed, bits: [u64], order: [Size], condi
   }
 }
 
-// A set leaves what a prefix does, if it has the prefix's conditions and only others that are
-// spent.
-pub proof fn set_leaves_the_same(packed: Packed, order: [Size], conditions: ConditionSet) {
-  require every condition in order { conditions.has(condition) }
-  require every each in packed.summary.tallies {
-    if tally.escapes(each.answers, order) { escapes_set(each.answers, conditions) }
-  }
-
-  claim packed.left_by_set(conditions) == packed.left_by(order)
-
-  prove every each in packed.summary.tallies {
-    escapes_set(each.answers, conditions) == tally.escapes(each.answers, order)
-  }
-}
-
 proof fn own_word_is_apart(
   word: u64,
   column: u64,
@@ -314,22 +299,17 @@ proof fn own_word_is_apart(
   claim word & column == 0
 }
 
-proof fn used_up_leaves_the_same(
-  packed: Packed,
-  bits: [u64],
-  order: [Size],
-  used_up: ConditionSet,
-) {
+// If two prefixes leave the same bits, neither has a rule that catches what the other leaves.
+proof fn same_bits_escape_both(packed: Packed, bits: [u64], order: [Size], other: [Size]) {
   spec matrix = packed.matrix
 
-  require matrix.leaves(order, bits)
-  require every each: Size {
-    used_up.has(each) == (each < matrix.columns.size and are_apart(bits, matrix.columns[each]))
+  require matrix.leaves(order, bits), matrix.leaves(other, bits)
+
+  claim every each in packed.summary.tallies {
+    if tally.escapes(each.answers, order) { tally.escapes(each.answers, other) }
   }
 
-  claim packed.left_by_set(used_up) == packed.left_by(order)
-
-  prove every condition in order {
+  prove every condition in other {
     every at, word in bits { word & matrix.columns[condition][at] == 0 }
   } by {
     own_word_is_apart(
@@ -337,20 +317,25 @@ proof fn used_up_leaves_the_same(
       matrix.columns[condition][at],
       matrix.samples[at],
       matrix.records,
-      order,
+      other,
       condition,
     )
   }
 
-  prove every condition: Size {
-    if used_up.has(condition) {
-      every each in packed.summary.tallies {
-        not (tally.escapes(each.answers, order) and holds(each.answers, condition))
-      }
+  prove every condition in other {
+    every each in packed.summary.tallies {
+      not (tally.escapes(each.answers, order) and holds(each.answers, condition))
     }
   } by {
     apart_catches_nothing(packed, bits, order, condition)
   }
+}
 
-  set_leaves_the_same(packed, order, used_up)
+proof fn same_bits_leave_the_same(packed: Packed, bits: [u64], order: [Size], other: [Size]) {
+  require packed.matrix.leaves(order, bits), packed.matrix.leaves(other, bits)
+  claim packed.left_by(order) == packed.left_by(other)
+
+  same_bits_escape_both(packed, bits, order, other)
+  same_bits_escape_both(packed, bits, other, order)
+  tally.left_by_alike(packed.summary.tallies, order, other)
 }
