@@ -107,19 +107,6 @@ pub fn fit(data: Dataset, order: [Size], penalty: Penalty) -> RuleList {
   RuleList { rules, otherwise, mistakes, score, condition_count: data.conditions.size }
 }
 
-// Makes the list with no rules, which always guesses the most common label.
-pub fn guess(data: Dataset, penalty: Penalty) -> RuleList {
-  claim result.describes(data, penalty) and result.is_no_worse_than_guessing(data)
-  claim result.rules.is_empty()
-
-  list = fit(data, [], penalty)
-
-  // With no rules, the "else" catches every record.
-  prove list.otherwise.caught == range_list(0, data.records.size)
-
-  list
-}
-
 // The lines of a list are numbered from 0, and the "else" is line `order.size`.
 fn caught_by_line(records: [Record], order: [Size]) -> List<List<Size>> {
   claim result.size == order.size + 1

@@ -94,14 +94,10 @@ pub fn Search.outcome(self) -> Outcome {
   claim result.list.score.units == @score() and result.lower_bound.units == @lower_bound()
   claim result.is_optimal() == (@score() == @lower_bound())
 
-  // The engine starts from the guess too. Comparing them here keeps that promise whatever it does.
-  guess = scoring.guess(@data, @penalty)
-
   // allow(slow-guard): it goes through the rules once, and `fit` does that for each record.
-  found = scoring.fit(@data, @engine.best_order, @penalty)
-  proof found_has_the_best_cost(self, found)
-  proof guess_is_no_better(self, guess)
-  list = if found.score < guess.score { found } else { guess }
+  list = scoring.fit(@data, @engine.best_order, @penalty)
+  proof found_has_the_best_cost(self, list)
+  proof no_guess_is_better(self, list)
   proof scoring.labels_are_best(list, @data, @penalty, list.labels())
   lower_bound = @engine.lower_bound()
   proof no_single_rule_is_better(self, list.score)

@@ -40,12 +40,17 @@ proof fn found_has_the_best_cost(running: Search, found: RuleList) {
   no_labels_beat_the_cost(running, found.order(), found.labels())
 }
 
-proof fn guess_is_no_better(running: Search, guess: RuleList) {
-  require guess.describes(running.data, running.penalty), guess.rules.size == 0
-  claim running.score() <= guess.score.units
+proof fn no_guess_is_better(running: Search, list: RuleList) {
+  require list.score.units == running.score()
+  claim list.is_no_worse_than_guessing(running.data)
 
-  scoring.labels_are_best(guess, running.data, running.penalty, guess.labels())
-  no_labels_beat_the_cost(running, guess.order(), guess.labels())
+  records = running.data.records
+  prove every label: Text {
+    list.score.units <= records.count(record => record.label != label) * 1_000_000
+  } by {
+    no_labels_beat_the_cost(running, [], [label])
+    prove mistakes_of(records, [], [label]) == records.count(record => record.label != label)
+  }
 }
 
 proof fn no_single_rule_is_better(running: Search, score: Score) {
