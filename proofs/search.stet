@@ -49,7 +49,6 @@ proof fn no_guess_is_better(running: Search, list: RuleList) {
     list.score.units <= records.count(record => record.label != label) * 1_000_000
   } by {
     no_labels_beat_the_cost(running, [], [label])
-    prove mistakes_of(records, [], [label]) == records.count(record => record.label != label)
   }
 }
 
