@@ -17,6 +17,7 @@ test "each record has to answer exactly the conditions" {
 }
 
 test "a refusal says what to mend" {
+  expect "{InvalidDataset.no_records}" == "there are no records, so there's no label to predict"
   expect "{InvalidDataset.wrong_answer_count(7, 2, 1)}" == "record 7 has 1 answer, but needs 2"
   expect "{InvalidDataset.repeated_condition("tall")}" == `more than one condition is named "tall"`
 }
