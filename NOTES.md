@@ -4,6 +4,8 @@
 - **Is "a penalty for each rule" one number, or one for each condition?** It's taken as one number that every rule pays, measured in mistakes.
 - **May a rule negate or combine conditions?** It's taken that it may not: a rule asks whether one of the given conditions holds. "The best possible score" is the best among such lists.
 - **When does a search stop with its gap open?** The spec gives no limit, but a full search can take exponential time and memory. So the caller gives an amount of work, which has a default.
+- **Should `tries` be a hard limit, or should a list have a longest length?** Neither is built, so only the penalty keeps a list short. A low one can give thousands of rules, and building those runs far past the tries (README.md has figures). A hard limit would return a worse list there, and a longest length would change what "the best possible score" means.
+- **How large a problem should close its gap?** The spec gives no size. With as few as 18 conditions that exclude one another, such as one for each supplier, and a penalty of 0.5, the default tries can leave the gap open. Closing it sooner needs a stronger bound.
 
 ## What must always hold
 1. Each record is counted once, under the first rule that it matches, or under the final "else" if it matches none.
@@ -19,4 +21,4 @@
 - The list doesn't depend on the order of the records, or on how a finished search was split into calls of `advance`. It may depend on the order of the conditions.
 - As a search goes on, its score never rises and its lower bound never falls.
 - In printed text, each control character in a name or a label, such as a line break or a tab, is shown as U+FFFD, and so is each mark that changes the text's direction. The fields and `predict` give names and labels unchanged.
-- `tries` is approximate. Every search tries each one-rule list and builds one list greedily, even with 0 tries, and it finishes the step that it's in.
+- `tries` is approximate. Every search tries each one-rule list and builds one list greedily, even with 0 tries, and `find` doesn't count that against its tries. A search also finishes the step that it's in.

@@ -31,7 +31,7 @@ review
 [demo/main.stet](demo/main.stet) is a longer example to start from. `stet build demo/main.stet` builds it as tmp/main.
 
 - **`Dataset.new(conditions, records)`** fails if there are no records, if two conditions share a name, or if a record doesn't have one answer for each condition. There can be any number of labels. A rule asks whether one condition holds, so to allow "not A" or "A and B", add it as a condition.
-- **`find(data, penalty, tries)`** returns an `Outcome`. The penalty is an exact decimal with up to six places, and is 0 or more: a rule is kept only if it saves more mistakes than that. For a number from outside, `Penalty.of(score)` returns none if it's negative.
+- **`find(data, penalty, tries)`** returns an `Outcome`. The penalty is an exact decimal with up to six places, and is 0 or more: a rule is kept only if it saves more mistakes than that. For a number from outside, `Score.read(text)` returns none if it isn't such a decimal, and `Penalty.of(score)` if it's negative.
 - **`Outcome`** has `list`, `lower_bound`, `gap()` and `is_optimal()`.
 - **`RuleList`** has `rules`, `otherwise` (the final "else"), `mistakes`, `score` and `predict(answers)`, which fails on the wrong number of answers. A rule has its condition's `name` and position (`condition`), and a branch, `then`. A branch has its `label`, its `mistakes`, and `caught`, the positions of its records in the dataset.
 
@@ -53,7 +53,9 @@ A try takes longer with more distinct records and more labels, and can leave a p
 |-|-|-|-|-|
 | 10,000 | 200 | open | 1 s | 200 MB |
 | 1,000,000 | 30 | closed | 1 s | 220 MB |
-| 1,000,000 | 200 | open | 80 s | 590 MB |
+| 1,000,000 | 200 | open | 50 s | 580 MB |
+
+**`tries` isn't a hard limit.** A search starts by building one list greedily, and builds others as it goes, and it doesn't stop partway through one. That matters when a low penalty allows hundreds of rules. With 10,000 records, 4,000 rare conditions and a penalty of 0.5, just starting takes 68 million tries and 14 s.
 
 ## What's proved
 For every outcome, with any number of records, conditions and labels, and however early the search stopped:
@@ -73,11 +75,11 @@ And around it:
 - `predict` gives the label of the first rule that a record matches, or else that of the "else". It fails exactly when the number of answers is wrong.
 - `Dataset.new` keeps what it's given, and fails exactly in the three cases above.
 
-**Where the proofs stop.** They're about calls that return, so they don't rule out a panic, and they put no useful limit on time or memory. They're about the values in an outcome, and not the text that it prints.
+**Where the proofs stop.** They're about calls that return, so they don't rule out a panic, and they put no useful limit on time or memory, or on how far an open gap overstates what another list could save. They're about the values in an outcome, and not the text that it prints.
 
 **Only tested:**
 - The printed text, including the number in "within … of the best possible", and which reason a refusal gives.
-- That the search counts its tries fairly, and stops soon after they're spent.
+- That the search stops with the step that spends its tries, and that its work and memory stay in proportion to them. [test/work.sh](test/work.sh) measures those on five shapes of data.
 - The choices in NOTES.md about ties, spare rules, the order of the records and splitting a search into calls.
 
 As a check on what the claims say, the tests also compare the bounds after every step with models that try every list, on problems of up to 320 conditions.

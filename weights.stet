@@ -2,8 +2,7 @@
 //
 // Every list gives a group one label. So the records outside the group's largest label are mistakes
 // whatever the list is. They're the *unavoidable* mistakes, and what a list makes beyond them is
-// its
-// *excess*. The search only has to compare excesses.
+// its *excess*. The search only has to compare excesses.
 
 part proofs/weights
 

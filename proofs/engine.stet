@@ -204,8 +204,7 @@ proof fn first_rule_of_a_suffix(engine: Engine, order: [Size], suffix: [Size]) {
 }
 
 // The suffix's first rule was handled. If it was worthless or outdone, a list that's as good has a
-// shorter suffix. Otherwise the prefix that it makes has been compared, is waiting or can't catch
-// up.
+// shorter suffix. Otherwise its prefix has been compared, is waiting or can't catch up.
 proof fn no_suffix_costs_less(engine: Engine, parent: Size, suffix: [Size]) {
   require engine.has_lost_nothing(), parent < engine.extended.size, engine.packed.can_ask(suffix)
   decreases suffix.size
