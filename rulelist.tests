@@ -1,6 +1,6 @@
 import random
 import ./model
-import ./samples
+import ./samples { Suppliers }
 
 test "an optimal list prints with its mistakes and its score" {
   data = samples.parse("x:10 x:11 x:10 y:01 y:01 y:01 z:00 z:00 z:00 x:00")
@@ -156,4 +156,50 @@ test "thousands of conditions that overlap are searched within a test's limit on
   few = samples.Problem { data: samples.shaped_dataset(:copies, 2000, 9), penalty: 0.5 }
   outcome = find(samples.repeated(few, 4000).data, few.penalty)
   expect outcome.is_optimal() and outcome.list.score == find(few.data, few.penalty).list.score
+}
+
+fn bad_and_good_suppliers(bad: Size, good: Size, no_receipt: Size = 0) -> Dataset {
+  samples.supplier_dataset([
+    Suppliers { count: bad, review: 80, pay: 20, no_receipt },
+    Suppliers { count: good, review: 3, pay: 97, no_receipt },
+  ])
+}
+
+fn expect_branch(branch: Branch, label: Str, records: Size, mistakes: Size) {
+  expect branch.label == label and branch.caught.size == records and branch.mistakes == mistakes
+}
+
+fn expect_a_review_of_each(bad: Size, rules: [Rule]) {
+  expect rules.map(rule => rule.condition).sorted() == List.filled_by(bad, at => Size(at))
+  for rule in rules { expect_branch(rule.then, "review", 100, 20) }
+}
+
+test "7 bad suppliers of 50 get a rule each, and the rest are paid" {
+  (penalty, score) = each((Penalty(5), Score(304)), (Penalty(0.5), Score(272.5)))
+  list = find(bad_and_good_suppliers(7, 43), penalty).list
+  expect list.score == score and list.mistakes == 269
+  expect_a_review_of_each(7, list.rules)
+  expect_branch(list.otherwise, "pay", 4300, 129)
+}
+
+test "the bad suppliers are found without any tries" {
+  data = bad_and_good_suppliers(7, 43)
+  expect find(data, 5, tries: 0).list.score == 304
+  expect Search.new(data, 5).outcome().list.score == 304
+}
+
+test "13 bad suppliers of 100 get a rule each, and the rest are paid" {
+  list = find(bad_and_good_suppliers(13, 87), 5).list
+  expect list.score == 586 and list.mistakes == 521
+  expect_a_review_of_each(13, list.rules)
+  expect_branch(list.otherwise, "pay", 8700, 261)
+}
+
+test "a condition that overlaps every supplier is asked before the bad ones" {
+  list = find(bad_and_good_suppliers(7, 43, no_receipt: 4), 5).list
+  expect list.score == 309 and list.mistakes == 269
+  expect list.rules[0].condition == 50
+  expect_branch(list.rules[0].then, "return", 200, 0)
+  expect_a_review_of_each(7, list.rules[1..])
+  expect_branch(list.otherwise, "pay", 4300, 129)
 }

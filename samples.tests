@@ -107,3 +107,24 @@ pub fn shaped_dataset(shape: Shape, records: Size, conditions: Size) -> Dataset 
     Record { label: "{rng.below(3)}", answers }
   }))
 }
+
+// `count` suppliers, each of which has this many claims labeled "review" and "pay". Its claims with
+// no receipt are labeled "return".
+pub data Suppliers { count: Size, review: Size = 0, pay: Size = 0, no_receipt: Size = 0 }
+
+// There's a condition for each supplier, and then "no receipt" if any claim has none.
+pub fn supplier_dataset(kinds: [Suppliers]) -> Dataset {
+  suppliers = kinds.flat_map(kind => List.filled(kind.count, kind))
+  asks_receipt = kinds.any(kind => kind.no_receipt > 0)
+  var records = List<Record>()
+  for at, supplier in suppliers {
+    counts = [("review", supplier.review), ("pay", supplier.pay), ("return", supplier.no_receipt)]
+    for (label, count) in counts {
+      var answers = List.filled_by(suppliers.size, condition => condition == at)
+      if asks_receipt { answers.push(label == "return") }
+      records.grow_by(count, Record { label, answers })
+    }
+  }
+
+  dataset_of(records)
+}
