@@ -54,3 +54,65 @@ pub spec fn no_single_rule_scores_below(bound: Score, data: Dataset, penalty: Pe
     }
   }
 }
+
+// The records that are counted under this line.
+pub spec fn records_under(records: [Record], order: [Size], line: Int) -> [Record] {
+  records.filter(record => line_for(record.answers, order) == line)
+}
+
+pub spec fn count_with_label(records: [Record], label: Text) -> Int {
+  records.count(record => record.label == label)
+}
+
+// Of the labels of the first `count` records, one that's most common among all of them.
+pub spec fn most_common_label(records: [Record], count: Int) -> Text {
+  require count <= records.size
+  claim every at in 0..count {
+    count_with_label(records, records[at].label) <= count_with_label(records, result)
+  }
+
+  if count <= 0 { return "" }
+  earlier = most_common_label(records, count - 1)
+  last = records[count - 1].label
+  if count_with_label(records, last) > count_with_label(records, earlier) { last } else { earlier }
+}
+
+pub spec fn most_common_labels(records: [Record], order: [Size]) -> [Text] {
+  range_list(0, order.size + 1).map(line => {
+    own = records_under(records, order, line)
+    most_common_label(own, own.size)
+  })
+}
+
+// The score when each line predicts its most common label.
+pub spec fn fitted_score(data: Dataset, penalty: Penalty, order: [Size]) -> Int {
+  opaque
+
+  claim result >= 0
+
+  score_of(data, penalty, order, most_common_labels(data.records, order))
+}
+
+// The list with the rule added that lowers its score most, of those on the first `count`
+// conditions. The earliest wins a tie. If no rule lowers the score, it's the list as it was.
+pub spec fn with_best_rule(data: Dataset, penalty: Penalty, order: [Size], count: Size) -> [Size] {
+  claim result == order or fitted_score(data, penalty, result) < fitted_score(data, penalty, order)
+
+  if count == 0 { return order }
+  best = with_best_rule(data, penalty, order, count - 1)
+  next = order + [count - 1]
+  if fitted_score(data, penalty, next) < fitted_score(data, penalty, best) { next } else { best }
+}
+
+// Adds the best rule again and again, until no rule lowers the score.
+pub spec fn with_best_rules(data: Dataset, penalty: Penalty, order: [Size]) -> [Size] {
+  decreases fitted_score(data, penalty, order)
+
+  longer = with_best_rule(data, penalty, order, data.conditions.size)
+  if longer == order { order } else { with_best_rules(data, penalty, longer) }
+}
+
+// The score of the *list made by hand*, which every outcome has to match or beat.
+pub spec fn handmade_score(data: Dataset, penalty: Penalty) -> Int {
+  fitted_score(data, penalty, with_best_rules(data, penalty, []))
+}

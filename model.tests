@@ -60,6 +60,25 @@ fn best_for(
   best
 }
 
+// The score of the list made by hand. That adds the rule that lowers the score most, taking the
+// earliest on a tie, until no rule lowers it.
+pub fn handmade_score(data: Dataset, penalty: Score) -> Score {
+  var rest = copy data.records, score = Score(mistakes_of_one_label(data.records))
+  loop {
+    changes = List.filled_by(data.conditions.size, condition => {
+      caught = mistakes_of_one_label(rest.filter(record => record.answers[condition]))
+      left = mistakes_of_one_label(rest.filter(record => not record.answers[condition]))
+      penalty + Score(caught + left - mistakes_of_one_label(rest))
+    })
+
+    best = changes.find_min_by(change => change) else return score
+    if changes[best] >= 0 { return score }
+
+    score += changes[best]
+    rest.retain(record => not record.answers[best])
+  }
+}
+
 pub fn mistakes_of_one_label(records: [Record]) -> Int {
   var counts = Map<Text, Int>()
   for record in records { counts.increment(record.label) }

@@ -203,3 +203,16 @@ test "a condition that overlaps every supplier is asked before the bad ones" {
   expect_a_review_of_each(7, list.rules[1..])
   expect_branch(list.otherwise, "pay", 4300, 129)
 }
+
+fn expect_no_worse_than_handmade(problem: samples.Problem, tries: Size) {
+  list = find(problem.data, problem.penalty, tries).list
+  expect list.score <= model.handmade_score(problem.data, problem.penalty)
+}
+
+test "wherever a search stops, it's no worse than the list made by hand" (seed: u64, tries: u8) {
+  expect_no_worse_than_handmade(samples.small_problem(seed, conditions: 30), Size(tries))
+}
+
+test "suppliers with flags score no worse than the list made by hand" (seed: u64, tries: u8) {
+  expect_no_worse_than_handmade(samples.supplier_problem(seed, 25, 3, flags: 5), Size(tries))
+}

@@ -38,11 +38,12 @@ pub fn random_dataset(seed: u64, records: Size, conditions: Size, labels: Size) 
 
 pub data Problem { data: Dataset, penalty: Penalty }
 
-// Makes up a problem of at most this size. Most of the penalties are simple fractions, so that
-// lists often tie.
+// Most of these are simple fractions, so that lists often tie.
+const penalties: List<Penalty> = [0, 0, 0.000001, 0.25, 0.5, 0.999999, 1, 1, 1.5, 2, 7]
+
+// Makes up a problem of at most this size.
 pub fn small_problem(seed: u64, records: Size = 80, conditions: Size = 5) -> Problem {
   var rng = random.new(seed)
-  penalties: List<Penalty> = [0, 0, 0.000001, 0.25, 0.5, 0.999999, 1, 1, 1.5, 2, 7]
   Problem {
     data: random_dataset(
       seed +% 1,
@@ -127,4 +128,30 @@ pub fn supplier_dataset(kinds: [Suppliers]) -> Dataset {
   }
 
   dataset_of(records)
+}
+
+// Makes up claims with a condition for each supplier, and then some flags that overlap those. The
+// suppliers differ in size, and some have no claims. Some claims may have no supplier.
+pub fn supplier_problem(seed: u64, suppliers: Size, labels: Size, flags: Size = 0) -> Problem {
+  var rng = random.new(seed), records = List<Record>()
+  while records.is_empty() {
+    for supplier in 0..=suppliers {
+      usual_label = min(rng.below(labels), rng.below(labels))
+      noise_percent = rng.below(60)
+      for _ in 0..rng.below(2 << rng.below(5)) {
+        answers = List.filled_by(suppliers, at => at == supplier)
+        raised = List.filled_by(flags, _ => rng.below(10) == 0)
+        is_noise = rng.below(100) < noise_percent
+        label = if is_noise {
+          rng.below(labels)
+        } else {
+          (raised.find(true) else usual_label) % labels
+        }
+
+        records.push(Record { label: "{label}", answers: answers + raised })
+      }
+    }
+  }
+
+  Problem { data: dataset_of(records), penalty: penalties[rng.below(penalties.size)] }
 }
