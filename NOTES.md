@@ -14,6 +14,7 @@
 4. The list never scores worse than always guessing the most common label.
 5. No list beats the one that I got by more than the gap.
 6. A list is called optimal only when the gap is zero.
+7. The list never scores worse than the list made by hand, which README.md describes, however early the search is stopped.
 
 ## Other rules that a user would notice
 - Of labels that are equally common under a rule, the one that sorts first is predicted.
@@ -21,4 +22,4 @@
 - The list doesn't depend on the order of the records, or on how a finished search was split into calls of `advance`. It may depend on the order of the conditions.
 - As a search goes on, its score never rises and its lower bound never falls.
 - In printed text, each control character in a name or a label, such as a line break or a tab, is shown as U+FFFD, and so is each mark that changes the text's direction. The fields and `predict` give names and labels unchanged.
-- `tries` is approximate. Every search tries each one-rule list and builds one list greedily, even with 0 tries, and `find` doesn't count that against its tries. A search also finishes the step that it's in.
+- `tries` is approximate. Every search tries each one-rule list and builds a few whole lists, even with 0 tries, and `find` doesn't count that against its tries. A search also finishes the step that it's in.

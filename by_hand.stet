@@ -3,6 +3,8 @@
 //
 // A list is an `order` of conditions, and `labels` with one for each rule and one for the "else".
 
+part proofs/by_hand
+
 import ./dataset { Dataset, Record }
 import ./scoring { Penalty, Score }
 

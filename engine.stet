@@ -7,9 +7,12 @@
 
 part proofs/engine, proofs/ending
 
+import ./by_hand { fitted_score, handmade_score }
 import ./dataset { Dataset }
+import ./drafts { Draft }
 import ./packed { Packed, Remaining, Trial }
 import ./scoring { Penalty, Score }
+import ./summary
 import ./tally { Tally }
 
 pub type Engine {
@@ -27,8 +30,9 @@ pub type Engine {
   pub readonly best_cost: Score,
   // How many times a rule has been tried on the records, which is where the time goes.
   pub readonly tries: Size = 0,
-  // How many of those were made in dives.
+  // How many of those were made in dives, and how many for the drafts.
   dive_tries: Int = 0,
+  draft_tries: Int = 0,
 }
   claim @packed.can_ask(@best_order)
     and @best_cost.units == list_cost(@packed, @penalty, @best_order)
@@ -45,16 +49,17 @@ pub type Engine {
 // A prefix that's waiting to be extended. It's `extended[parent]` and then `condition`.
 data Candidate { cost: Score, parent: Size, condition: Size }
 
-// Dives get one in this many of the tries.
+// Dives get one in this many of the tries, not counting the drafts'.
 const dive_share = 8
 
 fn is_cheaper(a: Candidate, b: Candidate) -> Bool { a.cost < b.cost }
 
-// Starts a search, tries every list of one rule, and makes a first dive.
+// Starts a search, tries every list of one rule, makes a first dive, and considers the drafts.
 pub fn Engine.new(data: Dataset, penalty: Penalty) -> Engine {
   claim result.has_lost_nothing() and result.penalty == penalty
   claim result.packed.summary.stands_for(data.records)
   claim result.packed.condition_count() == data.conditions.size
+  claim result.score() <= handmade_score(data, penalty)
 
   records = Packed.new(data)
   everything = records.remaining_after([])
@@ -62,7 +67,28 @@ pub fn Engine.new(data: Dataset, penalty: Penalty) -> Engine {
   engine.extend([], 0, everything)
   engine.dive([], 0, everything)
   engine.shorten_best()
+  engine.consider(drafts.handmade(engine.packed, penalty, proof_only(data)), proof_only(data))
   engine
+}
+
+// Keeps a draft, without any rules that it can spare, if it's the best list so far.
+fn Engine.consider(edit self, draft: Draft, data: ProofOnly<Dataset>) {
+  proved require @packed.stands_for(data) and @packed.can_ask(draft.order) and @has_lost_nothing()
+  claim @follows(old self) and @has_lost_nothing()
+  claim @score() <= fitted_score(data, @penalty, draft.order)
+
+  spec before = self
+  start = @tries
+  @tries += draft.tries + draft.order.size
+  cost = @cost_of(draft.order)
+  if cost < @best_cost {
+    (@best_order, @best_cost) = (draft.order, cost)
+    @shorten_best()
+  }
+
+  @draft_tries += @tries - start
+  proof summary.gives_the_fitted_score(@packed.summary, data, @penalty, draft.order)
+  proof a_better_list_loses_nothing(before, self)
 }
 
 // No list scores less than this.
@@ -131,7 +157,7 @@ internal fn Engine.step(edit self) {
   @extend(order, next.cost, remaining)
   proof a_step_loses_nothing(before, self, next)
   spec stepped = self
-  if @dive_tries * dive_share < @tries { @dive(order, next.cost, remaining) }
+  if @dive_tries * dive_share < @tries - @draft_tries { @dive(order, next.cost, remaining) }
   if @best_cost < cost_to_beat { @shorten_best() }
   proof a_better_list_loses_nothing(stepped, self)
   proof bound_never_falls(before, self)
@@ -307,6 +333,9 @@ pub spec fn list_cost(records: Packed, penalty: Penalty, order: [Size]) -> Int {
   tally.list_excess(records.summary.tallies, records.label_count(), order) * 1_000_000
     + penalty.units * order.size
 }
+
+// The score of the best list so far.
+pub spec fn Engine.score(self) -> Int { @packed.unavoidable * 1_000_000 + @best_cost.units }
 
 // The cost that the lower bound stands for.
 pub spec fn Engine.least_cost(self) -> Int {

@@ -298,6 +298,10 @@ simd fn clear_bits(edit bits: [u64], cleared: [u64]) {
 
 pub spec fn Packed.label_count(self) -> Int { @summary.labels.size }
 
+pub spec fn Packed.stands_for(self, data: Dataset) -> Bool {
+  @summary.stands_for(data.records) and @condition_count() == data.conditions.size
+}
+
 pub spec fn Packed.can_ask(self, order: [Size]) -> Bool {
   every condition in order { condition < @condition_count() }
 }

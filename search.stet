@@ -45,8 +45,9 @@ pub type Search { data: read Dataset, penalty: Penalty, engine: Engine }
   claim @engine.has_lost_nothing() and @engine.penalty == @penalty
   claim @engine.packed.summary.stands_for(@data.records)
   claim @engine.packed.condition_count() == @data.conditions.size
+  claim @engine.score() <= handmade_score(@data, @penalty)
 
-// Starts a search. It has an outcome at once, which is as good as any list of one rule.
+// Starts a search. It has an outcome at once, which is as good as the list made by hand.
 pub fn Search.new(data: Dataset, penalty: Penalty) -> Search {
   claim result.data == data and result.penalty == penalty
 
@@ -109,9 +110,7 @@ pub fn Search.outcome(self) -> Outcome {
 // The claims are written in these terms, which are never compiled. The first two are in a Score's
 // units, and `outcome` claims that they're what it returns.
 
-pub spec fn Search.score(self) -> Int {
-  @engine.packed.unavoidable * 1_000_000 + @engine.best_cost.units
-}
+pub spec fn Search.score(self) -> Int { @engine.score() }
 
 pub spec fn Search.lower_bound(self) -> Int {
   @engine.packed.unavoidable * 1_000_000 + @engine.least_cost()

@@ -1,8 +1,9 @@
 // Ties the tallies to the records: a list's mistakes are the unavoidable ones plus its excess. It's
 // only for proofs, and is never compiled.
 
-import ./by_hand { is_right, mistakes_of }
-import ./dataset { Record }
+import ./by_hand { fitted_score, is_right, mistakes_of }
+import ./dataset { Dataset, Record }
+import ./scoring { Penalty }
 import ./tally { NumberedList, Tally, list_excess, votes_lost }
 
 // `labels` has the text of each label's number.
@@ -71,4 +72,19 @@ pub proof fn best_labels_do_as_well(summary: Summary, records: [Record], order: 
   claim summary.fewest_mistakes(order) == mistakes_of(records, order, summary.best_labels(order))
 
   tally.best_labels_lose_the_excess(summary.tallies, summary.labels.size, order)
+}
+
+pub proof fn gives_the_fitted_score(
+  summary: Summary,
+  data: Dataset,
+  penalty: Penalty,
+  order: [Size],
+) {
+  require summary.stands_for(data.records)
+  claim fitted_score(data, penalty, order)
+    == summary.fewest_mistakes(order) * 1_000_000 + penalty.units * order.size
+
+  no_labels_do_better(summary, data.records, order, by_hand.most_common_labels(data.records, order))
+  best_labels_do_as_well(summary, data.records, order)
+  by_hand.most_common_labels_do_best(data.records, order, summary.best_labels(order))
 }
