@@ -216,3 +216,19 @@ test "wherever a search stops, it's no worse than the list made by hand" (seed: 
 test "suppliers with flags score no worse than the list made by hand" (seed: u64, tries: u8) {
   expect_no_worse_than_handmade(samples.supplier_problem(seed, 25, 3, flags: 5), Size(tries))
 }
+
+test "the best list of suppliers may leave a less common label for its else" {
+  data = samples.supplier_dataset([
+    Suppliers { count: 10, pay: 300 },
+    Suppliers { count: 40, review: 50 },
+    Suppliers { count: 10, pay: 20 },
+  ])
+
+  list = find(data, 5).list
+  expect list.score == 100 and list.mistakes == 0
+  expect list.rules.map(rule => rule.condition).sorted()
+    == List.filled_by(60, at => Size(at)).filter(at => at < 10 or at >= 50)
+  expect list.rules.all(rule => rule.then.label == "pay")
+  expect_branch(list.otherwise, "review", 2000, 0)
+  expect model.handmade_score(data, 5) == 200
+}
