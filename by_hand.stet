@@ -118,3 +118,16 @@ pub spec fn with_best_rules(data: Dataset, penalty: Penalty, order: [Size]) -> [
 pub spec fn handmade_score(data: Dataset, penalty: Penalty) -> Int {
   fitted_score(data, penalty, with_best_rules(data, penalty, []))
 }
+
+pub spec fn has_one_yes_at_most(answers: [Bool]) -> Bool {
+  every a in 0..answers.size {
+    every b in 0..answers.size {
+      if answers[a] and answers[b] { a == b }
+    }
+  }
+}
+
+// Whether no record answers yes to more than one condition.
+pub spec fn are_exclusive(records: [Record]) -> Bool {
+  every record in records { has_one_yes_at_most(record.answers) }
+}

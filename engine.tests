@@ -58,6 +58,12 @@ test "the two models agree" (seed: u64) {
     == model.best_score(problem.data, problem.penalty)
 }
 
+test "the model for exclusive conditions agrees with trying every list" (seed: u64) {
+  problem = samples.supplier_problem(seed, 6, 3)
+  expect model.best_score_if_exclusive(problem.data, problem.penalty)
+    == model.best_score(problem.data, problem.penalty)
+}
+
 // The positions of the records that a prefix leaves.
 fn left_by(data: Dataset, order: [Size]) -> List<Size> {
   scoring.fit(data, order, 0).otherwise.caught

@@ -60,6 +60,25 @@ fn best_for(
   best
 }
 
+// The same score, where no record answers yes to two conditions. Then the order of the rules
+// doesn't matter, and each condition's records either get a rule or the label of the "else".
+pub fn best_score_if_exclusive(data: Dataset, penalty: Score) -> Score {
+  by_condition = data.records.group_by(record => record.answers.find(true))
+  var best = Score(data.records.size)
+  for label in Set.of(data.records.map(record => record.label)) {
+    var score: Score = 0
+    for condition, records in by_condition {
+      under_else = Score(records.count(record => record.label != label))
+      under_rule = penalty + Score(mistakes_of_one_label(records))
+      score += if condition is none { under_else } else { min(under_else, under_rule) }
+    }
+
+    best = min(best, score)
+  }
+
+  best
+}
+
 // The score of the list made by hand. That adds the rule that lowers the score most, taking the
 // earliest on a tie, until no rule lowers it.
 pub fn handmade_score(data: Dataset, penalty: Score) -> Score {

@@ -3,7 +3,9 @@
 
 pub module
 
-import ./by_hand { handmade_score, mistakes_of, no_list_scores_below, no_single_rule_scores_below }
+import ./by_hand {
+  are_exclusive, handmade_score, mistakes_of, no_list_scores_below, no_single_rule_scores_below,
+}
 import ./dataset
 import ./scoring
 import ./search
@@ -30,6 +32,7 @@ pub fn find(data: Dataset, penalty: Penalty, tries: Size = 10_000_000) -> Outcom
   claim result.list.is_no_worse_than_guessing(data)
   claim no_single_rule_scores_below(result.list.score, data, penalty)
   claim result.list.score.units <= handmade_score(data, penalty)
+  claim if are_exclusive(data.records) { no_list_scores_below(result.list.score, data, penalty) }
   claim no_list_scores_below(result.lower_bound, data, penalty)
 
   // Nobody who trusts the gap, or the word "optimal", can be shown a list that does better.

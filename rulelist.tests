@@ -117,6 +117,11 @@ test "a list that's found late in a search has no rule to spare either" {
   expect_no_spare_rule(samples.random_dataset(u64(each(0..20)), 200, 20, 2), 0, 20_000)
 }
 
+test "a list of suppliers has no rule to spare" (seed: u64, has_flags: Bool) {
+  problem = samples.supplier_problem(seed, 20, 3, flags: if has_flags { 3 } else { 0 })
+  expect_no_spare_rule(problem.data, problem.penalty, 0)
+}
+
 test "a search that's run a little at a time narrows its gap, and ends the same" (seed: u64) {
   problem = samples.small_problem(seed, conditions: 6)
   var running = Search.new(problem.data, problem.penalty)
@@ -131,12 +136,19 @@ test "a search that's run a little at a time narrows its gap, and ends the same"
   expect "{running.outcome()}" == "{find(problem.data, problem.penalty)}"
 }
 
-test "the order of the records doesn't change the list" (seed: u64, tries: u8) {
-  problem = samples.small_problem(seed, conditions: 7)
+fn expect_same_when_shuffled(problem: samples.Problem, seed: u64, tries: Size) {
   var records = copy problem.data.records, rng = random.new(seed)
   rng.shuffle(edit records)
-  shuffled = find(samples.dataset_of(records), problem.penalty, Size(tries))
-  expect "{shuffled}" == "{find(problem.data, problem.penalty, Size(tries))}"
+  shuffled = find(samples.dataset_of(records), problem.penalty, tries)
+  expect "{shuffled}" == "{find(problem.data, problem.penalty, tries)}"
+}
+
+test "the order of the records doesn't change the list" (seed: u64, tries: u8) {
+  expect_same_when_shuffled(samples.small_problem(seed, conditions: 7), seed, Size(tries))
+}
+
+test "the order of the records doesn't change a list of suppliers" (seed: u64, tries: u8) {
+  expect_same_when_shuffled(samples.supplier_problem(seed, 20, 4), seed, Size(tries))
 }
 
 test "where no rule can help, the list is the guess" {
@@ -231,4 +243,17 @@ test "the best list of suppliers may leave a less common label for its else" {
   expect list.rules.all(rule => rule.then.label == "pay")
   expect_branch(list.otherwise, "review", 2000, 0)
   expect model.handmade_score(data, 5) == 200
+}
+
+fn expect_best_from_the_start(problem: samples.Problem) {
+  expect find(problem.data, problem.penalty, tries: 0).list.score
+    == model.best_score_if_exclusive(problem.data, problem.penalty)
+}
+
+test "where no record answers yes twice, the list has the best score" (seed: u64) {
+  expect_best_from_the_start(samples.supplier_problem(seed, 20, 4))
+}
+
+test "200 suppliers with up to 10 labels get the best score" {
+  expect_best_from_the_start(samples.supplier_problem(u64(each(0..8)), 200, each(2, 3, 10)))
 }

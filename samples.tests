@@ -131,14 +131,15 @@ pub fn supplier_dataset(kinds: [Suppliers]) -> Dataset {
 }
 
 // Makes up claims with a condition for each supplier, and then some flags that overlap those. The
-// suppliers differ in size, and some have no claims. Some claims may have no supplier.
+// suppliers of some labels are larger, and some have no claims. Some claims may have no supplier.
 pub fn supplier_problem(seed: u64, suppliers: Size, labels: Size, flags: Size = 0) -> Problem {
   var rng = random.new(seed), records = List<Record>()
+  size_by_label = List.filled_by(labels, _ => 4 << rng.below(4))
   while records.is_empty() {
     for supplier in 0..=suppliers {
       usual_label = min(rng.below(labels), rng.below(labels))
       noise_percent = rng.below(60)
-      for _ in 0..rng.below(2 << rng.below(5)) {
+      for _ in 0..rng.below(size_by_label[usual_label]) {
         answers = List.filled_by(suppliers, at => at == supplier)
         raised = List.filled_by(flags, _ => rng.below(10) == 0)
         is_noise = rng.below(100) < noise_percent

@@ -4,7 +4,8 @@
 part proofs/search
 
 import ./by_hand {
-  handmade_score, is_list, mistakes_of, no_list_scores_below, no_single_rule_scores_below, score_of,
+  are_exclusive, handmade_score, is_list, mistakes_of, no_list_scores_below,
+  no_single_rule_scores_below, score_of,
 }
 import ./dataset { Dataset }
 import ./engine { Engine }
@@ -93,6 +94,7 @@ pub fn Search.outcome(self) -> Outcome {
   claim no_list_scores_below(result.lower_bound, @data, @penalty)
   claim no_single_rule_scores_below(result.list.score, @data, @penalty)
   claim result.list.score.units <= handmade_score(@data, @penalty)
+  claim if are_exclusive(@data.records) { no_list_scores_below(result.list.score, @data, @penalty) }
   claim result.list.score.units == @score() and result.lower_bound.units == @lower_bound()
   claim result.is_optimal() == (@score() == @lower_bound())
 
