@@ -15,6 +15,7 @@
 5. No list beats the one that I got by more than the gap.
 6. A list is called optimal only when the gap is zero.
 7. The list never scores worse than the list made by hand, which README.md describes, however early the search is stopped.
+8. Where no record answers yes to more than one condition, the list has the best possible score.
 
 ## Other rules that a user would notice
 - Of labels that are equally common under a rule, the one that sorts first is predicted.

@@ -38,6 +38,8 @@ review
 ## How good the list is
 The *list made by hand* is a yardstick. Start with no rules. Add, just above the "else", the rule that lowers the score most, taking the earliest condition on a tie. Repeat until no rule lowers the score. Every outcome scores no worse than that list, however early the search is stopped.
 
+Where no record answers yes to more than one condition, as with just a condition for each supplier, every outcome has the best possible score, even with 0 tries.
+
 ## How long it searches
 Showing that a list is the best can take exponential time. So `find` stops after it has tried a rule on the records about `tries` times, ten million by default, and returns its best list with the gap still open. More tries, a higher penalty or fewer conditions help to close it. To show progress or to stop at a deadline, run the search a little at a time:
 
@@ -66,6 +68,7 @@ For every outcome, with any number of records, conditions and labels, and howeve
 - Each rule, and the "else", predicts a most common label among its own records.
 - The mistakes and the score are the ones that you'd get by applying the list by hand.
 - The score is no worse than always guessing any one label, than any list of one rule, or than the list made by hand.
+- Where no record answers yes to more than one condition, no list has a lower score.
 - **No list scores below `lower_bound`.** That covers lists of any length, with the dataset's conditions in any order and with any labels. [by_hand.stet](by_hand.stet) says how they're scored, and shares no code with the search.
 - `gap()` is the score minus `lower_bound`, and `is_optimal()` is true exactly when that's zero. So no list beats yours by more than the gap, and none beats an optimal one.
 

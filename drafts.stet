@@ -3,7 +3,7 @@
 
 part proofs/drafts
 
-import ./by_hand { fitted_score, with_best_rule, with_best_rules }
+import ./by_hand { are_exclusive, fitted_score, with_best_rule, with_best_rules }
 import ./dataset { Dataset }
 import ./packed { Packed, Remaining, Trial }
 import ./scoring { Penalty, Score }
@@ -57,4 +57,104 @@ fn best_last_rule(
   }
 
   best
+}
+
+// The best list of all if no record answers yes to two conditions, and otherwise just a list.
+//
+// No rule can then take records from another. So once the label of the "else" is chosen, the best
+// list has just the rules that save something against that label.
+internal fn best_if_exclusive(
+  records: Packed,
+  penalty: Penalty,
+  data: ProofOnly<Dataset>,
+) -> Draft {
+  proved require records.stands_for(data)
+  claim records.can_ask(result.order)
+  claim if are_exclusive(data.records) {
+    no_order_scores_below(fitted_score(data, penalty, result.order), data, penalty)
+  }
+
+  everything = records.remaining_after([])
+  else_label = best_else_label(records, penalty, everything)
+  var order = List<Size>()
+  proof worth_of_no_rules(records, penalty, else_label)
+  for condition in 0..records.condition_count() {
+    invariant every earlier in order { earlier < condition }
+    invariant if tally.are_exclusive(records.summary.tallies) {
+      worth(records, penalty, order, else_label)
+        == most_worth(records, penalty, condition, else_label)
+    }
+
+    proof worth_of_one_more(records, penalty, order, condition, else_label)
+    if savings(records, penalty, everything, condition)[else_label] > 0 { order.push(condition) }
+  }
+
+  proof most_worth_scores_least(records, data, penalty, order, else_label)
+  Draft { order, tries: 2 * records.condition_count() }
+}
+
+// Returns the label whose own records, and the savings of the rules against it, come to the most.
+fn best_else_label(records: Packed, penalty: Penalty, everything: Remaining) -> Size {
+  proved require records.agrees_with(everything) and everything.order.size == 0
+  claim is_best_else_label(records, penalty, result)
+
+  var totals = everything.by_label.map(count => Score(count))
+  for condition in 0..records.condition_count() {
+    invariant totals.size == records.label_count()
+    invariant every label, total in totals {
+      total.units == most_worth(records, penalty, condition, label)
+    }
+
+    for label, saved in savings(records, penalty, everything, condition) {
+      invariant totals.size == records.label_count()
+      invariant every other, total in totals {
+        total.units
+          == most_worth(records, penalty, condition, other)
+            + if other < label { saving(records, penalty, condition, other) } else { 0 }
+      }
+
+      totals[label] += saved
+    }
+  }
+
+  // Ties go by the labels' text, since their numbers depend on the order of the records.
+  var best: Size = 0
+  for label, total in totals {
+    invariant best < totals.size and every other in 0..label { totals[other] <= totals[best] }
+
+    sorts_first = records.labels[label] < records.labels[best]
+    if total > totals[best] or (total == totals[best] and sorts_first) { best = label }
+  }
+
+  best
+}
+
+// For each label that the "else" could have, how much a rule with this condition would lower the
+// score, or 0 if it wouldn't.
+fn savings(
+  records: Packed,
+  penalty: Penalty,
+  everything: Remaining,
+  condition: Size,
+) -> List<Score> {
+  proved require records.agrees_with(everything) and everything.order.size == 0
+  claim result.size == records.label_count()
+  claim every label, saved in result { saved.units == saving(records, penalty, condition, label) }
+
+  prove records.left_by(everything.order) == records.summary.tallies
+  counts = records.caught_by_label(everything, condition)
+  most = counts.max() else panic("a dataset has a label")
+  prove most
+    == tally.most_votes(tally.caught(records.summary.tallies, condition), records.label_count())
+  counts.map(count => max(Score(most - count) - penalty, 0))
+}
+
+// The claims are written in these terms, which are never compiled.
+
+pub spec fn no_order_scores_below(bound: Int, data: Dataset, penalty: Penalty) -> Bool {
+  every order: List<Size> {
+    if every condition in order { condition < data.conditions.size } {
+      bound <= fitted_score(data, penalty, order)
+    }
+  }
 }

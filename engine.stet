@@ -7,9 +7,9 @@
 
 part proofs/engine, proofs/ending
 
-import ./by_hand { fitted_score, handmade_score }
+import ./by_hand { are_exclusive, fitted_score, handmade_score }
 import ./dataset { Dataset }
-import ./drafts { Draft }
+import ./drafts { Draft, no_order_scores_below }
 import ./packed { Packed, Remaining, Trial }
 import ./scoring { Penalty, Score }
 import ./summary
@@ -60,6 +60,7 @@ pub fn Engine.new(data: Dataset, penalty: Penalty) -> Engine {
   claim result.packed.summary.stands_for(data.records)
   claim result.packed.condition_count() == data.conditions.size
   claim result.score() <= handmade_score(data, penalty)
+  claim if are_exclusive(data.records) { no_order_scores_below(result.score(), data, penalty) }
 
   records = Packed.new(data)
   everything = records.remaining_after([])
@@ -68,6 +69,10 @@ pub fn Engine.new(data: Dataset, penalty: Penalty) -> Engine {
   engine.dive([], 0, everything)
   engine.shorten_best()
   engine.consider(drafts.handmade(engine.packed, penalty, proof_only(data)), proof_only(data))
+  engine.consider(
+    drafts.best_if_exclusive(engine.packed, penalty, proof_only(data)),
+    proof_only(data),
+  )
   engine
 }
 

@@ -8,18 +8,14 @@ import ./dataset { Record }
 pub data Group { sample: Size, counts: List<(Size, Size)> }
 
 // Labels are numbered as they're first seen, and `labels` has the text of each.
-pub type Grouping {
-  pub groups: List<Group>,
-  pub label_count: Size,
-  pub labels: ProofOnly<List<Text>>,
-}
+pub type Grouping { pub groups: List<Group>, pub label_count: Size, pub labels: List<Text> }
 
 pub fn Grouping.of(records: [Record]) -> Grouping {
   claim result.describes(records)
 
   var label_ids = Map<Str, Size>(), group_ids = Map<[Bool], Size>()
   var groups = List<Group>(), counts = Map<(Size, Size), Int>()
-  spec var labels: List<Text> = []
+  var labels = List<Text>()
   for at, record in records {
     invariant labels.size == label_ids.size
     invariant every id, label in labels { label_ids.get(label) == id }
@@ -53,15 +49,15 @@ pub fn Grouping.of(records: [Record]) -> Grouping {
       }
     }
 
-    spec labels = if label_ids.has(record.label) { labels } else { labels + [record.label] }
     label = label_ids.get_or_insert(record.label, label_ids.size)
+    if label == labels.size { labels.push(record.label) }
     group = group_ids.get_or_insert(record.answers, groups.size)
     if group == groups.size { groups.push(Group { sample: at, counts: [] }) }
     counts.increment((group, label))
   }
 
   hand_out(counts, edit groups)
-  Grouping { groups, label_count: label_ids.size, labels: proof_only(labels) }
+  Grouping { groups, label_count: label_ids.size, labels }
 }
 
 // Gives each group its counts, which are keyed by a group and a label.

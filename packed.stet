@@ -13,6 +13,8 @@ import ./weights { Kind, Pick, Samples, Weighted }
 
 pub type Packed {
   pub readonly unavoidable: Size,
+  // The text of each label's number.
+  pub readonly labels: List<Text>,
   blocks_by_label: List<List<Block>>,
   matrix: Matrix,
   pub readonly summary: ProofOnly<Summary>,
@@ -47,7 +49,7 @@ data Block { start: Size, end: Size, kind: Kind, samples: ProofOnly<List<List<Si
 // would be right if each group got its own label.
 pub type Remaining {
   bits: List<u64>,
-  by_label: List<Int>,
+  pub readonly by_label: List<Int>,
   attainable: Int,
   pub readonly order: ProofOnly<List<Size>>,
 }
@@ -76,7 +78,13 @@ pub fn Packed.new(data: Dataset) -> Packed {
     blocks_by_label.push(matrix.push_blocks(data.records, samples))
   }
 
-  Packed { unavoidable: weighted.unavoidable, blocks_by_label, matrix, summary: weighted.summary }
+  Packed {
+    unavoidable: weighted.unavoidable,
+    labels: weighted.labels,
+    blocks_by_label,
+    matrix,
+    summary: weighted.summary,
+  }
 }
 
 // Adds a block for each kind of these samples.
@@ -259,6 +267,27 @@ internal simd fn Packed.try_rule(self, remaining: Remaining, condition: Size) ->
     excess: attainable - correct,
     else_excess: remaining.attainable - attainable - else_correct,
   }
+}
+
+// Counts the records of each label that a rule with this condition would catch next.
+internal simd fn Packed.caught_by_label(self, remaining: Remaining, condition: Size) -> List<Int> {
+  proved require @agrees_with(remaining)
+
+  spec caught = tally.caught(@left_by(remaining.order), condition)
+  claim result.size == @label_count()
+  claim every label, count in result { count == tally.votes(caught, label) }
+
+  var counts = List<Int>()
+  for label, blocks in @blocks_by_label {
+    invariant counts.size == label
+      and every done, count in counts { count == tally.votes(caught, done) }
+
+    (count, _) = count_shared(blocks, remaining.bits, @matrix.columns[condition])
+    proof counts_of_the_caught(self, remaining.bits, remaining.order, condition, label)
+    counts.push(count)
+  }
+
+  counts
 }
 
 // Counts the records of these blocks that are in both sets, and those of them that are in their

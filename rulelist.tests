@@ -151,6 +151,14 @@ test "the order of the records doesn't change a list of suppliers" (seed: u64, t
   expect_same_when_shuffled(samples.supplier_problem(seed, 20, 4), seed, Size(tries))
 }
 
+test "the order of the records doesn't choose between two labels that suit the else equally" {
+  // The best lists have five rules, and end with x or with y. The one made by hand ends with p.
+  small = "x:01000000 x:00100000 x:00010000 y:00001000 y:00000100 y:00000010 "
+  data = samples.parse("p:10000000 ".repeat(20) + small.repeat(3) + "p:00000001")
+  expect find(data, 0.5, tries: 0).list.score == 2.5
+  expect_same_when_shuffled(samples.Problem { data, penalty: 0.5 }, u64(each(0..10)), 0)
+}
+
 test "where no rule can help, the list is the guess" {
   // No conditions, one record, one label, the same answers throughout, and a tie in every group.
   data = samples.parse(each("y: x: x:", "x:1", "x:10 x:01", "y:10 x:10 x:10", "y:1 x:1 y:0 x:0"))

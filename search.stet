@@ -8,6 +8,7 @@ import ./by_hand {
   no_single_rule_scores_below, score_of,
 }
 import ./dataset { Dataset }
+import ./drafts { no_order_scores_below }
 import ./engine { Engine }
 import ./scoring { Penalty, RuleList, Score }
 import ./summary
@@ -47,6 +48,7 @@ pub type Search { data: read Dataset, penalty: Penalty, engine: Engine }
   claim @engine.packed.summary.stands_for(@data.records)
   claim @engine.packed.condition_count() == @data.conditions.size
   claim @engine.score() <= handmade_score(@data, @penalty)
+  claim if are_exclusive(@data.records) { no_order_scores_below(@engine.score(), @data, @penalty) }
 
 // Starts a search. It has an outcome at once, which is as good as the list made by hand.
 pub fn Search.new(data: Dataset, penalty: Penalty) -> Search {
@@ -105,6 +107,7 @@ pub fn Search.outcome(self) -> Outcome {
   proof scoring.labels_are_best(list, @data, @penalty, list.labels())
   lower_bound = @engine.lower_bound()
   proof no_single_rule_is_better(self, list.score)
+  proof no_list_is_better_if_exclusive(self, list.score)
   proof bound_holds_for_every_list(self, lower_bound)
   Outcome { list, lower_bound }
 }

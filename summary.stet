@@ -1,7 +1,7 @@
 // Ties the tallies to the records: a list's mistakes are the unavoidable ones plus its excess. It's
 // only for proofs, and is never compiled.
 
-import ./by_hand { fitted_score, is_right, mistakes_of }
+import ./by_hand { are_exclusive, fitted_score, is_right, mistakes_of }
 import ./dataset { Dataset, Record }
 import ./scoring { Penalty }
 import ./tally { NumberedList, Tally, list_excess, votes_lost }
@@ -9,10 +9,12 @@ import ./tally { NumberedList, Tally, list_excess, votes_lost }
 // `labels` has the text of each label's number.
 pub spec data Summary { labels: List<Text>, unavoidable: Int, tallies: List<Tally> }
 
-// Whether the summary gives every list the mistakes that the records do.
+// Whether the summary gives every list the mistakes that the records do, and is exclusive if they
+// are.
 pub spec fn Summary.stands_for(self, records: [Record]) -> Bool {
   opaque
   @labels.size > 0
+    and (tally.are_exclusive(@tallies) or not are_exclusive(records))
     and (every record in records {
       any label in @labels { label == record.label }
     })

@@ -1,7 +1,7 @@
 // What the packed bits stand for, and the facts that let a search discard lists. It's only for
 // proofs, and is never compiled. Labels are numbers here, from 0 up to `label_count`.
 
-import ./by_hand { holds, line_for }
+import ./by_hand { has_one_yes_at_most, holds, line_for }
 
 // A group of records with the same answers. `votes` has how many of them have each label, without
 // those that count the same against any prediction. A group with no votes has no tally.
@@ -211,5 +211,24 @@ pub proof fn adding_a_rule(tallies: [Tally], label_count: Int, order: [Size], co
     left_by_one_more(tallies, order[1..], order[0])
   } else {
     prove rest == tallies
+  }
+}
+
+pub spec fn are_exclusive(tallies: [Tally]) -> Bool {
+  every tally in tallies { has_one_yes_at_most(tally.answers) }
+}
+
+// Where the conditions are exclusive, only a rule with the same one can take a rule's records.
+pub proof fn exclusive_rules_keep_their_own(tallies: [Tally], order: [Size], condition: Size) {
+  require are_exclusive(tallies)
+  decreases tallies.size
+  claim caught(left_by(tallies, order), condition)
+    == if order.has(condition) { [] } else { caught(tallies, condition) }
+
+  if tallies.last() is some(last) {
+    exclusive_rules_keep_their_own(tallies[..tallies.size - 1], order, condition)
+    prove if holds(last.answers, condition) {
+      escapes(last.answers, order) == not order.has(condition)
+    }
   }
 }

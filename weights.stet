@@ -6,7 +6,7 @@
 
 part proofs/weights
 
-import ./by_hand { holds }
+import ./by_hand { are_exclusive, holds }
 import ./dataset { Dataset, Record }
 import ./groups { Group, Grouping, answers_at }
 import ./summary { Summary, count_right, gets_right }
@@ -21,6 +21,7 @@ pub type Samples = Map<Kind, List<Size>>
 
 pub data Weighted {
   unavoidable: Size,
+  labels: List<Text>,
   samples_by_label: List<Samples>,
   summary: ProofOnly<Summary>,
 }
@@ -40,6 +41,7 @@ pub fn Weighted.of(data: Dataset) -> Weighted {
   for at, group in grouping.groups {
     invariant samples_by_label.size == grouping.label_count
     invariant every tally in tallies { tally.majority < grouping.label_count }
+    invariant if are_exclusive(data.records) { tally.are_exclusive(tallies) }
     invariant weigh_the_same(samples_by_label, data.records, tallies)
     invariant accounts_for(
       grouping.groups[..at],
@@ -75,7 +77,7 @@ pub fn Weighted.of(data: Dataset) -> Weighted {
 
   spec whole = Summary { labels: grouping.labels, unavoidable, tallies }
   proof groups_add_up(grouping, data.records, whole)
-  Weighted { unavoidable, samples_by_label, summary: proof_only(whole) }
+  Weighted { unavoidable, labels: grouping.labels, samples_by_label, summary: proof_only(whole) }
 }
 
 // Adds samples for all but `fewest` of the group's records of each label.

@@ -67,3 +67,21 @@ proof fn no_single_rule_is_better(running: Search, score: Score) {
     engine.no_single_rule_costs_less(running.engine, condition)
   }
 }
+
+proof fn no_list_is_better_if_exclusive(running: Search, score: Score) {
+  require score.units == running.score()
+  claim if are_exclusive(running.data.records) {
+    no_list_scores_below(score, running.data, running.penalty)
+  }
+
+  prove every order: List<Size> {
+    every labels: List<Text> {
+      if are_exclusive(running.data.records) and is_list(running.data, order, labels) {
+        score.units <= score_of(running.data, running.penalty, order, labels)
+      }
+    }
+  } by {
+    unfold by_hand.fitted_score(running.data, running.penalty, order)
+    by_hand.most_common_labels_do_best(running.data.records, order, labels)
+  }
+}

@@ -144,6 +144,7 @@ proof fn groups_add_up(grouping: Grouping, records: [Record], whole: Summary) {
   require accounts_for(
     grouping.groups, records, grouping.label_count, whole.tallies, whole.unavoidable,
   )
+  require if are_exclusive(records) { tally.are_exclusive(whole.tallies) }
   claim whole.stands_for(records)
 
   prove every list: NumberedList {
