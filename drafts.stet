@@ -45,6 +45,7 @@ fn best_last_rule(
   else_excess = remaining.else_excess()
   var best: Size? = none, to_beat: Score = penalty
   for condition in 0..records.condition_count() {
+    // `best` is the rule that would be chosen by hand so far, and `to_beat` is what it saves.
     invariant with_best_rule(data, penalty, remaining.order, condition)
       == if best is some(last) { remaining.order + [last] } else { remaining.order }
     invariant fitted_score(data, penalty, with_best_rule(data, penalty, remaining.order, condition))
@@ -100,7 +101,6 @@ fn best_else_label(records: Packed, penalty: Penalty, everything: Remaining) -> 
 
   var totals = everything.by_label.map(count => Score(count))
   for condition in 0..records.condition_count() {
-    invariant totals.size == records.label_count()
     invariant every label, total in totals {
       total.units == most_worth(records, penalty, condition, label)
     }
@@ -120,8 +120,6 @@ fn best_else_label(records: Packed, penalty: Penalty, everything: Remaining) -> 
   // Ties go by the labels' text, since their numbers depend on the order of the records.
   var best: Size = 0
   for label, total in totals {
-    invariant best < totals.size and every other in 0..label { totals[other] <= totals[best] }
-
     sorts_first = records.labels[label] < records.labels[best]
     if total > totals[best] or (total == totals[best] and sorts_first) { best = label }
   }
@@ -144,8 +142,6 @@ fn savings(
   prove records.left_by(everything.order) == records.summary.tallies
   counts = records.caught_by_label(everything, condition)
   most = counts.max() else panic("a dataset has a label")
-  prove most
-    == tally.most_votes(tally.caught(records.summary.tallies, condition), records.label_count())
   counts.map(count => max(Score(most - count) - penalty, 0))
 }
 

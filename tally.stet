@@ -227,8 +227,5 @@ pub proof fn exclusive_rules_keep_their_own(tallies: [Tally], order: [Size], con
 
   if tallies.last() is some(last) {
     exclusive_rules_keep_their_own(tallies[..tallies.size - 1], order, condition)
-    prove if holds(last.answers, condition) {
-      escapes(last.answers, order) == not order.has(condition)
-    }
   }
 }

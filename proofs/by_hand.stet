@@ -15,11 +15,6 @@ proof fn one_more_line(records: [Record], order: [Size], labels: [Text], line: I
       + count_with_label(records_under(records, order, line), labels[line])
 }
 
-proof fn no_label_is_commoner(records: [Record], label: Text) {
-  claim count_with_label(records, label)
-    <= count_with_label(records, most_common_label(records, records.size))
-}
-
 proof fn first_lines_do_best(records: [Record], order: [Size], labels: [Text], lines: Int) {
   require labels.size == order.size + 1, 0 <= lines <= labels.size
   decreases lines
@@ -31,7 +26,6 @@ proof fn first_lines_do_best(records: [Record], order: [Size], labels: [Text], l
     first_lines_do_best(records, order, labels, lines - 1)
     one_more_line(records, order, labels, lines - 1)
     one_more_line(records, order, best, lines - 1)
-    no_label_is_commoner(records_under(records, order, lines - 1), labels[lines - 1])
   }
 }
 
@@ -43,7 +37,5 @@ pub proof fn most_common_labels_do_best(records: [Record], order: [Size], labels
 
   first_lines_do_best(records, order, labels, labels.size)
   prove mistakes_of(records, order, labels) + right_above(records, order, labels, labels.size)
-    == records.size
-  prove mistakes_of(records, order, best) + right_above(records, order, best, labels.size)
     == records.size
 }

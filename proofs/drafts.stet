@@ -57,8 +57,6 @@ spec fn is_best_else_label(records: Packed, penalty: Penalty, label: Int) -> Boo
 
 proof fn worth_of_no_rules(records: Packed, penalty: Penalty, label: Int) {
   claim worth(records, penalty, [], label) == most_worth(records, penalty, 0, label)
-
-  prove records.left_by([]) == records.summary.tallies
 }
 
 proof fn worth_of_one_more(
@@ -139,7 +137,6 @@ proof fn worth_is_at_most_its_savings(
 
   if order.last() is some(last) {
     earlier = order[..order.size - 1]
-    prove order == earlier + [last]
     worth_is_at_most_its_savings(records, penalty, earlier, label)
     worth_of_one_more(records, penalty, earlier, last, label)
     savings_of_one_more(records, penalty, earlier, last, records.condition_count(), label)
@@ -162,7 +159,6 @@ proof fn score_from_worth(
   claim if label == tally.best_label(records.left_by(order), records.label_count()) { sum == whole }
 
   summary.gives_the_fitted_score(records.summary, data, penalty, order)
-  unfold worth(records, penalty, order, label)
 }
 
 proof fn most_worth_scores_least(
@@ -183,7 +179,6 @@ proof fn most_worth_scores_least(
   }
 
   if are_exclusive(data.records) {
-    unfold records.summary.stands_for(data.records)
     score_from_worth(records, data, penalty, best, label)
     prove every order: List<Size> {
       if records.can_ask(order) {

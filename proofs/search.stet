@@ -81,7 +81,6 @@ proof fn no_list_is_better_if_exclusive(running: Search, score: Score) {
       }
     }
   } by {
-    unfold by_hand.fitted_score(running.data, running.penalty, order)
     by_hand.most_common_labels_do_best(running.data.records, order, labels)
   }
 }
