@@ -152,10 +152,17 @@ test "the order of the records doesn't change a list of suppliers" (seed: u64, t
 }
 
 test "the order of the records doesn't choose between two labels that suit the else equally" {
-  // The best lists have five rules, and end with x or with y. The one made by hand ends with p.
-  small = "x:01000000 x:00100000 x:00010000 y:00001000 y:00000100 y:00000010 "
-  data = samples.parse("p:10000000 ".repeat(20) + small.repeat(3) + "p:00000001")
-  expect find(data, 0.5, tries: 0).list.score == 2.5
+  // The best lists have nine rules, and end with x or with y. The one made by hand ends with p.
+  labels = "p p p x x x x x y y y y y p".words().list()
+  counts = [10, 10, 10, 2, 2, 2, 2, 2, 2, 2, 2, 2, 2, 1]
+  var records = List<Record>()
+  for at, label in labels {
+    answers = List.filled_by(labels.size, condition => condition == at)
+    records.grow_by(counts[at], Record { label, answers })
+  }
+
+  data = samples.dataset_of(records)
+  expect find(data, 0.5, tries: 0).list.score == 4.5 and model.handmade_score(data, 0.5) == 5
   expect_same_when_shuffled(samples.Problem { data, penalty: 0.5 }, u64(each(0..10)), 0)
 }
 
