@@ -1,12 +1,5 @@
 # Notes
 
-## Open questions about the spec
-- **Is "a penalty for each rule" one number, or one for each condition?** It's taken as one number that every rule pays, measured in mistakes.
-- **May a rule negate or combine conditions?** It's taken that it may not: a rule asks whether one of the given conditions holds. "The best possible score" is the best among such lists.
-- **When does a search stop with its gap open?** The spec gives no limit, but a full search can take exponential time and memory. So the caller gives an amount of work, which has a default.
-- **Should `tries` be a hard limit, or should a list have a longest length?** Neither is built, so only the penalty keeps a list short. A low one can give thousands of rules, and building those runs far past the tries (README.md has figures). A hard limit would return a worse list there, and a longest length would change what "the best possible score" means.
-- **How large a problem should close its gap?** The spec gives no size. With as few as 18 conditions that exclude one another, such as one for each supplier, and a penalty of 0.5, the default tries can leave the gap open. Closing it sooner needs a stronger bound.
-
 ## What must always hold
 1. Each record is counted once, under the first rule that it matches, or under the final "else" if it matches none.
 2. Each rule, and the "else", predicts the most common label among its own records.

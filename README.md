@@ -30,8 +30,8 @@ review
 ```
 [demo/main.stet](demo/main.stet) is a longer example to start from. `stet build demo/main.stet` builds it as tmp/main.
 
-- **`Dataset.new(conditions, records)`** fails if there are no records, if two conditions share a name, or if a record doesn't have one answer for each condition. There can be any number of labels. A rule asks whether one condition holds, so to allow "not A" or "A and B", add it as a condition.
-- **`find(data, penalty, tries)`** returns an `Outcome`. The penalty is an exact decimal with up to six places, and is 0 or more: a rule is kept only if it saves more mistakes than that. For a number from outside, `Score.read(text)` returns none if it isn't such a decimal, and `Penalty.of(score)` if it's negative.
+- **`Dataset.new(conditions, records)`** fails if there are no records, if two conditions share a name, or if a record doesn't have one answer for each condition. There can be any number of labels. A rule asks whether one of these conditions holds, so to allow "not A" or "A and B", add it as a condition.
+- **`find(data, penalty, tries)`** returns an `Outcome`. The penalty is one number, which every rule pays. It's an exact decimal with up to six places, and is 0 or more: a rule is kept only if it saves more mistakes than that. For a number from outside, `Score.read(text)` returns none if it isn't such a decimal, and `Penalty.of(score)` if it's negative.
 - **`Outcome`** has `list`, `lower_bound`, `gap()` and `is_optimal()`.
 - **`RuleList`** has `rules`, `otherwise` (the final "else"), `mistakes`, `score` and `predict(answers)`, which fails on the wrong number of answers. A rule has its condition's `name` and position (`condition`), and a branch, `then`. A branch has its `label`, its `mistakes`, and `caught`, the positions of its records in the dataset.
 
@@ -39,6 +39,8 @@ review
 The *list made by hand* is a yardstick. Start with no rules. Add, just above the "else", the rule that lowers the score most, taking the earliest condition on a tie. Repeat until no rule lowers the score. Every outcome scores no worse than that list, however early the search is stopped.
 
 Where no record answers yes to more than one condition, as with just a condition for each supplier, every outcome has the best possible score, even with 0 tries.
+
+**A list with an open gap may still be the best one.** An open gap only means that the search hasn't ruled out a better list. No size of problem is promised a closed gap, and a field with many values, such as the supplier, often leaves it open.
 
 ## How long it searches
 Showing that a list is the best can take exponential time. So `find` stops after it has tried a rule on the records about `tries` times, ten million by default, and returns its best list with the gap still open. More tries, a higher penalty or fewer conditions help to close it. To show progress or to stop at a deadline, run the search a little at a time:
@@ -60,7 +62,7 @@ A try takes longer with more distinct records and more labels, and can leave a p
 | 1,000,000 | 30 | closed | 1 s | 220 MB |
 | 1,000,000 | 200 | open | 50 s | 580 MB |
 
-**`tries` isn't a hard limit.** A search starts by building one list greedily, and builds others as it goes, and it doesn't stop partway through one. That matters when a low penalty allows hundreds of rules. With 10,000 records, 4,000 rare conditions and a penalty of 0.5, just starting takes 68 million tries and 14 s.
+**`tries` isn't a hard limit, and a list has no longest length.** A search starts by building three whole lists, including the one made by hand. It builds others as it goes, and it doesn't stop partway through one. That matters when a low penalty allows hundreds of rules. With 10,000 records, 4,000 rare conditions and a penalty of 0.5, just starting takes 70 million tries and 16 s.
 
 ## What's proved
 For every outcome, with any number of records, conditions and labels, and however early the search stopped:
@@ -88,6 +90,6 @@ And around it:
 - That the search stops with the step that spends its tries, and that its work and memory stay in proportion to them. [test/work.sh](test/work.sh) measures those on five shapes of data.
 - The choices in NOTES.md about ties, spare rules, the order of the records and splitting a search into calls.
 
-As a check on what the claims say, the tests also compare the bounds after every step with models that try every list, on problems of up to 320 conditions.
+As a check on what the claims say, the tests also compare the bounds after every step with models that try every list, on problems of up to 320 conditions. They compare scores with models of the list made by hand, and of the best list for up to 200 suppliers and 10 labels.
 
 **Checked on every call:** that the lower bound is between 0 and the score, and that no index is out of range and no number overflows.

@@ -1,5 +1,5 @@
 // What any list would score if it were applied by hand, whether or not a search would try it. The
-// claims about the gap are written in these terms, which are never compiled.
+// claims about the score and the gap are written in these terms, which are never compiled.
 //
 // A list is an `order` of conditions, and `labels` with one for each rule and one for the "else".
 
