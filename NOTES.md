@@ -1,17 +1,21 @@
 # Notes
 
 ## What must always hold
-1. Each record is counted once, under the first rule that it matches, or under the final "else" if it matches none.
-2. Each rule, and the "else", predicts the most common label among its own records.
-3. The mistakes and the score that I'm shown are the ones I'd get by applying the list by hand.
-4. The list never scores worse than always guessing the most common label.
-5. No list beats the one that I got by more than the gap.
+1. Each record is counted once, under the first rule that it matches, or under the final "else" if it matches none. It's at most one mistake, whatever it costs.
+2. Each rule, and the "else", predicts the label, of those that its own records have, whose records there cost the most in total.
+3. The mistakes and the score that I'm shown are the ones I'd get by applying the list by hand. The score is the cost of the mistakes, plus the penalty for each rule.
+4. The list never scores worse than always guessing any one label.
+5. No list beats the one that I got by more than the gap, counting costs.
 6. A list is called optimal only when the gap is zero.
 7. The list never scores worse than the list made by hand, which README.md describes, however early the search is stopped.
 8. Where no record answers yes to more than one condition, the list has the best possible score.
+9. Every cost that I'm shown, for a line, a label or the whole list, is the sum of the costs of just those records that the list gets wrong there.
 
 ## Other rules that a user would notice
-- Of labels that are equally common under a rule, the one that sorts first is predicted.
+- Of labels whose records under a line cost the same, the one with more records there is predicted, and then the one that sorts first.
+- A cost is a whole number, 0 or more, and is 1 if it isn't given. A dataset whose costs add up to more than 1,000,000,000,000 is refused.
+- The breakdown has an entry for every label in the dataset, in sorted order, with or without costs. It isn't printed.
+- Costs are printed on every line if any record's cost isn't 1, and otherwise on none.
 - Every line of a list catches a record, and dropping any one rule would raise the score, even with a penalty of 0. Of several lists with the best score, the first that's found is returned, which may not be the shortest.
 - The list doesn't depend on the order of the records, or on how a finished search was split into calls of `advance`. It may depend on the order of the conditions.
 - As a search goes on, its score never rises and its lower bound never falls.
