@@ -2,8 +2,14 @@
 
 import printf { replace_control_chars }
 
+// What's lost if a list gives a record any label but its own, in a unit that the user chooses.
+pub type Cost = Int where it >= 0
+
+// The most that a dataset's costs can add up to.
+const max_total_cost = 1_000_000_000_000
+
 // `answers[i]` says whether the dataset's condition i holds for this record.
-pub data Record { label: Text, answers: List<Bool> }
+pub data Record { label: Text, answers: List<Bool>, cost: Cost = 1 }
 
 pub type Dataset { pub readonly conditions: List<Text>, pub readonly records: List<Record> }
   claim @records.size > 0
@@ -13,6 +19,7 @@ pub type InvalidDataset =
   | no_records
   | repeated_condition(Text)
   | wrong_answer_count(record: Size, expected: Size, found: Size)
+  | costs_too_large
 
 InvalidDataset is Shown {
   fn text(self) -> Text {
@@ -22,12 +29,14 @@ InvalidDataset is Shown {
         "more than one condition is named \"{replace_control_chars(name)}\""
       :wrong_answer_count(record, expected, found) =>
         "record {record} has {found.with_noun("answer", "answers")}, but needs {expected}"
+      :costs_too_large =>
+        "the costs add up to more than {max_total_cost.with_commas()}, so use a larger unit"
     }
   }
 }
 
-// Checks that there's a record, that each one answers every condition, and that no two conditions
-// share a name, which would make a printed list ambiguous.
+// Checks that there's a record, that each one answers every condition, that the costs are within
+// their limit, and that no two conditions share a name, which would make a printed list ambiguous.
 pub fn Dataset.new(take conditions: List<Text>, take records: List<Record>) -> Dataset
     fails InvalidDataset {
   claim if succeeds {
@@ -37,6 +46,7 @@ pub fn Dataset.new(take conditions: List<Text>, take records: List<Record>) -> D
   claim succeeds
     == (old records.size > 0
       and (every record in old records { record.answers.size == old conditions.size })
+      and (old records).sum(record => record.cost) <= 1_000_000_000_000
       and every at, name in old conditions { not (old conditions)[..at].has(name) })
 
   if records.is_empty() { fail :no_records }
@@ -50,6 +60,15 @@ pub fn Dataset.new(take conditions: List<Text>, take records: List<Record>) -> D
 
   if records.find_where(record => record.answers.size != conditions.size) is some(at) {
     fail :wrong_answer_count(at, conditions.size, records[at].answers.size)
+  }
+
+  var total_cost = 0
+  for done, record in records {
+    invariant total_cost == records[..done].sum(each => each.cost)
+
+    // One cost can be as large as any Int, so it's compared before it's added.
+    if record.cost > max_total_cost - total_cost { fail :costs_too_large }
+    total_cost += record.cost
   }
 
   Dataset { conditions, records }

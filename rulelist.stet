@@ -10,6 +10,7 @@ import ./dataset
 import ./scoring
 import ./search
 
+pub type Cost = dataset.Cost
 pub type Record = dataset.Record
 pub type Dataset = dataset.Dataset
 pub type InvalidDataset = dataset.InvalidDataset
