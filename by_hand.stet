@@ -28,15 +28,19 @@ pub spec fn mistakes_of(records: [Record], order: [Size], labels: [Text]) -> Int
   records.count(record => not is_right(record, order, labels))
 }
 
+pub spec fn cost_of_mistakes(records: [Record], order: [Size], labels: [Text]) -> Int {
+  records.sum(record => if is_right(record, order, labels) { 0 } else { record.cost })
+}
+
 // Whether the conditions are the dataset's, and each line has a label. A condition may be repeated,
 // and a label may be any text.
 pub spec fn is_list(data: Dataset, order: [Size], labels: [Text]) -> Bool {
   labels.size == order.size + 1 and every condition in order { condition < data.conditions.size }
 }
 
-// The score is in a Score's units, which are millionths of a mistake.
+// The score is in a Score's units, which are millionths of the costs' unit.
 pub spec fn score_of(data: Dataset, penalty: Penalty, order: [Size], labels: [Text]) -> Int {
-  mistakes_of(data.records, order, labels) * 1_000_000 + penalty.units * order.size
+  cost_of_mistakes(data.records, order, labels) * 1_000_000 + penalty.units * order.size
 }
 
 pub spec fn no_list_scores_below(bound: Score, data: Dataset, penalty: Penalty) -> Bool {
@@ -62,21 +66,21 @@ pub spec fn records_under(records: [Record], order: [Size], line: Int) -> [Recor
   records.filter(record => line_for(record.answers, order) == line)
 }
 
-pub spec fn count_with_label(records: [Record], label: Text) -> Int {
-  records.count(record => record.label == label)
+pub spec fn cost_with_label(records: [Record], label: Text) -> Int {
+  records.sum(record => if record.label == label { record.cost } else { 0 })
 }
 
-// Of the labels of the first `count` records, one that's most common among all of them.
+// Of the labels of the first `count` records, one that's most common among all of them, by cost.
 pub spec fn most_common_label(records: [Record], count: Int) -> Text {
   require count <= records.size
   claim every at in 0..count {
-    count_with_label(records, records[at].label) <= count_with_label(records, result)
+    cost_with_label(records, records[at].label) <= cost_with_label(records, result)
   }
 
   if count <= 0 { return "" }
   earlier = most_common_label(records, count - 1)
   last = records[count - 1].label
-  if count_with_label(records, last) > count_with_label(records, earlier) { last } else { earlier }
+  if cost_with_label(records, last) > cost_with_label(records, earlier) { last } else { earlier }
 }
 
 pub spec fn most_common_labels(records: [Record], order: [Size]) -> [Text] {

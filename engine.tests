@@ -138,3 +138,7 @@ test "the largest penalty doesn't overflow" {
   engine = finished(samples.parse("x:1 y:0"), Score.units(Int.max_value()))
   expect engine.best_order == [] and engine.lower_bound() == 1
 }
+
+test "the bounds hold, and meet, when the records have costs" (seed: u64) {
+  expect_sound_search(samples.with_costs(samples.small_problem(seed, conditions: 7), seed))
+}

@@ -4,8 +4,9 @@ part proofs/groups
 
 import ./dataset { Record }
 
-// `sample` is the position of one of its records, and `counts` has how many have each label.
-pub data Group { sample: Size, counts: List<(Size, Size)> }
+// `sample` is the position of one of its records, and `costs` has each label with what its records
+// in the group cost in total.
+pub data Group { sample: Size, costs: List<(Size, Size)> }
 
 // Labels are numbered as they're first seen, and `labels` has the text of each.
 pub type Grouping { pub groups: List<Group>, pub label_count: Size, pub labels: List<Text> }
@@ -14,7 +15,7 @@ pub fn Grouping.of(records: [Record]) -> Grouping {
   claim result.describes(records)
 
   var label_ids = Map<Str, Size>(), group_ids = Map<[Bool], Size>()
-  var groups = List<Group>(), counts = Map<(Size, Size), Int>()
+  var groups = List<Group>(), costs = Map<(Size, Size), Int>()
   var labels = List<Text>()
   for at, record in records {
     invariant labels.size == label_ids.size
@@ -22,7 +23,7 @@ pub fn Grouping.of(records: [Record]) -> Grouping {
     invariant every label, id in label_ids { id < labels.size and labels[id] == label }
     invariant every id, group in groups {
       group.sample < at
-        and group.counts.size == 0
+        and group.costs.size == 0
         and group_ids.get(records[group.sample].answers) == id
     }
 
@@ -34,15 +35,13 @@ pub fn Grouping.of(records: [Record]) -> Grouping {
       label_ids.has(records[seen].label) and group_ids.has(records[seen].answers)
     }
 
-    invariant every key, count in counts {
-      key.0 < groups.size and key.1 < labels.size and 0 <= count <= at
-    }
+    invariant every key, cost in costs { key.0 < groups.size and key.1 < labels.size and cost >= 0 }
 
     invariant every answers: List<Bool> {
       every label: Text {
-        count_matching(records[..at], answers, label)
+        cost_matching(records[..at], answers, label)
           == if group_ids.get(answers) is some(group) and label_ids.get(label) is some(id) {
-            counts.get((group, id)) else 0
+            costs.get((group, id)) else 0
           } else {
             0
           }
@@ -52,78 +51,78 @@ pub fn Grouping.of(records: [Record]) -> Grouping {
     label = label_ids.get_or_insert(record.label, label_ids.size)
     if label == labels.size { labels.push(record.label) }
     group = group_ids.get_or_insert(record.answers, groups.size)
-    if group == groups.size { groups.push(Group { sample: at, counts: [] }) }
-    counts.increment((group, label))
+    if group == groups.size { groups.push(Group { sample: at, costs: [] }) }
+    costs.get_or_insert((group, label), 0) += record.cost
   }
 
-  hand_out(counts, edit groups)
+  hand_out(costs, edit groups)
   Grouping { groups, label_count: label_ids.size, labels }
 }
 
-// Gives each group its counts, which are keyed by a group and a label.
-fn hand_out(counts: Map<(Size, Size), Int>, edit groups: [Group]) {
-  proved require every group in groups { group.counts.size == 0 }
+// Gives each group its costs, which are keyed by a group and a label.
+fn hand_out(costs: Map<(Size, Size), Int>, edit groups: [Group]) {
+  proved require every group in groups { group.costs.size == 0 }
   claim every id, group in groups { group.sample == (old groups)[id].sample }
   claim every id, group in groups {
-    every entry in group.counts { counts.has((id, entry.0)) }
+    every entry in group.costs { costs.has((id, entry.0)) }
   }
 
   claim every id, group in groups {
     every label: Size {
-      group.count(label) == (counts.get((id, label)) else 0) and group.entries(label) <= 1
+      group.cost(label) == (costs.get((id, label)) else 0) and group.entries(label) <= 1
     }
   }
 
-  for (group, label), count in counts {
+  for (group, label), cost in costs {
     invariant every id, each in groups { each.sample == (old groups)[id].sample }
     invariant every id, each in groups {
-      every entry in each.counts { counts.has((id, entry.0)) }
+      every entry in each.costs { costs.has((id, entry.0)) }
     }
 
     invariant every id, each in groups {
       every other: Size {
         if _rest.has((id, other)) {
-          each.count(other) == 0 and each.entries(other) == 0
+          each.cost(other) == 0 and each.entries(other) == 0
         } else {
-          each.count(other) == (counts.get((id, other)) else 0) and each.entries(other) <= 1
+          each.cost(other) == (costs.get((id, other)) else 0) and each.entries(other) <= 1
         }
       }
     }
 
-    groups[group].counts.push((label, count))
+    groups[group].costs.push((label, cost))
   }
 }
 
-// Returns the group's largest label, and how many of its records have that.
+// Returns the group's largest label, by cost, and what its records with that label cost.
 internal fn Group.majority(self, label_count: ProofOnly<Size>) -> (Size, Size) {
   proved require @is_valid(label_count)
-  claim result.0 < label_count and @count(result.0) == result.1
-  claim every label in 0..label_count { @count(label) <= result.1 }
+  claim result.0 < label_count and @cost(result.0) == result.1
+  claim every label in 0..label_count { @cost(label) <= result.1 }
 
-  proof entries_are_counts(self, label_count)
-  @counts.max_by(((_, count)) => count) else panic("a group has a record")
+  proof entries_are_costs(self, label_count)
+  @costs.max_by(((_, cost)) => cost) else panic("a group has a record")
 }
 
-// Returns how many records the group has of every label.
-internal fn Group.fewest(self, label_count: Size) -> Size {
+// Returns the least that any label's records cost in this group, which is 0 if it lacks a label.
+internal fn Group.least(self, label_count: Size) -> Size {
   proved require @is_valid(label_count)
-  claim every label in 0..label_count { result <= @count(label) }
+  claim every label in 0..label_count { result <= @cost(label) }
 
-  if @counts.size < label_count { return 0 }
+  if @costs.size < label_count { return 0 }
 
-  var fewest = @counts[0].1
-  for (_, count) in @counts { fewest = min(fewest, count) }
+  var least = @costs[0].1
+  for (_, cost) in @costs { least = min(least, cost) }
 
-  prove every label in 0..label_count { fewest <= @count(label) } by {
+  prove every label in 0..label_count { least <= @cost(label) } by {
     has_every_label(self, label_count, label)
   }
 
-  fewest
+  least
 }
 
 // The claims are written in these terms, which are never compiled.
 
-// Whether each record is in one group, and the groups' counts are right.
+// Whether each record is in one group, and the groups' costs are right.
 pub spec fn Grouping.describes(self, records: [Record]) -> Bool {
   @labels.size == @label_count
     and (every record in records {
@@ -140,7 +139,7 @@ pub spec fn Grouping.describes(self, records: [Record]) -> Bool {
     and (every group in @groups { group.is_valid(@label_count) })
     and every group in @groups {
       every id, label in @labels {
-        group.count(id) == count_matching(records, answers_at(records, group.sample), label)
+        group.cost(id) == cost_matching(records, answers_at(records, group.sample), label)
       }
     }
 }
@@ -149,19 +148,21 @@ pub spec fn answers_at(records: [Record], at: Int) -> [Bool] {
   if 0 <= at < records.size { records[at].answers } else { [] }
 }
 
-pub spec fn count_matching(records: [Record], answers: [Bool], label: Str) -> Int {
-  records.count(record => record.answers == answers and record.label == label)
+pub spec fn cost_matching(records: [Record], answers: [Bool], label: Str) -> Int {
+  records.sum(record => {
+    if record.answers == answers and record.label == label { record.cost } else { 0 }
+  })
 }
 
 pub spec fn Group.is_valid(self, label_count: Int) -> Bool {
-  (every entry in @counts { entry.0 < label_count })
+  (every entry in @costs { entry.0 < label_count })
     and every label in 0..label_count { @entries(label) <= 1 }
 }
 
-pub spec fn Group.count(self, label: Int) -> Int {
+pub spec fn Group.cost(self, label: Int) -> Int {
   claim result >= 0
 
-  @counts.sum(entry => if entry.0 == label { entry.1 } else { 0 })
+  @costs.sum(entry => if entry.0 == label { entry.1 } else { 0 })
 }
 
-pub spec fn Group.entries(self, label: Int) -> Int { @counts.count(entry => entry.0 == label) }
+pub spec fn Group.entries(self, label: Int) -> Int { @costs.count(entry => entry.0 == label) }

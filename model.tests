@@ -19,12 +19,12 @@ fn best_using(
 ) -> Score {
   if known.get(conditions) is some(score) { return score }
 
-  var best = Score(mistakes_of_one_label(records))
+  var best = Score(cost_of_one_label(records))
   for first in conditions {
     caught = records.filter(record => record.answers[first])
     left = records.filter(record => not record.answers[first])
     rest = best_using(conditions.filter(other => other != first), left, penalty, edit known)
-    best = min(best, penalty + Score(mistakes_of_one_label(caught)) + rest)
+    best = min(best, penalty + Score(cost_of_one_label(caught)) + rest)
   }
 
   known[conditions] = best
@@ -46,14 +46,14 @@ fn best_for(
 ) -> Score {
   if known.get(records) is some(score) { return score }
 
-  var best = Score(mistakes_of_one_label(records))
+  var best = Score(cost_of_one_label(records))
   for first in 0..conditions {
     caught = records.filter(record => record.answers[first])
     if caught.is_empty() { continue }
 
     left = records.filter(record => not record.answers[first])
     rest = best_for(left, conditions, penalty, edit known)
-    best = min(best, penalty + Score(mistakes_of_one_label(caught)) + rest)
+    best = min(best, penalty + Score(cost_of_one_label(caught)) + rest)
   }
 
   known[records] = best
@@ -64,12 +64,12 @@ fn best_for(
 // doesn't matter, and each condition's records either get a rule or the label of the "else".
 pub fn best_score_if_exclusive(data: Dataset, penalty: Score) -> Score {
   by_condition = data.records.group_by(record => record.answers.find(true))
-  var best = Score(data.records.size)
+  var best = Score(total_cost(data.records))
   for label in Set.of(data.records.map(record => record.label)) {
     var score: Score = 0
     for condition, records in by_condition {
-      under_else = Score(records.count(record => record.label != label))
-      under_rule = penalty + Score(mistakes_of_one_label(records))
+      under_else = Score(total_cost(records.filter(record => record.label != label)))
+      under_rule = penalty + Score(cost_of_one_label(records))
       score += if condition is none { under_else } else { min(under_else, under_rule) }
     }
 
@@ -82,12 +82,12 @@ pub fn best_score_if_exclusive(data: Dataset, penalty: Score) -> Score {
 // The score of the list made by hand. That adds the rule that lowers the score most, taking the
 // earliest on a tie, until no rule lowers it.
 pub fn handmade_score(data: Dataset, penalty: Score) -> Score {
-  var rest = copy data.records, score = Score(mistakes_of_one_label(data.records))
+  var rest = copy data.records, score = Score(cost_of_one_label(data.records))
   loop {
     changes = List.filled_by(data.conditions.size, condition => {
-      caught = mistakes_of_one_label(rest.filter(record => record.answers[condition]))
-      left = mistakes_of_one_label(rest.filter(record => not record.answers[condition]))
-      penalty + Score(caught + left - mistakes_of_one_label(rest))
+      caught = cost_of_one_label(rest.filter(record => record.answers[condition]))
+      left = cost_of_one_label(rest.filter(record => not record.answers[condition]))
+      penalty + Score(caught + left - cost_of_one_label(rest))
     })
 
     best = changes.find_min_by(change => change) else return score
@@ -98,8 +98,20 @@ pub fn handmade_score(data: Dataset, penalty: Score) -> Score {
   }
 }
 
-pub fn mistakes_of_one_label(records: [Record]) -> Int {
-  var counts = Map<Text, Int>()
-  for record in records { counts.increment(record.label) }
-  records.size - (counts.values().max() else 0)
+// The least that the mistakes can cost, if these records all get one label.
+pub fn cost_of_one_label(records: [Record]) -> Int {
+  var costs = Map<Text, Int>()
+  for record in records { costs.get_or_insert(record.label, 0) += record.cost }
+  total_cost(records) - (costs.values().max() else 0)
+}
+
+pub fn total_cost(records: [Record]) -> Int { records.sum(record => record.cost) }
+
+// Of the labels that these records have, the one whose records cost most. On a tie it's the one
+// with more records, and then the one that sorts first.
+pub fn most_common_label(records: [Record]) -> Text? {
+  records.map(record => record.label).min_by(label => {
+    own = records.filter(record => record.label == label)
+    (-total_cost(own), -own.size, label)
+  })
 }

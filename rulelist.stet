@@ -1,10 +1,11 @@
-// Searches for a short if-then-else list that classifies labeled records, with the fewest mistakes
-// plus a penalty for each rule. Make a `Dataset`, and pass it to `find`.
+// Searches for a short if-then-else list that classifies labeled records, with the least cost of
+// mistakes plus a penalty for each rule. Make a `Dataset`, and pass it to `find`.
 
 pub module
 
 import ./by_hand {
-  are_exclusive, handmade_score, mistakes_of, no_list_scores_below, no_single_rule_scores_below,
+  are_exclusive, cost_of_mistakes, handmade_score, mistakes_of, no_list_scores_below,
+  no_single_rule_scores_below,
 }
 import ./dataset
 import ./scoring
@@ -30,6 +31,8 @@ pub fn find(data: Dataset, penalty: Penalty, tries: Size = 10_000_000) -> Outcom
   claim terminates
   claim result.list.describes(data, penalty)
   claim result.list.mistakes == mistakes_of(data.records, result.list.order(), result.list.labels())
+  claim result.list.cost
+    == cost_of_mistakes(data.records, result.list.order(), result.list.labels())
   claim result.list.is_no_worse_than_guessing(data)
   claim no_single_rule_scores_below(result.list.score, data, penalty)
   claim result.list.score.units <= handmade_score(data, penalty)

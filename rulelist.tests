@@ -90,7 +90,7 @@ test "wherever a search stops, no list beats it by more than the gap" (seed: u64
   best = model.best_score(problem.data, problem.penalty)
   expect outcome.list.score - outcome.gap() <= best
   expect outcome.list.score == best or not outcome.is_optimal()
-  expect outcome.list.score <= Score(model.mistakes_of_one_label(problem.data.records))
+  expect outcome.list.score <= Score(model.cost_of_one_label(problem.data.records))
 }
 
 test "every line of a list catches a record" (seed: u64, tries: u8) {
@@ -271,4 +271,103 @@ test "where no record answers yes twice, the list has the best score" (seed: u64
 
 test "200 suppliers with up to 10 labels get the best score" {
   expect_best_from_the_start(samples.supplier_problem(u64(each(0..8)), 200, each(2, 3, 10)))
+}
+
+fn small_and_large_claims() -> Dataset {
+  large = "review:1$900 ".repeat(2) + "pay:1$25 ".repeat(8)
+  small = "review:0$60 " + "pay:0$25 ".repeat(89)
+  Dataset.new(["over $500"], samples.parse(large + small).records)
+}
+
+test "a rule is kept only if it saves more of the cost than its penalty" {
+  list = find(small_and_large_claims(), 1599.5).list
+  expect list.rules.size == 1 and list.mistakes == 9 and list.cost == 260 and list.score == 1859.5
+  expect find(small_and_large_claims(), 1600).list.rules.is_empty()
+}
+
+test "a label wins by its cost, then by its records, and then by sorting first" {
+  (records, label, mistakes, cost) = each(
+    ("a$6 b$3 b$3", "b", 1, 6),
+    ("b$6 a$6", "a", 1, 6),
+    ("a$0 b$0 b$0", "b", 1, 0),
+    ("a$0 a$0 b$1", "b", 2, 0),
+  )
+
+  list = find(samples.parse(records), 1).list
+  expect list.otherwise.label == label and list.mistakes == mistakes and list.cost == cost
+}
+
+// Two claims have no receipt and are also over $500, and these are their costs.
+fn overlapping_claims(to_return: Cost, to_review: Cost) -> Dataset {
+  plain = "return:10$10 review:01$10 ".repeat(3) + "pay:00$10 ".repeat(5)
+  both = "return:11${to_return} review:11${to_review}"
+  Dataset.new(["no receipt", "over $500"], samples.parse(plain + both).records)
+}
+
+test "of two rules that overlap, the one with the dearer record there comes first" {
+  (data, names, first, second) = each(
+    (overlapping_claims(7, 20), "over $500, no receipt", "review", "return"),
+    (overlapping_claims(20, 7), "no receipt, over $500", "return", "review"),
+  )
+
+  list = find(data, 1).list
+  expect list.rules.map(rule => rule.name).join(", ") == names and list.score == 9
+  expect_branch(list.rules[0].then, first, 5, 1)
+  expect_branch(list.rules[1].then, second, 3, 0)
+  expect_branch(list.otherwise, "pay", 5, 0)
+  expect list.rules[0].then.cost() == 7
+}
+
+test "the 7 suppliers whose few bad claims are dear get a rule each, with or without tries" {
+  var records = List<Record>()
+  for supplier in 0..50 {
+    answers = List.filled_by(50, at => at == supplier)
+    records.grow_by(97, Record { label: "pay", answers, cost: 25 })
+    records.grow_by(3, Record {
+      label: "review",
+      answers,
+      cost: if supplier < 7 { 2000 } else { 100 },
+    })
+  }
+
+  data = samples.dataset_of(records)
+  list = if each(true, false) { find(data, 100).list } else { find(data, 100, tries: 0).list }
+  expect list.mistakes == 808 and list.cost == 29_875 and list.score == 30_575
+  expect list.rules.map(rule => rule.condition).sorted() == [0, 1, 2, 3, 4, 5, 6]
+  for rule in list.rules { expect_branch(rule.then, "review", 100, 97) }
+  expect_branch(list.otherwise, "pay", 4300, 129)
+  expect list.rules.all(rule => rule.then.cost() == 2425) and list.otherwise.cost() == 12_900
+}
+
+test "where every record is free, the list is the guess, and its mistakes are still counted" {
+  outcome = find(samples.parse("x:1$0 y:0$0 y:0$0"), 0)
+  expect outcome.list.rules.is_empty() and outcome.list.score == 0 and outcome.is_optimal()
+  expect_branch(outcome.list.otherwise, "y", 3, 1)
+}
+
+test "each line has the label, the mistakes and the cost that its records give" (seed: u64) {
+  problem = samples.with_costs(samples.small_problem(seed), seed)
+  list = find(problem.data, problem.penalty).list
+  branches = list.rules.map(rule => rule.then) + [list.otherwise]
+  for branch in branches {
+    own = branch.caught.map(at => problem.data.records[at])
+    wrong = own.filter(record => record.label != branch.label)
+    expect model.most_common_label(own) == branch.label
+    expect branch.mistakes == wrong.size and branch.cost() == model.total_cost(wrong)
+  }
+
+  expect list.cost == branches.sum(branch => branch.cost())
+}
+
+test "with costs, a search keeps its promises wherever it stops" (seed: u64, tries: u8) {
+  problem = samples.with_costs(samples.small_problem(seed, conditions: 20), seed)
+  expect_no_worse_than_handmade(problem, Size(tries))
+  expect_no_spare_rule(problem.data, problem.penalty, Size(tries))
+  expect_same_when_shuffled(problem, seed, Size(tries))
+}
+
+test "with costs, suppliers get the best score, whatever the records' order" (seed: u64) {
+  problem = samples.with_costs(samples.supplier_problem(seed, 20, 4), seed)
+  expect_best_from_the_start(problem)
+  expect_same_when_shuffled(problem, seed, 0)
 }

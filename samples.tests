@@ -5,11 +5,14 @@ import ./dataset { Dataset, Record }
 import ./scoring { Penalty }
 
 // Reads records such as "wet:10 dry:01", which have a digit for each condition. The conditions are
-// named a to z, and then c26, c27 and so on.
+// named a to z, and then c26, c27 and so on. A record may end with its cost, as in "wet:10$25".
 pub fn parse(text: Str) -> Dataset {
   dataset_of(text.words().map(word => {
-    (label, digits) = word.cut(':')
-    Record { label, answers: (digits else "").bytes.map(digit => digit == '1') }
+    (rest, amount) = word.cut('$')
+    (label, digits) = rest.cut(':')
+    var record = Record { label, answers: (digits else "").bytes.map(digit => digit == '1') }
+    if amount is some(cost) { record.cost = cost.to_int() else panic("a cost is a number") }
+    record
   }))
 }
 
@@ -55,12 +58,22 @@ pub fn small_problem(seed: u64, records: Size = 80, conditions: Size = 5) -> Pro
   }
 }
 
+// Gives a problem's records costs from 0 up to a limit, and scales its penalty to suit. The small
+// limits make many ties and free records, and the largest takes the total near to a trillion.
+pub fn with_costs(problem: Problem, seed: u64) -> Problem {
+  var rng = random.new(seed +% 2)
+  limits = [1, 2, 5, 1000, 10_000_000, 1_000_000_000_000 / problem.data.records.size]
+  limit = limits[rng.below(limits.size)]
+  records = problem.data.records.map(record => Record { ..record, cost: rng.below(limit + 1) })
+  Problem { data: dataset_of(records), penalty: problem.penalty * limit.ceil_div(2) }
+}
+
 // Spreads a problem's conditions over `width` positions, each in a run of copies. A copy catches
 // nothing that its original doesn't, so the best score stays the same.
 pub fn repeated(problem: Problem, width: Size) -> Problem {
   records = problem.data.records.map(record => {
     answers = List.filled_by(width, at => record.answers[at * record.answers.size / width])
-    Record { label: record.label, answers }
+    Record { ..record, answers }
   })
 
   Problem { data: dataset_of(records), penalty: problem.penalty }
@@ -76,7 +89,7 @@ pub fn combined(data: Dataset) -> Dataset {
       for b in simple[..at] { answers.push(a and b) }
     }
 
-    Record { label: record.label, answers }
+    Record { ..record, answers }
   }))
 }
 

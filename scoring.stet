@@ -4,17 +4,24 @@
 part proofs/scoring
 
 import printf { replace_control_chars }
-import ./by_hand { is_right, line_for, mistakes_of }
+import ./by_hand { cost_of_mistakes, is_right, line_for, mistakes_of }
 import ./dataset { Dataset, Record }
 
-// A number of mistakes. It's exact, so that no rounding can close a gap or decide between lists.
+// An amount in the costs' unit. It's exact, so that no rounding can close a gap or decide between
+// lists.
 pub type Score = Decimal(6)
 
 // What each rule adds to a list's score.
 pub type Penalty = Score where it >= 0
 
 // The records that end up under one line of a list, as ascending positions in the dataset.
-pub data Branch { label: Text, caught: List<Size>, mistakes: Size }
+//
+// `extra_cost` is what the mistakes cost beyond 1 each, and may be negative. Unlike the whole cost,
+// it has a default that's right for a Branch that's written out by a program with no costs.
+pub data Branch { label: Text, caught: List<Size>, mistakes: Size, extra_cost: Int = 0 }
+
+// What this line's mistakes cost.
+pub fn Branch.cost(self) -> Int { @mistakes + @extra_cost }
 
 // `condition` is a position in the dataset's conditions, and `name` is what's there.
 pub data Rule { condition: Size, name: Text, then: Branch }
@@ -23,6 +30,8 @@ pub type RuleList {
   pub readonly rules: List<Rule>,
   pub readonly otherwise: Branch,
   pub readonly mistakes: Size,
+  // What those mistakes cost.
+  pub readonly cost: Size,
   pub readonly score: Score,
   condition_count: Size,
 }
@@ -103,8 +112,9 @@ pub fn fit(data: Dataset, order: [Size], penalty: Penalty) -> RuleList {
 
   otherwise = branch(data.records, caught[order.size])
   mistakes = rules.sum(rule => rule.then.mistakes) + otherwise.mistakes
-  score = Score(mistakes) + penalty * rules.size
-  RuleList { rules, otherwise, mistakes, score, condition_count: data.conditions.size }
+  cost = rules.sum(rule => rule.then.cost()) + otherwise.cost()
+  score = Score(cost) + penalty * rules.size
+  RuleList { rules, otherwise, mistakes, cost, score, condition_count: data.conditions.size }
 }
 
 // The lines of a list are numbered from 0, and the "else" is line `order.size`.
@@ -125,31 +135,40 @@ fn caught_by_line(records: [Record], order: [Size]) -> List<List<Size>> {
   lines
 }
 
-// Of labels that are equally common, the one that sorts first wins, so that the order of the
-// records doesn't matter. A branch with no records has the empty label, but a search never returns
-// one.
+// Labels are compared by what their records cost, and then by how many there are. Of those that
+// still tie, the one that sorts first wins, so that the order of the records doesn't matter. A
+// branch with no records has the empty label, but a search never returns one.
 fn branch(records: [Record], take caught: List<Size>) -> Branch {
   claim result.caught == old caught and predicts_most_common(result, records)
 
-  var counts = Map<Text, Int>(), label = "", correct = 0
+  var shares = Map<Text, Share>(), label = "", correct = Share {}, total_cost = 0
   for done, at in caught {
-    invariant correct == count_labeled(label, caught[..done], records)
+    invariant total_cost == correct.cost + cost_not_labeled(label, caught[..done], records)
+    invariant correct.is_of(label, caught[..done], records)
     invariant every other: Text {
-      (counts.get(other) else 0) == count_labeled(other, caught[..done], records)
-        and (counts.get(other) else 0) <= correct
+      (shares.get(other) else Share {}).is_of(other, caught[..done], records)
+        and is_preferred(label, other, caught[..done], records)
     }
 
-    candidate = records[at].label
-    count = (counts.get(candidate) else 0) + 1
-    counts[candidate] = count
-    if count > correct or (count == correct and candidate < label) {
-      label = candidate
-      correct = count
+    record = records[at]
+    total_cost += record.cost
+    edit share = shares.get_or_insert(record.label, Share {})
+    share.cost += record.cost
+    share.count += 1
+    if share > correct or (share == correct and record.label < label) {
+      label = record.label
+      correct = share
     }
   }
 
-  Branch { label, mistakes: caught.size - correct, caught }
+  mistakes = caught.size - correct.count
+  Branch { label, caught, mistakes, extra_cost: total_cost - correct.cost - mistakes }
 }
+
+// A line's records that have one label. Shares are compared field by field, in this order.
+data Share { cost: Int = 0, count: Int = 0 }
+
+Share is Ordered
 
 // The claims are written in these terms, which are never compiled.
 
@@ -171,13 +190,15 @@ pub spec fn RuleList.describes(self, data: Dataset, penalty: Penalty) -> Bool {
     and predicts_most_common(@otherwise, data.records)
     and @condition_count == data.conditions.size
     and @mistakes == @rules.sum(rule => rule.then.mistakes) + @otherwise.mistakes
-    and @score.units == @mistakes * 1_000_000 + penalty.units * @rules.size
+    and @cost == @rules.sum(rule => rule.then.cost()) + @otherwise.cost()
+    and @score.units == @cost * 1_000_000 + penalty.units * @rules.size
 }
 
-// Whether the score is at most the mistakes of always guessing one label, whichever that is.
+// Whether the score is at most the cost of always guessing one label, whichever that is.
 pub spec fn RuleList.is_no_worse_than_guessing(self, data: Dataset) -> Bool {
   every label: Text {
-    @score.units <= data.records.count(record => record.label != label) * 1_000_000
+    @score.units
+      <= data.records.sum(record => if record.label == label { 0 } else { record.cost }) * 1_000_000
   }
 }
 
@@ -192,15 +213,38 @@ spec fn stops_at(answers: [Bool], order: [Size], line: Int) -> Bool {
     and (line == order.size or answers.get(order[line]) == true)
 }
 
-// Whether the mistakes are the records with other labels, and no label would make fewer.
+// Whether the mistakes and their cost are those of the records with other labels, and no label is
+// preferred to the branch's.
 spec fn predicts_most_common(branch: Branch, records: [Record]) -> Bool {
   branch.mistakes == branch.caught.size - count_labeled(branch.label, branch.caught, records)
-    and every other: Text {
-      count_labeled(other, branch.caught, records)
-        <= count_labeled(branch.label, branch.caught, records)
-    }
+    and branch.cost() == cost_not_labeled(branch.label, branch.caught, records)
+    and every other: Text { is_preferred(branch.label, other, branch.caught, records) }
+}
+
+// Whether `label` is `other` or beats it: by cost, then by count, and then by sorting first.
+spec fn is_preferred(label: Str, other: Str, positions: [Size], records: [Record]) -> Bool {
+  by_cost = cost_labeled(label, positions, records) - cost_labeled(other, positions, records)
+  by_count = count_labeled(label, positions, records) - count_labeled(other, positions, records)
+  if by_cost != 0 { by_cost > 0 } else if by_count != 0 { by_count > 0 } else { label <= other }
+}
+
+spec fn Share.is_of(self, label: Str, positions: [Size], records: [Record]) -> Bool {
+  @cost == cost_labeled(label, positions, records)
+    and @count == count_labeled(label, positions, records)
 }
 
 spec fn count_labeled(label: Str, positions: [Size], records: [Record]) -> Int {
   positions.count(at => at < records.size and records[at].label == label)
+}
+
+spec fn cost_labeled(label: Str, positions: [Size], records: [Record]) -> Int {
+  positions.sum(at => {
+    if at < records.size and records[at].label == label { records[at].cost } else { 0 }
+  })
+}
+
+spec fn cost_not_labeled(label: Str, positions: [Size], records: [Record]) -> Int {
+  positions.sum(at => {
+    if at < records.size and records[at].label != label { records[at].cost } else { 0 }
+  })
 }

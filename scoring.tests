@@ -14,6 +14,11 @@ test "a rule's label comes from the records that it catches, and not from all th
     == Rule { condition: 1, name: "b", then: Branch { label: "y", caught: [3], mistakes: 0 } }
 }
 
+test "with no costs, a branch equals one that's written without a cost" {
+  written = Branch { label: "x", caught: [0, 1, 2], mistakes: 1 }
+  expect fit(samples.parse("x x y"), [], 0).otherwise == written and written.cost() == 1
+}
+
 test "of equally common labels, the one that sorts first wins" {
   data = samples.parse(each("b a c", "c c b a a", "a b b a", "b b a a"))
   expect fit(data, [], 0).otherwise.label == "a"

@@ -4,7 +4,7 @@
 part proofs/search
 
 import ./by_hand {
-  are_exclusive, handmade_score, is_list, mistakes_of, no_list_scores_below,
+  are_exclusive, cost_of_mistakes, handmade_score, is_list, mistakes_of, no_list_scores_below,
   no_single_rule_scores_below, score_of,
 }
 import ./dataset { Dataset }
@@ -92,6 +92,8 @@ pub fn Search.outcome(self) -> Outcome {
   claim result.list.describes(@data, @penalty)
   claim result.list.mistakes
     == mistakes_of(@data.records, result.list.order(), result.list.labels())
+  claim result.list.cost
+    == cost_of_mistakes(@data.records, result.list.order(), result.list.labels())
   claim result.list.is_no_worse_than_guessing(@data)
   claim no_list_scores_below(result.lower_bound, @data, @penalty)
   claim no_single_rule_scores_below(result.list.score, @data, @penalty)

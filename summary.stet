@@ -1,7 +1,7 @@
-// Ties the tallies to the records: a list's mistakes are the unavoidable ones plus its excess. It's
+// Ties the tallies to the records: a list's mistakes cost what's unavoidable plus its excess. It's
 // only for proofs, and is never compiled.
 
-import ./by_hand { are_exclusive, fitted_score, is_right, mistakes_of }
+import ./by_hand { are_exclusive, fitted_score, is_right, cost_of_mistakes }
 import ./dataset { Dataset, Record }
 import ./scoring { Penalty }
 import ./tally { NumberedList, Tally, list_excess, votes_lost }
@@ -9,8 +9,8 @@ import ./tally { NumberedList, Tally, list_excess, votes_lost }
 // `labels` has the text of each label's number.
 pub spec data Summary { labels: List<Text>, unavoidable: Int, tallies: List<Tally> }
 
-// Whether the summary gives every list the mistakes that the records do, and is exclusive if they
-// are.
+// Whether the summary gives every list's mistakes the cost that the records do, and is exclusive if
+// they are.
 pub spec fn Summary.stands_for(self, records: [Record]) -> Bool {
   opaque
   @labels.size > 0
@@ -20,7 +20,7 @@ pub spec fn Summary.stands_for(self, records: [Record]) -> Bool {
     })
     and every list: NumberedList {
       if list.is_valid(@labels.size) {
-        records.size - count_right(records, @labels, list)
+        records.sum(record => record.cost) - cost_right(records, @labels, list)
           == @unavoidable + votes_lost(@tallies, list)
       }
     }
@@ -31,12 +31,12 @@ pub spec fn gets_right(list: NumberedList, labels: [Text], record: Record) -> Bo
   0 <= label < labels.size and labels[label] == record.label
 }
 
-pub spec fn count_right(records: [Record], labels: [Text], list: NumberedList) -> Int {
-  records.count(record => gets_right(list, labels, record))
+pub spec fn cost_right(records: [Record], labels: [Text], list: NumberedList) -> Int {
+  records.sum(record => if gets_right(list, labels, record) { record.cost } else { 0 })
 }
 
-// The mistakes of the list that asks these conditions, if each line gets its best label.
-pub spec fn Summary.fewest_mistakes(self, order: [Size]) -> Int {
+// What the mistakes of the list that asks these conditions cost, if each line gets its best label.
+pub spec fn Summary.least_cost(self, order: [Size]) -> Int {
   @unavoidable + list_excess(@tallies, @labels.size, order)
 }
 
@@ -62,7 +62,7 @@ pub proof fn no_labels_do_better(
   labels: [Text],
 ) {
   require summary.stands_for(records), labels.size == order.size + 1
-  claim summary.fewest_mistakes(order) <= mistakes_of(records, order, labels)
+  claim summary.least_cost(order) <= cost_of_mistakes(records, order, labels)
 
   unfold summary.stands_for(records)
   list = NumberedList { order, labels: labels.map(label => number_of(label, summary.labels)) }
@@ -71,7 +71,7 @@ pub proof fn no_labels_do_better(
 
 pub proof fn best_labels_do_as_well(summary: Summary, records: [Record], order: [Size]) {
   require summary.stands_for(records)
-  claim summary.fewest_mistakes(order) == mistakes_of(records, order, summary.best_labels(order))
+  claim summary.least_cost(order) == cost_of_mistakes(records, order, summary.best_labels(order))
 
   tally.best_labels_lose_the_excess(summary.tallies, summary.labels.size, order)
 }
@@ -84,7 +84,7 @@ pub proof fn gives_the_fitted_score(
 ) {
   require summary.stands_for(data.records)
   claim fitted_score(data, penalty, order)
-    == summary.fewest_mistakes(order) * 1_000_000 + penalty.units * order.size
+    == summary.least_cost(order) * 1_000_000 + penalty.units * order.size
 
   no_labels_do_better(summary, data.records, order, by_hand.most_common_labels(data.records, order))
   best_labels_do_as_well(summary, data.records, order)

@@ -1,15 +1,18 @@
 // Turns each group of records into a few weighted samples, which packed.stet lays out as bits.
 //
 // Every list gives a group one label. So the records outside the group's largest label are mistakes
-// whatever the list is. They're the *unavoidable* mistakes, and what a list makes beyond them is
+// whatever the list is. Their cost is *unavoidable*, and what a list's mistakes cost beyond that is
 // its *excess*. The search only has to compare excesses.
+//
+// To the search, a record that costs 25 is just 25 records that cost 1. So wherever it counts
+// records or mistakes, from here on, it's adding up their costs.
 
 part proofs/weights
 
 import ./by_hand { are_exclusive, holds }
 import ./dataset { Dataset, Record }
 import ./groups { Group, Grouping, answers_at }
-import ./summary { Summary, count_right, gets_right }
+import ./summary { Summary, cost_right, gets_right }
 import ./tally { NumberedList, Tally, escapes, votes_lost }
 
 // A sample stands for `weight` records with one group and one label. Weights are powers of two, so
@@ -36,7 +39,7 @@ pub fn Weighted.of(data: Dataset) -> Weighted {
 
   grouping = Grouping.of(data.records)
   var samples_by_label = List.filled(grouping.label_count, Samples())
-  var unavoidable = data.records.size
+  var unavoidable = data.records.sum(record => record.cost)
   spec var tallies: List<Tally> = []
   for at, group in grouping.groups {
     invariant samples_by_label.size == grouping.label_count
@@ -55,22 +58,22 @@ pub fn Weighted.of(data: Dataset) -> Weighted {
     unavoidable -= most
 
     // One record of every label counts the same against any prediction, so those are left out.
-    fewest = group.fewest(grouping.label_count)
+    least = group.least(grouping.label_count)
     spec before = samples_by_label
-    add_samples(edit samples_by_label, group, majority, fewest, proof_only(data.records))
+    add_samples(edit samples_by_label, group, majority, least, proof_only(data.records))
 
-    spec added = tallies_of(group, data.records, grouping.label_count, majority, fewest)
+    spec added = tallies_of(group, data.records, grouping.label_count, majority, least)
     proof one_more_group(
       grouping.groups[..at],
       group,
       data.records,
       grouping.label_count,
       majority,
-      fewest,
+      least,
       tallies,
       unavoidable,
     )
-    proof weights_follow(before, samples_by_label, group, data.records, majority, fewest, tallies)
+    proof weights_follow(before, samples_by_label, group, data.records, majority, least, tallies)
     prove grouping.groups[..at + 1] == grouping.groups[..at] + [group]
     spec tallies = tallies + added
   }
@@ -80,12 +83,12 @@ pub fn Weighted.of(data: Dataset) -> Weighted {
   Weighted { unavoidable, labels: grouping.labels, samples_by_label, summary: proof_only(whole) }
 }
 
-// Adds samples for all but `fewest` of the group's records of each label.
+// Adds samples for all but `least` of the group's cost for each label.
 fn add_samples(
   edit samples_by_label: [Samples],
   group: Group,
   majority: Size,
-  fewest: Size,
+  least: Size,
   records: ProofOnly<List<Record>>,
 ) {
   claim has_gained(
@@ -93,29 +96,23 @@ fn add_samples(
     samples_by_label,
     records,
     group.sample,
-    group.counts,
+    group.costs,
     majority,
-    fewest,
+    least,
   )
 
-  for at, (label, count) in group.counts {
+  for at, (label, cost) in group.costs {
     invariant has_gained(
       old samples_by_label,
       samples_by_label,
       records,
       group.sample,
-      group.counts[..at],
+      group.costs[..at],
       majority,
-      fewest,
+      least,
     )
 
-    add_weight(
-      edit samples_by_label[label],
-      group.sample,
-      count - fewest,
-      label == majority,
-      records,
-    )
+    add_weight(edit samples_by_label[label], group.sample, cost - least, label == majority, records)
   }
 }
 

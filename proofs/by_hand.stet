@@ -1,18 +1,19 @@
-// Why giving each line its most common label makes the fewest mistakes.
+// Why giving each line its most common label makes the mistakes cost least.
 
 part of by_hand
 
 spec fn right_above(records: [Record], order: [Size], labels: [Text], line: Int) -> Int {
-  records.count(
-    record => line_for(record.answers, order) < line and is_right(record, order, labels)
-  )
+  records.sum(record => {
+    is_above = line_for(record.answers, order) < line
+    if is_above and is_right(record, order, labels) { record.cost } else { 0 }
+  })
 }
 
 proof fn one_more_line(records: [Record], order: [Size], labels: [Text], line: Int) {
   require 0 <= line < labels.size
   claim right_above(records, order, labels, line + 1)
     == right_above(records, order, labels, line)
-      + count_with_label(records_under(records, order, line), labels[line])
+      + cost_with_label(records_under(records, order, line), labels[line])
 }
 
 proof fn first_lines_do_best(records: [Record], order: [Size], labels: [Text], lines: Int) {
@@ -33,9 +34,9 @@ pub proof fn most_common_labels_do_best(records: [Record], order: [Size], labels
   require labels.size == order.size + 1
 
   spec best = most_common_labels(records, order)
-  claim mistakes_of(records, order, best) <= mistakes_of(records, order, labels)
+  claim cost_of_mistakes(records, order, best) <= cost_of_mistakes(records, order, labels)
 
   first_lines_do_best(records, order, labels, labels.size)
-  prove mistakes_of(records, order, labels) + right_above(records, order, labels, labels.size)
-    == records.size
+  prove cost_of_mistakes(records, order, labels) + right_above(records, order, labels, labels.size)
+    == records.sum(record => record.cost)
 }

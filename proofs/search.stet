@@ -46,7 +46,8 @@ proof fn no_guess_is_better(running: Search, list: RuleList) {
 
   records = running.data.records
   prove every label: Text {
-    list.score.units <= records.count(record => record.label != label) * 1_000_000
+    list.score.units
+      <= records.sum(record => if record.label == label { 0 } else { record.cost }) * 1_000_000
   } by {
     no_labels_beat_the_cost(running, [], [label])
   }

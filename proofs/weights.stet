@@ -2,8 +2,8 @@
 
 part of weights
 
-spec fn beyond(fewest: Int, counts: [(Size, Size)], label: Int) -> Int {
-  counts.sum(entry => if entry.0 == label { entry.1 - fewest } else { 0 })
+spec fn beyond(least: Int, costs: [(Size, Size)], label: Int) -> Int {
+  costs.sum(entry => if entry.0 == label { entry.1 - least } else { 0 })
 }
 
 spec fn has_gained(
@@ -11,22 +11,22 @@ spec fn has_gained(
   after: [Samples],
   records: [Record],
   sample: Size,
-  counts: [(Size, Size)],
+  costs: [(Size, Size)],
   majority: Size,
-  fewest: Size,
+  least: Size,
 ) -> Bool {
   before.size == after.size and every label in 0..after.size {
     every pick: Pick {
       pick.weigh_all(records, after[label])
         == pick.weigh_all(records, before[label])
-          + pick.part(answers_at(records, sample), label == majority, beyond(fewest, counts, label))
+          + pick.part(answers_at(records, sample), label == majority, beyond(least, costs, label))
     }
   }
 }
 
-spec fn has_extremes(group: Group, label_count: Int, majority: Int, fewest: Int) -> Bool {
+spec fn has_extremes(group: Group, label_count: Int, majority: Int, least: Int) -> Bool {
   0 <= majority < label_count
-    and every label in 0..label_count { fewest <= group.count(label) <= group.count(majority) }
+    and every label in 0..label_count { least <= group.cost(label) <= group.cost(majority) }
 }
 
 // The group's tally, if it has any votes.
@@ -35,21 +35,21 @@ spec fn tallies_of(
   records: [Record],
   label_count: Int,
   majority: Int,
-  fewest: Int,
+  least: Int,
 ) -> [Tally] {
-  require has_extremes(group, label_count, majority, fewest)
+  require has_extremes(group, label_count, majority, least)
 
-  if group.count(majority) == fewest { return [] }
-  votes = range_list(0, label_count).map(label => group.count(label) - fewest)
+  if group.cost(majority) == least { return [] }
+  votes = range_list(0, label_count).map(label => group.cost(label) - least)
   [Tally { answers: answers_at(records, group.sample), votes, majority }]
 }
 
 spec fn right_in(done: [Group], records: [Record], list: NumberedList) -> Int {
-  done.sum(group => group.count(list.label_for(answers_at(records, group.sample))))
+  done.sum(group => group.cost(list.label_for(answers_at(records, group.sample))))
 }
 
-// Whether the tallies give each list's mistakes, if all records outside these groups count as
-// wrong.
+// Whether the tallies give the cost of each list's mistakes, if all records outside these groups
+// count as wrong.
 spec fn accounts_for(
   done: [Group],
   records: [Record],
@@ -59,7 +59,8 @@ spec fn accounts_for(
 ) -> Bool {
   every list: NumberedList {
     if list.is_valid(label_count) {
-      records.size - right_in(done, records, list) == unavoidable + votes_lost(tallies, list)
+      records.sum(record => record.cost) - right_in(done, records, list)
+        == unavoidable + votes_lost(tallies, list)
     }
   }
 }
@@ -70,27 +71,27 @@ proof fn one_more_group(
   records: [Record],
   label_count: Int,
   majority: Int,
-  fewest: Int,
+  least: Int,
   tallies: [Tally],
   unavoidable: Int,
 ) {
-  require has_extremes(group, label_count, majority, fewest)
-  require accounts_for(done, records, label_count, tallies, unavoidable + group.count(majority))
+  require has_extremes(group, label_count, majority, least)
+  require accounts_for(done, records, label_count, tallies, unavoidable + group.cost(majority))
 
-  spec added = tallies_of(group, records, label_count, majority, fewest)
+  spec added = tallies_of(group, records, label_count, majority, least)
   claim accounts_for(done + [group], records, label_count, tallies + added, unavoidable)
 
   prove every list: NumberedList {
     if list.is_valid(label_count) {
       votes_lost(added, list)
-        == group.count(majority) - group.count(list.label_for(answers_at(records, group.sample)))
+        == group.cost(majority) - group.cost(list.label_for(answers_at(records, group.sample)))
     }
   }
 }
 
-proof fn beyond_fewest(group: Group, label: Int, fewest: Size) {
-  require group.entries(label) <= 1, fewest <= group.count(label)
-  claim beyond(fewest, group.counts, label) == group.count(label) - fewest
+proof fn beyond_fewest(group: Group, label: Int, least: Size) {
+  require group.entries(label) <= 1, least <= group.cost(label)
+  claim beyond(least, group.costs, label) == group.cost(label) - least
 }
 
 proof fn weights_follow(
@@ -99,20 +100,20 @@ proof fn weights_follow(
   group: Group,
   records: [Record],
   majority: Size,
-  fewest: Size,
+  least: Size,
   tallies: [Tally],
 ) {
-  require group.is_valid(before.size), has_extremes(group, before.size, majority, fewest)
+  require group.is_valid(before.size), has_extremes(group, before.size, majority, least)
   require weigh_the_same(before, records, tallies)
-  require has_gained(before, after, records, group.sample, group.counts, majority, fewest)
+  require has_gained(before, after, records, group.sample, group.costs, majority, least)
 
-  spec added = tallies_of(group, records, before.size, majority, fewest)
+  spec added = tallies_of(group, records, before.size, majority, least)
   claim weigh_the_same(after, records, tallies + added)
 
   prove every label in 0..before.size {
-    beyond(fewest, group.counts, label) == group.count(label) - fewest
+    beyond(least, group.costs, label) == group.cost(label) - least
   } by {
-    beyond_fewest(group, label, fewest)
+    beyond_fewest(group, label, least)
   }
 }
 
@@ -132,9 +133,10 @@ proof fn first_groups_add_up(
   decreases count
 
   spec done = grouping.groups[..count]
-  claim right_in(done, records, list) == records.count(
-    record => is_in(done, records, record) and gets_right(list, grouping.labels, record)
-  )
+  claim right_in(done, records, list) == records.sum(record => {
+    is_done = is_in(done, records, record)
+    if is_done and gets_right(list, grouping.labels, record) { record.cost } else { 0 }
+  })
 
   if count > 0 { first_groups_add_up(grouping, records, list, count - 1) }
 }
@@ -149,7 +151,7 @@ proof fn groups_add_up(grouping: Grouping, records: [Record], whole: Summary) {
 
   prove every list: NumberedList {
     if list.is_valid(grouping.label_count) {
-      right_in(grouping.groups, records, list) == count_right(records, whole.labels, list)
+      right_in(grouping.groups, records, list) == cost_right(records, whole.labels, list)
     }
   } by {
     first_groups_add_up(grouping, records, list, grouping.groups.size)
