@@ -99,21 +99,23 @@ fn best_else_label(records: Packed, penalty: Penalty, everything: Remaining) -> 
   proved require records.agrees_with(everything) and everything.order.size == 0
   claim is_best_else_label(records, penalty, result)
 
-  var totals = everything.by_label.map(count => Score(count))
+  // These are in a Score's units. Conditions that overlap each save the same costs again, which can
+  // come to more than a Score holds.
+  var totals = everything.by_label.map(count => i128(Score(count).units))
   for condition in 0..records.condition_count() {
     invariant every label, total in totals {
-      total.units == most_worth(records, penalty, condition, label)
+      total == most_worth(records, penalty, condition, label)
     }
 
     for label, saved in savings(records, penalty, everything, condition) {
       invariant totals.size == records.label_count()
       invariant every other, total in totals {
-        total.units
+        total
           == most_worth(records, penalty, condition, other)
             + if other < label { saving(records, penalty, condition, other) } else { 0 }
       }
 
-      totals[label] += saved
+      totals[label] += saved.units
     }
   }
 

@@ -85,10 +85,14 @@ fn Engine.consider(edit self, draft: Draft, data: ProofOnly<Dataset>) {
   spec before = self
   start = @tries
   @tries += draft.tries + draft.order.size
-  cost = @cost_of(draft.order)
-  if cost < @best_cost {
-    (@best_order, @best_cost) = (draft.order, cost)
-    @shorten_best()
+
+  // A draft may lose on its penalties alone, which can come to more than a Score holds.
+  if i128(@penalty.units) * draft.order.size < @best_cost.units {
+    cost = @cost_of(draft.order)
+    if cost < @best_cost {
+      (@best_order, @best_cost) = (draft.order, cost)
+      @shorten_best()
+    }
   }
 
   @draft_tries += @tries - start

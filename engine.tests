@@ -142,3 +142,10 @@ test "the largest penalty doesn't overflow" {
 test "the bounds hold, and meet, when the records have costs" (seed: u64) {
   expect_sound_search(samples.with_costs(samples.small_problem(seed, conditions: 7), seed))
 }
+
+test "the bounds hold when records with costs are caught by hundreds of conditions" {
+  seed = u64(each(0..60))
+  problem = samples.with_costs(samples.small_problem(seed), seed)
+  best = model.best_score(problem.data, problem.penalty)
+  expect_bounds_meet_at(best, samples.repeated(problem, 320))
+}

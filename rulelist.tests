@@ -371,3 +371,10 @@ test "with costs, suppliers get the best score, whatever the records' order" (se
   expect_best_from_the_start(problem)
   expect_same_when_shuffled(problem, seed, 0)
 }
+
+test "the largest costs don't overflow, however many conditions could each save them" {
+  penalty = each(Penalty(0), Penalty(300_000_000_000), Penalty(Score.units(Int.max_value())))
+  few = samples.Problem { data: samples.parse("a:1$400000000000 b:0$600000000000"), penalty }
+  outcome = find(samples.repeated(few, each(1, 50, 200)).data, penalty)
+  expect outcome.list.score == min(penalty, 400_000_000_000) and outcome.is_optimal()
+}
