@@ -378,3 +378,50 @@ test "the largest costs don't overflow, however many conditions could each save 
   outcome = find(samples.repeated(few, each(1, 50, 200)).data, penalty)
   expect outcome.list.score == min(penalty, 400_000_000_000) and outcome.is_optimal()
 }
+
+test "every printed line gives its cost after its mistakes" {
+  expect "{find(small_and_large_claims(), 50)}" == """
+    if over $500 then review (10 records, 8 mistakes, cost 200)
+    else pay (90 records, 1 mistake, cost 60)
+    9 mistakes, cost 260, score 310, optimal
+    """
+}
+
+test "a large cost has commas" {
+  expect "{find(small_and_large_claims(), 1600)}" == """
+    always pay (100 records, 3 mistakes, cost 1,860)
+    3 mistakes, cost 1,860, score 1,860, optimal
+    """
+  expect "{find(samples.parse("a$400000000000 b$600000000000"), 1)}" == """
+    always b (2 records, 1 mistake, cost 400,000,000,000)
+    1 mistake, cost 400,000,000,000, score 400,000,000,000, optimal
+    """
+}
+
+// The same claims, with no costs or with a cost of 1 given for each.
+fn claims_that_cost_1(is_given: Bool) -> Dataset {
+  data = small_and_large_claims()
+  Dataset.new(data.conditions, data.records.map(record => {
+    if is_given {
+      Record { ..record, cost: 1 }
+    } else {
+      Record { label: record.label, answers: record.answers }
+    }
+  }))
+}
+
+test "no cost is printed if every cost is 1" {
+  expect "{find(claims_that_cost_1(each(false, true)), 0.5)}" == """
+    always pay (100 records, 3 mistakes)
+    3 mistakes, score 3, optimal
+    """
+}
+
+test "costs are printed if any isn't 1, even if they average 1 and each mistake costs 1" {
+  data = samples.parse("x:1 x:1 y:1 " + each("y:0$0 y:0$2", "y:0$0 y:0", "y:0$2 y:0"))
+  expect "{find(data, 0.5)}" == """
+    if a then x (3 records, 1 mistake, cost 1)
+    else y (2 records, 0 mistakes, cost 0)
+    1 mistake, cost 1, score 1.5, optimal
+    """
+}

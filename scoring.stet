@@ -34,6 +34,8 @@ pub type RuleList {
   pub readonly cost: Size,
   pub readonly score: Score,
   condition_count: Size,
+  // Whether any record's cost isn't 1.
+  shows_costs: Bool,
 }
 
 pub data WrongAnswerCount { expected: Size, found: Size }
@@ -75,18 +77,23 @@ pub RuleList is Shown {
   fn text(self) -> Text {
     var card = ""
     for rule in @rules {
-      card.add("if {replace_control_chars(rule.name)} then {branch_text(rule.then)}\nelse ")
+      card.add("if {replace_control_chars(rule.name)} then {@branch_text(rule.then)}\nelse ")
     }
 
     if @rules.is_empty() { card.add("always ") }
-    card + branch_text(@otherwise)
+    card + @branch_text(@otherwise)
   }
 }
 
-fn branch_text(branch: Branch) -> Text {
+fn RuleList.branch_text(self, branch: Branch) -> Text {
   records = branch.caught.size.with_noun("record", "records")
   label = replace_control_chars(branch.label)
-  "{label} ({records}, {branch.mistakes.with_noun("mistake", "mistakes")})"
+  "{label} ({records}, {@mistakes_text(branch.mistakes, branch.cost())})"
+}
+
+internal fn RuleList.mistakes_text(self, mistakes: Size, cost: Int) -> Text {
+  count = mistakes.with_noun("mistake", "mistakes")
+  if @shows_costs { "{count}, cost {cost.with_commas()}" } else { count }
 }
 
 // Makes the list that asks these conditions in this order, and chooses its labels.
@@ -114,7 +121,15 @@ pub fn fit(data: Dataset, order: [Size], penalty: Penalty) -> RuleList {
   mistakes = rules.sum(rule => rule.then.mistakes) + otherwise.mistakes
   cost = rules.sum(rule => rule.then.cost()) + otherwise.cost()
   score = Score(cost) + penalty * rules.size
-  RuleList { rules, otherwise, mistakes, cost, score, condition_count: data.conditions.size }
+  RuleList {
+    rules,
+    otherwise,
+    mistakes,
+    cost,
+    score,
+    condition_count: data.conditions.size,
+    shows_costs: data.records.any(record => record.cost != 1),
+  }
 }
 
 // The lines of a list are numbered from 0, and the "else" is line `order.size`.

@@ -34,7 +34,7 @@ pub fn Outcome.is_optimal(self) -> Bool {
 // An outcome prints as the list's index card, and then a line about its score.
 pub Outcome is Shown {
   fn text(self) -> Text {
-    mistakes = @list.mistakes.with_noun("mistake", "mistakes")
+    mistakes = @list.mistakes_text(@list.mistakes, @list.cost)
     verdict = if @is_optimal() { "optimal" } else { "within {brief(@gap())} of the best possible" }
     "{@list}\n{mistakes}, score {brief(@list.score)}, {verdict}"
   }
