@@ -24,6 +24,10 @@ pub spec fn is_right(record: Record, order: [Size], labels: [Text]) -> Bool {
   line < labels.size and labels[line] == record.label
 }
 
+pub spec fn which_are_wrong(records: [Record], order: [Size], labels: [Text]) -> [Bool] {
+  records.map(record => not is_right(record, order, labels))
+}
+
 pub spec fn mistakes_of(records: [Record], order: [Size], labels: [Text]) -> Int {
   records.count(record => not is_right(record, order, labels))
 }

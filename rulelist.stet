@@ -3,6 +3,7 @@
 
 pub module
 
+import ./breakdown
 import ./by_hand {
   are_exclusive, cost_of_mistakes, handmade_score, mistakes_of, no_list_scores_below,
   no_single_rule_scores_below,
@@ -21,6 +22,7 @@ pub type Penalty = scoring.Penalty
 pub type Branch = scoring.Branch
 pub type Rule = scoring.Rule
 pub type RuleList = scoring.RuleList
+pub type LabelEntry = breakdown.LabelEntry
 pub type WrongAnswerCount = scoring.WrongAnswerCount
 
 pub type Outcome = search.Outcome

@@ -425,3 +425,38 @@ test "costs are printed if any isn't 1, even if they average 1 and each mistake 
     1 mistake, cost 1, score 1.5, optimal
     """
 }
+
+fn breakdown_text(data: Dataset, penalty: Penalty) -> Text {
+  entries = find(data, penalty).list.breakdown
+  entries.map(entry => "{entry.label} {(entry.records, entry.mistakes, entry.cost)}").join(", ")
+}
+
+test "the breakdown tells misses from false alarms" {
+  expect breakdown_text(small_and_large_claims(), 50) == "pay (97, 8, 200), review (3, 1, 60)"
+}
+
+test "the breakdown is there with no costs, and has a label that no line predicts" {
+  expect breakdown_text(claims_that_cost_1(each(false, true)), 0.5)
+    == "pay (97, 0, 0), review (3, 3, 3)"
+}
+
+test "a mistake is in the entry for its record's own label" {
+  expect breakdown_text(overlapping_claims(7, 20), 1)
+    == "pay (5, 0, 0), return (4, 1, 7), review (4, 0, 0)"
+  expect breakdown_text(overlapping_claims(20, 7), 1)
+    == "pay (5, 0, 0), return (4, 0, 0), review (4, 1, 7)"
+}
+
+test "the breakdown is what predicting each record gives" (seed: u64, tries: u8) {
+  problem = samples.with_costs(samples.supplier_problem(seed, 8, 12, flags: 2), seed)
+  list = find(problem.data, problem.penalty, Size(tries)).list
+  labels = Set.of(problem.data.records.map(record => record.label)).keys().sorted()
+  expect list.breakdown == labels.map(label => {
+    own = problem.data.records.filter(record => record.label == label)
+    wrong = own.filter(record => list.predict(record.answers) != label)
+    LabelEntry { label, records: own.size, mistakes: wrong.size, cost: model.total_cost(wrong) }
+  })
+
+  expect list.mistakes == list.breakdown.sum(entry => entry.mistakes)
+  expect list.cost == list.breakdown.sum(entry => entry.cost)
+}

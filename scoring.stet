@@ -4,7 +4,8 @@
 part proofs/scoring
 
 import printf { replace_control_chars }
-import ./by_hand { cost_of_mistakes, is_right, line_for, mistakes_of }
+import ./breakdown { LabelEntry, is_breakdown }
+import ./by_hand { cost_of_mistakes, is_right, line_for, mistakes_of, which_are_wrong }
 import ./dataset { Dataset, Record }
 
 // An amount in the costs' unit. It's exact, so that no rounding can close a gap or decide between
@@ -33,6 +34,8 @@ pub type RuleList {
   // What those mistakes cost.
   pub readonly cost: Size,
   pub readonly score: Score,
+  // The same mistakes by their records' own labels. It has every label, in sorted order.
+  pub readonly breakdown: List<LabelEntry>,
   condition_count: Size,
   // Whether any record's cost isn't 1.
   shows_costs: Bool,
@@ -102,7 +105,8 @@ pub fn fit(data: Dataset, order: [Size], penalty: Penalty) -> RuleList {
   claim result.rules.map(rule => rule.condition) == order
   claim result.describes(data, penalty)
 
-  caught = caught_by_line(data.records, order)
+  lines = data.records.map(record => first_match(record.answers, order))
+  caught = caught_by_line(lines, order, proof_only(data.records))
   var rules = List<Rule>()
   for line, condition in order {
     invariant rules.size == line
@@ -121,33 +125,48 @@ pub fn fit(data: Dataset, order: [Size], penalty: Penalty) -> RuleList {
   mistakes = rules.sum(rule => rule.then.mistakes) + otherwise.mistakes
   cost = rules.sum(rule => rule.then.cost()) + otherwise.cost()
   score = Score(cost) + penalty * rules.size
+  labels = rules.map(rule => rule.then.label) + [otherwise.label]
+  is_wrong = List.filled_by(lines.size, at => data.records[at].label != labels[lines[at]])
   RuleList {
     rules,
     otherwise,
     mistakes,
     cost,
     score,
+    breakdown: breakdown.by_label(data.records, is_wrong),
     condition_count: data.conditions.size,
     shows_costs: data.records.any(record => record.cost != 1),
   }
 }
 
 // The lines of a list are numbered from 0, and the "else" is line `order.size`.
-fn caught_by_line(records: [Record], order: [Size]) -> List<List<Size>> {
+fn first_match(answers: [Bool], order: [Size]) -> Size {
+  claim result == line_for(answers, order)
+
+  order.find_where(condition => answers[condition]) else order.size
+}
+
+// `lines` has each record's first match.
+fn caught_by_line(
+  lines: [Size],
+  order: [Size],
+  records: ProofOnly<List<Record>>,
+) -> List<List<Size>> {
+  proved require lines.size == records.size
+  proved require every at, line in lines { line == line_for(records[at].answers, order) }
   claim result.size == order.size + 1
   claim every line, caught in result { catches_its_own(caught, records, order, line) }
 
-  var lines = List.filled(order.size + 1, List<Size>())
-  for at, record in records {
-    invariant every line, caught in lines {
+  var by_line = List.filled(order.size + 1, List<Size>())
+  for at, own_line in lines {
+    invariant every line, caught in by_line {
       caught == range_list(0, at).filter(seen => stops_at(records[seen].answers, order, line))
     }
 
-    first_match = order.find_where(condition => record.answers[condition]) else order.size
-    lines[first_match].push(at)
+    by_line[own_line].push(at)
   }
 
-  lines
+  by_line
 }
 
 // Labels are compared by what their records cost, and then by how many there are. Of those that
@@ -206,6 +225,7 @@ pub spec fn RuleList.describes(self, data: Dataset, penalty: Penalty) -> Bool {
     and @condition_count == data.conditions.size
     and @mistakes == @rules.sum(rule => rule.then.mistakes) + @otherwise.mistakes
     and @cost == @rules.sum(rule => rule.then.cost()) + @otherwise.cost()
+    and is_breakdown(@breakdown, data.records, which_are_wrong(data.records, order, @labels()))
     and @score.units == @cost * 1_000_000 + penalty.units * @rules.size
 }
 
