@@ -11,9 +11,16 @@ const max_total_cost = 1_000_000_000_000
 // `answers[i]` says whether the dataset's condition i holds for this record.
 pub data Record { label: Text, answers: List<Bool>, cost: Cost = 1 }
 
-pub type Dataset { pub readonly conditions: List<Text>, pub readonly records: List<Record> }
+pub type Dataset {
+  pub readonly conditions: List<Text>,
+  pub readonly records: List<Record>,
+  internal readonly total_cost: Size,
+  internal readonly has_costs: Bool,
+}
   claim @records.size > 0
   claim every record in @records { record.answers.size == @conditions.size }
+  claim @total_cost == @records.sum(record => record.cost)
+  claim @has_costs == any record in @records { record.cost != 1 }
 
 pub type InvalidDataset =
   | no_records
@@ -62,14 +69,16 @@ pub fn Dataset.new(take conditions: List<Text>, take records: List<Record>) -> D
     fail :wrong_answer_count(at, conditions.size, records[at].answers.size)
   }
 
-  var total_cost = 0
+  var total_cost = 0, has_costs = false
   for done, record in records {
     invariant total_cost == records[..done].sum(each => each.cost)
+    invariant has_costs == any each in records[..done] { each.cost != 1 }
 
     // One cost can be as large as any Int, so it's compared before it's added.
     if record.cost > max_total_cost - total_cost { fail :costs_too_large }
     total_cost += record.cost
+    if record.cost != 1 { has_costs = true }
   }
 
-  Dataset { conditions, records }
+  Dataset { conditions, records, total_cost, has_costs }
 }

@@ -135,7 +135,7 @@ pub fn fit(data: Dataset, order: [Size], penalty: Penalty) -> RuleList {
     score,
     breakdown: breakdown.by_label(data.records, is_wrong),
     condition_count: data.conditions.size,
-    shows_costs: data.records.any(record => record.cost != 1),
+    shows_costs: data.has_costs,
   }
 }
 
@@ -175,7 +175,7 @@ fn caught_by_line(
 fn branch(records: [Record], take caught: List<Size>) -> Branch {
   claim result.caught == old caught and predicts_most_common(result, records)
 
-  var shares = Map<Text, Share>(), label = "", correct = Share {}, total_cost = 0
+  var shares = Map<Str, Share>(), label = "", correct = Share {}, total_cost = 0
   for done, at in caught {
     invariant total_cost == correct.cost + cost_not_labeled(label, caught[..done], records)
     invariant correct.is_of(label, caught[..done], records)

@@ -39,7 +39,7 @@ pub fn Weighted.of(data: Dataset) -> Weighted {
 
   grouping = Grouping.of(data.records)
   var samples_by_label = List.filled(grouping.label_count, Samples())
-  var unavoidable = data.records.sum(record => record.cost)
+  var unavoidable = data.total_cost
   spec var tallies: List<Tally> = []
   for at, group in grouping.groups {
     invariant samples_by_label.size == grouping.label_count
