@@ -49,9 +49,11 @@ pub spec fn is_breakdown(entries: [LabelEntry], records: [Record], is_wrong: [Bo
 spec fn LabelEntry.adds_up(self, records: [Record], is_wrong: [Bool], count: Int) -> Bool {
   if count < 0 or count > records.size or is_wrong.size != records.size { return false }
 
-  own = range_list(0, count).filter(at => records[at].label == @label)
-  own.size > 0
-    and @records == own.size
-    and @mistakes == own.count(at => is_wrong[at])
-    and @cost == own.sum(at => if is_wrong[at] { records[at].cost } else { 0 })
+  positions = range_list(0, count)
+  @records > 0
+    and @records == positions.count(at => records[at].label == @label)
+    and @mistakes == positions.count(at => records[at].label == @label and is_wrong[at])
+    and @cost == positions.sum(at => {
+      if records[at].label == @label and is_wrong[at] { records[at].cost } else { 0 }
+    })
 }

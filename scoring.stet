@@ -22,7 +22,11 @@ pub type Penalty = Score where it >= 0
 pub data Branch { label: Text, caught: List<Size>, mistakes: Size, extra_cost: Int = 0 }
 
 // What this line's mistakes cost.
-pub fn Branch.cost(self) -> Int { @mistakes + @extra_cost }
+pub fn Branch.cost(self) -> Int {
+  claim result == @exact_cost()
+
+  @mistakes + @extra_cost
+}
 
 // `condition` is a position in the dataset's conditions, and `name` is what's there.
 pub data Rule { condition: Size, name: Text, then: Branch }
@@ -124,9 +128,17 @@ pub fn fit(data: Dataset, order: [Size], penalty: Penalty) -> RuleList {
   otherwise = branch(data.records, caught[order.size])
   mistakes = rules.sum(rule => rule.then.mistakes) + otherwise.mistakes
   cost = rules.sum(rule => rule.then.cost()) + otherwise.cost()
+
+  // The claims add up the same costs, in numbers that can't overflow.
+  prove cost == rules.sum(rule => rule.then.exact_cost()) + otherwise.exact_cost()
   score = Score(cost) + penalty * rules.size
+
   labels = rules.map(rule => rule.then.label) + [otherwise.label]
   is_wrong = List.filled_by(lines.size, at => data.records[at].label != labels[lines[at]])
+
+  // These are the records that someone applying the list by hand would get wrong.
+  prove is_wrong == which_are_wrong(data.records, order, labels)
+
   RuleList {
     rules,
     otherwise,
@@ -206,6 +218,9 @@ Share is Ordered
 
 // The claims are written in these terms, which are never compiled.
 
+// This is `cost`, in numbers that can't overflow.
+pub spec fn Branch.exact_cost(self) -> Int { @mistakes + @extra_cost }
+
 pub spec fn RuleList.order(self) -> [Size] { @rules.map(rule => rule.condition) }
 
 pub spec fn RuleList.labels(self) -> [Text] {
@@ -224,7 +239,7 @@ pub spec fn RuleList.describes(self, data: Dataset, penalty: Penalty) -> Bool {
     and predicts_most_common(@otherwise, data.records)
     and @condition_count == data.conditions.size
     and @mistakes == @rules.sum(rule => rule.then.mistakes) + @otherwise.mistakes
-    and @cost == @rules.sum(rule => rule.then.cost()) + @otherwise.cost()
+    and @cost == @rules.sum(rule => rule.then.exact_cost()) + @otherwise.exact_cost()
     and is_breakdown(@breakdown, data.records, which_are_wrong(data.records, order, @labels()))
     and @score.units == @cost * 1_000_000 + penalty.units * @rules.size
 }
@@ -252,7 +267,7 @@ spec fn stops_at(answers: [Bool], order: [Size], line: Int) -> Bool {
 // preferred to the branch's.
 spec fn predicts_most_common(branch: Branch, records: [Record]) -> Bool {
   branch.mistakes == branch.caught.size - count_labeled(branch.label, branch.caught, records)
-    and branch.cost() == cost_not_labeled(branch.label, branch.caught, records)
+    and branch.exact_cost() == cost_not_labeled(branch.label, branch.caught, records)
     and every other: Text { is_preferred(branch.label, other, branch.caught, records) }
 }
 

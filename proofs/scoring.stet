@@ -1,29 +1,54 @@
-// Why a list that's right line by line is right about the records as a whole.
+// Why a list that's right line by line is right about the records as a whole. Each step covers both
+// the number of mistakes and, with `by_cost`, what they cost.
 
 part of scoring
 
-spec fn is_mistake(records: [Record], order: [Size], labels: [Text], at: Int) -> Bool {
-  0 <= at < records.size and not is_right(records[at], order, labels)
+spec fn mistake_at(
+  records: [Record],
+  order: [Size],
+  labels: [Text],
+  at: Int,
+  by_cost: Bool,
+) -> Int {
+  if at < 0 or at >= records.size or is_right(records[at], order, labels) { return 0 }
+  if by_cost { records[at].cost } else { 1 }
 }
 
-spec fn is_mistake_under(
+// The mistakes above this line, among the first `count` records.
+spec fn mistakes_above(
   records: [Record],
   order: [Size],
   labels: [Text],
   line: Int,
-  at: Int,
-) -> Bool {
-  is_mistake(records, order, labels, at) and line_for(records[at].answers, order) == line
+  count: Int,
+  by_cost: Bool,
+) -> Int {
+  if count <= 0 or count > records.size { return 0 }
+  is_above = line_for(records[count - 1].answers, order) < line
+  mistakes_above(records, order, labels, line, count - 1, by_cost)
+    + if is_above { mistake_at(records, order, labels, count - 1, by_cost) } else { 0 }
 }
 
-spec fn mistakes_under(records: [Record], order: [Size], labels: [Text], line: Int) -> Int {
-  range_list(0, records.size).count(at => is_mistake_under(records, order, labels, line, at))
-}
+proof fn first_and_last_lines(
+  records: [Record],
+  order: [Size],
+  labels: [Text],
+  count: Int,
+  by_cost: Bool,
+) {
+  require 0 <= count <= records.size
+  decreases count
+  claim mistakes_above(records, order, labels, 0, count, by_cost) == 0
+  claim mistakes_above(records, order, labels, order.size + 1, count, by_cost)
+    == if by_cost {
+      cost_of_mistakes(records[..count], order, labels)
+    } else {
+      mistakes_of(records[..count], order, labels)
+    }
 
-spec fn mistakes_above(records: [Record], order: [Size], labels: [Text], line: Int) -> Int {
-  range_list(0, records.size).count(at => {
-    is_mistake(records, order, labels, at) and line_for(records[at].answers, order) < line
-  })
+  if count > 0 {
+    first_and_last_lines(records, order, labels, count - 1, by_cost)
+  }
 }
 
 proof fn one_more_line(
@@ -32,39 +57,41 @@ proof fn one_more_line(
   labels: [Text],
   line: Int,
   caught: [Size],
-) {
-  require 0 <= line < labels.size, catches_its_own(caught, records, order, line)
-  claim mistakes_above(records, order, labels, line + 1)
-    == mistakes_above(records, order, labels, line)
-      + caught.size
-      - count_labeled(labels[line], caught, records)
-
-  prove mistakes_above(records, order, labels, line + 1)
-    == mistakes_above(records, order, labels, line) + mistakes_under(records, order, labels, line)
-
-  mistakes_among_first(records, order, labels, line, records.size)
-}
-
-proof fn mistakes_among_first(
-  records: [Record],
-  order: [Size],
-  labels: [Text],
-  line: Int,
   count: Int,
+  by_cost: Bool,
 ) {
   require 0 <= line < labels.size, 0 <= count <= records.size
+  require caught == range_list(0, count).filter(at => stops_at(records[at].answers, order, line))
   decreases count
-
-  spec caught = range_list(0, count).filter(at => stops_at(records[at].answers, order, line))
-  claim range_list(0, count).count(at => is_mistake_under(records, order, labels, line, at))
-    == caught.size
-      - caught.count(at => 0 <= at < records.size and records[at].label == labels[line])
+  claim mistakes_above(records, order, labels, line + 1, count, by_cost)
+    == mistakes_above(records, order, labels, line, count, by_cost)
+      + if by_cost {
+        cost_not_labeled(labels[line], caught, records)
+      } else {
+        caught.size - count_labeled(labels[line], caught, records)
+      }
 
   if count > 0 {
-    mistakes_among_first(records, order, labels, line, count - 1)
     answers = records[count - 1].answers
     prove stops_at(answers, order, line) == (line_for(answers, order) == line)
+    if stops_at(answers, order, line) {
+      prove caught.size > 0 and caught[caught.size - 1] == count - 1
+      one_more_line(records, order, labels, line, caught[..caught.size - 1], count - 1, by_cost)
+    } else {
+      one_more_line(records, order, labels, line, caught, count - 1, by_cost)
+    }
   }
+}
+
+proof fn no_label_costs_less(branch: Branch, records: [Record], other: Text) {
+  require predicts_most_common(branch, records)
+  claim branch.exact_cost() <= cost_not_labeled(other, branch.caught, records)
+
+  prove is_preferred(branch.label, other, branch.caught, records)
+  prove cost_labeled(other, branch.caught, records)
+      + cost_not_labeled(other, branch.caught, records)
+    == cost_labeled(branch.label, branch.caught, records)
+      + cost_not_labeled(branch.label, branch.caught, records)
 }
 
 proof fn first_lines_add_up(
@@ -79,33 +106,45 @@ proof fn first_lines_add_up(
     0 <= lines <= list.rules.size
   decreases lines
 
-  spec own = list.rules[..lines].sum(rule => rule.then.mistakes)
-  claim own <= mistakes_above(data.records, list.order(), labels, lines)
+  spec mistakes =
+    mistakes_above(data.records, list.order(), labels, lines, data.records.size, false)
+  spec cost = mistakes_above(data.records, list.order(), labels, lines, data.records.size, true)
+  spec own_cost = list.rules[..lines].sum(rule => rule.then.exact_cost())
+  claim own_cost <= cost
   claim if labels == list.labels() {
-    own == mistakes_above(data.records, list.order(), labels, lines)
+    own_cost == cost and list.rules[..lines].sum(rule => rule.then.mistakes) == mistakes
   }
 
+  records = data.records
   if lines > 0 {
+    last = list.rules[lines - 1].then
     first_lines_add_up(list, data, penalty, labels, lines - 1)
-    one_more_line(data.records, list.order(), labels, lines - 1, list.rules[lines - 1].then.caught)
+    one_more_line(records, list.order(), labels, lines - 1, last.caught, records.size, false)
+    one_more_line(records, list.order(), labels, lines - 1, last.caught, records.size, true)
+    no_label_costs_less(last, records, labels[lines - 1])
+  } else {
+    first_and_last_lines(records, list.order(), labels, records.size, false)
+    first_and_last_lines(records, list.order(), labels, records.size, true)
   }
 }
 
-// A list's mistakes are those of its own labels, and no other labels would make fewer.
+// A list's mistakes and their cost are those of its own labels, and no others would cost less.
 pub proof fn labels_are_best(list: RuleList, data: Dataset, penalty: Penalty, labels: [Text]) {
   require list.describes(data, penalty), labels.size == list.rules.size + 1
-  claim list.mistakes <= mistakes_of(data.records, list.order(), labels)
+  claim list.cost <= cost_of_mistakes(data.records, list.order(), labels)
   claim if labels == list.labels() {
     list.mistakes == mistakes_of(data.records, list.order(), labels)
+      and list.cost == cost_of_mistakes(data.records, list.order(), labels)
   }
 
+  records = data.records
+  last = list.otherwise
   first_lines_add_up(list, data, penalty, labels, list.rules.size)
-  one_more_line(data.records, list.order(), labels, list.rules.size, list.otherwise.caught)
+  one_more_line(records, list.order(), labels, list.rules.size, last.caught, records.size, false)
+  one_more_line(records, list.order(), labels, list.rules.size, last.caught, records.size, true)
 
   // The "else" has a most common label too, and every record is under it or above it.
-  prove list.otherwise.mistakes
-    <= list.otherwise.caught.size
-      - count_labeled(labels[list.rules.size], list.otherwise.caught, data.records)
-  prove mistakes_above(data.records, list.order(), labels, list.rules.size + 1)
-    == mistakes_of(data.records, list.order(), labels)
+  no_label_costs_less(last, records, labels[list.rules.size])
+  first_and_last_lines(records, list.order(), labels, records.size, false)
+  first_and_last_lines(records, list.order(), labels, records.size, true)
 }
