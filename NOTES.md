@@ -1,5 +1,8 @@
 # Notes
 
+## Open question
+- Programs that give no costs are to work unedited, with the same text. Are these exceptions acceptable? A `match` that lists every case of `InvalidDataset` needs an arm for `:costs_too_large`, and a pattern that lists every field of a `Record` or a `Branch` needs `..`. The compiler points out both. A bare `Record` or `Branch` also prints with its new field. I assumed so, since Stet does this for any new case or field.
+
 ## What must always hold
 1. Each record is counted once, under the first rule that it matches, or under the final "else" if it matches none. It's at most one mistake, whatever it costs.
 2. Each rule, and the "else", predicts the label, of those that its own records have, whose records there cost the most in total.

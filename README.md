@@ -1,5 +1,5 @@
 # rulelist
-A Stet package that finds a short if-then-else list to classify labeled records: a decision procedure that fits on an index card. A list's **score** is its mistakes plus a penalty for each rule. You get the best list that was found, the records that each rule catches, its mistakes, and its **gap**, the most that any other list could improve on its score.
+A Stet package that finds a short if-then-else list to classify labeled records: a decision procedure that fits on an index card. A list's **score** is the cost of its mistakes, which is 1 each unless you [give costs](#when-some-mistakes-cost-more), plus a penalty for each rule. You get the best list that was found, the records that each rule catches, its mistakes, and its **gap**, the most that any other list could improve on its score.
 
 ## Use it
 Add it to your project with `stet add PATH/TO/THIS/FOLDER local/rulelist`.
@@ -30,10 +30,46 @@ review
 ```
 [demo/main.stet](demo/main.stet) is a longer example to start from. `stet build demo/main.stet` builds it as tmp/main.
 
-- **`Dataset.new(conditions, records)`** fails if there are no records, if two conditions share a name, or if a record doesn't have one answer for each condition. There can be any number of labels. A rule asks whether one of these conditions holds, so to allow "not A" or "A and B", add it as a condition.
-- **`find(data, penalty, tries)`** returns an `Outcome`. The penalty is one number, which every rule pays. It's an exact decimal with up to six places, and is 0 or more: a rule is kept only if it saves more mistakes than that. For a number from outside, `Score.read(text)` returns none if it isn't such a decimal, and `Penalty.of(score)` if it's negative.
+- **`Dataset.new(conditions, records)`** fails if there are no records, if two conditions share a name, if a record doesn't have one answer for each condition, or if the costs add up to more than 1,000,000,000,000. There can be any number of labels. A rule asks whether one of these conditions holds, so to allow "not A" or "A and B", add it as a condition.
+- **`find(data, penalty, tries)`** returns an `Outcome`. The penalty is one number, which every rule pays. It's an exact decimal with up to six places, and is 0 or more: a rule is kept only if it saves more than that. For a number from outside, `Score.read(text)` returns none if it isn't such a decimal, and `Penalty.of(score)` if it's negative.
 - **`Outcome`** has `list`, `lower_bound`, `gap()` and `is_optimal()`.
-- **`RuleList`** has `rules`, `otherwise` (the final "else"), `mistakes`, `score` and `predict(answers)`, which fails on the wrong number of answers. A rule has its condition's `name` and position (`condition`), and a branch, `then`. A branch has its `label`, its `mistakes`, and `caught`, the positions of its records in the dataset.
+- **`RuleList`** has `rules`, `otherwise` (the final "else"), `mistakes`, their `cost`, `score`, `breakdown` and `predict(answers)`, which fails on the wrong number of answers. A rule has its condition's `name` and position (`condition`), and a branch, `then`. A branch has its `label`, its `mistakes`, their `cost()`, and `caught`, the positions of its records in the dataset.
+
+## When some mistakes cost more
+A record's `cost` is what you lose if the list gives it any label but its own. Here a missed claim loses its amount, and a needless review costs $25. **The penalty should be the least that a rule must save, in the costs' unit.**
+
+```stet
+import local/rulelist { Dataset, Record }
+
+fn main() {
+  var records = List<Record>()
+  records.grow_by(2, Record { label: "review", answers: [true], cost: 900 })
+  records.grow_by(8, Record { label: "pay", answers: [true], cost: 25 })
+  records.grow_by(1, Record { label: "review", answers: [false], cost: 60 })
+  records.grow_by(89, Record { label: "pay", answers: [false], cost: 25 })
+
+  outcome = rulelist.find(Dataset.new(["over $500"], records), penalty: 50)
+  Console.print("{outcome}")
+  for entry in outcome.list.breakdown {
+    Console.print("{entry.label}: {entry.mistakes} of {entry.records} wrong, for ${entry.cost}")
+  }
+
+  Console.print("The else loses ${outcome.list.otherwise.cost()}")
+}
+```
+```
+if over $500 then review (10 records, 8 mistakes, cost 200)
+else pay (90 records, 1 mistake, cost 60)
+9 mistakes, cost 260, score 310, optimal
+pay: 8 of 97 wrong, for $200
+review: 1 of 3 wrong, for $60
+The else loses $60
+```
+
+- **A cost** is a whole number, 0 or more, in a unit that you choose, such as dollars or cents. It's 1 if you leave it out. For a number from outside, `Cost.of(number)` returns none if it's negative.
+- **Each line predicts** the label whose records there cost the most in total. On a tie, the label with more records there wins, and then the one that sorts first.
+- **`breakdown`** tells misses from false alarms, with or without costs. It has a `LabelEntry` for every label in the dataset, in sorted order: the `label`, how many `records` have it, how many of those are `mistakes`, and their `cost`.
+- **The card** shows costs only if some record's cost isn't 1.
 
 ## How good the list is
 The *list made by hand* is a yardstick. Start with no rules. Add, just above the "else", the rule that lowers the score most, taking the earliest condition on a tie. Repeat until no rule lowers the score. Every outcome scores no worse than that list, however early the search is stopped.
@@ -54,21 +90,26 @@ for _ in 0..10 {
 }
 ```
 
-A try takes longer with more distinct records and more labels, and can leave a prefix waiting in memory. These were measured on one core, with made-up records and the default tries. The memory includes the records.
+A try takes longer with more distinct records, more labels and larger costs, and can leave a prefix waiting in memory. These were measured on one core, with made-up records and the default tries. The memory includes the records.
 
-| Records | Conditions | Gap | Time | Memory |
-|-|-|-|-|-|
-| 10,000 | 200 | open | 1 s | 200 MB |
-| 1,000,000 | 30 | closed | 1 s | 220 MB |
-| 1,000,000 | 200 | open | 50 s | 580 MB |
+| Records | Conditions | Costs | Gap | Time | Memory |
+|-|-|-|-|-|-|
+| 10,000 | 200 | none | open | 1 s | 200 MB |
+| 10,000 | 200 | 1 to 10,000,000 | open | 5 s | 210 MB |
+| 1,000,000 | 30 | none | closed | 1 s | 220 MB |
+| 1,000,000 | 200 | none | open | 50 s | 580 MB |
+
+The run with costs has 3 labels. It takes 8 s with 10 labels, 30 s with 50 and 50 s with 100.
 
 **`tries` isn't a hard limit, and a list has no longest length.** A search starts by building three whole lists, including the one made by hand. It builds others as it goes, and it doesn't stop partway through one. That matters when a low penalty allows hundreds of rules. With 10,000 records, 4,000 rare conditions and a penalty of 0.5, just starting takes 70 million tries and 16 s.
 
 ## What's proved
 For every outcome, with any number of records, conditions and labels, and however early the search stopped:
 - Each record is counted once, under the first rule that it matches, or else under the "else".
-- Each rule, and the "else", predicts a most common label among its own records.
+- Each rule, and the "else", predicts the label whose records there cost the most, with ties settled as above.
 - The mistakes and the score are the ones that you'd get by applying the list by hand.
+- **Every cost, for a line, a label or the whole list, is the sum of the costs of just the records that the list gets wrong there.**
+- The breakdown has each of the dataset's labels once, in sorted order, with the right counts.
 - The score is no worse than always guessing any one label, than any list of one rule, or than the list made by hand.
 - Where no record answers yes to more than one condition, no list has a lower score.
 - **No list scores below `lower_bound`.** That covers lists of any length, with the dataset's conditions in any order and with any labels. [by_hand.stet](by_hand.stet) says how they're scored, and shares no code with the search.
@@ -81,15 +122,15 @@ For the search:
 
 And around it:
 - `predict` gives the label of the first rule that a record matches, or else that of the "else". It fails exactly when the number of answers is wrong.
-- `Dataset.new` keeps what it's given, and fails exactly in the three cases above.
+- `Dataset.new` keeps what it's given, and fails exactly in the four cases above.
 
 **Where the proofs stop.** They're about calls that return, so they don't rule out a panic, and they put no useful limit on time or memory, or on how far an open gap overstates what another list could save. They're about the values in an outcome, and not the text that it prints.
 
 **Only tested:**
 - The printed text, including the number in "within … of the best possible", and which reason a refusal gives.
-- That the search stops with the step that spends its tries, and that its work and memory stay in proportion to them. [test/work.sh](test/work.sh) measures those on five shapes of data.
-- The choices in NOTES.md about ties, spare rules, the order of the records and splitting a search into calls.
+- That the search stops with the step that spends its tries, and that its work and memory stay in proportion to them. [test/work.sh](test/work.sh) measures those on five shapes of data, with no costs.
+- The choices in NOTES.md about lists that tie, spare rules, the order of the records and splitting a search into calls.
 
-As a check on what the claims say, the tests also compare the bounds after every step with models that try every list, on problems of up to 320 conditions. They compare scores with models of the list made by hand, and of the best list for up to 200 suppliers and 10 labels.
+As a check on what the claims say, the tests also compare the bounds after every step with models that try every list, on problems of up to 320 conditions. They compare scores with models of the list made by hand, and of the best list for up to 200 suppliers and 10 labels. Each of those models is used with costs too.
 
 **Checked on every call:** that the lower bound is between 0 and the score, and that no index is out of range and no number overflows.

@@ -1,6 +1,6 @@
 #!/bin/sh
-# Releases README.md's first example from a project of its own, as a user would, and checks that it
-# prints what README.md shows. An importer can be asked for proofs that this project never is.
+# Releases README.md's two programs from a project of their own, as a user would, and checks that
+# each prints what README.md shows. An importer can be asked for proofs that this project never is.
 set -eu
 
 package=$PWD
@@ -16,8 +16,10 @@ stet new user tool empty
 cd user
 stet add "$package" local/rulelist
 rm -f src/main.tests
-readme_block 1 > src/main.stet
-stet release
+for block in 1 3; do
+  readme_block $block > src/main.stet
+  stet release
 
-out/main > "$scratch/printed"
-readme_block 2 | diff - "$scratch/printed"
+  out/main > "$scratch/printed"
+  readme_block $((block + 1)) | diff - "$scratch/printed"
+done
