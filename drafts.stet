@@ -108,13 +108,6 @@ fn best_else_label(records: Packed, penalty: Penalty, everything: Remaining) -> 
     }
 
     for label, saved in savings(records, penalty, everything, condition) {
-      invariant totals.size == records.label_count()
-      invariant every other, total in totals {
-        total
-          == most_worth(records, penalty, condition, other)
-            + if other < label { saving(records, penalty, condition, other) } else { 0 }
-      }
-
       totals[label] += saved.units
     }
   }

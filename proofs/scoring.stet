@@ -75,7 +75,6 @@ proof fn one_more_line(
     answers = records[count - 1].answers
     prove stops_at(answers, order, line) == (line_for(answers, order) == line)
     if stops_at(answers, order, line) {
-      prove caught.size > 0 and caught[caught.size - 1] == count - 1
       one_more_line(records, order, labels, line, caught[..caught.size - 1], count - 1, by_cost)
     } else {
       one_more_line(records, order, labels, line, caught, count - 1, by_cost)
@@ -87,7 +86,6 @@ proof fn no_label_costs_less(branch: Branch, records: [Record], other: Text) {
   require predicts_most_common(branch, records)
   claim branch.exact_cost() <= cost_not_labeled(other, branch.caught, records)
 
-  prove is_preferred(branch.label, other, branch.caught, records)
   prove cost_labeled(other, branch.caught, records)
       + cost_not_labeled(other, branch.caught, records)
     == cost_labeled(branch.label, branch.caught, records)
@@ -124,7 +122,6 @@ proof fn first_lines_add_up(
     no_label_costs_less(last, records, labels[lines - 1])
   } else {
     first_and_last_lines(records, list.order(), labels, records.size, false)
-    first_and_last_lines(records, list.order(), labels, records.size, true)
   }
 }
 

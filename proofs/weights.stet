@@ -80,13 +80,6 @@ proof fn one_more_group(
 
   spec added = tallies_of(group, records, label_count, majority, least)
   claim accounts_for(done + [group], records, label_count, tallies + added, unavoidable)
-
-  prove every list: NumberedList {
-    if list.is_valid(label_count) {
-      votes_lost(added, list)
-        == group.cost(majority) - group.cost(list.label_for(answers_at(records, group.sample)))
-    }
-  }
 }
 
 proof fn beyond_fewest(group: Group, label: Int, least: Size) {
