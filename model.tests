@@ -2,7 +2,7 @@
 // with the package, and takes none of its shortcuts.
 
 import ./dataset { Dataset, Record }
-import ./scoring { Score }
+import ./scoring { Rule, Score }
 
 // The least score of any list, found by trying every order of every set of conditions.
 pub fn best_score(data: Dataset, penalty: Score) -> Score {
@@ -113,5 +113,33 @@ pub fn most_common_label(records: [Record]) -> Text? {
   records.map(record => record.label).min_by(label => {
     own = records.filter(record => record.label == label)
     (-total_cost(own), -own.size, label)
+  })
+}
+
+// The positions of the rules on each line of the short card. Each rule is tried on every line with
+// its label, and stays on the first where the card still puts each record with its own rule.
+pub fn short_lines(rules: [Rule], records: [Record]) -> List<List<Size>> {
+  var lines = List<List<Size>>()
+  for at, rule in rules {
+    cards = List
+      .filled_by(lines.size, place => place)
+      .filter(place => rules[lines[place][0]].then.label == rule.then.label)
+      .map(place => {
+        var card = copy lines
+        card[place].push(at)
+        card
+      })
+
+    lines = cards.first_where(card => moves_no_record(card, rules, records)) else lines + [[at]]
+  }
+
+  lines
+}
+
+fn moves_no_record(card: [List<Size>], rules: [Rule], records: [Record]) -> Bool {
+  records.all(record => {
+    own = rules.find_where(rule => record.answers[rule.condition]) else return true
+    card.find_where(line => line.any(at => record.answers[rules[at].condition]))
+      == card.find_where(line => line.has(own))
   })
 }

@@ -1,0 +1,56 @@
+// Decides which rules share a line of the short card.
+//
+// A rule that joins an earlier line is asked ahead of the rules that it passes. If it matched one
+// of their records, the card wouldn't give the counts that it shows, so it never moves that far.
+
+import ./dataset { Record }
+import ./scoring { Rule }
+
+// The rules that share a line, as ascending positions in the list, and their totals.
+pub data Line {
+  label: Text,
+  rules: List<Size> = [],
+  records: Size = 0,
+  mistakes: Size = 0,
+  cost: Int = 0,
+}
+
+// Returns the short card's lines, apart from the "else". Each rule joins the first line with its
+// label where it would take no record from a line below, or else starts a new one.
+pub fn by_label(rules: [Rule], records: [Record]) -> List<Line> {
+  conditions = rules.map(rule => rule.condition)
+  var lines = List<Line>()
+
+  // For each rule that's still to be placed, the last line that has a record which it matches.
+  var last_overlap = List.filled(rules.size, Size(0))
+  for at, rule in rules {
+    place = first_with_label(lines, rule.then.label, last_overlap[at])
+    if place == lines.size { lines.push(Line { label: rule.then.label }) }
+    lines[place].add(at, rule)
+
+    for position in rule.then.caught {
+      answers = records[position].answers
+      for later in at + 1..rules.size {
+        if answers[conditions[later]] { last_overlap[later] = max(last_overlap[later], place) }
+      }
+    }
+  }
+
+  lines
+}
+
+// Returns `lines.size` if no line from `start` on has this label.
+fn first_with_label(lines: [Line], label: Str, start: Size) -> Size {
+  for place in start..lines.size {
+    if lines[place].label == label { return place }
+  }
+
+  lines.size
+}
+
+fn Line.add(edit self, at: Size, rule: Rule) {
+  @rules.push(at)
+  @records += rule.then.caught.size
+  @mistakes += rule.then.mistakes
+  @cost += rule.then.cost()
+}
