@@ -7,6 +7,7 @@ import printf { replace_control_chars }
 import ./breakdown { LabelEntry, is_breakdown }
 import ./by_hand { cost_of_mistakes, is_right, line_for, mistakes_of, which_are_wrong }
 import ./dataset { Dataset, Record }
+import ./grouping { Line }
 
 // An amount in the costs' unit. It's exact, so that no rounding can close a gap or decide between
 // lists.
@@ -43,6 +44,8 @@ pub type RuleList {
   condition_count: Size,
   // Whether any record's cost isn't 1.
   shows_costs: Bool,
+  // The short card's lines, apart from the "else". Finding them takes the records.
+  short_lines: List<Line>,
 }
 
 pub data WrongAnswerCount { expected: Size, found: Size }
@@ -82,20 +85,34 @@ pub fn RuleList.predict(self, answers: [Bool]) -> Str fails WrongAnswerCount {
 // labels are other people's text, which mustn't be able to add a line or hide one.
 pub RuleList is Shown {
   fn text(self) -> Text {
-    var card = ""
-    for rule in @rules {
-      card.add("if {replace_control_chars(rule.name)} then {@branch_text(rule.then)}\nelse ")
-    }
-
-    if @rules.is_empty() { card.add("always ") }
-    card + @branch_text(@otherwise)
+    @card(@rules.map(rule => "{replace_control_chars(rule.name)} then {@branch_text(rule.then)}"))
   }
 }
 
+// The same card, with a line for each group of rules.
+internal fn RuleList.short_text(self) -> Text {
+  @card(@short_lines.map(line => {
+    names = line.rules.map(at => replace_control_chars(@rules[at].name)).join(", or ")
+    "{names} then {@label_text(line.label, line.records, line.mistakes, line.cost)}"
+  }))
+}
+
+// Puts an "if" before each of these lines, and the "else" after them.
+fn RuleList.card(self, lines: [Text]) -> Text {
+  var card = ""
+  for line in lines { card.add("if {line}\nelse ") }
+
+  if lines.is_empty() { card.add("always ") }
+  card + @branch_text(@otherwise)
+}
+
 fn RuleList.branch_text(self, branch: Branch) -> Text {
-  records = branch.caught.size.with_noun("record", "records")
-  label = replace_control_chars(branch.label)
-  "{label} ({records}, {@mistakes_text(branch.mistakes, branch.cost())})"
+  @label_text(branch.label, branch.caught.size, branch.mistakes, branch.cost())
+}
+
+fn RuleList.label_text(self, label: Str, records: Size, mistakes: Size, cost: Int) -> Text {
+  count = records.with_noun("record", "records")
+  "{replace_control_chars(label)} ({count}, {@mistakes_text(mistakes, cost)})"
 }
 
 internal fn RuleList.mistakes_text(self, mistakes: Size, cost: Int) -> Text {
@@ -139,6 +156,7 @@ pub fn fit(data: Dataset, order: [Size], penalty: Penalty) -> RuleList {
   // These are the records that someone applying the list by hand would get wrong.
   prove is_wrong == which_are_wrong(data.records, order, labels)
 
+  short_lines = grouping.by_label(rules, data.records)
   RuleList {
     rules,
     otherwise,
@@ -148,6 +166,7 @@ pub fn fit(data: Dataset, order: [Size], penalty: Penalty) -> RuleList {
     breakdown: breakdown.by_label(data.records, is_wrong),
     condition_count: data.conditions.size,
     shows_costs: data.has_costs,
+    short_lines,
   }
 }
 

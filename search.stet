@@ -33,11 +33,17 @@ pub fn Outcome.is_optimal(self) -> Bool {
 
 // An outcome prints as the list's index card, and then a line about its score.
 pub Outcome is Shown {
-  fn text(self) -> Text {
-    mistakes = @list.mistakes_text(@list.mistakes, @list.cost)
-    verdict = if @is_optimal() { "optimal" } else { "within {brief(@gap())} of the best possible" }
-    "{@list}\n{mistakes}, score {brief(@list.score)}, {verdict}"
-  }
+  fn text(self) -> Text { "{@list}\n{@score_text()}" }
+}
+
+// Returns the same text, but rules with the same label share a line. A rule stays apart if moving
+// it up would take any of the dataset's records from another line.
+pub fn Outcome.short_card(self) -> Text { "{@list.short_text()}\n{@score_text()}" }
+
+fn Outcome.score_text(self) -> Text {
+  mistakes = @list.mistakes_text(@list.mistakes, @list.cost)
+  verdict = if @is_optimal() { "optimal" } else { "within {brief(@gap())} of the best possible" }
+  "{mistakes}, score {brief(@list.score)}, {verdict}"
 }
 
 fn brief(score: Score) -> Text { "{score}".without_trailing_zeros().with_commas() }
