@@ -156,7 +156,7 @@ pub fn fit(data: Dataset, order: [Size], penalty: Penalty) -> RuleList {
   // These are the records that someone applying the list by hand would get wrong.
   prove is_wrong == which_are_wrong(data.records, order, labels)
 
-  short_lines = grouping.by_label(rules, data.records)
+  short_lines = grouping.by_label(rules, data)
   RuleList {
     rules,
     otherwise,
