@@ -7,7 +7,7 @@ import printf { replace_control_chars }
 import ./breakdown { LabelEntry, is_breakdown }
 import ./by_hand { cost_of_mistakes, is_right, line_for, mistakes_of, which_are_wrong }
 import ./dataset { Dataset, Record }
-import ./grouping { Line }
+import ./short_card { Line }
 
 // An amount in the costs' unit. It's exact, so that no rounding can close a gap or decide between
 // lists.
@@ -156,7 +156,7 @@ pub fn fit(data: Dataset, order: [Size], penalty: Penalty) -> RuleList {
   // These are the records that someone applying the list by hand would get wrong.
   prove is_wrong == which_are_wrong(data.records, order, labels)
 
-  short_lines = grouping.by_label(rules, data)
+  short_lines = short_card.by_label(rules, data)
   RuleList {
     rules,
     otherwise,
