@@ -32,6 +32,7 @@ pub type Search = search.Search
 pub fn find(data: Dataset, penalty: Penalty, tries: Size = 10_000_000) -> Outcome {
   claim terminates
   claim result.list.describes(data, penalty)
+  claim result.list.has_short_lines(data) and result.list.short_card_can_stand_in(data)
   claim result.list.mistakes == mistakes_of(data.records, result.list.order(), result.list.labels())
   claim result.list.cost
     == cost_of_mistakes(data.records, result.list.order(), result.list.labels())

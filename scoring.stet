@@ -125,6 +125,7 @@ pub fn fit(data: Dataset, order: [Size], penalty: Penalty) -> RuleList {
   require every condition in order { condition < data.conditions.size }
   claim result.rules.map(rule => rule.condition) == order
   claim result.describes(data, penalty)
+  claim result.has_short_lines(data)
 
   lines = data.records.map(record => first_match(record.answers, order))
   caught = caught_by_line(lines, order, proof_only(data.records))
@@ -261,6 +262,27 @@ pub spec fn RuleList.describes(self, data: Dataset, penalty: Penalty) -> Bool {
     and @cost == @rules.sum(rule => rule.then.exact_cost()) + @otherwise.exact_cost()
     and is_breakdown(@breakdown, data.records, which_are_wrong(data.records, order, @labels()))
     and @score.units == @cost * 1_000_000 + penalty.units * @rules.size
+}
+
+pub spec fn RuleList.has_short_lines(self, data: Dataset) -> Bool {
+  short_card.is_card(@short_lines, @rules, data.records)
+}
+
+// Whether the short card can be handed out in place of the list: its totals are the list's, and
+// someone who follows it stops each record at the line that has the record's own rule.
+pub spec fn RuleList.short_card_can_stand_in(self, data: Dataset) -> Bool {
+  @short_lines.sum(line => line.records) + @otherwise.caught.size == data.records.size
+    and @short_lines.sum(line => line.mistakes) + @otherwise.mistakes == @mistakes
+    and @short_lines.sum(line => line.cost) + @otherwise.exact_cost() == @cost
+    and every record in data.records { @short_card_agrees_on(record.answers) }
+}
+
+spec fn RuleList.short_card_agrees_on(self, answers: [Bool]) -> Bool {
+  own = line_for(answers, @order())
+  match @short_lines.find_where(line => line.is_matched_by(answers, @rules)) {
+    some(place) => @short_lines[place].rules.any(at => at == own)
+    none => own == @rules.size
+  }
 }
 
 // Whether the score is at most the cost of always guessing one label, whichever that is.

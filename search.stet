@@ -96,6 +96,7 @@ pub fn Search.advance(edit self, tries: Size) {
 // Returns the best list so far. This goes through the records, so don't call it in a tight loop.
 pub fn Search.outcome(self) -> Outcome {
   claim result.list.describes(@data, @penalty)
+  claim result.list.has_short_lines(@data) and result.list.short_card_can_stand_in(@data)
   claim result.list.mistakes
     == mistakes_of(@data.records, result.list.order(), result.list.labels())
   claim result.list.cost
@@ -113,6 +114,7 @@ pub fn Search.outcome(self) -> Outcome {
   proof found_has_the_best_cost(self, list)
   proof no_guess_is_better(self, list)
   proof scoring.labels_are_best(list, @data, @penalty, list.labels())
+  proof scoring.short_card_stands_in(list, @data, @penalty)
   lower_bound = @engine.lower_bound()
   proof no_single_rule_is_better(self, list.score)
   proof no_list_is_better_if_exclusive(self, list.score)

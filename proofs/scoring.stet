@@ -145,3 +145,76 @@ pub proof fn labels_are_best(list: RuleList, data: Dataset, penalty: Penalty, la
   first_and_last_lines(records, list.order(), labels, records.size, false)
   first_and_last_lines(records, list.order(), labels, records.size, true)
 }
+
+// The first rules catch just the records whose first match is one of them.
+proof fn first_lines_catch(list: RuleList, data: Dataset, penalty: Penalty, lines: Int) {
+  require list.describes(data, penalty), 0 <= lines <= list.rules.size
+  decreases lines
+  claim list.rules[..lines].sum(rule => rule.then.caught.size)
+    == count_above(data.records, list.order(), lines, data.records.size)
+
+  if lines > 0 {
+    first_lines_catch(list, data, penalty, lines - 1)
+    one_more_catch(data.records, list.order(), lines - 1, data.records.size)
+  }
+}
+
+// How many of the first `count` records stop above this line.
+spec fn count_above(records: [Record], order: [Size], line: Int, count: Int) -> Int {
+  claim if line <= 0 { result == 0 }
+  claim if line > order.size and 0 <= count <= records.size { result == count }
+
+  if count <= 0 or count > records.size { return 0 }
+  count_above(records, order, line, count - 1)
+    + Int(line_for(records[count - 1].answers, order) < line)
+}
+
+proof fn one_more_catch(records: [Record], order: [Size], line: Int, count: Int) {
+  require 0 <= count <= records.size
+  decreases count
+  claim count_above(records, order, line + 1, count)
+    == count_above(records, order, line, count)
+      + range_list(0, count).filter(at => stops_at(records[at].answers, order, line)).size
+
+  if count > 0 {
+    answers = records[count - 1].answers
+    prove stops_at(answers, order, line) == (line_for(answers, order) == line)
+    one_more_catch(records, order, line, count - 1)
+  }
+}
+
+proof fn is_caught(caught: [Size], records: [Record], order: [Size], line: Int, position: Size) {
+  require catches_its_own(caught, records, order, line), position < records.size
+  require stops_at(records[position].answers, order, line)
+  claim caught.has(position)
+
+  prove range_list(0, records.size)[position] == position
+}
+
+proof fn short_card_agrees(list: RuleList, data: Dataset, penalty: Penalty, position: Size) {
+  require list.describes(data, penalty), list.has_short_lines(data), position < data.records.size
+  claim list.short_card_agrees_on(data.records[position].answers)
+
+  answers = data.records[position].answers
+  own = line_for(answers, list.order())
+  prove every earlier in 0..own { not by_hand.holds(answers, list.rules[earlier].condition) }
+  if own < list.rules.size {
+    prove stops_at(answers, list.order(), own)
+    is_caught(list.rules[own].then.caught, data.records, list.order(), own, position)
+    short_card.stops_with_its_rule(list.short_lines, list.rules, data.records, position, own)
+  }
+}
+
+pub proof fn short_card_stands_in(list: RuleList, data: Dataset, penalty: Penalty) {
+  require list.describes(data, penalty), list.has_short_lines(data)
+  claim list.short_card_can_stand_in(data)
+
+  short_card.totals_are_the_rules(list.short_lines, list.rules, data.records)
+  first_lines_catch(list, data, penalty, list.rules.size)
+  one_more_catch(data.records, list.order(), list.rules.size, data.records.size)
+  prove every position in 0..data.records.size {
+    list.short_card_agrees_on(data.records[position].answers)
+  } by {
+    short_card_agrees(list, data, penalty, position)
+  }
+}
