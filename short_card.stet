@@ -24,12 +24,11 @@ pub fn by_label(rules: [Rule], data: Dataset) -> List<Line> {
   claim is_card(result, rules, data.records)
 
   var lines = List<Line>()
-  proof starts_right(rules, data.records)
 
   // For each rule that's still to be placed, the last line that has a record which it matches.
   var last_overlap = List.filled(rules.size, Size(0))
   for at, rule in rules {
-    invariant last_overlap.size == rules.size
+    // The lines are always a true card for the rules that have been placed.
     invariant has_each_once(lines, rules, at)
     invariant adds_up(lines, rules, at)
     invariant takes_no_record(lines, rules, data.records)
@@ -43,7 +42,6 @@ pub fn by_label(rules: [Rule], data: Dataset) -> List<Line> {
     place = first_with_label(lines, rule.then.label, last_overlap[at])
     if place == lines.size { lines.push(Line { label: rule.then.label }) }
     lines[place].add(at, rule)
-    prove is_added(before, lines, place, rules, at)
     proof still_has_each_once(before, lines, place, rules, at)
     proof still_adds_up(before, lines, place, rules, at)
     proof still_moves_just_what_it_can(
@@ -60,7 +58,6 @@ pub fn by_label(rules: [Rule], data: Dataset) -> List<Line> {
     if place > 0 {
       is_held = held_by_any(rule.then.caught, data)
       for later in at + 1..rules.size {
-        invariant last_overlap.size == rules.size
         invariant every other in at + 1..rules.size {
           last_overlap[other]
             == if other < later
@@ -92,12 +89,7 @@ fn held_by_any(caught: [Size], data: Dataset) -> List<Bool> {
   claim every condition, is_held in result { is_held == any_holds(caught, data.records, condition) }
 
   var is_held = List.filled(data.conditions.size, false)
-  for done, position in caught {
-    invariant is_held.size == data.conditions.size
-    invariant every condition, held in is_held {
-      held == any_holds(caught[..done], data.records, condition)
-    }
-
+  for position in caught {
     answers = data.records[position].answers
     for condition in 0..answers.size { is_held[condition] |= answers[condition] }
   }

@@ -176,11 +176,7 @@ proof fn one_more_catch(records: [Record], order: [Size], line: Int, count: Int)
     == count_above(records, order, line, count)
       + range_list(0, count).filter(at => stops_at(records[at].answers, order, line)).size
 
-  if count > 0 {
-    answers = records[count - 1].answers
-    prove stops_at(answers, order, line) == (line_for(answers, order) == line)
-    one_more_catch(records, order, line, count - 1)
-  }
+  if count > 0 { one_more_catch(records, order, line, count - 1) }
 }
 
 proof fn is_caught(caught: [Size], records: [Record], order: [Size], line: Int, position: Size) {
@@ -197,9 +193,7 @@ proof fn short_card_agrees(list: RuleList, data: Dataset, penalty: Penalty, posi
 
   answers = data.records[position].answers
   own = line_for(answers, list.order())
-  prove every earlier in 0..own { not by_hand.holds(answers, list.rules[earlier].condition) }
   if own < list.rules.size {
-    prove stops_at(answers, list.order(), own)
     is_caught(list.rules[own].then.caught, data.records, list.order(), own, position)
     short_card.stops_with_its_rule(list.short_lines, list.rules, data.records, position, own)
   }
@@ -209,7 +203,6 @@ pub proof fn short_card_stands_in(list: RuleList, data: Dataset, penalty: Penalt
   require list.describes(data, penalty), list.has_short_lines(data)
   claim list.short_card_can_stand_in(data)
 
-  short_card.totals_are_the_rules(list.short_lines, list.rules, data.records)
   first_lines_catch(list, data, penalty, list.rules.size)
   one_more_catch(data.records, list.order(), list.rules.size, data.records.size)
   prove every position in 0..data.records.size {

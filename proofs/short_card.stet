@@ -18,20 +18,6 @@ spec fn is_added(before: [Line], after: [Line], place: Int, rules: [Rule], at: S
     and after[place].cost == was.cost + then.exact_cost()
 }
 
-proof fn starts_right(rules: [Rule], records: [Record]) {
-  claim has_each_once([], rules, 0) and adds_up([], rules, 0)
-  claim takes_no_record([], rules, records) and shares_where_it_can([], rules, records)
-  claim every at in 0..rules.size { is_last_overlap(0, [], at, rules, records) }
-
-  unfold has_each_once([], rules, 0)
-  unfold adds_up([], rules, 0)
-  unfold takes_no_record([], rules, records)
-  unfold shares_where_it_can([], rules, records)
-  prove every at in 0..rules.size { is_last_overlap(0, [], at, rules, records) } by {
-    unfold is_last_overlap(0, [], at, rules, records)
-  }
-}
-
 proof fn one_line_differs(before: [Line], after: [Line], place: Int, rules: [Rule], at: Size) {
   require is_added(before, after, place, rules, at)
   claim if place < before.size {
@@ -46,8 +32,6 @@ proof fn still_has_each_once(before: [Line], after: [Line], place: Int, rules: [
   require is_added(before, after, place, rules, at), has_each_once(before, rules, at)
   claim has_each_once(after, rules, at + 1)
 
-  unfold has_each_once(before, rules, at)
-  unfold has_each_once(after, rules, at + 1)
   one_line_differs(before, after, place, rules, at)
   prove every line in before { line.rules.count(each => each == at) == 0 }
   prove times_shown(before, at) == 0
@@ -64,25 +48,6 @@ proof fn still_adds_up(before: [Line], after: [Line], place: Int, rules: [Rule],
   unfold adds_up(after, rules, at + 1)
   one_line_differs(before, after, place, rules, at)
   prove after[place].sums_its_rules(rules)
-}
-
-proof fn overlaps_after(
-  before: [Line],
-  after: [Line],
-  place: Int,
-  rules: [Rule],
-  at: Size,
-  records: [Record],
-  other: Int,
-) {
-  require is_added(before, after, place, rules, at)
-  claim every number, line in after {
-    overlaps(other, line, rules, records)
-      == ((number < before.size and overlaps(other, before[number], rules, records))
-        or (number == place
-          and at < other < rules.size
-          and any_holds(rules[at].then.caught, records, rules[other].condition)))
-  }
 }
 
 proof fn still_moves_just_what_it_can(
@@ -103,23 +68,13 @@ proof fn still_moves_just_what_it_can(
 
   prove every line in before {
     every other in line.rules { other < at }
-  } by {
-    unfold has_each_once(before, rules, at)
   }
 
-  unfold is_last_overlap(last, before, at, rules, records)
   prove every other in 0..at + 1 {
     every number, line in after {
       overlaps(other, line, rules, records)
         == (number < before.size and overlaps(other, before[number], rules, records))
     }
-  } by {
-    overlaps_after(before, after, place, rules, at, records, other)
-  }
-
-  prove takes_no_record(after, rules, records) by {
-    unfold takes_no_record(before, rules, records)
-    unfold takes_no_record(after, rules, records)
   }
 
   prove shares_where_it_can(after, rules, records) by {
@@ -144,19 +99,6 @@ proof fn next_last_overlap(
   spec is_held = any_holds(rules[at].then.caught, records, rules[later].condition)
   spec next = if is_held { max(last, place) } else { last }
   claim is_last_overlap(next, after, later, rules, records)
-
-  unfold is_last_overlap(last, before, later, rules, records)
-  unfold is_last_overlap(next, after, later, rules, records)
-  overlaps_after(before, after, place, rules, at, records, later)
-}
-
-pub proof fn totals_are_the_rules(lines: [Line], rules: [Rule], records: [Record]) {
-  require is_card(lines, rules, records)
-  claim lines.sum(line => line.records) == rules.sum(rule => rule.then.caught.size)
-  claim lines.sum(line => line.mistakes) == rules.sum(rule => rule.then.mistakes)
-  claim lines.sum(line => line.cost) == rules.sum(rule => rule.then.exact_cost())
-
-  unfold adds_up(lines, rules, rules.size)
 }
 
 // A record that the rule `own` catches matches that rule's line, and none above it.
@@ -177,14 +119,9 @@ pub proof fn stops_with_its_rule(
   claim lines.find_where(line => line.is_matched_by(answers, rules)) is some(place)
     and lines[place].rules.any(at => at == own)
 
-  prove times_shown(lines, own) == 1 by { unfold has_each_once(lines, rules, rules.size) }
   home = line_with(lines, own)
-  prove lines[home].is_matched_by(answers, rules)
   prove every above in 0..home { not lines[above].is_matched_by(answers, rules) } by {
-    prove every at in lines[above].rules { at != own }
-    prove every at in lines[above].rules { not overlaps(at, lines[home], rules, records) } by {
-      unfold takes_no_record(lines, rules, records)
-    }
+    prove every at in lines[above].rules { not overlaps(at, lines[home], rules, records) }
 
     prove every at in lines[above].rules {
       if own < at < rules.size {
