@@ -32,7 +32,7 @@ review
 
 - **`Dataset.new(conditions, records)`** fails if there are no records, if two conditions share a name, if a record doesn't have one answer for each condition, or if the costs add up to more than 1,000,000,000,000. There can be any number of labels. A rule asks whether one of these conditions holds, so to allow "not A" or "A and B", add it as a condition.
 - **`find(data, penalty, tries)`** returns an `Outcome`. The penalty is one number, which every rule pays. It's an exact decimal with up to six places, and is 0 or more: a rule is kept only if it saves more than that. For a number from outside, `Score.read(text)` returns none if it isn't such a decimal, and `Penalty.of(score)` if it's negative.
-- **`Outcome`** has `list`, `lower_bound`, `gap()` and `is_optimal()`.
+- **`Outcome`** has `list`, `lower_bound`, `gap()`, `is_optimal()` and [`short_card()`](#a-shorter-card).
 - **`RuleList`** has `rules`, `otherwise` (the final "else"), `mistakes`, their `cost`, `score`, `breakdown` and `predict(answers)`, which fails on the wrong number of answers. A rule has its condition's `name` and position (`condition`), and a branch, `then`. A branch has its `label`, its `mistakes`, their `cost()`, and `caught`, the positions of its records in the dataset.
 
 ## When some mistakes cost more
@@ -70,6 +70,42 @@ The else loses $60
 - **Each line predicts** the label whose records there cost the most in total. On a tie, the label with more records there wins, and then the one that sorts first.
 - **`breakdown`** tells misses from false alarms, with or without costs. It has a `LabelEntry` for every label in the dataset, in sorted order: the `label`, how many `records` have it, how many of those are `mistakes`, and their `cost`.
 - **The card** shows costs only if some record's cost isn't 1.
+
+## A shorter card
+`outcome.short_card()` is a second text, to hand out in place of the long one. Rules that predict exactly the same label share a line, where the first of them stood.
+
+```stet
+import local/rulelist { Dataset, Record }
+
+fn main() {
+  var records = List<Record>()
+  records.grow_by(9, Record { label: "review", answers: [true, false, false] })
+  records.grow_by(7, Record { label: "return", answers: [false, true, false] })
+  records.grow_by(5, Record { label: "review", answers: [false, false, true] })
+  records.grow_by(2, Record { label: "pay", answers: [false, false, true] })
+  records.grow_by(30, Record { label: "pay", answers: [false, false, false] })
+
+  outcome = rulelist.find(Dataset.new(["Acme", "Bolt", "Crane"], records), penalty: 1)
+  Console.print("{outcome}\n")
+  Console.print(outcome.short_card())
+}
+```
+```
+if Acme then review (9 records, 0 mistakes)
+else if Bolt then return (7 records, 0 mistakes)
+else if Crane then review (7 records, 2 mistakes)
+else pay (30 records, 0 mistakes)
+2 mistakes, score 5, optimal
+
+if Acme, or Crane then review (16 records, 2 mistakes)
+else if Bolt then return (7 records, 0 mistakes)
+else pay (30 records, 0 mistakes)
+2 mistakes, score 5, optimal
+```
+
+- **A shared line** shows the sums of its rules' records, mistakes and costs. Each of its rules still pays the penalty, and the "else" always keeps its own line.
+- **A label can have more than one line.** A rule never moves above a line that has a record which it matches, since the card wouldn't then give the numbers that it shows. If one of Bolt's records also answered yes to Crane, Crane would stay below Bolt.
+- **A new record can get another label than `predict` gives,** but only if it answers yes to two rules, and none of the dataset's records has the same answers. Here the list would return a claim from both Bolt and Crane, and the short card would review it.
 
 ## How good the list is
 The *list made by hand* is a yardstick. Start with no rules. Add, just above the "else", the rule that lowers the score most, taking the earliest condition on a tie. Repeat until no rule lowers the score. Every outcome scores no worse than that list, however early the search is stopped.
@@ -115,6 +151,12 @@ For every outcome, with any number of records, conditions and labels, and howeve
 - **No list scores below `lower_bound`.** That covers lists of any length, with the dataset's conditions in any order and with any labels. [by_hand.stet](by_hand.stet) says how they're scored, and shares no code with the search.
 - `gap()` is the score minus `lower_bound`, and `is_optimal()` is true exactly when that's zero. So no list beats yours by more than the gap, and none beats an optimal one.
 
+For the lines of every outcome's short card:
+- They have each of the list's rules exactly once, with that rule's label, and each line keeps the list's order.
+- Each has the sums of its rules' records, mistakes and costs. With the "else", they add up to those of the whole list.
+- **Following them stops each of the dataset's records at the line that has its own rule,** or at the "else" if it has none.
+- A rule is only below another line with its label if moving up to that line would take a record from a line that it passed.
+
 For the search:
 - `find` and `advance` end, and only leave the gap open once the search has counted off its tries.
 - As a search goes on, its score never rises and its lower bound never falls.
@@ -127,10 +169,10 @@ And around it:
 **Where the proofs stop.** They're about calls that return, so they don't rule out a panic, and they put no useful limit on time or memory, or on how far an open gap overstates what another list could save. They're about the values in an outcome, and not the text that it prints.
 
 **Only tested:**
-- The printed text, including the number in "within … of the best possible", and which reason a refusal gives.
+- The printed text, including turning the short card's lines into text, the number in "within … of the best possible", and which reason a refusal gives.
 - That the search stops with the step that spends its tries, and that its work and memory stay in proportion to them. [test/work.sh](test/work.sh) measures those on five shapes of data, with no costs.
 - The choices in NOTES.md about lists that tie, spare rules, the order of the records and splitting a search into calls.
 
-As a check on what the claims say, the tests also compare the bounds after every step with models that try every list, on problems of up to 320 conditions. They compare scores with models of the list made by hand, and of the best list for up to 200 suppliers and 10 labels. Each of those models is used with costs too.
+As a check on what the claims say, the tests also compare the bounds after every step with models that try every list, on problems of up to 320 conditions. They compare scores with models of the list made by hand, and of the best list for up to 200 suppliers and 10 labels. Each of those models is used with costs too. Another test reads the short card's text, and applies it to the records by hand.
 
 **Checked on every call:** that the lower bound is between 0 and the score, and that no index is out of range and no number overflows.

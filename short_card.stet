@@ -25,8 +25,8 @@ pub fn by_label(rules: [Rule], data: Dataset) -> List<Line> {
 
   var lines = List<Line>()
 
-  // For each rule that's still to be placed, the last line that has a record which it matches.
-  var last_overlap = List.filled(rules.size, Size(0))
+  // Where each rule that's still to be placed would go as things stand. `lines.size` is a new line.
+  var places = List.filled(rules.size, Size(0))
   for at, rule in rules {
     // The lines are always a true card for the rules that have been placed.
     invariant has_each_once(lines, rules, at)
@@ -34,67 +34,67 @@ pub fn by_label(rules: [Rule], data: Dataset) -> List<Line> {
     invariant takes_no_record(lines, rules, data.records)
     invariant shares_where_it_can(lines, rules, data.records)
     invariant every later in at..rules.size {
-      is_last_overlap(last_overlap[later], lines, later, rules, data.records)
+      is_its_place(places[later], lines, later, rules, data.records)
     }
 
     spec before = lines
-    spec overlap_before = last_overlap
-    place = first_with_label(lines, rule.then.label, last_overlap[at])
+    place = places[at]
+    prove place == lines.size or (place < lines.size and lines[place].label == rule.then.label)
     if place == lines.size { lines.push(Line { label: rule.then.label }) }
     lines[place].add(at, rule)
+    prove is_added(before, lines, place, rules, at)
     proof still_has_each_once(before, lines, place, rules, at)
     proof still_adds_up(before, lines, place, rules, at)
-    proof still_moves_just_what_it_can(
-      before,
-      lines,
-      place,
-      rules,
-      at,
-      data.records,
-      last_overlap[at],
-    )
+    proof still_moves_just_what_it_can(before, lines, place, rules, at, data.records)
 
-    // No rule passes the top line, so its records needn't be read.
-    if place > 0 {
-      is_held = held_by_any(rule.then.caught, data)
-      for later in at + 1..rules.size {
-        invariant every other in at + 1..rules.size {
-          last_overlap[other]
-            == if other < later
-                and any_holds(rule.then.caught, data.records, rules[other].condition) {
-                  max(overlap_before[other], place)
-                } else {
-                  overlap_before[other]
-                }
-        }
-
-        if is_held[rules[later].condition] { last_overlap[later] = max(last_overlap[later], place) }
+    // Reading the records is the slow part, so it's only done for rules that would pass them.
+    is_passed = places[at + 1..].any(other => other < place)
+    samples = if is_passed { without_repeats(rule.then.caught, data) } else { [] }
+    for later in at + 1..rules.size {
+      invariant is_passed or every other in later..rules.size { places[other] >= place }
+      invariant every other in at + 1..later {
+        is_its_place(places[other], lines, other, rules, data.records)
       }
-    }
 
-    prove every later in at + 1..rules.size {
-      is_last_overlap(last_overlap[later], lines, later, rules, data.records)
-    } by {
-      next_last_overlap(before, lines, place, rules, at, data.records, later, overlap_before[later])
+      invariant every other in later..rules.size {
+        is_its_place(places[other], before, other, rules, data.records)
+      }
+
+      is_stopped = places[later] < place and any_answers_yes(samples, data, rules[later].condition)
+      start = if is_stopped { place } else { places[later] }
+      next = first_with_label(lines, rules[later].then.label, start)
+      proof is_its_next_place(
+        before,
+        lines,
+        place,
+        rules,
+        at,
+        data.records,
+        later,
+        places[later],
+        next,
+      )
+      places[later] = next
     }
   }
 
   lines
 }
 
-// For each condition, whether any of these records answers yes. Reading all of a record's answers
-// is vectorized, and so is several times faster than picking out those that the rules ask for.
-fn held_by_any(caught: [Size], data: Dataset) -> List<Bool> {
-  claim result.size == data.conditions.size
-  claim every condition, is_held in result { is_held == any_holds(caught, data.records, condition) }
-
-  var is_held = List.filled(data.conditions.size, false)
-  for position in caught {
-    answers = data.records[position].answers
-    for condition in 0..answers.size { is_held[condition] |= answers[condition] }
+// Leaves out the records that answer just as the first one does. For a supplier, that's often all.
+fn without_repeats(caught: [Size], data: Dataset) -> List<Size> {
+  claim every condition: Size {
+    any_holds(result, data.records, condition) == any_holds(caught, data.records, condition)
   }
 
-  is_held
+  first = caught.first() else return []
+  caught.filter(at => at == first or data.records[at].answers != data.records[first].answers)
+}
+
+fn any_answers_yes(positions: [Size], data: Dataset, condition: Size) -> Bool {
+  claim result == any_holds(positions, data.records, condition)
+
+  positions.any(position => data.records[position].answers[condition])
 }
 
 // Returns `lines.size` if no line from `start` on has this label.
@@ -184,16 +184,18 @@ spec fn shares_where_it_can(lines: [Line], rules: [Rule], records: [Record]) -> 
   }
 }
 
-spec fn is_last_overlap(
-  last: Int,
-  lines: [Line],
-  at: Int,
-  rules: [Rule],
-  records: [Record],
-) -> Bool {
+// Whether this is the first line that the rule `at` could join, or a new one if there's none.
+spec fn is_its_place(place: Int, lines: [Line], at: Int, rules: [Rule], records: [Record]) -> Bool {
   opaque
-  (last == 0 or (0 < last < lines.size and overlaps(at, lines[last], rules, records)))
-    and every below in last + 1..lines.size { not overlaps(at, lines[below], rules, records) }
+  0 <= place <= lines.size
+    and 0 <= at < rules.size
+    and (place == lines.size or lines[place].label == rules[at].then.label)
+    and (every below in place + 1..lines.size { not overlaps(at, lines[below], rules, records) })
+    and every above in 0..place {
+      if lines[above].label == rules[at].then.label {
+        any passed in above + 1..lines.size { overlaps(at, lines[passed], rules, records) }
+      }
+    }
 }
 
 // Whether the rule `at` matches a record of some earlier rule on this line.

@@ -57,19 +57,17 @@ proof fn still_moves_just_what_it_can(
   rules: [Rule],
   at: Size,
   records: [Record],
-  last: Int,
 ) {
   require is_added(before, after, place, rules, at), has_each_once(before, rules, at)
   require takes_no_record(before, rules, records), shares_where_it_can(before, rules, records)
-  require is_last_overlap(last, before, at, rules, records),
-    0 <= last <= place or place == before.size
-  require every above in max(last, 0)..place { before[above].label != rules[at].then.label }
+  require is_its_place(place, before, at, rules, records)
   claim takes_no_record(after, rules, records) and shares_where_it_can(after, rules, records)
 
   prove every line in before {
     every other in line.rules { other < at }
   }
 
+  unfold is_its_place(place, before, at, rules, records)
   prove every other in 0..at + 1 {
     every number, line in after {
       overlaps(other, line, rules, records)
@@ -83,7 +81,7 @@ proof fn still_moves_just_what_it_can(
   }
 }
 
-proof fn next_last_overlap(
+proof fn is_its_next_place(
   before: [Line],
   after: [Line],
   place: Int,
@@ -91,14 +89,28 @@ proof fn next_last_overlap(
   at: Size,
   records: [Record],
   later: Int,
-  last: Int,
+  was: Int,
+  next: Int,
 ) {
   require is_added(before, after, place, rules, at), at < later < rules.size
-  require is_last_overlap(last, before, later, rules, records)
+  require is_its_place(was, before, later, rules, records)
 
   spec is_held = any_holds(rules[at].then.caught, records, rules[later].condition)
-  spec next = if is_held { max(last, place) } else { last }
-  claim is_last_overlap(next, after, later, rules, records)
+  spec start = if was < place and is_held { place } else { was }
+
+  require 0 <= start <= next <= after.size
+  require next == after.size or after[next].label == rules[later].then.label
+  require every above in start..next { after[above].label != rules[later].then.label }
+
+  claim is_its_place(next, after, later, rules, records)
+
+  unfold is_its_place(was, before, later, rules, records)
+  unfold is_its_place(next, after, later, rules, records)
+  prove every number, line in after {
+    overlaps(later, line, rules, records)
+      == ((number < before.size and overlaps(later, before[number], rules, records))
+        or (number == place and is_held))
+  }
 }
 
 // A record that the rule `own` catches matches that rule's line, and none above it.

@@ -39,6 +39,29 @@ fn find_planted(
   outcome
 }
 
+// Each supplier's claims have one of three labels, and the "else" takes one of those.
+fn print_short_card(records: Size, suppliers: Size) {
+  data = Dataset.new(
+    List.filled_by(suppliers, at => "S{at}"),
+    List.filled_by(records, at => {
+      supplier = at % suppliers
+      Record {
+        label: "{supplier % 3}",
+        answers: List.filled_by(suppliers, each => each == supplier),
+      }
+    }),
+  ) catch e {
+    panic("the made-up records are invalid: {e}")
+  }
+
+  outcome = rulelist.find(data, 1, tries: 0)
+  card = outcome.short_card()
+  Console.print(card)
+  if card.lines().size != 4 or card.count("S") != outcome.list.rules.size {
+    panic("the rules aren't on two lines")
+  }
+}
+
 fn main() {
   if not find_planted(1_000_000, 30, 6, 5000).is_optimal() { panic("the gap wasn't closed") }
   if not find_planted(100_000, 20, 1000, 500).is_optimal() { panic("the gap wasn't closed") }
@@ -50,4 +73,7 @@ fn main() {
   _ = find_planted(10_000, 200, 6, 100_000_000, max_cost: 10_000_000)
   dearest = find_planted(1_000_000, 30, 6, 5_000_000_000, max_cost: 1_990_000)
   if not dearest.is_optimal() { panic("the gap wasn't closed") }
+
+  print_short_card(1_000_000, 200)
+  print_short_card(10_000, 2000)
 }
