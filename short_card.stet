@@ -42,7 +42,6 @@ pub fn by_label(rules: [Rule], data: Dataset) -> List<Line> {
     prove place == lines.size or (place < lines.size and lines[place].label == rule.then.label)
     if place == lines.size { lines.push(Line { label: rule.then.label }) }
     lines[place].add(at, rule)
-    prove is_added(before, lines, place, rules, at)
     proof still_has_each_once(before, lines, place, rules, at)
     proof still_adds_up(before, lines, place, rules, at)
     proof still_moves_just_what_it_can(before, lines, place, rules, at, data.records)
@@ -51,13 +50,8 @@ pub fn by_label(rules: [Rule], data: Dataset) -> List<Line> {
     is_passed = places[at + 1..].any(other => other < place)
     samples = if is_passed { without_repeats(rule.then.caught, data) } else { [] }
     for later in at + 1..rules.size {
-      invariant is_passed or every other in later..rules.size { places[other] >= place }
       invariant every other in at + 1..later {
         is_its_place(places[other], lines, other, rules, data.records)
-      }
-
-      invariant every other in later..rules.size {
-        is_its_place(places[other], before, other, rules, data.records)
       }
 
       is_stopped = places[later] < place and any_answers_yes(samples, data, rules[later].condition)

@@ -77,7 +77,6 @@ proof fn still_moves_just_what_it_can(
 
   prove shares_where_it_can(after, rules, records) by {
     unfold shares_where_it_can(before, rules, records)
-    unfold shares_where_it_can(after, rules, records)
   }
 }
 
@@ -103,14 +102,6 @@ proof fn is_its_next_place(
   require every above in start..next { after[above].label != rules[later].then.label }
 
   claim is_its_place(next, after, later, rules, records)
-
-  unfold is_its_place(was, before, later, rules, records)
-  unfold is_its_place(next, after, later, rules, records)
-  prove every number, line in after {
-    overlaps(later, line, rules, records)
-      == ((number < before.size and overlaps(later, before[number], rules, records))
-        or (number == place and is_held))
-  }
 }
 
 // A record that the rule `own` catches matches that rule's line, and none above it.
@@ -134,12 +125,6 @@ pub proof fn stops_with_its_rule(
   home = line_with(lines, own)
   prove every above in 0..home { not lines[above].is_matched_by(answers, rules) } by {
     prove every at in lines[above].rules { not overlaps(at, lines[home], rules, records) }
-
-    prove every at in lines[above].rules {
-      if own < at < rules.size {
-        not any_holds(rules[own].then.caught, records, rules[at].condition)
-      }
-    }
   }
 }
 
