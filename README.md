@@ -142,7 +142,7 @@ The run with costs has 3 labels. It takes 8 s with 10 labels, 30 s with 50 and 5
 ## What's proved
 For every outcome, with any number of records, conditions and labels, and however early the search stopped:
 - Each record is counted once, under the first rule that it matches, or else under the "else".
-- Each rule, and the "else", predicts the label whose records there cost the most, with ties settled as above.
+- Each rule, and the "else", predicts the label whose records there cost the most. On a tie, the label with more records there wins, and then the one that sorts first.
 - The mistakes and the score are the ones that you'd get by applying the list by hand.
 - **Every cost, for a line, a label or the whole list, is the sum of the costs of just the records that the list gets wrong there.**
 - The breakdown has each of the dataset's labels once, in sorted order, with the right counts.
@@ -151,28 +151,30 @@ For every outcome, with any number of records, conditions and labels, and howeve
 - **No list scores below `lower_bound`.** That covers lists of any length, with the dataset's conditions in any order and with any labels. [by_hand.stet](by_hand.stet) says how they're scored, and shares no code with the search.
 - `gap()` is the score minus `lower_bound`, and `is_optimal()` is true exactly when that's zero. So no list beats yours by more than the gap, and none beats an optimal one.
 
-For the lines of every outcome's short card:
+For the lines of every outcome's short card, before they're turned into text:
 - They have each of the list's rules exactly once, with that rule's label, and each line keeps the list's order.
 - Each has the sums of its rules' records, mistakes and costs. With the "else", they add up to those of the whole list.
-- **Following them stops each of the dataset's records at the line that has its own rule,** or at the "else" if it has none.
-- A rule is only below another line with its label if moving up to that line would take a record from a line that it passed.
+- **They give each of the dataset's records the label that the list does,** at the line that has its rule, or at the "else". That doesn't cover new records, which [can get another label](#a-shorter-card).
+- A rule stays off an earlier line with its label only if joining it would take a record from another rule.
 
 For the search:
-- `find` and `advance` end, and only leave the gap open once the search has counted off its tries.
+- `find` and `advance` always end. They leave the gap open only when the search's own count says that its tries are used up.
 - As a search goes on, its score never rises and its lower bound never falls.
 - `is_finished()` is true exactly when the outcome is optimal. Calling `advance` again and again, with at least one try, gets there in the end, though that may take longer than anyone can wait.
 
 And around it:
 - `predict` gives the label of the first rule that a record matches, or else that of the "else". It fails exactly when the number of answers is wrong.
-- `Dataset.new` keeps what it's given, and fails exactly in the four cases above.
+- `Dataset.new` keeps what it's given, and fails exactly in the four cases under [Use it](#use-it).
 
-**Where the proofs stop.** They're about calls that return, so they don't rule out a panic, and they put no useful limit on time or memory, or on how far an open gap overstates what another list could save. They're about the values in an outcome, and not the text that it prints.
+**Where the proofs stop.** They don't rule out a panic, and they put no useful limit on time or memory. An open gap can be far larger than what any other list would save. The proofs are about the values in an outcome, and not the text that it prints.
 
 **Only tested:**
 - The printed text, including turning the short card's lines into text, the number in "within … of the best possible", and which reason a refusal gives.
-- That the search stops with the step that spends its tries, and that its work and memory stay in proportion to them. [test/work.sh](test/work.sh) measures those on five shapes of data, with no costs.
-- The choices in NOTES.md about lists that tie, spare rules, the order of the records and splitting a search into calls.
+- That the search counts each rule that it tries, and stops after the step that uses up its tries.
+- That its work and memory stay in proportion to the tries that it counts. [test/work.sh](test/work.sh) measures those on five shapes of data, with no costs.
+- That every line catches a record, that dropping any one rule would raise the score, and that the first of several best lists is kept.
+- That the list doesn't depend on the order of the records, or on how a finished search was split into calls.
 
 As a check on what the claims say, the tests also compare the bounds after every step with models that try every list, on problems of up to 320 conditions. They compare scores with models of the list made by hand, and of the best list for up to 200 suppliers and 10 labels. Each of those models is used with costs too. Another test reads the short card's text, and applies it to the records by hand.
 
-**Checked on every call:** that the lower bound is between 0 and the score, and that no index is out of range and no number overflows.
+**Checked on every call:** that the lower bound is between 0 and the score, and that no index is out of range and no number overflows. If a check fails, the call panics.
