@@ -245,19 +245,27 @@ test "suppliers with flags score no worse than the list made by hand" (seed: u64
   expect_no_worse_than_handmade(samples.supplier_problem(seed, 25, 3, flags: 5), Size(tries))
 }
 
-test "the best list of suppliers may leave a less common label for its else" {
-  data = samples.supplier_dataset([
-    Suppliers { count: 10, pay: 300 },
-    Suppliers { count: 40, review: 50 },
-    Suppliers { count: 10, pay: 20 },
+// The list made by hand reviews the 40 in the middle. The best one pays the other 20.
+fn sixty_suppliers(no_receipt: Size = 0) -> Dataset {
+  samples.supplier_dataset([
+    Suppliers { count: 10, pay: 300, no_receipt },
+    Suppliers { count: 40, review: 50, no_receipt },
+    Suppliers { count: 10, pay: 20, no_receipt },
   ])
+}
 
+fn expect_the_twenty_paid(rules: [Rule], otherwise: Branch) {
+  names = sixty_suppliers().conditions
+  expect rules.map(rule => rule.name).sorted() == (names[..10] + names[50..]).sorted()
+  expect rules.all(rule => rule.then.label == "pay")
+  expect_branch(otherwise, "review", 2000, 0)
+}
+
+test "the best list of suppliers may leave a less common label for its else" {
+  data = sixty_suppliers()
   list = find(data, 5).list
   expect list.score == 100 and list.mistakes == 0
-  expect list.rules.map(rule => rule.condition).sorted()
-    == List.filled_by(60, at => Size(at)).filter(at => at < 10 or at >= 50)
-  expect list.rules.all(rule => rule.then.label == "pay")
-  expect_branch(list.otherwise, "review", 2000, 0)
+  expect_the_twenty_paid(list.rules, list.otherwise)
   expect model.handmade_score(data, 5) == 200
 }
 
@@ -633,4 +641,25 @@ test "someone who follows the short card's text gets the list's labels and numbe
 
   expect rest.is_empty()
   expect asked.sorted() == outcome.list.rules.map(rule => rule.name).sorted()
+}
+
+fn with_last_condition_first(data: Dataset) -> Dataset {
+  last = data.conditions.size - 1
+  Dataset.new(data.conditions[last..] + data.conditions[..last], data.records.map(record => {
+    Record { ..record, answers: record.answers[last..] + record.answers[..last] }
+  }))
+}
+
+fn find_at_once_or_by_default(data: Dataset, penalty: Penalty) -> Outcome {
+  if each(true, false) { find(data, penalty, tries: 0) } else { find(data, penalty) }
+}
+
+test "a claim with no receipt is returned before any supplier is paid, wherever that's listed" {
+  set_time_limit(120s)
+  data = sixty_suppliers(no_receipt: 4)
+  list = find_at_once_or_by_default(each(data, with_last_condition_first(data)), 5).list
+  expect list.score == 105 and list.mistakes == 0
+  expect list.rules[0].name == data.conditions[60]
+  expect_branch(list.rules[0].then, "return", 240, 0)
+  expect_the_twenty_paid(list.rules[1..], list.otherwise)
 }
