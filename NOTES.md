@@ -15,6 +15,7 @@
 9. Every cost that I'm shown, for a line, a label or the whole list, is the sum of the costs of just those records that the list gets wrong there.
 10. The short card has each of the list's rules exactly once, with that rule's label.
 11. The records, mistakes and costs on the short card's lines add up to those of the whole list.
+12. I can't lower my list's score by moving one of its rules, with the labels as they are.
 
 ## Other rules that a user would notice
 - Of labels whose records under a line cost the same, the one with more records there is predicted, and then the one that sorts first.

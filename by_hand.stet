@@ -65,6 +65,33 @@ pub spec fn no_single_rule_scores_below(bound: Score, data: Dataset, penalty: Pe
   }
 }
 
+// The order with this condition added, so that `place` rules come before it.
+pub spec fn with_rule_at(order: [Size], place: Int, condition: Size) -> [Size] {
+  require 0 <= place <= order.size
+
+  order[..place] + [condition] + order[place..]
+}
+
+// Whether every list that moves one of these rules to another place scores at least `bound`. The
+// lines may keep their labels, or be given any others.
+pub spec fn no_move_scores_below(
+  bound: Score,
+  data: Dataset,
+  penalty: Penalty,
+  order: [Size],
+) -> Bool {
+  every at, condition in order {
+    every place in 0..order.size {
+      every labels: List<Text> {
+        if labels.size == order.size + 1 {
+          bound.units
+            <= score_of(data, penalty, with_rule_at(order.without(at), place, condition), labels)
+        }
+      }
+    }
+  }
+}
+
 // The records that are counted under this line.
 pub spec fn records_under(records: [Record], order: [Size], line: Int) -> [Record] {
   records.filter(record => line_for(record.answers, order) == line)

@@ -98,6 +98,14 @@ pub fn handmade_score(data: Dataset, penalty: Score) -> Score {
   }
 }
 
+// What the mistakes cost if each record gets the label of the first of these rules that it matches.
+pub fn cost_of_list(rules: [Rule], otherwise: Str, records: [Record]) -> Int {
+  total_cost(records.filter(record => {
+    first = rules.first_where(rule => record.answers[rule.condition])
+    if first is some(rule) { record.label != rule.then.label } else { record.label != otherwise }
+  }))
+}
+
 // The least that the mistakes can cost, if these records all get one label.
 pub fn cost_of_one_label(records: [Record]) -> Int {
   var costs = Map<Text, Int>()

@@ -123,6 +123,32 @@ test "a list of suppliers has no rule to spare" (seed: u64, has_flags: Bool) {
   expect_no_spare_rule(problem.data, problem.penalty, 0)
 }
 
+fn expect_no_better_place(problem: samples.Problem, tries: Size) {
+  list = find(problem.data, problem.penalty, tries).list
+  for at, rule in list.rules {
+    others = list.rules[..at] + list.rules[at + 1..]
+    for place in 0..=others.size {
+      moved = others[..place] + [rule] + others[place..]
+      expect model.cost_of_list(moved, list.otherwise.label, problem.data.records) >= list.cost
+    }
+  }
+}
+
+test "moving a rule never lowers the score, with or without costs" (seed: u64, tries: u8) {
+  problem = samples.small_problem(seed, conditions: 20)
+  expect_no_better_place(each(problem, samples.with_costs(problem, seed)), Size(tries))
+}
+
+test "moving a rule never lowers the score of suppliers with flags" (seed: u64, tries: u8) {
+  problem = samples.supplier_problem(seed, 12, 3, flags: 4)
+  expect_no_better_place(each(problem, samples.with_costs(problem, seed)), Size(tries))
+}
+
+test "a list that's found late in a search has no rule to move either" {
+  data = samples.random_dataset(u64(each(0..20)), 200, 20, 3)
+  expect_no_better_place(samples.Problem { data, penalty: 0.25 }, 20_000)
+}
+
 test "a search that's run a little at a time narrows its gap, and ends the same" (seed: u64) {
   problem = samples.small_problem(seed, conditions: 6)
   var running = Search.new(problem.data, problem.penalty)

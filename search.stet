@@ -5,7 +5,7 @@ part proofs/search
 
 import ./by_hand {
   are_exclusive, cost_of_mistakes, handmade_score, is_list, mistakes_of, no_list_scores_below,
-  no_single_rule_scores_below, score_of,
+  no_move_scores_below, no_single_rule_scores_below, score_of,
 }
 import ./dataset { Dataset }
 import ./drafts { no_order_scores_below }
@@ -104,6 +104,7 @@ pub fn Search.outcome(self) -> Outcome {
   claim result.list.is_no_worse_than_guessing(@data)
   claim no_list_scores_below(result.lower_bound, @data, @penalty)
   claim no_single_rule_scores_below(result.list.score, @data, @penalty)
+  claim no_move_scores_below(result.list.score, @data, @penalty, result.list.order())
   claim result.list.score.units <= handmade_score(@data, @penalty)
   claim if are_exclusive(@data.records) { no_list_scores_below(result.list.score, @data, @penalty) }
   claim result.list.score.units == @score() and result.lower_bound.units == @lower_bound()
