@@ -14,6 +14,7 @@ import ./packed { Packed, Remaining, Trial }
 import ./scoring { Penalty, Score }
 import ./summary
 import ./tally { Tally }
+import ./tidy
 
 pub type Engine {
   pub readonly packed: Packed,
@@ -67,7 +68,7 @@ pub fn Engine.new(data: Dataset, penalty: Penalty) -> Engine {
   var engine = Engine { packed: records, penalty, best_cost: Score(everything.else_excess()) }
   engine.extend([], 0, everything)
   engine.dive([], 0, everything)
-  engine.shorten_best()
+  engine.tidy_best()
   engine.consider(drafts.handmade(engine.packed, penalty, proof_only(data)), proof_only(data))
   engine.consider(
     drafts.best_if_exclusive(engine.packed, penalty, proof_only(data)),
@@ -76,7 +77,7 @@ pub fn Engine.new(data: Dataset, penalty: Penalty) -> Engine {
   engine
 }
 
-// Keeps a draft, without any rules that it can spare, if it's the best list so far.
+// Keeps and tidies a draft, if it's the best list so far.
 fn Engine.consider(edit self, draft: Draft, data: ProofOnly<Dataset>) {
   proved require @packed.stands_for(data) and @packed.can_ask(draft.order) and @has_lost_nothing()
   claim @follows(old self) and @has_lost_nothing()
@@ -91,7 +92,7 @@ fn Engine.consider(edit self, draft: Draft, data: ProofOnly<Dataset>) {
     cost = @cost_of(draft.order)
     if cost < @best_cost {
       (@best_order, @best_cost) = (draft.order, cost)
-      @shorten_best()
+      @tidy_best()
     }
   }
 
@@ -167,7 +168,7 @@ internal fn Engine.step(edit self) {
   proof a_step_loses_nothing(before, self, next)
   spec stepped = self
   if @dive_tries * dive_share < @tries - @draft_tries { @dive(order, next.cost, remaining) }
-  if @best_cost < cost_to_beat { @shorten_best() }
+  if @best_cost < cost_to_beat { @tidy_best() }
   proof a_better_list_loses_nothing(stepped, self)
   proof bound_never_falls(before, self)
 }
@@ -296,25 +297,13 @@ fn Engine.offer(edit self, order: [Size], last: Size, cost: Score) {
   if cost < @best_cost { (@best_order, @best_cost) = (order + [last], cost) }
 }
 
-// Drops rules from the best list until each one that's left lowers its score.
-fn Engine.shorten_best(edit self) {
+// Moves and drops rules of the best list, until no more of that helps.
+fn Engine.tidy_best(edit self) {
   claim @follows(old self)
 
-  var at = 0, kept_in_a_row = 0
-  while kept_in_a_row < @best_order.size {
-    decreases (@best_order.size, @best_order.size - kept_in_a_row)
-
-    at %= @best_order.size
-    shorter = @best_order[..at] + @best_order[at + 1..]
-    @tries += shorter.size
-    cost = @cost_of(shorter)
-    if cost <= @best_cost {
-      (@best_order, @best_cost, kept_in_a_row) = (shorter, cost, 0)
-    } else {
-      at += 1
-      kept_in_a_row += 1
-    }
-  }
+  draft = tidy.tidied(@packed, @penalty, @best_order)
+  @tries += draft.tries + draft.order.size
+  (@best_order, @best_cost) = (draft.order, @cost_of(draft.order))
 }
 
 // The cost of a whole list, with its "else".

@@ -1,7 +1,7 @@
 // The records as bits, so that the search can try a rule on 64 of them at once.
 // Each bit is one of the weighted samples of weights.stet.
 
-part proofs/packed
+part subsets, proofs/packed
 
 import splitmix
 import ./by_hand { holds }
