@@ -689,3 +689,25 @@ test "a claim with no receipt is returned before any supplier is paid, wherever 
   expect_branch(list.rules[0].then, "return", 240, 0)
   expect_the_twenty_paid(list.rules[1..], list.otherwise)
 }
+
+test "a weekend that no rule needs leaves the suppliers' list alone, wherever it's listed" {
+  set_time_limit(120s)
+
+  // Each supplier has an even number of claims, so this holds for every second one of each.
+  var records = copy sixty_suppliers().records
+  for at in 0..records.size { records[at].answers.push(at % 2 == 1) }
+  data = samples.dataset_of(records)
+  list = find_at_once_or_by_default(each(data, with_last_condition_first(data)), 5).list
+  expect list.score == 100 and list.mistakes == 0
+  expect_the_twenty_paid(list.rules, list.otherwise)
+}
+
+test "offering \"not S\" for each supplier doesn't make the list worse" {
+  set_time_limit(120s)
+  data = samples.dataset_of(sixty_suppliers().records.map(record => {
+    Record { ..record, answers: record.answers + record.answers.map(answer => not answer) }
+  }))
+
+  list = find_at_once_or_by_default(data, 5).list
+  expect list.score == 100 and list.mistakes == 0
+}
