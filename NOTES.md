@@ -16,6 +16,7 @@
 10. The short card has each of the list's rules exactly once, with that rule's label.
 11. The records, mistakes and costs on the short card's lines add up to those of the whole list.
 12. I can't lower my list's score by moving one of its rules, with the labels as they are.
+13. My list never scores worse than the best list that uses just one field, which README.md describes.
 
 ## Other rules that a user would notice
 - Of labels whose records under a line cost the same, the one with more records there is predicted, and then the one that sorts first.

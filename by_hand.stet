@@ -166,3 +166,37 @@ pub spec fn has_one_yes_at_most(answers: [Bool]) -> Bool {
 pub spec fn are_exclusive(records: [Record]) -> Bool {
   every record in records { has_one_yes_at_most(record.answers) }
 }
+
+pub spec fn has_one_yes_among(answers: [Bool], start: Int, end: Int) -> Bool {
+  every a in start..end {
+    every b in start..end {
+      if holds(answers, a) and holds(answers, b) { a == b }
+    }
+  }
+}
+
+// Whether the conditions `start..end` are a *field*: no record answers yes to two of them.
+pub spec fn is_field(records: [Record], start: Int, end: Int) -> Bool {
+  every record in records { has_one_yes_among(record.answers, start, end) }
+}
+
+pub spec fn asks_within(order: [Size], start: Int, end: Int) -> Bool {
+  every condition in order { start <= condition < end }
+}
+
+// Whether every list that uses the conditions of just one field scores at least `bound`.
+pub spec fn no_field_scores_below(bound: Score, data: Dataset, penalty: Penalty) -> Bool {
+  every end in 0..=data.conditions.size {
+    every start in 0..=end {
+      every order: List<Size> {
+        every labels: List<Text> {
+          if is_field(data.records, start, end)
+              and asks_within(order, start, end)
+              and labels.size == order.size + 1 {
+            bound.units <= score_of(data, penalty, order, labels)
+          }
+        }
+      }
+    }
+  }
+}

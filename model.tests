@@ -79,6 +79,24 @@ pub fn best_score_if_exclusive(data: Dataset, penalty: Score) -> Score {
   best
 }
 
+// The least score of any list that uses just one field, which is a stretch of neighboring
+// conditions where no record answers yes twice. It tries the longest one from each condition on.
+pub fn best_score_of_one_field(data: Dataset, penalty: Score) -> Score {
+  var best = Score(cost_of_one_label(data.records))
+  for start in 0..data.conditions.size {
+    var end = data.conditions.size
+    for record in data.records {
+      while record.answers[start..end].count(answer => answer) > 1 { end -= 1 }
+    }
+
+    records = data.records.map(record => Record { ..record, answers: record.answers[start..end] })
+    best =
+      min(best, best_score_if_exclusive(Dataset.new(data.conditions[start..end], records), penalty))
+  }
+
+  best
+}
+
 // The score of the list made by hand. That adds the rule that lowers the score most, taking the
 // earliest on a tie, until no rule lowers it.
 pub fn handmade_score(data: Dataset, penalty: Score) -> Score {

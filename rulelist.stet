@@ -5,8 +5,8 @@ pub module
 
 import ./breakdown
 import ./by_hand {
-  are_exclusive, cost_of_mistakes, handmade_score, mistakes_of, no_list_scores_below,
-  no_move_scores_below, no_single_rule_scores_below,
+  are_exclusive, cost_of_mistakes, handmade_score, mistakes_of, no_field_scores_below,
+  no_list_scores_below, no_move_scores_below, no_single_rule_scores_below,
 }
 import ./dataset
 import ./scoring
@@ -40,6 +40,7 @@ pub fn find(data: Dataset, penalty: Penalty, tries: Size = 10_000_000) -> Outcom
   claim no_single_rule_scores_below(result.list.score, data, penalty)
   claim no_move_scores_below(result.list.score, data, penalty, result.list.order())
   claim result.list.score.units <= handmade_score(data, penalty)
+  claim no_field_scores_below(result.list.score, data, penalty)
   claim if are_exclusive(data.records) { no_list_scores_below(result.list.score, data, penalty) }
   claim no_list_scores_below(result.lower_bound, data, penalty)
 

@@ -308,6 +308,17 @@ test "200 suppliers with up to 10 labels get the best score" {
   expect_best_from_the_start(samples.supplier_problem(u64(each(0..8)), 200, each(2, 3, 10)))
 }
 
+test "no list of one field scores less, with or without costs" (seed: u64, tries: u8) {
+  plain = samples.field_problem(seed, 20, 3)
+  problem = each(plain, samples.with_costs(plain, seed))
+  expect find(problem.data, problem.penalty, Size(tries)).list.score
+    <= model.best_score_of_one_field(problem.data, problem.penalty)
+}
+
+test "the order of the records doesn't change a list with several fields" (seed: u64) {
+  expect_same_when_shuffled(samples.field_problem(seed, 20, 3), seed, 0)
+}
+
 fn small_and_large_claims() -> Dataset {
   large = "review:1$900 ".repeat(2) + "pay:1$25 ".repeat(8)
   small = "review:0$60 " + "pay:0$25 ".repeat(89)

@@ -169,3 +169,18 @@ pub fn supplier_problem(seed: u64, suppliers: Size, labels: Size, flags: Size = 
 
   Problem { data: dataset_of(records), penalty: penalties[rng.below(penalties.size)] }
 }
+
+// Makes up claims with a field of suppliers, and puts other conditions before and after it. Some
+// are common, and some are so rare that they may join a field or make two that overlap.
+pub fn field_problem(seed: u64, suppliers: Size, labels: Size) -> Problem {
+  problem = supplier_problem(seed, suppliers, labels)
+  var rng = random.new(seed +% 3)
+  percents = List.filled_by(1 + rng.below(6), _ => [1, 3, 50, 90][rng.below(4)])
+  before = rng.below(percents.size + 1)
+  records = problem.data.records.map(record => {
+    others = percents.map(percent => rng.below(100) < percent)
+    Record { ..record, answers: others[..before] + record.answers + others[before..] }
+  })
+
+  Problem { data: dataset_of(records), penalty: problem.penalty }
+}

@@ -4,8 +4,8 @@
 part proofs/search
 
 import ./by_hand {
-  are_exclusive, cost_of_mistakes, handmade_score, is_list, mistakes_of, no_list_scores_below,
-  no_move_scores_below, no_single_rule_scores_below, score_of,
+  are_exclusive, cost_of_mistakes, handmade_score, is_list, mistakes_of, no_field_scores_below,
+  no_list_scores_below, no_move_scores_below, no_single_rule_scores_below, score_of,
 }
 import ./dataset { Dataset }
 import ./drafts { no_order_scores_below }
@@ -106,6 +106,7 @@ pub fn Search.outcome(self) -> Outcome {
   claim no_single_rule_scores_below(result.list.score, @data, @penalty)
   claim no_move_scores_below(result.list.score, @data, @penalty, result.list.order())
   claim result.list.score.units <= handmade_score(@data, @penalty)
+  claim no_field_scores_below(result.list.score, @data, @penalty)
   claim if are_exclusive(@data.records) { no_list_scores_below(result.list.score, @data, @penalty) }
   claim result.list.score.units == @score() and result.lower_bound.units == @lower_bound()
   claim result.is_optimal() == (@score() == @lower_bound())
