@@ -60,13 +60,14 @@ fn best_last_rule(
   best
 }
 
-// The best list of all if no record answers yes to two conditions, and otherwise just a list.
+// The best of the lists that use just one field. `starts` is from `fields.earliest_starts`.
 //
-// No rule can then take records from another. So once the label of the "else" is chosen, the best
-// list has just the rules that save something against that label.
-internal fn best_if_exclusive(
+// Within a field, no rule can take records from another. So once the label of the "else" is chosen,
+// the best list has just the rules that save something against that label.
+internal fn best_of_one_field(
   records: Packed,
   penalty: Penalty,
+  starts: [Size],
   data: ProofOnly<Dataset>,
 ) -> Draft {
   proved require records.stands_for(data)
@@ -76,50 +77,66 @@ internal fn best_if_exclusive(
   }
 
   everything = records.remaining_after([])
-  else_label = best_else_label(records, penalty, everything)
+  choice = best_choice(records, penalty, everything, starts)
   var order = List<Size>()
-  proof worth_of_no_rules(records, penalty, else_label)
-  for condition in 0..records.condition_count() {
-    invariant every earlier in order { earlier < condition }
-    invariant if tally.are_exclusive(records.summary.tallies) {
-      worth(records, penalty, order, else_label)
-        == most_worth(records, penalty, condition, else_label)
+  for condition in choice.start..choice.end {
+    if savings(records, penalty, everything, condition)[choice.else_label] > 0 {
+      order.push(condition)
     }
-
-    proof worth_of_one_more(records, penalty, order, condition, else_label)
-    if savings(records, penalty, everything, condition)[else_label] > 0 { order.push(condition) }
   }
 
-  proof most_worth_scores_least(records, data, penalty, order, else_label)
-  Draft { order, tries: 2 * records.condition_count() }
+  Draft { order, tries: 3 * records.condition_count() }
 }
 
-// Returns the label whose own records, and the savings of the rules against it, come to the most.
-fn best_else_label(records: Packed, penalty: Penalty, everything: Remaining) -> Size {
+// The list that would be best if all the conditions were one field. Where they're suppliers and a
+// few flags, it often has just the right rules, though not in the right order.
+internal fn as_if_one_field(records: Packed, penalty: Penalty, data: ProofOnly<Dataset>) -> Draft {
+  proved require records.stands_for(data)
+  claim records.can_ask(result.order)
+
+  best_of_one_field(records, penalty, List.filled(records.condition_count(), Size(0)), data)
+}
+
+// The field `start..end`, and a label for the "else". `worth` is what that label's own records, and
+// the savings of the field's rules against it, come to. It's in a Score's units. Conditions that
+// overlap each save the same costs again, which can come to more than a Score holds.
+data Choice { start: Size, end: Size, else_label: Size, worth: i128 }
+
+// Returns the last of the choices that are worth the most. It slides along the conditions, and
+// tries the longest field that ends at each one.
+fn best_choice(records: Packed, penalty: Penalty, everything: Remaining, starts: [Size]) -> Choice {
   proved require records.agrees_with(everything) and everything.order.size == 0
-  claim is_best_else_label(records, penalty, result)
 
-  // These are in a Score's units. Conditions that overlap each save the same costs again, which can
-  // come to more than a Score holds.
-  var totals = everything.by_label.map(count => i128(Score(count).units))
-  for condition in 0..records.condition_count() {
-    invariant every label, total in totals {
-      total == most_worth(records, penalty, condition, label)
+  var worths = everything.by_label.map(count => i128(Score(count).units))
+  var start: Size = 0, best = with_best_label(records, 0, 0, worths)
+  for last, earliest_start in starts {
+    while start < earliest_start {
+      for label, saved in savings(records, penalty, everything, start) {
+        worths[label] -= saved.units
+      }
+
+      start += 1
     }
 
-    for label, saved in savings(records, penalty, everything, condition) {
-      totals[label] += saved.units
-    }
-  }
-
-  // Ties go by the labels' text, since their numbers depend on the order of the records.
-  var best: Size = 0
-  for label, total in totals {
-    sorts_first = records.labels[label] < records.labels[best]
-    if total > totals[best] or (total == totals[best] and sorts_first) { best = label }
+    for label, saved in savings(records, penalty, everything, last) { worths[label] += saved.units }
+    choice = with_best_label(records, start, last + 1, worths)
+    if choice.worth >= best.worth { best = choice }
   }
 
   best
+}
+
+// Ties go by the labels' text, since their numbers depend on the order of the records.
+fn with_best_label(records: Packed, start: Size, end: Size, worths: [i128]) -> Choice {
+  var best: Size = 0
+  for label, worth in worths {
+    if worth > worths[best]
+        or (worth == worths[best] and records.labels[label] < records.labels[best]) {
+      best = label
+    }
+  }
+
+  Choice { start, end, else_label: best, worth: worths[best] }
 }
 
 // For each label that the "else" could have, how much a rule with this condition would lower the

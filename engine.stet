@@ -10,6 +10,7 @@ part proofs/engine, proofs/ending
 import ./by_hand { are_exclusive, fitted_score, handmade_score }
 import ./dataset { Dataset }
 import ./drafts { Draft, no_order_scores_below }
+import ./fields
 import ./packed { Packed, Remaining, Trial }
 import ./scoring { Penalty, Score }
 import ./summary
@@ -71,7 +72,12 @@ pub fn Engine.new(data: Dataset, penalty: Penalty) -> Engine {
   engine.tidy_best()
   engine.consider(drafts.handmade(engine.packed, penalty, proof_only(data)), proof_only(data))
   engine.consider(
-    drafts.best_if_exclusive(engine.packed, penalty, proof_only(data)),
+    drafts.as_if_one_field(engine.packed, penalty, proof_only(data)),
+    proof_only(data),
+  )
+  starts = fields.earliest_starts(data)
+  engine.consider(
+    drafts.best_of_one_field(engine.packed, penalty, starts, proof_only(data)),
     proof_only(data),
   )
   engine

@@ -10,6 +10,8 @@ type Lines { order: List<Size>, records: List<Subset> }
 
 // Returns a list that's no worse, where no rule can be spared or has a better place.
 internal fn tidied(records: Packed, penalty: Penalty, order: [Size]) -> Draft {
+  require every condition in order { condition < records.condition_count() }
+
   var lines = Lines { order: [], records: [records.subset_of(records.remaining_after([]))] }
   for place, condition in order { lines.insert(records, place, condition) }
 
