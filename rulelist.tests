@@ -390,6 +390,17 @@ test "the 7 suppliers whose few bad claims are dear get a rule each, with or wit
   expect list.rules.all(rule => rule.then.cost() == 2425) and list.otherwise.cost() == 12_900
 }
 
+test "where no record answers yes twice, a search is finished as soon as it's started" {
+  data = suppliers_with_costs()
+  running = Search.new(data, 100)
+  expect running.is_finished() and running.outcome().lower_bound == 30_575
+
+  outcome = find_at_once_or_by_default(data, 100)
+  for card in ["{outcome}", outcome.short_card()] {
+    expect card.lines().last() == "808 mistakes, cost 29,875, score 30,575, optimal"
+  }
+}
+
 test "where every record is free, the list is the guess, and its mistakes are still counted" {
   outcome = find(samples.parse("x:1$0 y:0$0 y:0$0"), 0)
   expect outcome.list.rules.is_empty() and outcome.list.score == 0 and outcome.is_optimal()
