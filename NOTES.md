@@ -11,7 +11,7 @@
 5. No list beats the one that I got by more than the gap, counting costs.
 6. A list is called optimal only when the gap is zero.
 7. The list never scores worse than the list made by hand, which README.md describes, however early the search is stopped.
-8. Where no record answers yes to more than one condition, the list has the best possible score.
+8. Where no record answers yes to more than one condition, the list has the best possible score, and from the start the gap is zero and the search is finished.
 9. Every cost that I'm shown, for a line, a label or the whole list, is the sum of the costs of just those records that the list gets wrong there.
 10. The short card has each of the list's rules exactly once, with that rule's label.
 11. The records, mistakes and costs on the short card's lines add up to those of the whole list.

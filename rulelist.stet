@@ -42,6 +42,7 @@ pub fn find(data: Dataset, penalty: Penalty, tries: Size = 10_000_000) -> Outcom
   claim result.list.score.units <= handmade_score(data, penalty)
   claim no_field_scores_below(result.list.score, data, penalty)
   claim if are_exclusive(data.records) { no_list_scores_below(result.list.score, data, penalty) }
+  claim if are_exclusive(data.records) { result.is_optimal() }
   claim no_list_scores_below(result.lower_bound, data, penalty)
 
   // Nobody who trusts the gap, or the word "optimal", can be shown a list that does better.

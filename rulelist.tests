@@ -296,8 +296,9 @@ test "the best list of suppliers may leave a less common label for its else" {
 }
 
 fn expect_best_from_the_start(problem: samples.Problem) {
-  expect find(problem.data, problem.penalty, tries: 0).list.score
-    == model.best_score_if_exclusive(problem.data, problem.penalty)
+  outcome = find(problem.data, problem.penalty, tries: 0)
+  expect outcome.list.score == model.best_score_if_exclusive(problem.data, problem.penalty)
+  expect outcome.gap() == 0 and Search.new(problem.data, problem.penalty).is_finished()
 }
 
 test "where no record answers yes twice, the list has the best score" (seed: u64) {

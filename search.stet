@@ -59,6 +59,7 @@ pub type Search { data: read Dataset, penalty: Penalty, engine: Engine }
 // Starts a search. It has an outcome at once, which is as good as the list made by hand.
 pub fn Search.new(data: Dataset, penalty: Penalty) -> Search {
   claim result.data == data and result.penalty == penalty
+  claim if are_exclusive(data.records) { result.score() == result.lower_bound() }
 
   Search { data, penalty, engine: Engine.new(data, penalty) }
 }
@@ -108,6 +109,7 @@ pub fn Search.outcome(self) -> Outcome {
   claim result.list.score.units <= handmade_score(@data, @penalty)
   claim no_field_scores_below(result.list.score, @data, @penalty)
   claim if are_exclusive(@data.records) { no_list_scores_below(result.list.score, @data, @penalty) }
+  claim if are_exclusive(@data.records) { result.is_optimal() }
   claim result.list.score.units == @score() and result.lower_bound.units == @lower_bound()
   claim result.is_optimal() == (@score() == @lower_bound())
 
