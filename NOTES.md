@@ -1,8 +1,5 @@
 # Notes
 
-## Open question
-- Should rules with one label share a line of the short card even where that changes what the card does to my records? Take "if A then review, else if B then return, else if C then review", and a record that answers yes to just B and C. The list returns it, but "if A, or C then review" would review it, so the card's counts and score wouldn't be the ones that it gives by hand. I assumed not, since rules 1 and 3 below outrank the ticket, so there C stays below B. Only the dataset's records are looked at, as the ticket's first case needs, so a new record with answers unlike any of theirs can still get another label from the short card than from `predict`.
-
 ## What must always hold
 1. Each record is counted once, under the first rule that it matches, or under the final "else" if it matches none. It's at most one mistake, whatever it costs.
 2. Each rule, and the "else", predicts the label, of those that its own records have, whose records there cost the most in total.
@@ -23,7 +20,7 @@
 - A cost is a whole number, 0 or more, and is 1 if it isn't given. A dataset whose costs add up to more than 1,000,000,000,000 is refused.
 - The breakdown has an entry for every label in the dataset, in sorted order, with or without costs. It isn't printed.
 - Costs are printed on every line if any record's cost isn't 1, and otherwise on none.
-- On the short card, each rule in turn joins the first line with exactly its label where it would take no record from a line below. If there's none, it starts a line under the others, so a label can have several lines. The "else" never shares its line.
+- On the short card, each rule in turn joins the first line with exactly its label where it would take no record from a line below. If there's none, it starts a line under the others, so a label can have several lines. The "else" never shares its line. Only the dataset's records are looked at.
 - Every line of a list catches a record, and dropping any one rule would raise the score, even with a penalty of 0. Of several lists with the best score, the first that's found is returned, which may not be the shortest.
 - The list doesn't depend on the order of the records, or on how a finished search was split into calls of `advance`. It may depend on the order of the conditions.
 - As a search goes on, its score never rises and its lower bound never falls.

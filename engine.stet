@@ -80,6 +80,9 @@ pub fn Engine.new(data: Dataset, penalty: Penalty) -> Engine {
     drafts.best_of_one_field(engine.packed, penalty, starts, proof_only(data)),
     proof_only(data),
   )
+
+  // If all the conditions are one field, that last draft is the best list there is.
+  if starts.all(start => start == 0) { engine.waiting.clear() }
   engine
 }
 

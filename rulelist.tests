@@ -25,7 +25,8 @@ test "a search that's stopped early gives its gap, and doesn't say that it's opt
 
 test "the number that's printed after \"within\" is the gap" {
   // The best list has three rules. Before its first step, the search only knows that it needs two.
-  data = samples.parse("w:100 x:010 y:001 z:000 ".repeat(2000))
+  // The last condition repeats the first, since with just one field there would be no gap.
+  data = samples.parse("w:1001 x:0100 y:0010 z:0000 ".repeat(2000))
   outcome = find(data, 1200.25, tries: 0)
   expect outcome.lower_bound == 2400.5 and outcome.gap() == 1200.25
   expect "{outcome}".lines().last()
@@ -33,7 +34,7 @@ test "the number that's printed after \"within\" is the gap" {
 }
 
 test "the smallest gap is printed in full, and isn't called optimal" {
-  outcome = find(samples.parse("w:100 x:010 y:001 z:000"), 0.000001, tries: 0)
+  outcome = find(samples.parse("w:1001 x:0100 y:0010 z:0000"), 0.000001, tries: 0)
   expect "{outcome}".lines().last()
     == "0 mistakes, score 0.000003, within 0.000001 of the best possible"
 }
@@ -175,7 +176,8 @@ test "the order of the records doesn't change the list" (seed: u64, tries: u8) {
 }
 
 test "the order of the records doesn't change a list of suppliers" (seed: u64, tries: u8) {
-  expect_same_when_shuffled(samples.supplier_problem(seed, 20, 4), seed, Size(tries))
+  problem = samples.supplier_problem(seed, 20, 4, flags: each(0, 1))
+  expect_same_when_shuffled(problem, seed, Size(tries))
 }
 
 test "the order of the records doesn't choose between two labels that suit the else equally" {
@@ -608,7 +610,13 @@ test "where no two rules have one label, the short card is the usual text" {
 }
 
 test "the short card gives an open gap, and every rule on a shared line pays its penalty" {
-  expect find(suppliers_with_costs(), 100, tries: 0).short_card() == """
+  // The first supplier's condition is repeated, since with just one field there would be no gap.
+  suppliers = suppliers_with_costs()
+  data = Dataset.new(suppliers.conditions + ["S1 again"], suppliers.records.map(record => {
+    Record { ..record, answers: record.answers + [record.answers[0]] }
+  }))
+
+  expect find(data, 100, tries: 0).short_card() == """
     if S1, or S2, or S3, or S4, or S5, or S6, or S7 then review (700 records, 679 mistakes, cost 16,975)
     else pay (4,300 records, 129 mistakes, cost 12,900)
     808 mistakes, cost 29,875, score 30,575, within 500 of the best possible

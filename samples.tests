@@ -99,7 +99,8 @@ pub type Shape =
   | independent
   // Each holds for a few records, like a word in a note. Lists are long.
   | rare
-  // Just one holds for each record, like its supplier. Lists are long, and their order is free.
+  // Just one holds for each record, like its supplier, apart from a flag that keeps the gap open.
+  // Lists are long, and their order is nearly free.
   | categories
   // Each says that one of two numbers is over a limit. Most prefixes repeat an earlier one.
   | thresholds
@@ -113,7 +114,7 @@ pub fn shaped_dataset(shape: Shape, records: Size, conditions: Size) -> Dataset 
     answers = List.filled_by(conditions, at => match shape {
       :independent => rng.below(4) == 0
       :rare => rng.below(conditions) < 3
-      :categories => at == x
+      :categories => at == x or (at == 0 and y % 10 == 0)
       :thresholds => at < if at % 2 == 0 { x } else { y }
       :copies => (bits >> (at % 12)) & 1 == 1
     })
