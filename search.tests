@@ -1,3 +1,5 @@
+import random
+import ./dataset { Record }
 import ./samples
 
 test "advance stops with the step that uses up its tries" {
@@ -34,4 +36,26 @@ fn run_until(shape: samples.Shape, records: Size, conditions: Size, stage: Stage
   if stage is not :started { running.advance(300_000) }
   if stage is :reported { _ = running.outcome() }
   running.engine.tries
+}
+
+// Makes up records with costs from 1 to `max_cost`, and starts a search if `is_started`. A label
+// mostly follows from the answers, so that lists are long. Returns the number of rules.
+fn start_with(
+  shape: samples.Shape,
+  records: Size,
+  conditions: Size,
+  labels: Size,
+  max_cost: Size,
+  is_started: Bool,
+) -> Int {
+  var rng = random.new(2)
+  data = samples.dataset_of(
+    samples.shaped_dataset(shape, records, conditions).records.map(record => {
+      usual = (record.answers.find(true) else 0) + record.answers.count(answer => answer)
+      label = "{if rng.below(10) == 0 { rng.below(labels) } else { usual % labels }}"
+      Record { label, answers: record.answers, cost: 1 + rng.below(max_cost) }
+    })
+  )
+
+  if is_started { Search.new(data, 0.5).engine.best_order.size } else { 0 }
 }

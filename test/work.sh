@@ -44,9 +44,31 @@ check() {
   expect_at_most "the work of an outcome" $((work - old_work)) $((10 * answers))
 }
 
+# Sets `work` to what it costs to make up the records, and to start a search if this says to.
+start_with() {
+  printed=$(stet eval search.tests --cost "start_with(:$shape, $records, $conditions, $labels, $max_cost, $1)")
+  work=$(echo "$printed" | sed -n 's/.*cost: \([0-9]*\) units of work.*/\1/p')
+  : "${work:?$printed}"
+}
+
+# No number of tries can cut a start short, so only the input may account for its work, even where
+# its lists have nearly a rule for each condition.
+check_start() {
+  shape=$1 records=4000 conditions=1000 labels=$2 max_cost=$3
+  start_with false
+  old_work=$work
+  start_with true
+  expect_at_most "the work of starting with $labels labels, for each answer" \
+    $(((work - old_work) / (records * conditions))) "$4"
+}
+
 for each in independent rare categories thresholds copies; do
   check $each 4000 500
   check $each 250 8000
+
+  # Costs up to 100,000 take about eight bits for each record, where no costs take one.
+  check_start $each 3 1 400
+  check_start $each 50 100000 3200
 done
 
 exit $status
