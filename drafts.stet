@@ -5,7 +5,7 @@ part proofs/drafts
 
 import ./by_hand { are_exclusive, fitted_score, with_best_rule, with_best_rules }
 import ./dataset { Dataset }
-import ./packed { Packed, Remaining, Trial }
+import ./packed { Packed, Remaining, Trial, Trials }
 import ./scoring { Penalty, Score }
 import ./summary
 import ./tally
@@ -18,14 +18,14 @@ internal fn handmade(records: Packed, penalty: Penalty, data: ProofOnly<Dataset>
   proved require records.stands_for(data)
   claim result.order == with_best_rules(data, penalty, []) and records.can_ask(result.order)
 
-  var order = List<Size>(), remaining = records.remaining_after([])
-  while best_last_rule(records, penalty, remaining, data) is some(condition) {
-    invariant records.agrees_with(remaining) and remaining.order == order and records.can_ask(order)
+  var order = List<Size>(), trials = records.trials_after(records.remaining_after([]))
+  while best_last_rule(records, penalty, trials, data) is some(condition) {
+    invariant trials.remaining.order == order and records.can_ask(order)
     invariant with_best_rules(data, penalty, order) == with_best_rules(data, penalty, [])
     decreases fitted_score(data, penalty, order)
 
     order.push(condition)
-    remaining = records.without(remaining, condition)
+    trials = records.trials_without(trials, condition)
   }
 
   Draft { tries: (order.size + 1) * records.condition_count(), order }
@@ -35,24 +35,26 @@ internal fn handmade(records: Packed, penalty: Penalty, data: ProofOnly<Dataset>
 fn best_last_rule(
   records: Packed,
   penalty: Penalty,
-  remaining: Remaining,
+  trials: Trials,
   data: ProofOnly<Dataset>,
 ) -> Size? {
-  proved require records.stands_for(data) and records.agrees_with(remaining)
-  claim with_best_rule(data, penalty, remaining.order, data.conditions.size)
-    == if result is some(condition) { remaining.order + [condition] } else { remaining.order }
+  proved require records.stands_for(data) and records.agrees_with(trials.remaining)
 
-  else_excess = remaining.else_excess()
+  spec order = trials.remaining.order
+  claim with_best_rule(data, penalty, order, data.conditions.size)
+    == if result is some(condition) { order + [condition] } else { order }
+
+  else_excess = trials.remaining.else_excess()
   var best: Size? = none, to_beat: Score = penalty
   for condition in 0..records.condition_count() {
     // `best` is the rule that would be chosen by hand so far, and `to_beat` is what it saves.
-    invariant with_best_rule(data, penalty, remaining.order, condition)
-      == if best is some(last) { remaining.order + [last] } else { remaining.order }
-    invariant fitted_score(data, penalty, with_best_rule(data, penalty, remaining.order, condition))
-      == fitted_score(data, penalty, remaining.order) + penalty.units - to_beat.units
+    invariant with_best_rule(data, penalty, order, condition)
+      == if best is some(last) { order + [last] } else { order }
+    invariant fitted_score(data, penalty, with_best_rule(data, penalty, order, condition))
+      == fitted_score(data, penalty, order) + penalty.units - to_beat.units
 
-    trial = records.try_rule(remaining, condition)
-    proof score_of_one_more(records, data, penalty, remaining.order, condition, trial)
+    trial = trials.of(condition)
+    proof score_of_one_more(records, data, penalty, order, condition, trial)
     saved = Score(else_excess - trial.excess - trial.else_excess)
     if saved > to_beat { (best, to_beat) = (condition, saved) }
   }
@@ -152,7 +154,7 @@ fn savings(
   claim every label, saved in result { saved.units == saving(records, penalty, condition, label) }
 
   prove records.left_by(everything.order) == records.summary.tallies
-  counts = records.caught_by_label(everything, condition)
+  counts = records.count_caught(everything, condition).by_label
   most = counts.max() else panic("a dataset has a label")
   counts.map(count => max(Score(most - count) - penalty, 0))
 }

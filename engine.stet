@@ -10,8 +10,7 @@ part proofs/engine, proofs/ending
 import ./by_hand { are_exclusive, fitted_score, handmade_score }
 import ./dataset { Dataset }
 import ./drafts { Draft, no_order_scores_below }
-import ./fields
-import ./packed { Packed, Remaining, Trial }
+import ./packed { Packed, Remaining, Trial, Trials }
 import ./scoring { Penalty, Score }
 import ./summary
 import ./tally { Tally }
@@ -75,7 +74,7 @@ pub fn Engine.new(data: Dataset, penalty: Penalty) -> Engine {
     drafts.as_if_one_field(engine.packed, penalty, proof_only(data)),
     proof_only(data),
   )
-  starts = fields.earliest_starts(data)
+  starts = engine.packed.earliest_starts
   engine.consider(
     drafts.best_of_one_field(engine.packed, penalty, starts, proof_only(data)),
     proof_only(data),
@@ -263,31 +262,31 @@ fn Engine.dive(edit self, prefix: [Size], prefix_cost: Score, take start: Remain
   proved require @is_prefix(prefix, prefix_cost, start)
   claim @follows(old self)
 
-  var order = copy prefix, cost = prefix_cost, remaining = start
+  var order = copy prefix, cost = prefix_cost, trials = @packed.trials_after(start)
   while @can_catch_up(cost) {
-    invariant @follows(old self) and @is_prefix(order, cost, remaining)
+    invariant @follows(old self) and @is_prefix(order, cost, trials.remaining)
     decreases @packed.left_by(order).size
 
     @tries += @packed.condition_count()
     @dive_tries += @packed.condition_count()
-    (condition, trial) = @best_value_rule(remaining) else return
+    (condition, trial) = @best_value_rule(trials) else return
     proof costs_of_one_more(@packed, @penalty, order, condition, trial)
     proof a_worthy_rule_leaves_fewer(@packed, @penalty, order, condition)
     cost += Score(trial.excess) + @penalty
     @offer(order, condition, cost + Score(trial.else_excess))
     order.push(condition)
-    remaining = @packed.without(remaining, condition)
+    trials = @packed.trials_without(trials, condition)
   }
 }
 
 // Returns the next rule that costs least for each record that it gets right.
-fn Engine.best_value_rule(self, remaining: Remaining) -> (Size, Trial)? {
-  proved require @packed.agrees_with(remaining)
-  claim @is_next_rule(result, remaining)
+fn Engine.best_value_rule(self, trials: Trials) -> (Size, Trial)? {
+  proved require @packed.agrees_with(trials.remaining)
+  claim @is_next_rule(result, trials.remaining)
 
   var best: (Size, Trial)? = none, least_price = F64.infinity()
   for condition in 0..@packed.condition_count() {
-    trial = @packed.try_rule(remaining, condition)
+    trial = trials.of(condition)
     if not @can_pay_its_way(trial) { continue }
 
     price = F64((Score(trial.excess) + @penalty).units) / F64(trial.most_saved)

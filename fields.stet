@@ -6,7 +6,12 @@ import ./dataset { Dataset }
 // with it. So a stretch is a field if none of its conditions has an earliest start beyond its own.
 pub fn earliest_starts(data: Dataset) -> List<Size> {
   var starts = List.filled(data.conditions.size, Size(0))
+
+  // It's common for a few records to show that every condition overlaps the one before it.
+  latest = List.filled_by(data.conditions.size, condition => Size(condition))
   for record in data.records {
+    if starts == latest { break }
+
     var after_last_yes: Size = 0
     for condition, is_yes in record.answers {
       if is_yes {

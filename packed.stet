@@ -1,11 +1,12 @@
 // The records as bits, so that the search can try a rule on 64 of them at once.
 // Each bit is one of the weighted samples of weights.stet.
 
-part subsets, proofs/packed
+part subsets, trials, proofs/packed
 
 import splitmix
 import ./by_hand { holds }
 import ./dataset { Dataset, Record }
+import ./fields
 import ./groups { answers_at }
 import ./summary { Summary }
 import ./tally { Tally }
@@ -15,6 +16,8 @@ pub type Packed {
   pub readonly unavoidable: Size,
   // The text of each label's number.
   pub readonly labels: List<Text>,
+  // From `fields.earliest_starts`.
+  pub readonly earliest_starts: List<Size>,
   blocks_by_label: List<List<Block>>,
   matrix: Matrix,
   pub readonly summary: ProofOnly<Summary>,
@@ -54,6 +57,9 @@ pub type Remaining {
   pub readonly order: ProofOnly<List<Size>>,
 }
 
+// How many of some records have each label, and how many are in their group's majority.
+pub data Counts { by_label: List<Int>, attainable: Int }
+
 // What would come of adding a rule.
 pub data Trial {
   // The most mistakes that the rule could save, however else its records would be labeled.
@@ -81,6 +87,7 @@ pub fn Packed.new(data: Dataset) -> Packed {
   Packed {
     unavoidable: weighted.unavoidable,
     labels: weighted.labels,
+    earliest_starts: fields.earliest_starts(data),
     blocks_by_label,
     matrix,
     summary: weighted.summary,
@@ -153,6 +160,11 @@ inline fn word_for(records: [Record], samples: [Size], condition: Size) -> u64 {
 }
 
 pub fn Packed.condition_count(self) -> Size { @matrix.columns.size }
+
+// False only if no record meets both conditions, which it knows of any two in one field.
+pub fn Packed.may_overlap(self, a: Size, b: Size) -> Bool {
+  a == b or min(a, b) < @earliest_starts[max(a, b)]
+}
 
 // Returns the records that none of these conditions holds for.
 pub fn Packed.remaining_after(self, order: [Size]) -> Remaining {
@@ -269,25 +281,27 @@ internal simd fn Packed.try_rule(self, remaining: Remaining, condition: Size) ->
   }
 }
 
-// Counts the records of each label that a rule with this condition would catch next.
-internal simd fn Packed.caught_by_label(self, remaining: Remaining, condition: Size) -> List<Int> {
+// Counts the records that a rule with this condition would catch next.
+internal simd fn Packed.count_caught(self, remaining: Remaining, condition: Size) -> Counts {
   proved require @agrees_with(remaining)
 
   spec caught = tally.caught(@left_by(remaining.order), condition)
-  claim result.size == @label_count()
-  claim every label, count in result { count == tally.votes(caught, label) }
+  claim result.by_label.size == @label_count()
+  claim every label, count in result.by_label { count == tally.votes(caught, label) }
 
-  var counts = List<Int>()
+  var by_label = List<Int>(), attainable = 0
+  by_label.reserve(@blocks_by_label.size)
   for label, blocks in @blocks_by_label {
-    invariant counts.size == label
-      and every done, count in counts { count == tally.votes(caught, done) }
+    invariant by_label.size == label
+      and every done, count in by_label { count == tally.votes(caught, done) }
 
-    (count, _) = count_shared(blocks, remaining.bits, @matrix.columns[condition])
+    (count, in_majority) = count_shared(blocks, remaining.bits, @matrix.columns[condition])
     proof counts_of_the_caught(self, remaining.bits, remaining.order, condition, label)
-    counts.push(count)
+    by_label.push(count)
+    attainable += in_majority
   }
 
-  counts
+  Counts { by_label, attainable }
 }
 
 // Counts the records of these blocks that are in both sets, and those of them that are in their

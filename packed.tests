@@ -1,3 +1,4 @@
+import random
 import ./samples
 import ./scoring
 
@@ -41,5 +42,18 @@ test "the bits count the same mistakes as the records do" (
     expect remaining.by_label == afresh.by_label and remaining.attainable == afresh.attainable
     expect remaining.else_excess() == trial.else_excess
     expect packed.unavoidable + excess + trial.else_excess == scoring.fit(data, prefix, 0).mistakes
+  }
+}
+
+// Suppliers catch few records and flags many, so both ways of updating the counts are used.
+test "trials that are kept up to date are the ones that trying each rule would give" (seed: u64) {
+  data = samples.with_costs(samples.supplier_problem(seed, 40, 3, flags: 3), seed).data
+  packed = Packed.new(data)
+  var trials = packed.trials_after(packed.remaining_after([])), rng = random.new(seed)
+  for _ in 0..12 {
+    trials = packed.trials_without(trials, rng.below(43))
+    for condition in 0..43 {
+      expect trials.of(condition) == packed.try_rule(trials.remaining, condition)
+    }
   }
 }

@@ -39,18 +39,25 @@ internal fn tidied(records: Packed, penalty: Penalty, order: [Size]) -> Draft {
 // Adds a rule, which takes its records from the lines below it.
 fn Lines.insert(edit self, packed: Packed, place: Size, condition: Size) {
   var own = Subset.new()
-  for line in place..@records.size { own.add(packed.take_caught(edit @records[line], condition)) }
+  for line in place..@records.size {
+    if may_meet(packed, @order, line, condition) {
+      own.add(packed.take_caught(edit @records[line], condition))
+    }
+  }
+
   @order.insert(place, condition)
   @records.insert(place, own)
 }
 
 // Removes a rule, and hands its records down to the lines below. Returns those records.
 fn Lines.remove(edit self, packed: Packed, at: Size) -> Subset {
-  _ = @order.remove(at)
+  condition = @order.remove(at)
   own = @records.remove(at)
   var falling = copy own
   for line in at..@order.size {
-    @records[line].add(packed.take_caught(edit falling, @order[line]))
+    if may_meet(packed, @order, line, condition) {
+      @records[line].add(packed.take_caught(edit falling, @order[line]))
+    }
   }
 
   @records[@order.size].add(falling)
@@ -64,7 +71,12 @@ fn Lines.best_place(self, packed: Packed, condition: Size, usual: Size) -> (Size
   var own = packed.by_label(Subset.new()), own_correct = 0, lost = 0
   var best_place = usual, most_saved = -1
   for place, line in reverse @records {
-    taken = packed.caught_from(line, condition)
+    taken = if may_meet(packed, @order, place, condition) {
+      packed.caught_from(line, condition)
+    } else {
+      Subset.new()
+    }
+
     if not taken.is_empty() {
       var kept = packed.by_label(line)
       lost += most(kept)
@@ -84,6 +96,12 @@ fn Lines.best_place(self, packed: Packed, condition: Size, usual: Size) -> (Size
   }
 
   (best_place, most_saved)
+}
+
+// False only if none of this line's records can meet the condition. Most lines of a long list
+// belong to one field, so this saves looking at their records.
+fn may_meet(packed: Packed, order: [Size], line: Size, condition: Size) -> Bool {
+  line == order.size or packed.may_overlap(order[line], condition)
 }
 
 fn most(by_label: [Int]) -> Int { by_label.max() else panic("a dataset has a label") }
