@@ -92,6 +92,22 @@ pub spec fn no_move_scores_below(
   }
 }
 
+// Whether every list that drops one of these rules scores more than `bound`, with any labels.
+pub spec fn every_drop_scores_above(
+  bound: Score,
+  data: Dataset,
+  penalty: Penalty,
+  order: [Size],
+) -> Bool {
+  every at in 0..order.size {
+    every labels: List<Text> {
+      if labels.size == order.size {
+        bound.units < score_of(data, penalty, order.without(at), labels)
+      }
+    }
+  }
+}
+
 // The records that are counted under this line.
 pub spec fn records_under(records: [Record], order: [Size], line: Int) -> [Record] {
   records.filter(record => line_for(record.answers, order) == line)
@@ -165,6 +181,10 @@ pub spec fn has_one_yes_at_most(answers: [Bool]) -> Bool {
 // Whether no record answers yes to more than one condition.
 pub spec fn are_exclusive(records: [Record]) -> Bool {
   every record in records { has_one_yes_at_most(record.answers) }
+}
+
+pub spec fn are_apart(records: [Record], a: Int, b: Int) -> Bool {
+  every record in records { not (holds(record.answers, a) and holds(record.answers, b)) }
 }
 
 pub spec fn has_one_yes_among(answers: [Bool], start: Int, end: Int) -> Bool {

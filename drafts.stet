@@ -3,8 +3,9 @@
 
 part proofs/drafts
 
-import ./by_hand { are_exclusive, fitted_score, with_best_rule, with_best_rules }
+import ./by_hand { asks_within, fitted_score, is_field, with_best_rule, with_best_rules }
 import ./dataset { Dataset }
+import ./fields
 import ./packed { Packed, Remaining, Trial, Trials }
 import ./scoring { Penalty, Score }
 import ./summary
@@ -20,7 +21,9 @@ internal fn handmade(records: Packed, penalty: Penalty, data: ProofOnly<Dataset>
 
   var order = List<Size>(), trials = records.trials_after(records.remaining_after([]))
   while best_last_rule(records, penalty, trials, data) is some(condition) {
-    invariant trials.remaining.order == order and records.can_ask(order)
+    invariant records.agrees_with_all(trials)
+      and trials.remaining.order == order
+      and records.can_ask(order)
     invariant with_best_rules(data, penalty, order) == with_best_rules(data, penalty, [])
     decreases fitted_score(data, penalty, order)
 
@@ -38,7 +41,7 @@ fn best_last_rule(
   trials: Trials,
   data: ProofOnly<Dataset>,
 ) -> Size? {
-  proved require records.stands_for(data) and records.agrees_with(trials.remaining)
+  proved require records.stands_for(data) and records.agrees_with_all(trials)
 
   spec order = trials.remaining.order
   claim with_best_rule(data, penalty, order, data.conditions.size)
@@ -53,7 +56,7 @@ fn best_last_rule(
     invariant fitted_score(data, penalty, with_best_rule(data, penalty, order, condition))
       == fitted_score(data, penalty, order) + penalty.units - to_beat.units
 
-    trial = trials.of(condition)
+    trial = records.trial_of(trials, condition)
     proof score_of_one_more(records, data, penalty, order, condition, trial)
     saved = Score(else_excess - trial.excess - trial.else_excess)
     if saved > to_beat { (best, to_beat) = (condition, saved) }
@@ -62,26 +65,54 @@ fn best_last_rule(
   best
 }
 
-// The best of the lists that use just one field. `starts` is from `fields.earliest_starts`.
-//
-// Within a field, no rule can take records from another. So once the label of the "else" is chosen,
-// the best list has just the rules that save something against that label.
+// The best of the lists that use just one field.
 internal fn best_of_one_field(
   records: Packed,
   penalty: Penalty,
-  starts: [Size],
   data: ProofOnly<Dataset>,
 ) -> Draft {
   proved require records.stands_for(data)
+    and fields.are_earliest(records.earliest_starts, data.records)
   claim records.can_ask(result.order)
-  claim if are_exclusive(data.records) {
-    no_order_scores_below(fitted_score(data, penalty, result.order), data, penalty)
-  }
+  claim no_field_order_scores_below(fitted_score(data, penalty, result.order), data, penalty)
+
+  choice = best_choice(records, penalty, records.earliest_starts)
+  draft = draft_for(records, penalty, choice)
+  proof most_worth_scores_least(records, data, penalty, draft.order, choice)
+  draft
+}
+
+// The list that would be best if all the conditions were one field. Where they're suppliers and a
+// few flags, it often has just the right rules, though not in the right order.
+internal fn as_if_one_field(records: Packed, penalty: Penalty) -> Draft {
+  claim records.can_ask(result.order)
+
+  starts = List.filled(records.condition_count(), Size(0))
+  draft_for(records, penalty, best_choice(records, penalty, starts))
+}
+
+// The field `start..end`, and a label for the "else". `worth` is what that label's own records, and
+// the savings of the field's rules against it, come to. It's in a Score's units. Conditions that
+// overlap each save the same costs again, which can come to more than a Score holds.
+data Choice { start: Size, end: Size, else_label: Size, worth: i128 }
+
+// Within a field, no rule can take records from another. So once the label of the "else" is chosen,
+// the best list has just the rules that save something against that label.
+fn draft_for(records: Packed, penalty: Penalty, choice: Choice) -> Draft {
+  proved require choice.start <= choice.end
+  claim asks_within(result.order, choice.start, choice.end)
+  claim reaches(records, penalty, result.order, choice, choice.end)
 
   everything = records.remaining_after([])
-  choice = best_choice(records, penalty, everything, starts)
   var order = List<Size>()
+  proof worth_of_no_rules(records, penalty, choice.start, choice.else_label)
   for condition in choice.start..choice.end {
+    invariant asks_within(order, choice.start, condition)
+    invariant reaches(records, penalty, order, choice, condition)
+
+    proof worth_of_one_more(
+      records, penalty, choice.start, choice.end, order, condition, choice.else_label,
+    )
     if savings(records, penalty, everything, condition)[choice.else_label] > 0 {
       order.push(condition)
     }
@@ -90,29 +121,27 @@ internal fn best_of_one_field(
   Draft { order, tries: 3 * records.condition_count() }
 }
 
-// The list that would be best if all the conditions were one field. Where they're suppliers and a
-// few flags, it often has just the right rules, though not in the right order.
-internal fn as_if_one_field(records: Packed, penalty: Penalty, data: ProofOnly<Dataset>) -> Draft {
-  proved require records.stands_for(data)
-  claim records.can_ask(result.order)
-
-  best_of_one_field(records, penalty, List.filled(records.condition_count(), Size(0)), data)
-}
-
-// The field `start..end`, and a label for the "else". `worth` is what that label's own records, and
-// the savings of the field's rules against it, come to. It's in a Score's units. Conditions that
-// overlap each save the same costs again, which can come to more than a Score holds.
-data Choice { start: Size, end: Size, else_label: Size, worth: i128 }
-
 // Returns the last of the choices that are worth the most. It slides along the conditions, and
-// tries the longest field that ends at each one.
-fn best_choice(records: Packed, penalty: Penalty, everything: Remaining, starts: [Size]) -> Choice {
-  proved require records.agrees_with(everything) and everything.order.size == 0
+// tries the longest field that ends at each one. `starts` is as from `fields.earliest_starts`.
+fn best_choice(records: Packed, penalty: Penalty, starts: [Size]) -> Choice {
+  proved require starts.size == records.condition_count()
+    and every at, start in starts { start <= at }
+  claim is_best_choice(records, penalty, starts, result, starts.size)
 
+  everything = records.remaining_after([])
+  prove records.left_by([]) == records.summary.tallies
   var worths = everything.by_label.map(count => i128(Score(count).units))
   var start: Size = 0, best = with_best_label(records, 0, 0, worths)
   for last, earliest_start in starts {
+    invariant are_the_worths(records, penalty, start, last, worths)
+    invariant is_longest(starts, start, last)
+    invariant is_best_choice(records, penalty, starts, best, last)
+
+    spec (old_start, old_best) = (start, best)
     while start < earliest_start {
+      invariant old_start <= start <= max(old_start, earliest_start)
+      invariant are_the_worths(records, penalty, start, last, worths)
+
       for label, saved in savings(records, penalty, everything, start) {
         worths[label] -= saved.units
       }
@@ -123,6 +152,8 @@ fn best_choice(records: Packed, penalty: Penalty, everything: Remaining, starts:
     for label, saved in savings(records, penalty, everything, last) { worths[label] += saved.units }
     choice = with_best_label(records, start, last + 1, worths)
     if choice.worth >= best.worth { best = choice }
+    prove is_longest(starts, start, last + 1)
+    proof one_more_choice(records, penalty, starts, worths, choice, old_best, best)
   }
 
   best
@@ -130,8 +161,12 @@ fn best_choice(records: Packed, penalty: Penalty, everything: Remaining, starts:
 
 // Ties go by the labels' text, since their numbers depend on the order of the records.
 fn with_best_label(records: Packed, start: Size, end: Size, worths: [i128]) -> Choice {
+  claim result.start == start and result.end == end and result.has_the_most(worths)
+
   var best: Size = 0
   for label, worth in worths {
+    invariant every earlier in 0..label { worths[earlier] <= worths[best] }
+
     if worth > worths[best]
         or (worth == worths[best] and records.labels[label] < records.labels[best]) {
       best = label
@@ -161,10 +196,14 @@ fn savings(
 
 // The claims are written in these terms, which are never compiled.
 
-pub spec fn no_order_scores_below(bound: Int, data: Dataset, penalty: Penalty) -> Bool {
-  every order: List<Size> {
-    if every condition in order { condition < data.conditions.size } {
-      bound <= fitted_score(data, penalty, order)
+pub spec fn no_field_order_scores_below(bound: Int, data: Dataset, penalty: Penalty) -> Bool {
+  every end in 0..=data.conditions.size {
+    every start in 0..=end {
+      every order: List<Size> {
+        if is_field(data.records, start, end) and asks_within(order, start, end) {
+          bound <= fitted_score(data, penalty, order)
+        }
+      }
     }
   }
 }

@@ -9,7 +9,8 @@ part proofs/engine, proofs/ending
 
 import ./by_hand { are_exclusive, fitted_score, handmade_score }
 import ./dataset { Dataset }
-import ./drafts { Draft, no_order_scores_below }
+import ./drafts { Draft, no_field_order_scores_below }
+import ./fields
 import ./packed { Packed, Remaining, Trial, Trials }
 import ./scoring { Penalty, Score }
 import ./summary
@@ -57,11 +58,12 @@ fn is_cheaper(a: Candidate, b: Candidate) -> Bool { a.cost < b.cost }
 
 // Starts a search, tries every list of one rule, makes a first dive, and considers the drafts.
 pub fn Engine.new(data: Dataset, penalty: Penalty) -> Engine {
-  claim result.has_lost_nothing() and result.penalty == penalty
+  claim result.has_lost_nothing() and result.is_tidy() and result.penalty == penalty
   claim result.packed.summary.stands_for(data.records)
   claim result.packed.condition_count() == data.conditions.size
   claim result.score() <= handmade_score(data, penalty)
-  claim if are_exclusive(data.records) { no_order_scores_below(result.score(), data, penalty) }
+  claim no_field_order_scores_below(result.score(), data, penalty)
+  claim if are_exclusive(data.records) { result.least_cost() == result.best_cost.units }
 
   records = Packed.new(data)
   everything = records.remaining_after([])
@@ -70,19 +72,28 @@ pub fn Engine.new(data: Dataset, penalty: Penalty) -> Engine {
   engine.dive([], 0, everything)
   engine.tidy_best()
   engine.consider(drafts.handmade(engine.packed, penalty, proof_only(data)), proof_only(data))
+  engine.consider(drafts.as_if_one_field(engine.packed, penalty), proof_only(data))
   engine.consider(
-    drafts.as_if_one_field(engine.packed, penalty, proof_only(data)),
-    proof_only(data),
-  )
-  starts = engine.packed.earliest_starts
-  engine.consider(
-    drafts.best_of_one_field(engine.packed, penalty, starts, proof_only(data)),
+    drafts.best_of_one_field(engine.packed, penalty, proof_only(data)),
     proof_only(data),
   )
 
   // If all the conditions are one field, that last draft is the best list there is.
-  if starts.all(start => start == 0) { engine.waiting.clear() }
+  proof fields.say_if_exclusive(engine.packed.earliest_starts, data)
+  if engine.packed.earliest_starts.all(start => start == 0) {
+    proof one_field_is_unbeatable(engine, data)
+    engine.finish()
+  }
+
   engine
+}
+
+// Discards every waiting prefix.
+fn Engine.finish(edit self) {
+  proved require @has_lost_nothing() and @is_unbeatable()
+  claim @has_lost_nothing() and @least_cost() == @best_cost.units
+
+  @waiting.clear()
 }
 
 // Keeps and tidies a draft, if it's the best list so far.
@@ -90,6 +101,7 @@ fn Engine.consider(edit self, draft: Draft, data: ProofOnly<Dataset>) {
   proved require @packed.stands_for(data) and @packed.can_ask(draft.order) and @has_lost_nothing()
   claim @follows(old self) and @has_lost_nothing()
   claim @score() <= fitted_score(data, @penalty, draft.order)
+  claim if (old self).is_tidy() { @is_tidy() }
 
   spec before = self
   start = @tries
@@ -146,6 +158,7 @@ fn Engine.can_pay_its_way(self, trial: Trial) -> Bool { Score(trial.most_saved) 
 internal fn Engine.step(edit self) {
   proved require @has_lost_nothing()
   claim @has_lost_nothing() and @follows(old self)
+  claim if (old self).is_tidy() { @is_tidy() }
   claim @least_cost() >= (old self).least_cost()
   claim @most_steps_left() < (old self).most_steps_left()
 
@@ -198,7 +211,7 @@ fn Engine.extend(edit self, order: [Size], cost: Score, remaining: Remaining) {
   proved require @best_cost.units <= list_cost(@packed, @penalty, order)
   proved require cost_at_most(@packed, @penalty, @extended, cost)
   proved require every other in @waiting.items() { cost <= other.cost }
-  claim @follows(old self) and @extended == old @extended + [order]
+  claim @only_improves(old self) and @extended == old @extended + [order]
   claim @most_steps_left() < (old self).most_steps_left() + most_steps_for(@packed, order)
   claim every other in (old @waiting).items() { @waiting.items().has(other) }
   claim every condition in 0..@packed.condition_count() {
@@ -231,7 +244,7 @@ inline fn Engine.try_next_rule(
   proved require @is_prefix(order, cost, remaining) and condition < @packed.condition_count()
   proved require parent < @extended.size and @extended[parent] == order
   proved require cost_at_most(@packed, @penalty, @extended, cost)
-  claim @follows(old self) and @has_handled(parent, condition)
+  claim @only_improves(old self) and @has_handled(parent, condition)
   claim @most_steps_left() <= (old self).most_steps_left() + most_steps_for_next(@packed, order)
   claim every other in (old @waiting).items() { @waiting.items().has(other) }
 
@@ -260,11 +273,12 @@ inline fn Engine.enqueue(edit self, next: Candidate) {
 // dives a search that's stopped early would have seen no long list, and would have discarded less.
 fn Engine.dive(edit self, prefix: [Size], prefix_cost: Score, take start: Remaining) {
   proved require @is_prefix(prefix, prefix_cost, start)
-  claim @follows(old self)
+  claim @only_improves(old self)
 
   var order = copy prefix, cost = prefix_cost, trials = @packed.trials_after(start)
   while @can_catch_up(cost) {
-    invariant @follows(old self) and @is_prefix(order, cost, trials.remaining)
+    invariant @only_improves(old self) and @is_prefix(order, cost, trials.remaining)
+    invariant @packed.agrees_with_all(trials)
     decreases @packed.left_by(order).size
 
     @tries += @packed.condition_count()
@@ -281,12 +295,12 @@ fn Engine.dive(edit self, prefix: [Size], prefix_cost: Score, take start: Remain
 
 // Returns the next rule that costs least for each record that it gets right.
 fn Engine.best_value_rule(self, trials: Trials) -> (Size, Trial)? {
-  proved require @packed.agrees_with(trials.remaining)
+  proved require @packed.agrees_with_all(trials)
   claim @is_next_rule(result, trials.remaining)
 
   var best: (Size, Trial)? = none, least_price = F64.infinity()
   for condition in 0..@packed.condition_count() {
-    trial = trials.of(condition)
+    trial = @packed.trial_of(trials, condition)
     if not @can_pay_its_way(trial) { continue }
 
     price = F64((Score(trial.excess) + @penalty).units) / F64(trial.most_saved)
@@ -307,7 +321,7 @@ fn Engine.offer(edit self, order: [Size], last: Size, cost: Score) {
 
 // Moves and drops rules of the best list, until no more of that helps.
 fn Engine.tidy_best(edit self) {
-  claim @follows(old self)
+  claim @follows(old self) and @is_tidy()
 
   draft = tidy.tidied(@packed, @penalty, @best_order)
   @tries += draft.tries + draft.order.size
@@ -342,6 +356,8 @@ pub spec fn list_cost(records: Packed, penalty: Penalty, order: [Size]) -> Int {
 
 // The score of the best list so far.
 pub spec fn Engine.score(self) -> Int { @packed.unavoidable * 1_000_000 + @best_cost.units }
+
+pub spec fn Engine.is_tidy(self) -> Bool { tidy.is_tidy(@packed, @penalty, @best_order) }
 
 // The cost that the lower bound stands for.
 pub spec fn Engine.least_cost(self) -> Int {

@@ -1,7 +1,7 @@
 // The records as bits, so that the search can try a rule on 64 of them at once.
 // Each bit is one of the weighted samples of weights.stet.
 
-part subsets, trials, proofs/packed
+part subsets, trials, proofs/packed, proofs/subsets
 
 import splitmix
 import ./by_hand { holds }
@@ -9,7 +9,7 @@ import ./dataset { Dataset, Record }
 import ./fields
 import ./groups { answers_at }
 import ./summary { Summary }
-import ./tally { Tally }
+import ./tally { Query, Tally }
 import ./weights { Kind, Pick, Samples, Weighted }
 
 pub type Packed {
@@ -23,6 +23,8 @@ pub type Packed {
   pub readonly summary: ProofOnly<Summary>,
 }
   claim @summary.unavoidable == @unavoidable
+  claim @earliest_starts.size == @matrix.columns.size
+    and fields.keep_apart(@earliest_starts, @summary.tallies)
   claim @summary.labels.size == @blocks_by_label.size and @blocks_by_label.size > 0
   claim every each in @summary.tallies { each.majority < @blocks_by_label.size }
   claim every label, blocks in @blocks_by_label {
@@ -73,6 +75,7 @@ pub data Trial {
 pub fn Packed.new(data: Dataset) -> Packed {
   claim result.summary.stands_for(data.records)
   claim result.condition_count() == data.conditions.size
+  claim fields.describe(result.earliest_starts, data)
 
   weighted = Weighted.of(data)
   columns = List.filled(data.conditions.size, List<u64>())
@@ -163,6 +166,8 @@ pub fn Packed.condition_count(self) -> Size { @matrix.columns.size }
 
 // False only if no record meets both conditions, which it knows of any two in one field.
 pub fn Packed.may_overlap(self, a: Size, b: Size) -> Bool {
+  claim result or tally.are_apart(@summary.tallies, a, b)
+
   a == b or min(a, b) < @earliest_starts[max(a, b)]
 }
 
@@ -284,16 +289,15 @@ internal simd fn Packed.try_rule(self, remaining: Remaining, condition: Size) ->
 // Counts the records that a rule with this condition would catch next.
 internal simd fn Packed.count_caught(self, remaining: Remaining, condition: Size) -> Counts {
   proved require @agrees_with(remaining)
+  claim @are_caught_next(result, remaining.order, condition)
 
   spec caught = tally.caught(@left_by(remaining.order), condition)
-  claim result.by_label.size == @label_count()
-  claim every label, count in result.by_label { count == tally.votes(caught, label) }
-
   var by_label = List<Int>(), attainable = 0
   by_label.reserve(@blocks_by_label.size)
   for label, blocks in @blocks_by_label {
     invariant by_label.size == label
       and every done, count in by_label { count == tally.votes(caught, done) }
+    invariant attainable == majorities_below(caught, label)
 
     (count, in_majority) = count_shared(blocks, remaining.bits, @matrix.columns[condition])
     proof counts_of_the_caught(self, remaining.bits, remaining.order, condition, label)
@@ -301,6 +305,7 @@ internal simd fn Packed.count_caught(self, remaining: Remaining, condition: Size
     attainable += in_majority
   }
 
+  proof all_majorities(caught, @label_count())
   Counts { by_label, attainable }
 }
 
@@ -369,4 +374,13 @@ pub spec fn Packed.is_trial(self, trial: Trial, rest: [Tally], condition: Int) -
   trial.most_saved == tally.most_votes(tally.caught(rest, condition), @label_count())
     and trial.excess == @excess(tally.caught(rest, condition))
     and trial.else_excess == @excess(tally.left(rest, condition))
+}
+
+// Whether these are the counts of the records that a rule would catch after `order`.
+pub spec fn Packed.are_caught_next(self, counts: Counts, order: [Size], condition: Int) -> Bool {
+  opaque
+  caught = tally.caught(@left_by(order), condition)
+  counts.by_label.size == @label_count()
+    and tally.are_the_votes(counts.by_label, caught)
+    and counts.attainable == tally.attainable(caught)
 }

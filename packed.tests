@@ -53,7 +53,7 @@ test "trials that are kept up to date are the ones that trying each rule would g
   for _ in 0..12 {
     trials = packed.trials_without(trials, rng.below(43))
     for condition in 0..43 {
-      expect trials.of(condition) == packed.try_rule(trials.remaining, condition)
+      expect packed.trial_of(trials, condition) == packed.try_rule(trials.remaining, condition)
     }
   }
 }

@@ -5,8 +5,8 @@ pub module
 
 import ./breakdown
 import ./by_hand {
-  are_exclusive, cost_of_mistakes, handmade_score, mistakes_of, no_field_scores_below,
-  no_list_scores_below, no_move_scores_below, no_single_rule_scores_below,
+  are_exclusive, cost_of_mistakes, handmade_score, mistakes_of, every_drop_scores_above,
+  no_field_scores_below, no_list_scores_below, no_move_scores_below, no_single_rule_scores_below,
 }
 import ./dataset
 import ./scoring
@@ -39,6 +39,7 @@ pub fn find(data: Dataset, penalty: Penalty, tries: Size = 10_000_000) -> Outcom
   claim result.list.is_no_worse_than_guessing(data)
   claim no_single_rule_scores_below(result.list.score, data, penalty)
   claim no_move_scores_below(result.list.score, data, penalty, result.list.order())
+  claim every_drop_scores_above(result.list.score, data, penalty, result.list.order())
   claim result.list.score.units <= handmade_score(data, penalty)
   claim no_field_scores_below(result.list.score, data, penalty)
   claim if are_exclusive(data.records) { no_list_scores_below(result.list.score, data, penalty) }

@@ -4,14 +4,16 @@
 part proofs/search
 
 import ./by_hand {
-  are_exclusive, cost_of_mistakes, handmade_score, is_list, mistakes_of, no_field_scores_below,
-  no_list_scores_below, no_move_scores_below, no_single_rule_scores_below, score_of,
+  are_exclusive, cost_of_mistakes, handmade_score, is_list, mistakes_of, every_drop_scores_above,
+  no_field_scores_below, no_list_scores_below, no_move_scores_below, no_single_rule_scores_below,
+  score_of,
 }
 import ./dataset { Dataset }
-import ./drafts { no_order_scores_below }
+import ./drafts { no_field_order_scores_below }
 import ./engine { Engine }
 import ./scoring { Penalty, RuleList, Score }
 import ./summary
+import ./tidy
 
 // The best list that a search has found, and a score that no list can beat.
 pub type Outcome { pub readonly list: RuleList, pub readonly lower_bound: Score }
@@ -50,11 +52,12 @@ fn brief(score: Score) -> Text { "{score}".without_trailing_zeros().with_commas(
 
 // A search that its caller runs a little at a time, to show progress or to stop at a deadline.
 pub type Search { data: read Dataset, penalty: Penalty, engine: Engine }
-  claim @engine.has_lost_nothing() and @engine.penalty == @penalty
+  claim @engine.has_lost_nothing() and @engine.is_tidy() and @engine.penalty == @penalty
   claim @engine.packed.summary.stands_for(@data.records)
   claim @engine.packed.condition_count() == @data.conditions.size
   claim @engine.score() <= handmade_score(@data, @penalty)
-  claim if are_exclusive(@data.records) { no_order_scores_below(@engine.score(), @data, @penalty) }
+  claim no_field_order_scores_below(@engine.score(), @data, @penalty)
+  claim if are_exclusive(@data.records) { @score() == @lower_bound() }
 
 // Starts a search. It has an outcome at once, which is as good as the list made by hand.
 pub fn Search.new(data: Dataset, penalty: Penalty) -> Search {
@@ -106,6 +109,7 @@ pub fn Search.outcome(self) -> Outcome {
   claim no_list_scores_below(result.lower_bound, @data, @penalty)
   claim no_single_rule_scores_below(result.list.score, @data, @penalty)
   claim no_move_scores_below(result.list.score, @data, @penalty, result.list.order())
+  claim every_drop_scores_above(result.list.score, @data, @penalty, result.list.order())
   claim result.list.score.units <= handmade_score(@data, @penalty)
   claim no_field_scores_below(result.list.score, @data, @penalty)
   claim if are_exclusive(@data.records) { no_list_scores_below(result.list.score, @data, @penalty) }
@@ -121,7 +125,8 @@ pub fn Search.outcome(self) -> Outcome {
   proof scoring.short_card_stands_in(list, @data, @penalty)
   lower_bound = @engine.lower_bound()
   proof no_single_rule_is_better(self, list.score)
-  proof no_list_is_better_if_exclusive(self, list.score)
+  proof no_rule_is_out_of_place(self, list.score)
+  proof no_field_is_better(self, list.score)
   proof bound_holds_for_every_list(self, lower_bound)
   Outcome { list, lower_bound }
 }

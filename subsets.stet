@@ -3,61 +3,187 @@
 
 part of packed
 
-pub type Subset { pieces: List<Piece> }
+pub type Subset { pieces: List<Piece>, pub readonly tallies: ProofOnly<List<Tally>> }
 
 // Some of the bits of one word, with the label and the kind of that word's block.
 data Piece { word: Size, bits: u64, label: Size, kind: Kind }
 
-pub fn Subset.new() -> Subset { Subset { pieces: [] } }
+pub fn Packed.no_records(self) -> Subset {
+  claim @has_just(result, [])
+
+  Subset { pieces: [], tallies: proof_only([]) }
+}
 
 pub fn Subset.is_empty(self) -> Bool { @pieces.is_empty() }
 
-// Adds some records that it doesn't have yet.
-pub fn Subset.add(edit self, take other: Subset) { @pieces.append(take other.pieces) }
+// Adds the other subset's records, so that this one has all of `whole`.
+internal fn Packed.join(self, edit subset: Subset, other: Subset, whole: ProofOnly<List<Tally>>) {
+  proved require @describes(subset) and @describes(other)
+  proved require tally.splits_into(whole, subset.tallies, other.tallies)
+  claim @has_just(subset, whole)
+
+  subset.pieces.extend(other.pieces)
+  subset.tallies = whole
+}
 
 internal fn Packed.subset_of(self, remaining: Remaining) -> Subset {
+  proved require @agrees_with(remaining)
+  claim @has_just(result, @left_by(remaining.order))
+
+  spec order = remaining.order
+  proof answer_of_all_labels(self, order)
   var pieces = List<Piece>()
   for label, blocks in @blocks_by_label {
-    for block in blocks {
-      for word in block.start..block.end {
-        bits = remaining.bits[word]
-        if bits != 0 { pieces.push(Piece { word, bits, label, kind: block.kind }) }
-      }
+    invariant are_in(pieces, @matrix)
+    invariant every query: Query {
+      answer_of(pieces, @matrix, query) == answer_below(@left_by(order), query, label)
     }
+
+    proof answer_of_a_label(@summary.tallies, order, label)
+    @matrix.push_pieces(edit pieces, label, blocks, remaining)
   }
 
-  Subset { pieces }
+  Subset { pieces, tallies: proof_only(@left_by(order)) }
+}
+
+// Adds a piece for each word of these blocks that has a remaining record.
+fn Matrix.push_pieces(
+  self,
+  edit pieces: List<Piece>,
+  label: Size,
+  blocks: [Block],
+  remaining: Remaining,
+) {
+  proved require @leaves(remaining.order, remaining.bits)
+    and are_within(blocks, @samples)
+    and are_in(pieces, self)
+  claim are_in(pieces, self)
+  claim every query: Query {
+    answer_of(pieces, self, query)
+      == answer_of(old pieces, self, query)
+        + if_counted(query, label, weigh_blocks(blocks, @records, pick_for(query, remaining.order)))
+  }
+
+  for done, block in blocks {
+    invariant are_in(pieces, self)
+    invariant every query: Query {
+      answer_of(pieces, self, query)
+        == answer_of(old pieces, self, query) + if_counted(
+          query,
+          label,
+          weigh_blocks(blocks[..done], @records, pick_for(query, remaining.order)),
+        )
+    }
+
+    spec before = pieces
+    for word in block.start..block.end {
+      invariant are_in(pieces, self)
+      invariant every query: Query {
+        answer_of(pieces, self, query)
+          == answer_of(before, self, query) + if_counted(
+            query,
+            label,
+            weigh_words(
+              @samples[block.start..word],
+              block.kind,
+              @records,
+              pick_for(query, remaining.order),
+            ),
+          )
+      }
+
+      piece = Piece { word, bits: remaining.bits[word], label, kind: block.kind }
+      proof answer_of_a_word(piece, self, remaining.order)
+      proof no_bits_no_answer(piece, self)
+      if piece.bits != 0 { pieces.push(piece) }
+    }
+  }
 }
 
 // Returns those of the records that this condition holds for.
-pub fn Packed.caught_from(self, subset: Subset, condition: Size) -> Subset {
+internal fn Packed.caught_from(self, subset: Subset, condition: Size) -> Subset {
+  proved require @describes(subset)
+  claim @has_just(result, tally.caught(subset.tallies, condition))
+
   column = @matrix.columns[condition]
   var pieces = List<Piece>()
-  for piece in subset.pieces {
-    bits = piece.bits & column[piece.word]
-    if bits != 0 { pieces.push(Piece { ..piece, bits }) }
+  for done, piece in subset.pieces {
+    invariant are_in(pieces, @matrix)
+    invariant are_caught(pieces, subset.pieces[..done], @matrix, condition)
+
+    caught = Piece { ..piece, bits: piece.bits & column[piece.word] }
+    proof a_column_splits_a_piece(piece, @matrix, condition)
+    proof no_bits_no_answer(caught, @matrix)
+    if caught.bits != 0 { pieces.push(caught) }
   }
 
-  Subset { pieces }
+  proof tally.a_rule_splits_every_answer(subset.tallies, condition)
+  Subset { pieces, tallies: proof_only(tally.caught(subset.tallies, condition)) }
 }
 
-// Returns the same, and removes them from the subset.
-pub fn Packed.take_caught(self, edit subset: Subset, condition: Size) -> Subset {
-  caught = @caught_from(subset, condition)
-  if caught.is_empty() { return caught }
+// Returns those of the records that this condition doesn't hold for.
+fn Packed.left_from(self, subset: Subset, condition: Size) -> Subset {
+  proved require @describes(subset)
+  claim @has_just(result, tally.left(subset.tallies, condition))
 
   column = @matrix.columns[condition]
-  for edit piece in subset.pieces { piece.bits &= ~column[piece.word] }
-  subset.pieces.retain(piece => piece.bits != 0)
+  var pieces = List<Piece>()
+  for done, piece in subset.pieces {
+    invariant are_in(pieces, @matrix)
+    invariant are_left(pieces, subset.pieces[..done], @matrix, condition)
+
+    left = Piece { ..piece, bits: piece.bits & ~column[piece.word] }
+    proof a_column_splits_a_piece(piece, @matrix, condition)
+    proof no_bits_no_answer(left, @matrix)
+    if left.bits != 0 { pieces.push(left) }
+  }
+
+  proof tally.a_rule_splits_every_answer(subset.tallies, condition)
+  Subset { pieces, tallies: proof_only(tally.left(subset.tallies, condition)) }
+}
+
+// Removes the records that this condition holds for, and returns them.
+internal fn Packed.take_caught(self, edit subset: Subset, condition: Size) -> Subset {
+  proved require @describes(subset)
+  claim @has_just(result, tally.caught(old subset.tallies, condition))
+  claim @has_just(subset, tally.left(old subset.tallies, condition))
+
+  caught = @caught_from(subset, condition)
+  proof empty_has_no_tally(self, caught)
+  proof tally.nothing_caught(subset.tallies, condition)
+  if not caught.is_empty() { subset = @left_from(subset, condition) }
   caught
 }
 
 // Counts the records of each label.
-pub simd fn Packed.by_label(self, subset: Subset) -> List<Int> {
+internal simd fn Packed.by_label(self, subset: Subset) -> List<Int> {
+  proved require @describes(subset)
+  claim result.size == @label_count() and tally.are_the_votes(result, subset.tallies)
+
   var counts = List.filled(@blocks_by_label.size, 0)
-  for piece in subset.pieces {
+  for done, piece in subset.pieces {
+    invariant counts.size == @label_count()
+    invariant every label, count in counts { count == weight_of(subset.pieces[..done], label) }
+
     counts[piece.label] += piece.bits.count_ones() * piece.kind.weight
   }
 
+  proof weights_are_votes(self, subset)
   counts
+}
+
+// The claims are written in these terms, which are never compiled.
+
+// Whether every count comes out the same from the subset's pieces as from its tallies.
+pub spec fn Packed.describes(self, subset: Subset) -> Bool {
+  opaque
+  are_in(subset.pieces, @matrix) and every query: Query {
+    if query.is_valid(@label_count()) {
+      answer_of(subset.pieces, @matrix, query) == query.answer(subset.tallies)
+    }
+  }
+}
+
+pub spec fn Packed.has_just(self, subset: Subset, tallies: [Tally]) -> Bool {
+  @describes(subset) and subset.tallies == tallies
 }

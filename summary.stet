@@ -1,7 +1,7 @@
 // Ties the tallies to the records: a list's mistakes cost what's unavoidable plus its excess. It's
 // only for proofs, and is never compiled.
 
-import ./by_hand { are_exclusive, fitted_score, is_right, cost_of_mistakes }
+import ./by_hand { are_apart, fitted_score, is_right, cost_of_mistakes }
 import ./dataset { Dataset, Record }
 import ./scoring { Penalty }
 import ./tally { NumberedList, Tally, list_excess, votes_lost }
@@ -9,12 +9,12 @@ import ./tally { NumberedList, Tally, list_excess, votes_lost }
 // `labels` has the text of each label's number.
 pub spec data Summary { labels: List<Text>, unavoidable: Int, tallies: List<Tally> }
 
-// Whether the summary gives every list's mistakes the cost that the records do, and is exclusive if
-// they are.
+// Whether the summary gives every list's mistakes the cost that the records do, and has no overlap
+// that they lack.
 pub spec fn Summary.stands_for(self, records: [Record]) -> Bool {
   opaque
   @labels.size > 0
-    and (tally.are_exclusive(@tallies) or not are_exclusive(records))
+    and adds_no_overlap(@tallies, records)
     and (every record in records {
       any label in @labels { label == record.label }
     })
@@ -24,6 +24,14 @@ pub spec fn Summary.stands_for(self, records: [Record]) -> Bool {
           == @unavoidable + votes_lost(@tallies, list)
       }
     }
+}
+
+pub spec fn adds_no_overlap(tallies: [Tally], records: [Record]) -> Bool {
+  every a: Size {
+    every b: Size {
+      if are_apart(records, a, b) { tally.are_apart(tallies, a, b) }
+    }
+  }
 }
 
 pub spec fn gets_right(list: NumberedList, labels: [Text], record: Record) -> Bool {

@@ -1,7 +1,7 @@
 // What the packed bits stand for, and the facts that let a search discard lists. It's only for
 // proofs, and is never compiled. Labels are numbers here, from 0 up to `label_count`.
 
-import ./by_hand { has_one_yes_at_most, holds, line_for }
+import ./by_hand { asks_within, has_one_yes_among, holds, line_for }
 
 // A group of records with the same answers. `votes` has how many of them have each label, without
 // those that count the same against any prediction. A group with no votes has no tally.
@@ -214,18 +214,120 @@ pub proof fn adding_a_rule(tallies: [Tally], label_count: Int, order: [Size], co
   }
 }
 
-pub spec fn are_exclusive(tallies: [Tally]) -> Bool {
-  every tally in tallies { has_one_yes_at_most(tally.answers) }
+pub spec fn are_apart(tallies: [Tally], a: Int, b: Int) -> Bool {
+  every tally in tallies { not (holds(tally.answers, a) and holds(tally.answers, b)) }
 }
 
-// Where the conditions are exclusive, only a rule with the same one can take a rule's records.
-pub proof fn exclusive_rules_keep_their_own(tallies: [Tally], order: [Size], condition: Size) {
-  require are_exclusive(tallies)
+pub spec fn is_field(tallies: [Tally], start: Int, end: Int) -> Bool {
+  every tally in tallies { has_one_yes_among(tally.answers, start, end) }
+}
+
+// Within a field, only a rule with the same condition can take a rule's records.
+pub proof fn rules_of_a_field_keep_their_own(
+  tallies: [Tally],
+  start: Int,
+  end: Int,
+  order: [Size],
+  condition: Size,
+) {
+  require is_field(tallies, start, end), asks_within(order, start, end), start <= condition < end
   decreases tallies.size
   claim caught(left_by(tallies, order), condition)
     == if order.has(condition) { [] } else { caught(tallies, condition) }
 
   if tallies.last() is some(last) {
-    exclusive_rules_keep_their_own(tallies[..tallies.size - 1], order, condition)
+    rules_of_a_field_keep_their_own(tallies[..tallies.size - 1], start, end, order, condition)
+  }
+}
+
+pub proof fn left_by_both(tallies: [Tally], first: [Size], second: [Size]) {
+  claim left_by(tallies, first + second) == left_by(left_by(tallies, first), second)
+}
+
+// Asks for the votes for `label`, or with none for the attainable votes, among the tallies that
+// `order` leaves. Nothing that a search counts can tell apart tallies that give the same answers.
+pub spec data Query { order: List<Size>, label: Int? }
+
+pub spec fn Query.is_valid(self, label_count: Int) -> Bool {
+  if @label is some(label) { 0 <= label < label_count } else { true }
+}
+
+pub spec fn Query.after(self, condition: Size) -> Query {
+  Query { order: @order + [condition], label: @label }
+}
+
+pub spec fn Query.answer(self, tallies: [Tally]) -> Int {
+  tallies.sum(tally => {
+    if not escapes(tally.answers, @order) {
+      0
+    } else if @label is some(label) {
+      tally.votes_for(label)
+    } else {
+      tally.most()
+    }
+  })
+}
+
+pub spec fn splits_into(whole: [Tally], a: [Tally], b: [Tally]) -> Bool {
+  opaque
+  every query: Query { query.answer(whole) == query.answer(a) + query.answer(b) }
+}
+
+proof fn a_rule_splits_an_answer(tallies: [Tally], condition: Size, query: Query) {
+  claim query.answer(left(tallies, condition)) == query.after(condition).answer(tallies)
+  claim query.answer(tallies)
+    == query.answer(caught(tallies, condition)) + query.answer(left(tallies, condition))
+}
+
+pub proof fn a_rule_splits_every_answer(tallies: [Tally], condition: Size) {
+  claim every query: Query {
+    query.answer(left(tallies, condition)) == query.after(condition).answer(tallies)
+      and query.answer(tallies)
+        == query.answer(caught(tallies, condition)) + query.answer(left(tallies, condition))
+  } by {
+    a_rule_splits_an_answer(tallies, condition, query)
+  }
+}
+
+pub spec fn are_the_votes(by_label: [Int], tallies: [Tally]) -> Bool {
+  every label, count in by_label { count == votes(tallies, label) }
+}
+
+pub proof fn nothing_caught(tallies: [Tally], condition: Size) {
+  claim if caught(tallies, condition).size == 0 { left(tallies, condition) == tallies }
+}
+
+pub proof fn rules_commute(tallies: [Tally], a: Size, b: Size) {
+  claim caught(caught(tallies, a), b) == caught(caught(tallies, b), a)
+  claim caught(left(tallies, a), b) == left(caught(tallies, b), a)
+  claim left(left(tallies, a), b) == left(left(tallies, b), a)
+}
+
+pub proof fn a_rule_splits(tallies: [Tally], condition: Size) {
+  claim splits_into(tallies, left(tallies, condition), caught(tallies, condition))
+
+  a_rule_splits_every_answer(tallies, condition)
+}
+
+// Two lists that begin alike only differ on the tallies that their first rules leave.
+pub proof fn changing_the_end(
+  tallies: [Tally],
+  label_count: Int,
+  first: [Size],
+  a: [Size],
+  b: [Size],
+) {
+  decreases first.size
+
+  spec rest = left_by(tallies, first)
+  claim list_excess(tallies, label_count, first + a) - list_excess(tallies, label_count, first + b)
+    == list_excess(rest, label_count, a) - list_excess(rest, label_count, b)
+
+  if first.size > 0 {
+    changing_the_end(left(tallies, first[0]), label_count, first[1..], a, b)
+    left_by_one_more(tallies, first[1..], first[0])
+    prove (first + a)[1..] == first[1..] + a and (first + b)[1..] == first[1..] + b
+  } else {
+    prove rest == tallies
   }
 }

@@ -11,50 +11,106 @@ pub type Trials { pub readonly remaining: Remaining, by_condition: List<Counts> 
 const words_per_piece = 8
 
 internal fn Packed.trials_after(self, take remaining: Remaining) -> Trials {
-  by_condition =
-    List.filled_by(@condition_count(), condition => @count_caught(remaining, condition))
+  proved require @agrees_with(remaining)
+  claim @agrees_with_all(result) and result.remaining.order == old remaining.order
+
+  var by_condition = List<Counts>()
+  for condition in 0..@condition_count() {
+    invariant by_condition.size == condition
+    invariant every done, counts in by_condition { @are_caught_next(counts, remaining.order, done) }
+
+    by_condition.push(@count_caught(remaining, condition))
+  }
+
   Trials { remaining, by_condition }
 }
 
 // Returns what `try_rule` would.
-internal simd fn Trials.of(self, condition: Size) -> Trial {
-  caught = @by_condition[condition]
+internal simd fn Packed.trial_of(self, trials: Trials, condition: Size) -> Trial {
+  proved require @agrees_with_all(trials)
+  claim @is_trial(result, @left_by(trials.remaining.order), condition)
+
+  spec rest = @left_by(trials.remaining.order)
+  spec caught = tally.caught(rest, condition)
+  spec left = tally.left(rest, condition)
+  counts = trials.by_condition[condition]
   var correct = 0, else_correct = 0
-  for label, count in caught.by_label {
+  for label, count in counts.by_label {
+    invariant correct == if label == 0 { 0 } else { tally.most_votes(caught, label) }
+    invariant else_correct == if label == 0 { 0 } else { tally.most_votes(left, label) }
+
+    proof tally.a_rule_splits_the_votes(rest, condition, label)
     correct = max(correct, count)
-    else_correct = max(else_correct, @remaining.by_label[label] - count)
+    else_correct = max(else_correct, trials.remaining.by_label[label] - count)
   }
 
+  proof tally.a_rule_splits_the_votes(rest, condition, 0)
   Trial {
     most_saved: correct,
-    excess: caught.attainable - correct,
-    else_excess: @remaining.attainable - caught.attainable - else_correct,
+    excess: counts.attainable - correct,
+    else_excess: trials.remaining.attainable - counts.attainable - else_correct,
   }
 }
 
 // Removes the records that a rule with this condition catches.
-internal simd fn Packed.trials_without(self, take trials: Trials, condition: Size) -> Trials {
+internal fn Packed.trials_without(self, take trials: Trials, condition: Size) -> Trials {
+  proved require @agrees_with_all(trials)
+  claim @agrees_with_all(result)
+  claim result.remaining.order == old trials.remaining.order + [condition]
+
+  spec order = trials.remaining.order
   caught = @caught_from(@subset_of(trials.remaining), condition)
   remaining = @without(take trials.remaining, condition)
   if caught.pieces.size * words_per_piece > remaining.bits.size { return @trials_after(remaining) }
 
   var by_condition = take trials.by_condition
   for other in 0..by_condition.size {
-    if @may_overlap(condition, other) {
-      by_condition[other].subtract(caught, @matrix.columns[other])
+    invariant by_condition.size == @condition_count()
+    invariant every at, counts in by_condition {
+      @are_caught_next(counts, if at < other { order + [condition] } else { order }, at)
     }
+
+    spec before = by_condition[other]
+    if @may_overlap(condition, other) {
+      shared = @caught_from(caught, other)
+      proof weights_are_votes(self, shared)
+      by_condition[other].subtract(shared)
+    }
+
+    proof counts_after_a_rule(self, before, by_condition[other], order, condition, other)
   }
 
   Trials { remaining, by_condition }
 }
 
-inline fn Counts.subtract(edit self, subset: Subset, column: [u64]) {
-  for piece in subset.pieces {
-    bits = piece.bits & column[piece.word]
-    if bits == 0 { continue }
+simd fn Counts.subtract(edit self, subset: Subset) {
+  claim @by_label.size == (old @by_label).size
+  claim every label, count in @by_label {
+    count == (old @by_label)[label] - weight_of(subset.pieces, label)
+  }
 
-    count = bits.count_ones() * piece.kind.weight
+  claim @attainable == old @attainable - weight_of(subset.pieces, none)
+
+  for done, piece in subset.pieces {
+    invariant @by_label.size == (old @by_label).size
+    invariant every label, count in @by_label {
+      count == (old @by_label)[label] - weight_of(subset.pieces[..done], label)
+    }
+
+    invariant @attainable == old @attainable - weight_of(subset.pieces[..done], none)
+
+    count = piece.bits.count_ones() * piece.kind.weight
     @by_label[piece.label] -= count
     if piece.kind.is_majority { @attainable -= count }
   }
+}
+
+// The claims are written in these terms, which are never compiled.
+
+pub spec fn Packed.agrees_with_all(self, trials: Trials) -> Bool {
+  @agrees_with(trials.remaining)
+    and trials.by_condition.size == @condition_count()
+    and every condition, counts in trials.by_condition {
+      @are_caught_next(counts, trials.remaining.order, condition)
+    }
 }

@@ -9,10 +9,10 @@
 
 part proofs/weights
 
-import ./by_hand { are_exclusive, holds }
+import ./by_hand { holds }
 import ./dataset { Dataset, Record }
 import ./groups { Group, Grouping, answers_at }
-import ./summary { Summary, cost_right, gets_right }
+import ./summary { Summary, adds_no_overlap, cost_right, gets_right }
 import ./tally { NumberedList, Tally, escapes, votes_lost }
 
 // A sample stands for `weight` records with one group and one label. Weights are powers of two, so
@@ -44,7 +44,7 @@ pub fn Weighted.of(data: Dataset) -> Weighted {
   for at, group in grouping.groups {
     invariant samples_by_label.size == grouping.label_count
     invariant every tally in tallies { tally.majority < grouping.label_count }
-    invariant if are_exclusive(data.records) { tally.are_exclusive(tallies) }
+    invariant adds_no_overlap(tallies, data.records)
     invariant weigh_the_same(samples_by_label, data.records, tallies)
     invariant accounts_for(
       grouping.groups[..at],

@@ -1,4 +1,4 @@
-// Why one draft is the list made by hand, and the other is the best for exclusive conditions.
+// Why one draft is the list made by hand, and another is the best that uses just one field.
 
 part of drafts
 
@@ -42,31 +42,125 @@ spec fn saving(records: Packed, penalty: Penalty, condition: Int, label: Int) ->
   max(gain(records, penalty, condition, label), 0)
 }
 
-// The most that a list of the first `count` conditions can be worth, if they're exclusive.
-spec fn most_worth(records: Packed, penalty: Penalty, count: Int, label: Int) -> Int {
+// The most that a list of the conditions `start..end` can be worth, if they're a field.
+spec fn most_worth(records: Packed, penalty: Penalty, start: Int, end: Int, label: Int) -> Int {
   tally.votes(records.summary.tallies, label) * 1_000_000
-    + range_list(0, count).sum(condition => saving(records, penalty, condition, label))
+    + range_list(start, end).sum(condition => saving(records, penalty, condition, label))
 }
 
-spec fn is_best_else_label(records: Packed, penalty: Penalty, label: Int) -> Bool {
-  count = records.condition_count()
-  0 <= label < records.label_count() and every other in 0..records.label_count() {
-    most_worth(records, penalty, count, other) <= most_worth(records, penalty, count, label)
+spec fn are_the_worths(
+  records: Packed,
+  penalty: Penalty,
+  start: Int,
+  end: Int,
+  worths: [i128],
+) -> Bool {
+  worths.size == records.label_count()
+    and every label, each in worths { each == most_worth(records, penalty, start, end, label) }
+}
+
+spec fn Choice.has_the_most(self, worths: [i128]) -> Bool {
+  @else_label < worths.size
+    and @worth == worths[@else_label]
+    and every each in worths { each <= @worth }
+}
+
+// Whether `start..end` is the longest field that ends there.
+spec fn is_longest(starts: [Size], start: Int, end: Int) -> Bool {
+  fields.allows(starts, start, end)
+    and (start == 0 or any condition in start..end { starts[condition] == start })
+}
+
+// Whether no field among the first `count` conditions is worth more, with any label.
+spec fn is_best_choice(
+  records: Packed,
+  penalty: Penalty,
+  starts: [Size],
+  choice: Choice,
+  count: Int,
+) -> Bool {
+  fields.allows(starts, choice.start, choice.end)
+    and choice.else_label < records.label_count()
+    and choice.worth == most_worth(records, penalty, choice.start, choice.end, choice.else_label)
+    and every end in 0..=count {
+      every start in 0..=end {
+        every label in 0..records.label_count() {
+          if fields.allows(starts, start, end) {
+            most_worth(records, penalty, start, end, label) <= choice.worth
+          }
+        }
+      }
+    }
+}
+
+proof fn a_shorter_field_is_worth_less(
+  records: Packed,
+  penalty: Penalty,
+  start: Int,
+  later: Int,
+  end: Int,
+  label: Int,
+) {
+  require start <= later <= end
+  claim most_worth(records, penalty, later, end, label)
+    <= most_worth(records, penalty, start, end, label)
+}
+
+proof fn one_more_choice(
+  records: Packed,
+  penalty: Penalty,
+  starts: [Size],
+  worths: [i128],
+  next: Choice,
+  before: Choice,
+  after: Choice,
+) {
+  require is_longest(starts, next.start, next.end), next.has_the_most(worths)
+  require are_the_worths(records, penalty, next.start, next.end, worths)
+  require is_best_choice(records, penalty, starts, before, next.end - 1)
+  require after == if next.worth >= before.worth { next } else { before }
+  claim is_best_choice(records, penalty, starts, after, next.end)
+
+  prove every start in 0..=next.end {
+    every label in 0..records.label_count() {
+      if fields.allows(starts, start, next.end) {
+        most_worth(records, penalty, start, next.end, label) <= next.worth
+      }
+    }
+  } by {
+    a_shorter_field_is_worth_less(records, penalty, next.start, start, next.end, label)
+    prove worths[label] <= next.worth
   }
 }
 
-proof fn worth_of_no_rules(records: Packed, penalty: Penalty, label: Int) {
-  claim worth(records, penalty, [], label) == most_worth(records, penalty, 0, label)
+// Whether the list is worth all that the choice's conditions before `end` can be, if it's a field.
+spec fn reaches(
+  records: Packed,
+  penalty: Penalty,
+  order: [Size],
+  choice: Choice,
+  end: Int,
+) -> Bool {
+  not tally.is_field(records.summary.tallies, choice.start, choice.end)
+    or worth(records, penalty, order, choice.else_label)
+      == most_worth(records, penalty, choice.start, end, choice.else_label)
+}
+
+proof fn worth_of_no_rules(records: Packed, penalty: Penalty, start: Int, label: Int) {
+  claim worth(records, penalty, [], label) == most_worth(records, penalty, start, start, label)
 }
 
 proof fn worth_of_one_more(
   records: Packed,
   penalty: Penalty,
+  start: Int,
+  end: Int,
   order: [Size],
   condition: Size,
   label: Int,
 ) {
-  claim if tally.are_exclusive(records.summary.tallies) {
+  require asks_within(order, start, end), start <= condition < end
+  claim if tally.is_field(records.summary.tallies, start, end) {
     worth(records, penalty, order + [condition], label) - worth(records, penalty, order, label)
       == if order.has(condition) {
         -penalty.units
@@ -76,29 +170,31 @@ proof fn worth_of_one_more(
   }
 
   tallies = records.summary.tallies
-  if tally.are_exclusive(tallies) {
+  if tally.is_field(tallies, start, end) {
     tally.adding_a_rule(tallies, records.label_count(), order, condition)
     tally.left_by_one_more(tallies, order, condition)
     tally.a_rule_splits_the_votes(records.left_by(order), condition, label)
-    tally.exclusive_rules_keep_their_own(tallies, order, condition)
+    tally.rules_of_a_field_keep_their_own(tallies, start, end, order, condition)
   }
 }
 
-// The savings of those of the first `count` conditions that a list asks.
+// The savings of those of the conditions `start..end` that a list asks.
 spec fn savings_of(
   records: Packed,
   penalty: Penalty,
   order: [Size],
-  count: Size,
+  start: Size,
+  end: Size,
   label: Int,
 ) -> Int {
+  decreases end
   claim 0
     <= result
-    <= range_list(0, count).sum(condition => saving(records, penalty, condition, label))
+    <= range_list(start, end).sum(condition => saving(records, penalty, condition, label))
 
-  if count == 0 { return 0 }
-  savings_of(records, penalty, order, count - 1, label)
-    + if order.has(count - 1) { saving(records, penalty, count - 1, label) } else { 0 }
+  if end <= start { return 0 }
+  savings_of(records, penalty, order, start, end - 1, label)
+    + if order.has(end - 1) { saving(records, penalty, end - 1, label) } else { 0 }
 }
 
 proof fn savings_of_one_more(
@@ -106,40 +202,42 @@ proof fn savings_of_one_more(
   penalty: Penalty,
   order: [Size],
   condition: Size,
-  count: Size,
+  start: Size,
+  end: Size,
   label: Int,
 ) {
-  decreases count
-  claim savings_of(records, penalty, order + [condition], count, label)
-    == savings_of(records, penalty, order, count, label)
-      + if condition < count and not order.has(condition) {
+  decreases end
+  claim savings_of(records, penalty, order + [condition], start, end, label)
+    == savings_of(records, penalty, order, start, end, label)
+      + if start <= condition < end and not order.has(condition) {
         saving(records, penalty, condition, label)
       } else {
         0
       }
 
-  if count > 0 {
-    savings_of_one_more(records, penalty, order, condition, count - 1, label)
+  if end > start {
+    savings_of_one_more(records, penalty, order, condition, start, end - 1, label)
   }
 }
 
 proof fn worth_is_at_most_its_savings(
   records: Packed,
   penalty: Penalty,
+  start: Size,
+  end: Size,
   order: [Size],
   label: Int,
 ) {
-  require tally.are_exclusive(records.summary.tallies), records.can_ask(order)
+  require tally.is_field(records.summary.tallies, start, end), asks_within(order, start, end)
   decreases order.size
   claim worth(records, penalty, order, label)
-    <= worth(records, penalty, [], label)
-      + savings_of(records, penalty, order, records.condition_count(), label)
+    <= worth(records, penalty, [], label) + savings_of(records, penalty, order, start, end, label)
 
   if order.last() is some(last) {
     earlier = order[..order.size - 1]
-    worth_is_at_most_its_savings(records, penalty, earlier, label)
-    worth_of_one_more(records, penalty, earlier, last, label)
-    savings_of_one_more(records, penalty, earlier, last, records.condition_count(), label)
+    worth_is_at_most_its_savings(records, penalty, start, end, earlier, label)
+    worth_of_one_more(records, penalty, start, end, earlier, last, label)
+    savings_of_one_more(records, penalty, earlier, last, start, end, label)
   }
 }
 
@@ -166,29 +264,33 @@ proof fn most_worth_scores_least(
   data: Dataset,
   penalty: Penalty,
   best: [Size],
-  label: Int,
+  choice: Choice,
 ) {
-  require records.stands_for(data), is_best_else_label(records, penalty, label)
-  require if tally.are_exclusive(records.summary.tallies) {
-    worth(records, penalty, best, label)
-      == most_worth(records, penalty, records.condition_count(), label)
-  }
+  spec starts = records.earliest_starts
 
-  claim if are_exclusive(data.records) {
-    no_order_scores_below(fitted_score(data, penalty, best), data, penalty)
-  }
+  require records.stands_for(data), fields.are_earliest(starts, data.records)
+  require is_best_choice(records, penalty, starts, choice, starts.size)
+  require reaches(records, penalty, best, choice, choice.end)
 
-  if are_exclusive(data.records) {
-    score_from_worth(records, data, penalty, best, label)
-    prove every order: List<Size> {
-      if records.can_ask(order) {
-        fitted_score(data, penalty, best) <= fitted_score(data, penalty, order)
+  claim no_field_order_scores_below(fitted_score(data, penalty, best), data, penalty)
+
+  fields.allows_only_fields(starts, records.summary.tallies, choice.start, choice.end)
+  score_from_worth(records, data, penalty, best, choice.else_label)
+  prove every end in 0..=data.conditions.size {
+    every start in 0..=end {
+      every order: List<Size> {
+        if is_field(data.records, start, end) and asks_within(order, start, end) {
+          fitted_score(data, penalty, best) <= fitted_score(data, penalty, order)
+        }
       }
-    } by {
-      own_label = tally.best_label(records.left_by(order), records.label_count())
-      score_from_worth(records, data, penalty, order, own_label)
-      worth_of_no_rules(records, penalty, own_label)
-      worth_is_at_most_its_savings(records, penalty, order, own_label)
     }
+  } by {
+    fields.allows_every_field(starts, data.records, start, end)
+    fields.allows_only_fields(starts, records.summary.tallies, start, end)
+    own_label = tally.best_label(records.left_by(order), records.label_count())
+    score_from_worth(records, data, penalty, order, own_label)
+    worth_of_no_rules(records, penalty, start, own_label)
+    worth_is_at_most_its_savings(records, penalty, start, end, order, own_label)
+    prove most_worth(records, penalty, start, end, own_label) <= choice.worth
   }
 }

@@ -62,6 +62,11 @@ pub spec fn Engine.follows(self, earlier: Engine) -> Bool {
     and @best_cost <= earlier.best_cost
 }
 
+// The same, and the best list has only been replaced by a better one.
+spec fn Engine.only_improves(self, earlier: Engine) -> Bool {
+  @follows(earlier) and (@best_cost < earlier.best_cost or @best_order == earlier.best_order)
+}
+
 // Whether one of the prefixes leaves just these tallies.
 spec fn is_reached(records: Packed, prefixes: [List<Size>], rest: [Tally]) -> Bool {
   any order in prefixes { records.left_by(order) == rest }
@@ -81,11 +86,38 @@ spec fn is_worthless(records: Packed, penalty: Penalty, order: [Size], condition
     <= penalty.units
 }
 
+spec fn Engine.is_unbeatable(self) -> Bool { none_costs_below(@packed, @penalty, @best_cost.units) }
+
+spec fn none_costs_below(records: Packed, penalty: Penalty, cost: Int) -> Bool {
+  opaque
+  every order: List<Size> {
+    if records.can_ask(order) { cost <= list_cost(records, penalty, order) }
+  }
+}
+
+proof fn one_field_is_unbeatable(engine: Engine, data: Dataset) {
+  require engine.packed.stands_for(data), are_exclusive(data.records)
+  require no_field_order_scores_below(engine.score(), data, engine.penalty)
+  claim engine.is_unbeatable()
+
+  prove by_hand.is_field(data.records, 0, data.conditions.size)
+  prove every order: List<Size> {
+    if engine.packed.can_ask(order) {
+      engine.best_cost.units <= list_cost(engine.packed, engine.penalty, order)
+    }
+  } by {
+    prove by_hand.asks_within(order, 0, data.conditions.size)
+    summary.gives_the_fitted_score(engine.packed.summary, data, engine.penalty, order)
+  }
+}
+
 // Whether the prefix of `extended[parent]` and `condition` is waiting, or was rightly discarded.
 spec fn Engine.has_handled(self, parent: Size, condition: Size) -> Bool {
   opaque
   if parent >= @extended.size { return false }
-  if is_worthless(@packed, @penalty, @extended[parent], condition) { return true }
+  if @is_unbeatable() or is_worthless(@packed, @penalty, @extended[parent], condition) {
+    return true
+  }
 
   order = @extended[parent] + [condition]
   @best_cost.units <= list_cost(@packed, @penalty, order)
@@ -207,6 +239,7 @@ proof fn first_rule_of_a_suffix(engine: Engine, order: [Size], suffix: [Size]) {
 // shorter suffix. Otherwise its prefix has been compared, is waiting or can't catch up.
 proof fn no_suffix_costs_less(engine: Engine, parent: Size, suffix: [Size]) {
   require engine.has_lost_nothing(), parent < engine.extended.size, engine.packed.can_ask(suffix)
+  require not engine.is_unbeatable()
   decreases suffix.size
   claim engine.least_cost() <= engine.joined_cost(engine.extended[parent], suffix)
 
@@ -228,7 +261,7 @@ pub proof fn no_list_costs_less(engine: Engine, order: [Size]) {
   require engine.has_lost_nothing(), engine.packed.can_ask(order)
   claim engine.least_cost() <= list_cost(engine.packed, engine.penalty, order)
 
-  no_suffix_costs_less(engine, 0, order)
+  if not engine.is_unbeatable() { no_suffix_costs_less(engine, 0, order) }
   joined_to_nothing(engine, order)
 }
 

@@ -69,19 +69,65 @@ proof fn no_single_rule_is_better(running: Search, score: Score) {
   }
 }
 
-proof fn no_list_is_better_if_exclusive(running: Search, score: Score) {
+proof fn no_field_is_better(running: Search, score: Score) {
   require score.units == running.score()
-  claim if are_exclusive(running.data.records) {
-    no_list_scores_below(score, running.data, running.penalty)
-  }
+  claim no_field_scores_below(score, running.data, running.penalty)
 
-  prove every order: List<Size> {
-    every labels: List<Text> {
-      if are_exclusive(running.data.records) and is_list(running.data, order, labels) {
-        score.units <= score_of(running.data, running.penalty, order, labels)
+  prove every end in 0..=running.data.conditions.size {
+    every start in 0..=end {
+      every order: List<Size> {
+        every labels: List<Text> {
+          if by_hand.is_field(running.data.records, start, end)
+              and by_hand.asks_within(order, start, end)
+              and labels.size == order.size + 1 {
+            score.units <= score_of(running.data, running.penalty, order, labels)
+          }
+        }
       }
     }
   } by {
     by_hand.most_common_labels_do_best(running.data.records, order, labels)
+    prove score.units <= by_hand.fitted_score(running.data, running.penalty, order)
+  }
+}
+
+proof fn no_rule_is_out_of_place(running: Search, score: Score) {
+  require score.units == running.score()
+
+  spec order = running.engine.best_order
+  claim no_move_scores_below(score, running.data, running.penalty, order)
+  claim every_drop_scores_above(score, running.data, running.penalty, order)
+
+  prove every at, condition in order {
+    every place in 0..order.size {
+      every labels: List<Text> {
+        if labels.size == order.size + 1 {
+          score.units <= score_of(
+            running.data,
+            running.penalty,
+            by_hand.with_rule_at(order.without(at), place, condition),
+            labels,
+          )
+        }
+      }
+    }
+  } by {
+    prove tidy.is_settled(running.engine.packed, running.penalty, order, at)
+    no_labels_beat_the_cost(
+      running,
+      by_hand.with_rule_at(order.without(at), place, condition),
+      labels,
+    )
+  }
+
+  prove every at in 0..order.size {
+    every labels: List<Text> {
+      if labels.size == order.size {
+        score.units < score_of(running.data, running.penalty, order.without(at), labels)
+      }
+    }
+  } by {
+    prove tidy.is_settled(running.engine.packed, running.penalty, order, at)
+    no_labels_beat_the_cost(running, order.without(at), labels)
   }
 }

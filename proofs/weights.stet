@@ -139,7 +139,7 @@ proof fn groups_add_up(grouping: Grouping, records: [Record], whole: Summary) {
   require accounts_for(
     grouping.groups, records, grouping.label_count, whole.tallies, whole.unavoidable,
   )
-  require if are_exclusive(records) { tally.are_exclusive(whole.tallies) }
+  require adds_no_overlap(whole.tallies, records)
   claim whole.stands_for(records)
 
   prove every list: NumberedList {
