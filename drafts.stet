@@ -133,8 +133,9 @@ fn best_choice(records: Packed, penalty: Penalty, starts: [Size]) -> Choice {
   var worths = everything.by_label.map(count => i128(Score(count).units))
   var start: Size = 0, best = with_best_label(records, 0, 0, worths)
   for last, earliest_start in starts {
-    invariant are_the_worths(records, penalty, start, last, worths)
+    // `start..last` is the longest field that ends there, and `worths` is about that field.
     invariant is_longest(starts, start, last)
+      and are_the_worths(records, penalty, start, last, worths)
     invariant is_best_choice(records, penalty, starts, best, last)
 
     spec (old_start, old_best) = (start, best)
@@ -165,8 +166,6 @@ fn with_best_label(records: Packed, start: Size, end: Size, worths: [i128]) -> C
 
   var best: Size = 0
   for label, worth in worths {
-    invariant every earlier in 0..label { worths[earlier] <= worths[best] }
-
     if worth > worths[best]
         or (worth == worths[best] and records.labels[label] < records.labels[best]) {
       best = label

@@ -278,7 +278,6 @@ fn Engine.dive(edit self, prefix: [Size], prefix_cost: Score, take start: Remain
   var order = copy prefix, cost = prefix_cost, trials = @packed.trials_after(start)
   while @can_catch_up(cost) {
     invariant @only_improves(old self) and @is_prefix(order, cost, trials.remaining)
-    invariant @packed.agrees_with_all(trials)
     decreases @packed.left_by(order).size
 
     @tries += @packed.condition_count()

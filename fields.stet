@@ -26,7 +26,6 @@ pub fn earliest_starts(data: Dataset) -> List<Size> {
     spec before = starts
     var after_last_yes: Size = 0
     for condition, is_yes in record.answers {
-      invariant starts.size == data.conditions.size and are_earliest(starts, data.records)
       invariant after_last_yes <= condition
         and (after_last_yes == 0 or holds(record.answers, after_last_yes - 1))
       invariant every a in after_last_yes..condition { not holds(record.answers, a) }

@@ -34,7 +34,6 @@ internal fn Packed.subset_of(self, remaining: Remaining) -> Subset {
   proof answer_of_all_labels(self, order)
   var pieces = List<Piece>()
   for label, blocks in @blocks_by_label {
-    invariant are_in(pieces, @matrix)
     invariant every query: Query {
       answer_of(pieces, @matrix, query) == answer_below(@left_by(order), query, label)
     }
@@ -64,20 +63,9 @@ fn Matrix.push_pieces(
         + if_counted(query, label, weigh_blocks(blocks, @records, pick_for(query, remaining.order)))
   }
 
-  for done, block in blocks {
-    invariant are_in(pieces, self)
-    invariant every query: Query {
-      answer_of(pieces, self, query)
-        == answer_of(old pieces, self, query) + if_counted(
-          query,
-          label,
-          weigh_blocks(blocks[..done], @records, pick_for(query, remaining.order)),
-        )
-    }
-
+  for block in blocks {
     spec before = pieces
     for word in block.start..block.end {
-      invariant are_in(pieces, self)
       invariant every query: Query {
         answer_of(pieces, self, query)
           == answer_of(before, self, query) + if_counted(
@@ -113,7 +101,6 @@ internal fn Packed.caught_from(self, subset: Subset, condition: Size) -> Subset 
 
     caught = Piece { ..piece, bits: piece.bits & column[piece.word] }
     proof a_column_splits_a_piece(piece, @matrix, condition)
-    proof no_bits_no_answer(caught, @matrix)
     if caught.bits != 0 { pieces.push(caught) }
   }
 
@@ -134,7 +121,6 @@ fn Packed.left_from(self, subset: Subset, condition: Size) -> Subset {
 
     left = Piece { ..piece, bits: piece.bits & ~column[piece.word] }
     proof a_column_splits_a_piece(piece, @matrix, condition)
-    proof no_bits_no_answer(left, @matrix)
     if left.bits != 0 { pieces.push(left) }
   }
 
@@ -150,7 +136,6 @@ internal fn Packed.take_caught(self, edit subset: Subset, condition: Size) -> Su
 
   caught = @caught_from(subset, condition)
   proof empty_has_no_tally(self, caught)
-  proof tally.nothing_caught(subset.tallies, condition)
   if not caught.is_empty() { subset = @left_from(subset, condition) }
   caught
 }
@@ -162,7 +147,6 @@ internal simd fn Packed.by_label(self, subset: Subset) -> List<Int> {
 
   var counts = List.filled(@blocks_by_label.size, 0)
   for done, piece in subset.pieces {
-    invariant counts.size == @label_count()
     invariant every label, count in counts { count == weight_of(subset.pieces[..done], label) }
 
     counts[piece.label] += piece.bits.count_ones() * piece.kind.weight

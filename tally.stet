@@ -273,19 +273,11 @@ pub spec fn splits_into(whole: [Tally], a: [Tally], b: [Tally]) -> Bool {
   every query: Query { query.answer(whole) == query.answer(a) + query.answer(b) }
 }
 
-proof fn a_rule_splits_an_answer(tallies: [Tally], condition: Size, query: Query) {
-  claim query.answer(left(tallies, condition)) == query.after(condition).answer(tallies)
-  claim query.answer(tallies)
-    == query.answer(caught(tallies, condition)) + query.answer(left(tallies, condition))
-}
-
 pub proof fn a_rule_splits_every_answer(tallies: [Tally], condition: Size) {
   claim every query: Query {
     query.answer(left(tallies, condition)) == query.after(condition).answer(tallies)
       and query.answer(tallies)
         == query.answer(caught(tallies, condition)) + query.answer(left(tallies, condition))
-  } by {
-    a_rule_splits_an_answer(tallies, condition, query)
   }
 }
 
@@ -326,7 +318,6 @@ pub proof fn changing_the_end(
   if first.size > 0 {
     changing_the_end(left(tallies, first[0]), label_count, first[1..], a, b)
     left_by_one_more(tallies, first[1..], first[0])
-    prove (first + a)[1..] == first[1..] + a and (first + b)[1..] == first[1..] + b
   } else {
     prove rest == tallies
   }

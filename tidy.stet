@@ -30,6 +30,7 @@ pub fn tidied(packed: Packed, penalty: Penalty, order: [Size]) -> Draft {
   // A change can unsettle the rules above it, so a pass that makes one is followed by another.
   var tries: Size = order.size, at: Size = 0, is_changed = false
   while at < lines.order.size {
+    // The lines always have the right records, and the list never gets worse.
     invariant lines.are_true(packed) and at <= lines.order.size
     invariant list_cost(packed, penalty, lines.order) <= list_cost(packed, penalty, order)
     invariant if is_changed {
@@ -71,12 +72,10 @@ fn Lines.settle(edit self, packed: Packed, penalty: Penalty, at: Size) -> Size? 
     @order.size == (old @order).size and list_cost(packed, penalty, @order) < cost
   }
 
-  spec before = @order
   condition = @order[at]
   own = @remove(packed, at)
   (place, saved) = @best_place(packed, condition, at)
   proof cost_with_a_rule_at(packed, penalty, @order, condition)
-  prove before == with_rule_at(@order, at, condition)
   if Score(saved) <= penalty { return none }
 
   @insert(packed, place, condition)
@@ -92,13 +91,9 @@ fn Lines.insert(edit self, packed: Packed, place: Size, condition: Size) {
   claim @are_true(packed) and @order == with_rule_at(old @order, place, condition)
 
   spec order = @order
-  spec tallies = packed.summary.tallies
   var own = packed.no_records()
-  proof the_ends_of_a_list(tallies, order, condition)
   for line in reverse place..@records.size {
-    invariant @order == order and @records.size == order.size + 1
     invariant packed.has_just(own, caught_at(packed, order, line, condition))
-    invariant every other in 0..line { has_line(packed, @records[other], order, other) }
     invariant every other in line..=order.size {
       has_rest_of_line(packed, @records[other], order, other, condition)
     }
@@ -134,7 +129,6 @@ fn Lines.remove(edit self, packed: Packed, at: Size) -> Subset {
   for line in at..@records.size {
     invariant @order == order and @records.size == order.size + 1
     invariant packed.has_just(falling, caught_at(packed, order, line, condition))
-    invariant every other in 0..line { has_line(packed, @records[other], order, other) }
     invariant every other in line..=order.size {
       has_rest_of_line(packed, @records[other], order, other, condition)
     }
@@ -175,9 +169,6 @@ fn Lines.best_place(self, packed: Packed, condition: Size, usual: Size) -> (Size
     invariant place > @order.size
       or (best_place <= @order.size
         and most_saved == saved_at(packed, @order, best_place, condition))
-    invariant every below in place..=@order.size {
-      saved_at(packed, @order, below, condition) <= most_saved
-    }
 
     invariant place > usual
       or best_place == usual
@@ -205,9 +196,7 @@ fn Lines.best_place(self, packed: Packed, condition: Size, usual: Size) -> (Size
       proof one_more_line_loses(packed, @order, place, condition)
     }
 
-    prove is_risen_to(packed, @order, place, condition, own, own_correct, lost)
     saved = own_correct - lost
-    prove saved == saved_at(packed, @order, place, condition)
     if place == @order.size or saved > most_saved or (saved == most_saved and place == usual) {
       (best_place, most_saved) = (place, saved)
     }
@@ -224,7 +213,6 @@ fn may_meet(packed: Packed, order: [Size], line: Size, condition: Size) -> Bool 
 
   if line == order.size or packed.may_overlap(order[line], condition) { return true }
 
-  proof apart_from_a_line(packed.summary.tallies, order, line, condition)
   false
 }
 

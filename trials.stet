@@ -15,12 +15,7 @@ internal fn Packed.trials_after(self, take remaining: Remaining) -> Trials {
   claim @agrees_with_all(result) and result.remaining.order == old remaining.order
 
   var by_condition = List<Counts>()
-  for condition in 0..@condition_count() {
-    invariant by_condition.size == condition
-    invariant every done, counts in by_condition { @are_caught_next(counts, remaining.order, done) }
-
-    by_condition.push(@count_caught(remaining, condition))
-  }
+  for condition in 0..@condition_count() { by_condition.push(@count_caught(remaining, condition)) }
 
   Trials { remaining, by_condition }
 }
@@ -65,7 +60,6 @@ internal fn Packed.trials_without(self, take trials: Trials, condition: Size) ->
 
   var by_condition = take trials.by_condition
   for other in 0..by_condition.size {
-    invariant by_condition.size == @condition_count()
     invariant every at, counts in by_condition {
       @are_caught_next(counts, if at < other { order + [condition] } else { order }, at)
     }
@@ -91,14 +85,7 @@ simd fn Counts.subtract(edit self, subset: Subset) {
 
   claim @attainable == old @attainable - weight_of(subset.pieces, none)
 
-  for done, piece in subset.pieces {
-    invariant @by_label.size == (old @by_label).size
-    invariant every label, count in @by_label {
-      count == (old @by_label)[label] - weight_of(subset.pieces[..done], label)
-    }
-
-    invariant @attainable == old @attainable - weight_of(subset.pieces[..done], none)
-
+  for piece in subset.pieces {
     count = piece.bits.count_ones() * piece.kind.weight
     @by_label[piece.label] -= count
     if piece.kind.is_majority { @attainable -= count }

@@ -129,7 +129,6 @@ proof fn one_more_choice(
     }
   } by {
     a_shorter_field_is_worth_less(records, penalty, next.start, start, next.end, label)
-    prove worths[label] <= next.worth
   }
 }
 
@@ -286,11 +285,9 @@ proof fn most_worth_scores_least(
     }
   } by {
     fields.allows_every_field(starts, data.records, start, end)
-    fields.allows_only_fields(starts, records.summary.tallies, start, end)
     own_label = tally.best_label(records.left_by(order), records.label_count())
     score_from_worth(records, data, penalty, order, own_label)
     worth_of_no_rules(records, penalty, start, own_label)
     worth_is_at_most_its_savings(records, penalty, start, end, order, own_label)
-    prove most_worth(records, penalty, start, end, own_label) <= choice.worth
   }
 }

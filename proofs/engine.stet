@@ -106,7 +106,6 @@ proof fn one_field_is_unbeatable(engine: Engine, data: Dataset) {
       engine.best_cost.units <= list_cost(engine.packed, engine.penalty, order)
     }
   } by {
-    prove by_hand.asks_within(order, 0, data.conditions.size)
     summary.gives_the_fitted_score(engine.packed.summary, data, engine.penalty, order)
   }
 }

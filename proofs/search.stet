@@ -119,15 +119,4 @@ proof fn no_rule_is_out_of_place(running: Search, score: Score) {
       labels,
     )
   }
-
-  prove every at in 0..order.size {
-    every labels: List<Text> {
-      if labels.size == order.size {
-        score.units < score_of(running.data, running.penalty, order.without(at), labels)
-      }
-    }
-  } by {
-    prove tidy.is_settled(running.engine.packed, running.penalty, order, at)
-    no_labels_beat_the_cost(running, order.without(at), labels)
-  }
 }

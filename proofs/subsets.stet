@@ -64,7 +64,6 @@ proof fn weights_are_answers(pieces: [Piece], matrix: Matrix, label: Int?) {
       == if piece.is_counted_by(query) { piece.bits.count_ones() * piece.kind.weight } else { 0 }
   } by {
     all_bits_escape(piece.bits, matrix.samples[piece.word], matrix.records, 64)
-    prove piece.bits.count_ones() == count_ones(piece.bits, 64)
   }
 }
 
@@ -77,11 +76,9 @@ proof fn weights_are_votes(packed: Packed, subset: Subset) {
     weight_of(subset.pieces, label) == tally.votes(tallies, label)
   } by {
     weights_are_answers(subset.pieces, packed.matrix, label)
-    prove Query { order: [], label }.answer(tallies) == tally.votes(tallies, label)
   }
 
   weights_are_answers(subset.pieces, packed.matrix, none)
-  prove Query { order: [], label: none }.answer(tallies) == tally.attainable(tallies)
 }
 
 proof fn a_column_splits_the_bits(
@@ -103,21 +100,11 @@ proof fn a_column_splits_the_bits(
 
   if count > 0 {
     a_column_splits_the_bits(bits, column, samples, records, order, condition, count - 1)
-    answers = answers_at(records, samples.get(count - 1) else -1)
-    prove has_bit(column, count - 1) == holds(answers, condition)
-    prove tally.escapes(answers, order + [condition])
-      == (tally.escapes(answers, order) and not holds(answers, condition))
   }
-}
-
-proof fn no_bits_escape(samples: [Size], records: [Record], order: [Size], count: Size) {
-  claim escaping_bits(0, samples, records, order, count) == 0
 }
 
 proof fn no_bits_no_answer(piece: Piece, matrix: Matrix) {
-  claim every query: Query { piece.bits != 0 or piece.answer(matrix, query) == 0 } by {
-    no_bits_escape(matrix.samples.get(piece.word) else [], matrix.records, query.order, 64)
-  }
+  claim every query: Query { piece.bits != 0 or piece.answer(matrix, query) == 0 }
 }
 
 proof fn a_column_splits_a_piece(piece: Piece, matrix: Matrix, condition: Size) {
@@ -230,8 +217,6 @@ proof fn answer_of_all_labels(packed: Packed, prefix: [Size]) {
     if query.is_valid(packed.label_count()) {
       answer_below(rest, query, packed.label_count()) == query.answer(rest)
     }
-  } by {
-    all_majorities(tally.left_by(rest, query.order), packed.label_count())
   }
 }
 

@@ -44,14 +44,6 @@ proof fn line_after_a_new_rule(answers: [Bool], order: [Size], place: Int, condi
   spec before = line_for(answers, order)
   claim line_for(answers, with_rule_at(order, place, condition))
     == if before < place { before } else if holds(answers, condition) { place } else { before + 1 }
-
-  longer = with_rule_at(order, place, condition)
-  after = line_for(answers, longer)
-  prove longer[place] == condition
-  prove if before < place { longer[before] == order[before] }
-  prove if place <= before < order.size { longer[before + 1] == order[before] }
-  prove if after < place { longer[after] == order[after] }
-  prove if place < after < longer.size { longer[after] == order[after - 1] }
 }
 
 proof fn lines_after_a_new_rule(
@@ -119,15 +111,6 @@ proof fn true_with_a_rule_at(
   } by {
     lines_after_a_new_rule(tallies, order, place, condition, line + 1)
   }
-
-  if lines.have_a_rule_at(packed, order, place, condition) {
-    prove every line in place + 1..lines.records.size {
-      has_line(packed, lines.records[line], lines.order, line)
-    } by {
-      prove has_rest_of_line(packed, lines.records[line], order, line - 1, condition)
-      lines_after_a_new_rule(tallies, order, place, condition, line)
-    }
-  }
 }
 
 proof fn the_ends_of_a_list(tallies: [Tally], order: [Size], condition: Size) {
@@ -179,20 +162,9 @@ proof fn rising_past_a_line(packed: Packed, order: [Size], line: Int, condition:
   )
   claim tally.splits_into(own, tally.left(own, condition), tally.caught(own, condition))
 
-  tally.a_rule_splits(own, condition)
   if line < order.size {
-    falling_past_a_line(packed, order, line, condition)
     tally.a_rule_splits(caught_at(packed, order, line, condition), order[line])
-  } else {
-    the_ends_of_a_list(packed.summary.tallies, order, condition)
   }
-}
-
-proof fn apart_from_a_line(tallies: [Tally], order: [Size], line: Int, condition: Size) {
-  require 0 <= line < order.size, tally.are_apart(tallies, order[line], condition)
-
-  spec own = on_line(tallies, order, line)
-  claim tally.caught(own, condition) == [] and tally.left(own, condition) == own
 }
 
 // What a new rule would take off the list's excess at this place.
@@ -206,15 +178,6 @@ spec fn saved_at(packed: Packed, order: [Size], place: Int, condition: Size) -> 
   )
 }
 
-proof fn those_left_by_the_first_lines(tallies: [Tally], order: [Size], line: Int) {
-  require 0 <= line <= order.size
-  claim from_line(tallies, order, line) == tally.left_by(tallies, order[..line])
-
-  prove every each in tallies {
-    (line_for(each.answers, order) >= line) == tally.escapes(each.answers, order[..line])
-  }
-}
-
 // A new rule only changes what becomes of the tallies that get as far as its place.
 proof fn saved_from_there_on(packed: Packed, order: [Size], place: Int, condition: Size) {
   require 0 <= place <= order.size
@@ -226,7 +189,6 @@ proof fn saved_from_there_on(packed: Packed, order: [Size], place: Int, conditio
       - tally.excess(tally.caught(rest, condition), labels)
       - tally.list_excess(tally.left(rest, condition), labels, order[place..])
 
-  those_left_by_the_first_lines(packed.summary.tallies, order, place)
   tally.changing_the_end(
     packed.summary.tallies,
     labels,
@@ -234,9 +196,6 @@ proof fn saved_from_there_on(packed: Packed, order: [Size], place: Int, conditio
     order[place..],
     [condition] + order[place..],
   )
-  prove order[..place] + order[place..] == order
-  prove ([condition] + order[place..])[1..] == order[place..]
-  prove order[..place] + ([condition] + order[place..]) == with_rule_at(order, place, condition)
 }
 
 // The votes that the lines from this place on would lose to a new rule there.
@@ -262,7 +221,6 @@ proof fn one_more_line_loses(packed: Packed, order: [Size], line: Int, condition
     falling_past_a_line(packed, order, line, condition)
     tally.rules_commute(rest, condition, order[line])
     tally.a_rule_splits_the_votes(tally.caught(rest, condition), order[line], 0)
-    prove order[line..][1..] == order[line + 1..]
   } else {
     the_ends_of_a_list(packed.summary.tallies, order, condition)
   }
