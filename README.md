@@ -110,9 +110,12 @@ else pay (30 records, 0 mistakes)
 ## How good the list is
 The *list made by hand* is a yardstick. Start with no rules. Add, just above the "else", the rule that lowers the score most, taking the earliest condition on a tie. Repeat until no rule lowers the score. Every outcome scores no worse than that list, however early the search is stopped.
 
-Where no record answers yes to more than one condition, as with just a condition for each supplier, every outcome has the best possible score, even with 0 tries.
+A *field* is a stretch of neighboring conditions where no record answers yes to two, such as a condition for each supplier. So list a field's conditions together. These hold for every outcome too, even with 0 tries:
+- **It scores no worse than the best list that uses just one field.**
+- **Moving any one rule to another place above the "else" doesn't lower its score.**
+- Where all the conditions are one field, it's optimal, and the search is finished from the start.
 
-**A list with an open gap may still be the best one.** An open gap only means that the search hasn't ruled out a better list. No size of problem is promised a closed gap, and a field with many values, such as the supplier, often leaves it open.
+**A list with an open gap may still be the best one.** An open gap only means that the search hasn't ruled out a better list. No other problem is promised a closed gap, whatever its size, and a field with many values often leaves it open once there's a condition outside that field. **A list with an open gap can still depend on the order of the conditions,** and so can its score.
 
 ## How long it searches
 Showing that a list is the best can take exponential time. So `find` stops after it has tried a rule on the records about `tries` times, ten million by default, and returns its best list with the gap still open. More tries, a higher penalty or fewer conditions help to close it. To show progress or to stop at a deadline, run the search a little at a time:
@@ -137,7 +140,16 @@ A try takes longer with more distinct records, more labels and larger costs, and
 
 The run with costs has 3 labels. It takes 8 s with 10 labels, 30 s with 50 and 50 s with 100.
 
-**`tries` isn't a hard limit, and a list has no longest length.** A search starts by building three whole lists, including the one made by hand. It builds others as it goes, and it doesn't stop partway through one. That matters when a low penalty allows hundreds of rules. With 10,000 records, 4,000 rare conditions and a penalty of 0.5, just starting takes 70 million tries and 16 s.
+**`tries` isn't a hard limit, and a list has no longest length.** A search starts by building four whole lists, including the one made by hand. It builds others as it goes, and moves and drops the rules of each new best one until that stops helping. It doesn't stop partway through any of that. So fewer tries can't shorten a start, which takes longer with more answers, more labels and larger costs:
+
+| Records | Conditions | Labels | Costs | Rules | Time to start |
+|-|-|-|-|-|-|
+| 10,000 | 4,000 rare ones | 3 | none | 3,491 | 2 s |
+| 20,000 | 2,000 suppliers, with or without a flag | 100 | 1 to 100,000 | 1,980 | 1 s |
+| 200,000 | 5,000 suppliers and 21 flags | 2 | 25 or 100 | 1 | 4 s |
+| 200,000 | 5,000 suppliers and 21 flags | 4 | 25 or 100 | 3,347 | 14 s |
+| 20,000 | two fields of 2,000 | 100 | 1 to 100,000 | 3,559 | 10 s |
+| 50,000 | two fields of 5,000 | 100 | 1 to 100,000 | 8,872 | 85 s |
 
 ## What's proved
 For every outcome, with any number of records, conditions and labels, and however early the search stopped:
@@ -147,7 +159,9 @@ For every outcome, with any number of records, conditions and labels, and howeve
 - **Every cost, for a line, a label or the whole list, is the sum of the costs of just the records that the list gets wrong there.**
 - The breakdown has each of the dataset's labels once, in sorted order, with the right counts.
 - The score is no worse than always guessing any one label, than any list of one rule, or than the list made by hand.
-- Where no record answers yes to more than one condition, no list has a lower score.
+- It's no worse than any list that uses just one field.
+- Moving one rule to another place never lowers the score, and dropping one always raises it, whether the lines keep their labels or get others.
+- Where no record answers yes to more than one condition, no list has a lower score, and the gap is zero.
 - **No list scores below `lower_bound`.** That covers lists of any length, with the dataset's conditions in any order and with any labels. [by_hand.stet](by_hand.stet) says how they're scored, and shares no code with the search.
 - `gap()` is the score minus `lower_bound`, and `is_optimal()` is true exactly when that's zero. So no list beats yours by more than the gap, and none beats an optimal one.
 
@@ -160,7 +174,7 @@ For the lines of every outcome's short card, before they're turned into text:
 For the search:
 - `find` and `advance` always end. They leave the gap open only when the search's own count says that its tries are used up.
 - As a search goes on, its score never rises and its lower bound never falls.
-- `is_finished()` is true exactly when the outcome is optimal. Calling `advance` again and again, with at least one try, gets there in the end, though that may take longer than anyone can wait.
+- `is_finished()` is true exactly when the outcome is optimal, which it is from the start where no record answers yes twice. Calling `advance` again and again, with at least one try, gets there in the end, though that may take longer than anyone can wait.
 
 And around it:
 - `predict` gives the label of the first rule that a record matches, or else that of the "else". It fails exactly when the number of answers is wrong.
@@ -172,9 +186,10 @@ And around it:
 - The printed text, including turning the short card's lines into text, the number in "within … of the best possible", and which reason a refusal gives.
 - That the search counts each rule that it tries, and stops after the step that uses up its tries.
 - That its work and memory stay in proportion to the tries that it counts. [test/work.sh](test/work.sh) measures those on five shapes of data, with no costs.
-- That every line catches a record, that dropping any one rule would raise the score, and that the first of several best lists is kept.
+- That the work of starting stays within a fixed amount for each answer. The same script measures that at one size, with and without costs and many labels, and [test/starts.stet](test/starts.stet) times three large starts.
+- That every line catches a record, and that the first of several best lists is kept.
 - That the list doesn't depend on the order of the records, or on how a finished search was split into calls.
 
-As a check on what the claims say, the tests also compare the bounds after every step with models that try every list, on problems of up to 320 conditions. They compare scores with models of the list made by hand, and of the best list for up to 200 suppliers and 10 labels. Each of those models is used with costs too. Another test reads the short card's text, and applies it to the records by hand.
+As a check on what the claims say, the tests also compare the bounds after every step with models that try every list, on problems of up to 320 conditions. They compare scores with models of the list made by hand, of the best list of one field, and of the best list for up to 200 suppliers and 10 labels, and they try every move of a rule by hand. Each of those checks is made with costs too. Another test reads the short card's text, and applies it to the records by hand.
 
 **Checked on every call:** that the lower bound is between 0 and the score, and that no index is out of range and no number overflows. If a check fails, the call panics.

@@ -6,8 +6,8 @@ import ./by_hand { are_apart, are_exclusive, holds, is_field }
 import ./dataset { Dataset, Record }
 import ./tally { Tally }
 
-// For each condition, the earliest start of a stretch in which no earlier condition shares a record
-// with it. So a stretch is a field if none of its conditions has an earliest start beyond its own.
+// For each condition, the position just after the last earlier one that shares a record with it, or
+// 0 if none does. A field that has this condition can't start any earlier than that.
 pub fn earliest_starts(data: Dataset) -> List<Size> {
   claim describe(result, data)
 
