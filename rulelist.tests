@@ -2,6 +2,10 @@ import random
 import ./model
 import ./samples { Suppliers }
 
+fn find_at_once_or_by_default(data: Dataset, penalty: Penalty) -> Outcome {
+  if each(true, false) { find(data, penalty, tries: 0) } else { find(data, penalty) }
+}
+
 test "an optimal list prints with its mistakes and its score" {
   data = samples.parse("x:10 x:11 x:10 y:01 y:01 y:01 z:00 z:00 z:00 x:00")
   expect "{find(data, 0.5)}" == """
@@ -323,9 +327,10 @@ test "the order of the records doesn't change a list with several fields" (seed:
 }
 
 fn small_and_large_claims() -> Dataset {
-  large = "review:1$900 ".repeat(2) + "pay:1$25 ".repeat(8)
-  small = "review:0$60 " + "pay:0$25 ".repeat(89)
-  Dataset.new(["over $500"], samples.parse(large + small).records)
+  samples.named(
+    ["over $500"],
+    [(2, "review:1$900"), (8, "pay:1$25"), (1, "review:0$60"), (89, "pay:0$25")],
+  )
 }
 
 test "a rule is kept only if it saves more of the cost than its penalty" {
@@ -348,9 +353,16 @@ test "a label wins by its cost, then by its records, and then by sorting first" 
 
 // Two claims have no receipt and are also over $500, and these are their costs.
 fn overlapping_claims(to_return: Cost, to_review: Cost) -> Dataset {
-  plain = "return:10$10 review:01$10 ".repeat(3) + "pay:00$10 ".repeat(5)
-  both = "return:11${to_return} review:11${to_review}"
-  Dataset.new(["no receipt", "over $500"], samples.parse(plain + both).records)
+  samples.named(
+    ["no receipt", "over $500"],
+    [
+      (3, "return:10$10"),
+      (3, "review:01$10"),
+      (5, "pay:00$10"),
+      (1, "return:11${to_return}"),
+      (1, "review:11${to_review}"),
+    ],
+  )
 }
 
 test "of two rules that overlap, the one with the dearer record there comes first" {
@@ -369,23 +381,14 @@ test "of two rules that overlap, the one with the dearer record there comes firs
 
 // The first 7 of these 50 suppliers have a few bad claims that are dear.
 fn suppliers_with_costs() -> Dataset {
-  var records = List<Record>()
-  for supplier in 0..50 {
-    answers = List.filled_by(50, at => at == supplier)
-    records.grow_by(97, Record { label: "pay", answers, cost: 25 })
-    records.grow_by(3, Record {
-      label: "review",
-      answers,
-      cost: if supplier < 7 { 2000 } else { 100 },
-    })
-  }
-
-  Dataset.new(List.filled_by(50, at => "S{at + 1}"), records)
+  samples.supplier_dataset([
+    Suppliers { count: 7, review: 3, pay: 97, review_cost: 2000, pay_cost: 25 },
+    Suppliers { count: 43, review: 3, pay: 97, review_cost: 100, pay_cost: 25 },
+  ])
 }
 
 test "the 7 suppliers whose few bad claims are dear get a rule each, with or without tries" {
-  data = suppliers_with_costs()
-  list = if each(true, false) { find(data, 100).list } else { find(data, 100, tries: 0).list }
+  list = find_at_once_or_by_default(suppliers_with_costs(), 100).list
   expect list.mistakes == 808 and list.cost == 29_875 and list.score == 30_575
   expect list.rules.map(rule => rule.condition).sorted() == [0, 1, 2, 3, 4, 5, 6]
   for rule in list.rules { expect_branch(rule.then, "review", 100, 97) }
@@ -526,14 +529,8 @@ test "the breakdown is what predicting each record gives" (seed: u64, tries: u8)
   expect list.cost == list.breakdown.sum(entry => entry.cost)
 }
 
-// Each record, as `samples.parse` reads it, comes with how many of it there are.
-fn named(conditions: List<Text>, counts: [(Size, Str)]) -> Dataset {
-  words = counts.map(((count, record)) => "{record} ".repeat(count))
-  Dataset.new(conditions, samples.parse(words.join("")).records)
-}
-
 test "on the short card, rules with one label share the line of the first" {
-  data = named(
+  data = samples.named(
     ["Acme", "Bolt", "Crane", "Dart"],
     [
       (9, "review:1000"),
@@ -560,7 +557,7 @@ test "on the short card, rules with one label share the line of the first" {
 }
 
 test "a shared line adds up its costs, and counts a record that matches twice once" {
-  data = named(
+  data = samples.named(
     ["over $500 and no receipt", "cash"],
     [
       (3, "review:10$900"),
@@ -582,7 +579,7 @@ test "a shared line adds up its costs, and counts a record that matches twice on
 }
 
 test "the else keeps its own line on the short card, even if a rule has its label" {
-  data = named(
+  data = samples.named(
     ["approved", "over $500", "cash"],
     [(6, "pay:110"), (4, "pay:101"), (8, "review:010"), (5, "review:001"), (20, "pay:000")],
   )
@@ -596,7 +593,7 @@ test "the else keeps its own line on the short card, even if a rule has its labe
 }
 
 test "where no two rules have one label, the short card is the usual text" {
-  data = named(
+  data = samples.named(
     ["no receipt", "over $500"],
     [(1, "return:10"), (1, "return:11"), (1, "review:01"), (2, "pay:00")],
   )
@@ -624,8 +621,10 @@ test "the short card gives an open gap, and every rule on a shared line pays its
 }
 
 test "a shared line prints its names safely, and labels that differ in case don't share one" {
-  data =
-    named(["A", "B\n2", "C"], [(4, "hold:100"), (3, "hold:010"), (2, "Hold:001"), (9, "pay:000")])
+  data = samples.named(
+    ["A", "B\n2", "C"],
+    [(4, "hold:100"), (3, "hold:010"), (2, "Hold:001"), (9, "pay:000")],
+  )
   expect find(data, 0.5).short_card() == """
     if A, or B\u{fffd}2 then hold (7 records, 0 mistakes)
     else if C then Hold (2 records, 0 mistakes)
@@ -646,7 +645,7 @@ test "labels that only print the same don't share a line" {
 
 test "the short card doesn't join rules where that would change a record's label" {
   // "if flagged, or cash" would review the 4 cash claims that have no receipt.
-  data = named(
+  data = samples.named(
     ["flagged", "no receipt", "cash"],
     [(5, "review:110"), (6, "return:010"), (4, "return:011"), (3, "review:001"), (20, "pay:000")],
   )
@@ -707,10 +706,6 @@ fn with_last_condition_first(data: Dataset) -> Dataset {
   }))
 }
 
-fn find_at_once_or_by_default(data: Dataset, penalty: Penalty) -> Outcome {
-  if each(true, false) { find(data, penalty, tries: 0) } else { find(data, penalty) }
-}
-
 test "a claim with no receipt is returned before any supplier is paid, wherever that's listed" {
   set_time_limit(120s)
   data = sixty_suppliers(no_receipt: 4)
@@ -725,9 +720,10 @@ test "a weekend that no rule needs leaves the suppliers' list alone, wherever it
   set_time_limit(120s)
 
   // Each supplier has an even number of claims, so this holds for every second one of each.
-  var records = copy sixty_suppliers().records
+  suppliers = sixty_suppliers()
+  var records = copy suppliers.records
   for at in 0..records.size { records[at].answers.push(at % 2 == 1) }
-  data = samples.dataset_of(records)
+  data = Dataset.new(suppliers.conditions + ["weekend"], records)
   list = find_at_once_or_by_default(each(data, with_last_condition_first(data)), 5).list
   expect list.score == 100 and list.mistakes == 0
   expect_the_twenty_paid(list.rules, list.otherwise)

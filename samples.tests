@@ -1,7 +1,7 @@
 // Datasets for the tests.
 
 import random
-import ./dataset { Dataset, Record }
+import ./dataset { Cost, Dataset, Record }
 import ./scoring { Penalty }
 
 // Reads records such as "wet:10 dry:01", which have a digit for each condition. The conditions are
@@ -16,12 +16,22 @@ pub fn parse(text: Str) -> Dataset {
   }))
 }
 
+// The same with named conditions, where each record comes with how many of it there are.
+pub fn named(conditions: List<Text>, counts: [(Size, Text)]) -> Dataset {
+  words = counts.map(((count, record)) => "{record} ".repeat(count))
+  valid_dataset(conditions, parse(words.join("")).records)
+}
+
 pub fn dataset_of(take records: List<Record>) -> Dataset {
   names = List.filled_by(records[0].answers.size, at => {
     if at < 26 { "{Char(u8('a' + at))}" } else { "c{at}" }
   })
 
-  Dataset.new(names, records) catch e { panic("a sample is invalid: {e}") }
+  valid_dataset(names, records)
+}
+
+fn valid_dataset(take conditions: List<Text>, take records: List<Record>) -> Dataset {
+  Dataset.new(conditions, records) catch e { panic("a sample is invalid: {e}") }
 }
 
 // Makes up records from a seed. With few conditions, many records have the same answers. The labels
@@ -123,25 +133,39 @@ pub fn shaped_dataset(shape: Shape, records: Size, conditions: Size) -> Dataset 
   }))
 }
 
-// `count` suppliers, each of which has this many claims labeled "review" and "pay". Its claims with
-// no receipt are labeled "return".
-pub data Suppliers { count: Size, review: Size = 0, pay: Size = 0, no_receipt: Size = 0 }
+// `count` suppliers, each of which has this many claims labeled "review" and "pay", at these costs.
+// Its claims with no receipt are labeled "return", and cost 1.
+pub data Suppliers {
+  count: Size,
+  review: Size = 0,
+  pay: Size = 0,
+  no_receipt: Size = 0,
+  review_cost: Cost = 1,
+  pay_cost: Cost = 1,
+}
 
-// There's a condition for each supplier, and then "no receipt" if any claim has none.
+// The conditions are "S1", "S2" and so on, and then "no receipt" if any claim has none.
 pub fn supplier_dataset(kinds: [Suppliers]) -> Dataset {
   suppliers = kinds.flat_map(kind => List.filled(kind.count, kind))
   asks_receipt = kinds.any(kind => kind.no_receipt > 0)
   var records = List<Record>()
   for at, supplier in suppliers {
-    counts = [("review", supplier.review), ("pay", supplier.pay), ("return", supplier.no_receipt)]
-    for (label, count) in counts {
+    claims = [
+      ("review", supplier.review, supplier.review_cost),
+      ("pay", supplier.pay, supplier.pay_cost),
+      ("return", supplier.no_receipt, 1),
+    ]
+
+    for (label, count, cost) in claims {
       var answers = List.filled_by(suppliers.size, condition => condition == at)
       if asks_receipt { answers.push(label == "return") }
-      records.grow_by(count, Record { label, answers })
+      records.grow_by(count, Record { label, answers, cost })
     }
   }
 
-  dataset_of(records)
+  var conditions = List.filled_by(suppliers.size, at => "S{at + 1}")
+  if asks_receipt { conditions.push("no receipt") }
+  valid_dataset(conditions, records)
 }
 
 // Makes up claims with a condition for each supplier, and then some flags that overlap those. The
