@@ -1,86 +1,10 @@
 import random
 import ./model
 import ./samples { Suppliers }
+import ./tests/helpers { claims_that_cost_1, small_and_large_claims, suppliers_with_costs }
 
 fn find_at_once_or_by_default(data: Dataset, penalty: Penalty) -> Outcome {
   if each(true, false) { find(data, penalty, tries: 0) } else { find(data, penalty) }
-}
-
-test "an optimal list prints with its mistakes and its score" {
-  data = samples.parse("x:10 x:11 x:10 y:01 y:01 y:01 z:00 z:00 z:00 x:00")
-  expect "{find(data, 0.5)}" == """
-    if a then x (3 records, 0 mistakes)
-    else if b then y (3 records, 0 mistakes)
-    else z (4 records, 1 mistake)
-    1 mistake, score 2, optimal
-    """
-}
-
-test "a large score has commas, like the counts beside it" {
-  data = samples.parse("x:1 ".repeat(3000) + "y:0 ".repeat(2000))
-  expect "{find(data, 1200.0625)}".ends_with("\n0 mistakes, score 1,200.0625, optimal")
-}
-
-test "a search that's stopped early gives its gap, and doesn't say that it's optimal" {
-  outcome = find(samples.random_dataset(1, 300, 12, 3), 0.5, tries: 0)
-  expect outcome.gap() > 0 and not outcome.is_optimal()
-  expect "{outcome}".ends_with(" of the best possible") and not "{outcome}".contains("optimal")
-}
-
-test "the number that's printed after \"within\" is the gap" {
-  // The best list has three rules. Before its first step, the search only knows that it needs two.
-  // The last condition repeats the first, since with just one field there would be no gap.
-  data = samples.parse("w:1001 x:0100 y:0010 z:0000 ".repeat(2000))
-  outcome = find(data, 1200.25, tries: 0)
-  expect outcome.lower_bound == 2400.5 and outcome.gap() == 1200.25
-  expect "{outcome}".lines().last()
-    == "0 mistakes, score 3,600.75, within 1,200.25 of the best possible"
-}
-
-test "the smallest gap is printed in full, and isn't called optimal" {
-  outcome = find(samples.parse("w:1001 x:0100 y:0010 z:0000"), 0.000001, tries: 0)
-  expect "{outcome}".lines().last()
-    == "0 mistakes, score 0.000003, within 0.000001 of the best possible"
-}
-
-test "a label or a name can't add a line to the card, overwrite one or hide the rest" {
-  data = Dataset.new(
-    ["paid\nlate"],
-    [
-      Record { label: "review\r", answers: [true] },
-      Record { label: "pay\n0 mistakes, score 0, optimal\u{1b}[8m", answers: [false] },
-    ],
-  )
-
-  outcome = find(data, 0.5)
-  expect "{outcome}" == """
-    if paid\u{fffd}late then review\u{fffd} (1 record, 0 mistakes)
-    else pay\u{fffd}0 mistakes, score 0, optimal\u{fffd}[8m (1 record, 0 mistakes)
-    0 mistakes, score 0.5, optimal
-    """
-}
-
-test "any names and labels are kept as they are, and print safely, a line to a rule" (
-  name: Text,
-  first: Text,
-  second: Text,
-  penalty: Penalty,
-) {
-  data = Dataset.new(
-    [name],
-    [Record { label: first, answers: [true] }, Record { label: second, answers: [false] }],
-  )
-
-  outcome = find(data, penalty)
-  expect outcome.short_card() == "{outcome}"
-  lines = "{outcome}".split('\n').map(line => Text(line))
-  expect lines.all(line => not line.chars.any(c => c.is_unsafe_to_print()))
-  if first != second and penalty < 1 {
-    expect lines.size == 3 and outcome.list.rules[0].name == name
-    expect outcome.list.predict([true]) == first and outcome.list.predict([false]) == second
-  } else {
-    expect lines.size == 2 and outcome.list.otherwise.label == min(first, second)
-  }
 }
 
 test "a finished search returns a list with the best score" (seed: u64) {
@@ -326,13 +250,6 @@ test "the order of the records doesn't change a list with several fields" (seed:
   expect_same_when_shuffled(samples.field_problem(seed, 20, 3), seed, 0)
 }
 
-fn small_and_large_claims() -> Dataset {
-  samples.named(
-    ["over $500"],
-    [(2, "review:1$900"), (8, "pay:1$25"), (1, "review:0$60"), (89, "pay:0$25")],
-  )
-}
-
 test "a rule is kept only if it saves more of the cost than its penalty" {
   list = find(small_and_large_claims(), 1599.5).list
   expect list.rules.size == 1 and list.mistakes == 9 and list.cost == 260 and list.score == 1859.5
@@ -377,14 +294,6 @@ test "of two rules that overlap, the one with the dearer record there comes firs
   expect_branch(list.rules[1].then, second, 3, 0)
   expect_branch(list.otherwise, "pay", 5, 0)
   expect list.rules[0].then.cost() == 7
-}
-
-// The first 7 of these 50 suppliers have a few bad claims that are dear.
-fn suppliers_with_costs() -> Dataset {
-  samples.supplier_dataset([
-    Suppliers { count: 7, review: 3, pay: 97, review_cost: 2000, pay_cost: 25 },
-    Suppliers { count: 43, review: 3, pay: 97, review_cost: 100, pay_cost: 25 },
-  ])
 }
 
 test "the 7 suppliers whose few bad claims are dear get a rule each, with or without tries" {
@@ -447,53 +356,6 @@ test "the largest costs don't overflow, however many conditions could each save 
   expect outcome.list.score == min(penalty, 400_000_000_000) and outcome.is_optimal()
 }
 
-test "every printed line gives its cost after its mistakes" {
-  expect "{find(small_and_large_claims(), 50)}" == """
-    if over $500 then review (10 records, 8 mistakes, cost 200)
-    else pay (90 records, 1 mistake, cost 60)
-    9 mistakes, cost 260, score 310, optimal
-    """
-}
-
-test "a large cost has commas" {
-  expect "{find(small_and_large_claims(), 1600)}" == """
-    always pay (100 records, 3 mistakes, cost 1,860)
-    3 mistakes, cost 1,860, score 1,860, optimal
-    """
-  expect "{find(samples.parse("a$400000000000 b$600000000000"), 1)}" == """
-    always b (2 records, 1 mistake, cost 400,000,000,000)
-    1 mistake, cost 400,000,000,000, score 400,000,000,000, optimal
-    """
-}
-
-// The same claims, with no costs or with a cost of 1 given for each.
-fn claims_that_cost_1(is_given: Bool) -> Dataset {
-  data = small_and_large_claims()
-  Dataset.new(data.conditions, data.records.map(record => {
-    if is_given {
-      Record { ..record, cost: 1 }
-    } else {
-      Record { label: record.label, answers: record.answers }
-    }
-  }))
-}
-
-test "no cost is printed if every cost is 1" {
-  expect "{find(claims_that_cost_1(each(false, true)), 0.5)}" == """
-    always pay (100 records, 3 mistakes)
-    3 mistakes, score 3, optimal
-    """
-}
-
-test "costs are printed if any isn't 1, even if they average 1 and each mistake costs 1" {
-  data = samples.parse("x:1 x:1 y:1 " + each("y:0$0 y:0$2", "y:0$0 y:0", "y:0$2 y:0"))
-  expect "{find(data, 0.5)}" == """
-    if a then x (3 records, 1 mistake, cost 1)
-    else y (2 records, 0 mistakes, cost 0)
-    1 mistake, cost 1, score 1.5, optimal
-    """
-}
-
 fn breakdown_text(data: Dataset, penalty: Penalty) -> Text {
   entries = find(data, penalty).list.breakdown
   entries.map(entry => "{entry.label} {(entry.records, entry.mistakes, entry.cost)}").join(", ")
@@ -527,176 +389,6 @@ test "the breakdown is what predicting each record gives" (seed: u64, tries: u8)
 
   expect list.mistakes == list.breakdown.sum(entry => entry.mistakes)
   expect list.cost == list.breakdown.sum(entry => entry.cost)
-}
-
-test "on the short card, rules with one label share the line of the first" {
-  data = samples.named(
-    ["Acme", "Bolt", "Crane", "Dart"],
-    [
-      (9, "review:1000"),
-      (1, "pay:1000"),
-      (7, "return:0100"),
-      (5, "review:0010"),
-      (2, "pay:0010"),
-      (3, "return:0001"),
-      (1, "pay:0001"),
-      (30, "pay:0000"),
-      (1, "review:0000"),
-    ],
-  )
-
-  outcome = find(data, 1)
-  expect outcome.list.rules.map(rule => rule.name) == data.conditions
-  expect "{outcome}".lines().size == 6
-  expect outcome.short_card() == """
-    if Acme, or Crane then review (17 records, 3 mistakes)
-    else if Bolt, or Dart then return (11 records, 1 mistake)
-    else pay (31 records, 1 mistake)
-    5 mistakes, score 9, optimal
-    """
-}
-
-test "a shared line adds up its costs, and counts a record that matches twice once" {
-  data = samples.named(
-    ["over $500 and no receipt", "cash"],
-    [
-      (3, "review:10$900"),
-      (30, "pay:10$25"),
-      (2, "review:01$900"),
-      (20, "pay:01$25"),
-      (1, "review:11$900"),
-      (2, "pay:11$25"),
-      (500, "pay:00$25"),
-      (1, "review:00$60"),
-    ],
-  )
-
-  expect find(data, 50).short_card() == """
-    if over $500 and no receipt, or cash then review (58 records, 52 mistakes, cost 1,300)
-    else pay (501 records, 1 mistake, cost 60)
-    53 mistakes, cost 1,360, score 1,460, optimal
-    """
-}
-
-test "the else keeps its own line on the short card, even if a rule has its label" {
-  data = samples.named(
-    ["approved", "over $500", "cash"],
-    [(6, "pay:110"), (4, "pay:101"), (8, "review:010"), (5, "review:001"), (20, "pay:000")],
-  )
-
-  expect find(data, 1).short_card() == """
-    if approved then pay (10 records, 0 mistakes)
-    else if over $500, or cash then review (13 records, 0 mistakes)
-    else pay (20 records, 0 mistakes)
-    0 mistakes, score 3, optimal
-    """
-}
-
-test "where no two rules have one label, the short card is the usual text" {
-  data = samples.named(
-    ["no receipt", "over $500"],
-    [(1, "return:10"), (1, "return:11"), (1, "review:01"), (2, "pay:00")],
-  )
-
-  outcome = find(data, 0.5)
-  expect outcome.list.rules.size == 2 and outcome.short_card() == "{outcome}"
-  expect find(data, 5).short_card() == """
-    always pay (5 records, 3 mistakes)
-    3 mistakes, score 3, optimal
-    """
-}
-
-test "the short card gives an open gap, and every rule on a shared line pays its penalty" {
-  // The first supplier's condition is repeated, since with just one field there would be no gap.
-  suppliers = suppliers_with_costs()
-  data = Dataset.new(suppliers.conditions + ["S1 again"], suppliers.records.map(record => {
-    Record { ..record, answers: record.answers + [record.answers[0]] }
-  }))
-
-  expect find(data, 100, tries: 0).short_card() == """
-    if S1, or S2, or S3, or S4, or S5, or S6, or S7 then review (700 records, 679 mistakes, cost 16,975)
-    else pay (4,300 records, 129 mistakes, cost 12,900)
-    808 mistakes, cost 29,875, score 30,575, within 500 of the best possible
-    """
-}
-
-test "a shared line prints its names safely, and labels that differ in case don't share one" {
-  data = samples.named(
-    ["A", "B\n2", "C"],
-    [(4, "hold:100"), (3, "hold:010"), (2, "Hold:001"), (9, "pay:000")],
-  )
-  expect find(data, 0.5).short_card() == """
-    if A, or B\u{fffd}2 then hold (7 records, 0 mistakes)
-    else if C then Hold (2 records, 0 mistakes)
-    else pay (9 records, 0 mistakes)
-    0 mistakes, score 1.5, optimal
-    """
-}
-
-test "labels that only print the same don't share a line" {
-  outcome = find(samples.parse("x\u{1}:10 x\u{2}:01 y:00 y:00"), 0.5)
-  expect outcome.short_card() == """
-    if a then x\u{fffd} (1 record, 0 mistakes)
-    else if b then x\u{fffd} (1 record, 0 mistakes)
-    else y (2 records, 0 mistakes)
-    0 mistakes, score 1, optimal
-    """
-}
-
-test "the short card doesn't join rules where that would change a record's label" {
-  // "if flagged, or cash" would review the 4 cash claims that have no receipt.
-  data = samples.named(
-    ["flagged", "no receipt", "cash"],
-    [(5, "review:110"), (6, "return:010"), (4, "return:011"), (3, "review:001"), (20, "pay:000")],
-  )
-
-  expect find(data, 1).short_card() == """
-    if flagged then review (5 records, 0 mistakes)
-    else if no receipt then return (10 records, 0 mistakes)
-    else if cash then review (3 records, 0 mistakes)
-    else pay (20 records, 0 mistakes)
-    0 mistakes, score 3, optimal
-    """
-}
-
-test "someone who follows the short card's text gets the list's labels and numbers" (
-  seed: u64,
-  tries: u8,
-) {
-  problem = samples.with_costs(samples.supplier_problem(seed, 12, 3, flags: each(0, 3)), seed)
-  outcome = find(problem.data, problem.penalty, Size(tries))
-  card = outcome.short_card().lines()
-  expect card.last() == "{outcome}".lines().last()
-
-  var rest = copy problem.data.records, asked = List<Text>()
-  for line in card[..card.size - 1] {
-    (question, answer) = line.trim_prefix("else ").trim_prefix("always ").cut_text(" then ")
-    names = question.trim_prefix("if ").split_text(", or ").map(name => Text(name))
-    if answer is not none { asked.extend(names) }
-
-    own = rest.filter(record => {
-      answer is none or names.any(name => {
-        record.answers[problem.data.conditions.find(name) else panic("no such condition")]
-      })
-    })
-
-    (label, numbers) = (answer else question).cut(' ')
-    wrong = own.filter(record => record.label != label)
-    counts =
-      "{own.size.with_noun("record", "records")}, {wrong.size.with_noun("mistake", "mistakes")}"
-    cost = if problem.data.has_costs {
-      ", cost {model.total_cost(wrong).with_commas()}"
-    } else {
-      ""
-    }
-
-    expect numbers == "({counts}{cost})"
-    for record in own { expect outcome.list.predict(record.answers) == label }
-    rest.retain(record => not own.has(record))
-  }
-
-  expect rest.is_empty()
-  expect asked.sorted() == outcome.list.rules.map(rule => rule.name).sorted()
 }
 
 fn with_last_condition_first(data: Dataset) -> Dataset {

@@ -1,0 +1,31 @@
+// The datasets and checks that tests of more than one subject use.
+
+import rulelist { Dataset, Record }
+import ../samples { Suppliers }
+
+pub fn small_and_large_claims() -> Dataset {
+  samples.named(
+    ["over $500"],
+    [(2, "review:1$900"), (8, "pay:1$25"), (1, "review:0$60"), (89, "pay:0$25")],
+  )
+}
+
+// The same claims, with no costs or with a cost of 1 given for each.
+pub fn claims_that_cost_1(is_given: Bool) -> Dataset {
+  data = small_and_large_claims()
+  Dataset.new(data.conditions, data.records.map(record => {
+    if is_given {
+      Record { ..record, cost: 1 }
+    } else {
+      Record { label: record.label, answers: record.answers }
+    }
+  }))
+}
+
+// The first 7 of these 50 suppliers have a few bad claims that are dear.
+pub fn suppliers_with_costs() -> Dataset {
+  samples.supplier_dataset([
+    Suppliers { count: 7, review: 3, pay: 97, review_cost: 2000, pay_cost: 25 },
+    Suppliers { count: 43, review: 3, pay: 97, review_cost: 100, pay_cost: 25 },
+  ])
+}
