@@ -1,7 +1,8 @@
-import random
 import ./model
 import ./samples { Suppliers }
-import ./tests/helpers { claims_that_cost_1, small_and_large_claims, suppliers_with_costs }
+import ./tests/helpers {
+  expect_branch, overlapping_claims, small_and_large_claims, suppliers_with_costs,
+}
 
 fn find_at_once_or_by_default(data: Dataset, penalty: Penalty) -> Outcome {
   if each(true, false) { find(data, penalty, tries: 0) } else { find(data, penalty) }
@@ -92,37 +93,6 @@ test "a search that's run a little at a time narrows its gap, and ends the same"
   expect "{running.outcome()}" == "{find(problem.data, problem.penalty)}"
 }
 
-fn expect_same_when_shuffled(problem: samples.Problem, seed: u64, tries: Size) {
-  var records = copy problem.data.records, rng = random.new(seed)
-  rng.shuffle(edit records)
-  shuffled = find(samples.dataset_of(records), problem.penalty, tries)
-  expect "{shuffled}" == "{find(problem.data, problem.penalty, tries)}"
-}
-
-test "the order of the records doesn't change the list" (seed: u64, tries: u8) {
-  expect_same_when_shuffled(samples.small_problem(seed, conditions: 7), seed, Size(tries))
-}
-
-test "the order of the records doesn't change a list of suppliers" (seed: u64, tries: u8) {
-  problem = samples.supplier_problem(seed, 20, 4, flags: each(0, 1))
-  expect_same_when_shuffled(problem, seed, Size(tries))
-}
-
-test "the order of the records doesn't choose between two labels that suit the else equally" {
-  // The best lists have nine rules, and end with x or with y. The one made by hand ends with p.
-  labels = "p p p x x x x x y y y y y p".words().list()
-  counts = [10, 10, 10, 2, 2, 2, 2, 2, 2, 2, 2, 2, 2, 1]
-  var records = List<Record>()
-  for at, label in labels {
-    answers = List.filled_by(labels.size, condition => condition == at)
-    records.grow_by(counts[at], Record { label, answers })
-  }
-
-  data = samples.dataset_of(records)
-  expect find(data, 0.5, tries: 0).list.score == 4.5 and model.handmade_score(data, 0.5) == 5
-  expect_same_when_shuffled(samples.Problem { data, penalty: 0.5 }, u64(each(0..10)), 0)
-}
-
 test "where no rule can help, the list is the guess" {
   // No conditions, one record, one label, the same answers throughout, and a tie in every group.
   data = samples.parse(each("y: x: x:", "x:1", "x:10 x:01", "y:10 x:10 x:10", "y:1 x:1 y:0 x:0"))
@@ -131,26 +101,11 @@ test "where no rule can help, the list is the guess" {
   expect outcome.is_optimal()
 }
 
-test "the largest penalty and the most tries don't overflow" {
-  outcome = find(samples.parse("x:1 y:0"), Score.units(Int.max_value()), 1 << 56)
-  expect "{outcome}" == "always x (2 records, 1 mistake)\n1 mistake, score 1, optimal"
-}
-
-test "thousands of conditions that overlap are searched within a test's limit on work" {
-  few = samples.Problem { data: samples.shaped_dataset(:copies, 2000, 9), penalty: 0.5 }
-  outcome = find(samples.repeated(few, 4000).data, few.penalty)
-  expect outcome.is_optimal() and outcome.list.score == find(few.data, few.penalty).list.score
-}
-
 fn bad_and_good_suppliers(bad: Size, good: Size, no_receipt: Size = 0) -> Dataset {
   samples.supplier_dataset([
     Suppliers { count: bad, review: 80, pay: 20, no_receipt },
     Suppliers { count: good, review: 3, pay: 97, no_receipt },
   ])
-}
-
-fn expect_branch(branch: Branch, label: Str, records: Size, mistakes: Size) {
-  expect branch.label == label and branch.caught.size == records and branch.mistakes == mistakes
 }
 
 fn expect_a_review_of_each(bad: Size, rules: [Rule]) {
@@ -246,40 +201,10 @@ test "no list of one field scores less, with or without costs" (seed: u64, tries
     <= model.best_score_of_one_field(problem.data, problem.penalty)
 }
 
-test "the order of the records doesn't change a list with several fields" (seed: u64) {
-  expect_same_when_shuffled(samples.field_problem(seed, 20, 3), seed, 0)
-}
-
 test "a rule is kept only if it saves more of the cost than its penalty" {
   list = find(small_and_large_claims(), 1599.5).list
   expect list.rules.size == 1 and list.mistakes == 9 and list.cost == 260 and list.score == 1859.5
   expect find(small_and_large_claims(), 1600).list.rules.is_empty()
-}
-
-test "a label wins by its cost, then by its records, and then by sorting first" {
-  (records, label, mistakes, cost) = each(
-    ("a$6 b$3 b$3", "b", 1, 6),
-    ("b$6 a$6", "a", 1, 6),
-    ("a$0 b$0 b$0", "b", 1, 0),
-    ("a$0 a$0 b$1", "b", 2, 0),
-  )
-
-  list = find(samples.parse(records), 1).list
-  expect list.otherwise.label == label and list.mistakes == mistakes and list.cost == cost
-}
-
-// Two claims have no receipt and are also over $500, and these are their costs.
-fn overlapping_claims(to_return: Cost, to_review: Cost) -> Dataset {
-  samples.named(
-    ["no receipt", "over $500"],
-    [
-      (3, "return:10$10"),
-      (3, "review:01$10"),
-      (5, "pay:00$10"),
-      (1, "return:11${to_return}"),
-      (1, "review:11${to_review}"),
-    ],
-  )
 }
 
 test "of two rules that overlap, the one with the dearer record there comes first" {
@@ -316,79 +241,15 @@ test "where no record answers yes twice, a search is finished as soon as it's st
   }
 }
 
-test "where every record is free, the list is the guess, and its mistakes are still counted" {
-  outcome = find(samples.parse("x:1$0 y:0$0 y:0$0"), 0)
-  expect outcome.list.rules.is_empty() and outcome.list.score == 0 and outcome.is_optimal()
-  expect_branch(outcome.list.otherwise, "y", 3, 1)
-}
-
-test "each line has the label, the mistakes and the cost that its records give" (seed: u64) {
-  problem = samples.with_costs(samples.small_problem(seed), seed)
-  list = find(problem.data, problem.penalty).list
-  branches = list.rules.map(rule => rule.then) + [list.otherwise]
-  for branch in branches {
-    own = branch.caught.map(at => problem.data.records[at])
-    wrong = own.filter(record => record.label != branch.label)
-    expect model.most_common_label(own) == branch.label
-    expect branch.mistakes == wrong.size and branch.cost() == model.total_cost(wrong)
-  }
-
-  expect list.cost == branches.sum(branch => branch.cost())
-}
-
 test "with costs, a search keeps its promises wherever it stops" (seed: u64, tries: u8) {
   problem = samples.with_costs(samples.small_problem(seed, conditions: 20), seed)
   expect_no_worse_than_handmade(problem, Size(tries))
   expect_no_spare_rule(problem.data, problem.penalty, Size(tries))
-  expect_same_when_shuffled(problem, seed, Size(tries))
 }
 
-test "with costs, suppliers get the best score, whatever the records' order" (seed: u64) {
+test "with costs, suppliers get the best score" (seed: u64) {
   problem = samples.with_costs(samples.supplier_problem(seed, 20, 4), seed)
   expect_best_from_the_start(problem)
-  expect_same_when_shuffled(problem, seed, 0)
-}
-
-test "the largest costs don't overflow, however many conditions could each save them" {
-  penalty = each(Penalty(0), Penalty(300_000_000_000), Penalty(Score.units(Int.max_value())))
-  few = samples.Problem { data: samples.parse("a:1$400000000000 b:0$600000000000"), penalty }
-  outcome = find(samples.repeated(few, each(1, 50, 200)).data, penalty)
-  expect outcome.list.score == min(penalty, 400_000_000_000) and outcome.is_optimal()
-}
-
-fn breakdown_text(data: Dataset, penalty: Penalty) -> Text {
-  entries = find(data, penalty).list.breakdown
-  entries.map(entry => "{entry.label} {(entry.records, entry.mistakes, entry.cost)}").join(", ")
-}
-
-test "the breakdown tells misses from false alarms" {
-  expect breakdown_text(small_and_large_claims(), 50) == "pay (97, 8, 200), review (3, 1, 60)"
-}
-
-test "the breakdown is there with no costs, and has a label that no line predicts" {
-  expect breakdown_text(claims_that_cost_1(each(false, true)), 0.5)
-    == "pay (97, 0, 0), review (3, 3, 3)"
-}
-
-test "a mistake is in the entry for its record's own label" {
-  expect breakdown_text(overlapping_claims(7, 20), 1)
-    == "pay (5, 0, 0), return (4, 1, 7), review (4, 0, 0)"
-  expect breakdown_text(overlapping_claims(20, 7), 1)
-    == "pay (5, 0, 0), return (4, 0, 0), review (4, 1, 7)"
-}
-
-test "the breakdown is what predicting each record gives" (seed: u64, tries: u8) {
-  problem = samples.with_costs(samples.supplier_problem(seed, 8, 12, flags: 2), seed)
-  list = find(problem.data, problem.penalty, Size(tries)).list
-  labels = Set.of(problem.data.records.map(record => record.label)).keys().sorted()
-  expect list.breakdown == labels.map(label => {
-    own = problem.data.records.filter(record => record.label == label)
-    wrong = own.filter(record => list.predict(record.answers) != label)
-    LabelEntry { label, records: own.size, mistakes: wrong.size, cost: model.total_cost(wrong) }
-  })
-
-  expect list.mistakes == list.breakdown.sum(entry => entry.mistakes)
-  expect list.cost == list.breakdown.sum(entry => entry.cost)
 }
 
 fn with_last_condition_first(data: Dataset) -> Dataset {

@@ -1,6 +1,6 @@
 // The datasets and checks that tests of more than one subject use.
 
-import rulelist { Dataset, Record }
+import rulelist { Branch, Cost, Dataset, Record }
 import ../samples { Suppliers }
 
 pub fn small_and_large_claims() -> Dataset {
@@ -28,4 +28,22 @@ pub fn suppliers_with_costs() -> Dataset {
     Suppliers { count: 7, review: 3, pay: 97, review_cost: 2000, pay_cost: 25 },
     Suppliers { count: 43, review: 3, pay: 97, review_cost: 100, pay_cost: 25 },
   ])
+}
+
+// Two claims have no receipt and are also over $500, and these are their costs.
+pub fn overlapping_claims(to_return: Cost, to_review: Cost) -> Dataset {
+  samples.named(
+    ["no receipt", "over $500"],
+    [
+      (3, "return:10$10"),
+      (3, "review:01$10"),
+      (5, "pay:00$10"),
+      (1, "return:11${to_return}"),
+      (1, "review:11${to_review}"),
+    ],
+  )
+}
+
+pub fn expect_branch(branch: Branch, label: Str, records: Size, mistakes: Size) {
+  expect branch.label == label and branch.caught.size == records and branch.mistakes == mistakes
 }
