@@ -124,6 +124,12 @@ pub fn cost_of_list(rules: [Rule], otherwise: Str, records: [Record]) -> Int {
   }))
 }
 
+// The score of the list that asks these conditions, if each line gets the label that suits it best.
+pub fn score_of_order(data: Dataset, order: [Size], penalty: Score) -> Score {
+  lines = data.records.group_by(record => order.find_where(condition => record.answers[condition]))
+  Score(lines.values().sum(records => cost_of_one_label(records))) + penalty * order.size
+}
+
 // The least that the mistakes can cost, if these records all get one label.
 pub fn cost_of_one_label(records: [Record]) -> Int {
   var costs = Map<Text, Int>()

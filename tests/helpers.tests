@@ -1,6 +1,6 @@
 // The datasets and checks that tests of more than one subject use.
 
-import rulelist { Branch, Cost, Dataset, Record }
+import rulelist { Branch, Cost, Dataset, Outcome, Penalty, Record, Rule, find }
 import ../samples { Suppliers }
 
 pub fn small_and_large_claims() -> Dataset {
@@ -44,6 +44,38 @@ pub fn overlapping_claims(to_return: Cost, to_review: Cost) -> Dataset {
   )
 }
 
+// The list made by hand reviews the 40 in the middle. The best one pays the other 20.
+pub fn sixty_suppliers(no_receipt: Size = 0) -> Dataset {
+  samples.supplier_dataset([
+    Suppliers { count: 10, pay: 300, no_receipt },
+    Suppliers { count: 40, review: 50, no_receipt },
+    Suppliers { count: 10, pay: 20, no_receipt },
+  ])
+}
+
+pub fn bad_and_good_suppliers(bad: Size, good: Size, no_receipt: Size = 0) -> Dataset {
+  samples.supplier_dataset([
+    Suppliers { count: bad, review: 80, pay: 20, no_receipt },
+    Suppliers { count: good, review: 3, pay: 97, no_receipt },
+  ])
+}
+
+pub fn find_at_once_or_by_default(data: Dataset, penalty: Penalty) -> Outcome {
+  if each(true, false) { find(data, penalty, tries: 0) } else { find(data, penalty) }
+}
+
 pub fn expect_branch(branch: Branch, label: Str, records: Size, mistakes: Size) {
   expect branch.label == label and branch.caught.size == records and branch.mistakes == mistakes
+}
+
+pub fn expect_a_review_of_each(bad: Size, rules: [Rule]) {
+  expect rules.map(rule => rule.condition).sorted() == List.filled_by(bad, at => Size(at))
+  for rule in rules { expect_branch(rule.then, "review", 100, 20) }
+}
+
+pub fn expect_the_twenty_paid(rules: [Rule], otherwise: Branch) {
+  names = sixty_suppliers().conditions
+  expect rules.map(rule => rule.name).sorted() == (names[..10] + names[50..]).sorted()
+  expect rules.all(rule => rule.then.label == "pay")
+  expect_branch(otherwise, "review", 2000, 0)
 }
