@@ -104,6 +104,22 @@ test "each rule that's tried is counted, so the tries limit the prefixes in memo
   expect engine.tries - engine.dive_tries >= engine.extended.size * problem.data.conditions.size
 }
 
+// The tries that have been counted at the start, and after some steps.
+fn tries_counted(problem: Problem) -> (Int, Int) {
+  var engine = Engine.new(problem.data, problem.penalty)
+  at_start = engine.tries
+  for _ in 0..300 { engine.step() }
+  (at_start, engine.tries)
+}
+
+// The counts decide where a search stops and when it dives, so changing them changes users' lists.
+test "the tries are counted exactly" {
+  expect tries_counted(Problem { data: samples.random_dataset(1, 300, 40, 3), penalty: 0.5 })
+    == (1523, 7820)
+  expect tries_counted(samples.supplier_problem(1, 40, 4, flags: 3)) == (2286, 12_190)
+  expect tries_counted(samples.with_costs(samples.field_problem(3, 40, 4), 3)) == (6039, 19_745)
+}
+
 test "dives get about an eighth of the tries throughout a search" {
   var engine = Engine.new(samples.random_dataset(1, 300, 40, 3), 0.5)
   while engine.tries < 16_000 { engine.step() }

@@ -32,3 +32,17 @@ test "a search that's run a little at a time narrows its gap, and ends the same"
 
   expect "{running.outcome()}" == "{find(problem.data, problem.penalty)}"
 }
+
+test "advancing a copy of a search closes only the copy's gap" {
+  data = samples.named(
+    ["A", "B", "C", "A again"],
+    [(10, "w:1001"), (10, "x:0100"), (10, "y:0010"), (10, "z:0000")],
+  )
+
+  original = Search.new(data, 1)
+  var advanced = copy original
+  advanced.advance(1000)
+  expect advanced.is_finished() and not original.is_finished()
+  expect "{advanced.outcome()}".ends_with("\n0 mistakes, score 3, optimal")
+  expect "{original.outcome()}".ends_with("\n0 mistakes, score 3, within 1 of the best possible")
+}

@@ -22,6 +22,17 @@ pub fn claims_that_cost_1(is_given: Bool) -> Dataset {
   }))
 }
 
+// The records of README.md's Acme, Bolt and Crane, under any names.
+pub fn three_suppliers(names: List<Text> = ["Acme", "Bolt", "Crane"]) -> Dataset {
+  samples.named(names, [
+    (9, "review:100"),
+    (7, "return:010"),
+    (5, "review:001"),
+    (2, "pay:001"),
+    (30, "pay:000"),
+  ])
+}
+
 // The first 7 of these 50 suppliers have a few bad claims that are dear.
 pub fn suppliers_with_costs() -> Dataset {
   samples.supplier_dataset([

@@ -1,7 +1,14 @@
-// The largest penalties, tries and costs, and very many conditions.
+// Which penalties are allowed, the most tries, the largest costs, and very many conditions.
 
 import rulelist { Penalty, Score, find }
 import ../samples
+
+test "a penalty is 0 or more, and has up to six places" {
+  (text, expected) = each(("0", Penalty(0)), ("0.5", Penalty(0.5)), ("0.000001", Penalty(0.000001)))
+  expect Score.read(text) is some(score) and Penalty.of(score) == expected
+  expect Score.read("-1") is some(negative) and Penalty.of(negative) is none
+  expect Score.read(each("0.0000001", "five", "")) is none
+}
 
 test "the largest penalty and the most tries don't overflow" {
   outcome = find(samples.parse("x:1 y:0"), Score.units(Int.max_value()), 1 << 56)

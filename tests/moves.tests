@@ -84,3 +84,12 @@ test "every line of a list catches a record" (seed: u64, tries: u8) {
   list = find(problem.data, problem.penalty, Size(tries)).list
   expect list.rules.all(rule => rule.then.caught.size > 0) and list.otherwise.caught.size > 0
 }
+
+test "a condition that never holds, or always does, gets no rule even if rules are free" {
+  data = samples.named(["never", "always", "cash"], [(3, "review:011"), (5, "pay:010")])
+  expect "{find(data, 0)}" == """
+    if cash then review (3 records, 0 mistakes)
+    else pay (5 records, 0 mistakes)
+    0 mistakes, score 0, optimal
+    """
+}

@@ -5,7 +5,7 @@ import ../model
 import ../samples
 import ./helpers {
   bad_and_good_suppliers, expect_a_review_of_each, expect_branch, expect_the_twenty_paid,
-  find_at_once_or_by_default, sixty_suppliers, suppliers_with_costs,
+  find_at_once_or_by_default, sixty_suppliers, suppliers_with_costs, three_suppliers,
 }
 
 fn expect_best_from_the_start(problem: samples.Problem) {
@@ -36,6 +36,16 @@ test "where no record answers yes twice, a search is finished as soon as it's st
   for card in ["{outcome}", outcome.short_card()] {
     expect card.lines().last() == "808 mistakes, cost 29,875, score 30,575, optimal"
   }
+}
+
+test "advancing a search that's finished from the start changes nothing" {
+  data = three_suppliers()
+  var running = Search.new(data, 1)
+  card = "{running.outcome()}"
+  expect running.is_finished() and card.ends_with("\n2 mistakes, score 5, optimal")
+
+  running.advance(1000)
+  expect running.is_finished() and "{running.outcome()}" == card
 }
 
 test "7 bad suppliers of 50 get a rule each, and the rest are paid" {

@@ -3,7 +3,7 @@
 import rulelist { Dataset, Record, find }
 import ../model
 import ../samples
-import ./helpers { suppliers_with_costs }
+import ./helpers { suppliers_with_costs, three_suppliers }
 
 test "on the short card, rules with one label share the line of the first" {
   data = samples.named(
@@ -98,6 +98,34 @@ test "the short card doesn't join rules where that would change a record's label
     """
 }
 
+test "a record that costs 0 still keeps rules apart" {
+  data = samples.named(
+    ["Acme", "Bolt", "Crane"],
+    [
+      (9, "review:100"),
+      (1, "review:110"),
+      (7, "return:010"),
+      (5, "review:001"),
+      (30, "pay:000"),
+      (1, "return:011$0"),
+    ],
+  )
+
+  expect find(data, 1).short_card() == """
+    if Acme then review (10 records, 0 mistakes, cost 0)
+    else if Bolt then return (8 records, 0 mistakes, cost 0)
+    else if Crane then review (5 records, 0 mistakes, cost 0)
+    else pay (30 records, 0 mistakes, cost 0)
+    0 mistakes, cost 0, score 3, optimal
+    """
+}
+
+test "a new record gets the list's label, even where the short card would give another" {
+  outcome = find(three_suppliers(), 1)
+  expect outcome.list.predict([false, true, true]) == "return"
+  expect outcome.short_card().starts_with("if Acme, or Crane then review")
+}
+
 test "the short card gives an open gap, and every rule on a shared line pays its penalty" {
   // The first supplier's condition is repeated, since with just one field there would be no gap.
   suppliers = suppliers_with_costs()
@@ -123,6 +151,12 @@ test "a shared line prints its names safely, and labels that differ in case don'
     else pay (9 records, 0 mistakes)
     0 mistakes, score 1.5, optimal
     """
+}
+
+test "a name keeps its own \", or \", but not a mark that changes the text's direction" {
+  card = find(three_suppliers(["A, or B", "Bolt\u{202e}", "Crane"]), 1).short_card()
+  expect card.lines()[0] == "if A, or B, or Crane then review (16 records, 2 mistakes)"
+  expect card.lines()[1] == "else if Bolt\u{fffd} then return (7 records, 0 mistakes)"
 }
 
 test "labels that only print the same don't share a line" {
