@@ -133,6 +133,23 @@ pub fn shaped_dataset(shape: Shape, records: Size, conditions: Size) -> Dataset 
   }))
 }
 
+// The same answers, with costs from 1 to `max_cost`. A label mostly follows from the answers, so
+// that lists are long.
+pub fn long_list_dataset(
+  shape: Shape,
+  records: Size,
+  conditions: Size,
+  labels: Size,
+  max_cost: Size,
+) -> Dataset {
+  var rng = random.new(2)
+  dataset_of(shaped_dataset(shape, records, conditions).records.map(record => {
+    usual = (record.answers.find(true) else 0) + record.answers.count(answer => answer)
+    label = "{if rng.below(10) == 0 { rng.below(labels) } else { usual % labels }}"
+    Record { label, answers: record.answers, cost: 1 + rng.below(max_cost) }
+  }))
+}
+
 // `count` suppliers, each of which has this many claims labeled "review" and "pay", at these costs.
 // Its claims with no receipt are labeled "return", and cost 1.
 pub data Suppliers {

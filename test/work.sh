@@ -5,9 +5,9 @@ set -eu
 
 status=0
 
-# Runs a search as far as this stage, and sets `tries`, `work` and `bytes` to what it has cost.
+# Searches `dataset` as far as this stage, and sets `tries`, `work` and `bytes` to what that took.
 run_until() {
-  printed=$(stet eval search.tests --cost "run_until(:$shape, $records, $conditions, :$1)")
+  printed=$(stet eval search.tests --cost "run_until(:$1, $dataset)")
   tries=$(echo "$printed" | sed -n 's/.* => \([0-9]*\)$/\1/p')
   work=$(echo "$printed" | sed -n 's/.*cost: \([0-9]*\) units of work.*/\1/p')
   bytes=$(echo "$printed" | sed -n 's/.* \([0-9]*\) bytes of heap.*/\1/p')
@@ -23,6 +23,7 @@ expect_at_most() {
 
 check() {
   shape=$1 records=$2 conditions=$3
+  dataset="samples.shaped_dataset(:$shape, $records, $conditions)"
   answers=$((records * conditions))
 
   # This is four or five times the work of a try with independent conditions.
@@ -44,20 +45,14 @@ check() {
   expect_at_most "the work of an outcome" $((work - old_work)) $((10 * answers))
 }
 
-# Sets `work` to what it costs to make up the records, and to start a search if this says to.
-start_with() {
-  printed=$(stet eval search.tests --cost "start_with(:$shape, $records, $conditions, $labels, $max_cost, $1)")
-  work=$(echo "$printed" | sed -n 's/.*cost: \([0-9]*\) units of work.*/\1/p')
-  : "${work:?$printed}"
-}
-
 # No number of tries can cut a start short, so only the input may account for its work, even where
 # its lists have nearly a rule for each condition.
 check_start() {
   shape=$1 records=4000 conditions=1000 labels=$2 max_cost=$3
-  start_with false
+  dataset="samples.long_list_dataset(:$shape, $records, $conditions, $labels, $max_cost)"
+  run_until dataset
   old_work=$work
-  start_with true
+  run_until started
   expect_at_most "the work of starting with $labels labels, for each answer" \
     $(((work - old_work) / (records * conditions))) "$4"
 }
