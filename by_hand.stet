@@ -117,33 +117,33 @@ pub spec fn cost_with_label(records: [Record], label: Text) -> Int {
   records.sum(record => if record.label == label { record.cost } else { 0 })
 }
 
-// Of the labels of the first `count` records, one that's most common among all of them, by cost.
-pub spec fn most_common_label(records: [Record], count: Int) -> Text {
+// Of the labels of the first `count` records, one whose records cost the most among all of them.
+pub spec fn costliest_label(records: [Record], count: Int) -> Text {
   require count <= records.size
   claim every at in 0..count {
     cost_with_label(records, records[at].label) <= cost_with_label(records, result)
   }
 
   if count <= 0 { return "" }
-  earlier = most_common_label(records, count - 1)
+  earlier = costliest_label(records, count - 1)
   last = records[count - 1].label
   if cost_with_label(records, last) > cost_with_label(records, earlier) { last } else { earlier }
 }
 
-pub spec fn most_common_labels(records: [Record], order: [Size]) -> [Text] {
+pub spec fn costliest_labels(records: [Record], order: [Size]) -> [Text] {
   range_list(0, order.size + 1).map(line => {
     own = records_under(records, order, line)
-    most_common_label(own, own.size)
+    costliest_label(own, own.size)
   })
 }
 
-// The score when each line predicts its most common label.
+// The score when each line predicts its costliest label.
 pub spec fn fitted_score(data: Dataset, penalty: Penalty, order: [Size]) -> Int {
   opaque
 
   claim result >= 0
 
-  score_of(data, penalty, order, most_common_labels(data.records, order))
+  score_of(data, penalty, order, costliest_labels(data.records, order))
 }
 
 // The list with the rule added that lowers its score most, of those on the first `count`

@@ -93,8 +93,8 @@ fn hand_out(costs: Map<(Size, Size), Int>, edit groups: [Group]) {
   }
 }
 
-// Returns the group's largest label, by cost, and what its records with that label cost.
-internal fn Group.majority(self, label_count: ProofOnly<Size>) -> (Size, Size) {
+// Returns the group's costliest label, and what its records with that label cost.
+internal fn Group.costliest_label(self, label_count: ProofOnly<Size>) -> (Size, Size) {
   proved require @is_valid(label_count)
   claim result.0 < label_count and @cost(result.0) == result.1
   claim every label in 0..label_count { @cost(label) <= result.1 }

@@ -124,7 +124,7 @@ pub fn cost_of_list(rules: [Rule], otherwise: Str, records: [Record]) -> Int {
   }))
 }
 
-// The score of the list that asks these conditions, if each line gets the label that suits it best.
+// The score of the list that asks these conditions, if each line gets its costliest label.
 pub fn score_of_order(data: Dataset, order: [Size], penalty: Score) -> Score {
   lines = data.records.group_by(record => order.find_where(condition => record.answers[condition]))
   Score(lines.values().sum(records => cost_of_one_label(records))) + penalty * order.size
@@ -141,7 +141,7 @@ pub fn total_cost(records: [Record]) -> Int { records.sum(record => record.cost)
 
 // Of the labels that these records have, the one whose records cost most. On a tie it's the one
 // with more records, and then the one that sorts first.
-pub fn most_common_label(records: [Record]) -> Text? {
+pub fn costliest_label(records: [Record]) -> Text? {
   records.map(record => record.label).min_by(label => {
     own = records.filter(record => record.label == label)
     (-total_cost(own), -own.size, label)

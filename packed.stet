@@ -26,7 +26,7 @@ pub type Packed {
   claim @earliest_starts.size == @matrix.columns.size
     and fields.keep_apart(@earliest_starts, @summary.tallies)
   claim @summary.labels.size == @blocks_by_label.size and @blocks_by_label.size > 0
-  claim every each in @summary.tallies { each.majority < @blocks_by_label.size }
+  claim every each in @summary.tallies { each.costliest < @blocks_by_label.size }
   claim every label, blocks in @blocks_by_label {
     are_within(blocks, @matrix.samples)
       and hold_the_votes(blocks, @matrix.records, @summary.tallies, label)
@@ -59,7 +59,7 @@ pub type Remaining {
   pub readonly order: ProofOnly<List<Size>>,
 }
 
-// How many of some records have each label, and how many are in their group's majority.
+// How many of some records have each label, and how many have their group's costliest.
 pub data Counts { by_label: List<Int>, attainable: Int }
 
 // What would come of adding a rule.
@@ -213,12 +213,12 @@ fn Packed.measure(self, take bits: List<u64>, order: ProofOnly<List<Size>>) -> R
   for label, blocks in @blocks_by_label {
     invariant by_label.size == label
       and every done, count in by_label { count == tally.votes(rest, done) }
-    invariant attainable == majorities_below(rest, label)
+    invariant attainable == attainable_below(rest, label)
 
-    (count, in_majority) = count_shared(blocks, bits, bits)
+    (count, in_costliest) = count_shared(blocks, bits, bits)
     proof counts_of_the_rest(self, bits, order, label)
     by_label.push(count)
-    attainable += in_majority
+    attainable += in_costliest
   }
 
   Remaining { bits, by_label, attainable, order }
@@ -265,19 +265,19 @@ internal simd fn Packed.try_rule(self, remaining: Remaining, condition: Size) ->
   spec left = tally.left(rest, condition)
   var attainable = 0, correct = 0, else_correct = 0
   for label, blocks in @blocks_by_label {
-    invariant attainable == majorities_below(caught, label)
+    invariant attainable == attainable_below(caught, label)
     invariant correct == if label == 0 { 0 } else { tally.most_votes(caught, label) }
     invariant else_correct == if label == 0 { 0 } else { tally.most_votes(left, label) }
 
-    (count, in_majority) = count_shared(blocks, remaining.bits, @matrix.columns[condition])
+    (count, in_costliest) = count_shared(blocks, remaining.bits, @matrix.columns[condition])
     proof counts_of_the_caught(self, remaining.bits, remaining.order, condition, label)
     proof tally.a_rule_splits_the_votes(rest, condition, label)
-    attainable += in_majority
+    attainable += in_costliest
     correct = max(correct, count)
     else_correct = max(else_correct, remaining.by_label[label] - count)
   }
 
-  proof all_majorities(caught, @label_count())
+  proof attainable_of_all_labels(caught, @label_count())
   proof tally.a_rule_splits_the_votes(rest, condition, 0)
   Trial {
     most_saved: correct,
@@ -297,33 +297,33 @@ internal simd fn Packed.count_caught(self, remaining: Remaining, condition: Size
   for label, blocks in @blocks_by_label {
     invariant by_label.size == label
       and every done, count in by_label { count == tally.votes(caught, done) }
-    invariant attainable == majorities_below(caught, label)
+    invariant attainable == attainable_below(caught, label)
 
-    (count, in_majority) = count_shared(blocks, remaining.bits, @matrix.columns[condition])
+    (count, in_costliest) = count_shared(blocks, remaining.bits, @matrix.columns[condition])
     proof counts_of_the_caught(self, remaining.bits, remaining.order, condition, label)
     by_label.push(count)
-    attainable += in_majority
+    attainable += in_costliest
   }
 
-  proof all_majorities(caught, @label_count())
+  proof attainable_of_all_labels(caught, @label_count())
   Counts { by_label, attainable }
 }
 
-// Counts the records of these blocks that are in both sets, and those of them that are in their
-// group's majority.
+// Counts the records of these blocks that are in both sets, and those of them that have their
+// group's costliest label.
 inline fn count_shared(blocks: [Block], a: [u64], b: [u64]) -> (Int, Int) {
   claim result.0 == shared_weight(blocks, a, b, false)
     and result.1 == shared_weight(blocks, a, b, true)
 
-  var count = 0, in_majority = 0
+  var count = 0, in_costliest = 0
   for block in blocks {
     records =
       count_shared_bits(a[block.start..block.end], b[block.start..block.end]) * block.kind.weight
     count += records
-    if block.kind.is_majority { in_majority += records }
+    if block.kind.is_costliest { in_costliest += records }
   }
 
-  (count, in_majority)
+  (count, in_costliest)
 }
 
 inline fn count_shared_bits(a: [u64], b: [u64]) -> Int {

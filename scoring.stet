@@ -136,7 +136,7 @@ pub fn fit(data: Dataset, order: [Size], penalty: Penalty) -> RuleList {
       rule.condition == order[at]
         and data.conditions.get(rule.condition) == rule.name
         and catches_its_own(rule.then.caught, data.records, order, at)
-        and predicts_most_common(rule.then, data.records)
+        and predicts_costliest(rule.then, data.records)
     }
 
     then = branch(data.records, caught[line])
@@ -205,7 +205,7 @@ fn caught_by_line(
 // still tie, the one that sorts first wins, so that the order of the records doesn't matter. A
 // branch with no records has the empty label, but a search never returns one.
 fn branch(records: [Record], take caught: List<Size>) -> Branch {
-  claim result.caught == old caught and predicts_most_common(result, records)
+  claim result.caught == old caught and predicts_costliest(result, records)
 
   var shares = Map<Str, Share>(), label = "", correct = Share {}, total_cost = 0
   for done, at in caught {
@@ -253,10 +253,10 @@ pub spec fn RuleList.describes(self, data: Dataset, penalty: Penalty) -> Bool {
   (every line, rule in @rules {
     data.conditions.get(rule.condition) == rule.name
       and catches_its_own(rule.then.caught, data.records, order, line)
-      and predicts_most_common(rule.then, data.records)
+      and predicts_costliest(rule.then, data.records)
   })
     and catches_its_own(@otherwise.caught, data.records, order, order.size)
-    and predicts_most_common(@otherwise, data.records)
+    and predicts_costliest(@otherwise, data.records)
     and @condition_count == data.conditions.size
     and @mistakes == @rules.sum(rule => rule.then.mistakes) + @otherwise.mistakes
     and @cost == @rules.sum(rule => rule.then.exact_cost()) + @otherwise.exact_cost()
@@ -306,7 +306,7 @@ spec fn stops_at(answers: [Bool], order: [Size], line: Int) -> Bool {
 
 // Whether the mistakes and their cost are those of the records with other labels, and no label is
 // preferred to the branch's.
-spec fn predicts_most_common(branch: Branch, records: [Record]) -> Bool {
+spec fn predicts_costliest(branch: Branch, records: [Record]) -> Bool {
   branch.mistakes == branch.caught.size - count_labeled(branch.label, branch.caught, records)
     and branch.exact_cost() == cost_not_labeled(branch.label, branch.caught, records)
     and every other: Text { is_preferred(branch.label, other, branch.caught, records) }

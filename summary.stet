@@ -43,15 +43,16 @@ pub spec fn cost_right(records: [Record], labels: [Text], list: NumberedList) ->
   records.sum(record => if gets_right(list, labels, record) { record.cost } else { 0 })
 }
 
-// What the mistakes of the list that asks these conditions cost, if each line gets its best label.
+// What the mistakes of the list that asks these conditions cost, if each line gets its costliest
+// label.
 pub spec fn Summary.least_cost(self, order: [Size]) -> Int {
   @unavoidable + list_excess(@tallies, @labels.size, order)
 }
 
-pub spec fn Summary.best_labels(self, order: [Size]) -> [Text] {
+pub spec fn Summary.costliest_labels(self, order: [Size]) -> [Text] {
   claim result.size == order.size + 1
 
-  tally.with_best_labels(@tallies, @labels.size, order).labels
+  tally.with_costliest_labels(@tallies, @labels.size, order).labels
     .map(id => if 0 <= id < @labels.size { @labels[id] } else { "" })
 }
 
@@ -77,11 +78,12 @@ pub proof fn no_labels_do_better(
   tally.no_labels_lose_less(summary.tallies, summary.labels.size, list)
 }
 
-pub proof fn best_labels_do_as_well(summary: Summary, records: [Record], order: [Size]) {
+pub proof fn costliest_labels_do_as_well(summary: Summary, records: [Record], order: [Size]) {
   require summary.stands_for(records)
-  claim summary.least_cost(order) == cost_of_mistakes(records, order, summary.best_labels(order))
+  claim summary.least_cost(order)
+    == cost_of_mistakes(records, order, summary.costliest_labels(order))
 
-  tally.best_labels_lose_the_excess(summary.tallies, summary.labels.size, order)
+  tally.costliest_labels_lose_the_excess(summary.tallies, summary.labels.size, order)
 }
 
 pub proof fn gives_the_fitted_score(
@@ -94,7 +96,7 @@ pub proof fn gives_the_fitted_score(
   claim fitted_score(data, penalty, order)
     == summary.least_cost(order) * 1_000_000 + penalty.units * order.size
 
-  no_labels_do_better(summary, data.records, order, by_hand.most_common_labels(data.records, order))
-  best_labels_do_as_well(summary, data.records, order)
-  by_hand.most_common_labels_do_best(data.records, order, summary.best_labels(order))
+  no_labels_do_better(summary, data.records, order, by_hand.costliest_labels(data.records, order))
+  costliest_labels_do_as_well(summary, data.records, order)
+  by_hand.costliest_labels_do_best(data.records, order, summary.costliest_labels(order))
 }

@@ -5,15 +5,15 @@ import ./by_hand { asks_within, has_one_yes_among, holds, line_for }
 
 // A group of records with the same answers. `votes` has how many of them have each label, without
 // those that count the same against any prediction. A group with no votes has no tally.
-pub spec data Tally { answers: List<Bool>, votes: List<Int>, majority: Int }
-  where 0 <= majority < votes.size
-    and votes[majority] > 0
-    and every count in votes { 0 <= count <= votes[majority] }
+pub spec data Tally { answers: List<Bool>, votes: List<Int>, costliest: Int }
+  where 0 <= costliest < votes.size
+    and votes[costliest] > 0
+    and every count in votes { 0 <= count <= votes[costliest] }
 
 pub spec fn Tally.most(self) -> Int {
   claim result > 0
 
-  @votes[@majority]
+  @votes[@costliest]
 }
 
 pub spec fn Tally.votes_for(self, label: Int) -> Int {
@@ -35,17 +35,17 @@ pub spec fn attainable(tallies: [Tally]) -> Int {
   tallies.sum(tally => tally.most())
 }
 
-pub spec fn best_label(tallies: [Tally], label_count: Int) -> Int {
+pub spec fn costliest_label(tallies: [Tally], label_count: Int) -> Int {
   claim 0 <= result < max(label_count, 1)
   claim every label in 0..label_count { votes(tallies, label) <= votes(tallies, result) }
 
   if label_count <= 1 { return 0 }
-  earlier = best_label(tallies, label_count - 1)
+  earlier = costliest_label(tallies, label_count - 1)
   if votes(tallies, label_count - 1) > votes(tallies, earlier) { label_count - 1 } else { earlier }
 }
 
 pub spec fn most_votes(tallies: [Tally], label_count: Int) -> Int {
-  votes(tallies, best_label(tallies, label_count))
+  votes(tallies, costliest_label(tallies, label_count))
 }
 
 // The votes that are lost by giving all of these groups one label.
@@ -71,7 +71,7 @@ pub spec fn left_by(tallies: [Tally], order: [Size]) -> [Tally] {
   tallies.filter(tally => escapes(tally.answers, order))
 }
 
-// The excess of a whole list, with its "else", if each line gets its best label.
+// The excess of a whole list, with its "else", if each line gets its costliest label.
 pub spec fn list_excess(tallies: [Tally], label_count: Int, order: [Size]) -> Int {
   decreases order.size
   claim result >= 0
@@ -99,16 +99,23 @@ pub spec fn votes_lost(tallies: [Tally], list: NumberedList) -> Int {
   tallies.sum(tally => tally.most() - tally.votes_for(list.label_for(tally.answers)))
 }
 
-pub spec fn with_best_labels(tallies: [Tally], label_count: Int, order: [Size]) -> NumberedList {
+pub spec fn with_costliest_labels(
+  tallies: [Tally],
+  label_count: Int,
+  order: [Size],
+) -> NumberedList {
   decreases order.size
   claim result.order == order and result.is_valid(max(label_count, 1))
 
   if order.size == 0 {
-    return NumberedList { order, labels: [best_label(tallies, label_count)] }
+    return NumberedList { order, labels: [costliest_label(tallies, label_count)] }
   }
 
-  rest = with_best_labels(left(tallies, order[0]), label_count, order[1..])
-  NumberedList { order, labels: [best_label(caught(tallies, order[0]), label_count)] + rest.labels }
+  rest = with_costliest_labels(left(tallies, order[0]), label_count, order[1..])
+  NumberedList {
+    order,
+    labels: [costliest_label(caught(tallies, order[0]), label_count)] + rest.labels,
+  }
 }
 
 proof fn first_rule_splits(tallies: [Tally], list: NumberedList, rest: NumberedList) {
@@ -144,19 +151,19 @@ pub proof fn no_labels_lose_less(tallies: [Tally], label_count: Int, list: Numbe
   }
 }
 
-pub proof fn best_labels_lose_the_excess(tallies: [Tally], label_count: Int, order: [Size]) {
+pub proof fn costliest_labels_lose_the_excess(tallies: [Tally], label_count: Int, order: [Size]) {
   decreases order.size
 
-  spec list = with_best_labels(tallies, label_count, order)
+  spec list = with_costliest_labels(tallies, label_count, order)
   claim list_excess(tallies, label_count, order) == votes_lost(tallies, list)
 
   if order.size > 0 {
     first_rule_splits(
       tallies,
       list,
-      with_best_labels(left(tallies, order[0]), label_count, order[1..]),
+      with_costliest_labels(left(tallies, order[0]), label_count, order[1..]),
     )
-    best_labels_lose_the_excess(left(tallies, order[0]), label_count, order[1..])
+    costliest_labels_lose_the_excess(left(tallies, order[0]), label_count, order[1..])
   }
 }
 
@@ -167,8 +174,8 @@ pub proof fn dropping_a_rule(tallies: [Tally], label_count: Int, condition: Int,
     <= attainable(caught(tallies, condition))
       + list_excess(left(tallies, condition), label_count, rest)
 
-  list = with_best_labels(left(tallies, condition), label_count, rest)
-  best_labels_lose_the_excess(left(tallies, condition), label_count, rest)
+  list = with_costliest_labels(left(tallies, condition), label_count, rest)
+  costliest_labels_lose_the_excess(left(tallies, condition), label_count, rest)
   no_labels_lose_less(tallies, label_count, list)
 
   // With the labels that it had, the rest loses the same votes as before, and some of the rule's.

@@ -1,5 +1,5 @@
 // Improves a list a rule at a time. Each rule in turn is taken out, and is put back wherever it
-// lowers the score most, if that's anywhere. Every line gets its best label throughout.
+// lowers the score most, if that's anywhere. Every line gets its costliest label throughout.
 
 part proofs/tidy
 

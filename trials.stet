@@ -88,7 +88,7 @@ simd fn Counts.subtract(edit self, subset: Subset) {
   for piece in subset.pieces {
     count = piece.bits.count_ones() * piece.kind.weight
     @by_label[piece.label] -= count
-    if piece.kind.is_majority { @attainable -= count }
+    if piece.kind.is_costliest { @attainable -= count }
   }
 }
 

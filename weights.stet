@@ -1,8 +1,8 @@
 // Turns each group of records into a few weighted samples, which packed.stet lays out as bits.
 //
-// Every list gives a group one label. So the records outside the group's largest label are mistakes
-// whatever the list is. Their cost is *unavoidable*, and what a list's mistakes cost beyond that is
-// its *excess*. The search only has to compare excesses.
+// Every list gives a group one label, and can do no better there than its costliest. So the cost of
+// the group's other records is *unavoidable*, and what a list's mistakes cost beyond that is its
+// *excess*. The search only has to compare excesses.
 //
 // To the search, a record that costs 25 is just 25 records that cost 1. So wherever it counts
 // records or mistakes, from here on, it's adding up their costs.
@@ -16,8 +16,9 @@ import ./summary { Summary, adds_no_overlap, cost_right, gets_right }
 import ./tally { NumberedList, Tally, escapes, votes_lost }
 
 // A sample stands for `weight` records with one group and one label. Weights are powers of two, so
-// a group of a million records takes a few samples. `is_majority` marks the group's largest label.
-pub data Kind { weight: Size, is_majority: Bool }
+// a group of a million records takes a few samples. `is_costliest` marks the group's costliest
+// label.
+pub data Kind { weight: Size, is_costliest: Bool }
 
 // The samples of one label. Each is the position of a record in its group.
 pub type Samples = Map<Kind, List<Size>>
@@ -34,7 +35,7 @@ pub fn Weighted.of(data: Dataset) -> Weighted {
   claim result.summary.unavoidable == result.unavoidable
   claim result.summary.labels.size == result.samples_by_label.size
   claim result.samples_by_label.size > 0
-  claim every tally in result.summary.tallies { tally.majority < result.samples_by_label.size }
+  claim every tally in result.summary.tallies { tally.costliest < result.samples_by_label.size }
   claim weigh_the_same(result.samples_by_label, data.records, result.summary.tallies)
 
   grouping = Grouping.of(data.records)
@@ -43,7 +44,7 @@ pub fn Weighted.of(data: Dataset) -> Weighted {
   spec var tallies: List<Tally> = []
   for at, group in grouping.groups {
     invariant samples_by_label.size == grouping.label_count
-    invariant every tally in tallies { tally.majority < grouping.label_count }
+    invariant every tally in tallies { tally.costliest < grouping.label_count }
     invariant adds_no_overlap(tallies, data.records)
     invariant weigh_the_same(samples_by_label, data.records, tallies)
     invariant accounts_for(
@@ -54,26 +55,26 @@ pub fn Weighted.of(data: Dataset) -> Weighted {
       unavoidable,
     )
 
-    (majority, most) = group.majority(proof_only(grouping.label_count))
+    (costliest, most) = group.costliest_label(proof_only(grouping.label_count))
     unavoidable -= most
 
     // One record of every label counts the same against any prediction, so those are left out.
     least = group.least(grouping.label_count)
     spec before = samples_by_label
-    add_samples(edit samples_by_label, group, majority, least, proof_only(data.records))
+    add_samples(edit samples_by_label, group, costliest, least, proof_only(data.records))
 
-    spec added = tallies_of(group, data.records, grouping.label_count, majority, least)
+    spec added = tallies_of(group, data.records, grouping.label_count, costliest, least)
     proof one_more_group(
       grouping.groups[..at],
       group,
       data.records,
       grouping.label_count,
-      majority,
+      costliest,
       least,
       tallies,
       unavoidable,
     )
-    proof weights_follow(before, samples_by_label, group, data.records, majority, least, tallies)
+    proof weights_follow(before, samples_by_label, group, data.records, costliest, least, tallies)
     prove grouping.groups[..at + 1] == grouping.groups[..at] + [group]
     spec tallies = tallies + added
   }
@@ -87,7 +88,7 @@ pub fn Weighted.of(data: Dataset) -> Weighted {
 fn add_samples(
   edit samples_by_label: [Samples],
   group: Group,
-  majority: Size,
+  costliest: Size,
   least: Size,
   records: ProofOnly<List<Record>>,
 ) {
@@ -97,7 +98,7 @@ fn add_samples(
     records,
     group.sample,
     group.costs,
-    majority,
+    costliest,
     least,
   )
 
@@ -108,11 +109,17 @@ fn add_samples(
       records,
       group.sample,
       group.costs[..at],
-      majority,
+      costliest,
       least,
     )
 
-    add_weight(edit samples_by_label[label], group.sample, cost - least, label == majority, records)
+    add_weight(
+      edit samples_by_label[label],
+      group.sample,
+      cost - least,
+      label == costliest,
+      records,
+    )
   }
 }
 
@@ -120,13 +127,13 @@ fn add_weight(
   edit samples: Samples,
   sample: Size,
   total: Size,
-  is_majority: Bool,
+  is_costliest: Bool,
   records: ProofOnly<List<Record>>,
 ) {
   claim every pick: Pick {
     pick.weigh_all(records, samples)
       == pick.weigh_all(records, old samples)
-        + pick.part(answers_at(records, sample), is_majority, total)
+        + pick.part(answers_at(records, sample), is_costliest, total)
   }
 
   weights = powers_of_two_in(total)
@@ -134,10 +141,10 @@ fn add_weight(
     invariant every pick: Pick {
       pick.weigh_all(records, samples)
         == pick.weigh_all(records, old samples)
-          + pick.part(answers_at(records, sample), is_majority, weights[..at].sum())
+          + pick.part(answers_at(records, sample), is_costliest, weights[..at].sum())
     }
 
-    samples.get_or_insert(Kind { weight, is_majority }, []).push(sample)
+    samples.get_or_insert(Kind { weight, is_costliest }, []).push(sample)
   }
 }
 
@@ -158,8 +165,8 @@ fn powers_of_two_in(count: Size) -> List<Size> {
 // The claims are written in these terms, which are never compiled.
 
 // The records that a count is about: those that escape `order` and meet any `condition`. With
-// `only_majority`, they also have to have their group's largest label.
-pub spec data Pick { order: List<Size>, condition: Size?, only_majority: Bool }
+// `only_costliest`, they also have to have their group's costliest label.
+pub spec data Pick { order: List<Size>, condition: Size?, only_costliest: Bool }
 
 pub spec fn Pick.has(self, answers: [Bool]) -> Bool {
   opaque
@@ -168,12 +175,12 @@ pub spec fn Pick.has(self, answers: [Bool]) -> Bool {
 }
 
 // How many of `count` records like this are picked.
-pub spec fn Pick.part(self, answers: [Bool], is_majority: Bool, count: Int) -> Int {
-  if @has(answers) and (is_majority or not @only_majority) { count } else { 0 }
+pub spec fn Pick.part(self, answers: [Bool], is_costliest: Bool, count: Int) -> Int {
+  if @has(answers) and (is_costliest or not @only_costliest) { count } else { 0 }
 }
 
 pub spec fn Pick.weigh(self, records: [Record], kind: Kind, samples: [Size]) -> Int {
-  samples.sum(sample => @part(answers_at(records, sample), kind.is_majority, kind.weight))
+  samples.sum(sample => @part(answers_at(records, sample), kind.is_costliest, kind.weight))
 }
 
 pub spec fn Pick.weigh_all(self, records: [Record], samples: Samples) -> Int {
@@ -181,7 +188,7 @@ pub spec fn Pick.weigh_all(self, records: [Record], samples: Samples) -> Int {
 }
 
 pub spec fn Pick.votes(self, tallies: [Tally], label: Int) -> Int {
-  tallies.sum(tally => @part(tally.answers, tally.majority == label, tally.votes_for(label)))
+  tallies.sum(tally => @part(tally.answers, tally.costliest == label, tally.votes_for(label)))
 }
 
 // Whether every count comes out the same from the samples as from the tallies.

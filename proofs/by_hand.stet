@@ -1,4 +1,4 @@
-// Why giving each line its most common label makes the mistakes cost least.
+// Why giving each line its costliest label makes the mistakes cost least.
 
 part of by_hand
 
@@ -20,7 +20,7 @@ proof fn first_lines_do_best(records: [Record], order: [Size], labels: [Text], l
   require labels.size == order.size + 1, 0 <= lines <= labels.size
   decreases lines
 
-  spec best = most_common_labels(records, order)
+  spec best = costliest_labels(records, order)
   claim right_above(records, order, labels, lines) <= right_above(records, order, best, lines)
 
   if lines > 0 {
@@ -30,10 +30,10 @@ proof fn first_lines_do_best(records: [Record], order: [Size], labels: [Text], l
   }
 }
 
-pub proof fn most_common_labels_do_best(records: [Record], order: [Size], labels: [Text]) {
+pub proof fn costliest_labels_do_best(records: [Record], order: [Size], labels: [Text]) {
   require labels.size == order.size + 1
 
-  spec best = most_common_labels(records, order)
+  spec best = costliest_labels(records, order)
   claim cost_of_mistakes(records, order, best) <= cost_of_mistakes(records, order, labels)
 
   first_lines_do_best(records, order, labels, labels.size)

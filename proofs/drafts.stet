@@ -240,7 +240,7 @@ proof fn worth_is_at_most_its_savings(
   }
 }
 
-// With the best label for its "else", a list's score and its worth add up to a constant.
+// With the costliest label for its "else", a list's score and its worth add up to a constant.
 proof fn score_from_worth(
   records: Packed,
   data: Dataset,
@@ -253,7 +253,9 @@ proof fn score_from_worth(
   spec sum = fitted_score(data, penalty, order) + worth(records, penalty, order, label)
   spec whole = (records.unavoidable + tally.attainable(records.summary.tallies)) * 1_000_000
   claim sum <= whole
-  claim if label == tally.best_label(records.left_by(order), records.label_count()) { sum == whole }
+  claim if label == tally.costliest_label(records.left_by(order), records.label_count()) {
+    sum == whole
+  }
 
   summary.gives_the_fitted_score(records.summary, data, penalty, order)
 }
@@ -285,7 +287,7 @@ proof fn most_worth_scores_least(
     }
   } by {
     fields.allows_every_field(starts, data.records, start, end)
-    own_label = tally.best_label(records.left_by(order), records.label_count())
+    own_label = tally.costliest_label(records.left_by(order), records.label_count())
     score_from_worth(records, data, penalty, order, own_label)
     worth_of_no_rules(records, penalty, start, own_label)
     worth_is_at_most_its_savings(records, penalty, start, end, order, own_label)

@@ -2,9 +2,9 @@
 
 part of packed
 
-spec fn escaping(order: [Size]) -> Pick { Pick { order, condition: none, only_majority: false } }
+spec fn escaping(order: [Size]) -> Pick { Pick { order, condition: none, only_costliest: false } }
 
-spec fn meeting(condition: Size) -> Pick { Pick { order: [], condition, only_majority: false } }
+spec fn meeting(condition: Size) -> Pick { Pick { order: [], condition, only_costliest: false } }
 
 // Whether the bits that are set are those of the samples that are picked.
 spec fn word_marks(word: u64, samples: [Size], records: [Record], pick: Pick) -> Bool {
@@ -58,28 +58,31 @@ spec fn shared_bits(a: [u64], b: [u64], words: Int) -> Int {
   shared_bits(a, b, words - 1) + (a[words - 1] & b[words - 1]).count_ones()
 }
 
-spec fn Block.shared_weight(self, a: [u64], b: [u64], only_majority: Bool) -> Int {
-  if @start > @end or @end > a.size or @end > b.size or (only_majority and not @kind.is_majority) {
+spec fn Block.shared_weight(self, a: [u64], b: [u64], only_costliest: Bool) -> Int {
+  if @start > @end
+      or @end > a.size
+      or @end > b.size
+      or (only_costliest and not @kind.is_costliest) {
     return 0
   }
 
   shared_bits(a[@start..@end], b[@start..@end], @end - @start) * @kind.weight
 }
 
-spec fn shared_weight(blocks: [Block], a: [u64], b: [u64], only_majority: Bool) -> Int {
-  blocks.sum(block => block.shared_weight(a, b, only_majority))
+spec fn shared_weight(blocks: [Block], a: [u64], b: [u64], only_costliest: Bool) -> Int {
+  blocks.sum(block => block.shared_weight(a, b, only_costliest))
 }
 
-// The attainable votes of the groups whose largest label is one of the first few.
-spec fn majorities_below(tallies: [Tally], limit: Int) -> Int {
+// The attainable votes of the groups whose costliest label is one of the first few.
+spec fn attainable_below(tallies: [Tally], limit: Int) -> Int {
   claim limit > 0 or result == 0
 
-  tallies.sum(each => if each.majority < limit { each.most() } else { 0 })
+  tallies.sum(each => if each.costliest < limit { each.most() } else { 0 })
 }
 
-proof fn all_majorities(tallies: [Tally], label_count: Int) {
-  require every each in tallies { each.majority < label_count }
-  claim majorities_below(tallies, label_count) == tally.attainable(tallies)
+proof fn attainable_of_all_labels(tallies: [Tally], label_count: Int) {
+  require every each in tallies { each.costliest < label_count }
+  claim attainable_below(tallies, label_count) == tally.attainable(tallies)
 }
 
 proof fn low_bits_mark_all(samples: [Size], records: [Record]) {
@@ -101,7 +104,7 @@ proof fn caught_word(
 }
 
 spec fn weight_for(kind: Kind, pick: Pick) -> Int {
-  if pick.only_majority and not kind.is_majority { 0 } else { kind.weight }
+  if pick.only_costliest and not kind.is_costliest { 0 } else { kind.weight }
 }
 
 proof fn weight_of_word(
@@ -158,11 +161,12 @@ proof fn weight_of_blocks(packed: Packed, a: [u64], b: [u64], pick: Pick, label:
     0 <= label < packed.label_count()
 
   spec blocks = packed.blocks_by_label[label]
-  claim shared_weight(blocks, a, b, pick.only_majority) == pick.votes(packed.summary.tallies, label)
+  claim shared_weight(blocks, a, b, pick.only_costliest)
+    == pick.votes(packed.summary.tallies, label)
 
   records = packed.matrix.records
   prove every block in blocks {
-    block.shared_weight(a, b, pick.only_majority)
+    block.shared_weight(a, b, pick.only_costliest)
       == weigh_words(block.samples, block.kind, records, pick)
   } by {
     weight_of_words(
@@ -176,12 +180,12 @@ proof fn weight_of_blocks(packed: Packed, a: [u64], b: [u64], pick: Pick, label:
   }
 }
 
-// Whether `count_shared` gives these tallies' votes for the label, and those in a majority.
+// Whether `count_shared` gives these tallies' votes for the label, and those in a costliest.
 spec fn Packed.counts(self, a: [u64], b: [u64], label: Int, tallies: [Tally]) -> Bool {
   0 <= label < @blocks_by_label.size
     and shared_weight(@blocks_by_label[label], a, b, false) == tally.votes(tallies, label)
     and shared_weight(@blocks_by_label[label], a, b, true)
-      == majorities_below(tallies, label + 1) - majorities_below(tallies, label)
+      == attainable_below(tallies, label + 1) - attainable_below(tallies, label)
 }
 
 proof fn votes_of_the_picked(tallies: [Tally], order: [Size], condition: Size?, label: Int) {
@@ -189,10 +193,10 @@ proof fn votes_of_the_picked(tallies: [Tally], order: [Size], condition: Size?, 
 
   spec rest = tally.left_by(tallies, order)
   spec picked = if condition is some(last) { tally.caught(rest, last) } else { rest }
-  claim Pick { order, condition, only_majority: false }.votes(tallies, label)
+  claim Pick { order, condition, only_costliest: false }.votes(tallies, label)
     == tally.votes(picked, label)
-  claim Pick { order, condition, only_majority: true }.votes(tallies, label)
-    == majorities_below(picked, label + 1) - majorities_below(picked, label)
+  claim Pick { order, condition, only_costliest: true }.votes(tallies, label)
+    == attainable_below(picked, label + 1) - attainable_below(picked, label)
 
   if tallies.size > 0 {
     votes_of_the_picked(tallies[..tallies.size - 1], order, condition, label)
@@ -203,10 +207,10 @@ proof fn counts_of_the_rest(packed: Packed, bits: [u64], order: [Size], label: I
   require packed.matrix.leaves(order, bits), 0 <= label < packed.label_count()
   claim packed.counts(bits, bits, label, packed.left_by(order))
 
-  majority = Pick { order, condition: none, only_majority: true }
+  costliest = Pick { order, condition: none, only_costliest: true }
 
   weight_of_blocks(packed, bits, bits, escaping(order), label)
-  weight_of_blocks(packed, bits, bits, majority, label)
+  weight_of_blocks(packed, bits, bits, costliest, label)
   votes_of_the_picked(packed.summary.tallies, order, none, label)
 }
 
@@ -225,12 +229,12 @@ proof fn counts_of_the_caught(
   claim packed.counts(bits, column, label, tally.caught(packed.left_by(order), condition))
 
   matrix = packed.matrix
-  prove every only_majority: Bool {
+  prove every only_costliest: Bool {
     every at, word in bits {
       word_marks(word & column[at], matrix.samples[at], matrix.records, Pick {
         order,
         condition,
-        only_majority,
+        only_costliest,
       })
     }
   } by {
@@ -239,13 +243,13 @@ proof fn counts_of_the_caught(
       column[at],
       matrix.samples[at],
       matrix.records,
-      Pick { order, condition, only_majority },
+      Pick { order, condition, only_costliest },
       condition,
     )
   }
 
-  weight_of_blocks(packed, bits, column, Pick { order, condition, only_majority: false }, label)
-  weight_of_blocks(packed, bits, column, Pick { order, condition, only_majority: true }, label)
+  weight_of_blocks(packed, bits, column, Pick { order, condition, only_costliest: false }, label)
+  weight_of_blocks(packed, bits, column, Pick { order, condition, only_costliest: true }, label)
   votes_of_the_picked(packed.summary.tallies, order, condition, label)
 }
 
@@ -269,7 +273,7 @@ proof fn apart_catches_nothing(packed: Packed, bits: [u64], order: [Size], condi
   column = packed.matrix.columns[condition]
   caught = tally.caught(packed.left_by(order), condition)
   if caught.size > 0 {
-    label = caught[0].majority
+    label = caught[0].costliest
     counts_of_the_caught(packed, bits, order, condition, label)
     prove every block in packed.blocks_by_label[label] {
       block.shared_weight(bits, column, false) == 0

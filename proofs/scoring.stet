@@ -83,7 +83,7 @@ proof fn one_more_line(
 }
 
 proof fn no_label_costs_less(branch: Branch, records: [Record], other: Text) {
-  require predicts_most_common(branch, records)
+  require predicts_costliest(branch, records)
   claim branch.exact_cost() <= cost_not_labeled(other, branch.caught, records)
 
   prove cost_labeled(other, branch.caught, records)
@@ -140,7 +140,7 @@ pub proof fn labels_are_best(list: RuleList, data: Dataset, penalty: Penalty, la
   one_more_line(records, list.order(), labels, list.rules.size, last.caught, records.size, false)
   one_more_line(records, list.order(), labels, list.rules.size, last.caught, records.size, true)
 
-  // The "else" has a most common label too, and every record is under it or above it.
+  // The "else" has a costliest label too, and every record is under it or above it.
   no_label_costs_less(last, records, labels[list.rules.size])
   first_and_last_lines(records, list.order(), labels, records.size, false)
   first_and_last_lines(records, list.order(), labels, records.size, true)

@@ -34,8 +34,13 @@ proof fn found_has_the_best_cost(running: Search, found: RuleList) {
   claim found.score.units == running.score()
 
   whole = running.engine.packed.summary
-  summary.best_labels_do_as_well(whole, running.data.records, found.order())
-  scoring.labels_are_best(found, running.data, running.penalty, whole.best_labels(found.order()))
+  summary.costliest_labels_do_as_well(whole, running.data.records, found.order())
+  scoring.labels_are_best(
+    found,
+    running.data,
+    running.penalty,
+    whole.costliest_labels(found.order()),
+  )
   scoring.labels_are_best(found, running.data, running.penalty, found.labels())
   no_labels_beat_the_cost(running, found.order(), found.labels())
 }
@@ -86,7 +91,7 @@ proof fn no_field_is_better(running: Search, score: Score) {
       }
     }
   } by {
-    by_hand.most_common_labels_do_best(running.data.records, order, labels)
+    by_hand.costliest_labels_do_best(running.data.records, order, labels)
     prove score.units <= by_hand.fitted_score(running.data, running.penalty, order)
   }
 }

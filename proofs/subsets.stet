@@ -18,7 +18,7 @@ spec fn escaping_bits(
 }
 
 spec fn Piece.is_counted_by(self, query: Query) -> Bool {
-  if query.label is some(label) { @label == label } else { @kind.is_majority }
+  if query.label is some(label) { @label == label } else { @kind.is_costliest }
 }
 
 spec fn Piece.answer(self, matrix: Matrix, query: Query) -> Int {
@@ -155,7 +155,7 @@ proof fn marked_bits_escape(
 
 // The samples that a query counts among those that `prefix` leaves, if they have its label.
 spec fn pick_for(query: Query, prefix: [Size]) -> Pick {
-  Pick { order: prefix + query.order, condition: none, only_majority: query.label is none }
+  Pick { order: prefix + query.order, condition: none, only_costliest: query.label is none }
 }
 
 spec fn if_counted(query: Query, label: Int, count: Int) -> Int {
@@ -194,7 +194,7 @@ spec fn answer_below(tallies: [Tally], query: Query, labels: Int) -> Int {
   if query.label is some(label) {
     if 0 <= label < labels { tally.votes(rest, label) } else { 0 }
   } else {
-    majorities_below(rest, labels)
+    attainable_below(rest, labels)
   }
 }
 

@@ -12,21 +12,21 @@ spec fn has_gained(
   records: [Record],
   sample: Size,
   costs: [(Size, Size)],
-  majority: Size,
+  costliest: Size,
   least: Size,
 ) -> Bool {
   before.size == after.size and every label in 0..after.size {
     every pick: Pick {
       pick.weigh_all(records, after[label])
         == pick.weigh_all(records, before[label])
-          + pick.part(answers_at(records, sample), label == majority, beyond(least, costs, label))
+          + pick.part(answers_at(records, sample), label == costliest, beyond(least, costs, label))
     }
   }
 }
 
-spec fn has_extremes(group: Group, label_count: Int, majority: Int, least: Int) -> Bool {
-  0 <= majority < label_count
-    and every label in 0..label_count { least <= group.cost(label) <= group.cost(majority) }
+spec fn has_extremes(group: Group, label_count: Int, costliest: Int, least: Int) -> Bool {
+  0 <= costliest < label_count
+    and every label in 0..label_count { least <= group.cost(label) <= group.cost(costliest) }
 }
 
 // The group's tally, if it has any votes.
@@ -34,14 +34,14 @@ spec fn tallies_of(
   group: Group,
   records: [Record],
   label_count: Int,
-  majority: Int,
+  costliest: Int,
   least: Int,
 ) -> [Tally] {
-  require has_extremes(group, label_count, majority, least)
+  require has_extremes(group, label_count, costliest, least)
 
-  if group.cost(majority) == least { return [] }
+  if group.cost(costliest) == least { return [] }
   votes = range_list(0, label_count).map(label => group.cost(label) - least)
-  [Tally { answers: answers_at(records, group.sample), votes, majority }]
+  [Tally { answers: answers_at(records, group.sample), votes, costliest }]
 }
 
 spec fn right_in(done: [Group], records: [Record], list: NumberedList) -> Int {
@@ -70,15 +70,15 @@ proof fn one_more_group(
   group: Group,
   records: [Record],
   label_count: Int,
-  majority: Int,
+  costliest: Int,
   least: Int,
   tallies: [Tally],
   unavoidable: Int,
 ) {
-  require has_extremes(group, label_count, majority, least)
-  require accounts_for(done, records, label_count, tallies, unavoidable + group.cost(majority))
+  require has_extremes(group, label_count, costliest, least)
+  require accounts_for(done, records, label_count, tallies, unavoidable + group.cost(costliest))
 
-  spec added = tallies_of(group, records, label_count, majority, least)
+  spec added = tallies_of(group, records, label_count, costliest, least)
   claim accounts_for(done + [group], records, label_count, tallies + added, unavoidable)
 }
 
@@ -92,15 +92,15 @@ proof fn weights_follow(
   after: [Samples],
   group: Group,
   records: [Record],
-  majority: Size,
+  costliest: Size,
   least: Size,
   tallies: [Tally],
 ) {
-  require group.is_valid(before.size), has_extremes(group, before.size, majority, least)
+  require group.is_valid(before.size), has_extremes(group, before.size, costliest, least)
   require weigh_the_same(before, records, tallies)
-  require has_gained(before, after, records, group.sample, group.costs, majority, least)
+  require has_gained(before, after, records, group.sample, group.costs, costliest, least)
 
-  spec added = tallies_of(group, records, before.size, majority, least)
+  spec added = tallies_of(group, records, before.size, costliest, least)
   claim weigh_the_same(after, records, tallies + added)
 
   prove every label in 0..before.size {

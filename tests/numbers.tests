@@ -30,7 +30,7 @@ test "each line has the label, the mistakes and the cost that its records give" 
   for branch in branches {
     own = branch.caught.map(at => problem.data.records[at])
     wrong = own.filter(record => record.label != branch.label)
-    expect model.most_common_label(own) == branch.label
+    expect model.costliest_label(own) == branch.label
     expect branch.mistakes == wrong.size and branch.cost() == model.total_cost(wrong)
   }
 
