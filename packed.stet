@@ -29,7 +29,7 @@ pub type Packed {
   claim every each in @summary.tallies { each.costliest < @blocks_by_label.size }
   claim every label, blocks in @blocks_by_label {
     are_within(blocks, @matrix.samples)
-      and hold_the_votes(blocks, @matrix.records, @summary.tallies, label)
+      and hold_the_weight(blocks, @matrix.records, @summary.tallies, label)
   }
 
 // The bits themselves, with a column for each condition.
@@ -212,7 +212,7 @@ fn Packed.measure(self, take bits: List<u64>, order: ProofOnly<List<Size>>) -> R
   var by_label = List<Int>(), attainable = 0
   for label, blocks in @blocks_by_label {
     invariant by_label.size == label
-      and every done, count in by_label { count == tally.votes(rest, done) }
+      and every done, count in by_label { count == tally.weight(rest, done) }
     invariant attainable == attainable_below(rest, label)
 
     (count, in_costliest) = count_shared(blocks, bits, bits)
@@ -266,19 +266,19 @@ internal simd fn Packed.try_rule(self, remaining: Remaining, condition: Size) ->
   var attainable = 0, correct = 0, else_correct = 0
   for label, blocks in @blocks_by_label {
     invariant attainable == attainable_below(caught, label)
-    invariant correct == if label == 0 { 0 } else { tally.most_votes(caught, label) }
-    invariant else_correct == if label == 0 { 0 } else { tally.most_votes(left, label) }
+    invariant correct == if label == 0 { 0 } else { tally.most_weight(caught, label) }
+    invariant else_correct == if label == 0 { 0 } else { tally.most_weight(left, label) }
 
     (count, in_costliest) = count_shared(blocks, remaining.bits, @matrix.columns[condition])
     proof counts_of_the_caught(self, remaining.bits, remaining.order, condition, label)
-    proof tally.a_rule_splits_the_votes(rest, condition, label)
+    proof tally.a_rule_splits_the_weight(rest, condition, label)
     attainable += in_costliest
     correct = max(correct, count)
     else_correct = max(else_correct, remaining.by_label[label] - count)
   }
 
   proof attainable_of_all_labels(caught, @label_count())
-  proof tally.a_rule_splits_the_votes(rest, condition, 0)
+  proof tally.a_rule_splits_the_weight(rest, condition, 0)
   Trial {
     most_saved: correct,
     excess: attainable - correct,
@@ -296,7 +296,7 @@ internal simd fn Packed.count_caught(self, remaining: Remaining, condition: Size
   by_label.reserve(@blocks_by_label.size)
   for label, blocks in @blocks_by_label {
     invariant by_label.size == label
-      and every done, count in by_label { count == tally.votes(caught, done) }
+      and every done, count in by_label { count == tally.weight(caught, done) }
     invariant attainable == attainable_below(caught, label)
 
     (count, in_costliest) = count_shared(blocks, remaining.bits, @matrix.columns[condition])
@@ -367,11 +367,11 @@ pub spec fn Packed.agrees_with(self, remaining: Remaining) -> Bool {
   @matrix.leaves(remaining.order, remaining.bits)
     and remaining.attainable == tally.attainable(rest)
     and remaining.by_label.size == @label_count()
-    and every label in 0..@label_count() { remaining.by_label[label] == tally.votes(rest, label) }
+    and every label in 0..@label_count() { remaining.by_label[label] == tally.weight(rest, label) }
 }
 
 pub spec fn Packed.is_trial(self, trial: Trial, rest: [Tally], condition: Int) -> Bool {
-  trial.most_saved == tally.most_votes(tally.caught(rest, condition), @label_count())
+  trial.most_saved == tally.most_weight(tally.caught(rest, condition), @label_count())
     and trial.excess == @excess(tally.caught(rest, condition))
     and trial.else_excess == @excess(tally.left(rest, condition))
 }
@@ -381,6 +381,6 @@ pub spec fn Packed.are_caught_next(self, counts: Counts, order: [Size], conditio
   opaque
   caught = tally.caught(@left_by(order), condition)
   counts.by_label.size == @label_count()
-    and tally.are_the_votes(counts.by_label, caught)
+    and tally.are_the_weights(counts.by_label, caught)
     and counts.attainable == tally.attainable(caught)
 }

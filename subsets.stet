@@ -143,7 +143,7 @@ internal fn Packed.take_caught(self, edit subset: Subset, condition: Size) -> Su
 // Counts the records of each label.
 internal simd fn Packed.by_label(self, subset: Subset) -> List<Int> {
   proved require @describes(subset)
-  claim result.size == @label_count() and tally.are_the_votes(result, subset.tallies)
+  claim result.size == @label_count() and tally.are_the_weights(result, subset.tallies)
 
   var counts = List.filled(@blocks_by_label.size, 0)
   for done, piece in subset.pieces {
@@ -152,7 +152,7 @@ internal simd fn Packed.by_label(self, subset: Subset) -> List<Int> {
     counts[piece.label] += piece.bits.count_ones() * piece.kind.weight
   }
 
-  proof weights_are_votes(self, subset)
+  proof pieces_weigh_the_same(self, subset)
   counts
 }
 

@@ -4,7 +4,7 @@
 import ./by_hand { are_apart, fitted_score, is_right, cost_of_mistakes }
 import ./dataset { Dataset, Record }
 import ./scoring { Penalty }
-import ./tally { NumberedList, Tally, list_excess, votes_lost }
+import ./tally { NumberedList, Tally, list_excess, weight_lost }
 
 // `labels` has the text of each label's number.
 pub spec data Summary { labels: List<Text>, unavoidable: Int, tallies: List<Tally> }
@@ -21,7 +21,7 @@ pub spec fn Summary.stands_for(self, records: [Record]) -> Bool {
     and every list: NumberedList {
       if list.is_valid(@labels.size) {
         records.sum(record => record.cost) - cost_right(records, @labels, list)
-          == @unavoidable + votes_lost(@tallies, list)
+          == @unavoidable + weight_lost(@tallies, list)
       }
     }
 }

@@ -3,32 +3,32 @@
 
 import ./by_hand { asks_within, has_one_yes_among, holds, line_for }
 
-// A group of records with the same answers. `votes` has how many of them have each label, without
-// those that count the same against any prediction. A group with no votes has no tally.
-pub spec data Tally { answers: List<Bool>, votes: List<Int>, costliest: Int }
-  where 0 <= costliest < votes.size
-    and votes[costliest] > 0
-    and every count in votes { 0 <= count <= votes[costliest] }
+// A group of records with the same answers, and each label's weight there, which weights.stet
+// defines. A group with no weight has no tally.
+pub spec data Tally { answers: List<Bool>, weights: List<Int>, costliest: Int }
+  where 0 <= costliest < weights.size
+    and weights[costliest] > 0
+    and every each in weights { 0 <= each <= weights[costliest] }
 
 pub spec fn Tally.most(self) -> Int {
   claim result > 0
 
-  @votes[@costliest]
+  @weights[@costliest]
 }
 
-pub spec fn Tally.votes_for(self, label: Int) -> Int {
+pub spec fn Tally.weight_for(self, label: Int) -> Int {
   claim 0 <= result <= @most()
 
-  if 0 <= label < @votes.size { @votes[label] } else { 0 }
+  if 0 <= label < @weights.size { @weights[label] } else { 0 }
 }
 
-pub spec fn votes(tallies: [Tally], label: Int) -> Int {
+pub spec fn weight(tallies: [Tally], label: Int) -> Int {
   claim 0 <= result <= attainable(tallies)
 
-  tallies.sum(tally => tally.votes_for(label))
+  tallies.sum(tally => tally.weight_for(label))
 }
 
-// The votes that would be won if each group got its own label.
+// The weight that would be right if each group got its own label.
 pub spec fn attainable(tallies: [Tally]) -> Int {
   claim result >= tallies.size
 
@@ -37,22 +37,26 @@ pub spec fn attainable(tallies: [Tally]) -> Int {
 
 pub spec fn costliest_label(tallies: [Tally], label_count: Int) -> Int {
   claim 0 <= result < max(label_count, 1)
-  claim every label in 0..label_count { votes(tallies, label) <= votes(tallies, result) }
+  claim every label in 0..label_count { weight(tallies, label) <= weight(tallies, result) }
 
   if label_count <= 1 { return 0 }
   earlier = costliest_label(tallies, label_count - 1)
-  if votes(tallies, label_count - 1) > votes(tallies, earlier) { label_count - 1 } else { earlier }
+  if weight(tallies, label_count - 1) > weight(tallies, earlier) {
+    label_count - 1
+  } else {
+    earlier
+  }
 }
 
-pub spec fn most_votes(tallies: [Tally], label_count: Int) -> Int {
-  votes(tallies, costliest_label(tallies, label_count))
+pub spec fn most_weight(tallies: [Tally], label_count: Int) -> Int {
+  weight(tallies, costliest_label(tallies, label_count))
 }
 
-// The votes that are lost by giving all of these groups one label.
+// The weight that's lost by giving all of these groups one label.
 pub spec fn excess(tallies: [Tally], label_count: Int) -> Int {
   claim result >= 0
 
-  attainable(tallies) - most_votes(tallies, label_count)
+  attainable(tallies) - most_weight(tallies, label_count)
 }
 
 pub spec fn caught(tallies: [Tally], condition: Int) -> [Tally] {
@@ -93,10 +97,10 @@ pub spec fn NumberedList.label_for(self, answers: [Bool]) -> Int {
   if line < @labels.size { @labels[line] } else { 0 }
 }
 
-pub spec fn votes_lost(tallies: [Tally], list: NumberedList) -> Int {
+pub spec fn weight_lost(tallies: [Tally], list: NumberedList) -> Int {
   claim result <= attainable(tallies)
 
-  tallies.sum(tally => tally.most() - tally.votes_for(list.label_for(tally.answers)))
+  tallies.sum(tally => tally.most() - tally.weight_for(list.label_for(tally.answers)))
 }
 
 pub spec fn with_costliest_labels(
@@ -124,10 +128,10 @@ proof fn first_rule_splits(tallies: [Tally], list: NumberedList, rest: NumberedL
   decreases tallies.size
 
   spec first = caught(tallies, list.order[0])
-  claim votes_lost(tallies, list)
+  claim weight_lost(tallies, list)
     == attainable(first)
-      - votes(first, list.labels[0])
-      + votes_lost(left(tallies, list.order[0]), rest)
+      - weight(first, list.labels[0])
+      + weight_lost(left(tallies, list.order[0]), rest)
 
   if tallies.size > 0 {
     first_rule_splits(tallies[..tallies.size - 1], list, rest)
@@ -140,14 +144,14 @@ proof fn first_rule_splits(tallies: [Tally], list: NumberedList, rest: NumberedL
 pub proof fn no_labels_lose_less(tallies: [Tally], label_count: Int, list: NumberedList) {
   require list.is_valid(label_count)
   decreases list.order.size
-  claim list_excess(tallies, label_count, list.order) <= votes_lost(tallies, list)
+  claim list_excess(tallies, label_count, list.order) <= weight_lost(tallies, list)
 
   if list.order.size > 0 {
     rest = NumberedList { order: list.order[1..], labels: list.labels[1..] }
     first_rule_splits(tallies, list, rest)
     no_labels_lose_less(left(tallies, list.order[0]), label_count, rest)
   } else {
-    prove votes_lost(tallies, list) == attainable(tallies) - votes(tallies, list.labels[0])
+    prove weight_lost(tallies, list) == attainable(tallies) - weight(tallies, list.labels[0])
   }
 }
 
@@ -155,7 +159,7 @@ pub proof fn costliest_labels_lose_the_excess(tallies: [Tally], label_count: Int
   decreases order.size
 
   spec list = with_costliest_labels(tallies, label_count, order)
-  claim list_excess(tallies, label_count, order) == votes_lost(tallies, list)
+  claim list_excess(tallies, label_count, order) == weight_lost(tallies, list)
 
   if order.size > 0 {
     first_rule_splits(
@@ -178,16 +182,16 @@ pub proof fn dropping_a_rule(tallies: [Tally], label_count: Int, condition: Int,
   costliest_labels_lose_the_excess(left(tallies, condition), label_count, rest)
   no_labels_lose_less(tallies, label_count, list)
 
-  // With the labels that it had, the rest loses the same votes as before, and some of the rule's.
-  prove votes_lost(tallies, list)
-    == votes_lost(caught(tallies, condition), list) + votes_lost(left(tallies, condition), list)
+  // With the labels that it had, the rest loses the same weight as before, and some of the rule's.
+  prove weight_lost(tallies, list)
+    == weight_lost(caught(tallies, condition), list) + weight_lost(left(tallies, condition), list)
 }
 
-pub proof fn a_rule_splits_the_votes(tallies: [Tally], condition: Int, label: Int) {
+pub proof fn a_rule_splits_the_weight(tallies: [Tally], condition: Int, label: Int) {
   claim attainable(tallies)
     == attainable(caught(tallies, condition)) + attainable(left(tallies, condition))
-  claim votes(tallies, label)
-    == votes(caught(tallies, condition), label) + votes(left(tallies, condition), label)
+  claim weight(tallies, label)
+    == weight(caught(tallies, condition), label) + weight(left(tallies, condition), label)
 }
 
 pub proof fn left_by_one_more(tallies: [Tally], order: [Size], condition: Size) {
@@ -251,8 +255,8 @@ pub proof fn left_by_both(tallies: [Tally], first: [Size], second: [Size]) {
   claim left_by(tallies, first + second) == left_by(left_by(tallies, first), second)
 }
 
-// Asks for the votes for `label`, or with none for the attainable votes, among the tallies that
-// `order` leaves. Nothing that a search counts can tell apart tallies that give the same answers.
+// Asks for the weight of `label`, or with none for the attainable weight, among the tallies that
+// `order` leaves. Nothing that a search weighs can tell apart tallies that give the same answers.
 pub spec data Query { order: List<Size>, label: Int? }
 
 pub spec fn Query.is_valid(self, label_count: Int) -> Bool {
@@ -268,7 +272,7 @@ pub spec fn Query.answer(self, tallies: [Tally]) -> Int {
     if not escapes(tally.answers, @order) {
       0
     } else if @label is some(label) {
-      tally.votes_for(label)
+      tally.weight_for(label)
     } else {
       tally.most()
     }
@@ -288,8 +292,8 @@ pub proof fn a_rule_splits_every_answer(tallies: [Tally], condition: Size) {
   }
 }
 
-pub spec fn are_the_votes(by_label: [Int], tallies: [Tally]) -> Bool {
-  every label, count in by_label { count == votes(tallies, label) }
+pub spec fn are_the_weights(by_label: [Int], tallies: [Tally]) -> Bool {
+  every label, each in by_label { each == weight(tallies, label) }
 }
 
 pub proof fn nothing_caught(tallies: [Tally], condition: Size) {

@@ -189,7 +189,7 @@ fn Lines.best_place(self, packed: Packed, condition: Size, usual: Size) -> (Size
     } else {
       var kept = packed.by_label(line)
       lost += most(kept, line.tallies)
-      proof votes_of_one_more_line(packed, @order, place, condition)
+      proof weight_of_one_more_line(packed, @order, place, condition)
       hand_over(packed.by_label(taken), edit kept, edit own)
       lost -= most(kept, proof_only(tally.left(whole, condition)))
       own_correct = most(own, proof_only(caught_at(packed, @order, place, condition)))
@@ -228,8 +228,8 @@ fn hand_over(by_label: [Int], edit giver: [Int], edit taker: [Int]) {
 }
 
 fn most(by_label: [Int], tallies: ProofOnly<List<Tally>>) -> Int {
-  proved require tally.are_the_votes(by_label, tallies)
-  claim result == tally.most_votes(tallies, by_label.size)
+  proved require tally.are_the_weights(by_label, tallies)
+  claim result == tally.most_weight(tallies, by_label.size)
 
   by_label.max() else panic("a dataset has a label")
 }

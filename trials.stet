@@ -31,15 +31,15 @@ internal simd fn Packed.trial_of(self, trials: Trials, condition: Size) -> Trial
   counts = trials.by_condition[condition]
   var correct = 0, else_correct = 0
   for label, count in counts.by_label {
-    invariant correct == if label == 0 { 0 } else { tally.most_votes(caught, label) }
-    invariant else_correct == if label == 0 { 0 } else { tally.most_votes(left, label) }
+    invariant correct == if label == 0 { 0 } else { tally.most_weight(caught, label) }
+    invariant else_correct == if label == 0 { 0 } else { tally.most_weight(left, label) }
 
-    proof tally.a_rule_splits_the_votes(rest, condition, label)
+    proof tally.a_rule_splits_the_weight(rest, condition, label)
     correct = max(correct, count)
     else_correct = max(else_correct, trials.remaining.by_label[label] - count)
   }
 
-  proof tally.a_rule_splits_the_votes(rest, condition, 0)
+  proof tally.a_rule_splits_the_weight(rest, condition, 0)
   Trial {
     most_saved: correct,
     excess: counts.attainable - correct,
@@ -67,7 +67,7 @@ internal fn Packed.trials_without(self, take trials: Trials, condition: Size) ->
     spec before = by_condition[other]
     if @may_overlap(condition, other) {
       shared = @caught_from(caught, other)
-      proof weights_are_votes(self, shared)
+      proof pieces_weigh_the_same(self, shared)
       by_condition[other].subtract(shared)
     }
 

@@ -4,8 +4,10 @@
 // the group's other records is *unavoidable*, and what a list's mistakes cost beyond that is its
 // *excess*. The search only has to compare excesses.
 //
-// To the search, a record that costs 25 is just 25 records that cost 1. So wherever it counts
-// records or mistakes, from here on, it's adding up their costs.
+// What every label's records cost alike in a group can't favor any prediction. So a label's
+// *weight* there is what its records cost, less what the cheapest label's do. The search adds up
+// weights, and never counts records or mistakes. The *attainable* weight is what would be right if
+// each group got its costliest label, and a list's excess is how far it falls short of that.
 
 part proofs/weights
 
@@ -13,11 +15,10 @@ import ./by_hand { holds }
 import ./dataset { Dataset, Record }
 import ./groups { Group, Grouping, answers_at }
 import ./summary { Summary, adds_no_overlap, cost_right, gets_right }
-import ./tally { NumberedList, Tally, escapes, votes_lost }
+import ./tally { NumberedList, Tally, escapes, weight_lost }
 
-// A sample stands for `weight` records with one group and one label. Weights are powers of two, so
-// a group of a million records takes a few samples. `is_costliest` marks the group's costliest
-// label.
+// A sample stands for this much of one label's weight in one group. It's a power of two, so a
+// weight of a million takes a few samples. `is_costliest` marks the group's costliest label.
 pub data Kind { weight: Size, is_costliest: Bool }
 
 // The samples of one label. Each is the position of a record in its group.
@@ -148,15 +149,15 @@ fn add_weight(
   }
 }
 
-fn powers_of_two_in(count: Size) -> List<Size> {
-  claim result.sum() == count
+fn powers_of_two_in(total: Size) -> List<Size> {
+  claim result.sum() == total
 
   var powers = List<Size>()
-  for shift in 0..count.bit_width() {
-    invariant powers.sum() == low_part(count, shift)
+  for shift in 0..total.bit_width() {
+    invariant powers.sum() == low_part(total, shift)
 
-    proof one_more_bit(count, shift)
-    if (count >> shift) & 1 == 1 { powers.push(1 << shift) }
+    proof one_more_bit(total, shift)
+    if (total >> shift) & 1 == 1 { powers.push(1 << shift) }
   }
 
   powers
@@ -164,7 +165,7 @@ fn powers_of_two_in(count: Size) -> List<Size> {
 
 // The claims are written in these terms, which are never compiled.
 
-// The records that a count is about: those that escape `order` and meet any `condition`. With
+// The records that are to be weighed: those that escape `order` and meet any `condition`. With
 // `only_costliest`, they also have to have their group's costliest label.
 pub spec data Pick { order: List<Size>, condition: Size?, only_costliest: Bool }
 
@@ -174,9 +175,9 @@ pub spec fn Pick.has(self, answers: [Bool]) -> Bool {
     and if @condition is some(condition) { holds(answers, condition) } else { true }
 }
 
-// How many of `count` records like this are picked.
-pub spec fn Pick.part(self, answers: [Bool], is_costliest: Bool, count: Int) -> Int {
-  if @has(answers) and (is_costliest or not @only_costliest) { count } else { 0 }
+// How much is picked of the weight of some records like this.
+pub spec fn Pick.part(self, answers: [Bool], is_costliest: Bool, weight: Int) -> Int {
+  if @has(answers) and (is_costliest or not @only_costliest) { weight } else { 0 }
 }
 
 pub spec fn Pick.weigh(self, records: [Record], kind: Kind, samples: [Size]) -> Int {
@@ -187,11 +188,11 @@ pub spec fn Pick.weigh_all(self, records: [Record], samples: Samples) -> Int {
   samples.entry_list().sum(entry => @weigh(records, entry.key, entry.value))
 }
 
-pub spec fn Pick.votes(self, tallies: [Tally], label: Int) -> Int {
-  tallies.sum(tally => @part(tally.answers, tally.costliest == label, tally.votes_for(label)))
+pub spec fn Pick.weigh_tallies(self, tallies: [Tally], label: Int) -> Int {
+  tallies.sum(tally => @part(tally.answers, tally.costliest == label, tally.weight_for(label)))
 }
 
-// Whether every count comes out the same from the samples as from the tallies.
+// Whether every weight comes out the same from the samples as from the tallies.
 pub spec fn weigh_the_same(
   samples_by_label: [Samples],
   records: [Record],
@@ -199,7 +200,7 @@ pub spec fn weigh_the_same(
 ) -> Bool {
   every label, samples in samples_by_label {
     every pick: Pick {
-      pick.weigh_all(records, samples) == pick.votes(tallies, label)
+      pick.weigh_all(records, samples) == pick.weigh_tallies(tallies, label)
     }
   }
 }

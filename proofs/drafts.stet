@@ -21,20 +21,20 @@ proof fn score_of_one_more(
   tally.adding_a_rule(records.summary.tallies, records.label_count(), order, condition)
 }
 
-// A list's *worth* is the votes that it wins if its "else" has this label, less its penalties.
+// A list's *worth* is the weight that it wins if its "else" has this label, less its penalties.
 spec fn worth(records: Packed, penalty: Penalty, order: [Size], label: Int) -> Int {
   opaque
   rest = records.left_by(order)
   lost = tally.list_excess(records.summary.tallies, records.label_count(), order)
-    + tally.most_votes(rest, records.label_count())
-    - tally.votes(rest, label)
+    + tally.most_weight(rest, records.label_count())
+    - tally.weight(rest, label)
   (tally.attainable(records.summary.tallies) - lost) * 1_000_000 - penalty.units * order.size
 }
 
 // What a rule adds to that, if no earlier rule has taken any of its records.
 spec fn gain(records: Packed, penalty: Penalty, condition: Int, label: Int) -> Int {
   own = tally.caught(records.summary.tallies, condition)
-  (tally.most_votes(own, records.label_count()) - tally.votes(own, label)) * 1_000_000
+  (tally.most_weight(own, records.label_count()) - tally.weight(own, label)) * 1_000_000
     - penalty.units
 }
 
@@ -44,7 +44,7 @@ spec fn saving(records: Packed, penalty: Penalty, condition: Int, label: Int) ->
 
 // The most that a list of the conditions `start..end` can be worth, if they're a field.
 spec fn most_worth(records: Packed, penalty: Penalty, start: Int, end: Int, label: Int) -> Int {
-  tally.votes(records.summary.tallies, label) * 1_000_000
+  tally.weight(records.summary.tallies, label) * 1_000_000
     + range_list(start, end).sum(condition => saving(records, penalty, condition, label))
 }
 
@@ -172,7 +172,7 @@ proof fn worth_of_one_more(
   if tally.is_field(tallies, start, end) {
     tally.adding_a_rule(tallies, records.label_count(), order, condition)
     tally.left_by_one_more(tallies, order, condition)
-    tally.a_rule_splits_the_votes(records.left_by(order), condition, label)
+    tally.a_rule_splits_the_weight(records.left_by(order), condition, label)
     tally.rules_of_a_field_keep_their_own(tallies, start, end, order, condition)
   }
 }

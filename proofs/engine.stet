@@ -81,7 +81,7 @@ spec fn Engine.has_outdone(self, order: [Size]) -> Bool {
 }
 
 spec fn is_worthless(records: Packed, penalty: Penalty, order: [Size], condition: Size) -> Bool {
-  tally.most_votes(tally.caught(records.left_by(order), condition), records.label_count())
+  tally.most_weight(tally.caught(records.left_by(order), condition), records.label_count())
       * 1_000_000
     <= penalty.units
 }

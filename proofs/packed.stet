@@ -1,4 +1,4 @@
-// What the bits mean, and why counting them counts the tallies' votes.
+// What the bits mean, and why they weigh the same as the tallies.
 
 part of packed
 
@@ -46,9 +46,9 @@ spec fn weigh_blocks(blocks: [Block], records: [Record], pick: Pick) -> Int {
   blocks.sum(block => weigh_words(block.samples, block.kind, records, pick))
 }
 
-spec fn hold_the_votes(blocks: [Block], records: [Record], tallies: [Tally], label: Int) -> Bool {
+spec fn hold_the_weight(blocks: [Block], records: [Record], tallies: [Tally], label: Int) -> Bool {
   every pick: Pick {
-    weigh_blocks(blocks, records, pick) == pick.votes(tallies, label)
+    weigh_blocks(blocks, records, pick) == pick.weigh_tallies(tallies, label)
   }
 }
 
@@ -73,7 +73,7 @@ spec fn shared_weight(blocks: [Block], a: [u64], b: [u64], only_costliest: Bool)
   blocks.sum(block => block.shared_weight(a, b, only_costliest))
 }
 
-// The attainable votes of the groups whose costliest label is one of the first few.
+// The attainable weight of the groups whose costliest label is one of the first few.
 spec fn attainable_below(tallies: [Tally], limit: Int) -> Int {
   claim limit > 0 or result == 0
 
@@ -162,7 +162,7 @@ proof fn weight_of_blocks(packed: Packed, a: [u64], b: [u64], pick: Pick, label:
 
   spec blocks = packed.blocks_by_label[label]
   claim shared_weight(blocks, a, b, pick.only_costliest)
-    == pick.votes(packed.summary.tallies, label)
+    == pick.weigh_tallies(packed.summary.tallies, label)
 
   records = packed.matrix.records
   prove every block in blocks {
@@ -180,26 +180,26 @@ proof fn weight_of_blocks(packed: Packed, a: [u64], b: [u64], pick: Pick, label:
   }
 }
 
-// Whether `count_shared` gives these tallies' votes for the label, and those in a costliest.
+// Whether `count_shared` gives the label's weight in these tallies, and its attainable part.
 spec fn Packed.counts(self, a: [u64], b: [u64], label: Int, tallies: [Tally]) -> Bool {
   0 <= label < @blocks_by_label.size
-    and shared_weight(@blocks_by_label[label], a, b, false) == tally.votes(tallies, label)
+    and shared_weight(@blocks_by_label[label], a, b, false) == tally.weight(tallies, label)
     and shared_weight(@blocks_by_label[label], a, b, true)
       == attainable_below(tallies, label + 1) - attainable_below(tallies, label)
 }
 
-proof fn votes_of_the_picked(tallies: [Tally], order: [Size], condition: Size?, label: Int) {
+proof fn weight_of_the_picked(tallies: [Tally], order: [Size], condition: Size?, label: Int) {
   decreases tallies.size
 
   spec rest = tally.left_by(tallies, order)
   spec picked = if condition is some(last) { tally.caught(rest, last) } else { rest }
-  claim Pick { order, condition, only_costliest: false }.votes(tallies, label)
-    == tally.votes(picked, label)
-  claim Pick { order, condition, only_costliest: true }.votes(tallies, label)
+  claim Pick { order, condition, only_costliest: false }.weigh_tallies(tallies, label)
+    == tally.weight(picked, label)
+  claim Pick { order, condition, only_costliest: true }.weigh_tallies(tallies, label)
     == attainable_below(picked, label + 1) - attainable_below(picked, label)
 
   if tallies.size > 0 {
-    votes_of_the_picked(tallies[..tallies.size - 1], order, condition, label)
+    weight_of_the_picked(tallies[..tallies.size - 1], order, condition, label)
   }
 }
 
@@ -211,7 +211,7 @@ proof fn counts_of_the_rest(packed: Packed, bits: [u64], order: [Size], label: I
 
   weight_of_blocks(packed, bits, bits, escaping(order), label)
   weight_of_blocks(packed, bits, bits, costliest, label)
-  votes_of_the_picked(packed.summary.tallies, order, none, label)
+  weight_of_the_picked(packed.summary.tallies, order, none, label)
 }
 
 proof fn counts_of_the_caught(
@@ -250,7 +250,7 @@ proof fn counts_of_the_caught(
 
   weight_of_blocks(packed, bits, column, Pick { order, condition, only_costliest: false }, label)
   weight_of_blocks(packed, bits, column, Pick { order, condition, only_costliest: true }, label)
-  votes_of_the_picked(packed.summary.tallies, order, condition, label)
+  weight_of_the_picked(packed.summary.tallies, order, condition, label)
 }
 
 spec fn are_apart(a: [u64], b: [u64]) -> Bool {
@@ -262,7 +262,8 @@ proof fn no_shared_bits(a: [u64], b: [u64], words: Int) {
   claim shared_bits(a, b, words) == 0
 }
 
-// Every tally has a vote, and so a bit. A condition that shares none therefore catches no tally.
+// Every tally has some weight, and so a bit. A condition that shares none therefore catches no
+// tally.
 proof fn apart_catches_nothing(packed: Packed, bits: [u64], order: [Size], condition: Size) {
   require packed.matrix.leaves(order, bits), condition < packed.matrix.columns.size
   require are_apart(bits, packed.matrix.columns[condition])
@@ -286,7 +287,7 @@ proof fn apart_catches_nothing(packed: Packed, bits: [u64], order: [Size], condi
     }
 
     prove shared_weight(packed.blocks_by_label[label], bits, column, false) == 0
-    prove tally.votes(caught, label) == caught[0].most() + tally.votes(caught[1..], label)
+    prove tally.weight(caught, label) == caught[0].most() + tally.weight(caught[1..], label)
   }
 }
 

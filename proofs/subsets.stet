@@ -67,13 +67,13 @@ proof fn weights_are_answers(pieces: [Piece], matrix: Matrix, label: Int?) {
   }
 }
 
-proof fn weights_are_votes(packed: Packed, subset: Subset) {
+proof fn pieces_weigh_the_same(packed: Packed, subset: Subset) {
   require packed.describes(subset)
 
   spec tallies = subset.tallies
   claim weight_of(subset.pieces, none) == tally.attainable(tallies)
   claim every label in 0..packed.label_count() {
-    weight_of(subset.pieces, label) == tally.votes(tallies, label)
+    weight_of(subset.pieces, label) == tally.weight(tallies, label)
   } by {
     weights_are_answers(subset.pieces, packed.matrix, label)
   }
@@ -192,7 +192,7 @@ spec fn answer_below(tallies: [Tally], query: Query, labels: Int) -> Int {
   opaque
   rest = tally.left_by(tallies, query.order)
   if query.label is some(label) {
-    if 0 <= label < labels { tally.votes(rest, label) } else { 0 }
+    if 0 <= label < labels { tally.weight(rest, label) } else { 0 }
   } else {
     attainable_below(rest, labels)
   }
@@ -203,9 +203,9 @@ proof fn answer_of_a_label(tallies: [Tally], prefix: [Size], label: Size) {
   claim every query: Query {
     answer_below(rest, query, label + 1)
       == answer_below(rest, query, label)
-        + if_counted(query, label, pick_for(query, prefix).votes(tallies, label))
+        + if_counted(query, label, pick_for(query, prefix).weigh_tallies(tallies, label))
   } by {
-    votes_of_the_picked(tallies, prefix + query.order, none, label)
+    weight_of_the_picked(tallies, prefix + query.order, none, label)
     tally.left_by_both(tallies, prefix, query.order)
   }
 }
@@ -237,7 +237,7 @@ pub proof fn empty_has_no_tally(packed: Packed, subset: Subset) {
   require packed.describes(subset)
   claim if subset.is_empty() { subset.tallies.size == 0 }
 
-  weights_are_votes(packed, subset)
+  pieces_weigh_the_same(packed, subset)
 }
 
 proof fn counts_after_a_rule(
@@ -255,7 +255,7 @@ proof fn counts_after_a_rule(
     or (after.by_label.size == before.by_label.size
       and after.attainable == before.attainable - tally.attainable(shared)
       and every label, count in after.by_label {
-        count == before.by_label[label] - tally.votes(shared, label)
+        count == before.by_label[label] - tally.weight(shared, label)
       })
 
   claim packed.are_caught_next(after, order + [condition], other)
@@ -263,11 +263,11 @@ proof fn counts_after_a_rule(
   rest = packed.left_by(order)
   tally.left_by_one_more(packed.summary.tallies, order, condition)
   tally.rules_commute(rest, condition, other)
-  tally.a_rule_splits_the_votes(tally.caught(rest, other), condition, 0)
+  tally.a_rule_splits_the_weight(tally.caught(rest, other), condition, 0)
   prove if tally.are_apart(packed.summary.tallies, condition, other) { shared == [] }
   prove every label, count in after.by_label {
-    count == tally.votes(tally.caught(tally.left(rest, condition), other), label)
+    count == tally.weight(tally.caught(tally.left(rest, condition), other), label)
   } by {
-    tally.a_rule_splits_the_votes(tally.caught(rest, other), condition, label)
+    tally.a_rule_splits_the_weight(tally.caught(rest, other), condition, label)
   }
 }

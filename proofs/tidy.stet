@@ -198,9 +198,9 @@ proof fn saved_from_there_on(packed: Packed, order: [Size], place: Int, conditio
   )
 }
 
-// The votes that the lines from this place on would lose to a new rule there.
+// The weight that the lines from this place on would lose to a new rule there.
 spec fn lost_at(packed: Packed, order: [Size], place: Int, condition: Size) -> Int {
-  tally.most_votes(caught_at(packed, order, place, condition), packed.label_count())
+  tally.most_weight(caught_at(packed, order, place, condition), packed.label_count())
     - saved_at(packed, order, place, condition)
 }
 
@@ -209,18 +209,18 @@ proof fn one_more_line_loses(packed: Packed, order: [Size], line: Int, condition
 
   spec own = on_line(packed.summary.tallies, order, line)
   claim lost_at(packed, order, line, condition) - lost_at(packed, order, line + 1, condition)
-    == tally.most_votes(own, packed.label_count())
-      - tally.most_votes(tally.left(own, condition), packed.label_count())
+    == tally.most_weight(own, packed.label_count())
+      - tally.most_weight(tally.left(own, condition), packed.label_count())
 
   rest = from_line(packed.summary.tallies, order, line)
   saved_from_there_on(packed, order, line, condition)
-  tally.a_rule_splits_the_votes(own, condition, 0)
+  tally.a_rule_splits_the_weight(own, condition, 0)
   if line < order.size {
     saved_from_there_on(packed, order, line + 1, condition)
     a_rule_has_its_line(packed.summary.tallies, order, line)
     falling_past_a_line(packed, order, line, condition)
     tally.rules_commute(rest, condition, order[line])
-    tally.a_rule_splits_the_votes(tally.caught(rest, condition), order[line], 0)
+    tally.a_rule_splits_the_weight(tally.caught(rest, condition), order[line], 0)
   } else {
     the_ends_of_a_list(packed.summary.tallies, order, condition)
   }
@@ -239,27 +239,27 @@ spec fn is_risen_to(
   opaque
   caught = caught_at(packed, order, place, condition)
   own.size == packed.label_count()
-    and tally.are_the_votes(own, caught)
-    and own_correct == tally.most_votes(caught, own.size)
+    and tally.are_the_weights(own, caught)
+    and own_correct == tally.most_weight(caught, own.size)
     and lost == lost_at(packed, order, place, condition)
 }
 
-proof fn votes_of_one_more_line(packed: Packed, order: [Size], line: Int, condition: Size) {
+proof fn weight_of_one_more_line(packed: Packed, order: [Size], line: Int, condition: Size) {
   require 0 <= line <= order.size
 
   spec own = on_line(packed.summary.tallies, order, line)
   spec taken = tally.caught(own, condition)
   claim every label in 0..packed.label_count() {
-    tally.votes(caught_at(packed, order, line, condition), label)
-        == tally.votes(caught_at(packed, order, line + 1, condition), label)
-          + tally.votes(taken, label)
-      and tally.votes(tally.left(own, condition), label)
-        == tally.votes(own, label) - tally.votes(taken, label)
+    tally.weight(caught_at(packed, order, line, condition), label)
+        == tally.weight(caught_at(packed, order, line + 1, condition), label)
+          + tally.weight(taken, label)
+      and tally.weight(tally.left(own, condition), label)
+        == tally.weight(own, label) - tally.weight(taken, label)
   } by {
-    tally.a_rule_splits_the_votes(own, condition, label)
+    tally.a_rule_splits_the_weight(own, condition, label)
     if line < order.size {
       falling_past_a_line(packed, order, line, condition)
-      tally.a_rule_splits_the_votes(caught_at(packed, order, line, condition), order[line], label)
+      tally.a_rule_splits_the_weight(caught_at(packed, order, line, condition), order[line], label)
     } else {
       the_ends_of_a_list(packed.summary.tallies, order, condition)
     }
@@ -280,7 +280,7 @@ proof fn passing_a_line_with_nothing(
   require tally.caught(on_line(packed.summary.tallies, order, line), condition).size == 0
   claim is_risen_to(packed, order, line, condition, own, own_correct, lost)
 
-  votes_of_one_more_line(packed, order, line, condition)
+  weight_of_one_more_line(packed, order, line, condition)
   one_more_line_loses(packed, order, line, condition)
   tally.nothing_caught(on_line(packed.summary.tallies, order, line), condition)
 }

@@ -29,7 +29,7 @@ spec fn has_extremes(group: Group, label_count: Int, costliest: Int, least: Int)
     and every label in 0..label_count { least <= group.cost(label) <= group.cost(costliest) }
 }
 
-// The group's tally, if it has any votes.
+// The group's tally, if it has any weight.
 spec fn tallies_of(
   group: Group,
   records: [Record],
@@ -40,8 +40,8 @@ spec fn tallies_of(
   require has_extremes(group, label_count, costliest, least)
 
   if group.cost(costliest) == least { return [] }
-  votes = range_list(0, label_count).map(label => group.cost(label) - least)
-  [Tally { answers: answers_at(records, group.sample), votes, costliest }]
+  weights = range_list(0, label_count).map(label => group.cost(label) - least)
+  [Tally { answers: answers_at(records, group.sample), weights, costliest }]
 }
 
 spec fn right_in(done: [Group], records: [Record], list: NumberedList) -> Int {
@@ -60,7 +60,7 @@ spec fn accounts_for(
   every list: NumberedList {
     if list.is_valid(label_count) {
       records.sum(record => record.cost) - right_in(done, records, list)
-        == unavoidable + votes_lost(tallies, list)
+        == unavoidable + weight_lost(tallies, list)
     }
   }
 }
@@ -82,7 +82,7 @@ proof fn one_more_group(
   claim accounts_for(done + [group], records, label_count, tallies + added, unavoidable)
 }
 
-proof fn beyond_fewest(group: Group, label: Int, least: Size) {
+proof fn beyond_the_least(group: Group, label: Int, least: Size) {
   require group.entries(label) <= 1, least <= group.cost(label)
   claim beyond(least, group.costs, label) == group.cost(label) - least
 }
@@ -106,7 +106,7 @@ proof fn weights_follow(
   prove every label in 0..before.size {
     beyond(least, group.costs, label) == group.cost(label) - least
   } by {
-    beyond_fewest(group, label, least)
+    beyond_the_least(group, label, least)
   }
 }
 
@@ -151,13 +151,13 @@ proof fn groups_add_up(grouping: Grouping, records: [Record], whole: Summary) {
   }
 }
 
-spec fn low_part(count: Size, bits: Int) -> Int {
+spec fn low_part(total: Size, bits: Int) -> Int {
   opaque
-  if 0 <= bits < 63 { count & ((1 << bits) - 1) } else { count }
+  if 0 <= bits < 63 { total & ((1 << bits) - 1) } else { total }
 }
 
-proof fn one_more_bit(count: Size, shift: Int) {
+proof fn one_more_bit(total: Size, shift: Int) {
   require 0 <= shift < 63
-  claim low_part(count, shift + 1)
-    == low_part(count, shift) + if (count >> shift) & 1 == 1 { 1 << shift } else { 0 }
+  claim low_part(total, shift + 1)
+    == low_part(total, shift) + if (total >> shift) & 1 == 1 { 1 << shift } else { 0 }
 }
