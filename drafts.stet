@@ -130,7 +130,7 @@ fn best_choice(records: Packed, penalty: Penalty, starts: [Size]) -> Choice {
 
   everything = records.remaining_after([])
   prove records.left_by([]) == records.summary.tallies
-  var worths = everything.by_label.map(count => i128(Score(count).units))
+  var worths = everything.by_label.map(weight => i128(Score(weight).units))
   var start: Size = 0, best = with_best_label(records, 0, 0, worths)
   for last, earliest_start in starts {
     // `start..last` is the longest field that ends there, and `worths` is about that field.
@@ -188,9 +188,9 @@ fn savings(
   claim every label, saved in result { saved.units == saving(records, penalty, condition, label) }
 
   prove records.left_by(everything.order) == records.summary.tallies
-  counts = records.count_caught(everything, condition).by_label
-  most = counts.max() else panic("a dataset has a label")
-  counts.map(count => max(Score(most - count) - penalty, 0))
+  weights = records.weigh_caught(everything, condition).by_label
+  most = weights.max() else panic("a dataset has a label")
+  weights.map(weight => max(Score(most - weight) - penalty, 0))
 }
 
 // The claims are written in these terms, which are never compiled.

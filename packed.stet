@@ -50,8 +50,8 @@ type Matrix {
 // A range of words whose bits have one label and one kind.
 data Block { start: Size, end: Size, kind: Kind, samples: ProofOnly<List<List<Size>>> }
 
-// The records that a list's first rules, `order`, haven't caught. `attainable` is how many of them
-// would be right if each group got its own label.
+// The records that a list's first rules, `order`, haven't caught. `attainable` is the weight that
+// would be right if each group got its costliest label.
 pub type Remaining {
   bits: List<u64>,
   pub readonly by_label: List<Int>,
@@ -59,12 +59,12 @@ pub type Remaining {
   pub readonly order: ProofOnly<List<Size>>,
 }
 
-// How many of some records have each label, and how many have their group's costliest.
-pub data Counts { by_label: List<Int>, attainable: Int }
+// What some records weigh for each label, and the weight that's attainable among them.
+pub data Weights { by_label: List<Int>, attainable: Int }
 
 // What would come of adding a rule.
 pub data Trial {
-  // The most mistakes that the rule could save, however else its records would be labeled.
+  // The weight that the rule gets right. It can't save more, however else its records are labeled.
   most_saved: Int,
   // The excess among the records that it catches.
   excess: Int,
@@ -212,12 +212,12 @@ fn Packed.measure(self, take bits: List<u64>, order: ProofOnly<List<Size>>) -> R
   var by_label = List<Int>(), attainable = 0
   for label, blocks in @blocks_by_label {
     invariant by_label.size == label
-      and every done, count in by_label { count == tally.weight(rest, done) }
+      and every done, weight in by_label { weight == tally.weight(rest, done) }
     invariant attainable == attainable_below(rest, label)
 
-    (count, in_costliest) = count_shared(blocks, bits, bits)
-    proof counts_of_the_rest(self, bits, order, label)
-    by_label.push(count)
+    (weight, in_costliest) = weigh_shared(blocks, bits, bits)
+    proof weights_of_the_rest(self, bits, order, label)
+    by_label.push(weight)
     attainable += in_costliest
   }
 
@@ -269,12 +269,12 @@ internal simd fn Packed.try_rule(self, remaining: Remaining, condition: Size) ->
     invariant correct == if label == 0 { 0 } else { tally.most_weight(caught, label) }
     invariant else_correct == if label == 0 { 0 } else { tally.most_weight(left, label) }
 
-    (count, in_costliest) = count_shared(blocks, remaining.bits, @matrix.columns[condition])
-    proof counts_of_the_caught(self, remaining.bits, remaining.order, condition, label)
+    (weight, in_costliest) = weigh_shared(blocks, remaining.bits, @matrix.columns[condition])
+    proof weights_of_the_caught(self, remaining.bits, remaining.order, condition, label)
     proof tally.a_rule_splits_the_weight(rest, condition, label)
     attainable += in_costliest
-    correct = max(correct, count)
-    else_correct = max(else_correct, remaining.by_label[label] - count)
+    correct = max(correct, weight)
+    else_correct = max(else_correct, remaining.by_label[label] - weight)
   }
 
   proof attainable_of_all_labels(caught, @label_count())
@@ -286,8 +286,8 @@ internal simd fn Packed.try_rule(self, remaining: Remaining, condition: Size) ->
   }
 }
 
-// Counts the records that a rule with this condition would catch next.
-internal simd fn Packed.count_caught(self, remaining: Remaining, condition: Size) -> Counts {
+// Weighs the records that a rule with this condition would catch next.
+internal simd fn Packed.weigh_caught(self, remaining: Remaining, condition: Size) -> Weights {
   proved require @agrees_with(remaining)
   claim @are_caught_next(result, remaining.order, condition)
 
@@ -296,34 +296,33 @@ internal simd fn Packed.count_caught(self, remaining: Remaining, condition: Size
   by_label.reserve(@blocks_by_label.size)
   for label, blocks in @blocks_by_label {
     invariant by_label.size == label
-      and every done, count in by_label { count == tally.weight(caught, done) }
+      and every done, weight in by_label { weight == tally.weight(caught, done) }
     invariant attainable == attainable_below(caught, label)
 
-    (count, in_costliest) = count_shared(blocks, remaining.bits, @matrix.columns[condition])
-    proof counts_of_the_caught(self, remaining.bits, remaining.order, condition, label)
-    by_label.push(count)
+    (weight, in_costliest) = weigh_shared(blocks, remaining.bits, @matrix.columns[condition])
+    proof weights_of_the_caught(self, remaining.bits, remaining.order, condition, label)
+    by_label.push(weight)
     attainable += in_costliest
   }
 
   proof attainable_of_all_labels(caught, @label_count())
-  Counts { by_label, attainable }
+  Weights { by_label, attainable }
 }
 
-// Counts the records of these blocks that are in both sets, and those of them that have their
-// group's costliest label.
-inline fn count_shared(blocks: [Block], a: [u64], b: [u64]) -> (Int, Int) {
+// Returns the weight of these blocks' bits that are in both sets, and how much of it is attainable.
+inline fn weigh_shared(blocks: [Block], a: [u64], b: [u64]) -> (Int, Int) {
   claim result.0 == shared_weight(blocks, a, b, false)
     and result.1 == shared_weight(blocks, a, b, true)
 
-  var count = 0, in_costliest = 0
+  var weight = 0, in_costliest = 0
   for block in blocks {
-    records =
+    shared =
       count_shared_bits(a[block.start..block.end], b[block.start..block.end]) * block.kind.weight
-    count += records
-    if block.kind.is_costliest { in_costliest += records }
+    weight += shared
+    if block.kind.is_costliest { in_costliest += shared }
   }
 
-  (count, in_costliest)
+  (weight, in_costliest)
 }
 
 inline fn count_shared_bits(a: [u64], b: [u64]) -> Int {
@@ -360,7 +359,7 @@ pub spec fn Packed.left_by(self, order: [Size]) -> [Tally] {
 
 pub spec fn Packed.excess(self, tallies: [Tally]) -> Int { tally.excess(tallies, @label_count()) }
 
-// Whether the bits and the counts are those of the records that `remaining.order` leaves.
+// Whether the bits and the weights are those of the records that `remaining.order` leaves.
 pub spec fn Packed.agrees_with(self, remaining: Remaining) -> Bool {
   opaque
   rest = @left_by(remaining.order)
@@ -376,11 +375,11 @@ pub spec fn Packed.is_trial(self, trial: Trial, rest: [Tally], condition: Int) -
     and trial.else_excess == @excess(tally.left(rest, condition))
 }
 
-// Whether these are the counts of the records that a rule would catch after `order`.
-pub spec fn Packed.are_caught_next(self, counts: Counts, order: [Size], condition: Int) -> Bool {
+// Whether these are the weights of the records that a rule would catch after `order`.
+pub spec fn Packed.are_caught_next(self, weights: Weights, order: [Size], condition: Int) -> Bool {
   opaque
   caught = tally.caught(@left_by(order), condition)
-  counts.by_label.size == @label_count()
-    and tally.are_the_weights(counts.by_label, caught)
-    and counts.attainable == tally.attainable(caught)
+  weights.by_label.size == @label_count()
+    and tally.are_the_weights(weights.by_label, caught)
+    and weights.attainable == tally.attainable(caught)
 }

@@ -2,12 +2,12 @@ import random
 import ./samples
 import ./scoring
 
-test "records with the same answers and different labels are unavoidable mistakes" {
+test "records with the same answers and different labels have an unavoidable cost" {
   expect Packed.new(samples.parse("x:1 y:0")).unavoidable == 0
   expect Packed.new(samples.parse("x:1 x:1 y:1 z:1 y:0 z:0")).unavoidable == 3
 }
 
-test "a rule can't save mistakes in a group whose labels are tied" {
+test "a rule can't save anything in a group whose labels are tied" {
   packed = Packed.new(samples.parse("x:1 y:1 x:1 y:1 x:0"))
   trial = packed.try_rule(packed.remaining_after([]), 0)
   expect trial == Trial { most_saved: 0, excess: 0, else_excess: 0 }
@@ -22,7 +22,7 @@ type Labels = Int where 1 <= it <= 4
 type Condition = Int where 0 <= it < 10
 
 // Ten conditions give enough groups to fill several words.
-test "the bits count the same mistakes as the records do" (
+test "the bits give a list's mistakes the cost that the records do" (
   seed: u64,
   size: u8,
   labels: Labels,
@@ -41,11 +41,11 @@ test "the bits count the same mistakes as the records do" (
     expect remaining.bits == afresh.bits
     expect remaining.by_label == afresh.by_label and remaining.attainable == afresh.attainable
     expect remaining.else_excess() == trial.else_excess
-    expect packed.unavoidable + excess + trial.else_excess == scoring.fit(data, prefix, 0).mistakes
+    expect packed.unavoidable + excess + trial.else_excess == scoring.fit(data, prefix, 0).cost
   }
 }
 
-// Suppliers catch few records and flags many, so both ways of updating the counts are used.
+// Suppliers catch few records and flags many, so both ways of updating the weights are used.
 test "trials that are kept up to date are the ones that trying each rule would give" (seed: u64) {
   data = samples.with_costs(samples.supplier_problem(seed, 40, 3, flags: 3), seed).data
   packed = Packed.new(data)

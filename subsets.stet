@@ -140,25 +140,25 @@ internal fn Packed.take_caught(self, edit subset: Subset, condition: Size) -> Su
   caught
 }
 
-// Counts the records of each label.
-internal simd fn Packed.by_label(self, subset: Subset) -> List<Int> {
+// Returns each label's weight in the subset.
+internal simd fn Packed.weigh_labels(self, subset: Subset) -> List<Int> {
   proved require @describes(subset)
   claim result.size == @label_count() and tally.are_the_weights(result, subset.tallies)
 
-  var counts = List.filled(@blocks_by_label.size, 0)
+  var weights = List.filled(@blocks_by_label.size, 0)
   for done, piece in subset.pieces {
-    invariant every label, count in counts { count == weight_of(subset.pieces[..done], label) }
+    invariant every label, weight in weights { weight == weight_of(subset.pieces[..done], label) }
 
-    counts[piece.label] += piece.bits.count_ones() * piece.kind.weight
+    weights[piece.label] += piece.bits.count_ones() * piece.kind.weight
   }
 
   proof pieces_weigh_the_same(self, subset)
-  counts
+  weights
 }
 
 // The claims are written in these terms, which are never compiled.
 
-// Whether every count comes out the same from the subset's pieces as from its tallies.
+// Whether every weight comes out the same from the subset's pieces as from its tallies.
 pub spec fn Packed.describes(self, subset: Subset) -> Bool {
   opaque
   are_in(subset.pieces, @matrix) and every query: Query {

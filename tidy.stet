@@ -160,8 +160,8 @@ fn Lines.best_place(self, packed: Packed, condition: Size, usual: Size) -> (Size
   claim result.0 == usual or saved_at(packed, @order, usual, condition) < result.1
 
   // The rule starts below the "else", and takes records from each line that it passes. `lost` is
-  // how many fewer of their records those lines then get right.
-  var own = packed.by_label(packed.no_records()), own_correct = 0, lost = 0
+  // how much less weight those lines then get right.
+  var own = packed.weigh_labels(packed.no_records()), own_correct = 0, lost = 0
   var best_place = usual, most_saved = 0
   proof the_ends_of_a_list(packed.summary.tallies, @order, condition)
   for place in reverse 0..@records.size {
@@ -187,10 +187,10 @@ fn Lines.best_place(self, packed: Packed, condition: Size, usual: Size) -> (Size
     if taken.is_empty() {
       proof passing_a_line_with_nothing(packed, @order, place, condition, own, own_correct, lost)
     } else {
-      var kept = packed.by_label(line)
+      var kept = packed.weigh_labels(line)
       lost += most(kept, line.tallies)
       proof weight_of_one_more_line(packed, @order, place, condition)
-      hand_over(packed.by_label(taken), edit kept, edit own)
+      hand_over(packed.weigh_labels(taken), edit kept, edit own)
       lost -= most(kept, proof_only(tally.left(whole, condition)))
       own_correct = most(own, proof_only(caught_at(packed, @order, place, condition)))
       proof one_more_line_loses(packed, @order, place, condition)
@@ -217,13 +217,13 @@ fn may_meet(packed: Packed, order: [Size], line: Size, condition: Size) -> Bool 
 }
 
 fn hand_over(by_label: [Int], edit giver: [Int], edit taker: [Int]) {
-  claim every label, count in by_label {
-    giver[label] == (old giver)[label] - count and taker[label] == (old taker)[label] + count
+  claim every label, weight in by_label {
+    giver[label] == (old giver)[label] - weight and taker[label] == (old taker)[label] + weight
   }
 
-  for label, count in by_label {
-    giver[label] -= count
-    taker[label] += count
+  for label, weight in by_label {
+    giver[label] -= weight
+    taker[label] += weight
   }
 }
 

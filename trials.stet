@@ -1,21 +1,21 @@
 // The trial of every condition as the next rule, kept up to date while a list is built.
 //
 // Trying each condition afresh for each new rule would go through all the records every time. Here
-// a rule that catches few records only takes those records off the counts.
+// a rule that catches few records only takes those records off the weights.
 
 part of packed
 
-pub type Trials { pub readonly remaining: Remaining, by_condition: List<Counts> }
+pub type Trials { pub readonly remaining: Remaining, by_condition: List<Weights> }
 
-// Taking a piece off the counts takes about as long as counting this many words afresh.
+// Taking a piece off the weights takes about as long as weighing this many words afresh.
 const words_per_piece = 8
 
 internal fn Packed.trials_after(self, take remaining: Remaining) -> Trials {
   proved require @agrees_with(remaining)
   claim @agrees_with_all(result) and result.remaining.order == old remaining.order
 
-  var by_condition = List<Counts>()
-  for condition in 0..@condition_count() { by_condition.push(@count_caught(remaining, condition)) }
+  var by_condition = List<Weights>()
+  for condition in 0..@condition_count() { by_condition.push(@weigh_caught(remaining, condition)) }
 
   Trials { remaining, by_condition }
 }
@@ -28,22 +28,22 @@ internal simd fn Packed.trial_of(self, trials: Trials, condition: Size) -> Trial
   spec rest = @left_by(trials.remaining.order)
   spec caught = tally.caught(rest, condition)
   spec left = tally.left(rest, condition)
-  counts = trials.by_condition[condition]
+  weights = trials.by_condition[condition]
   var correct = 0, else_correct = 0
-  for label, count in counts.by_label {
+  for label, weight in weights.by_label {
     invariant correct == if label == 0 { 0 } else { tally.most_weight(caught, label) }
     invariant else_correct == if label == 0 { 0 } else { tally.most_weight(left, label) }
 
     proof tally.a_rule_splits_the_weight(rest, condition, label)
-    correct = max(correct, count)
-    else_correct = max(else_correct, trials.remaining.by_label[label] - count)
+    correct = max(correct, weight)
+    else_correct = max(else_correct, trials.remaining.by_label[label] - weight)
   }
 
   proof tally.a_rule_splits_the_weight(rest, condition, 0)
   Trial {
     most_saved: correct,
-    excess: counts.attainable - correct,
-    else_excess: trials.remaining.attainable - counts.attainable - else_correct,
+    excess: weights.attainable - correct,
+    else_excess: trials.remaining.attainable - weights.attainable - else_correct,
   }
 }
 
@@ -60,8 +60,8 @@ internal fn Packed.trials_without(self, take trials: Trials, condition: Size) ->
 
   var by_condition = take trials.by_condition
   for other in 0..by_condition.size {
-    invariant every at, counts in by_condition {
-      @are_caught_next(counts, if at < other { order + [condition] } else { order }, at)
+    invariant every at, weights in by_condition {
+      @are_caught_next(weights, if at < other { order + [condition] } else { order }, at)
     }
 
     spec before = by_condition[other]
@@ -71,24 +71,24 @@ internal fn Packed.trials_without(self, take trials: Trials, condition: Size) ->
       by_condition[other].subtract(shared)
     }
 
-    proof counts_after_a_rule(self, before, by_condition[other], order, condition, other)
+    proof weights_after_a_rule(self, before, by_condition[other], order, condition, other)
   }
 
   Trials { remaining, by_condition }
 }
 
-simd fn Counts.subtract(edit self, subset: Subset) {
+simd fn Weights.subtract(edit self, subset: Subset) {
   claim @by_label.size == (old @by_label).size
-  claim every label, count in @by_label {
-    count == (old @by_label)[label] - weight_of(subset.pieces, label)
+  claim every label, weight in @by_label {
+    weight == (old @by_label)[label] - weight_of(subset.pieces, label)
   }
 
   claim @attainable == old @attainable - weight_of(subset.pieces, none)
 
   for piece in subset.pieces {
-    count = piece.bits.count_ones() * piece.kind.weight
-    @by_label[piece.label] -= count
-    if piece.kind.is_costliest { @attainable -= count }
+    weight = piece.bits.count_ones() * piece.kind.weight
+    @by_label[piece.label] -= weight
+    if piece.kind.is_costliest { @attainable -= weight }
   }
 }
 
@@ -97,7 +97,7 @@ simd fn Counts.subtract(edit self, subset: Subset) {
 pub spec fn Packed.agrees_with_all(self, trials: Trials) -> Bool {
   @agrees_with(trials.remaining)
     and trials.by_condition.size == @condition_count()
-    and every condition, counts in trials.by_condition {
-      @are_caught_next(counts, trials.remaining.order, condition)
+    and every condition, weights in trials.by_condition {
+      @are_caught_next(weights, trials.remaining.order, condition)
     }
 }

@@ -21,7 +21,8 @@ proof fn score_of_one_more(
   tally.adding_a_rule(records.summary.tallies, records.label_count(), order, condition)
 }
 
-// A list's *worth* is the weight that it wins if its "else" has this label, less its penalties.
+// A list's *worth* is the weight that it gets right if its "else" has this label, less its
+// penalties.
 spec fn worth(records: Packed, penalty: Penalty, order: [Size], label: Int) -> Int {
   opaque
   rest = records.left_by(order)

@@ -103,7 +103,7 @@ proof fn caught_word(
   claim word_marks(word & column, samples, records, pick)
 }
 
-spec fn weight_for(kind: Kind, pick: Pick) -> Int {
+spec fn picked_weight(kind: Kind, pick: Pick) -> Int {
   if pick.only_costliest and not kind.is_costliest { 0 } else { kind.weight }
 }
 
@@ -117,7 +117,7 @@ proof fn weight_of_word(
 ) {
   require word_marks(word, samples, records, pick), 0 <= bits <= 64
   decreases bits
-  claim count_ones(word, bits) * weight_for(kind, pick)
+  claim count_ones(word, bits) * picked_weight(kind, pick)
     == pick.weigh(records, kind, samples[..min(bits, samples.size)])
 
   if bits > 0 { weight_of_word(word, samples, kind, records, pick, bits - 1) }
@@ -145,7 +145,7 @@ proof fn weight_of_words(
 ) {
   require both_mark(a, b, block.samples, records, pick), 0 <= words <= a.size
   decreases words
-  claim shared_bits(a, b, words) * weight_for(block.kind, pick)
+  claim shared_bits(a, b, words) * picked_weight(block.kind, pick)
     == weigh_words(block.samples[..words], block.kind, records, pick)
 
   if words > 0 {
@@ -180,8 +180,8 @@ proof fn weight_of_blocks(packed: Packed, a: [u64], b: [u64], pick: Pick, label:
   }
 }
 
-// Whether `count_shared` gives the label's weight in these tallies, and its attainable part.
-spec fn Packed.counts(self, a: [u64], b: [u64], label: Int, tallies: [Tally]) -> Bool {
+// Whether `weigh_shared` gives the label's weight in these tallies, and its attainable part.
+spec fn Packed.shares_weigh_as(self, a: [u64], b: [u64], label: Int, tallies: [Tally]) -> Bool {
   0 <= label < @blocks_by_label.size
     and shared_weight(@blocks_by_label[label], a, b, false) == tally.weight(tallies, label)
     and shared_weight(@blocks_by_label[label], a, b, true)
@@ -203,9 +203,9 @@ proof fn weight_of_the_picked(tallies: [Tally], order: [Size], condition: Size?,
   }
 }
 
-proof fn counts_of_the_rest(packed: Packed, bits: [u64], order: [Size], label: Int) {
+proof fn weights_of_the_rest(packed: Packed, bits: [u64], order: [Size], label: Int) {
   require packed.matrix.leaves(order, bits), 0 <= label < packed.label_count()
-  claim packed.counts(bits, bits, label, packed.left_by(order))
+  claim packed.shares_weigh_as(bits, bits, label, packed.left_by(order))
 
   costliest = Pick { order, condition: none, only_costliest: true }
 
@@ -214,7 +214,7 @@ proof fn counts_of_the_rest(packed: Packed, bits: [u64], order: [Size], label: I
   weight_of_the_picked(packed.summary.tallies, order, none, label)
 }
 
-proof fn counts_of_the_caught(
+proof fn weights_of_the_caught(
   packed: Packed,
   bits: [u64],
   order: [Size],
@@ -226,7 +226,7 @@ proof fn counts_of_the_caught(
     condition < packed.matrix.columns.size
 
   spec column = packed.matrix.columns[condition]
-  claim packed.counts(bits, column, label, tally.caught(packed.left_by(order), condition))
+  claim packed.shares_weigh_as(bits, column, label, tally.caught(packed.left_by(order), condition))
 
   matrix = packed.matrix
   prove every only_costliest: Bool {
@@ -275,7 +275,7 @@ proof fn apart_catches_nothing(packed: Packed, bits: [u64], order: [Size], condi
   caught = tally.caught(packed.left_by(order), condition)
   if caught.size > 0 {
     label = caught[0].costliest
-    counts_of_the_caught(packed, bits, order, condition, label)
+    weights_of_the_caught(packed, bits, order, condition, label)
     prove every block in packed.blocks_by_label[label] {
       block.shared_weight(bits, column, false) == 0
     } by {

@@ -1,4 +1,4 @@
-// Why a subset's pieces give the same counts as the tallies that they stand for.
+// Why a subset's pieces give the same weights as the tallies that they stand for.
 
 part of packed
 
@@ -142,7 +142,7 @@ proof fn marked_bits_escape(
   require word_marks(bits, samples, records, escaping(prefix)), count <= 64
   require pick.order == prefix + order, pick.condition is none
   decreases count
-  claim escaping_bits(bits, samples, records, order, count) * weight_for(kind, pick)
+  claim escaping_bits(bits, samples, records, order, count) * picked_weight(kind, pick)
     == pick.weigh(records, kind, samples[..min(count, samples.size)])
 
   if count > 0 {
@@ -158,8 +158,8 @@ spec fn pick_for(query: Query, prefix: [Size]) -> Pick {
   Pick { order: prefix + query.order, condition: none, only_costliest: query.label is none }
 }
 
-spec fn if_counted(query: Query, label: Int, count: Int) -> Int {
-  if query.label is none or query.label == label { count } else { 0 }
+spec fn if_counted(query: Query, label: Int, weight: Int) -> Int {
+  if query.label is none or query.label == label { weight } else { 0 }
 }
 
 proof fn answer_of_a_word(piece: Piece, matrix: Matrix, prefix: [Size]) {
@@ -240,10 +240,10 @@ pub proof fn empty_has_no_tally(packed: Packed, subset: Subset) {
   pieces_weigh_the_same(packed, subset)
 }
 
-proof fn counts_after_a_rule(
+proof fn weights_after_a_rule(
   packed: Packed,
-  before: Counts,
-  after: Counts,
+  before: Weights,
+  after: Weights,
   order: [Size],
   condition: Size,
   other: Size,
@@ -254,8 +254,8 @@ proof fn counts_after_a_rule(
   require (after == before and tally.are_apart(packed.summary.tallies, condition, other))
     or (after.by_label.size == before.by_label.size
       and after.attainable == before.attainable - tally.attainable(shared)
-      and every label, count in after.by_label {
-        count == before.by_label[label] - tally.weight(shared, label)
+      and every label, weight in after.by_label {
+        weight == before.by_label[label] - tally.weight(shared, label)
       })
 
   claim packed.are_caught_next(after, order + [condition], other)
@@ -265,8 +265,8 @@ proof fn counts_after_a_rule(
   tally.rules_commute(rest, condition, other)
   tally.a_rule_splits_the_weight(tally.caught(rest, other), condition, 0)
   prove if tally.are_apart(packed.summary.tallies, condition, other) { shared == [] }
-  prove every label, count in after.by_label {
-    count == tally.weight(tally.caught(tally.left(rest, condition), other), label)
+  prove every label, weight in after.by_label {
+    weight == tally.weight(tally.caught(tally.left(rest, condition), other), label)
   } by {
     tally.a_rule_splits_the_weight(tally.caught(rest, other), condition, label)
   }
