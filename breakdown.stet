@@ -7,7 +7,7 @@ import ./dataset { Record }
 pub data LabelEntry { label: Text, records: Size, mistakes: Size, cost: Size }
 
 // Returns an entry for each label, in sorted order. `is_wrong` says which records are mistakes.
-pub fn by_label(records: [Record], is_wrong: [Bool]) -> List<LabelEntry> {
+pub fn entries_for(records: [Record], is_wrong: [Bool]) -> List<LabelEntry> {
   require is_wrong.size == records.size
   claim is_breakdown(result, records, is_wrong)
 

@@ -157,14 +157,14 @@ pub fn fit(data: Dataset, order: [Size], penalty: Penalty) -> RuleList {
   // These are the records that someone applying the list by hand would get wrong.
   prove is_wrong == which_are_wrong(data.records, order, labels)
 
-  short_lines = short_card.by_label(rules, data)
+  short_lines = short_card.lines_for(rules, data)
   RuleList {
     rules,
     otherwise,
     mistakes,
     cost,
     score,
-    breakdown: breakdown.by_label(data.records, is_wrong),
+    breakdown: breakdown.entries_for(data.records, is_wrong),
     condition_count: data.conditions.size,
     shows_costs: data.has_costs,
     short_lines,

@@ -20,7 +20,7 @@ pub data Line {
 
 // Returns the short card's lines, apart from the "else". Each rule joins the first line with its
 // label where it would take no record from a line below, or else starts a new one.
-pub fn by_label(rules: [Rule], data: Dataset) -> List<Line> {
+pub fn lines_for(rules: [Rule], data: Dataset) -> List<Line> {
   claim is_card(result, rules, data.records)
 
   var lines = List<Line>()

@@ -7,7 +7,7 @@ import ./samples
 fn lines_of(records: Str) -> List<Line> {
   data = samples.parse(records)
   list = scoring.fit(data, List.filled_by(data.conditions.size, at => Size(at)), 0)
-  by_label(list.rules, data)
+  lines_for(list.rules, data)
 }
 
 fn rules_by_line(records: Str) -> List<List<Size>> { lines_of(records).map(line => line.rules) }
@@ -42,7 +42,7 @@ fn expect_right_by_hand(data: Dataset, seed: u64) {
   var order = List.filled_by(data.conditions.size, at => Size(at)), rng = random.new(seed)
   rng.shuffle(edit order)
   rules = scoring.fit(data, order, 0).rules
-  lines = by_label(rules, data)
+  lines = lines_for(rules, data)
   expect lines.map(line => line.rules) == model.short_lines(rules, data.records)
 
   var rest = copy data.records

@@ -45,7 +45,7 @@ pub spec fn cost_right(records: [Record], labels: [Text], list: NumberedList) ->
 
 // What the mistakes of the list that asks these conditions cost, if each line gets its costliest
 // label.
-pub spec fn Summary.least_cost(self, order: [Size]) -> Int {
+pub spec fn Summary.fitted_cost(self, order: [Size]) -> Int {
   @unavoidable + list_excess(@tallies, @labels.size, order)
 }
 
@@ -71,7 +71,7 @@ pub proof fn no_labels_do_better(
   labels: [Text],
 ) {
   require summary.stands_for(records), labels.size == order.size + 1
-  claim summary.least_cost(order) <= cost_of_mistakes(records, order, labels)
+  claim summary.fitted_cost(order) <= cost_of_mistakes(records, order, labels)
 
   unfold summary.stands_for(records)
   list = NumberedList { order, labels: labels.map(label => number_of(label, summary.labels)) }
@@ -80,7 +80,7 @@ pub proof fn no_labels_do_better(
 
 pub proof fn costliest_labels_do_as_well(summary: Summary, records: [Record], order: [Size]) {
   require summary.stands_for(records)
-  claim summary.least_cost(order)
+  claim summary.fitted_cost(order)
     == cost_of_mistakes(records, order, summary.costliest_labels(order))
 
   tally.costliest_labels_lose_the_excess(summary.tallies, summary.labels.size, order)
@@ -94,7 +94,7 @@ pub proof fn gives_the_fitted_score(
 ) {
   require summary.stands_for(data.records)
   claim fitted_score(data, penalty, order)
-    == summary.least_cost(order) * 1_000_000 + penalty.units * order.size
+    == summary.fitted_cost(order) * 1_000_000 + penalty.units * order.size
 
   no_labels_do_better(summary, data.records, order, by_hand.costliest_labels(data.records, order))
   costliest_labels_do_as_well(summary, data.records, order)
