@@ -15,33 +15,33 @@ import ./tally
 pub data Draft { order: List<Size>, tries: Size }
 
 // The list made by hand, which adds the rule that lowers the score most until none does.
-internal fn handmade(records: Packed, penalty: Penalty, data: ProofOnly<Dataset>) -> Draft {
-  proved require records.stands_for(data)
-  claim result.order == with_best_rules(data, penalty, []) and records.can_ask(result.order)
+internal fn handmade(packed: Packed, penalty: Penalty, data: ProofOnly<Dataset>) -> Draft {
+  proved require packed.stands_for(data)
+  claim result.order == with_best_rules(data, penalty, []) and packed.can_ask(result.order)
 
-  var order = List<Size>(), trials = records.trials_after(records.remaining_after([]))
-  while best_last_rule(records, penalty, trials, data) is some(condition) {
-    invariant records.agrees_with_all(trials)
+  var order = List<Size>(), trials = packed.trials_after(packed.remaining_after([]))
+  while best_last_rule(packed, penalty, trials, data) is some(condition) {
+    invariant packed.agrees_with_all(trials)
       and trials.remaining.order == order
-      and records.can_ask(order)
+      and packed.can_ask(order)
     invariant with_best_rules(data, penalty, order) == with_best_rules(data, penalty, [])
     decreases fitted_score(data, penalty, order)
 
     order.push(condition)
-    trials = records.trials_without(trials, condition)
+    trials = packed.trials_without(trials, condition)
   }
 
-  Draft { tries: (order.size + 1) * records.condition_count(), order }
+  Draft { tries: (order.size + 1) * packed.condition_count(), order }
 }
 
 // Returns the earliest of the rules that lower the score most, just above the "else".
 fn best_last_rule(
-  records: Packed,
+  packed: Packed,
   penalty: Penalty,
   trials: Trials,
   data: ProofOnly<Dataset>,
 ) -> Size? {
-  proved require records.stands_for(data) and records.agrees_with_all(trials)
+  proved require packed.stands_for(data) and packed.agrees_with_all(trials)
 
   spec order = trials.remaining.order
   claim with_best_rule(data, penalty, order, data.conditions.size)
@@ -49,15 +49,15 @@ fn best_last_rule(
 
   else_excess = trials.remaining.else_excess()
   var best: Size? = none, to_beat: Score = penalty
-  for condition in 0..records.condition_count() {
+  for condition in 0..packed.condition_count() {
     // `best` is the rule that would be chosen by hand so far, and `to_beat` is what it saves.
     invariant with_best_rule(data, penalty, order, condition)
       == if best is some(last) { order + [last] } else { order }
     invariant fitted_score(data, penalty, with_best_rule(data, penalty, order, condition))
       == fitted_score(data, penalty, order) + penalty.units - to_beat.units
 
-    trial = records.trial_of(trials, condition)
-    proof score_of_one_more(records, data, penalty, order, condition, trial)
+    trial = packed.trial_of(trials, condition)
+    proof score_of_one_more(packed, data, penalty, order, condition, trial)
     saved = Score(else_excess - trial.excess - trial.else_excess)
     if saved > to_beat { (best, to_beat) = (condition, saved) }
   }
@@ -66,29 +66,25 @@ fn best_last_rule(
 }
 
 // The best of the lists that use just one field.
-internal fn best_of_one_field(
-  records: Packed,
-  penalty: Penalty,
-  data: ProofOnly<Dataset>,
-) -> Draft {
-  proved require records.stands_for(data)
-    and fields.are_earliest(records.earliest_starts, data.records)
-  claim records.can_ask(result.order)
+internal fn best_of_one_field(packed: Packed, penalty: Penalty, data: ProofOnly<Dataset>) -> Draft {
+  proved require packed.stands_for(data)
+    and fields.are_earliest(packed.earliest_starts, data.records)
+  claim packed.can_ask(result.order)
   claim no_field_order_scores_below(fitted_score(data, penalty, result.order), data, penalty)
 
-  choice = best_choice(records, penalty, records.earliest_starts)
-  draft = draft_for(records, penalty, choice)
-  proof most_worth_scores_least(records, data, penalty, draft.order, choice)
+  choice = best_choice(packed, penalty, packed.earliest_starts)
+  draft = draft_for(packed, penalty, choice)
+  proof most_worth_scores_least(packed, data, penalty, draft.order, choice)
   draft
 }
 
 // The list that would be best if all the conditions were one field. Where they're suppliers and a
 // few flags, it often has just the right rules, though not in the right order.
-internal fn as_if_one_field(records: Packed, penalty: Penalty) -> Draft {
-  claim records.can_ask(result.order)
+internal fn as_if_one_field(packed: Packed, penalty: Penalty) -> Draft {
+  claim packed.can_ask(result.order)
 
-  starts = List.filled(records.condition_count(), Size(0))
-  draft_for(records, penalty, best_choice(records, penalty, starts))
+  starts = List.filled(packed.condition_count(), Size(0))
+  draft_for(packed, penalty, best_choice(packed, penalty, starts))
 }
 
 // The field `start..end`, and a label for the "else". `worth` is what that label's own records, and
@@ -98,76 +94,76 @@ data Choice { start: Size, end: Size, else_label: Size, worth: i128 }
 
 // Within a field, no rule can take records from another. So once the label of the "else" is chosen,
 // the best list has just the rules that save something against that label.
-fn draft_for(records: Packed, penalty: Penalty, choice: Choice) -> Draft {
+fn draft_for(packed: Packed, penalty: Penalty, choice: Choice) -> Draft {
   proved require choice.start <= choice.end
   claim asks_within(result.order, choice.start, choice.end)
-  claim reaches(records, penalty, result.order, choice, choice.end)
+  claim reaches(packed, penalty, result.order, choice, choice.end)
 
-  everything = records.remaining_after([])
+  everything = packed.remaining_after([])
   var order = List<Size>()
-  proof worth_of_no_rules(records, penalty, choice.start, choice.else_label)
+  proof worth_of_no_rules(packed, penalty, choice.start, choice.else_label)
   for condition in choice.start..choice.end {
     invariant asks_within(order, choice.start, condition)
-    invariant reaches(records, penalty, order, choice, condition)
+    invariant reaches(packed, penalty, order, choice, condition)
 
     proof worth_of_one_more(
-      records, penalty, choice.start, choice.end, order, condition, choice.else_label,
+      packed, penalty, choice.start, choice.end, order, condition, choice.else_label,
     )
-    if savings(records, penalty, everything, condition)[choice.else_label] > 0 {
+    if savings(packed, penalty, everything, condition)[choice.else_label] > 0 {
       order.push(condition)
     }
   }
 
-  Draft { order, tries: 3 * records.condition_count() }
+  Draft { order, tries: 3 * packed.condition_count() }
 }
 
 // Returns the last of the choices that are worth the most. It slides along the conditions, and
 // tries the longest field that ends at each one. `starts` is as from `fields.earliest_starts`.
-fn best_choice(records: Packed, penalty: Penalty, starts: [Size]) -> Choice {
-  proved require starts.size == records.condition_count()
+fn best_choice(packed: Packed, penalty: Penalty, starts: [Size]) -> Choice {
+  proved require starts.size == packed.condition_count()
     and every at, start in starts { start <= at }
-  claim is_best_choice(records, penalty, starts, result, starts.size)
+  claim is_best_choice(packed, penalty, starts, result, starts.size)
 
-  everything = records.remaining_after([])
-  prove records.left_by([]) == records.summary.tallies
+  everything = packed.remaining_after([])
+  prove packed.left_by([]) == packed.summary.tallies
   var worths = everything.by_label.map(weight => i128(Score(weight).units))
-  var start: Size = 0, best = with_best_label(records, 0, 0, worths)
+  var start: Size = 0, best = with_best_label(packed, 0, 0, worths)
   for last, earliest_start in starts {
     // `start..last` is the longest field that ends there, and `worths` is about that field.
     invariant is_longest(starts, start, last)
-      and are_the_worths(records, penalty, start, last, worths)
-    invariant is_best_choice(records, penalty, starts, best, last)
+      and are_the_worths(packed, penalty, start, last, worths)
+    invariant is_best_choice(packed, penalty, starts, best, last)
 
     spec (old_start, old_best) = (start, best)
     while start < earliest_start {
       invariant old_start <= start <= max(old_start, earliest_start)
-      invariant are_the_worths(records, penalty, start, last, worths)
+      invariant are_the_worths(packed, penalty, start, last, worths)
 
-      for label, saved in savings(records, penalty, everything, start) {
+      for label, saved in savings(packed, penalty, everything, start) {
         worths[label] -= saved.units
       }
 
       start += 1
     }
 
-    for label, saved in savings(records, penalty, everything, last) { worths[label] += saved.units }
-    choice = with_best_label(records, start, last + 1, worths)
+    for label, saved in savings(packed, penalty, everything, last) { worths[label] += saved.units }
+    choice = with_best_label(packed, start, last + 1, worths)
     if choice.worth >= best.worth { best = choice }
     prove is_longest(starts, start, last + 1)
-    proof one_more_choice(records, penalty, starts, worths, choice, old_best, best)
+    proof one_more_choice(packed, penalty, starts, worths, choice, old_best, best)
   }
 
   best
 }
 
 // Ties go by the labels' text, since their numbers depend on the order of the records.
-fn with_best_label(records: Packed, start: Size, end: Size, worths: [i128]) -> Choice {
+fn with_best_label(packed: Packed, start: Size, end: Size, worths: [i128]) -> Choice {
   claim result.start == start and result.end == end and result.has_the_most(worths)
 
   var best: Size = 0
   for label, worth in worths {
     if worth > worths[best]
-        or (worth == worths[best] and records.labels[label] < records.labels[best]) {
+        or (worth == worths[best] and packed.labels[label] < packed.labels[best]) {
       best = label
     }
   }
@@ -178,17 +174,17 @@ fn with_best_label(records: Packed, start: Size, end: Size, worths: [i128]) -> C
 // For each label that the "else" could have, how much a rule with this condition would lower the
 // score, or 0 if it wouldn't.
 fn savings(
-  records: Packed,
+  packed: Packed,
   penalty: Penalty,
   everything: Remaining,
   condition: Size,
 ) -> List<Score> {
-  proved require records.agrees_with(everything) and everything.order.size == 0
-  claim result.size == records.label_count()
-  claim every label, saved in result { saved.units == saving(records, penalty, condition, label) }
+  proved require packed.agrees_with(everything) and everything.order.size == 0
+  claim result.size == packed.label_count()
+  claim every label, saved in result { saved.units == saving(packed, penalty, condition, label) }
 
-  prove records.left_by(everything.order) == records.summary.tallies
-  weights = records.weigh_caught(everything, condition).by_label
+  prove packed.left_by(everything.order) == packed.summary.tallies
+  weights = packed.weigh_caught(everything, condition).by_label
   most = weights.max() else panic("a dataset has a label")
   weights.map(weight => max(Score(most - weight) - penalty, 0))
 }

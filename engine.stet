@@ -65,9 +65,9 @@ pub fn Engine.new(data: Dataset, penalty: Penalty) -> Engine {
   claim no_field_order_scores_below(result.score(), data, penalty)
   claim if are_exclusive(data.records) { result.least_cost() == result.best_cost.units }
 
-  records = Packed.new(data)
-  everything = records.remaining_after([])
-  var engine = Engine { packed: records, penalty, best_cost: Score(everything.else_excess()) }
+  packed = Packed.new(data)
+  everything = packed.remaining_after([])
+  var engine = Engine { packed, penalty, best_cost: Score(everything.else_excess()) }
   engine.extend([], 0, everything)
   engine.dive([], 0, everything)
   engine.tidy_best()
@@ -347,9 +347,9 @@ fn Engine.cost_of(self, order: [Size]) -> Score {
 // The claims are written in these terms, which are never compiled. Costs are in a Score's units.
 
 // The cost of a whole list, with its "else".
-pub spec fn list_cost(records: Packed, penalty: Penalty, order: [Size]) -> Int {
+pub spec fn list_cost(packed: Packed, penalty: Penalty, order: [Size]) -> Int {
   opaque
-  tally.list_excess(records.summary.tallies, records.label_count(), order) * 1_000_000
+  tally.list_excess(packed.summary.tallies, packed.label_count(), order) * 1_000_000
     + penalty.units * order.size
 }
 

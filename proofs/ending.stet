@@ -11,29 +11,25 @@ spec fn most_steps(conditions: Size, groups: Int) -> Int {
   if groups < 0 { 0 } else { 1 + conditions * most_steps(conditions, groups - 1) }
 }
 
-spec fn most_steps_for(records: Packed, order: [Size]) -> Int {
-  claim result == 1 + records.condition_count() * most_steps_for_next(records, order)
+spec fn most_steps_for(packed: Packed, order: [Size]) -> Int {
+  claim result == 1 + packed.condition_count() * most_steps_for_next(packed, order)
 
-  most_steps(records.condition_count(), records.left_by(order).size)
+  most_steps(packed.condition_count(), packed.left_by(order).size)
 }
 
 // The same, for any prefix that extending this one may queue.
-spec fn most_steps_for_next(records: Packed, order: [Size]) -> Int {
-  most_steps(records.condition_count(), records.left_by(order).size - 1)
+spec fn most_steps_for_next(packed: Packed, order: [Size]) -> Int {
+  most_steps(packed.condition_count(), packed.left_by(order).size - 1)
 }
 
-spec fn Candidate.most_steps(self, records: Packed, extended: [List<Size>]) -> Int {
+spec fn Candidate.most_steps(self, packed: Packed, extended: [List<Size>]) -> Int {
   claim result >= 0
 
-  if @parent < extended.size {
-    most_steps_for(records, extended[@parent] + [@condition])
-  } else {
-    0
-  }
+  if @parent < extended.size { most_steps_for(packed, extended[@parent] + [@condition]) } else { 0 }
 }
 
-spec fn most_steps_for_all(records: Packed, extended: [List<Size>], waiting: [Candidate]) -> Int {
-  waiting.sum(next => next.most_steps(records, extended))
+spec fn most_steps_for_all(packed: Packed, extended: [List<Size>], waiting: [Candidate]) -> Int {
+  waiting.sum(next => next.most_steps(packed, extended))
 }
 
 proof fn fewer_groups_take_fewer_steps(conditions: Size, fewer: Int, groups: Int) {
@@ -45,21 +41,20 @@ proof fn fewer_groups_take_fewer_steps(conditions: Size, fewer: Int, groups: Int
 }
 
 proof fn a_worthy_rule_leaves_fewer(
-  records: Packed,
+  packed: Packed,
   penalty: Penalty,
   order: [Size],
   condition: Size,
 ) {
-  require condition < records.condition_count(),
-    not is_worthless(records, penalty, order, condition)
-  claim records.left_by(order + [condition]).size < records.left_by(order).size
-  claim most_steps_for(records, order + [condition]) <= most_steps_for_next(records, order)
+  require condition < packed.condition_count(), not is_worthless(packed, penalty, order, condition)
+  claim packed.left_by(order + [condition]).size < packed.left_by(order).size
+  claim most_steps_for(packed, order + [condition]) <= most_steps_for_next(packed, order)
 
-  rest = records.left_by(order)
-  tally.left_by_one_more(records.summary.tallies, order, condition)
+  rest = packed.left_by(order)
+  tally.left_by_one_more(packed.summary.tallies, order, condition)
   prove tally.caught(rest, condition).size > 0
   fewer_groups_take_fewer_steps(
-    records.condition_count(),
+    packed.condition_count(),
     tally.left(rest, condition).size,
     rest.size - 1,
   )

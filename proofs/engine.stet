@@ -2,43 +2,43 @@
 
 part of engine
 
-spec fn prefix_excess(records: Packed, order: [Size]) -> Int {
-  tally.list_excess(records.summary.tallies, records.label_count(), order)
-    - records.excess(records.left_by(order))
+spec fn prefix_excess(packed: Packed, order: [Size]) -> Int {
+  tally.list_excess(packed.summary.tallies, packed.label_count(), order)
+    - packed.excess(packed.left_by(order))
 }
 
-spec fn prefix_cost(records: Packed, penalty: Penalty, order: [Size]) -> Int {
+spec fn prefix_cost(packed: Packed, penalty: Penalty, order: [Size]) -> Int {
   opaque
-  prefix_excess(records, order) * 1_000_000 + penalty.units * order.size
+  prefix_excess(packed, order) * 1_000_000 + penalty.units * order.size
 }
 
 // What the later rules and the "else" cost, on the tallies that a prefix has left.
-spec fn suffix_cost(records: Packed, penalty: Penalty, rest: [Tally], suffix: [Size]) -> Int {
+spec fn suffix_cost(packed: Packed, penalty: Penalty, rest: [Tally], suffix: [Size]) -> Int {
   claim result >= if suffix.size == 0 { 0 } else { penalty.units }
 
-  tally.list_excess(rest, records.label_count(), suffix) * 1_000_000 + penalty.units * suffix.size
+  tally.list_excess(rest, packed.label_count(), suffix) * 1_000_000 + penalty.units * suffix.size
 }
 
 spec fn cost_at_most(
-  records: Packed,
+  packed: Packed,
   penalty: Penalty,
   prefixes: [List<Size>],
   cost: Score,
 ) -> Bool {
-  every order in prefixes { prefix_cost(records, penalty, order) <= cost.units }
+  every order in prefixes { prefix_cost(packed, penalty, order) <= cost.units }
 }
 
 spec fn Candidate.is_valid(
   self,
-  records: Packed,
+  packed: Packed,
   penalty: Penalty,
   extended: [List<Size>],
   best_cost: Score,
 ) -> Bool {
   @parent < extended.size
-    and @condition < records.condition_count()
-    and @cost.units == prefix_cost(records, penalty, extended[@parent] + [@condition])
-    and best_cost.units <= list_cost(records, penalty, extended[@parent] + [@condition])
+    and @condition < packed.condition_count()
+    and @cost.units == prefix_cost(packed, penalty, extended[@parent] + [@condition])
+    and best_cost.units <= list_cost(packed, penalty, extended[@parent] + [@condition])
 }
 
 spec fn Engine.is_prefix(self, order: [Size], cost: Score, remaining: Remaining) -> Bool {
@@ -68,8 +68,8 @@ spec fn Engine.only_improves(self, earlier: Engine) -> Bool {
 }
 
 // Whether one of the prefixes leaves just these tallies.
-spec fn is_reached(records: Packed, prefixes: [List<Size>], rest: [Tally]) -> Bool {
-  any order in prefixes { records.left_by(order) == rest }
+spec fn is_reached(packed: Packed, prefixes: [List<Size>], rest: [Tally]) -> Bool {
+  any order in prefixes { packed.left_by(order) == rest }
 }
 
 // Whether an extended prefix leaves the same records as this one, at no higher a cost.
@@ -80,18 +80,18 @@ spec fn Engine.has_outdone(self, order: [Size]) -> Bool {
   }
 }
 
-spec fn is_worthless(records: Packed, penalty: Penalty, order: [Size], condition: Size) -> Bool {
-  tally.most_weight(tally.caught(records.left_by(order), condition), records.label_count())
+spec fn is_worthless(packed: Packed, penalty: Penalty, order: [Size], condition: Size) -> Bool {
+  tally.most_weight(tally.caught(packed.left_by(order), condition), packed.label_count())
       * 1_000_000
     <= penalty.units
 }
 
 spec fn Engine.is_unbeatable(self) -> Bool { none_costs_below(@packed, @penalty, @best_cost.units) }
 
-spec fn none_costs_below(records: Packed, penalty: Penalty, cost: Int) -> Bool {
+spec fn none_costs_below(packed: Packed, penalty: Penalty, cost: Int) -> Bool {
   opaque
   every order: List<Size> {
-    if records.can_ask(order) { cost <= list_cost(records, penalty, order) }
+    if packed.can_ask(order) { cost <= list_cost(packed, penalty, order) }
   }
 }
 
@@ -126,23 +126,23 @@ spec fn Engine.has_handled(self, parent: Size, condition: Size) -> Bool {
 }
 
 proof fn costs_of_one_more(
-  records: Packed,
+  packed: Packed,
   penalty: Penalty,
   order: [Size],
   condition: Size,
   trial: Trial,
 ) {
-  require records.is_trial(trial, records.left_by(order), condition)
+  require packed.is_trial(trial, packed.left_by(order), condition)
 
-  spec longer_cost = prefix_cost(records, penalty, order + [condition])
-  claim prefix_excess(records, order + [condition]) == prefix_excess(records, order) + trial.excess
+  spec longer_cost = prefix_cost(packed, penalty, order + [condition])
+  claim prefix_excess(packed, order + [condition]) == prefix_excess(packed, order) + trial.excess
   claim longer_cost
-    == prefix_cost(records, penalty, order) + trial.excess * 1_000_000 + penalty.units
-  claim list_cost(records, penalty, order + [condition])
+    == prefix_cost(packed, penalty, order) + trial.excess * 1_000_000 + penalty.units
+  claim list_cost(packed, penalty, order + [condition])
     == longer_cost + trial.else_excess * 1_000_000
 
-  tally.adding_a_rule(records.summary.tallies, records.label_count(), order, condition)
-  tally.left_by_one_more(records.summary.tallies, order, condition)
+  tally.adding_a_rule(packed.summary.tallies, packed.label_count(), order, condition)
+  tally.left_by_one_more(packed.summary.tallies, order, condition)
 }
 
 // Whether each prefix that has stopped waiting is outdone, which it may be by itself.
@@ -228,10 +228,10 @@ proof fn first_rule_of_a_suffix(engine: Engine, order: [Size], suffix: [Size]) {
     engine.joined_cost(order, suffix[1..]) <= engine.joined_cost(order, suffix)
   }
 
-  records = engine.packed
-  tally.adding_a_rule(records.summary.tallies, records.label_count(), order, suffix[0])
-  tally.left_by_one_more(records.summary.tallies, order, suffix[0])
-  tally.dropping_a_rule(records.left_by(order), records.label_count(), suffix[0], suffix[1..])
+  packed = engine.packed
+  tally.adding_a_rule(packed.summary.tallies, packed.label_count(), order, suffix[0])
+  tally.left_by_one_more(packed.summary.tallies, order, suffix[0])
+  tally.dropping_a_rule(packed.left_by(order), packed.label_count(), suffix[0], suffix[1..])
 }
 
 // The suffix's first rule was handled. If it was worthless or outdone, a list that's as good has a

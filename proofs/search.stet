@@ -5,11 +5,11 @@ part of search
 proof fn no_labels_beat_the_cost(running: Search, order: [Size], labels: [Text]) {
   require is_list(running.data, order, labels)
 
-  spec records = running.engine.packed
-  claim records.unavoidable * 1_000_000 + engine.list_cost(records, running.penalty, order)
+  spec packed = running.engine.packed
+  claim packed.unavoidable * 1_000_000 + engine.list_cost(packed, running.penalty, order)
     <= score_of(running.data, running.penalty, order, labels)
 
-  summary.no_labels_do_better(records.summary, running.data.records, order, labels)
+  summary.no_labels_do_better(packed.summary, running.data.records, order, labels)
 }
 
 proof fn bound_holds_for_every_list(running: Search, bound: Score) {
