@@ -126,7 +126,7 @@ fn best_choice(packed: Packed, penalty: Penalty, starts: [Size]) -> Choice {
 
   everything = packed.remaining_after([])
   prove packed.left_by([]) == packed.summary.tallies
-  var worths = everything.by_label.map(weight => i128(Score(weight).units))
+  var worths = everything.weights.by_label.map(weight => i128(Score(weight).units))
   var start: Size = 0, best = with_best_label(packed, 0, 0, worths)
   for last, earliest_start in starts {
     // `start..last` is the longest field that ends there, and `worths` is about that field.

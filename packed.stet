@@ -50,12 +50,10 @@ type Matrix {
 // A range of words whose bits have one label and one kind.
 data Block { start: Size, end: Size, kind: Kind, samples: ProofOnly<List<List<Size>>> }
 
-// The records that a list's first rules, `order`, haven't caught. `attainable` is the weight that
-// would be right if each group got its costliest label.
+// The records that a list's first rules, `order`, haven't caught.
 pub type Remaining {
   bits: List<u64>,
-  pub readonly by_label: List<Int>,
-  attainable: Int,
+  pub readonly weights: Weights,
   pub readonly order: ProofOnly<List<Size>>,
 }
 
@@ -209,19 +207,12 @@ fn Packed.measure(self, take bits: List<u64>, order: ProofOnly<List<Size>>) -> R
   claim @agrees_with(result) and result.order == order
 
   spec rest = @left_by(order)
-  var by_label = List<Int>(), attainable = 0
-  for label, blocks in @blocks_by_label {
-    invariant by_label.size == label
-      and every done, weight in by_label { weight == tally.weight(rest, done) }
-    invariant attainable == attainable_below(rest, label)
-
-    (weight, in_costliest) = weigh_shared(blocks, bits, bits)
-    proof weights_of_the_rest(self, bits, order, label)
-    by_label.push(weight)
-    attainable += in_costliest
+  prove every label in 0..@label_count() { @shared_bits_weigh_as(bits, bits, label, rest) } by {
+    weights_of_the_rest(self, bits, order, label)
   }
 
-  Remaining { bits, by_label, attainable, order }
+  weights = @weigh_shared(bits, bits, proof_only(rest))
+  Remaining { bits, weights, order }
 }
 
 // Whether this prefix leaves just these records.
@@ -252,10 +243,11 @@ pub fn Remaining.else_excess(self) -> Int {
     if packed.agrees_with(self) { result == packed.excess(packed.left_by(@order)) }
   }
 
-  @attainable - (@by_label.max() else panic("a dataset has a label"))
+  @weights.attainable - (@weights.by_label.max() else panic("a dataset has a label"))
 }
 
-// Tries a rule with this condition as the next one.
+// Tries a rule with this condition as the next one. A search spends most of its time here, so this
+// has its own loop over the labels, and doesn't allocate a Weights as `weigh_caught` does.
 internal simd fn Packed.try_rule(self, remaining: Remaining, condition: Size) -> Trial {
   proved require @agrees_with(remaining)
   claim @is_trial(result, @left_by(remaining.order), condition)
@@ -269,12 +261,12 @@ internal simd fn Packed.try_rule(self, remaining: Remaining, condition: Size) ->
     invariant correct == if label == 0 { 0 } else { tally.most_weight(caught, label) }
     invariant else_correct == if label == 0 { 0 } else { tally.most_weight(left, label) }
 
-    (weight, in_costliest) = weigh_shared(blocks, remaining.bits, @matrix.columns[condition])
+    (weight, in_costliest) = weigh_shared_in(blocks, remaining.bits, @matrix.columns[condition])
     proof weights_of_the_caught(self, remaining.bits, remaining.order, condition, label)
     proof tally.a_rule_splits_the_weight(rest, condition, label)
     attainable += in_costliest
     correct = max(correct, weight)
-    else_correct = max(else_correct, remaining.by_label[label] - weight)
+    else_correct = max(else_correct, remaining.weights.by_label[label] - weight)
   }
 
   proof attainable_of_all_labels(caught, @label_count())
@@ -282,7 +274,7 @@ internal simd fn Packed.try_rule(self, remaining: Remaining, condition: Size) ->
   Trial {
     most_saved: correct,
     excess: attainable - correct,
-    else_excess: remaining.attainable - attainable - else_correct,
+    else_excess: remaining.weights.attainable - attainable - else_correct,
   }
 }
 
@@ -291,26 +283,45 @@ internal simd fn Packed.weigh_caught(self, remaining: Remaining, condition: Size
   proved require @agrees_with(remaining)
   claim @are_caught_next(result, remaining.order, condition)
 
+  column = @matrix.columns[condition]
   spec caught = tally.caught(@left_by(remaining.order), condition)
+  prove every label in 0..@label_count() {
+    @shared_bits_weigh_as(remaining.bits, column, label, caught)
+  } by {
+    weights_of_the_caught(self, remaining.bits, remaining.order, condition, label)
+  }
+
+  @weigh_shared(remaining.bits, column, proof_only(caught))
+}
+
+// Weighs the records that are in both sets of bits. They're the records of `tallies`.
+inline fn Packed.weigh_shared(
+  self,
+  a: [u64],
+  b: [u64],
+  tallies: ProofOnly<List<Tally>>,
+) -> Weights {
+  proved require every label in 0..@label_count() { @shared_bits_weigh_as(a, b, label, tallies) }
+  proved require every each in tallies { each.costliest < @label_count() }
+  claim result.are_those_of(tallies, @label_count())
+
   var by_label = List<Int>(), attainable = 0
   by_label.reserve(@blocks_by_label.size)
   for label, blocks in @blocks_by_label {
-    invariant by_label.size == label
-      and every done, weight in by_label { weight == tally.weight(caught, done) }
-    invariant attainable == attainable_below(caught, label)
+    invariant by_label.size == label and tally.are_the_weights(by_label, tallies)
+    invariant attainable == attainable_below(tallies, label)
 
-    (weight, in_costliest) = weigh_shared(blocks, remaining.bits, @matrix.columns[condition])
-    proof weights_of_the_caught(self, remaining.bits, remaining.order, condition, label)
+    (weight, in_costliest) = weigh_shared_in(blocks, a, b)
     by_label.push(weight)
     attainable += in_costliest
   }
 
-  proof attainable_of_all_labels(caught, @label_count())
+  proof attainable_of_all_labels(tallies, @label_count())
   Weights { by_label, attainable }
 }
 
 // Returns the weight of these blocks' bits that are in both sets, and how much of it is attainable.
-inline fn weigh_shared(blocks: [Block], a: [u64], b: [u64]) -> (Int, Int) {
+inline fn weigh_shared_in(blocks: [Block], a: [u64], b: [u64]) -> (Int, Int) {
   claim result.0 == shared_weight(blocks, a, b, false)
     and result.1 == shared_weight(blocks, a, b, true)
 
@@ -359,14 +370,17 @@ pub spec fn Packed.left_by(self, order: [Size]) -> [Tally] {
 
 pub spec fn Packed.excess(self, tallies: [Tally]) -> Int { tally.excess(tallies, @label_count()) }
 
+spec fn Weights.are_those_of(self, tallies: [Tally], label_count: Int) -> Bool {
+  @by_label.size == label_count
+    and tally.are_the_weights(@by_label, tallies)
+    and @attainable == tally.attainable(tallies)
+}
+
 // Whether the bits and the weights are those of the records that `remaining.order` leaves.
 pub spec fn Packed.agrees_with(self, remaining: Remaining) -> Bool {
   opaque
-  rest = @left_by(remaining.order)
   @matrix.leaves(remaining.order, remaining.bits)
-    and remaining.attainable == tally.attainable(rest)
-    and remaining.by_label.size == @label_count()
-    and every label in 0..@label_count() { remaining.by_label[label] == tally.weight(rest, label) }
+    and remaining.weights.are_those_of(@left_by(remaining.order), @label_count())
 }
 
 pub spec fn Packed.is_trial(self, trial: Trial, rest: [Tally], condition: Int) -> Bool {
@@ -378,8 +392,5 @@ pub spec fn Packed.is_trial(self, trial: Trial, rest: [Tally], condition: Int) -
 // Whether these are the weights of the records that a rule would catch after `order`.
 pub spec fn Packed.are_caught_next(self, weights: Weights, order: [Size], condition: Int) -> Bool {
   opaque
-  caught = tally.caught(@left_by(order), condition)
-  weights.by_label.size == @label_count()
-    and tally.are_the_weights(weights.by_label, caught)
-    and weights.attainable == tally.attainable(caught)
+  weights.are_those_of(tally.caught(@left_by(order), condition), @label_count())
 }

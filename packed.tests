@@ -38,8 +38,7 @@ test "the bits give a list's mistakes the cost that the records do" (
 
     prefix: List<Size> = order[..=at].map(each => Size(each))
     afresh = packed.remaining_after(prefix)
-    expect remaining.bits == afresh.bits
-    expect remaining.by_label == afresh.by_label and remaining.attainable == afresh.attainable
+    expect remaining.bits == afresh.bits and remaining.weights == afresh.weights
     expect remaining.else_excess() == trial.else_excess
     expect packed.unavoidable + excess + trial.else_excess == scoring.fit(data, prefix, 0).cost
   }

@@ -20,7 +20,7 @@ internal fn Packed.trials_after(self, take remaining: Remaining) -> Trials {
   Trials { remaining, by_condition }
 }
 
-// Returns what `try_rule` would.
+// Returns what `try_rule` would. A test checks this against that, so the two share no code.
 internal simd fn Packed.trial_of(self, trials: Trials, condition: Size) -> Trial {
   proved require @agrees_with_all(trials)
   claim @is_trial(result, @left_by(trials.remaining.order), condition)
@@ -36,14 +36,14 @@ internal simd fn Packed.trial_of(self, trials: Trials, condition: Size) -> Trial
 
     proof tally.a_rule_splits_the_weight(rest, condition, label)
     correct = max(correct, weight)
-    else_correct = max(else_correct, trials.remaining.by_label[label] - weight)
+    else_correct = max(else_correct, trials.remaining.weights.by_label[label] - weight)
   }
 
   proof tally.a_rule_splits_the_weight(rest, condition, 0)
   Trial {
     most_saved: correct,
     excess: weights.attainable - correct,
-    else_excess: trials.remaining.attainable - weights.attainable - else_correct,
+    else_excess: trials.remaining.weights.attainable - weights.attainable - else_correct,
   }
 }
 

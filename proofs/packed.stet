@@ -180,8 +180,14 @@ proof fn weight_of_blocks(packed: Packed, a: [u64], b: [u64], pick: Pick, label:
   }
 }
 
-// Whether `weigh_shared` gives the label's weight in these tallies, and its attainable part.
-spec fn Packed.shares_weigh_as(self, a: [u64], b: [u64], label: Int, tallies: [Tally]) -> Bool {
+// Whether `weigh_shared_in` gives the label's weight in these tallies, and its attainable part.
+spec fn Packed.shared_bits_weigh_as(
+  self,
+  a: [u64],
+  b: [u64],
+  label: Int,
+  tallies: [Tally],
+) -> Bool {
   0 <= label < @blocks_by_label.size
     and shared_weight(@blocks_by_label[label], a, b, false) == tally.weight(tallies, label)
     and shared_weight(@blocks_by_label[label], a, b, true)
@@ -205,7 +211,7 @@ proof fn weight_of_the_picked(tallies: [Tally], order: [Size], condition: Size?,
 
 proof fn weights_of_the_rest(packed: Packed, bits: [u64], order: [Size], label: Int) {
   require packed.matrix.leaves(order, bits), 0 <= label < packed.label_count()
-  claim packed.shares_weigh_as(bits, bits, label, packed.left_by(order))
+  claim packed.shared_bits_weigh_as(bits, bits, label, packed.left_by(order))
 
   costliest = Pick { order, condition: none, only_costliest: true }
 
@@ -226,7 +232,12 @@ proof fn weights_of_the_caught(
     condition < packed.matrix.columns.size
 
   spec column = packed.matrix.columns[condition]
-  claim packed.shares_weigh_as(bits, column, label, tally.caught(packed.left_by(order), condition))
+  claim packed.shared_bits_weigh_as(
+    bits,
+    column,
+    label,
+    tally.caught(packed.left_by(order), condition),
+  )
 
   matrix = packed.matrix
   prove every only_costliest: Bool {
