@@ -1,5 +1,8 @@
 // Sets of records that keep only the words where they have a bit. Work on one takes time in
 // proportion to its own size, and not the dataset's, which matters when a list has many rules.
+//
+// A Remaining is a set of records too, but keeps every word. That's faster for trying a rule on a
+// large set, since its words line up with a column's, and a whole block has one weight for a bit.
 
 part of packed
 
@@ -7,6 +10,8 @@ pub type Subset { pieces: List<Piece>, pub readonly tallies: ProofOnly<List<Tall
 
 // Some of the bits of one word, with the label and the kind of that word's block.
 data Piece { word: Size, bits: u64, label: Size, kind: Kind }
+
+inline fn Piece.weight(self) -> Int { @bits.count_ones() * @kind.weight }
 
 pub fn Packed.no_records(self) -> Subset {
   claim @has_just(result, [])
@@ -93,39 +98,39 @@ internal fn Packed.caught_from(self, subset: Subset, condition: Size) -> Subset 
   proved require @describes(subset)
   claim @has_just(result, tally.caught(subset.tallies, condition))
 
-  column = @matrix.columns[condition]
-  var pieces = List<Piece>()
-  for done, piece in subset.pieces {
-    invariant are_in(pieces, @matrix)
-    invariant are_caught(pieces, subset.pieces[..done], @matrix, condition)
-
-    caught = Piece { ..piece, bits: piece.bits & column[piece.word] }
-    proof a_column_splits_a_piece(piece, @matrix, condition)
-    if caught.bits != 0 { pieces.push(caught) }
-  }
-
-  proof tally.a_rule_splits_every_answer(subset.tallies, condition)
-  Subset { pieces, tallies: proof_only(tally.caught(subset.tallies, condition)) }
+  @with_answer(subset, condition, true)
 }
 
-// Returns those of the records that this condition doesn't hold for.
-fn Packed.left_from(self, subset: Subset, condition: Size) -> Subset {
+// Returns those of the records that give this answer to the condition.
+inline fn Packed.with_answer(self, subset: Subset, condition: Size, is_yes: Bool) -> Subset {
   proved require @describes(subset)
-  claim @has_just(result, tally.left(subset.tallies, condition))
+
+  spec tallies = if is_yes {
+    tally.caught(subset.tallies, condition)
+  } else {
+    tally.left(subset.tallies, condition)
+  }
+
+  claim @has_just(result, tallies)
 
   column = @matrix.columns[condition]
   var pieces = List<Piece>()
   for done, piece in subset.pieces {
     invariant are_in(pieces, @matrix)
-    invariant are_left(pieces, subset.pieces[..done], @matrix, condition)
+    invariant if is_yes {
+      are_caught(pieces, subset.pieces[..done], @matrix, condition)
+    } else {
+      are_left(pieces, subset.pieces[..done], @matrix, condition)
+    }
 
-    left = Piece { ..piece, bits: piece.bits & ~column[piece.word] }
+    wanted = if is_yes { column[piece.word] } else { ~column[piece.word] }
+    kept = Piece { ..piece, bits: piece.bits & wanted }
     proof a_column_splits_a_piece(piece, @matrix, condition)
-    if left.bits != 0 { pieces.push(left) }
+    if kept.bits != 0 { pieces.push(kept) }
   }
 
   proof tally.a_rule_splits_every_answer(subset.tallies, condition)
-  Subset { pieces, tallies: proof_only(tally.left(subset.tallies, condition)) }
+  Subset { pieces, tallies: proof_only(tallies) }
 }
 
 // Removes the records that this condition holds for, and returns them.
@@ -136,7 +141,7 @@ internal fn Packed.take_caught(self, edit subset: Subset, condition: Size) -> Su
 
   caught = @caught_from(subset, condition)
   proof empty_has_no_tally(self, caught)
-  if not caught.is_empty() { subset = @left_from(subset, condition) }
+  if not caught.is_empty() { subset = @with_answer(subset, condition, false) }
   caught
 }
 
@@ -149,7 +154,7 @@ internal simd fn Packed.weigh_labels(self, subset: Subset) -> List<Int> {
   for done, piece in subset.pieces {
     invariant every label, weight in weights { weight == weight_of(subset.pieces[..done], label) }
 
-    weights[piece.label] += piece.bits.count_ones() * piece.kind.weight
+    weights[piece.label] += piece.weight()
   }
 
   proof pieces_weigh_the_same(self, subset)

@@ -77,6 +77,8 @@ internal fn Packed.trials_without(self, take trials: Trials, condition: Size) ->
   Trials { remaining, by_condition }
 }
 
+// This runs for each condition after each rule, so it works in place. Subtracting the result of
+// `weigh_labels` would allocate a list, and go through every label, for what's often one piece.
 simd fn Weights.subtract(edit self, subset: Subset) {
   claim @by_label.size == (old @by_label).size
   claim every label, weight in @by_label {
@@ -86,7 +88,7 @@ simd fn Weights.subtract(edit self, subset: Subset) {
   claim @attainable == old @attainable - weight_of(subset.pieces, none)
 
   for piece in subset.pieces {
-    weight = piece.bits.count_ones() * piece.kind.weight
+    weight = piece.weight()
     @by_label[piece.label] -= weight
     if piece.kind.is_costliest { @attainable -= weight }
   }
