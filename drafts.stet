@@ -1,5 +1,5 @@
 // Lists that are built directly, for a search to start from. It would only reach a long list after
-// every cheaper prefix, and a field with many values makes far too many of those.
+// every prefix with a lower floor, and a field with many values makes far too many of those.
 
 part proofs/drafts
 
@@ -89,7 +89,7 @@ internal fn as_if_one_field(packed: Packed, penalty: Penalty) -> Draft {
 
 // The field `start..end`, and a label for the "else". `worth` is what that label's own records, and
 // the savings of the field's rules against it, come to. It's in a Score's units. Conditions that
-// overlap each save the same costs again, which can come to more than a Score holds.
+// overlap each save the same weight again, which can come to more than a Score holds.
 data Choice { start: Size, end: Size, else_label: Size, worth: i128 }
 
 // Within a field, no rule can take records from another. So once the label of the "else" is chosen,

@@ -1,5 +1,6 @@
-// The branch-and-bound search. A *prefix* is a list's first rules. Its *cost* is its excess (see
-// weights.stet) plus its penalties, and adding rules to it can't take any of that back.
+// The branch-and-bound search. A *prefix* is a list's first rules. Its *floor* is the unavoidable
+// cost, plus its rules' excess (see weights.stet) and their penalties. No list that begins with it
+// scores less than that.
 //
 // After every step, either the best list so far is optimal, or an optimal list begins with one of
 // the waiting prefixes and has more rules. The lower bound rests on that. `has_lost_nothing` says
@@ -11,7 +12,7 @@ import ./by_hand { are_exclusive, fitted_score, handmade_score }
 import ./dataset { Dataset }
 import ./drafts { Draft, no_field_order_scores_below }
 import ./fields
-import ./packed { Packed, Remaining, Trial, Trials }
+import ./packed { Packed, Remaining, Trial, Trials, list_score }
 import ./scoring { Penalty, Score }
 import ./summary
 import ./tally { Tally }
@@ -27,9 +28,9 @@ pub type Engine {
   explored: Set<List<Size>> = Set(),
   // For each fingerprint, the latest of those lists to leave records that have it.
   latest: Map<u64, List<Size>> = Map(),
-  // The conditions of the best list so far, and its cost with its "else".
+  // The conditions of the best list so far, and its score.
   pub readonly best_order: List<Size> = [],
-  pub readonly best_cost: Score,
+  pub readonly best_score: Score,
   // How many times a rule has been tried on the records, which is where the time goes.
   pub readonly tries: Size = 0,
   // How many of those were made in dives, and how many for the drafts.
@@ -37,39 +38,40 @@ pub type Engine {
   draft_tries: Int = 0,
 }
   claim @packed.can_ask(@best_order)
-    and @best_cost.units == list_cost(@packed, @penalty, @best_order)
+    and @best_score.units == list_score(@packed, @penalty, @best_order)
   claim every _, order in @latest { @explored.has(order) }
-  claim is_heap(@waiting.items(), is_cheaper)
+  claim is_heap(@waiting.items(), has_lower_floor)
   // Each prefix, extended or waiting, has been compared with the best list as a whole list.
   claim every order in @extended {
-    @packed.can_ask(order) and @best_cost.units <= list_cost(@packed, @penalty, order)
+    @packed.can_ask(order) and @best_score.units <= list_score(@packed, @penalty, order)
   }
-  claim every next in @waiting.items() { next.is_valid(@packed, @penalty, @extended, @best_cost) }
-  // Prefixes are extended in order of cost.
-  claim every next in @waiting.items() { cost_at_most(@packed, @penalty, @extended, next.cost) }
+  claim every next in @waiting.items() { next.is_valid(@packed, @penalty, @extended, @best_score) }
+  // Prefixes are extended from the lowest floor up.
+  claim every next in @waiting.items() { floors_at_most(@packed, @penalty, @extended, next.floor) }
 
 // A prefix that's waiting to be extended. It's `extended[parent]` and then `condition`.
-data Candidate { cost: Score, parent: Size, condition: Size }
+data Candidate { floor: Score, parent: Size, condition: Size }
 
 // Dives get one in this many of the tries, not counting the drafts'.
 const dive_share = 8
 
-fn is_cheaper(a: Candidate, b: Candidate) -> Bool { a.cost < b.cost }
+fn has_lower_floor(a: Candidate, b: Candidate) -> Bool { a.floor < b.floor }
 
 // Starts a search, tries every list of one rule, makes a first dive, and considers the drafts.
 pub fn Engine.new(data: Dataset, penalty: Penalty) -> Engine {
   claim result.has_lost_nothing() and result.is_tidy() and result.penalty == penalty
   claim result.packed.summary.stands_for(data.records)
   claim result.packed.condition_count() == data.conditions.size
-  claim result.score() <= handmade_score(data, penalty)
-  claim no_field_order_scores_below(result.score(), data, penalty)
-  claim if are_exclusive(data.records) { result.least_cost() == result.best_cost.units }
+  claim result.best_score.units <= handmade_score(data, penalty)
+  claim no_field_order_scores_below(result.best_score.units, data, penalty)
+  claim if are_exclusive(data.records) { result.exact_lower_bound() == result.best_score.units }
 
   packed = Packed.new(data)
   everything = packed.remaining_after([])
-  var engine = Engine { packed, penalty, best_cost: Score(everything.else_excess()) }
-  engine.extend([], 0, everything)
-  engine.dive([], 0, everything)
+  floor = Score(packed.unavoidable)
+  var engine = Engine { packed, penalty, best_score: floor + Score(everything.else_excess()) }
+  engine.extend([], floor, everything)
+  engine.dive([], floor, everything)
   engine.tidy_best()
   engine.consider(drafts.handmade(engine.packed, penalty, proof_only(data)), proof_only(data))
   engine.consider(drafts.as_if_one_field(engine.packed, penalty), proof_only(data))
@@ -91,7 +93,7 @@ pub fn Engine.new(data: Dataset, penalty: Penalty) -> Engine {
 // Discards every waiting prefix.
 fn Engine.finish(edit self) {
   proved require @has_lost_nothing() and @is_unbeatable()
-  claim @has_lost_nothing() and @least_cost() == @best_cost.units
+  claim @has_lost_nothing() and @exact_lower_bound() == @best_score.units
 
   @waiting.clear()
 }
@@ -100,7 +102,7 @@ fn Engine.finish(edit self) {
 fn Engine.consider(edit self, draft: Draft, data: ProofOnly<Dataset>) {
   proved require @packed.stands_for(data) and @packed.can_ask(draft.order) and @has_lost_nothing()
   claim @follows(old self) and @has_lost_nothing()
-  claim @score() <= fitted_score(data, @penalty, draft.order)
+  claim @best_score.units <= fitted_score(data, @penalty, draft.order)
   claim if (old self).is_tidy() { @is_tidy() }
 
   spec before = self
@@ -108,10 +110,11 @@ fn Engine.consider(edit self, draft: Draft, data: ProofOnly<Dataset>) {
   @tries += draft.tries + draft.order.size
 
   // A draft may lose on its penalties alone, which can come to more than a Score holds.
-  if i128(@penalty.units) * draft.order.size < @best_cost.units {
-    cost = @cost_of(draft.order)
-    if cost < @best_cost {
-      (@best_order, @best_cost) = (draft.order, cost)
+  avoidable = @best_score - Score(@packed.unavoidable)
+  if i128(@penalty.units) * draft.order.size < avoidable.units {
+    score = @score_of(draft.order)
+    if score < @best_score {
+      (@best_order, @best_score) = (draft.order, score)
       @tidy_best()
     }
   }
@@ -123,35 +126,33 @@ fn Engine.consider(edit self, draft: Draft, data: ProofOnly<Dataset>) {
 
 // No list scores less than this.
 pub fn Engine.lower_bound(self) -> Score {
-  claim result.units == @packed.unavoidable * 1_000_000 + @least_cost()
+  claim result.units == @exact_lower_bound()
 
-  cost = if @waiting.peek() is some(next) {
-    min(next.cost + @penalty, @best_cost)
-  } else {
-    @best_cost
-  }
-
-  Score(@packed.unavoidable) + cost
+  next = @waiting.peek() else return @best_score
+  min(next.floor + @penalty, @best_score)
 }
 
 pub fn Engine.is_finished(self) -> Bool {
-  claim result == (@least_cost() == @best_cost.units)
+  claim result == (@exact_lower_bound() == @best_score.units)
 
   next = @waiting.peek() else return true
-  not @can_catch_up(next.cost)
+  not @can_catch_up(next.floor)
 }
 
-// Whether a prefix of this cost could beat the best list, after paying for one more rule. With no
-// more rules, it was compared with that list when it was made.
-fn Engine.can_catch_up(self, cost: Score) -> Bool { cost + @penalty < @best_cost }
+// Whether a prefix with this floor could beat the best list, after paying for one more rule. With
+// no more rules, it was compared with that list when it was made.
+fn Engine.can_catch_up(self, floor: Score) -> Bool {
+  // The penalty can be the largest Score, so nothing is added to it.
+  @penalty < @best_score - floor
+}
 
 // A rule that can't save more than its penalty could be dropped from any list at no loss.
 fn Engine.can_pay_its_way(self, trial: Trial) -> Bool { Score(trial.most_saved) > @penalty }
 
-// Takes the cheapest waiting prefix, and extends it. Call it only while the search isn't finished.
+// Extends the waiting prefix with the lowest floor. Call it only while the search isn't finished.
 //
-// Prefixes come up in order of cost. So if an earlier one caught the same records, it did so at no
-// higher a cost, and this one is discarded.
+// Floors never fall from one step to the next. So if an earlier prefix caught the same records,
+// it's at least as good, and this one is discarded.
 //
 // Like the other functions with a `proved require`, it's `internal`. If it were `pub`, each program
 // that imports the package would have to repeat the proofs.
@@ -159,11 +160,11 @@ internal fn Engine.step(edit self) {
   proved require @has_lost_nothing()
   claim @has_lost_nothing() and @follows(old self)
   claim if (old self).is_tidy() { @is_tidy() }
-  claim @least_cost() >= (old self).least_cost()
+  claim @exact_lower_bound() >= (old self).exact_lower_bound()
   claim @most_steps_left() < (old self).most_steps_left()
 
   spec before = self
-  next = @pop_cheapest()
+  next = @pop_lowest()
   order = @extended[next.parent] + [next.condition]
   @tries += order.size
 
@@ -184,33 +185,33 @@ internal fn Engine.step(edit self) {
     return
   }
 
-  cost_to_beat = @best_cost
-  @extend(order, next.cost, remaining)
+  score_to_beat = @best_score
+  @extend(order, next.floor, remaining)
   proof a_step_loses_nothing(before, self, next)
   spec stepped = self
-  if @dive_tries * dive_share < @tries - @draft_tries { @dive(order, next.cost, remaining) }
-  if @best_cost < cost_to_beat { @tidy_best() }
+  if @dive_tries * dive_share < @tries - @draft_tries { @dive(order, next.floor, remaining) }
+  if @best_score < score_to_beat { @tidy_best() }
   proof a_better_list_loses_nothing(stepped, self)
   proof bound_never_falls(before, self)
 }
 
-fn Engine.pop_cheapest(edit self) -> Candidate {
+fn Engine.pop_lowest(edit self) -> Candidate {
   claim @most_steps_left() + result.most_steps(@packed, @extended) == (old self).most_steps_left()
-  claim (old self).least_cost() <= result.cost.units + @penalty.units
-  claim result.is_valid(@packed, @penalty, @extended, @best_cost)
-  claim cost_at_most(@packed, @penalty, @extended, result.cost)
-  claim every other in @waiting.items() { result.cost <= other.cost }
+  claim (old self).exact_lower_bound() <= result.floor.units + @penalty.units
+  claim result.is_valid(@packed, @penalty, @extended, @best_score)
+  claim floors_at_most(@packed, @penalty, @extended, result.floor)
+  claim every other in @waiting.items() { result.floor <= other.floor }
   claim every other in (old @waiting).items() { other == result or @waiting.items().has(other) }
 
-  @waiting.pop(is_cheaper) else panic("an unfinished search has a waiting prefix")
+  @waiting.pop(has_lower_floor) else panic("an unfinished search has a waiting prefix")
 }
 
 // Tries each condition as the next rule, and queues the prefixes that might still win.
-fn Engine.extend(edit self, order: [Size], cost: Score, remaining: Remaining) {
-  proved require @is_prefix(order, cost, remaining)
-  proved require @best_cost.units <= list_cost(@packed, @penalty, order)
-  proved require cost_at_most(@packed, @penalty, @extended, cost)
-  proved require every other in @waiting.items() { cost <= other.cost }
+fn Engine.extend(edit self, order: [Size], floor: Score, remaining: Remaining) {
+  proved require @is_prefix(order, floor, remaining)
+  proved require @best_score.units <= list_score(@packed, @penalty, order)
+  proved require floors_at_most(@packed, @penalty, @extended, floor)
+  proved require every other in @waiting.items() { floor <= other.floor }
   claim @only_improves(old self) and @extended == old @extended + [order]
   claim @most_steps_left() < (old self).most_steps_left() + most_steps_for(@packed, order)
   claim every other in (old @waiting).items() { @waiting.items().has(other) }
@@ -225,7 +226,7 @@ fn Engine.extend(edit self, order: [Size], cost: Score, remaining: Remaining) {
       <= (old self).most_steps_left() + condition * most_steps_for_next(@packed, order)
 
     spec before = self
-    @try_next_rule(parent, order, cost, remaining, condition)
+    @try_next_rule(parent, order, floor, remaining, condition)
     prove every done in 0..condition { @has_handled(parent, done) } by {
       stays_handled(before, self, parent, done)
     }
@@ -237,13 +238,13 @@ inline fn Engine.try_next_rule(
   edit self,
   parent: Size,
   order: [Size],
-  cost: Score,
+  floor: Score,
   remaining: Remaining,
   condition: Size,
 ) {
-  proved require @is_prefix(order, cost, remaining) and condition < @packed.condition_count()
+  proved require @is_prefix(order, floor, remaining) and condition < @packed.condition_count()
   proved require parent < @extended.size and @extended[parent] == order
-  proved require cost_at_most(@packed, @penalty, @extended, cost)
+  proved require floors_at_most(@packed, @penalty, @extended, floor)
   claim @only_improves(old self) and @has_handled(parent, condition)
   claim @most_steps_left() <= (old self).most_steps_left() + most_steps_for_next(@packed, order)
   claim every other in (old @waiting).items() { @waiting.items().has(other) }
@@ -252,47 +253,49 @@ inline fn Engine.try_next_rule(
   trial = @packed.try_rule(remaining, condition)
   if not @can_pay_its_way(trial) { return }
 
-  proof costs_of_one_more(@packed, @penalty, order, condition, trial)
+  proof floor_of_one_more(@packed, @penalty, order, condition, trial)
   proof a_worthy_rule_leaves_fewer(@packed, @penalty, order, condition)
-  longer_cost = cost + Score(trial.excess) + @penalty
-  @offer(order, condition, longer_cost + Score(trial.else_excess))
-  if @can_catch_up(longer_cost) { @enqueue(Candidate { cost: longer_cost, parent, condition }) }
+  longer_floor = floor + Score(trial.excess) + @penalty
+  @offer(order, condition, longer_floor + Score(trial.else_excess))
+  if @can_catch_up(longer_floor) {
+    @enqueue(Candidate { floor: longer_floor, parent, condition })
+  }
 }
 
 inline fn Engine.enqueue(edit self, next: Candidate) {
-  proved require next.is_valid(@packed, @penalty, @extended, @best_cost)
-  proved require cost_at_most(@packed, @penalty, @extended, next.cost)
+  proved require next.is_valid(@packed, @penalty, @extended, @best_score)
+  proved require floors_at_most(@packed, @penalty, @extended, next.floor)
   claim @waiting.items().has(next)
   claim @most_steps_left() == (old self).most_steps_left() + next.most_steps(@packed, @extended)
   claim every other in (old @waiting).items() { @waiting.items().has(other) }
 
-  @waiting.push(next, is_cheaper)
+  @waiting.push(next, has_lower_floor)
 }
 
-// Follows a prefix greedily to a whole list. The cheapest prefixes are the short ones, so without
+// Follows a prefix greedily to a whole list. Short prefixes have the lowest floors, so without
 // dives a search that's stopped early would have seen no long list, and would have discarded less.
-fn Engine.dive(edit self, prefix: [Size], prefix_cost: Score, take start: Remaining) {
-  proved require @is_prefix(prefix, prefix_cost, start)
+fn Engine.dive(edit self, prefix: [Size], first_floor: Score, take start: Remaining) {
+  proved require @is_prefix(prefix, first_floor, start)
   claim @only_improves(old self)
 
-  var order = copy prefix, cost = prefix_cost, trials = @packed.trials_after(start)
-  while @can_catch_up(cost) {
-    invariant @only_improves(old self) and @is_prefix(order, cost, trials.remaining)
+  var order = copy prefix, floor = first_floor, trials = @packed.trials_after(start)
+  while @can_catch_up(floor) {
+    invariant @only_improves(old self) and @is_prefix(order, floor, trials.remaining)
     decreases @packed.left_by(order).size
 
     @tries += @packed.condition_count()
     @dive_tries += @packed.condition_count()
     (condition, trial) = @best_value_rule(trials) else return
-    proof costs_of_one_more(@packed, @penalty, order, condition, trial)
+    proof floor_of_one_more(@packed, @penalty, order, condition, trial)
     proof a_worthy_rule_leaves_fewer(@packed, @penalty, order, condition)
-    cost += Score(trial.excess) + @penalty
-    @offer(order, condition, cost + Score(trial.else_excess))
+    floor += Score(trial.excess) + @penalty
+    @offer(order, condition, floor + Score(trial.else_excess))
     order.push(condition)
     trials = @packed.trials_without(trials, condition)
   }
 }
 
-// Returns the next rule that costs least for each record that it gets right.
+// Returns the next rule that adds least to the floor, for each unit of weight that it gets right.
 fn Engine.best_value_rule(self, trials: Trials) -> (Size, Trial)? {
   proved require @packed.agrees_with_all(trials)
   claim @is_next_rule(result, trials.remaining)
@@ -310,12 +313,12 @@ fn Engine.best_value_rule(self, trials: Trials) -> (Size, Trial)? {
 }
 
 // Keeps the list of `order`, `last` and an "else" if it's the best so far.
-fn Engine.offer(edit self, order: [Size], last: Size, cost: Score) {
+fn Engine.offer(edit self, order: [Size], last: Size, score: Score) {
   proved require @packed.can_ask(order + [last])
-  proved require cost.units == list_cost(@packed, @penalty, order + [last])
-  claim @best_cost == min(old @best_cost, cost)
+  proved require score.units == list_score(@packed, @penalty, order + [last])
+  claim @best_score == min(old @best_score, score)
 
-  if cost < @best_cost { (@best_order, @best_cost) = (order + [last], cost) }
+  if score < @best_score { (@best_order, @best_score) = (order + [last], score) }
 }
 
 // Moves and drops rules of the best list, until no more of that helps.
@@ -324,44 +327,34 @@ fn Engine.tidy_best(edit self) {
 
   draft = tidy.tidied(@packed, @penalty, @best_order)
   @tries += draft.tries + draft.order.size
-  (@best_order, @best_cost) = (draft.order, @cost_of(draft.order))
+  (@best_order, @best_score) = (draft.order, @score_of(draft.order))
 }
 
-// The cost of a whole list, with its "else".
-fn Engine.cost_of(self, order: [Size]) -> Score {
-  claim result.units == list_cost(@packed, @penalty, order)
+// The score of a whole list, with its "else".
+fn Engine.score_of(self, order: [Size]) -> Score {
+  claim result.units == list_score(@packed, @penalty, order)
 
   var remaining = @packed.remaining_after([]), excess = 0
   for condition in order {
     invariant excess == prefix_excess(@packed, remaining.order)
 
     trial = @packed.try_rule(remaining, condition)
-    proof costs_of_one_more(@packed, @penalty, remaining.order, condition, trial)
+    proof floor_of_one_more(@packed, @penalty, remaining.order, condition, trial)
     excess += trial.excess
     remaining = @packed.without(remaining, condition)
   }
 
-  Score(excess + remaining.else_excess()) + @penalty * order.size
+  Score(@packed.unavoidable + excess + remaining.else_excess()) + @penalty * order.size
 }
 
-// The claims are written in these terms, which are never compiled. Costs are in a Score's units.
-
-// The cost of a whole list, with its "else".
-pub spec fn list_cost(packed: Packed, penalty: Penalty, order: [Size]) -> Int {
-  opaque
-  tally.list_excess(packed.summary.tallies, packed.label_count(), order) * 1_000_000
-    + penalty.units * order.size
-}
-
-// The score of the best list so far.
-pub spec fn Engine.score(self) -> Int { @packed.unavoidable * 1_000_000 + @best_cost.units }
+// The claims are written in these terms, which are never compiled.
 
 pub spec fn Engine.is_tidy(self) -> Bool { tidy.is_tidy(@packed, @penalty, @best_order) }
 
-// The cost that the lower bound stands for.
-pub spec fn Engine.least_cost(self) -> Int {
-  if @waiting.items().size == 0 { return @best_cost.units }
-  min(@waiting.items()[0].cost.units + @penalty.units, @best_cost.units)
+// This is `lower_bound`, in numbers that can't overflow.
+pub spec fn Engine.exact_lower_bound(self) -> Int {
+  if @waiting.items().size == 0 { return @best_score.units }
+  min(@waiting.items()[0].floor.units + @penalty.units, @best_score.units)
 }
 
 // What's true between steps. The search began with no rules, has handled each rule that could

@@ -15,7 +15,7 @@ fn expect_bounds_meet_at(best: Score, problem: Problem) {
   loop {
     score = scoring.fit(problem.data, engine.best_order, problem.penalty).score
     bound = engine.lower_bound()
-    expect score == Score(engine.packed.unavoidable) + engine.best_cost
+    expect score == engine.best_score
     expect bound <= best <= score
     expect engine.is_finished() == (bound == score)
     if engine.is_finished() { return }
@@ -91,7 +91,7 @@ test "a prefix isn't discarded just for having an earlier one's fingerprint" (se
   expect engine.lower_bound() == model.best_score(problem.data, problem.penalty)
 }
 
-test "of prefixes that catch the same records, the cheapest is the one extended" {
+test "of prefixes that catch the same records, the one with the lowest floor is extended" {
   // Asking a before b makes one mistake more than asking b first. Either could still catch up.
   data = samples.parse("y:11000 " + "x:10000 y:01000 p:00100 q:00010 r:00001 z:00000 ".repeat(5))
   engine = finished(data, 1)

@@ -8,6 +8,7 @@ import ./by_hand { holds }
 import ./dataset { Dataset, Record }
 import ./fields
 import ./groups { answers_at }
+import ./scoring { Penalty }
 import ./summary { Summary }
 import ./tally { Query, Tally }
 import ./weights { Kind, Pick, Samples, Weighted }
@@ -369,6 +370,12 @@ pub spec fn Packed.left_by(self, order: [Size]) -> [Tally] {
 }
 
 pub spec fn Packed.excess(self, tallies: [Tally]) -> Int { tally.excess(tallies, @label_count()) }
+
+// The score of the list that asks these conditions, in a Score's units.
+pub spec fn list_score(packed: Packed, penalty: Penalty, order: [Size]) -> Int {
+  opaque
+  packed.summary.fitted_cost(order) * 1_000_000 + penalty.units * order.size
+}
 
 spec fn Weights.are_those_of(self, tallies: [Tally], label_count: Int) -> Bool {
   @by_label.size == label_count

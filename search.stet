@@ -11,6 +11,7 @@ import ./by_hand {
 import ./dataset { Dataset }
 import ./drafts { no_field_order_scores_below }
 import ./engine { Engine }
+import ./packed { list_score }
 import ./scoring { Penalty, RuleList, Score }
 import ./summary
 import ./tidy
@@ -55,8 +56,8 @@ pub type Search { data: read Dataset, penalty: Penalty, engine: Engine }
   claim @engine.has_lost_nothing() and @engine.is_tidy() and @engine.penalty == @penalty
   claim @engine.packed.summary.stands_for(@data.records)
   claim @engine.packed.condition_count() == @data.conditions.size
-  claim @engine.score() <= handmade_score(@data, @penalty)
-  claim no_field_order_scores_below(@engine.score(), @data, @penalty)
+  claim @engine.best_score.units <= handmade_score(@data, @penalty)
+  claim no_field_order_scores_below(@engine.best_score.units, @data, @penalty)
   claim if are_exclusive(@data.records) { @score() == @lower_bound() }
 
 // Starts a search. It has an outcome at once, which is as good as the list made by hand.
@@ -119,7 +120,7 @@ pub fn Search.outcome(self) -> Outcome {
 
   // allow(slow-guard): it goes through the rules once, and `fit` does that for each record.
   list = scoring.fit(@data, @engine.best_order, @penalty)
-  proof found_has_the_best_cost(self, list)
+  proof found_has_the_best_score(self, list)
   proof no_guess_is_better(self, list)
   proof scoring.labels_are_best(list, @data, @penalty, list.labels())
   proof scoring.short_card_stands_in(list, @data, @penalty)
@@ -134,10 +135,8 @@ pub fn Search.outcome(self) -> Outcome {
 // The claims are written in these terms, which are never compiled. The first two are in a Score's
 // units, and `outcome` claims that they're what it returns.
 
-pub spec fn Search.score(self) -> Int { @engine.score() }
+pub spec fn Search.score(self) -> Int { @engine.best_score.units }
 
-pub spec fn Search.lower_bound(self) -> Int {
-  @engine.packed.unavoidable * 1_000_000 + @engine.least_cost()
-}
+pub spec fn Search.lower_bound(self) -> Int { @engine.exact_lower_bound() }
 
 pub spec fn Search.tries(self) -> Int { @engine.tries }

@@ -5,8 +5,7 @@ part proofs/tidy
 
 import ./by_hand { holds, line_for, with_rule_at }
 import ./drafts { Draft }
-import ./engine { list_cost }
-import ./packed { Packed, Subset, empty_has_no_tally }
+import ./packed { Packed, Subset, empty_has_no_tally, list_score }
 import ./scoring { Penalty, Score }
 import ./tally { Tally }
 
@@ -17,7 +16,7 @@ type Lines { order: List<Size>, records: List<Subset> }
 pub fn tidied(packed: Packed, penalty: Penalty, order: [Size]) -> Draft {
   require every condition in order { condition < packed.condition_count() }
   claim packed.can_ask(result.order) and is_tidy(packed, penalty, result.order)
-  claim list_cost(packed, penalty, result.order) <= list_cost(packed, penalty, order)
+  claim list_score(packed, penalty, result.order) <= list_score(packed, penalty, order)
 
   var lines = Lines { order: [], records: [packed.subset_of(packed.remaining_after([]))] }
   proof the_ends_of_a_list(packed.summary.tallies, [], 0)
@@ -32,7 +31,7 @@ pub fn tidied(packed: Packed, penalty: Penalty, order: [Size]) -> Draft {
   while at < lines.order.size {
     // The lines always have the right records, and the list never gets worse.
     invariant lines.are_true(packed) and at <= lines.order.size
-    invariant list_cost(packed, penalty, lines.order) <= list_cost(packed, penalty, order)
+    invariant list_score(packed, penalty, lines.order) <= list_score(packed, penalty, order)
     invariant if is_changed {
       at < lines.order.size
     } else {
@@ -40,7 +39,7 @@ pub fn tidied(packed: Packed, penalty: Penalty, order: [Size]) -> Draft {
     }
 
     decreases (
-      list_cost(packed, penalty, lines.order),
+      list_score(packed, penalty, lines.order),
       lines.order.size,
       Int(is_changed),
       lines.order.size - at,
@@ -63,19 +62,19 @@ fn Lines.settle(edit self, packed: Packed, penalty: Penalty, at: Size) -> Size? 
   proved require @are_true(packed) and at < @order.size
   claim @are_true(packed)
 
-  spec cost = list_cost(packed, penalty, old @order)
+  spec score = list_score(packed, penalty, old @order)
   claim if result is none {
-    @order.size == (old @order).size - 1 and list_cost(packed, penalty, @order) <= cost
+    @order.size == (old @order).size - 1 and list_score(packed, penalty, @order) <= score
   } else if result == at {
     @order == old @order and is_settled(packed, penalty, @order, at)
   } else {
-    @order.size == (old @order).size and list_cost(packed, penalty, @order) < cost
+    @order.size == (old @order).size and list_score(packed, penalty, @order) < score
   }
 
   condition = @order[at]
   own = @remove(packed, at)
   (place, saved) = @best_place(packed, condition, at)
-  proof cost_with_a_rule_at(packed, penalty, @order, condition)
+  proof score_with_a_rule_at(packed, penalty, @order, condition)
   if Score(saved) <= penalty { return none }
 
   @insert(packed, place, condition)
@@ -241,13 +240,13 @@ pub spec fn is_tidy(packed: Packed, penalty: Penalty, order: [Size]) -> Bool {
   every at in 0..order.size { is_settled(packed, penalty, order, at) }
 }
 
-// Whether dropping this rule would raise the list's cost, and no other place for it would lower it.
+// Whether dropping this rule would raise the score, and no other place for it would lower it.
 pub spec fn is_settled(packed: Packed, penalty: Penalty, order: [Size], at: Int) -> Bool {
   opaque
   if at < 0 or at >= order.size { return false }
 
-  cost = list_cost(packed, penalty, order)
-  cost < list_cost(packed, penalty, order.without(at)) and every place in 0..order.size {
-    cost <= list_cost(packed, penalty, with_rule_at(order.without(at), place, order[at]))
+  score = list_score(packed, penalty, order)
+  score < list_score(packed, penalty, order.without(at)) and every place in 0..order.size {
+    score <= list_score(packed, penalty, with_rule_at(order.without(at), place, order[at]))
   }
 }

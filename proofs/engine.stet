@@ -1,4 +1,4 @@
-// Why no list costs less than the lower bound, though the search discards most of them.
+// Why no list scores less than the lower bound, though the search discards most of them.
 
 part of engine
 
@@ -7,25 +7,25 @@ spec fn prefix_excess(packed: Packed, order: [Size]) -> Int {
     - packed.excess(packed.left_by(order))
 }
 
-spec fn prefix_cost(packed: Packed, penalty: Penalty, order: [Size]) -> Int {
+spec fn prefix_floor(packed: Packed, penalty: Penalty, order: [Size]) -> Int {
   opaque
-  prefix_excess(packed, order) * 1_000_000 + penalty.units * order.size
+  (packed.unavoidable + prefix_excess(packed, order)) * 1_000_000 + penalty.units * order.size
 }
 
-// What the later rules and the "else" cost, on the tallies that a prefix has left.
-spec fn suffix_cost(packed: Packed, penalty: Penalty, rest: [Tally], suffix: [Size]) -> Int {
+// What the later rules and the "else" add to the score, on the tallies that a prefix has left.
+spec fn suffix_score(packed: Packed, penalty: Penalty, rest: [Tally], suffix: [Size]) -> Int {
   claim result >= if suffix.size == 0 { 0 } else { penalty.units }
 
   tally.list_excess(rest, packed.label_count(), suffix) * 1_000_000 + penalty.units * suffix.size
 }
 
-spec fn cost_at_most(
+spec fn floors_at_most(
   packed: Packed,
   penalty: Penalty,
   prefixes: [List<Size>],
-  cost: Score,
+  floor: Score,
 ) -> Bool {
-  every order in prefixes { prefix_cost(packed, penalty, order) <= cost.units }
+  every order in prefixes { prefix_floor(packed, penalty, order) <= floor.units }
 }
 
 spec fn Candidate.is_valid(
@@ -33,17 +33,17 @@ spec fn Candidate.is_valid(
   packed: Packed,
   penalty: Penalty,
   extended: [List<Size>],
-  best_cost: Score,
+  best_score: Score,
 ) -> Bool {
   @parent < extended.size
     and @condition < packed.condition_count()
-    and @cost.units == prefix_cost(packed, penalty, extended[@parent] + [@condition])
-    and best_cost.units <= list_cost(packed, penalty, extended[@parent] + [@condition])
+    and @floor.units == prefix_floor(packed, penalty, extended[@parent] + [@condition])
+    and best_score.units <= list_score(packed, penalty, extended[@parent] + [@condition])
 }
 
-spec fn Engine.is_prefix(self, order: [Size], cost: Score, remaining: Remaining) -> Bool {
+spec fn Engine.is_prefix(self, order: [Size], floor: Score, remaining: Remaining) -> Bool {
   @packed.can_ask(order)
-    and cost.units == prefix_cost(@packed, @penalty, order)
+    and floor.units == prefix_floor(@packed, @penalty, order)
     and @packed.agrees_with(remaining)
     and remaining.order == order
 }
@@ -59,12 +59,12 @@ spec fn Engine.is_next_rule(self, rule: (Size, Trial)?, remaining: Remaining) ->
 pub spec fn Engine.follows(self, earlier: Engine) -> Bool {
   identical(@packed, earlier.packed)
     and @penalty == earlier.penalty
-    and @best_cost <= earlier.best_cost
+    and @best_score <= earlier.best_score
 }
 
 // The same, and the best list has only been replaced by a better one.
 spec fn Engine.only_improves(self, earlier: Engine) -> Bool {
-  @follows(earlier) and (@best_cost < earlier.best_cost or @best_order == earlier.best_order)
+  @follows(earlier) and (@best_score < earlier.best_score or @best_order == earlier.best_order)
 }
 
 // Whether one of the prefixes leaves just these tallies.
@@ -72,11 +72,11 @@ spec fn is_reached(packed: Packed, prefixes: [List<Size>], rest: [Tally]) -> Boo
   any order in prefixes { packed.left_by(order) == rest }
 }
 
-// Whether an extended prefix leaves the same records as this one, at no higher a cost.
+// Whether an extended prefix leaves the same records as this one, at no higher a floor.
 spec fn Engine.has_outdone(self, order: [Size]) -> Bool {
   any other in @extended {
     @packed.left_by(other) == @packed.left_by(order)
-      and prefix_cost(@packed, @penalty, other) <= prefix_cost(@packed, @penalty, order)
+      and prefix_floor(@packed, @penalty, other) <= prefix_floor(@packed, @penalty, order)
   }
 }
 
@@ -86,24 +86,26 @@ spec fn is_worthless(packed: Packed, penalty: Penalty, order: [Size], condition:
     <= penalty.units
 }
 
-spec fn Engine.is_unbeatable(self) -> Bool { none_costs_below(@packed, @penalty, @best_cost.units) }
+spec fn Engine.is_unbeatable(self) -> Bool {
+  none_scores_below(@packed, @penalty, @best_score.units)
+}
 
-spec fn none_costs_below(packed: Packed, penalty: Penalty, cost: Int) -> Bool {
+spec fn none_scores_below(packed: Packed, penalty: Penalty, score: Int) -> Bool {
   opaque
   every order: List<Size> {
-    if packed.can_ask(order) { cost <= list_cost(packed, penalty, order) }
+    if packed.can_ask(order) { score <= list_score(packed, penalty, order) }
   }
 }
 
 proof fn one_field_is_unbeatable(engine: Engine, data: Dataset) {
   require engine.packed.stands_for(data), are_exclusive(data.records)
-  require no_field_order_scores_below(engine.score(), data, engine.penalty)
+  require no_field_order_scores_below(engine.best_score.units, data, engine.penalty)
   claim engine.is_unbeatable()
 
   prove by_hand.is_field(data.records, 0, data.conditions.size)
   prove every order: List<Size> {
     if engine.packed.can_ask(order) {
-      engine.best_cost.units <= list_cost(engine.packed, engine.penalty, order)
+      engine.best_score.units <= list_score(engine.packed, engine.penalty, order)
     }
   } by {
     summary.gives_the_fitted_score(engine.packed.summary, data, engine.penalty, order)
@@ -119,13 +121,13 @@ spec fn Engine.has_handled(self, parent: Size, condition: Size) -> Bool {
   }
 
   order = @extended[parent] + [condition]
-  @best_cost.units <= list_cost(@packed, @penalty, order)
-    and (@best_cost.units <= prefix_cost(@packed, @penalty, order) + @penalty.units
+  @best_score.units <= list_score(@packed, @penalty, order)
+    and (@best_score.units <= prefix_floor(@packed, @penalty, order) + @penalty.units
       or (any next in @waiting.items() { next.parent == parent and next.condition == condition })
       or @has_outdone(order))
 }
 
-proof fn costs_of_one_more(
+proof fn floor_of_one_more(
   packed: Packed,
   penalty: Penalty,
   order: [Size],
@@ -134,12 +136,12 @@ proof fn costs_of_one_more(
 ) {
   require packed.is_trial(trial, packed.left_by(order), condition)
 
-  spec longer_cost = prefix_cost(packed, penalty, order + [condition])
+  spec longer_floor = prefix_floor(packed, penalty, order + [condition])
   claim prefix_excess(packed, order + [condition]) == prefix_excess(packed, order) + trial.excess
-  claim longer_cost
-    == prefix_cost(packed, penalty, order) + trial.excess * 1_000_000 + penalty.units
-  claim list_cost(packed, penalty, order + [condition])
-    == longer_cost + trial.else_excess * 1_000_000
+  claim longer_floor
+    == prefix_floor(packed, penalty, order) + trial.excess * 1_000_000 + penalty.units
+  claim list_score(packed, penalty, order + [condition])
+    == longer_floor + trial.else_excess * 1_000_000
 
   tally.adding_a_rule(packed.summary.tallies, packed.label_count(), order, condition)
   tally.left_by_one_more(packed.summary.tallies, order, condition)
@@ -174,8 +176,8 @@ proof fn a_better_list_loses_nothing(before: Engine, after: Engine) {
 // A step either extends `next`, or finds that an earlier prefix has left the same records.
 proof fn a_step_loses_nothing(before: Engine, after: Engine, next: Candidate) {
   require before.has_lost_nothing(), after.follows(before)
-  require next.is_valid(before.packed, before.penalty, before.extended, before.best_cost)
-  require cost_at_most(before.packed, before.penalty, before.extended, next.cost)
+  require next.is_valid(before.packed, before.penalty, before.extended, before.best_score)
+  require floors_at_most(before.packed, before.penalty, before.extended, next.floor)
 
   spec order = before.extended[next.parent] + [next.condition]
   spec rest = before.packed.left_by(order)
@@ -199,7 +201,7 @@ proof fn a_step_loses_nothing(before: Engine, after: Engine, next: Candidate) {
 
   claim after.has_lost_nothing()
 
-  // Every earlier prefix costs no more than this one, so leaving the same records outdoes it.
+  // No earlier prefix has a higher floor than this one, so leaving the same records outdoes it.
   prove after.has_outdone(order)
   prove every parent in 0..before.extended.size {
     every condition in 0..before.packed.condition_count() { after.has_handled(parent, condition) }
@@ -208,24 +210,24 @@ proof fn a_step_loses_nothing(before: Engine, after: Engine, next: Candidate) {
   }
 }
 
-// The cost of the list that has the rules of `order`, and then those of `suffix`.
-spec fn Engine.joined_cost(self, order: [Size], suffix: [Size]) -> Int {
-  prefix_cost(@packed, @penalty, order)
-    + suffix_cost(@packed, @penalty, @packed.left_by(order), suffix)
+// The score of the list that has the rules of `order`, and then those of `suffix`.
+spec fn Engine.joined_score(self, order: [Size], suffix: [Size]) -> Int {
+  prefix_floor(@packed, @penalty, order)
+    + suffix_score(@packed, @penalty, @packed.left_by(order), suffix)
 }
 
 proof fn joined_to_nothing(engine: Engine, order: [Size]) {
-  claim engine.joined_cost(order, []) == list_cost(engine.packed, engine.penalty, order)
-  claim engine.joined_cost([], order) == list_cost(engine.packed, engine.penalty, order)
+  claim engine.joined_score(order, []) == list_score(engine.packed, engine.penalty, order)
+  claim engine.joined_score([], order) == list_score(engine.packed, engine.penalty, order)
 
   prove engine.packed.left_by([]) == engine.packed.summary.tallies
 }
 
 proof fn first_rule_of_a_suffix(engine: Engine, order: [Size], suffix: [Size]) {
   require suffix.size > 0
-  claim engine.joined_cost(order, suffix) == engine.joined_cost(order + [suffix[0]], suffix[1..])
+  claim engine.joined_score(order, suffix) == engine.joined_score(order + [suffix[0]], suffix[1..])
   claim if is_worthless(engine.packed, engine.penalty, order, suffix[0]) {
-    engine.joined_cost(order, suffix[1..]) <= engine.joined_cost(order, suffix)
+    engine.joined_score(order, suffix[1..]) <= engine.joined_score(order, suffix)
   }
 
   packed = engine.packed
@@ -236,18 +238,18 @@ proof fn first_rule_of_a_suffix(engine: Engine, order: [Size], suffix: [Size]) {
 
 // The suffix's first rule was handled. If it was worthless or outdone, a list that's as good has a
 // shorter suffix. Otherwise its prefix has been compared, is waiting or can't catch up.
-proof fn no_suffix_costs_less(engine: Engine, parent: Size, suffix: [Size]) {
+proof fn no_suffix_scores_less(engine: Engine, parent: Size, suffix: [Size]) {
   require engine.has_lost_nothing(), parent < engine.extended.size, engine.packed.can_ask(suffix)
   require not engine.is_unbeatable()
   decreases suffix.size
-  claim engine.least_cost() <= engine.joined_cost(engine.extended[parent], suffix)
+  claim engine.exact_lower_bound() <= engine.joined_score(engine.extended[parent], suffix)
 
   order = engine.extended[parent]
   if suffix.size > 0 {
     prove every at, other in engine.extended {
-      engine.least_cost() <= engine.joined_cost(other, suffix[1..])
+      engine.exact_lower_bound() <= engine.joined_score(other, suffix[1..])
     } by {
-      no_suffix_costs_less(engine, at, suffix[1..])
+      no_suffix_scores_less(engine, at, suffix[1..])
     }
 
     prove engine.has_handled(parent, suffix[0])
@@ -256,17 +258,17 @@ proof fn no_suffix_costs_less(engine: Engine, parent: Size, suffix: [Size]) {
   }
 }
 
-pub proof fn no_list_costs_less(engine: Engine, order: [Size]) {
+pub proof fn no_list_scores_less(engine: Engine, order: [Size]) {
   require engine.has_lost_nothing(), engine.packed.can_ask(order)
-  claim engine.least_cost() <= list_cost(engine.packed, engine.penalty, order)
+  claim engine.exact_lower_bound() <= list_score(engine.packed, engine.penalty, order)
 
-  if not engine.is_unbeatable() { no_suffix_costs_less(engine, 0, order) }
+  if not engine.is_unbeatable() { no_suffix_scores_less(engine, 0, order) }
   joined_to_nothing(engine, order)
 }
 
-pub proof fn no_single_rule_costs_less(engine: Engine, condition: Size) {
+pub proof fn no_single_rule_scores_less(engine: Engine, condition: Size) {
   require engine.has_lost_nothing(), condition < engine.packed.condition_count()
-  claim engine.best_cost.units <= list_cost(engine.packed, engine.penalty, [condition])
+  claim engine.best_score.units <= list_score(engine.packed, engine.penalty, [condition])
 
   prove engine.extended[0] == [] and engine.has_handled(0, condition)
 
@@ -275,14 +277,14 @@ pub proof fn no_single_rule_costs_less(engine: Engine, condition: Size) {
   joined_to_nothing(engine, [condition])
 }
 
-// Since every list costs at least the earlier bound, a new best list can't pull it down.
+// Since every list scores at least the earlier bound, a new best list can't pull it down.
 proof fn bound_never_falls(before: Engine, after: Engine) {
   require before.has_lost_nothing(), after.follows(before)
   require every next in after.waiting.items() {
-    before.least_cost() <= next.cost.units + after.penalty.units
+    before.exact_lower_bound() <= next.floor.units + after.penalty.units
   }
 
-  claim before.least_cost() <= after.least_cost()
+  claim before.exact_lower_bound() <= after.exact_lower_bound()
 
-  no_list_costs_less(before, after.best_order)
+  no_list_scores_less(before, after.best_order)
 }

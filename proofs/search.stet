@@ -1,12 +1,12 @@
-// Turns what the engine knows about costs into facts about the scores of lists.
+// Turns what the engine knows about the packed records into facts about lists applied by hand.
 
 part of search
 
-proof fn no_labels_beat_the_cost(running: Search, order: [Size], labels: [Text]) {
+proof fn no_labels_score_less(running: Search, order: [Size], labels: [Text]) {
   require is_list(running.data, order, labels)
 
   spec packed = running.engine.packed
-  claim packed.unavoidable * 1_000_000 + engine.list_cost(packed, running.penalty, order)
+  claim list_score(packed, running.penalty, order)
     <= score_of(running.data, running.penalty, order, labels)
 
   summary.no_labels_do_better(packed.summary, running.data.records, order, labels)
@@ -23,13 +23,13 @@ proof fn bound_holds_for_every_list(running: Search, bound: Score) {
       }
     }
   } by {
-    no_labels_beat_the_cost(running, order, labels)
-    engine.no_list_costs_less(running.engine, order)
+    no_labels_score_less(running, order, labels)
+    engine.no_list_scores_less(running.engine, order)
   }
 }
 
 // The list that's fitted to the engine's best order has just the score that the engine worked out.
-proof fn found_has_the_best_cost(running: Search, found: RuleList) {
+proof fn found_has_the_best_score(running: Search, found: RuleList) {
   require found.describes(running.data, running.penalty), found.order() == running.engine.best_order
   claim found.score.units == running.score()
 
@@ -42,7 +42,7 @@ proof fn found_has_the_best_cost(running: Search, found: RuleList) {
     whole.costliest_labels(found.order()),
   )
   scoring.labels_are_best(found, running.data, running.penalty, found.labels())
-  no_labels_beat_the_cost(running, found.order(), found.labels())
+  no_labels_score_less(running, found.order(), found.labels())
 }
 
 proof fn no_guess_is_better(running: Search, list: RuleList) {
@@ -54,7 +54,7 @@ proof fn no_guess_is_better(running: Search, list: RuleList) {
     list.score.units
       <= records.sum(record => if record.label == label { 0 } else { record.cost }) * 1_000_000
   } by {
-    no_labels_beat_the_cost(running, [], [label])
+    no_labels_score_less(running, [], [label])
   }
 }
 
@@ -69,8 +69,8 @@ proof fn no_single_rule_is_better(running: Search, score: Score) {
       }
     }
   } by {
-    no_labels_beat_the_cost(running, [condition], labels)
-    engine.no_single_rule_costs_less(running.engine, condition)
+    no_labels_score_less(running, [condition], labels)
+    engine.no_single_rule_scores_less(running.engine, condition)
   }
 }
 
@@ -118,10 +118,6 @@ proof fn no_rule_is_out_of_place(running: Search, score: Score) {
     }
   } by {
     prove tidy.is_settled(running.engine.packed, running.penalty, order, at)
-    no_labels_beat_the_cost(
-      running,
-      by_hand.with_rule_at(order.without(at), place, condition),
-      labels,
-    )
+    no_labels_score_less(running, by_hand.with_rule_at(order.without(at), place, condition), labels)
   }
 }

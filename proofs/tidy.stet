@@ -285,10 +285,10 @@ proof fn passing_a_line_with_nothing(
   tally.nothing_caught(on_line(packed.summary.tallies, order, line), condition)
 }
 
-proof fn cost_with_a_rule_at(packed: Packed, penalty: Penalty, order: [Size], condition: Size) {
+proof fn score_with_a_rule_at(packed: Packed, penalty: Penalty, order: [Size], condition: Size) {
   claim every place in 0..=order.size {
-    list_cost(packed, penalty, with_rule_at(order, place, condition))
-      == list_cost(packed, penalty, order)
+    list_score(packed, penalty, with_rule_at(order, place, condition))
+      == list_score(packed, penalty, order)
         + penalty.units
         - saved_at(packed, order, place, condition) * 1_000_000
   }
