@@ -14,6 +14,9 @@ import ./tally
 // A list's conditions, and how many rules were tried to choose them.
 pub data Draft { order: List<Size>, tries: Size }
 
+// Scoring a draft tries each of its rules once more.
+pub fn Draft.tries_with_scoring(self) -> Size { @tries + @order.size }
+
 // The list made by hand, which adds the rule that lowers the score most until none does.
 internal fn handmade(packed: Packed, penalty: Penalty, data: ProofOnly<Dataset>) -> Draft {
   proved require packed.stands_for(data)
@@ -92,6 +95,10 @@ internal fn as_if_one_field(packed: Packed, penalty: Penalty) -> Draft {
 // overlap each save the same weight again, which can come to more than a Score holds.
 data Choice { start: Size, end: Size, else_label: Size, worth: i128 }
 
+// A draft works out each condition's savings up to this many times, and each is a try: as the
+// condition enters the field in `best_choice`, as it leaves that field, and in `draft_for`.
+const tries_per_condition = 3
+
 // Within a field, no rule can take records from another. So once the label of the "else" is chosen,
 // the best list has just the rules that save something against that label.
 fn draft_for(packed: Packed, penalty: Penalty, choice: Choice) -> Draft {
@@ -114,7 +121,7 @@ fn draft_for(packed: Packed, penalty: Penalty, choice: Choice) -> Draft {
     }
   }
 
-  Draft { order, tries: 3 * packed.condition_count() }
+  Draft { order, tries: tries_per_condition * packed.condition_count() }
 }
 
 // Returns the last of the choices that are worth the most. It slides along the conditions, and

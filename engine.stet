@@ -17,6 +17,7 @@ import ./scoring { Penalty, Score }
 import ./summary
 import ./tally { Tally }
 import ./tidy
+import ./tries { Purpose, Tries }
 
 pub type Engine {
   pub readonly packed: Packed,
@@ -31,11 +32,7 @@ pub type Engine {
   // The conditions of the best list so far, and its score.
   pub readonly best_order: List<Size> = [],
   pub readonly best_score: Score,
-  // How many times a rule has been tried on the records, which is where the time goes.
-  pub readonly tries: Size = 0,
-  // How many of those were made in dives, and how many for the drafts.
-  dive_tries: Int = 0,
-  draft_tries: Int = 0,
+  pub readonly tries: Tries = Tries.new(),
 }
   claim @packed.can_ask(@best_order)
     and @best_score.units == list_score(@packed, @penalty, @best_order)
@@ -51,9 +48,6 @@ pub type Engine {
 
 // A prefix that's waiting to be extended. It's `extended[parent]` and then `condition`.
 data Candidate { floor: Score, parent: Size, condition: Size }
-
-// Dives get one in this many of the tries, not counting the drafts'.
-const dive_share = 8
 
 fn has_lower_floor(a: Candidate, b: Candidate) -> Bool { a.floor < b.floor }
 
@@ -72,7 +66,7 @@ pub fn Engine.new(data: Dataset, penalty: Penalty) -> Engine {
   var engine = Engine { packed, penalty, best_score: floor + Score(everything.else_excess()) }
   engine.extend([], floor, everything)
   engine.dive([], floor, everything)
-  engine.tidy_best()
+  engine.tidy_best(:search)
   engine.consider(drafts.handmade(engine.packed, penalty, proof_only(data)), proof_only(data))
   engine.consider(drafts.as_if_one_field(engine.packed, penalty), proof_only(data))
   engine.consider(
@@ -106,8 +100,7 @@ fn Engine.consider(edit self, draft: Draft, data: ProofOnly<Dataset>) {
   claim if (old self).is_tidy() { @is_tidy() }
 
   spec before = self
-  start = @tries
-  @tries += draft.tries + draft.order.size
+  @tries.add(:starting_draft, draft.tries_with_scoring())
 
   // A draft may lose on its penalties alone, which can come to more than a Score holds.
   avoidable = @best_score - Score(@packed.unavoidable)
@@ -115,11 +108,10 @@ fn Engine.consider(edit self, draft: Draft, data: ProofOnly<Dataset>) {
     score = @score_of(draft.order)
     if score < @best_score {
       (@best_order, @best_score) = (draft.order, score)
-      @tidy_best()
+      @tidy_best(:starting_draft)
     }
   }
 
-  @draft_tries += @tries - start
   proof summary.gives_the_fitted_score(@packed.summary, data, @penalty, draft.order)
   proof a_better_list_loses_nothing(before, self)
 }
@@ -166,7 +158,7 @@ internal fn Engine.step(edit self) {
   spec before = self
   next = @pop_lowest()
   order = @extended[next.parent] + [next.condition]
-  @tries += order.size
+  @tries.add(:search, order.size)
 
   // Most repeats have the same conditions in another order, which shows without the records.
   sorted = order.sorted()
@@ -189,8 +181,8 @@ internal fn Engine.step(edit self) {
   @extend(order, next.floor, remaining)
   proof a_step_loses_nothing(before, self, next)
   spec stepped = self
-  if @dive_tries * dive_share < @tries - @draft_tries { @dive(order, next.floor, remaining) }
-  if @best_score < score_to_beat { @tidy_best() }
+  if @tries.is_dive_due() { @dive(order, next.floor, remaining) }
+  if @best_score < score_to_beat { @tidy_best(:search) }
   proof a_better_list_loses_nothing(stepped, self)
   proof bound_never_falls(before, self)
 }
@@ -221,6 +213,7 @@ fn Engine.extend(edit self, order: [Size], floor: Score, remaining: Remaining) {
 
   parent = @extended.size
   @extended.push(order)
+  @tries.add(:search, @packed.condition_count())
   for condition in 0..@packed.condition_count() {
     invariant @most_steps_left()
       <= (old self).most_steps_left() + condition * most_steps_for_next(@packed, order)
@@ -249,7 +242,6 @@ inline fn Engine.try_next_rule(
   claim @most_steps_left() <= (old self).most_steps_left() + most_steps_for_next(@packed, order)
   claim every other in (old @waiting).items() { @waiting.items().has(other) }
 
-  @tries += 1
   trial = @packed.try_rule(remaining, condition)
   if not @can_pay_its_way(trial) { return }
 
@@ -283,8 +275,7 @@ fn Engine.dive(edit self, prefix: [Size], first_floor: Score, take start: Remain
     invariant @only_improves(old self) and @is_prefix(order, floor, trials.remaining)
     decreases @packed.left_by(order).size
 
-    @tries += @packed.condition_count()
-    @dive_tries += @packed.condition_count()
+    @tries.add(:dive, @packed.condition_count())
     (condition, trial) = @best_value_rule(trials) else return
     proof floor_of_one_more(@packed, @penalty, order, condition, trial)
     proof a_worthy_rule_leaves_fewer(@packed, @penalty, order, condition)
@@ -322,11 +313,11 @@ fn Engine.offer(edit self, order: [Size], last: Size, score: Score) {
 }
 
 // Moves and drops rules of the best list, until no more of that helps.
-fn Engine.tidy_best(edit self) {
+fn Engine.tidy_best(edit self, purpose: Purpose) {
   claim @follows(old self) and @is_tidy()
 
   draft = tidy.tidied(@packed, @penalty, @best_order)
-  @tries += draft.tries + draft.order.size
+  @tries.add(purpose, draft.tries_with_scoring())
   (@best_order, @best_score) = (draft.order, @score_of(draft.order))
 }
 

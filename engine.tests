@@ -101,15 +101,16 @@ test "of prefixes that catch the same records, the one with the lowest floor is 
 test "each rule that's tried is counted, so the tries limit the prefixes in memory" (seed: u64) {
   problem = samples.small_problem(seed, conditions: 9)
   engine = finished(problem.data, problem.penalty)
-  expect engine.tries - engine.dive_tries >= engine.extended.size * problem.data.conditions.size
+  expect engine.tries.total - engine.tries.for_dives
+    >= engine.extended.size * problem.data.conditions.size
 }
 
 // The tries that have been counted at the start, and after some steps.
 fn tries_counted(problem: Problem) -> (Int, Int) {
   var engine = Engine.new(problem.data, problem.penalty)
-  at_start = engine.tries
+  at_start = engine.tries.total
   for _ in 0..300 { engine.step() }
-  (at_start, engine.tries)
+  (at_start, engine.tries.total)
 }
 
 // The counts decide where a search stops and when it dives, so changing them changes users' lists.
@@ -122,9 +123,9 @@ test "the tries are counted exactly" {
 
 test "dives get about an eighth of the tries throughout a search" {
   var engine = Engine.new(samples.random_dataset(1, 300, 40, 3), 0.5)
-  while engine.tries < 16_000 { engine.step() }
+  while engine.tries.total < 16_000 { engine.step() }
   expect not engine.is_finished()
-  expect 1800 <= engine.dive_tries <= 2500
+  expect 1800 <= engine.tries.for_dives <= 2500
 }
 
 test "the first dive finds a long list that makes no mistakes" {

@@ -88,8 +88,8 @@ pub fn Search.advance(edit self, tries: Size) {
     0 <= @engine.most_steps_left() < (old @engine).most_steps_left()
   }
 
-  start = @engine.tries
-  while not @engine.is_finished() and @engine.tries - start < tries {
+  start = @engine.tries.total
+  while not @engine.is_finished() and @engine.tries.total - start < tries {
     invariant identical(@engine, old @engine)
       or @engine.most_steps_left() < (old @engine).most_steps_left()
     decreases @engine.most_steps_left()
@@ -139,4 +139,4 @@ pub spec fn Search.score(self) -> Int { @engine.best_score.units }
 
 pub spec fn Search.lower_bound(self) -> Int { @engine.exact_lower_bound() }
 
-pub spec fn Search.tries(self) -> Int { @engine.tries }
+pub spec fn Search.tries(self) -> Int { @engine.tries.total }

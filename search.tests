@@ -4,11 +4,11 @@ test "advance stops with the step that uses up its tries" {
   data = samples.random_dataset(1, 300, 20, 3)
   tries = each(0, 1, 100, 5000)
   var running = Search.new(data, 0.5), stepped = Engine.new(data, 0.5)
-  limit = stepped.tries + tries
-  while stepped.tries < limit { stepped.step() }
+  limit = stepped.tries.total + tries
+  while stepped.tries.total < limit { stepped.step() }
 
   running.advance(tries)
-  expect running.engine.tries == stepped.tries and not running.is_finished()
+  expect running.engine.tries.total == stepped.tries.total and not running.is_finished()
 }
 
 test "a list is only replaced by one with a lower score" (seed: u64) {
@@ -32,5 +32,5 @@ fn run_until(stage: Stage, data: Dataset) -> Int {
   var running = Search.new(data, 0.5)
   if stage is not :started { running.advance(300_000) }
   if stage is :reported { _ = running.outcome() }
-  running.engine.tries
+  running.engine.tries.total
 }
