@@ -3,7 +3,9 @@
 
 part proofs/drafts
 
-import ./by_hand { asks_within, fitted_score, is_field, with_best_rule, with_best_rules }
+import ./by_hand {
+  asks_within, fitted_score, handmade_score, is_field, with_best_rule, with_best_rules,
+}
 import ./dataset { Dataset }
 import ./fields
 import ./packed { Packed, Remaining, Trial, Trials }
@@ -17,8 +19,28 @@ pub data Draft { order: List<Size>, tries: Size }
 // Scoring a draft tries each of its rules once more.
 pub fn Draft.tries_with_scoring(self) -> Size { @tries + @order.size }
 
+// The *starting drafts*. Their order matters, since the engine keeps the earliest on a tie.
+internal fn starting(packed: Packed, penalty: Penalty, data: ProofOnly<Dataset>) -> List<Draft> {
+  proved require packed.stands_for(data)
+    and fields.are_earliest(packed.earliest_starts, data.records)
+  claim every draft in result { packed.can_ask(draft.order) }
+  claim any draft in result {
+    fitted_score(data, penalty, draft.order) == handmade_score(data, penalty)
+  }
+
+  claim any draft in result {
+    no_field_order_scores_below(fitted_score(data, penalty, draft.order), data, penalty)
+  }
+
+  [
+    handmade(packed, penalty, data),
+    as_if_one_field(packed, penalty),
+    best_of_one_field(packed, penalty, data),
+  ]
+}
+
 // The list made by hand, which adds the rule that lowers the score most until none does.
-internal fn handmade(packed: Packed, penalty: Penalty, data: ProofOnly<Dataset>) -> Draft {
+fn handmade(packed: Packed, penalty: Penalty, data: ProofOnly<Dataset>) -> Draft {
   proved require packed.stands_for(data)
   claim result.order == with_best_rules(data, penalty, []) and packed.can_ask(result.order)
 
@@ -69,7 +91,7 @@ fn best_last_rule(
 }
 
 // The best of the lists that use just one field.
-internal fn best_of_one_field(packed: Packed, penalty: Penalty, data: ProofOnly<Dataset>) -> Draft {
+fn best_of_one_field(packed: Packed, penalty: Penalty, data: ProofOnly<Dataset>) -> Draft {
   proved require packed.stands_for(data)
     and fields.are_earliest(packed.earliest_starts, data.records)
   claim packed.can_ask(result.order)
@@ -83,7 +105,7 @@ internal fn best_of_one_field(packed: Packed, penalty: Penalty, data: ProofOnly<
 
 // The list that would be best if all the conditions were one field. Where they're suppliers and a
 // few flags, it often has just the right rules, though not in the right order.
-internal fn as_if_one_field(packed: Packed, penalty: Penalty) -> Draft {
+fn as_if_one_field(packed: Packed, penalty: Penalty) -> Draft {
   claim packed.can_ask(result.order)
 
   starts = List.filled(packed.condition_count(), Size(0))

@@ -11,7 +11,6 @@ part proofs/engine, proofs/ending
 import ./by_hand { are_exclusive, fitted_score, handmade_score }
 import ./dataset { Dataset }
 import ./drafts { Draft, no_field_order_scores_below }
-import ./fields
 import ./packed { Packed, Remaining, Trial, Trials, list_score }
 import ./scoring { Penalty, Score }
 import ./summary
@@ -51,7 +50,9 @@ data Candidate { floor: Score, parent: Size, condition: Size }
 
 fn has_lower_floor(a: Candidate, b: Candidate) -> Bool { a.floor < b.floor }
 
-// Starts a search, tries every list of one rule, makes a first dive, and considers the drafts.
+// Starts a search: it takes the first step, and then considers the starting drafts. A list only
+// replaces one with a higher score, so that order decides ties. If all the conditions are one
+// field, no list beats the drafts, and the search is finished at once.
 pub fn Engine.new(data: Dataset, penalty: Penalty) -> Engine {
   claim result.has_lost_nothing() and result.is_tidy() and result.penalty == penalty
   claim result.packed.summary.stands_for(data.records)
@@ -60,27 +61,37 @@ pub fn Engine.new(data: Dataset, penalty: Penalty) -> Engine {
   claim no_field_order_scores_below(result.best_score.units, data, penalty)
   claim if are_exclusive(data.records) { result.exact_lower_bound() == result.best_score.units }
 
-  packed = Packed.new(data)
+  var engine = Engine.after_first_step(Packed.new(data), penalty)
+  starting = drafts.starting(engine.packed, penalty, proof_only(data))
+  spec first = engine
+  for done, draft in starting {
+    invariant engine.follows(first) and engine.has_lost_nothing() and engine.is_tidy()
+    invariant every earlier in starting[..done] {
+      engine.best_score.units <= fitted_score(data, penalty, earlier.order)
+    }
+
+    engine.consider(draft, proof_only(data))
+  }
+
+  if engine.packed.is_one_field(proof_only(data)) {
+    proof one_field_is_unbeatable(engine, data)
+    engine.finish()
+  }
+
+  engine
+}
+
+// Extends the prefix with no rules, which tries every list of one rule, and dives from it.
+fn Engine.after_first_step(take packed: Packed, penalty: Penalty) -> Engine {
+  claim identical(result.packed, old packed) and result.penalty == penalty
+  claim result.has_lost_nothing() and result.is_tidy()
+
   everything = packed.remaining_after([])
   floor = Score(packed.unavoidable)
   var engine = Engine { packed, penalty, best_score: floor + Score(everything.else_excess()) }
   engine.extend([], floor, everything)
   engine.dive([], floor, everything)
   engine.tidy_best(:search)
-  engine.consider(drafts.handmade(engine.packed, penalty, proof_only(data)), proof_only(data))
-  engine.consider(drafts.as_if_one_field(engine.packed, penalty), proof_only(data))
-  engine.consider(
-    drafts.best_of_one_field(engine.packed, penalty, proof_only(data)),
-    proof_only(data),
-  )
-
-  // If all the conditions are one field, that last draft is the best list there is.
-  proof fields.say_if_exclusive(engine.packed.earliest_starts, data)
-  if engine.packed.earliest_starts.all(start => start == 0) {
-    proof one_field_is_unbeatable(engine, data)
-    engine.finish()
-  }
-
   engine
 }
 
@@ -92,7 +103,7 @@ fn Engine.finish(edit self) {
   @waiting.clear()
 }
 
-// Keeps and tidies a draft, if it's the best list so far.
+// Keeps and tidies a starting draft, if it's the best list so far.
 fn Engine.consider(edit self, draft: Draft, data: ProofOnly<Dataset>) {
   proved require @packed.stands_for(data) and @packed.can_ask(draft.order) and @has_lost_nothing()
   claim @follows(old self) and @has_lost_nothing()

@@ -4,7 +4,7 @@
 part subsets, trials, proofs/packed, proofs/subsets
 
 import splitmix
-import ./by_hand { holds }
+import ./by_hand { are_exclusive, holds }
 import ./dataset { Dataset, Record }
 import ./fields
 import ./groups { answers_at }
@@ -162,6 +162,15 @@ inline fn word_for(records: [Record], samples: [Size], condition: Size) -> u64 {
 }
 
 pub fn Packed.condition_count(self) -> Size { @matrix.columns.size }
+
+// Whether all the conditions are one field.
+internal fn Packed.is_one_field(self, data: ProofOnly<Dataset>) -> Bool {
+  proved require fields.describe(@earliest_starts, data)
+  claim result == are_exclusive(data.records)
+
+  proof fields.say_if_exclusive(@earliest_starts, data)
+  @earliest_starts.all(start => start == 0)
+}
 
 // False only if no record meets both conditions, which it knows of any two in one field.
 pub fn Packed.may_overlap(self, a: Size, b: Size) -> Bool {
