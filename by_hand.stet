@@ -55,16 +55,6 @@ pub spec fn no_list_scores_below(bound: Score, data: Dataset, penalty: Penalty) 
   }
 }
 
-pub spec fn no_single_rule_scores_below(bound: Score, data: Dataset, penalty: Penalty) -> Bool {
-  every condition: Size {
-    every labels: List<Text> {
-      if is_list(data, [condition], labels) {
-        bound.units <= score_of(data, penalty, [condition], labels)
-      }
-    }
-  }
-}
-
 // The order with this condition added, so that `place` rules come before it.
 pub spec fn with_rule_at(order: [Size], place: Int, condition: Size) -> [Size] {
   require 0 <= place <= order.size
@@ -204,7 +194,8 @@ pub spec fn asks_within(order: [Size], start: Int, end: Int) -> Bool {
   every condition in order { start <= condition < end }
 }
 
-// Whether every list that uses the conditions of just one field scores at least `bound`.
+// Whether every list that uses the conditions of just one field scores at least `bound`. Any one
+// condition is a field, so this covers every list of one rule.
 pub spec fn no_field_scores_below(bound: Score, data: Dataset, penalty: Penalty) -> Bool {
   every end in 0..=data.conditions.size {
     every start in 0..=end {

@@ -6,7 +6,7 @@ pub module
 import ./breakdown
 import ./by_hand {
   are_exclusive, cost_of_mistakes, handmade_score, mistakes_of, every_drop_scores_above,
-  no_field_scores_below, no_list_scores_below, no_move_scores_below, no_single_rule_scores_below,
+  no_field_scores_below, no_list_scores_below, no_move_scores_below,
 }
 import ./dataset
 import ./scoring
@@ -30,27 +30,34 @@ pub type Search = search.Search
 
 // Searches until the gap is closed, or until it has tried a rule about `tries` times.
 pub fn find(data: Dataset, penalty: Penalty, tries: Size = 10_000_000) -> Outcome {
-  claim terminates
+  // Rules 1 to 3 of NOTES.md: the records, labels and numbers are those that you'd get by hand.
   claim result.list.describes(data, penalty)
-  claim result.list.has_short_lines(data) and result.list.short_card_can_stand_in(data)
   claim result.list.mistakes == mistakes_of(data.records, result.list.order(), result.list.labels())
   claim result.list.cost
     == cost_of_mistakes(data.records, result.list.order(), result.list.labels())
+
+  // Rule 4: it's no worse than guessing, than the list made by hand, or than any list of one field.
   claim result.list.is_no_worse_than_guessing(data)
-  claim no_single_rule_scores_below(result.list.score, data, penalty)
-  claim no_move_scores_below(result.list.score, data, penalty, result.list.order())
-  claim every_drop_scores_above(result.list.score, data, penalty, result.list.order())
   claim result.list.score.units <= handmade_score(data, penalty)
   claim no_field_scores_below(result.list.score, data, penalty)
-  claim if are_exclusive(data.records) { no_list_scores_below(result.list.score, data, penalty) }
-  claim if are_exclusive(data.records) { result.is_optimal() }
-  claim no_list_scores_below(result.lower_bound, data, penalty)
 
-  // Nobody who trusts the gap, or the word "optimal", can be shown a list that does better.
+  // Rule 5: moving a rule doesn't help. Nor can one be dropped, as README.md promises.
+  claim no_move_scores_below(result.list.score, data, penalty, result.list.order())
+  claim every_drop_scores_above(result.list.score, data, penalty, result.list.order())
+
+  // Rule 6: nobody who trusts the gap, or the word "optimal", can be shown a list that does better.
+  claim no_list_scores_below(result.lower_bound, data, penalty)
   claim no_list_scores_below(result.list.score - result.gap(), data, penalty)
   claim if result.is_optimal() { no_list_scores_below(result.list.score, data, penalty) }
 
-  // It only leaves the gap open once it has used its tries.
+  // Rule 7: where no record answers yes twice, the gap is zero.
+  claim if are_exclusive(data.records) { result.is_optimal() }
+
+  // Rule 8: the short card has the list's rules, and its totals.
+  claim result.list.has_short_lines(data) and result.list.short_card_can_stand_in(data)
+
+  // It always ends, and only leaves the gap open once it has used its tries.
+  claim terminates
   claim any Search.outcome(searched) returned outcome {
     identical(outcome, result) and (result.is_optimal() or searched.tries() >= tries)
   }

@@ -5,8 +5,7 @@ part proofs/search
 
 import ./by_hand {
   are_exclusive, cost_of_mistakes, handmade_score, is_list, mistakes_of, every_drop_scores_above,
-  no_field_scores_below, no_list_scores_below, no_move_scores_below, no_single_rule_scores_below,
-  score_of,
+  no_field_scores_below, no_list_scores_below, no_move_scores_below, score_of,
 }
 import ./dataset { Dataset }
 import ./drafts { no_field_order_scores_below }
@@ -63,6 +62,8 @@ pub type Search { data: read Dataset, penalty: Penalty, engine: Engine }
 // Starts a search. It has an outcome at once, which is as good as the list made by hand.
 pub fn Search.new(data: Dataset, penalty: Penalty) -> Search {
   claim result.data == data and result.penalty == penalty
+
+  // Rule 7 of NOTES.md: where no record answers yes twice, it's finished from the start.
   claim if are_exclusive(data.records) { result.score() == result.lower_bound() }
 
   Search { data, penalty, engine: Engine.new(data, penalty) }
@@ -100,21 +101,32 @@ pub fn Search.advance(edit self, tries: Size) {
 
 // Returns the best list so far. This goes through the records, so don't call it in a tight loop.
 pub fn Search.outcome(self) -> Outcome {
+  // Rules 1 to 3 of NOTES.md: the records, labels and numbers are those that you'd get by hand.
   claim result.list.describes(@data, @penalty)
-  claim result.list.has_short_lines(@data) and result.list.short_card_can_stand_in(@data)
   claim result.list.mistakes
     == mistakes_of(@data.records, result.list.order(), result.list.labels())
   claim result.list.cost
     == cost_of_mistakes(@data.records, result.list.order(), result.list.labels())
+
+  // Rule 4: it's no worse than guessing, than the list made by hand, or than any list of one field.
   claim result.list.is_no_worse_than_guessing(@data)
-  claim no_list_scores_below(result.lower_bound, @data, @penalty)
-  claim no_single_rule_scores_below(result.list.score, @data, @penalty)
-  claim no_move_scores_below(result.list.score, @data, @penalty, result.list.order())
-  claim every_drop_scores_above(result.list.score, @data, @penalty, result.list.order())
   claim result.list.score.units <= handmade_score(@data, @penalty)
   claim no_field_scores_below(result.list.score, @data, @penalty)
-  claim if are_exclusive(@data.records) { no_list_scores_below(result.list.score, @data, @penalty) }
+
+  // Rule 5: moving a rule doesn't help. Nor can one be dropped, as README.md promises.
+  claim no_move_scores_below(result.list.score, @data, @penalty, result.list.order())
+  claim every_drop_scores_above(result.list.score, @data, @penalty, result.list.order())
+
+  // Rule 6, with the claims on `gap` and `is_optimal`: no list beats it by more than the gap.
+  claim no_list_scores_below(result.lower_bound, @data, @penalty)
+
+  // Rule 7: where no record answers yes twice, the gap is zero.
   claim if are_exclusive(@data.records) { result.is_optimal() }
+
+  // Rule 8: the short card has the list's rules, and its totals.
+  claim result.list.has_short_lines(@data) and result.list.short_card_can_stand_in(@data)
+
+  // What `new`, `advance` and `is_finished` claim of the search is true of its outcome.
   claim result.list.score.units == @score() and result.lower_bound.units == @lower_bound()
   claim result.is_optimal() == (@score() == @lower_bound())
 
@@ -125,7 +137,6 @@ pub fn Search.outcome(self) -> Outcome {
   proof scoring.labels_are_best(list, @data, @penalty, list.labels())
   proof scoring.short_card_stands_in(list, @data, @penalty)
   lower_bound = @engine.lower_bound()
-  proof no_single_rule_is_better(self, list.score)
   proof no_rule_is_out_of_place(self, list.score)
   proof no_field_is_better(self, list.score)
   proof bound_holds_for_every_list(self, lower_bound)

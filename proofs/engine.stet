@@ -266,17 +266,6 @@ pub proof fn no_list_scores_less(engine: Engine, order: [Size]) {
   joined_to_nothing(engine, order)
 }
 
-pub proof fn no_single_rule_scores_less(engine: Engine, condition: Size) {
-  require engine.has_lost_nothing(), condition < engine.packed.condition_count()
-  claim engine.best_score.units <= list_score(engine.packed, engine.penalty, [condition])
-
-  prove engine.extended[0] == [] and engine.has_handled(0, condition)
-
-  unfold engine.has_handled(0, condition)
-  first_rule_of_a_suffix(engine, [], [condition])
-  joined_to_nothing(engine, [condition])
-}
-
 // Since every list scores at least the earlier bound, a new best list can't pull it down.
 proof fn bound_never_falls(before: Engine, after: Engine) {
   require before.has_lost_nothing(), after.follows(before)

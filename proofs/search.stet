@@ -58,22 +58,6 @@ proof fn no_guess_is_better(running: Search, list: RuleList) {
   }
 }
 
-proof fn no_single_rule_is_better(running: Search, score: Score) {
-  require score.units == running.score()
-  claim no_single_rule_scores_below(score, running.data, running.penalty)
-
-  prove every condition: Size {
-    every labels: List<Text> {
-      if is_list(running.data, [condition], labels) {
-        score.units <= score_of(running.data, running.penalty, [condition], labels)
-      }
-    }
-  } by {
-    no_labels_score_less(running, [condition], labels)
-    engine.no_single_rule_scores_less(running.engine, condition)
-  }
-}
-
 proof fn no_field_is_better(running: Search, score: Score) {
   require score.units == running.score()
   claim no_field_scores_below(score, running.data, running.penalty)
