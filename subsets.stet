@@ -2,7 +2,7 @@
 // proportion to its own size, and not the dataset's, which matters when a list has many rules.
 //
 // A Remaining is a set of records too, but keeps every word. That's faster for trying a rule on a
-// large set, since its words line up with a column's, and a whole block has one weight for a bit.
+// large set, since its words line up with a column's, and a block's bits all weigh the same.
 
 part of packed
 
