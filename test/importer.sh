@@ -1,5 +1,5 @@
 #!/bin/sh
-# Releases README.md's three programs from a project of their own, as a user would, and checks that
+# Releases README.md's four programs from a project of their own, as a user would, and checks that
 # each prints what README.md shows. An importer can be asked for proofs that this project never is.
 set -eu
 
@@ -16,7 +16,7 @@ stet new user tool empty
 cd user
 stet add "$package" local/rulelist
 rm -f src/main.tests
-for block in 1 3 5; do
+for block in 1 3 5 7; do
   readme_block $block > src/main.stet
   stet release
 
