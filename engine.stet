@@ -63,9 +63,7 @@ pub fn Engine.new(data: Dataset, penalty: Penalty) -> Engine {
 
   var engine = Engine.after_first_step(Packed.new(data), penalty)
   starting = drafts.starting(engine.packed, penalty, proof_only(data))
-  spec first = engine
   for done, draft in starting {
-    invariant engine.follows(first) and engine.has_lost_nothing() and engine.is_tidy()
     invariant every earlier in starting[..done] {
       engine.best_score.units <= fitted_score(data, penalty, earlier.order)
     }

@@ -2,7 +2,7 @@
 
 part proofs/fields
 
-import ./by_hand { are_apart, are_exclusive, holds, is_field }
+import ./by_hand { are_apart, holds, is_field }
 import ./dataset { Dataset, Record }
 import ./tally { Tally }
 

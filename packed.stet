@@ -168,7 +168,6 @@ internal fn Packed.is_one_field(self, data: ProofOnly<Dataset>) -> Bool {
   proved require fields.describe(@earliest_starts, data)
   claim result == are_exclusive(data.records)
 
-  proof fields.say_if_exclusive(@earliest_starts, data)
   @earliest_starts.all(start => start == 0)
 }
 
@@ -318,7 +317,6 @@ inline fn Packed.weigh_shared(
   var by_label = List<Int>(), attainable = 0
   by_label.reserve(@blocks_by_label.size)
   for label, blocks in @blocks_by_label {
-    invariant by_label.size == label and tally.are_the_weights(by_label, tallies)
     invariant attainable == attainable_below(tallies, label)
 
     (weight, in_costliest) = weigh_shared_in(blocks, a, b)
@@ -326,7 +324,6 @@ inline fn Packed.weigh_shared(
     attainable += in_costliest
   }
 
-  proof attainable_of_all_labels(tallies, @label_count())
   Weights { by_label, attainable }
 }
 

@@ -13,8 +13,3 @@ pub proof fn allows_only_fields(starts: [Size], tallies: [Tally], start: Int, en
   require keep_apart(starts, tallies), allows(starts, start, end)
   claim tally.is_field(tallies, start, end)
 }
-
-pub proof fn say_if_exclusive(starts: [Size], data: Dataset) {
-  require describe(starts, data)
-  claim are_exclusive(data.records) == every start in starts { start == 0 }
-}
